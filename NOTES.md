@@ -1,0 +1,22 @@
+# Notes
+
+## Open questions about the spec
+- **Does a shutdown that's under way count as wake time?** Taken as yes. A request can arrive just
+  as a shutdown begins, and has to wait for it to end, so a state's entry time counts against the
+  limit too. This refuses a few states that the wake times alone would allow.
+- **What is the "deepest worthwhile" state?** Taken as the one that's expected to save the most, and
+  the deeper one in a tie. A deep state that barely repays its cost loses to a light one that saves
+  more.
+- **In order of what?** Taken as the order of arrival at each device. A request for a device that's
+  awake doesn't wait for an earlier one whose device is asleep.
+- **Who gets the limit when a device and its bus can't both sleep within it?** The device, since it
+  sleeps first. Its buses share what's left, even if a bus would have saved more.
+
+## Rules that must always hold
+1. A device is never accessed while it or any bus above it is asleep, or on its way in or out of
+   sleep.
+2. No state is chosen whose total wake time, parents included, exceeds a limit that I stated.
+3. My requests run exactly once, and in the order that I gave them to the device.
+4. None of my requests waits for power for longer than my limit.
+5. A device that I leave alone ends up in the deepest state that my limits allow.
+6. The report tells me the energy that was really used, even if sleeping made it worse.
