@@ -1,0 +1,62 @@
+// The description of a tree of buses and devices. A bus is just a device that has others below it.
+
+// A length of time that isn't negative.
+pub type Span = Duration where it >= 0s
+
+// A device's position on its board, counted from 0 in the order that the devices were added.
+pub type DeviceId = distinct Int where Int(it) >= 0
+
+pub data SleepState {
+  name: Text,
+  microwatts: u32,
+  // The device draws its full power while it enters the state and while it wakes. Neither can be
+  // interrupted.
+  entry_time: Span,
+  wake_time: Span,
+  // What it costs to enter the state and wake again, on top of that.
+  nanojoules: Size = 0,
+}
+
+pub data Device {
+  name: Text,
+  // What the device draws when it's on, whether it's busy or idle.
+  microwatts: u32,
+  // From the lightest to the deepest. A device with none stays on, and so do its buses.
+  states: List<SleepState>,
+  bus: DeviceId? = none,
+  // The longest that a request may wait for this device and its buses to wake.
+  wake_limit: Span? = none,
+}
+
+pub type BadDevice = unknown_bus(device: Text) | state_out_of_order(device: Text, state: Text)
+
+BadDevice is Shown {
+  fn text(self) -> Text {
+    match self {
+      :unknown_bus(device) => "the bus of {device} isn't on this board"
+      :state_out_of_order(device, state) =>
+        "{device} has to draw less in {state} than when it's on or in any earlier state"
+    }
+  }
+}
+
+// A bus always comes before the devices below it, so there can't be a cycle.
+pub type Board { pub readonly devices: List<Device> }
+  claim every id, device in @devices {
+    if device.bus is some(bus) { Int(bus) < id }
+  }
+
+pub fn Board.new() -> Board { Board { devices: [] } }
+
+pub fn Board.add(edit self, take device: Device) -> DeviceId fails BadDevice {
+  if device.bus is some(bus) and Int(bus) >= @devices.size { fail :unknown_bus(device.name) }
+
+  var previous = device.microwatts
+  for state in device.states {
+    if state.microwatts >= previous { fail :state_out_of_order(device.name, state.name) }
+    previous = state.microwatts
+  }
+
+  @devices.push(device)
+  DeviceId(@devices.size - 1)
+}
