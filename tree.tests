@@ -1,0 +1,75 @@
+import ./board { Device, DeviceId }
+
+const root = 0
+const hub = 1
+const pen = 2
+const mouse = 3
+
+// The pen may wait for 100us and the mouse for 70us. Both are on the hub, which is on the root.
+fn desk() -> Tree {
+  var board = Board.new()
+  plain = Device { name: "", microwatts: 1, states: [] }
+  for device in [
+    plain,
+    Device { ..plain, bus: DeviceId(root) },
+    Device { ..plain, bus: DeviceId(hub), wake_limit: 100us },
+    Device { ..plain, bus: DeviceId(hub), wake_limit: 70us },
+  ] {
+    _ = board.add(device) catch _ { panic("the desk is a valid board") }
+  }
+
+  Tree.new(board)
+}
+
+fn Tree.sleep(edit self, id: Int, wake_time: Span) {
+  @begin_sleep(id, 0s, wake_time)
+  _ = @end_sleep(id)
+}
+
+fn sleeping_desk() -> Tree {
+  var tree = desk()
+  tree.sleep(pen, 50us)
+  tree.sleep(mouse, 10us)
+  tree.sleep(hub, 30us)
+  tree.sleep(root, 20us)
+  tree
+}
+
+test "a bus has no budget until everything below it is fully asleep" {
+  var tree = desk()
+  tree.sleep(pen, 50us)
+  tree.begin_sleep(mouse, 5us, 10us)
+  expect tree.budget(hub) < 0 and tree.is_needed_below(hub)
+  expect tree.end_sleep(mouse) == hub
+  expect tree.budget(hub) >= 0 and not tree.is_needed_below(hub)
+}
+
+test "a bus gets what's left of the tightest limit below it" {
+  tree = sleeping_desk()
+  expect tree.budget(hub) == 50 and tree.budget(root) == 20
+  expect not [root, hub, pen, mouse].any(id => tree.must_wake(id))
+}
+
+test "holding a device calls for every bus above it, from the top down" {
+  var tree = sleeping_desk()
+  expect tree.hold(mouse, true) == root
+  expect not tree.must_wake(pen)
+  for id in [root, hub, mouse] {
+    expect [root, hub, mouse].filter(it => tree.must_wake(it) and tree.is_bus_powered(it)) == [id]
+    tree.begin_wake(id)
+    tree.end_wake(id)
+  }
+
+  tree.begin_access(mouse)
+  expect tree.phase(mouse) == :busy
+}
+
+test "only the children that are needed are listed" {
+  var tree = sleeping_desk()
+  expect tree.next_needed_child(hub, none) is none
+  _ = tree.hold(mouse, true)
+  expect tree.next_needed_child(hub, none) == mouse
+  _ = tree.hold(pen, true)
+  expect tree.next_needed_child(hub, none) == pen
+  expect tree.next_needed_child(hub, pen) == mouse and tree.next_needed_child(hub, mouse) is none
+}
