@@ -1,0 +1,90 @@
+// A tiny histogram of one device's idle gaps, in microseconds.
+//
+// There are two buckets for each doubling, which start at 0, 1, 2, 3, 4, 6, 8, 12, 16 and so on. A
+// gap is taken to be as short as its bucket allows, so what sleeping would gain is never
+// overstated.
+
+const bucket_count = 64
+
+// Gaps beyond this, which is about 71 minutes, share the last bucket.
+const histogram_end = 1 << 32
+
+// When the counts add up to this, they're halved, so that old habits fade.
+const memory = 128
+
+type Bucket = Int where 0 <= it < bucket_count
+
+// Bit b of `occupied` is set if bucket b has a count.
+pub type Gaps { counts: [u8; bucket_count], total: Size, occupied: u64 }
+
+// When to sleep, counted from the start of a gap, and what that would have gained over the recorded
+// gaps. The gain is the time spent asleep beyond breaking even, less what the short gaps lost.
+pub data Wait { until: Int, gain: Int }
+
+pub fn Gaps.new() -> Gaps { Gaps { counts: [0; bucket_count], total: 0, occupied: 0 } }
+
+pub fn Gaps.record(edit self, gap: Int) {
+  require gap >= 0
+
+  bucket = bucket_of(gap)
+  @counts[bucket] += 1
+  @occupied |= u64(1) << bucket
+  @total += 1
+  if @total == memory { @halve() }
+}
+
+fn Gaps.halve(edit self) {
+  @total = 0
+  @occupied = 0
+  for bucket in 0..bucket_count {
+    @counts[bucket] /= 2
+    @total += @counts[bucket]
+    @occupied |= u64(Int(@counts[bucket] > 0)) << bucket
+  }
+}
+
+// A gap that has lasted this long has outlasted the buckets of all that are remembered.
+pub fn Gaps.horizon(self) -> Int { bucket_start(@occupied.bit_width()) }
+
+// Finds the best time to enter a state that repays its cost after `break_even`, in a gap that has
+// already lasted for `idle`. Waiting gives up some sleep, but lets the short gaps of a burst pass
+// for free. Returns none if no time would have gained anything.
+pub fn Gaps.best_wait(self, idle: Int, break_even: Int) -> Wait? {
+  require idle >= 0, break_even >= 0
+
+  horizon = @horizon()
+  if idle >= horizon or break_even >= horizon { return none }
+
+  // The only times worth trying are now and the end of a bucket. Going down from the longest gaps,
+  // `count` and `length` cover those that would still be going at that time.
+  current = bucket_of(idle)
+  var remaining = (@occupied >> current) << current, count = 0, length = 0
+  var best = Wait { until: 0, gain: 0 }
+  while remaining != 0 {
+    bucket = remaining.bit_width() - 1
+    remaining ^= u64(1) << bucket
+    count += @counts[bucket]
+    length += Int(@counts[bucket]) * max(bucket_start(bucket), idle)
+
+    until = max(bucket_start(remaining.bit_width()), idle)
+    gain = length - count * (until + break_even)
+    if gain >= best.gain { best = Wait { until, gain } }
+  }
+
+  if best.gain > 0 { best } else { none }
+}
+
+fn bucket_of(gap: Int) -> Bucket {
+  require gap >= 0
+
+  if gap < 2 { return gap }
+  if gap >= histogram_end { return bucket_count - 1 }
+  doublings = u64(gap).bit_width() - 2
+  2 * doublings + (gap >> doublings)
+}
+
+fn bucket_start(bucket: Int) -> Int {
+  require 0 <= bucket <= bucket_count
+
+  if bucket < 2 { bucket } else { (2 + bucket % 2) << (bucket / 2 - 1) }
+}

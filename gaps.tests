@@ -1,0 +1,82 @@
+fn gaps_of(lengths: [Int]) -> Gaps {
+  var gaps = Gaps.new()
+  for length in lengths { gaps.record(length) }
+  gaps
+}
+
+test "with steady long gaps, it's best to sleep at once" {
+  expect gaps_of([1024, 1024]).best_wait(0, 24) == Wait { until: 0, gain: 2000 }
+}
+
+test "a gap that only breaks even isn't worth it" {
+  expect gaps_of([1024]).best_wait(0, 1024) is none
+  expect Gaps.new().best_wait(0, 0) is none
+}
+
+test "it waits out the short gaps of a burst" {
+  expect gaps_of([8, 8, 8, 8, 4096]).best_wait(0, 100) == Wait { until: 12, gain: 3984 }
+}
+
+test "an old habit is forgotten" {
+  var gaps = gaps_of(List.filled(1000, 4096))
+  expect gaps.horizon() == 6144
+  for _ in 0..500 { gaps.record(8) }
+  expect gaps.horizon() == 12
+}
+
+test "huge times don't overflow" {
+  gaps = gaps_of(List.filled(127, Int.max_value()))
+  expect gaps.best_wait(0, 0) == Wait { until: 0, gain: 127 * (3 << 30) }
+  expect gaps.best_wait(0, Int.max_value()) is none
+  expect gaps.best_wait(Int.max_value(), 0) is none
+}
+
+// The plain version keeps a count beside each edge, and tries every edge against every count.
+
+fn plain_edges() -> List<Int> {
+  var edges: List<Int> = [0, 1]
+  for power in 0..31 { edges.extend([2 << power, 3 << power]) }
+  edges + [1 << 32]
+}
+
+fn plain_counts(lengths: [Int]) -> List<Int> {
+  starts = plain_edges()
+  var counts = List.filled(64, 0)
+  for length in lengths {
+    counts[starts[..64].count(start => start <= length) - 1] += 1
+    if counts.sum() == 128 { counts = counts.map(count => count / 2) }
+  }
+
+  counts
+}
+
+fn plain_best_wait(counts: [Int], idle: Int, break_even: Int) -> Wait? {
+  edges = plain_edges()
+  var best: Wait? = none
+  for edge in edges {
+    until = max(edge, idle)
+    var gain = 0
+    for bucket, count in counts {
+      if edges[bucket + 1] > until { gain += count * (max(edges[bucket] - until, 0) - break_even) }
+    }
+
+    if gain > (best?.gain else 0) { best = Wait { until, gain } }
+  }
+
+  best
+}
+
+// A time of any magnitude, from nothing to beyond the last bucket.
+data Length { digits: u8, shift: Int where 0 <= it <= 28 }
+
+fn Length.micros(self) -> Int { Int(@digits) << @shift }
+
+test "it agrees with the plain version" (runs: List<(Length, u8)>, idle: Length, cost: Length) {
+  lengths = runs.flat_map(((length, repeats)) => List.filled(repeats % 70, length.micros()))
+  gaps = gaps_of(lengths)
+  counts = plain_counts(lengths)
+  expect gaps.horizon() == plain_edges()[(counts.find_last_where(n => n > 0) else -1) + 1]
+  for elapsed in [0, idle.micros()] {
+    expect gaps.best_wait(elapsed, cost.micros()) == plain_best_wait(counts, elapsed, cost.micros())
+  }
+}
