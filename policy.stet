@@ -1,0 +1,83 @@
+// Chooses which state an idle device should sleep in, and when. Times are in microseconds, and
+// energy is in picojoules, which is microwatts times microseconds.
+
+import ./board { Device, SleepState }
+import ./gaps { Gaps }
+
+// Later than any time that the clock can reach.
+const too_long = 1 << 61
+
+// A state that a device could go to, with its arithmetic done in advance.
+pub data Choice {
+  state: Size,
+  microwatts_saved: u32,
+  // How long the device has to stay idle to repay the cost.
+  break_even: Int where 0 <= it <= too_long,
+  // The longest that a request could wait for it, which is a whole shutdown and a wake.
+  latency: Int,
+}
+
+// `after` counts from the start of the idle gap.
+pub data Plan { state: Size, after: Int }
+
+// The choices of a device that's on, from the lightest to the deepest.
+pub fn choices_when_on(device: Device) -> List<Choice> {
+  List.filled_by(device.states.size, state => choice(device, state, device.microwatts))
+}
+
+fn choice(device: Device, index: Size, present_microwatts: u32) -> Choice {
+  state = device.states[index]
+  microwatts_saved = present_microwatts - state.microwatts
+  cost = round_trip_cost(device, state)
+  break_even = Int(min((cost + microwatts_saved - 1) / microwatts_saved, too_long))
+  Choice { state: index, microwatts_saved, break_even, latency: latency(state) }
+}
+
+fn latency(state: SleepState) -> Int { state.entry_time.micros() + state.wake_time.micros() }
+
+// What entering a state and waking cost, over having been in that state the whole time.
+fn round_trip_cost(device: Device, state: SleepState) -> i128 {
+  i128(latency(state)) * (device.microwatts - state.microwatts) + i128(state.nanojoules) * 1000
+}
+
+// Plans the rest of a gap that has lasted for `idle`. Returns none if no choice fits the budget.
+pub fn plan(choices: [Choice], gaps: Gaps, idle: Int, budget: Int) -> Plan? {
+  claim (result is none) == choices.all(choice => choice.latency > budget)
+  claim if result is some(chosen) {
+    choices.any(choice => choice.state == chosen.state and choice.latency <= budget)
+  }
+
+  plan_from_history(choices, gaps, idle, budget) else plan_by_timeout(choices, gaps, idle, budget)
+}
+
+// The state and time that would have saved the most in the recorded gaps, if any would have saved.
+fn plan_from_history(choices: [Choice], gaps: Gaps, idle: Int, budget: Int) -> Plan? {
+  var best: Plan? = none, best_saving: i128 = 0
+  for choice in choices {
+    if choice.latency > budget { continue }
+    wait = gaps.best_wait(idle, choice.break_even) else continue
+    saving = i128(wait.gain) * choice.microwatts_saved
+    if saving >= best_saving {
+      best = Plan { state: choice.state, after: wait.until }
+      best_saving = saving
+    }
+  }
+
+  best
+}
+
+// History gives no reason to sleep, but this gap may be the one that never ends. Once it has
+// outlasted the recorded ones, guess that it will last as long again, and take the deepest state
+// that would repay.
+fn plan_by_timeout(choices: [Choice], gaps: Gaps, idle: Int, budget: Int) -> Plan? {
+  earliest = max(idle, gaps.horizon())
+  var best: Plan? = none
+  for choice in choices {
+    after = max(earliest, choice.break_even)
+    if choice.latency <= budget and after <= (best?.after else after) {
+      best = Plan { state: choice.state, after }
+    }
+  }
+
+  best
+}

@@ -1,0 +1,65 @@
+const nap = 0
+const off = 1
+const no_limit = 1 << 60
+
+// A nap breaks even after 20us. Off does after 1,200us, and saves more than a nap after 2,380us.
+fn radio() -> Device {
+  Device {
+    name: "radio",
+    microwatts: 1000,
+    states: [
+      SleepState { name: "nap", microwatts: 500, entry_time: 10us, wake_time: 10us },
+      SleepState {
+        name: "off",
+        microwatts: 0,
+        entry_time: 50us,
+        wake_time: 150us,
+        nanojoules: 1000,
+      },
+    ],
+  }
+}
+
+fn plan_after(lengths: [Int], idle: Int = 0, budget: Int = no_limit) -> Plan? {
+  var gaps = Gaps.new()
+  for length in lengths { gaps.record(length) }
+  plan(choices_when_on(radio()), gaps, idle, budget)
+}
+
+expect choices_when_on(radio()).map(choice => choice.break_even) == [20, 1200]
+
+test "longer gaps earn a deeper state" {
+  expect plan_after([100, 100]) == Plan { state: nap, after: 0 }
+  expect plan_after([5000, 5000]) == Plan { state: off, after: 0 }
+}
+
+test "a deep state that would repay still loses to a light one that saves more" {
+  expect plan_after([2048]) == Plan { state: nap, after: 0 }
+}
+
+test "a state has to fit the budget, with its entry time" {
+  expect plan_after([5000], budget: 200) == Plan { state: off, after: 0 }
+  expect plan_after([5000], budget: 199) == Plan { state: nap, after: 0 }
+  expect plan_after([5000], budget: 19) is none
+}
+
+test "with no history, it waits until a state would have repaid" {
+  expect plan_after([]) == Plan { state: nap, after: 20 }
+  expect plan_after([], idle: 1200) == Plan { state: off, after: 1200 }
+}
+
+test "gaps that are too short to repay are sat out" {
+  // These are longer than 20us, but their bucket runs from 16us to 24us.
+  expect plan_after([22, 22]) == Plan { state: nap, after: 24 }
+}
+
+test "a state that would take longer than all time to repay is never due" {
+  state = SleepState { name: "", microwatts: 0, entry_time: 0s, wake_time: 0s, nanojoules: 1 << 56 }
+  choices = choices_when_on(Device { name: "", microwatts: 1, states: [state] })
+  expect plan(choices, Gaps.new(), 0, no_limit) == Plan { state: 0, after: too_long }
+}
+
+test "with a steady gap, a state that's entered always repays" (gap: u16) {
+  chosen = plan_after(List.filled(5, Int(gap))) else panic("there's no limit")
+  expect chosen.after > gap or gap - chosen.after > [20, 1200][chosen.state]
+}
