@@ -3,6 +3,7 @@
 pub module
 
 import ./board
+import ./manager
 
 pub type BadDevice = board.BadDevice
 pub type Board = board.Board
@@ -10,3 +11,7 @@ pub type Device = board.Device
 pub type DeviceId = board.DeviceId
 pub type SleepState = board.SleepState
 pub type Span = board.Span
+
+pub type Action<Request: Owned> = manager.Action<Request>
+pub type Event<Request: Owned> = manager.Event<Request>
+pub type Manager<Request: Owned> = manager.Manager<Request>

@@ -1,0 +1,175 @@
+// Runs a board in simulated time. Each device has one timer, for the next thing that it will do,
+// and each call of `next` fires the earliest.
+
+import ./board { Board, DeviceId, Span }
+import ./governor { Governor }
+import ./min_tree { MinTree }
+import ./tree { Tree }
+
+const no_timer = Int.max_value()
+
+pub type Action<Request: Owned> =
+  | start(Request)
+  | finish
+  | begin_sleep(Size)  // This is a position in the device's `states`.
+  | end_sleep
+  | begin_wake
+  | end_wake
+
+pub data Event<Request: Owned> { at: Span, device: DeviceId, action: Action<Request> }
+
+type Job<Request: Owned> { request: Request, service_time: Span }
+
+// A Request is whatever the caller wants to be handed back when its device is ready for it.
+pub type Manager<Request: Owned> {
+  pub readonly board: Board,
+  // The time since the manager was made.
+  pub readonly now: Span,
+  tree: Tree,
+  timers: MinTree,
+  governors: List<Governor>,
+  queues: List<Deque<Job<Request>>>,
+  // The state that each device last entered.
+  states: List<Size>,
+}
+
+// Every device starts on and idle, at time 0.
+pub fn Manager.new(take board: Board) -> Manager<Request> {
+  count = board.devices.size
+  var manager = Manager<Request> {
+    now: 0s,
+    tree: Tree.new(board),
+    timers: MinTree.filled(count, no_timer),
+    governors: board.devices.map(device => Governor.new(device)),
+    queues: List.filled_by(count, _ => Deque<Job<Request>>()),
+    states: List.filled(count, Size(0)),
+    board,
+  }
+
+  for id in 0..count { manager.reschedule(id) }
+  manager
+}
+
+// Adds a request that arrives now, and that will keep its device busy for `service_time`. It's held
+// until the device and its buses are on, and the device's earlier requests have finished.
+pub fn Manager.submit(edit self, device: DeviceId, take request: Request, service_time: Span) {
+  require Int(device) < @board.devices.size
+
+  id = Int(device)
+  had_work = @has_work(id)
+  @queues[id].push_back(Job { request, service_time })
+  if not had_work { @hold(id, true) }
+}
+
+// Moves the clock to the next event and returns it. If there's none up to and including `until`, it
+// moves the clock there and returns none. Of two events that are due together, the one whose device
+// was added first comes first.
+pub fn Manager.next(edit self, until: Span) -> Event<Request>? {
+  require until >= @now
+
+  if @timers.smallest() > until.micros() {
+    @now = until
+    return none
+  }
+
+  @now = @timers.smallest() * 1us
+  id = @timers.first_smallest()
+  action = @fire(id)
+  Event { at: @now, device: DeviceId(id), action }
+}
+
+fn Manager.fire(edit self, id: Int) -> Action<Request> {
+  match @tree.phase(id) {
+    :on => if @queues[id].pop_front() is some(job) { @start(id, job) } else { @begin_sleep(id) }
+    :busy => @finish(id)
+    :entering => @end_sleep(id)
+    :asleep => @begin_wake(id)
+    :waking => @end_wake(id)
+  }
+}
+
+fn Manager.start(edit self, id: Int, take job: Job<Request>) -> Action<Request> {
+  @tree.begin_access(id)
+  @set_timer(id, job.service_time)
+  :start(take job.request)
+}
+
+fn Manager.finish(edit self, id: Int) -> Action<Request> {
+  @tree.end_access(id)
+  @hold(id, @has_work(id))
+  :finish
+}
+
+fn Manager.begin_sleep(edit self, id: Int) -> Action<Request> {
+  index = @governors[id].planned
+  state = @board.devices[id].states[index]
+  @tree.begin_sleep(id, state.entry_time, state.wake_time)
+  @states[id] = index
+  @set_timer(id, @board.devices[id].states[index].entry_time)
+  :begin_sleep(index)
+}
+
+fn Manager.end_sleep(edit self, id: Int) -> Action<Request> {
+  highest = @tree.end_sleep(id)
+  @reschedule_up(id, highest)
+  :end_sleep
+}
+
+fn Manager.begin_wake(edit self, id: Int) -> Action<Request> {
+  @tree.begin_wake(id)
+  @set_timer(id, @board.devices[id].states[@states[id]].wake_time)
+  :begin_wake
+}
+
+fn Manager.end_wake(edit self, id: Int) -> Action<Request> {
+  @tree.end_wake(id)
+  @reschedule(id)
+
+  var previous: Int? = none
+  while @tree.next_needed_child(id, previous) is some(child) {
+    @reschedule(child)
+    previous = child
+  }
+
+  :end_wake
+}
+
+fn Manager.has_work(self, id: Int) -> Bool {
+  not @queues[id].is_empty() or @tree.phase(id) == :busy
+}
+
+fn Manager.set_timer(edit self, id: Int, delay: Span) {
+  @timers.set(id, @now.micros() + delay.micros())
+}
+
+fn Manager.hold(edit self, id: Int, is_held: Bool) {
+  highest = @tree.hold(id, is_held)
+  @reschedule_up(id, highest)
+}
+
+fn Manager.reschedule_up(edit self, lowest: Int, highest: Int) {
+  var id = lowest
+  @reschedule(id)
+  while id != highest {
+    id = @tree.bus(id) else panic("the highest device is a bus above the lowest")
+    @reschedule(id)
+  }
+}
+
+// Sets a device's timer afresh. Call it whenever its work, its budget or its bus has changed.
+fn Manager.reschedule(edit self, id: Int) {
+  now = @now.micros()
+  is_needed = @has_work(id) or @tree.is_needed_below(id)
+  if is_needed { @governors[id].mark_needed(now) }
+
+  due: Int? = match @tree.phase(id) {
+    :busy | :entering | :waking => return  // These can't be interrupted.
+    :on if not @queues[id].is_empty() => now
+    :on if is_needed => none
+    :on => @governors[id].plan_sleep(now, @tree.budget(id))
+    :asleep if @tree.must_wake(id) and @tree.is_bus_powered(id) => now
+    :asleep => none
+  }
+
+  @timers.set(id, due else no_timer)
+}

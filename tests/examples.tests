@@ -1,0 +1,158 @@
+// Small stories, with every event spelled out.
+import power { Board, Device, DeviceId, Manager, SleepState, Span }
+
+const bus = DeviceId(0)
+const sensor = DeviceId(1)
+
+// The bus's state breaks even after 50us, and the sensor's after 300us.
+fn sensor_on_bus(wake_limit: Span? = none) -> Manager<Text> {
+  gated = SleepState { name: "gated", microwatts: 0, entry_time: 20us, wake_time: 30us }
+  off = SleepState { name: "off", microwatts: 0, entry_time: 100us, wake_time: 200us }
+  manager_of([
+    Device { name: "bus", microwatts: 100, states: [gated] },
+    Device { name: "sensor", microwatts: 1000, states: [off], bus, wake_limit },
+  ])
+}
+
+fn manager_of(devices: [Device]) -> Manager<Text> {
+  var board = Board.new()
+  for device in devices {
+    _ = board.add(device) catch e { panic("{e}") }
+  }
+
+  Manager<Text>.new(board)
+}
+
+fn story(edit manager: Manager<Text>, until: Span) -> List<Text> {
+  var lines = List<Text>()
+  while manager.next(until) is some(event) {
+    device = manager.board.devices[Int(event.device)]
+    what = match event.action {
+      :start(request) => "starts {request}"
+      :finish => "finishes"
+      :begin_sleep(state) => "enters {device.states[state].name}"
+      :end_sleep => "is asleep"
+      :begin_wake => "wakes"
+      :end_wake => "is on"
+    }
+
+    lines.push("{event.at.micros()} {device.name} {what}")
+  }
+
+  lines
+}
+
+test "devices sleep from the bottom up, and wake from the top down" {
+  var manager = sensor_on_bus()
+  expect story(edit manager, 1ms) == [
+    "300 sensor enters off",
+    "400 sensor is asleep",
+    "450 bus enters gated",
+    "470 bus is asleep",
+  ]
+
+  manager.submit(sensor, "read", 5us)
+  expect story(edit manager, 1234us) == [
+    "1000 bus wakes",
+    "1030 bus is on",
+    "1030 sensor wakes",
+    "1230 sensor is on",
+    "1230 sensor starts read",
+  ]
+}
+
+test "requests that arrive halfway through a shutdown are held and replayed in order" {
+  var manager = sensor_on_bus()
+  expect story(edit manager, 350us) == ["300 sensor enters off"]
+  manager.submit(sensor, "a", 5us)
+  manager.submit(sensor, "b", 0us)
+  expect story(edit manager, 500us) == ["400 sensor is asleep", "400 sensor wakes"]
+  manager.submit(sensor, "c", 5us)
+  expect story(edit manager, 700us) == [
+    "600 sensor is on",
+    "600 sensor starts a",
+    "605 sensor finishes",
+    "605 sensor starts b",
+    "605 sensor finishes",
+    "605 sensor starts c",
+    "610 sensor finishes",
+  ]
+}
+
+test "a request is held while its bus is shutting down" {
+  var manager = sensor_on_bus()
+  _ = story(edit manager, 460us)
+  manager.submit(sensor, "read", 5us)
+  expect story(edit manager, 700us) == [
+    "470 bus is asleep",
+    "470 bus wakes",
+    "500 bus is on",
+    "500 sensor wakes",
+    "700 sensor is on",
+    "700 sensor starts read",
+  ]
+}
+
+test "a request for a bus doesn't wake its devices" {
+  var manager = sensor_on_bus()
+  _ = story(edit manager, 1ms)
+  manager.submit(bus, "scan", 5us)
+  expect story(edit manager, 1s) == [
+    "1000 bus wakes",
+    "1030 bus is on",
+    "1030 bus starts scan",
+    "1035 bus finishes",
+    "1035 bus enters gated",
+    "1055 bus is asleep",
+  ]
+}
+
+// Counts the devices that go to sleep when nothing happens.
+fn sleepers(wake_limit: Span) -> Int {
+  var manager = sensor_on_bus(wake_limit)
+  story(edit manager, 1s).count(line => line.contains("enters"))
+}
+
+test "a limit covers the bus too" {
+  expect sleepers(299us) == 0 and sleepers(300us) == 2
+
+  // A sensor that shuts down instantly leaves nothing over for its bus.
+  off = SleepState { name: "off", microwatts: 0, entry_time: 0us, wake_time: 200us }
+  for (limit, last) in [(249us, "200 sensor is asleep"), (250us, "270 bus is asleep")] {
+    var manager = manager_of([
+      sensor_on_bus().board.devices[0],
+      Device { name: "sensor", microwatts: 1000, states: [off], bus, wake_limit: limit },
+    ])
+
+    expect story(edit manager, 1s).last() == last
+  }
+}
+
+test "after long gaps it sleeps at once, and when they turn short it stops" {
+  var manager = sensor_on_bus()
+  _ = story(edit manager, 1ms)
+  manager.submit(sensor, "read", 5us)
+  expect story(edit manager, 1400us).has("1235 sensor enters off")
+
+  var sleeps = 0
+  for _ in 0..100 {
+    manager.submit(sensor, "read", 5us)
+    sleeps += story(edit manager, manager.now + 200us).count(line => line.contains("sensor enters"))
+  }
+
+  // It takes one sleep to learn that gaps can be short, and one to learn how short.
+  expect sleeps == 2
+}
+
+test "an empty board only keeps time" {
+  var manager = manager_of([])
+  expect manager.next(1s) is none and manager.now == 1s
+}
+
+test "a request that would end after the end of time never finishes" {
+  var manager = sensor_on_bus()
+  end = (1 << 60) * 1us
+  _ = story(edit manager, 1us)
+  manager.submit(sensor, "forever", end)
+  expect story(edit manager, end) == ["1 sensor starts forever"]
+}
