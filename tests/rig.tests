@@ -1,0 +1,160 @@
+// A plain model of the hardware, written from the spec. It follows a manager's events, and fails
+// the test at the first one that breaks a rule. It works everything out afresh by walking the
+// board.
+import power { Board, DeviceId, Event, Manager, Span }
+
+type Status = on | busy | entering | asleep | waking
+
+data Pending { number: Int, service_time: Span }
+
+data Part {
+  status: Status = :on,
+  state: Size = 0,
+  // When the request, the shutdown or the wake that's under way has to end.
+  ends_at: Duration = 0s,
+  limit: Span?,
+  queue: List<Pending> = [],
+  // When the device has to be on, for the requests that are waiting.
+  deadline: Duration? = none,
+}
+
+pub type Rig {
+  manager: Manager<Int>,
+  board: Board,
+  parts: List<Part>,
+  pub readonly now: Span,
+  submitted: Int,
+}
+
+pub fn Rig.new(board: Board) -> Rig {
+  parts = board.devices.map(device => Part { limit: device.wake_limit })
+  Rig { manager: Manager<Int>.new(board), board, parts, now: 0s, submitted: 0 }
+}
+
+pub fn Rig.submit(edit self, id: Int, service_time: Span) {
+  @manager.submit(DeviceId(id), @submitted, service_time)
+  if not @is_on(id) and @parts[id].deadline is none and @parts[id].limit is some(limit) {
+    @parts[id].deadline = @now + limit
+  }
+
+  @parts[id].queue.push(Pending { number: @submitted, service_time })
+  @submitted += 1
+}
+
+pub fn Rig.wait(edit self, time: Span) {
+  until = @now + time
+  while @step(until) {}
+}
+
+// Follows one event, so that the caller can act between two that are due together.
+pub fn Rig.step(edit self, until: Span) -> Bool {
+  event = @manager.next(until)
+  at = event?.at else until
+  expect @now <= at <= until and @manager.now == at
+  if at > @now { @pass_time(at) }
+  if event is some(it) { @follow(it) }
+  event is not none
+}
+
+// Leaves the board alone for longer than any test's timeouts.
+pub fn Rig.settle(edit self) {
+  @wait(1000h)
+  expect @parts.all(part => part.queue.is_empty() and part.status is :on | :asleep)
+}
+
+fn Rig.pass_time(edit self, until: Span) {
+  for id, part in @parts {
+    if part.status is :busy | :entering | :waking { expect until <= part.ends_at }
+    if part.deadline is some(deadline) { expect until <= deadline }
+
+    // A request only ever waits for something that's under way.
+    if not part.queue.is_empty() {
+      expect part.status == :busy or @path(id).any(it => @parts[it].status is :entering | :waking)
+    }
+  }
+
+  @now = until
+}
+
+fn Rig.follow(edit self, event: Event<Int>) {
+  id = Int(event.device)
+  states = @board.devices[id].states
+
+  // Changing a device's state takes its buses, just as a request does.
+  expect @path(id)[1..].all(bus => @is_on(bus))
+
+  match event.action {
+    :start(number) => {
+      expect not @parts[id].queue.is_empty()
+      pending = @parts[id].queue.remove(0)
+      expect number == pending.number
+      @begin(id, :on, :busy, pending.service_time)
+    }
+    :finish => @end(id, :busy, :on)
+    :begin_sleep(state) => {
+      expect @may_enter(id, state)
+      @parts[id].state = state
+      @begin(id, :on, :entering, states[state].entry_time)
+    }
+    :end_sleep => @end(id, :entering, :asleep)
+    :begin_wake => {
+      expect @has_reason_to_wake(id)
+      @begin(id, :asleep, :waking, states[@parts[id].state].wake_time)
+    }
+    :end_wake => {
+      @end(id, :waking, :on)
+      @parts[id].deadline = none
+    }
+  }
+}
+
+fn Rig.begin(edit self, id: Int, before: Status, after: Status, time: Span) {
+  expect @parts[id].status == before
+  @parts[id].status = after
+  @parts[id].ends_at = @now + time
+}
+
+fn Rig.end(edit self, id: Int, before: Status, after: Status) {
+  expect @parts[id].status == before and @parts[id].ends_at == @now
+  @parts[id].status = after
+}
+
+fn Rig.is_on(self, id: Int) -> Bool { @parts[id].status is :on | :busy }
+
+// The device, and then each bus above it.
+fn Rig.path(self, id: Int) -> List<Int> {
+  var path: List<Int> = [id]
+  while @board.devices[path[path.size - 1]].bus is some(bus) { path.push(Int(bus)) }
+  path
+}
+
+// The device, and all that's below it.
+fn Rig.subtree(self, top: Int) -> List<Int> {
+  List.filled_by(@parts.size, id => id).filter(id => @path(id).has(top))
+}
+
+// Whether every limit at or below `top` is met if it takes `time` to come on.
+fn Rig.meets_limits(self, top: Int, time: Duration) -> Bool {
+  for id in @subtree(top) {
+    var total = time
+    for between in @path(id) {
+      if between == top { break }
+      total += @board.devices[between].states[@parts[between].state].wake_time
+    }
+
+    if @parts[id].limit is some(limit) and total > limit { return false }
+  }
+
+  true
+}
+
+fn Rig.may_enter(self, top: Int, index: Int) -> Bool {
+  state = @board.devices[top].states[index]
+  @subtree(top)
+      .all(id => @parts[id].queue.is_empty() and (id == top or @parts[id].status == :asleep))
+    and @meets_limits(top, state.entry_time + state.wake_time)
+}
+
+fn Rig.has_reason_to_wake(self, top: Int) -> Bool {
+  @subtree(top).any(id => not @parts[id].queue.is_empty())
+}
