@@ -40,7 +40,7 @@ pub fn Manager.new(take board: Board) -> Manager<Request> {
     now: 0s,
     tree: Tree.new(board),
     timers: MinTree.filled(count, no_timer),
-    governors: board.devices.map(device => Governor.new(device)),
+    governors: governor.for_board(board),
     queues: List.filled_by(count, _ => Deque<Job<Request>>()),
     states: List.filled(count, Size(0)),
     board,
@@ -67,23 +67,29 @@ pub fn Manager.submit(edit self, device: DeviceId, take request: Request, servic
 pub fn Manager.next(edit self, until: Span) -> Event<Request>? {
   require until >= @now
 
-  if @timers.smallest() > until.micros() {
-    @now = until
-    return none
+  while @timers.smallest() <= until.micros() {
+    @now = @timers.smallest() * 1us
+    id = @timers.first_smallest()
+    action = @fire(id) else continue
+    return Event { at: @now, device: DeviceId(id), action }
   }
 
-  @now = @timers.smallest() * 1us
-  id = @timers.first_smallest()
-  action = @fire(id)
-  Event { at: @now, device: DeviceId(id), action }
+  @now = until
+  none
 }
 
-fn Manager.fire(edit self, id: Int) -> Action<Request> {
+// Returns none if the timer only led to a decision, and nothing has happened to the device yet.
+fn Manager.fire(edit self, id: Int) -> Action<Request>? {
   match @tree.phase(id) {
     :on => if @queues[id].pop_front() is some(job) { @start(id, job) } else { @begin_sleep(id) }
     :busy => @finish(id)
     :entering => @end_sleep(id)
-    :asleep => @begin_wake(id)
+    :asleep if @tree.must_wake(id) => @begin_wake(id)
+    :asleep => {
+      @governors[id].begin_deepening()
+      @hold(id, true)
+      none
+    }
     :waking => @end_wake(id)
   }
 }
@@ -123,7 +129,7 @@ fn Manager.begin_wake(edit self, id: Int) -> Action<Request> {
 
 fn Manager.end_wake(edit self, id: Int) -> Action<Request> {
   @tree.end_wake(id)
-  @reschedule(id)
+  @hold(id, @has_work(id))  // If it was only held so that it would wake, this lets it go.
 
   var previous: Int? = none
   while @tree.next_needed_child(id, previous) is some(child) {
@@ -167,8 +173,8 @@ fn Manager.reschedule(edit self, id: Int) {
     :on if not @queues[id].is_empty() => now
     :on if is_needed => none
     :on => @governors[id].plan_sleep(now, @tree.budget(id))
-    :asleep if @tree.must_wake(id) and @tree.is_bus_powered(id) => now
-    :asleep => none
+    :asleep if @tree.must_wake(id) => if @tree.is_bus_powered(id) { now } else { none }
+    :asleep => @governors[id].plan_deepening(@states[id], now, @tree.budget(id))
   }
 
   @timers.set(id, due else no_timer)

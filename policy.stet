@@ -20,15 +20,43 @@ pub data Choice {
 // `after` counts from the start of the idle gap.
 pub data Plan { state: Size, after: Int }
 
-// The choices of a device that's on, from the lightest to the deepest.
-pub fn choices_when_on(device: Device) -> List<Choice> {
-  List.filled_by(device.states.size, state => choice(device, state, device.microwatts))
+// An estimate of what it takes to wake all the buses above a device from their deepest states: an
+// energy, and then a power for as long as they're kept on.
+pub data BusCost { energy: i128 = 0, microwatts: Int = 0 }
+
+// The cost for the devices below `bus`, where self is the cost for `bus` itself.
+pub fn BusCost.including(self, bus: Device) -> BusCost {
+  deepest = bus.states.last() else return BusCost {}  // This bus keeps those above it on.
+  BusCost {
+    energy: @over(latency(deepest)) + round_trip_cost(bus, deepest),
+    microwatts: @microwatts + (bus.microwatts - deepest.microwatts),
+  }
 }
 
-fn choice(device: Device, index: Size, present_microwatts: u32) -> Choice {
+fn BusCost.over(self, time: Int) -> i128 { @energy + i128(@microwatts) * time }
+
+// The choices of a device that's on, from the lightest to the deepest.
+pub fn choices_when_on(device: Device) -> List<Choice> {
+  List.filled_by(device.states.size, index => choice(device, index, device.microwatts, 0))
+}
+
+// The choices of a device that's asleep in `present`. It can only reach a deeper state by waking
+// first, and that wakes its buses too.
+pub fn choices_when_asleep(device: Device, present: Size, buses: BusCost) -> List<Choice> {
+  lighter = device.states[present]
+  var choices = List<Choice>()
+  for index in present + 1..device.states.size {
+    time = lighter.wake_time.micros() + device.states[index].entry_time.micros()
+    choices.push(choice(device, index, lighter.microwatts, buses.over(time)))
+  }
+
+  choices
+}
+
+fn choice(device: Device, index: Size, present_microwatts: u32, bus_cost: i128) -> Choice {
   state = device.states[index]
   microwatts_saved = present_microwatts - state.microwatts
-  cost = round_trip_cost(device, state)
+  cost = round_trip_cost(device, state) + bus_cost
   break_even = Int(min((cost + microwatts_saved - 1) / microwatts_saved, too_long))
   Choice { state: index, microwatts_saved, break_even, latency: latency(state) }
 }

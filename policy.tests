@@ -28,6 +28,17 @@ fn plan_after(lengths: [Int], idle: Int = 0, budget: Int = no_limit) -> Plan? {
 
 expect choices_when_on(radio()).map(choice => choice.break_even) == [20, 1200]
 
+test "going deeper has to repay waking the buses too" {
+  expect choices_when_asleep(radio(), nap, BusCost {}).map(choice => choice.break_even) == [2400]
+  expect choices_when_asleep(radio(), off, BusCost {}).is_empty()
+
+  // As a bus, the radio costs 1,200,000pJ, and 1,000uW for the 60us that the move takes.
+  buses = BusCost {}.including(radio())
+  expect choices_when_asleep(radio(), nap, buses).map(choice => choice.break_even) == [4920]
+  expect buses.including(radio()) == BusCost { energy: 2_600_000, microwatts: 2000 }
+  expect buses.including(Device { ..radio(), states: [] }) == BusCost {}
+}
+
 test "longer gaps earn a deeper state" {
   expect plan_after([100, 100]) == Plan { state: nap, after: 0 }
   expect plan_after([5000, 5000]) == Plan { state: off, after: 0 }

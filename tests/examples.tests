@@ -144,6 +144,39 @@ test "after long gaps it sleeps at once, and when they turn short it stops" {
   expect sleeps == 2
 }
 
+// A nap breaks even after 20us. Moving from there to off does after 422us, with the bus's share.
+fn napping_sensor() -> Manager<Text> {
+  devices = copy sensor_on_bus().board.devices
+  nap = SleepState { name: "nap", microwatts: 250, entry_time: 10us, wake_time: 10us }
+  off = SleepState { name: "off", microwatts: 0, entry_time: 45us, wake_time: 50us }
+  manager_of([devices[0], Device { ..devices[1], states: [nap, off] }])
+}
+
+test "a nap that goes on and on becomes a deep sleep, by way of the bus" {
+  var manager = napping_sensor()
+  expect story(edit manager, 1h) == [
+    "20 sensor enters nap",
+    "30 sensor is asleep",
+    "80 bus enters gated",
+    "100 bus is asleep",
+    "422 bus wakes",
+    "452 bus is on",
+    "452 sensor wakes",
+    "462 sensor is on",
+    "462 sensor enters off",
+    "507 sensor is asleep",
+    "507 bus enters gated",
+    "527 bus is asleep",
+  ]
+}
+
+test "a request that arrives on the way to a deeper state runs first" {
+  var manager = napping_sensor()
+  _ = story(edit manager, 430us)
+  manager.submit(sensor, "read", 5us)
+  expect story(edit manager, 462us).last() == "462 sensor starts read"
+}
+
 test "an empty board only keeps time" {
   var manager = manager_of([])
   expect manager.next(1s) is none and manager.now == 1s

@@ -16,6 +16,8 @@ data Part {
   queue: List<Pending> = [],
   // When the device has to be on, for the requests that are waiting.
   deadline: Duration? = none,
+  // Whether a deeper state has been open to it at any time in its present sleep.
+  could_deepen: Bool = false,
 }
 
 pub type Rig {
@@ -56,10 +58,14 @@ pub fn Rig.step(edit self, until: Span) -> Bool {
   event is not none
 }
 
-// Leaves the board alone for longer than any test's timeouts.
+// Leaves the board alone for longer than any test's timeouts, after which every request has to have
+// run, and every device has to be as deeply asleep as the limits allow.
 pub fn Rig.settle(edit self) {
   @wait(1000h)
-  expect @parts.all(part => part.queue.is_empty() and part.status is :on | :asleep)
+  for id, part in @parts {
+    expect part.queue.is_empty() and part.status is :on | :asleep
+    expect not @can_go_deeper(id)
+  }
 }
 
 fn Rig.pass_time(edit self, until: Span) {
@@ -96,7 +102,10 @@ fn Rig.follow(edit self, event: Event<Int>) {
       @parts[id].state = state
       @begin(id, :on, :entering, states[state].entry_time)
     }
-    :end_sleep => @end(id, :entering, :asleep)
+    :end_sleep => {
+      @end(id, :entering, :asleep)
+      @parts[id].could_deepen = @can_go_deeper(id)
+    }
     :begin_wake => {
       expect @has_reason_to_wake(id)
       @begin(id, :asleep, :waking, states[@parts[id].state].wake_time)
@@ -104,6 +113,7 @@ fn Rig.follow(edit self, event: Event<Int>) {
     :end_wake => {
       @end(id, :waking, :on)
       @parts[id].deadline = none
+      @parts[id].could_deepen = false
     }
   }
 }
@@ -155,6 +165,15 @@ fn Rig.may_enter(self, top: Int, index: Int) -> Bool {
     and @meets_limits(top, state.entry_time + state.wake_time)
 }
 
+fn Rig.can_go_deeper(self, id: Int) -> Bool {
+  first = if @parts[id].status == :asleep { @parts[id].state + 1 } else { 0 }
+  for state in first..@board.devices[id].states.size {
+    if @may_enter(id, state) { return true }
+  }
+
+  false
+}
+
 fn Rig.has_reason_to_wake(self, top: Int) -> Bool {
-  @subtree(top).any(id => not @parts[id].queue.is_empty())
+  @subtree(top).any(id => not @parts[id].queue.is_empty() or @parts[id].could_deepen)
 }
