@@ -6,7 +6,13 @@ import ./governor { Governor }
 import ./min_tree { MinTree }
 import ./tree { Tree }
 
+// A timer is twice its time in microseconds, plus 1 if it begins a shutdown. So a shutdown comes
+// after all else that's due at that time, any of which might call it off.
 const no_timer = Int.max_value()
+
+fn timer_at(micros: Int) -> Int { 2 * micros }
+
+fn shutdown_timer_at(micros: Int) -> Int { 2 * micros + 1 }
 
 pub type Action<Request: Owned> =
   | start(Request)
@@ -22,6 +28,7 @@ type Job<Request: Owned> { request: Request, service_time: Span }
 
 // A Request is whatever the caller wants to be handed back when its device is ready for it.
 pub type Manager<Request: Owned> {
+  // As it was given, so its wake limits are the first ones.
   pub readonly board: Board,
   // The time since the manager was made.
   pub readonly now: Span,
@@ -61,14 +68,23 @@ pub fn Manager.submit(edit self, device: DeviceId, take request: Request, servic
   if not had_work { @hold(id, true) }
 }
 
+// Replaces the device's wake limit, or lifts it. Every state that's chosen from now on meets it.
+// Whatever is already too deeply asleep is woken to choose again, and until that's done a request
+// can wait for as long as the earlier limit allowed.
+pub fn Manager.set_wake_limit(edit self, device: DeviceId, limit: Span?) {
+  require Int(device) < @board.devices.size
+
+  highest = @tree.set_limit(Int(device), limit)
+  @reschedule_up(Int(device), highest)
+}
+
 // Moves the clock to the next event and returns it. If there's none up to and including `until`, it
-// moves the clock there and returns none. Of two events that are due together, the one whose device
-// was added first comes first.
+// moves the clock there and returns none.
 pub fn Manager.next(edit self, until: Span) -> Event<Request>? {
   require until >= @now
 
-  while @timers.smallest() <= until.micros() {
-    @now = @timers.smallest() * 1us
+  while @timers.smallest() <= shutdown_timer_at(until.micros()) {
+    @now = (@timers.smallest() / 2) * 1us
     id = @timers.first_smallest()
     action = @fire(id) else continue
     return Event { at: @now, device: DeviceId(id), action }
@@ -145,7 +161,7 @@ fn Manager.has_work(self, id: Int) -> Bool {
 }
 
 fn Manager.set_timer(edit self, id: Int, delay: Span) {
-  @timers.set(id, @now.micros() + delay.micros())
+  @timers.set(id, timer_at(@now.micros() + delay.micros()))
 }
 
 fn Manager.hold(edit self, id: Int, is_held: Bool) {
@@ -168,14 +184,14 @@ fn Manager.reschedule(edit self, id: Int) {
   is_needed = @has_work(id) or @tree.is_needed_below(id)
   if is_needed { @governors[id].mark_needed(now) }
 
-  due: Int? = match @tree.phase(id) {
+  timer: Int? = match @tree.phase(id) {
     :busy | :entering | :waking => return  // These can't be interrupted.
-    :on if not @queues[id].is_empty() => now
+    :on if not @queues[id].is_empty() => timer_at(now)
     :on if is_needed => none
-    :on => @governors[id].plan_sleep(now, @tree.budget(id))
-    :asleep if @tree.must_wake(id) => if @tree.is_bus_powered(id) { now } else { none }
-    :asleep => @governors[id].plan_deepening(@states[id], now, @tree.budget(id))
+    :on => @governors[id].plan_sleep(now, @tree.budget(id)).map(shutdown_timer_at)
+    :asleep if @tree.must_wake(id) => if @tree.is_bus_powered(id) { timer_at(now) } else { none }
+    :asleep => @governors[id].plan_deepening(@states[id], now, @tree.budget(id)).map(timer_at)
   }
 
-  @timers.set(id, due else no_timer)
+  @timers.set(id, timer else no_timer)
 }

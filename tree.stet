@@ -127,6 +127,13 @@ pub fn Tree.hold(edit self, id: Int, is_held: Bool) -> Int {
   pass_up(edit @nodes, id)
 }
 
+// Whatever is now too deeply asleep must wake. Returns the highest device whose budget may have
+// changed.
+pub fn Tree.set_limit(edit self, id: Int, limit: Span?) -> Int {
+  @nodes[id].limit = limit_micros(limit)
+  pass_up(edit @nodes, id)
+}
+
 fn Node.budget(self) -> Int {
   if @is_held { needed_now } else { min(@limit, @allowances.smallest()) }
 }

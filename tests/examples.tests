@@ -177,6 +177,26 @@ test "a request that arrives on the way to a deeper state runs first" {
   expect story(edit manager, 462us).last() == "462 sensor starts read"
 }
 
+test "a tighter limit wakes only what's now too deeply asleep" {
+  var manager = sensor_on_bus()
+  _ = story(edit manager, 1ms)
+  manager.set_wake_limit(sensor, 230us)
+  expect story(edit manager, 2ms).is_empty()
+  manager.set_wake_limit(sensor, 229us)
+  expect story(edit manager, 3ms) == ["2000 bus wakes", "2030 bus is on"]
+  manager.set_wake_limit(sensor, 199us)
+  expect story(edit manager, 1h) == ["3000 sensor wakes", "3200 sensor is on"]
+}
+
+test "lifting a limit lets a device go deeper" {
+  var manager = napping_sensor()
+  manager.set_wake_limit(sensor, 20us)
+  expect story(edit manager, 1ms) == ["20 sensor enters nap", "30 sensor is asleep"]
+  manager.set_wake_limit(sensor, none)
+  expect story(edit manager, 1010us)
+    == ["1000 sensor wakes", "1010 sensor is on", "1010 sensor enters off"]
+}
+
 test "an empty board only keeps time" {
   var manager = manager_of([])
   expect manager.next(1s) is none and manager.now == 1s

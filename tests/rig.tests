@@ -13,6 +13,9 @@ data Part {
   // When the request, the shutdown or the wake that's under way has to end.
   ends_at: Duration = 0s,
   limit: Span?,
+  // The longest that a request may wait. After a limit is tightened, this stays as it was until the
+  // device and its buses have stopped changing state.
+  promise: Span?,
   queue: List<Pending> = [],
   // When the device has to be on, for the requests that are waiting.
   deadline: Duration? = none,
@@ -29,19 +32,32 @@ pub type Rig {
 }
 
 pub fn Rig.new(board: Board) -> Rig {
-  parts = board.devices.map(device => Part { limit: device.wake_limit })
+  parts = board.devices.map(device => Part { limit: device.wake_limit, promise: device.wake_limit })
   Rig { manager: Manager<Int>.new(board), board, parts, now: 0s, submitted: 0 }
 }
 
 pub fn Rig.submit(edit self, id: Int, service_time: Span) {
   @manager.submit(DeviceId(id), @submitted, service_time)
-  if not @is_on(id) and @parts[id].deadline is none and @parts[id].limit is some(limit) {
-    @parts[id].deadline = @now + limit
+  if not @is_on(id) and @parts[id].deadline is none and @parts[id].promise is some(promise) {
+    @parts[id].deadline = @now + promise
   }
 
   @parts[id].queue.push(Pending { number: @submitted, service_time })
   @submitted += 1
 }
+
+pub fn Rig.set_limit(edit self, id: Int, limit: Span?) {
+  @manager.set_wake_limit(DeviceId(id), limit)
+  @parts[id].limit = limit
+  @parts[id].promise = looser(@parts[id].promise, limit)
+  for above in @path(id) {
+    if @parts[above].status == :asleep and @can_go_deeper(above) {
+      @parts[above].could_deepen = true
+    }
+  }
+}
+
+fn looser(a: Span?, b: Span?) -> Span? { max(try a, try b) }
 
 pub fn Rig.wait(edit self, time: Span) {
   until = @now + time
@@ -69,14 +85,16 @@ pub fn Rig.settle(edit self) {
 }
 
 fn Rig.pass_time(edit self, until: Span) {
-  for id, part in @parts {
+  for id in 0..@parts.size {
+    part = @parts[id]
     if part.status is :busy | :entering | :waking { expect until <= part.ends_at }
     if part.deadline is some(deadline) { expect until <= deadline }
+    if @path(id).any(it => @parts[it].status is :entering | :waking) { continue }
 
-    // A request only ever waits for something that's under way.
-    if not part.queue.is_empty() {
-      expect part.status == :busy or @path(id).any(it => @parts[it].status is :entering | :waking)
-    }
+    // Nothing is under way, so nothing that's needed may be left waiting.
+    expect part.queue.is_empty() or part.status == :busy
+    expect not @is_too_deep(id)
+    @parts[id].promise = @parts[id].limit
   }
 
   @now = until
@@ -174,6 +192,12 @@ fn Rig.can_go_deeper(self, id: Int) -> Bool {
   false
 }
 
+fn Rig.is_too_deep(self, id: Int) -> Bool {
+  @parts[id].status == :asleep
+    and not @meets_limits(id, @board.devices[id].states[@parts[id].state].wake_time)
+}
+
 fn Rig.has_reason_to_wake(self, top: Int) -> Bool {
+  if @is_too_deep(top) { return true }
   @subtree(top).any(id => not @parts[id].queue.is_empty() or @parts[id].could_deepen)
 }

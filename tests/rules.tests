@@ -47,10 +47,11 @@ fn exercise(seed: u64, size: Int, steps: Int) {
   var rng = random.new(seed)
   var rig = Rig.new(any_board(edit rng, size))
   for _ in 0..steps {
-    match rng.below(10) {
+    match rng.below(11) {
       0..=2 => rig.submit(rng.below(size), short_time(edit rng))
       3..=4 => rig.wait(short_time(edit rng))
       5 => rig.wait(rng.below(1 << rng.below(16)) * 1us)
+      6 => rig.set_limit(rng.below(size), any_limit(edit rng))
       else => _ = rig.step(rig.now + 10ms)
     }
   }
