@@ -3,6 +3,7 @@
 
 import ./board { Board, DeviceId, Span }
 import ./governor { Governor }
+import ./meter { Meter, Report }
 import ./min_tree { MinTree }
 import ./tree { Tree }
 
@@ -35,6 +36,7 @@ pub type Manager<Request: Owned> {
   tree: Tree,
   timers: MinTree,
   governors: List<Governor>,
+  meters: List<Meter>,
   queues: List<Deque<Job<Request>>>,
   // The state that each device last entered.
   states: List<Size>,
@@ -48,6 +50,7 @@ pub fn Manager.new(take board: Board) -> Manager<Request> {
     tree: Tree.new(board),
     timers: MinTree.filled(count, no_timer),
     governors: governor.for_board(board),
+    meters: List.filled(count, Meter.new()),
     queues: List.filled_by(count, _ => Deque<Job<Request>>()),
     states: List.filled(count, Size(0)),
     board,
@@ -63,6 +66,7 @@ pub fn Manager.submit(edit self, device: DeviceId, take request: Request, servic
   require Int(device) < @board.devices.size
 
   id = Int(device)
+  @meters[id].count_request(@now, is_held: @tree.phase(id) is not (:on | :busy))
   had_work = @has_work(id)
   @queues[id].push_back(Job { request, service_time })
   if not had_work { @hold(id, true) }
@@ -92,6 +96,12 @@ pub fn Manager.next(edit self, until: Span) -> Event<Request>? {
 
   @now = until
   none
+}
+
+// Covers the time from 0 until now.
+pub fn Manager.report(self) -> Report {
+  devices = List.filled_by(@meters.size, id => @meters[id].usage(@board.devices[id], @now))
+  Report { elapsed: @now, devices }
 }
 
 // Returns none if the timer only led to a decision, and nothing has happened to the device yet.
@@ -127,23 +137,27 @@ fn Manager.begin_sleep(edit self, id: Int) -> Action<Request> {
   state = @board.devices[id].states[index]
   @tree.begin_sleep(id, state.entry_time, state.wake_time)
   @states[id] = index
+  @meters[id].begin_sleep(@board.devices[id], state)
   @set_timer(id, @board.devices[id].states[index].entry_time)
   :begin_sleep(index)
 }
 
 fn Manager.end_sleep(edit self, id: Int) -> Action<Request> {
+  @meters[id].end_sleep(@now)
   highest = @tree.end_sleep(id)
   @reschedule_up(id, highest)
   :end_sleep
 }
 
 fn Manager.begin_wake(edit self, id: Int) -> Action<Request> {
+  @meters[id].begin_wake(@now)
   @tree.begin_wake(id)
   @set_timer(id, @board.devices[id].states[@states[id]].wake_time)
   :begin_wake
 }
 
 fn Manager.end_wake(edit self, id: Int) -> Action<Request> {
+  @meters[id].end_wake(@now)
   @tree.end_wake(id)
   @hold(id, @has_work(id))  // If it was only held so that it would wake, this lets it go.
 

@@ -4,6 +4,7 @@ pub module
 
 import ./board
 import ./manager
+import ./meter
 
 pub type BadDevice = board.BadDevice
 pub type Board = board.Board
@@ -15,3 +16,6 @@ pub type Span = board.Span
 pub type Action<Request: Owned> = manager.Action<Request>
 pub type Event<Request: Owned> = manager.Event<Request>
 pub type Manager<Request: Owned> = manager.Manager<Request>
+
+pub type Report = meter.Report
+pub type Usage = meter.Usage

@@ -197,9 +197,40 @@ test "lifting a limit lets a device go deeper" {
     == ["1000 sensor wakes", "1010 sensor is on", "1010 sensor enters off"]
 }
 
+test "the report compares what was used with leaving everything on" {
+  var manager = sensor_on_bus()
+  _ = story(edit manager, 1s)
+  manager.submit(sensor, "read", 100ms)
+  _ = story(edit manager, 2s)
+
+  // The sensor is up for 400us at first, and then to wake, to read and to enter its state again.
+  expect manager.report().devices[1].picojoules == 1000 * (400 + 200 + 100_000 + 100)
+  expect "{manager.report()}".lines() == [
+    "device  used mJ  always on mJ  saved  sleeps  requests  held  longest wait",
+    "bus       0.010         0.200  95.0%       2         0     0            0s",
+    "sensor    0.101         2.000  95.0%       2         1     1        0.23ms",
+    "total     0.111         2.200  95.0%",
+  ]
+}
+
+test "the report shows a loss when a sleep hasn't paid" {
+  off = SleepState { name: "off", microwatts: 0, entry_time: 0s, wake_time: 0s, nanojoules: 1000 }
+  var manager = manager_of([Device { name: "lamp", microwatts: 1000, states: [off] }])
+  expect story(edit manager, 1ms) == ["1000 lamp enters off", "1000 lamp is asleep"]
+  expect "{manager.report()}".lines().last() == "total     0.002         0.001  -100.0%"
+}
+
+test "the largest power for the longest time doesn't overflow" {
+  var manager = manager_of([Device { name: "heater", microwatts: u32.max_value(), states: [] }])
+  _ = story(edit manager, (1 << 60) * 1us)
+  expect manager.report().picojoules() == i128(1 << 60) * u32.max_value()
+  expect "{manager.report()}".contains("4951760155988599594.990")
+}
+
 test "an empty board only keeps time" {
   var manager = manager_of([])
   expect manager.next(1s) is none and manager.now == 1s
+  expect "{manager.report()}".lines().last() == "total     0.000         0.000      -"
 }
 
 test "a request that would end after the end of time never finishes" {

@@ -1,11 +1,11 @@
 // A plain model of the hardware, written from the spec. It follows a manager's events, and fails
 // the test at the first one that breaks a rule. It works everything out afresh by walking the
 // board.
-import power { Board, DeviceId, Event, Manager, Span }
+import power { Board, DeviceId, Event, Manager, Span, Usage }
 
 type Status = on | busy | entering | asleep | waking
 
-data Pending { number: Int, service_time: Span }
+data Pending { number: Int, service_time: Span, arrived_at: Span, is_waiting: Bool }
 
 data Part {
   status: Status = :on,
@@ -21,6 +21,7 @@ data Part {
   deadline: Duration? = none,
   // Whether a deeper state has been open to it at any time in its present sleep.
   could_deepen: Bool = false,
+  usage: Usage,
 }
 
 pub type Rig {
@@ -32,7 +33,21 @@ pub type Rig {
 }
 
 pub fn Rig.new(board: Board) -> Rig {
-  parts = board.devices.map(device => Part { limit: device.wake_limit, promise: device.wake_limit })
+  parts = board.devices.map(device => Part {
+    limit: device.wake_limit,
+    promise: device.wake_limit,
+    usage: Usage {
+      name: device.name,
+      picojoules: 0,
+      always_on_picojoules: 0,
+      time_asleep: 0s,
+      sleeps: 0,
+      requests: 0,
+      held_requests: 0,
+      longest_wait: 0s,
+    },
+  })
+
   Rig { manager: Manager<Int>.new(board), board, parts, now: 0s, submitted: 0 }
 }
 
@@ -42,7 +57,10 @@ pub fn Rig.submit(edit self, id: Int, service_time: Span) {
     @parts[id].deadline = @now + promise
   }
 
-  @parts[id].queue.push(Pending { number: @submitted, service_time })
+  is_waiting = not @is_on(id)
+  @parts[id].queue.push(Pending { number: @submitted, service_time, arrived_at: @now, is_waiting })
+  @parts[id].usage.requests += 1
+  @parts[id].usage.held_requests += Int(is_waiting)
   @submitted += 1
 }
 
@@ -71,6 +89,7 @@ pub fn Rig.step(edit self, until: Span) -> Bool {
   expect @now <= at <= until and @manager.now == at
   if at > @now { @pass_time(at) }
   if event is some(it) { @follow(it) }
+  expect @manager.report().devices == @parts.map(part => part.usage)
   event is not none
 }
 
@@ -97,7 +116,28 @@ fn Rig.pass_time(edit self, until: Span) {
     @parts[id].promise = @parts[id].limit
   }
 
+  for id in 0..@parts.size { @measure(id, until) }
   @now = until
+}
+
+fn Rig.measure(edit self, id: Int, until: Span) {
+  device = @board.devices[id]
+  edit part = @parts[id]
+  time = until - @now
+  draw = if part.status == :asleep {
+    device.states[part.state].microwatts
+  } else {
+    device.microwatts
+  }
+
+  part.usage.picojoules += i128(draw) * time.micros()
+  part.usage.always_on_picojoules += i128(device.microwatts) * time.micros()
+  if part.status == :asleep { part.usage.time_asleep += time }
+  for pending in part.queue {
+    if pending.is_waiting {
+      part.usage.longest_wait = max(part.usage.longest_wait, until - pending.arrived_at)
+    }
+  }
 }
 
 fn Rig.follow(edit self, event: Event<Int>) {
@@ -118,6 +158,8 @@ fn Rig.follow(edit self, event: Event<Int>) {
     :begin_sleep(state) => {
       expect @may_enter(id, state)
       @parts[id].state = state
+      @parts[id].usage.sleeps += 1
+      @parts[id].usage.picojoules += i128(states[state].nanojoules) * 1000
       @begin(id, :on, :entering, states[state].entry_time)
     }
     :end_sleep => {
@@ -130,6 +172,7 @@ fn Rig.follow(edit self, event: Event<Int>) {
     }
     :end_wake => {
       @end(id, :waking, :on)
+      for edit pending in @parts[id].queue { pending.is_waiting = false }
       @parts[id].deadline = none
       @parts[id].could_deepen = false
     }
