@@ -9,8 +9,9 @@ const bucket_count = 64
 // Gaps beyond this, which is about 71 minutes, share the last bucket.
 const histogram_end = 1 << 32
 
-// When the counts add up to this, they're halved, so that old habits fade.
-const memory = 128
+// When the counts add up to this, they're halved, so that old habits fade. It's the most that a
+// byte can count, since a shorter memory sees too few of the rare long gaps.
+const memory = 255
 
 type Bucket = Int where 0 <= it < bucket_count
 

@@ -20,7 +20,7 @@ test "it waits out the short gaps of a burst" {
 test "an old habit is forgotten" {
   var gaps = gaps_of(List.filled(1000, 4096))
   expect gaps.horizon() == 6144
-  for _ in 0..500 { gaps.record(8) }
+  for _ in 0..1000 { gaps.record(8) }
   expect gaps.horizon() == 12
 }
 
@@ -44,7 +44,7 @@ fn plain_counts(lengths: [Int]) -> List<Int> {
   var counts = List.filled(64, 0)
   for length in lengths {
     counts[starts[..64].count(start => start <= length) - 1] += 1
-    if counts.sum() == 128 { counts = counts.map(count => count / 2) }
+    if counts.sum() == 255 { counts = counts.map(count => count / 2) }
   }
 
   counts
@@ -72,7 +72,7 @@ data Length { digits: u8, shift: Int where 0 <= it <= 28 }
 fn Length.micros(self) -> Int { Int(@digits) << @shift }
 
 test "it agrees with the plain version" (runs: List<(Length, u8)>, idle: Length, cost: Length) {
-  lengths = runs.flat_map(((length, repeats)) => List.filled(repeats % 70, length.micros()))
+  lengths = runs.flat_map(((length, repeats)) => List.filled(repeats, length.micros()))
   gaps = gaps_of(lengths)
   counts = plain_counts(lengths)
   expect gaps.horizon() == plain_edges()[(counts.find_last_where(n => n > 0) else -1) + 1]

@@ -66,7 +66,7 @@ fn Governor.replan(edit self, asleep_in: Size?, now: Int, budget: Int) -> Int? {
   @is_deepening = false
 
   choices = if asleep_in is some(state) { @when_asleep[state][..] } else { @when_on[..] }
-  plan = try policy.plan(choices, @gaps, now - since, budget)
+  plan = try policy.plan(choices, @when_asleep, @gaps, now - since, budget)
   @planned = plan.state
   since + plan.after
 }

@@ -2,7 +2,7 @@
 // energy is in picojoules, which is microwatts times microseconds.
 
 import ./board { Device, SleepState }
-import ./gaps { Gaps }
+import ./gaps { Gaps, Wait }
 
 // Later than any time that the clock can reach.
 const too_long = 1 << 61
@@ -68,23 +68,39 @@ fn round_trip_cost(device: Device, state: SleepState) -> i128 {
   i128(latency(state)) * (device.microwatts - state.microwatts) + i128(state.nanojoules) * 1000
 }
 
-// Plans the rest of a gap that has lasted for `idle`. Returns none if no choice fits the budget.
-pub fn plan(choices: [Choice], gaps: Gaps, idle: Int, budget: Int) -> Plan? {
+// Plans the rest of a gap that has lasted for `idle`, where `onward` has the choices that each
+// state would leave. Returns none if no choice fits the budget.
+pub fn plan(
+  choices: [Choice],
+  onward: [List<Choice>],
+  gaps: Gaps,
+  idle: Int,
+  budget: Int,
+) -> Plan? {
   claim (result is none) == choices.all(choice => choice.latency > budget)
   claim if result is some(chosen) {
     choices.any(choice => choice.state == chosen.state and choice.latency <= budget)
   }
 
-  plan_from_history(choices, gaps, idle, budget) else plan_by_timeout(choices, gaps, idle, budget)
+  plan_from_history(choices, onward, gaps, idle, budget)
+    else plan_by_timeout(choices, gaps, idle, budget)
 }
 
 // The state and time that would have saved the most in the recorded gaps, if any would have saved.
-fn plan_from_history(choices: [Choice], gaps: Gaps, idle: Int, budget: Int) -> Plan? {
+// A state is also credited with the best move on from it. Without that, a device would stay on
+// while it waited for a deep state, when it could have napped.
+fn plan_from_history(
+  choices: [Choice],
+  onward: [List<Choice>],
+  gaps: Gaps,
+  idle: Int,
+  budget: Int,
+) -> Plan? {
   var best: Plan? = none, best_saving: i128 = 0
   for choice in choices {
     if choice.latency > budget { continue }
     wait = gaps.best_wait(idle, choice.break_even) else continue
-    saving = i128(wait.gain) * choice.microwatts_saved
+    saving = choice.saving(wait) + best_saving_of(onward[choice.state], gaps, wait.until, budget)
     if saving >= best_saving {
       best = Plan { state: choice.state, after: wait.until }
       best_saving = saving
@@ -93,6 +109,19 @@ fn plan_from_history(choices: [Choice], gaps: Gaps, idle: Int, budget: Int) -> P
 
   best
 }
+
+fn best_saving_of(choices: [Choice], gaps: Gaps, idle: Int, budget: Int) -> i128 {
+  var best: i128 = 0
+  for choice in choices {
+    if choice.latency <= budget and gaps.best_wait(idle, choice.break_even) is some(wait) {
+      best = max(best, choice.saving(wait))
+    }
+  }
+
+  best
+}
+
+fn Choice.saving(self, wait: Wait) -> i128 { i128(wait.gain) * @microwatts_saved }
 
 // History gives no reason to sleep, but this gap may be the one that never ends. Once it has
 // outlasted the recorded ones, guess that it will last as long again, and take the deepest state

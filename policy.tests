@@ -23,7 +23,8 @@ fn radio() -> Device {
 fn plan_after(lengths: [Int], idle: Int = 0, budget: Int = no_limit) -> Plan? {
   var gaps = Gaps.new()
   for length in lengths { gaps.record(length) }
-  plan(choices_when_on(radio()), gaps, idle, budget)
+  onward = List.filled_by(2, state => choices_when_asleep(radio(), state, BusCost {}))
+  plan(choices_when_on(radio()), onward, gaps, idle, budget)
 }
 
 expect choices_when_on(radio()).map(choice => choice.break_even) == [20, 1200]
@@ -48,6 +49,10 @@ test "a deep state that would repay still loses to a light one that saves more" 
   expect plan_after([2048]) == Plan { state: nap, after: 0 }
 }
 
+test "it naps through the middling gaps on its way to a deep state" {
+  expect plan_after(List.filled(20, 512) + [100_000]) == Plan { state: nap, after: 0 }
+}
+
 test "a state has to fit the budget, with its entry time" {
   expect plan_after([5000], budget: 200) == Plan { state: off, after: 0 }
   expect plan_after([5000], budget: 199) == Plan { state: nap, after: 0 }
@@ -67,7 +72,8 @@ test "gaps that are too short to repay are sat out" {
 test "a state that would take longer than all time to repay is never due" {
   state = SleepState { name: "", microwatts: 0, entry_time: 0s, wake_time: 0s, nanojoules: 1 << 56 }
   choices = choices_when_on(Device { name: "", microwatts: 1, states: [state] })
-  expect plan(choices, Gaps.new(), 0, no_limit) == Plan { state: 0, after: too_long }
+  expect plan(choices, [List<Choice>()], Gaps.new(), 0, no_limit)
+    == Plan { state: 0, after: too_long }
 }
 
 test "with a steady gap, a state that's entered always repays" (gap: u16) {
