@@ -15,6 +15,18 @@ const memory = 255
 
 type Bucket = Int where 0 <= it < bucket_count
 
+type Edge = Int where 0 <= it <= histogram_end
+
+// Where each bucket starts, and then where the last one ends.
+const edges: [Edge; bucket_count + 1] = make_edges()
+
+fn make_edges() -> [Edge; bucket_count + 1] {
+  var starts: [Edge; bucket_count + 1] = [0; bucket_count + 1]
+  starts[1] = 1
+  for bucket in 2..=bucket_count { starts[bucket] = (2 + bucket % 2) << (bucket / 2 - 1) }
+  starts
+}
+
 // Bit b of `occupied` is set if bucket b has a count.
 pub type Gaps { counts: [u8; bucket_count], total: Size, occupied: u64 }
 
@@ -84,8 +96,8 @@ fn bucket_of(gap: Int) -> Bucket {
   2 * doublings + (gap >> doublings)
 }
 
-fn bucket_start(bucket: Int) -> Int {
+fn bucket_start(bucket: Int) -> Edge {
   require 0 <= bucket <= bucket_count
 
-  if bucket < 2 { bucket } else { (2 + bucket % 2) << (bucket / 2 - 1) }
+  edges[bucket]
 }

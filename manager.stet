@@ -35,6 +35,8 @@ pub type Manager<Request: Owned> {
   pub readonly now: Span,
   tree: Tree,
   timers: MinTree,
+  // The device whose timer fired last. It's often next too, which saves a search.
+  latest: Int = 0,
   governors: List<Governor>,
   meters: List<Meter>,
   queues: List<Deque<Job<Request>>>,
@@ -89,7 +91,8 @@ pub fn Manager.next(edit self, until: Span) -> Event<Request>? {
 
   while @timers.smallest() <= shutdown_timer_at(until.micros()) {
     @now = (@timers.smallest() / 2) * 1us
-    id = @timers.first_smallest()
+    if @timers.get(@latest) != @timers.smallest() { @latest = @timers.first_smallest() }
+    id = @latest
     action = @fire(id) else continue
     return Event { at: @now, device: DeviceId(id), action }
   }

@@ -1,5 +1,5 @@
 // Runs generated boards and workloads on the rig, which checks every event.
-import power { Board, Device, DeviceId, SleepState, Span }
+import power { Board, Device, DeviceId, Manager, SleepState, Span }
 import random
 import ./rig { Rig }
 
@@ -66,4 +66,29 @@ test "no rule is broken on a small board" (seed: u64, size: BoardSize) { exercis
 test "no rule is broken in a long run, or on a large board" {
   exercise(1, 4, 10_000)
   exercise(2, 40, 1000)
+}
+
+// These are too large for the rig, so they only count what wakes.
+fn wakes_for_last_device(size: Int, fan_out: Int) -> Int {
+  off = SleepState { name: "off", microwatts: 0, entry_time: 1us, wake_time: 1us }
+  var board = Board.new()
+  for id in 0..size {
+    bus: DeviceId? = if id == 0 { none } else { DeviceId((id - 1) / fan_out) }
+    _ = board.add(Device { name: "", microwatts: 1, states: [off], bus }) catch e { panic("{e}") }
+  }
+
+  var manager = Manager<Int>.new(board), wakes = 0
+  while manager.next(1h) is not none {}
+  manager.submit(DeviceId(size - 1), 0, 1us)
+  while manager.next(2h) is some(event) and event.action is not :start(_) {
+    wakes += Int(event.action is :end_wake)
+  }
+
+  expect manager.now == 1h + wakes * 1us
+  wakes
+}
+
+test "a request wakes just its own path, on a very wide bus or a very long chain" {
+  expect wakes_for_last_device(50_000, fan_out: 50_000) == 2
+  expect wakes_for_last_device(50_000, fan_out: 1) == 50_000
 }
