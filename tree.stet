@@ -26,11 +26,32 @@ type Node {
 }
 
 pub type Tree { nodes: List<Node> }
+  claim every id in 0..@nodes.size { is_linked(@nodes, id) and is_passed_up(@nodes, id) }
+
+  // Only a device that's fully asleep can have a bus that isn't on.
+  claim every node in @nodes {
+    if node.phase != :asleep and node.bus is some(bus) { @nodes[bus].phase is :on | :busy }
+  }
 
 // Everything starts on.
 pub fn Tree.new(board: Board) -> Tree {
+  claim result.size() == board.devices.size
+  claim every id, device in board.devices {
+    result.phase(id) == :on
+      and result.bus(id) == device.bus.map(it => Int(it))
+      and result.limit(id) == limit_micros(device.wake_limit)
+  }
+
   var nodes = List<Node>()
   for id, device in board.devices {
+    invariant nodes.size == id
+    invariant every done in 0..id {
+      is_linked(nodes, done)
+        and nodes[done].phase == :on
+        and nodes[done].bus == board.devices[done].bus.map(it => Int(it))
+        and nodes[done].limit == limit_micros(board.devices[done].wake_limit)
+    }
+
     bus = device.bus.map(it => Int(it))
     var slot = 0
     if bus is some(above) {
@@ -49,7 +70,7 @@ pub fn Tree.new(board: Board) -> Tree {
   Tree { nodes }
 }
 
-fn limit_micros(limit: Span?) -> Int { limit?.micros() else Int.max_value() }
+pub fn limit_micros(limit: Span?) -> Int { limit?.micros() else Int.max_value() }
 
 pub fn Tree.phase(self, id: Int) -> Phase { @nodes[id].phase }
 
@@ -94,6 +115,14 @@ pub fn Tree.end_access(edit self, id: Int) {
 pub fn Tree.begin_sleep(edit self, id: Int, entry_time: Span, wake_time: Span) {
   require @phase(id) == :on
   require entry_time.micros() + wake_time.micros() <= @budget(id)
+
+  prove every child in @nodes {
+    if child.bus == id { child.phase == :asleep }
+  } by {
+    if child.bus == id {
+      min_tree.smallest_is_least(@nodes[id].allowances, child.slot)
+    }
+  }
 
   @nodes[id].phase = :entering
   @nodes[id].wake_time = wake_time.micros()
@@ -146,8 +175,22 @@ fn Node.allowance(self) -> Int {
 // Gives a changed device's allowance to its bus, and so on up for as long as it makes a difference.
 // Returns the last device that it reached.
 fn pass_up(edit nodes: List<Node>, changed: Int) -> Int {
+  proved require every id in 0..nodes.size {
+    is_linked(nodes, id) and (id == changed or is_passed_up(nodes, id))
+  }
+
+  claim nodes.size == old nodes.size
+  claim every id in 0..nodes.size { is_linked(nodes, id) and is_passed_up(nodes, id) }
+  claim every id in 0..nodes.size { is_same_device(nodes[id], (old nodes)[id]) }
+
   var id = changed
   while nodes[id].bus is some(bus) {
+    invariant nodes.size == old nodes.size
+    invariant every other in 0..nodes.size { is_same_device(nodes[other], (old nodes)[other]) }
+    invariant every other in 0..nodes.size {
+      is_linked(nodes, other) and (other == id or is_passed_up(nodes, other))
+    }
+
     slot = nodes[id].slot
     allowance = nodes[id].allowance()
     if nodes[bus].allowances.get(slot) == allowance { break }
@@ -156,4 +199,92 @@ fn pass_up(edit nodes: List<Node>, changed: Int) -> Int {
   }
 
   id
+}
+
+// The claims are written in terms of these definitions, which are never compiled.
+
+pub spec fn Tree.size(self) -> Int { @nodes.size }
+
+pub spec fn Tree.limit(self, id: Int) -> Int { @nodes[id].limit }
+
+pub spec fn Tree.wake_time(self, id: Int) -> Int { @nodes[id].wake_time }
+
+// The device and every bus above it are on.
+pub spec fn Tree.is_powered(self, id: Int) -> Bool {
+  decreases max(id, 0)
+
+  0 <= id < @nodes.size
+    and @nodes[id].phase is :on | :busy
+    and if @nodes[id].bus is some(bus) { bus < id and @is_powered(bus) } else { true }
+}
+
+// How long a device would take to come on after `top` had, which is the sum of its wake time and
+// those of the buses between them. It's 0 for `top`, and none for a device that isn't below it.
+pub spec fn Tree.wake_time_below(self, top: Int, id: Int) -> Int? {
+  decreases max(id, 0)
+
+  if id == top { return 0 }
+  if not 0 <= id < @nodes.size { return none }
+  bus = try @nodes[id].bus
+  if bus >= id { return none }
+  (try @wake_time_below(top, bus)) + @nodes[id].wake_time
+}
+
+// If `top` takes `time` to come on, then it and all that's below it are on within their limits.
+pub spec fn Tree.meets_limits(self, top: Int, time: Int) -> Bool {
+  every id in 0..@nodes.size {
+    if @wake_time_below(top, id) is some(rest) { time + rest <= @nodes[id].limit }
+  }
+}
+
+spec fn is_linked(nodes: [Node], id: Int) -> Bool {
+  if nodes[id].bus is some(bus) {
+    0 <= bus < id
+      and nodes[id].slot < nodes[bus].children.size
+      and nodes[bus].children[nodes[id].slot] == id
+  }
+}
+
+spec fn is_passed_up(nodes: [Node], id: Int) -> Bool {
+  if nodes[id].bus is some(bus) {
+    nodes[id].slot < nodes[bus].allowances.size
+      and nodes[bus].allowances.get(nodes[id].slot) == nodes[id].allowance()
+  }
+}
+
+spec fn is_same_device(a: Node, b: Node) -> Bool {
+  a.bus == b.bus and a.limit == b.limit and a.phase == b.phase and a.wake_time == b.wake_time
+}
+
+pub proof fn on_means_powered(tree: Tree, id: Int) {
+  require 0 <= id < tree.size() and tree.phase(id) is :on | :busy
+  claim tree.is_powered(id)
+  decreases id
+
+  if tree.bus(id) is some(bus) { on_means_powered(tree, bus) }
+}
+
+pub proof fn budget_meets_limits(tree: Tree, top: Int, time: Int) {
+  require 0 <= top < tree.size() and 0 <= time <= tree.budget(top)
+  claim tree.meets_limits(top, time)
+
+  prove every id in 0..tree.size() {
+    if tree.wake_time_below(top, id) is some(rest) { time + rest <= tree.budget(id) and rest >= 0 }
+  } by {
+    budget_covers(tree, top, time, id)
+  }
+}
+
+proof fn budget_covers(tree: Tree, top: Int, time: Int, id: Int) {
+  require 0 <= top < tree.size() and 0 <= id < tree.size() and 0 <= time <= tree.budget(top)
+  claim if tree.wake_time_below(top, id) is some(rest) {
+    time + rest <= tree.budget(id) and rest >= 0
+  }
+
+  decreases id
+
+  if id != top and tree.bus(id) is some(bus) {
+    budget_covers(tree, top, time, bus)
+    min_tree.smallest_is_least(tree.nodes[bus].allowances, tree.nodes[id].slot)
+  }
 }
