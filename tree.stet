@@ -70,7 +70,11 @@ pub fn Tree.new(board: Board) -> Tree {
   Tree { nodes }
 }
 
-pub fn limit_micros(limit: Span?) -> Int { limit?.micros() else Int.max_value() }
+pub fn limit_micros(limit: Span?) -> Int {
+  claim if limit is some(stated) { result == stated.micros() }
+
+  limit?.micros() else Int.max_value()
+}
 
 pub fn Tree.phase(self, id: Int) -> Phase { @nodes[id].phase }
 
@@ -256,7 +260,15 @@ spec fn is_same_device(a: Node, b: Node) -> Bool {
   a.bus == b.bus and a.limit == b.limit and a.phase == b.phase and a.wake_time == b.wake_time
 }
 
-pub proof fn on_means_powered(tree: Tree, id: Int) {
+pub proof fn busy_means_powered(tree: Tree) {
+  claim every id in 0..tree.size() {
+    if tree.phase(id) == :busy { tree.is_powered(id) }
+  } by {
+    if tree.phase(id) == :busy { on_means_powered(tree, id) }
+  }
+}
+
+proof fn on_means_powered(tree: Tree, id: Int) {
   require 0 <= id < tree.size() and tree.phase(id) is :on | :busy
   claim tree.is_powered(id)
   decreases id
