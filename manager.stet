@@ -155,7 +155,6 @@ pub fn Manager.next(edit self, until: Span) -> Event<Request>? {
     return Event { at: @now, device: DeviceId(id), action }
   }
 
-  proof tree.busy_means_powered(@tree)
   @now = until
   none
 }

@@ -50,7 +50,6 @@ pub fn MinTree.set(edit self, slot: Int, value: Int) {
 
   var cell = @width + slot, winner = value
   while @cells[cell] != winner {
-    invariant 1 <= cell < 2 * @width
     invariant every i in 1..@width {
       (if i == cell { winner } else { @cells[i] }) == min(@cells[2 * i], @cells[2 * i + 1])
     }

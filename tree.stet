@@ -189,8 +189,6 @@ fn pass_up(edit nodes: List<Node>, changed: Int) -> Int {
 
   var id = changed
   while nodes[id].bus is some(bus) {
-    invariant nodes.size == old nodes.size
-    invariant every other in 0..nodes.size { is_same_device(nodes[other], (old nodes)[other]) }
     invariant every other in 0..nodes.size {
       is_linked(nodes, other) and (other == id or is_passed_up(nodes, other))
     }
