@@ -92,3 +92,54 @@ test "a request wakes just its own path, on a very wide bus or a very long chain
   expect wakes_for_last_device(50_000, fan_out: 50_000) == 2
   expect wakes_for_last_device(50_000, fan_out: 1) == 50_000
 }
+
+// These reach the ends of every range, where the rig's own sums would be clamped.
+data Extreme { entry_time: Span, wake_time: Span, nanojoules: Size, limit: Span? }
+type Extremes = List<Extreme> where 1 <= it.size <= 6
+
+test "no times or energies make it panic, or run a request out of turn" (
+  chain: Extremes,
+  requests: List<(Span, Span)>,
+) {
+  var board = Board.new(), bus: DeviceId? = none
+  for it in chain {
+    light = SleepState {
+      name: "",
+      microwatts: 1,
+      entry_time: it.wake_time,
+      wake_time: it.entry_time,
+    }
+
+    deep = SleepState {
+      name: "",
+      microwatts: 0,
+      entry_time: it.entry_time,
+      wake_time: it.wake_time,
+      nanojoules: it.nanojoules,
+    }
+
+    device = Device {
+      name: "",
+      microwatts: u32.max_value(),
+      states: [light, deep],
+      bus,
+      wake_limit: it.limit,
+    }
+
+    bus = board.add(device) catch e { panic("{e}") }
+  }
+
+  var manager = Manager<Int>.new(board), started = 0
+  for number, (gap, service_time) in requests {
+    manager.submit(DeviceId(chain.size - 1), number, service_time)
+    until = manager.now + gap
+    while manager.next(until) is some(event) {
+      if event.action is :start(request) {
+        expect request == started
+        started += 1
+      }
+    }
+  }
+
+  expect "{manager.report()}".lines().size == chain.size + 2
+}
