@@ -20,3 +20,18 @@
 4. None of my requests waits for power for longer than my limit.
 5. A device that I leave alone ends up in the deepest state that my limits allow.
 6. The report tells me the energy that was really used, even if sleeping made it worse.
+
+## Other rules
+- When a limit is tightened, rule 4 holds for the earlier limit until whatever was too deeply asleep
+  has woken. Rule 2 holds for the new one at once.
+- A limit covers the wait for power, and not the wait behind the device's earlier requests.
+- A bus can have requests and a limit of its own. Its requests run alongside those of its devices.
+- A device draws the same power busy or idle, and while it enters a state or wakes. Neither of those
+  can be interrupted, and both need its buses on.
+- A state's `nanojoules` are charged when its shutdown begins. The report's saving can be negative.
+- A shutdown comes after everything else that's due at the same time. But `next(until)` includes
+  `until`, so a request that's submitted after it has returned none may find one just begun.
+- A device decides by its own saving. It stays on, and keeps its buses on, if only they would gain.
+- Gaps of over 54 minutes all count as that long, so a state that takes longer than that to repay is
+  only reached by a timeout.
+- Time is counted in whole microseconds, up to about 36,000 years.

@@ -116,7 +116,7 @@ fn describe(board: Board, event: Event<Text>) -> Text {
 // A real program would talk to its device when it gets a `start`. This one prints a few events.
 fn run(edit manager: Manager<Text>, until: Span, shown_from: Span) {
   while manager.next(until) is some(event) {
-    if shown_from <= event.at < shown_from + 50ms { Console.print(describe(manager.board, event)) }
+    if shown_from <= event.at < shown_from + 65ms { Console.print(describe(manager.board, event)) }
   }
 }
 
