@@ -69,7 +69,20 @@ A plain model of the hardware (tests/rig.tests) follows every event of generated
 - a board that's left alone ends up as deeply asleep as its limits allow
 - the report's numbers are exact
 
-The histogram and the timers are compared with plain versions. The choice of state is tested on sample workloads: steady and bursty ones cost within 2% of what knowing every gap in advance would, and a random one within 5% of the best fixed timeout.
+The histogram and the timers are compared with plain versions.
+
+## How good the choices are
+None of this is proved. tests/savings.tests compares the energy used with the least that knowing every gap in advance could use. The histogram can read a gap as up to a third shorter than it is, so a steady gap that's just long enough for a deeper state doesn't get it. These are for one device with two states, a nap and off:
+
+| Workload | Costs |
+|-|-|
+| Steady, just past where a nap overtakes staying on (173 to 211 µs) | up to 10% more than the least |
+| Steady, just past where off overtakes a nap (79 to 100.3 ms) | up to 24% more |
+| Steady, at other gaps from 1 µs to over an hour | under 1% more |
+| Bursts with long rests between them | under 2% more |
+| Gaps that follow no pattern | up to 5% more than the best fixed timeout, which itself costs about 50% more |
+
+Other states have other bounds. With generated states that wake at once, a steady workload that has been learned costs up to 50% more than the least, plus a microsecond of full power for each request. If a wake takes much of the time between requests it can be worse, and one test costs 65% more.
 
 ## Speed
 Planning takes a bounded time for a given number of states, and a timer takes logarithmic time in the number of devices. bench/main.stet gives every device three states and very mixed gaps. On one core it took:

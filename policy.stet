@@ -110,12 +110,14 @@ fn plan_from_history(
   best
 }
 
+// A move that's due at once doesn't count. Going straight to that state is always better, though
+// the rounding of break-even times can make it look worse.
 fn best_saving_of(choices: [Choice], gaps: Gaps, idle: Int, budget: Int) -> i128 {
   var best: i128 = 0
   for choice in choices {
-    if choice.latency <= budget and gaps.best_wait(idle, choice.break_even) is some(wait) {
-      best = max(best, choice.saving(wait))
-    }
+    if choice.latency > budget { continue }
+    wait = gaps.best_wait(idle, choice.break_even) else continue
+    if wait.until > idle { best = max(best, choice.saving(wait)) }
   }
 
   best

@@ -1,5 +1,5 @@
 // Compares the energy used with the least that knowing every gap in advance could have used.
-import power { Board, Device, Manager, SleepState, Span }
+import power { Board, Device, DeviceId, Manager, SleepState, Span }
 import random
 
 const on_microwatts = 1000
@@ -11,14 +11,18 @@ fn states() -> List<SleepState> {
   ]
 }
 
+const radio = DeviceId(0)
+
+fn radio_with(sleep_states: [SleepState]) -> Manager<Int> {
+  var board = Board.new()
+  device = Device { name: "radio", microwatts: on_microwatts, states: sleep_states }
+  _ = board.add(device) catch e { panic("{e}") }
+  Manager<Int>.new(board)
+}
+
 // Each gap runs from the end of one request to the arrival of the next.
 fn picojoules_used(gaps: [Duration]) -> i128 {
-  var board = Board.new()
-  radio = board.add(Device { name: "radio", microwatts: on_microwatts, states: states() }) catch e {
-    panic("{e}")
-  }
-
-  var manager = Manager<Int>.new(board)
+  var manager = radio_with(states())
   for gap in gaps {
     arrival = manager.now + gap
     while manager.next(arrival) is not none {}
@@ -45,12 +49,114 @@ fn percent_of_least(gaps: [Duration]) -> Int {
   Int(100 * picojoules_used(gaps) / gaps.sum(gap => least_picojoules(gap)))
 }
 
-test "steady gaps cost little more than the least" {
+test "steady gaps that clearly suit one state cost little more than the least" {
   gap = each(5us, 100us, 2ms, 20ms, 100ms, 10s)
   expect 100 <= percent_of_least(List.filled(500, gap)) <= 101
 }
 
-test "so do bursts with long rests between them" {
+// Sends 500 requests by the clock, so that each wake shortens the gap that follows it. Returns what
+// they used.
+fn run_periodically(edit manager: Manager<Int>, period: Span) -> i128 {
+  before = manager.report().picojoules()
+  for _ in 0..500 {
+    arrival = manager.now + period
+    while manager.next(arrival) is not none {}
+    manager.submit(radio, 0, 0s)
+  }
+
+  manager.report().picojoules() - before
+}
+
+// What 500 periods would cost in the best state, or in none.
+fn least_periodically(sleep_states: [SleepState], period: Span) -> i128 {
+  var least = on_microwatts * period.micros()
+  for state in sleep_states { least = min(least, cost_in(state, period - state.wake_time)) }
+  500 * i128(least)
+}
+
+fn percent_with_period(period: Span) -> Int {
+  var manager = radio_with(states())
+  Int(100 * run_periodically(edit manager, period) / least_periodically(states(), period))
+}
+
+// A nap overtakes staying on at 173us, and off overtakes a nap at 79ms. The histogram only sees
+// that once a gap reaches the next bucket, at 192us and 98,304us, and a period has to be a wake
+// longer. Percentages are rounded down.
+table worst_percent(micros: Int) -> Int {
+  173..=211        => 109
+  79_000..=100_303 => 123
+  else             => 100
+}
+
+fn expect_steady_cost(micros: Int) {
+  expect 99 <= percent_of_least(List.filled(500, micros * 1us)) <= worst_percent(micros)
+  expect 99 <= percent_with_period(micros * 1us) <= worst_percent(micros)
+}
+
+test "a steady workload costs within 24% of the least, at both ends of every bucket" {
+  start = each(2, 3) << each(0..32)
+  for micros in [start - 1, start] { expect_steady_cost(micros) }
+}
+
+test "and all around the gaps where one state overtakes another" {
+  for micros in 170..215 { expect_steady_cost(micros) }
+  for micros in 78_303..102_000 by 1000 { expect_steady_cost(micros) }
+}
+
+test "those bounds are tight" {
+  expect percent_with_period(200us) == 106 and percent_with_period(211us) == 109
+  expect percent_with_period(98ms) == 123 and percent_of_least(List.filled(500, 98ms)) == 123
+}
+
+// Leaves out the first 500 requests, which it learns from.
+fn learned_cost(sleep_states: [SleepState], period: Span) -> i128 {
+  var manager = radio_with(sleep_states)
+  _ = run_periodically(edit manager, period)
+  run_periodically(edit manager, period)
+}
+
+// A gap can be half as long again as the start of its bucket, and a break-even time is rounded up
+// to a microsecond.
+test "with any states that wake at once, a steady workload costs within 50% of the least" (
+  seed: u64,
+) {
+  var rng = random.new(seed), sleep_states = List<SleepState>(), draw = on_microwatts
+  while draw > 0 and sleep_states.size < 3 {
+    draw = rng.below(draw) >> rng.below(8)
+    sleep_states.push(SleepState {
+      name: "",
+      microwatts: u32(draw),
+      entry_time: rng.below(1 << rng.below(12)) * 1us,
+      wake_time: 0s,
+      nanojoules: rng.below(1 << rng.below(12)),
+    })
+  }
+
+  period = (1 + rng.below(1 << (6 + rng.below(9)))) * 1us
+  least = least_periodically(sleep_states, period) + 500 * on_microwatts
+  expect 2 * learned_cost(sleep_states, period) <= 3 * least
+}
+
+// The light state's own wakes make the gaps look too short for the deep one.
+test "wakes that take much of the period can cost more than that" {
+  slow = [
+    SleepState { name: "", microwatts: 805, entry_time: 15us, wake_time: 699us, nanojoules: 11 },
+    SleepState { name: "", microwatts: 4, entry_time: 1us, wake_time: 1064us, nanojoules: 2 },
+  ]
+
+  expect 100 * learned_cost(slow, 2017us) / least_periodically(slow, 2017us) == 165
+}
+
+test "a light state isn't entered just to be left at once for a deep one" {
+  uneven = [
+    SleepState { name: "", microwatts: 990, entry_time: 0s, wake_time: 72us },
+    SleepState { name: "", microwatts: 6, entry_time: 0s, wake_time: 32us, nanojoules: 40 },
+  ]
+
+  expect learned_cost(uneven, 1102us) == least_periodically(uneven, 1102us)
+}
+
+test "bursts with long rests between them cost little more than the least" {
   var rng = random.new(1)
   gaps = List.filled_by(2000, _ => if rng.below(10) == 0 { 1s } else { rng.below(100) * 1us })
   expect 100 <= percent_of_least(gaps) <= 101
