@@ -84,6 +84,8 @@ None of this is proved. tests/savings.tests compares the energy used with the le
 
 Other states have other bounds. With generated states that wake at once, a steady workload that has been learned costs up to 50% more than the least, plus a microsecond of full power for each request. If a wake takes much of the time between requests it can be worse, and one test costs 65% more.
 
+tests/bus_savings.tests does the same for the energy of one to three buses above a sensor. They cost under 2% more than the least with bursts, under a limit, or with steady gaps that clearly suit one state, and up to 38% more where one state overtakes another. That takes the sensor's own choice as given. A device that's better off awake keeps its buses on, however much they'd have saved, so there's no bound for a whole board.
+
 ## Speed
 Planning takes a bounded time for a given number of states, and a timer takes logarithmic time in the number of devices. bench/main.stet gives every device three states and very mixed gaps. On one core it took:
 

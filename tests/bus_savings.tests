@@ -1,0 +1,160 @@
+// Checks that buses sleep well too. Each test looks at the buses' own energy, so that a device's
+// saving can't hide their loss.
+import power { Board, Device, DeviceId, Manager, SleepState, Span }
+import random
+
+// Gating breaks even after 30us, and off overtakes it after about 21ms.
+fn bus(above: DeviceId? = none) -> Device {
+  gated = SleepState { name: "gated", microwatts: 100, entry_time: 10us, wake_time: 20us }
+  off = SleepState {
+    name: "off",
+    microwatts: 2,
+    entry_time: 200us,
+    wake_time: 300us,
+    nanojoules: 1900,
+  }
+
+  Device { name: "bus", microwatts: 400, states: [gated, off], bus: above }
+}
+
+// Its one state breaks even after 15us.
+fn sensor(above: DeviceId, wake_limit: Span? = none) -> Device {
+  off = SleepState { name: "off", microwatts: 0, entry_time: 5us, wake_time: 10us }
+  Device { name: "sensor", microwatts: 1000, states: [off], bus: above, wake_limit }
+}
+
+// The devices in `targets` take turns. Each gap runs from the end of one request to the arrival of
+// the next. Returns what each device on the board used.
+fn picojoules_used(devices: [Device], targets: [Int], gaps: [Duration]) -> List<i128> {
+  var board = Board.new()
+  for device in devices {
+    _ = board.add(device) catch e { panic("{e}") }
+  }
+
+  var manager = Manager<Int>.new(board)
+  for turn, gap in gaps {
+    arrival = manager.now + gap
+    while manager.next(arrival) is not none {}
+    manager.submit(DeviceId(targets[turn % targets.size]), 0, 0s)
+    while manager.next(arrival + 1s) is some(event) and event.action is not :finish {}
+  }
+
+  manager.report().devices.map(usage => usage.picojoules)
+}
+
+// What's below a bus: how long it takes to fall asleep and to wake, what the buses among it draw
+// while they're asleep, and how much of its wake limit it leaves.
+data Below { entry: Duration, wake: Duration, microwatts: Int = 0, budget: Duration = 1h }
+
+// The least that a chain of buses could use from one request to the next, knowing the gap. The
+// lowest bus is last.
+fn least_picojoules(buses: [Device], gap: Duration, below: Below) -> Int {
+  lowest = buses.last() else return 0
+  var least = buses.sum(it => Int(it.microwatts)) * (gap + below.wake).micros()
+  for state in lowest.states {
+    entry = below.entry + state.entry_time
+    wake = below.wake + state.wake_time
+    if entry > gap or state.entry_time + state.wake_time > below.budget { continue }
+
+    own = Int(lowest.microwatts) * (entry + wake).micros()
+      + Int(state.microwatts) * (gap - entry).micros()
+      + state.nanojoules * 1000
+      + below.microwatts * state.wake_time.micros()
+    next = Below {
+      entry,
+      wake,
+      microwatts: below.microwatts + state.microwatts,
+      budget: below.budget - state.wake_time,
+    }
+
+    least = min(least, own + least_picojoules(buses[..buses.size - 1], gap, next))
+  }
+
+  least
+}
+
+const sensor_times = Below { entry: 5us, wake: 10us }
+
+// The buses come first on the board.
+fn percent_of_least(used: [i128], buses: [Device], gaps: [Duration], below: Below) -> Int {
+  Int(100 * used[..buses.size].sum() / gaps.sum(gap => least_picojoules(buses, gap, below)))
+}
+
+fn chain(size: Int) -> List<Device> {
+  List.filled_by(size, id => if id == 0 { bus() } else { bus(DeviceId(id - 1)) })
+}
+
+fn percent_on_chain(size: Int, gaps: [Duration], limit: Span? = none) -> Int {
+  used = picojoules_used(chain(size) + [sensor(DeviceId(size - 1), limit)], [size], gaps)
+  percent_of_least(used, chain(size), gaps, Below {
+    ..sensor_times,
+    budget: (limit else 1h) - 10us,
+  })
+}
+
+test "one, two or three buses cost little more than the least, if a gap clearly suits one state" {
+  gap = each(20us, 100us, 2ms, 15ms, 30ms, 10s)
+  expect percent_on_chain(each(1..=3), List.filled(500, gap)) == 100
+}
+
+// Gating overtakes staying on at 35us and more, depending on the buses below.
+test "they cost within 38% of the least where one state overtakes another" {
+  size = each(1..=3)
+  for micros in List.filled_by(70, step => 20 + step) + [21_000, 23_000, 24_580, 24_790, 25_000] {
+    expect 100 <= percent_on_chain(size, List.filled(200, micros * 1us)) <= 137
+  }
+}
+
+test "buses stay on through a burst, and sleep in the rest after it" {
+  var rng = random.new(1)
+  gaps = List.filled_by(2000, _ => if rng.below(10) == 0 { 1s } else { (16 + rng.below(14)) * 1us })
+  expect 100 <= percent_on_chain(each(1..=3), gaps) <= 101
+}
+
+test "a bus follows a change of habit" {
+  gaps = List.filled(500, 100ms) + List.filled(500, 2ms) + List.filled(500, 100ms)
+  expect 100 <= percent_on_chain(1, gaps) <= 105
+}
+
+test "buses use all the room that a limit leaves them" {
+  limit = each(39us, 40us, 60us, 509us, 510us, 810us)
+  expect percent_on_chain(each(1..=3), List.filled(500, 1s), limit) == 100
+}
+
+// Each sensor's own gaps are long enough for off, which would be a poor choice for the bus.
+test "a bus goes by the gaps between all of its devices' requests" {
+  gaps = List.filled(1000, each(2ms, 10ms))
+  used = picojoules_used(
+    [bus()] + List.filled(20, sensor(DeviceId(0))),
+    List.filled_by(20, id => id + 1),
+    gaps,
+  )
+  expect percent_of_least(used, [bus()], gaps, sensor_times) == 100
+}
+
+// Moving from a nap to off would repay the sensor after 1.3ms, but it would wake both buses.
+test "a device doesn't wake its buses to go deeper, if that would cost more than it saves" {
+  nap = SleepState { name: "nap", microwatts: 10, entry_time: 1us, wake_time: 1us }
+  off = SleepState { name: "off", microwatts: 0, entry_time: 5us, wake_time: 8us }
+  var board = Board.new()
+  for device in chain(2) + [Device { ..sensor(DeviceId(1)), states: [nap, off] }] {
+    _ = board.add(device) catch e { panic("{e}") }
+  }
+
+  var manager = Manager<Int>.new(board), first_wake: Span? = none
+  while first_wake is none and manager.next(1h) is some(event) {
+    if event.action is :begin_wake and Int(event.device) == 2 { first_wake = event.at }
+  }
+
+  // Waking both buses from off costs 4.4uJ, which is 440ms of the 10uW that the move saves.
+  expect first_wake is some(at) and 440ms <= at <= 445ms
+}
+
+// NOTES.md has this rule. The sensor would lose by sleeping, though its bus would gain far more.
+test "a device that's better off awake keeps its bus on" {
+  off = SleepState { name: "off", microwatts: 0, entry_time: 5us, wake_time: 10us, nanojoules: 20 }
+  frugal = Device { name: "sensor", microwatts: 1, states: [off], bus: DeviceId(0) }
+  gaps = List.filled(500, 10ms)
+  used = picojoules_used([bus(), frugal], [1], gaps)
+  expect used[0] == 400 * 500 * 10_000
+}
