@@ -1,17 +1,25 @@
 // A fixed row of numbers that always knows its smallest, as a tournament tree. Changing a number
 // takes logarithmic time at worst, and stops at the first match whose result stays the same.
 
+must not panic
+
 // Cell 1 is the root, cell i is the smaller of cells 2i and 2i + 1, and the row starts at `width`.
 pub type MinTree { cells: List<Int>, width: Size, pub readonly size: Size }
   where size <= width and width >= 1 and cells.size == 2 * width
   claim every cell in 1..@width { @cells[cell] == min(@cells[2 * cell], @cells[2 * cell + 1]) }
+  claim every cell in @width + @size..2 * @width { @cells[cell] == Int.max_value() }
+  claim is_power_of_two(@width)
 
 pub fn MinTree.filled(size: Size, value: Int) -> MinTree {
   claim result.size == size and every slot in 0..size { result.get(slot) == value }
 
   // With a power of two, the leaves are in order from left to right.
   var width = 1
-  while width < size { width *= 2 }
+  while width < size {
+    invariant is_power_of_two(width)
+
+    width *= 2
+  }
 
   var cells = List.filled(2 * width, Int.max_value())
   for slot in 0..size { cells[width + slot] = value }
@@ -70,24 +78,131 @@ pub fn MinTree.set(edit self, slot: Int, value: Int) {
 pub fn MinTree.first_smallest(self) -> Int {
   require @size > 0
 
+  claim terminates
+  claim if @smallest() < Int.max_value() { 0 <= result < @size and @get(result) == @smallest() }
+
   smallest = @cells[1]
   var cell = 1
-  while cell < @width { cell = 2 * cell + Int(@cells[2 * cell] != smallest) }
+  while cell < @width {
+    invariant 1 <= cell < 2 * @width and @cells[cell] == smallest
+
+    cell = 2 * cell + Int(@cells[2 * cell] != smallest)
+  }
+
   cell - @width
 }
 
 // The first slot at or after `start` that holds a negative number.
 pub fn MinTree.find_negative(self, start: Size) -> Int? {
+  claim terminates
+  claim if result is some(slot) { start <= slot < @size and @get(slot) < 0 }
+  claim every slot in start..(result else @size) { @get(slot) >= 0 }
+
   if start >= @size { return none }
 
   // Climb to the first subtree on the right that has one, and then go down to it.
   var cell = @width + start
   while @cells[cell] >= 0 {
-    while cell % 2 == 1 { cell /= 2 }
+    invariant 1 <= cell < 2 * @width and @is_clear(start, leaves_start(@width, cell))
+    decreases 2 * @width - leaves_start(@width, cell)
+
+    proof is_least_of_its_leaves(self, cell)
+    spec end = leaves_end(@width, cell)
+    prove @is_clear(start, end)
+    while cell % 2 == 1 {
+      invariant 0 <= cell < 2 * @width
+      invariant end == leaves_end(@width, max(cell, 1))
+      decreases cell
+
+      cell /= 2
+    }
+
+    proof last_leaves_end_the_row(@width, 1)
     if cell == 0 { return none }
+    proof neighbors_meet(@width, cell)
     cell += 1
   }
 
-  while cell < @width { cell = 2 * cell + Int(@cells[2 * cell] >= 0) }
+  while cell < @width {
+    invariant 1 <= cell < 2 * @width and @cells[cell] < 0
+    invariant @is_clear(start, leaves_start(@width, cell))
+    decreases 2 * @width - cell
+
+    proof is_least_of_its_leaves(self, 2 * cell)
+    proof neighbors_meet(@width, 2 * cell)
+    cell = 2 * cell + Int(@cells[2 * cell] >= 0)
+  }
+
   cell - @width
+}
+
+// The proofs are written in terms of these definitions, which are never compiled.
+
+spec fn is_power_of_two(n: Int) -> Bool {
+  n == 1 or (n > 1 and n % 2 == 0 and is_power_of_two(n / 2))
+}
+
+// The leaves below a cell are those from `leaves_start` up to `leaves_end`.
+spec fn leaves_start(width: Int, cell: Int) -> Int {
+  decreases max(2 * width - cell, 0)
+  claim if 1 <= cell < 2 * width { width <= result < 2 * width }
+
+  if 1 <= cell < width { leaves_start(width, 2 * cell) } else { cell }
+}
+
+spec fn leaves_end(width: Int, cell: Int) -> Int {
+  decreases max(2 * width - cell, 0)
+  claim if 1 <= cell < 2 * width { width < result <= 2 * width }
+
+  if 1 <= cell < width { leaves_end(width, 2 * cell + 1) } else { cell + 1 }
+}
+
+// No number is negative, from the slot `start` up to the leaf `end`.
+spec fn MinTree.is_clear(self, start: Size, end: Int) -> Bool {
+  @width + start <= end <= @cells.size and every leaf in @width + start..end { @cells[leaf] >= 0 }
+}
+
+proof fn is_least_of_its_leaves(tree: MinTree, cell: Int) {
+  require 1 <= cell < tree.cells.size
+  claim leaves_start(tree.width, cell) < leaves_end(tree.width, cell)
+  claim every leaf in leaves_start(tree.width, cell)..leaves_end(tree.width, cell) {
+    tree.cells[cell] <= tree.cells[leaf]
+  }
+
+  decreases tree.cells.size - cell
+
+  if cell < tree.width {
+    is_least_of_its_leaves(tree, 2 * cell)
+    is_least_of_its_leaves(tree, 2 * cell + 1)
+    neighbors_meet(tree.width, 2 * cell)
+  }
+}
+
+// Each level of the tree starts at a power of two.
+proof fn neighbors_meet(width: Int, cell: Int) {
+  require is_power_of_two(width), 1 <= cell < 2 * width, not is_power_of_two(cell + 1)
+  claim leaves_end(width, cell) == leaves_start(width, cell + 1)
+  decreases 2 * width - cell
+
+  if cell < width { neighbors_meet(width, 2 * cell + 1) }
+}
+
+proof fn last_leaves_end_the_row(width: Int, cell: Int) {
+  require is_power_of_two(width), 1 <= cell < 2 * width, is_power_of_two(cell + 1)
+  claim leaves_end(width, cell) == 2 * width
+  decreases 2 * width - cell
+
+  if cell < width {
+    last_leaves_end_the_row(width, 2 * cell + 1)
+  } else {
+    powers_double(width, cell + 1)
+  }
+}
+
+proof fn powers_double(small: Int, large: Int) {
+  require is_power_of_two(small), is_power_of_two(large), small < large
+  claim 2 * small <= large
+  decreases small
+
+  if small > 1 { powers_double(small / 2, large / 2) }
 }
