@@ -4,6 +4,8 @@
 // gap is taken to be as short as its bucket allows, so what sleeping would gain is never
 // overstated.
 
+must not panic
+
 const bucket_count = 64
 
 // Gaps beyond this, which is about 71 minutes, share the last bucket.
@@ -29,10 +31,11 @@ fn make_edges() -> [Edge; bucket_count + 1] {
 
 // Bit b of `occupied` is set if bucket b has a count.
 pub type Gaps { counts: [u8; bucket_count], total: Size, occupied: u64 }
+  claim @total == @counts.sum() and @total < memory
 
 // When to sleep, counted from the start of a gap, and what that would have gained over the recorded
 // gaps. The gain is the time spent asleep beyond breaking even, less what the short gaps lost.
-pub data Wait { until: Int, gain: Int }
+pub data Wait { until: Edge, gain: Int }
 
 pub fn Gaps.new() -> Gaps { Gaps { counts: [0; bucket_count], total: 0, occupied: 0 } }
 
@@ -43,27 +46,36 @@ pub fn Gaps.record(edit self, gap: Int) {
   @counts[bucket] += 1
   @occupied |= u64(1) << bucket
   @total += 1
-  if @total == memory { @halve() }
+  if @total == memory { self = halved(@counts) }
 }
 
-fn Gaps.halve(edit self) {
-  @total = 0
-  @occupied = 0
-  for bucket in 0..bucket_count {
-    @counts[bucket] /= 2
-    @total += @counts[bucket]
-    @occupied |= u64(Int(@counts[bucket] > 0)) << bucket
+fn halved(counts: [u8; bucket_count]) -> Gaps {
+  proved require counts.sum() == memory
+
+  var gaps = Gaps.new()
+  for bucket, count in counts {
+    invariant gaps.total == gaps.counts.sum() and 2 * gaps.total <= counts[..bucket].sum()
+    invariant every later in bucket..bucket_count { gaps.counts[later] == 0 }
+
+    gaps.counts[bucket] = count / 2
+    gaps.total += count / 2
+    gaps.occupied |= u64(Int(count / 2 > 0)) << bucket
   }
+
+  gaps
 }
 
 // A gap that has lasted this long has outlasted the buckets of all that are remembered.
-pub fn Gaps.horizon(self) -> Int { bucket_start(@occupied.bit_width()) }
+pub fn Gaps.horizon(self) -> Edge { bucket_start(@occupied.bit_width()) }
 
 // Finds the best time to enter a state that repays its cost after `break_even`, in a gap that has
 // already lasted for `idle`. Waiting gives up some sleep, but lets the short gaps of a burst pass
 // for free. Returns none if no time would have gained anything.
 pub fn Gaps.best_wait(self, idle: Int, break_even: Int) -> Wait? {
   require idle >= 0, break_even >= 0
+
+  claim terminates
+  claim if result is some(wait) { wait.until >= idle and wait.gain > 0 }
 
   horizon = @horizon()
   if idle >= horizon or break_even >= horizon { return none }
@@ -74,7 +86,13 @@ pub fn Gaps.best_wait(self, idle: Int, break_even: Int) -> Wait? {
   var remaining = (@occupied >> current) << current, count = 0, length = 0
   var best = Wait { until: 0, gain: 0 }
   while remaining != 0 {
+    invariant 0 <= count <= 255 * (bucket_count - remaining.bit_width())
+    invariant 0 <= length <= count * histogram_end
+    invariant best.gain == 0 or best.until >= idle
+    decreases remaining.bit_width()
+
     bucket = remaining.bit_width() - 1
+    prove (remaining ^ (u64(1) << bucket)).bit_width() <= bucket by bits
     remaining ^= u64(1) << bucket
     count += @counts[bucket]
     length += Int(@counts[bucket]) * max(bucket_start(bucket), idle)
