@@ -45,6 +45,7 @@ pub type Board { pub readonly devices: List<Device> }
   claim every id, device in @devices {
     if device.bus is some(bus) { Int(bus) < id }
   }
+  claim every device in @devices { device.has_ordered_states() }
 
 pub fn Board.new() -> Board { Board { devices: [] } }
 
@@ -52,11 +53,32 @@ pub fn Board.add(edit self, take device: Device) -> DeviceId fails BadDevice {
   if device.bus is some(bus) and Int(bus) >= @devices.size { fail :unknown_bus(device.name) }
 
   var previous = device.microwatts
-  for state in device.states {
+  for index, state in device.states {
+    invariant previous <= device.microwatts
+    invariant every done in 0..index { previous <= device.states[done].microwatts }
+    invariant are_ordered(device.states[..index], device.microwatts)
+
     if state.microwatts >= previous { fail :state_out_of_order(device.name, state.name) }
     previous = state.microwatts
   }
 
   @devices.push(device)
   DeviceId(@devices.size - 1)
+}
+
+// The claims are written in terms of these definitions, which are never compiled.
+
+// The microseconds that it takes to enter a state and wake again.
+pub spec fn Device.delay(self, state: Int) -> Int {
+  if @states.get(state) is some(it) { it.entry_time.micros() + it.wake_time.micros() } else { 0 }
+}
+
+pub spec fn Device.has_ordered_states(self) -> Bool { are_ordered(@states, @microwatts) }
+
+// Each state draws less than the device does when it's on, and less than all the earlier states.
+spec fn are_ordered(states: [SleepState], microwatts: u32) -> Bool {
+  every index, state in states {
+    state.microwatts < microwatts
+      and every earlier in 0..index { state.microwatts < states[earlier].microwatts }
+  }
 }

@@ -1,25 +1,51 @@
 // Watches one device's idle gaps, and keeps its plan for the present one. Times are in
 // microseconds.
 
+must not panic
+
 import ./board { Board, Device }
 import ./gaps { Gaps }
 import ./policy { BusCost, Choice }
 
+// A time on the manager's clock.
+type Now = Int where 0 <= it <= 1 << 60
+
+// A plan can lie beyond the end of time.
+type Due = Int where 0 <= it <= 3 << 60
+
 pub type Governor {
+  pub readonly device: ProofOnly<Device>,
   gaps: Gaps,
-  idle_since: Int? = none,
+  idle_since: Now? = none,
   // The state of the latest plan.
   pub readonly planned: Size = 0,
   // Whether the device is being woken so that it can enter `planned`.
-  is_deepening: Bool = false,
+  pub readonly is_deepening: Bool = false,
   when_on: List<Choice>,
   when_asleep: List<List<Choice>>,  // For each state.
 }
+  claim @when_asleep.size == @device.states.size
+  claim policy.are_choices_from(@when_on, @device, 0)
+  claim every state, choices in @when_asleep {
+    policy.are_choices_from(choices, @device, state + 1)
+  }
+  claim @planned < @device.states.size or (@planned == 0 and not @is_deepening)
+  claim every method { identical(@device, old @device) }
 
 // Makes a governor for each device.
 pub fn for_board(board: Board) -> List<Governor> {
+  claim result.size == board.devices.size
+  claim every id, it in result {
+    identical(it.device, board.devices[id]) and it.is_no_later_than(0) and not it.is_deepening
+  }
+
   var governors = List<Governor>(), costs_below = List<BusCost>()
-  for device in board.devices {
+  for id, device in board.devices {
+    invariant governors.size == id and costs_below.size == id
+    invariant every done, it in governors {
+      identical(it.device, board.devices[done]) and it.is_no_later_than(0) and not it.is_deepening
+    }
+
     buses = if device.bus is some(bus) { costs_below[Int(bus)] } else { BusCost {} }
     governors.push(Governor.new(device, buses))
     costs_below.push(buses.including(device))
@@ -29,7 +55,11 @@ pub fn for_board(board: Board) -> List<Governor> {
 }
 
 fn Governor.new(device: Device, buses: BusCost) -> Governor {
+  proved require device.has_ordered_states()
+  claim identical(result.device, device) and result.is_no_later_than(0) and not result.is_deepening
+
   Governor {
+    device: proof_only(device),
     gaps: Gaps.new(),
     when_on: policy.choices_when_on(device),
     when_asleep: List.filled_by(
@@ -40,13 +70,24 @@ fn Governor.new(device: Device, buses: BusCost) -> Governor {
 }
 
 // A gap ends when the device is first needed, and not when it has woken.
-pub fn Governor.mark_needed(edit self, now: Int) {
+pub fn Governor.mark_needed(edit self, now: Now) {
+  proved require @is_no_later_than(now)
+  claim @is_no_later_than(now) and not @is_deepening
+
   if @idle_since.take() is some(since) { @gaps.record(now - since) }
   @is_deepening = false
 }
 
 // Plans for a device that's on and idle. Returns when it should enter `planned`, if ever.
-pub fn Governor.plan_sleep(edit self, now: Int, budget: Int) -> Int? {
+pub fn Governor.plan_sleep(edit self, now: Now, budget: Int) -> Due? {
+  proved require @is_no_later_than(now)
+  claim @is_no_later_than(now) and @has_planned(result, 0, now, budget)
+  claim if old @is_deepening and @device.delay(old @planned) <= budget {
+    @is_deepening and @planned == old @planned
+  } else {
+    not @is_deepening
+  }
+
   // A new plan could pick the light state again, and the device would go round in circles.
   if @is_deepening and @when_on[@planned].latency <= budget { return now }
   @replan(none, now, budget)
@@ -54,13 +95,27 @@ pub fn Governor.plan_sleep(edit self, now: Int, budget: Int) -> Int? {
 
 // Plans for a device that's asleep in `state`, in case the gap outlasts what that was chosen for.
 // Returns when it should wake to enter `planned`, if ever.
-pub fn Governor.plan_deepening(edit self, state: Size, now: Int, budget: Int) -> Int? {
+pub fn Governor.plan_deepening(edit self, state: Size, now: Now, budget: Int) -> Due? {
+  proved require state < @device.states.size and @is_no_later_than(now)
+  claim @is_no_later_than(now)
+    and @has_planned(result, state + 1, now, budget)
+    and not @is_deepening
+
   @replan(state, now, budget)
 }
 
-pub fn Governor.begin_deepening(edit self) { @is_deepening = true }
+pub fn Governor.begin_deepening(edit self) {
+  proved require @device.states.size > 0
 
-fn Governor.replan(edit self, asleep_in: Size?, now: Int, budget: Int) -> Int? {
+  @is_deepening = true
+}
+
+fn Governor.replan(edit self, asleep_in: Size?, now: Now, budget: Int) -> Due? {
+  spec first = if asleep_in is some(state) { state + 1 } else { 0 }
+
+  proved require first <= @device.states.size and @is_no_later_than(now)
+  claim @is_no_later_than(now) and @has_planned(result, first, now, budget) and not @is_deepening
+
   since = @idle_since else now
   @idle_since = since
   @is_deepening = false
@@ -69,4 +124,16 @@ fn Governor.replan(edit self, asleep_in: Size?, now: Int, budget: Int) -> Int? {
   plan = try policy.plan(choices, @when_asleep, @gaps, now - since, budget)
   @planned = plan.state
   since + plan.after
+}
+
+// The claims are written in terms of these definitions, which are never compiled.
+
+// The present gap doesn't start in the future.
+pub spec fn Governor.is_no_later_than(self, now: Int) -> Bool { (@idle_since else 0) <= now }
+
+// The plan isn't in the past, and is for a state from `first` on that fits the budget.
+pub spec fn Governor.has_planned(self, due: Due?, first: Int, now: Int, budget: Int) -> Bool {
+  if due is some(time) {
+    time >= now and first <= @planned < @device.states.size and @device.delay(@planned) <= budget
+  }
 }

@@ -93,6 +93,19 @@ test "a request wakes just its own path, on a very wide bus or a very long chain
   expect wakes_for_last_device(50_000, fan_out: 1) == 50_000
 }
 
+test "the cost of waking a very long chain of the dearest buses doesn't overflow" {
+  longest = (1 << 60) * 1us
+  off = SleepState { name: "", microwatts: 0, entry_time: longest, wake_time: longest }
+  var board = Board.new(), bus: DeviceId? = none
+  for _ in 0..200_000 {
+    device = Device { name: "", microwatts: u32.max_value(), states: [off], bus }
+    bus = board.add(device) catch e { panic("{e}") }
+  }
+
+  var manager = Manager<Int>.new(board)
+  expect manager.next(longest) is none
+}
+
 // These reach the ends of every range, where the rig's own sums would be clamped.
 data Extreme { entry_time: Span, wake_time: Span, nanojoules: Size, limit: Span? }
 type Extremes = List<Extreme> where 1 <= it.size <= 6
