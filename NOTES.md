@@ -35,3 +35,4 @@
 - Gaps of over 54 minutes all count as that long, so a state that takes longer than that to repay is
   only reached by a timeout.
 - Time is counted in whole microseconds, up to about 36,000 years.
+- A report's counts stop at the largest Int, and its energies at about 10^25 joules.

@@ -207,7 +207,7 @@ fn Manager.begin_sleep(edit self, id: Int) -> Action<Request> {
   @tree.begin_sleep(id, state.entry_time, state.wake_time)
   proof tree.budget_meets_limits(@tree, id, state.entry_time.micros() + state.wake_time.micros())
   @states[id] = index
-  @meters[id].begin_sleep(@board.devices[id], state)
+  @meters[id].begin_sleep(state)
   @set_timer(id, @board.devices[id].states[index].entry_time)
   :begin_sleep(index)
 }

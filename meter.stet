@@ -1,12 +1,28 @@
 // Measures what each device has used, and compares that with leaving everything on.
 
+must not panic
+
 import unicode
 import ./board { Device, SleepState, Span }
 
+// An energy stops here, and a count stops at the largest Int, since a statistic mustn't bring a
+// product down. This is about 10^25 joules, and counting that far would take centuries.
+const most_picojoules: i128 = 1 << 123
+
+pub type Picojoules = i128 where 0 <= it <= most_picojoules
+
+fn add(a: Picojoules, b: Picojoules) -> Picojoules {
+  claim if a + b <= most_picojoules { result == a + b }
+
+  min(a + b, most_picojoules)
+}
+
+fn drawn(microwatts: u32, time: Span) -> Picojoules { i128(time.micros()) * microwatts }
+
 pub data Usage {
   name: Text,
-  picojoules: i128,
-  always_on_picojoules: i128,
+  picojoules: Picojoules,
+  always_on_picojoules: Picojoules,
   // This leaves out the time that it took to enter states and to wake.
   time_asleep: Duration,
   sleeps: Int,
@@ -20,10 +36,16 @@ pub data Usage {
 // `devices` is in the board's order.
 pub data Report { elapsed: Duration, devices: List<Usage> }
 
-pub fn Report.picojoules(self) -> i128 { @devices.sum(usage => usage.picojoules) }
+pub fn Report.picojoules(self) -> Picojoules { @total(usage => usage.picojoules) }
 
-pub fn Report.always_on_picojoules(self) -> i128 {
-  @devices.sum(usage => usage.always_on_picojoules)
+pub fn Report.always_on_picojoules(self) -> Picojoules {
+  @total(usage => usage.always_on_picojoules)
+}
+
+fn Report.total(self, energy: fn(Usage) -> Picojoules) -> Picojoules {
+  var sum: Picojoules = 0
+  for usage in @devices { sum = add(sum, energy(usage)) }
+  sum
 }
 
 pub Report is Shown {
@@ -44,57 +66,66 @@ pub Report is Shown {
   }
 }
 
-fn energy_cells(name: Str, used: i128, always_on: i128) -> List<Text> {
+fn energy_cells(name: Str, used: Picojoules, always_on: Picojoules) -> List<Text> {
   saved = if always_on == 0 { "-" } else { percent(always_on - used, always_on) }
   [name, millijoules(used), millijoules(always_on), saved]
 }
 
 fn percent(part: i128, whole: i128) -> Text { "{(100.0 * F64(part) / F64(whole)).to_fixed(1)}%" }
 
-fn millijoules(picojoules: i128) -> Text {
+fn millijoules(picojoules: Picojoules) -> Text {
   microjoules = (picojoules + 500_000) / 1_000_000
   "{microjoules / 1000}.{Int(microjoules % 1000).zero_pad(3)}"
 }
 
-// A device draws its full power except while it's asleep, so only the difference is added up, and
-// only when it sleeps or wakes.
+// A device draws its full power except while it's asleep, so nothing is added up until it sleeps or
+// wakes.
 pub type Meter {
-  picojoules_saved: i128 = 0,
-  time_asleep: Duration = 0s,
-  // While the device is asleep, when that began and how much less it's drawing.
+  // What its sleeps have used, with the cost of their round trips.
+  picojoules: Picojoules = 0,
+  time_asleep: Span = 0s,
+  // While the device is asleep, when that began and what it's drawing.
   asleep_since: Span? = none,
-  microwatts_saved: u32 = 0,
+  microwatts: u32 = 0,
   sleeps: Int = 0,
   requests: Int = 0,
   held_requests: Int = 0,
   waiting_since: Span? = none,
   longest_wait: Duration = 0s,
 }
+  claim if @asleep_since is some(since) { @time_asleep <= since }
 
 pub fn Meter.new() -> Meter { Meter {} }
 
 pub fn Meter.count_request(edit self, now: Span, is_held: Bool) {
-  @requests += 1
+  @requests = @requests.saturating_add(1)
   if is_held {
-    @held_requests += 1
+    @held_requests = @held_requests.saturating_add(1)
     if @waiting_since is none { @waiting_since = now }
   }
 }
 
 // The whole cost of the round trip is charged now, so that a report never counts a saving without
 // the wake that's owed for it.
-pub fn Meter.begin_sleep(edit self, device: Device, state: SleepState) {
-  @sleeps += 1
-  @picojoules_saved -= i128(state.nanojoules) * 1000
-  @microwatts_saved = device.microwatts - state.microwatts
+pub fn Meter.begin_sleep(edit self, state: SleepState) {
+  @sleeps = @sleeps.saturating_add(1)
+  @picojoules = add(@picojoules, i128(state.nanojoules) * 1000)
+  @microwatts = state.microwatts
 }
 
-pub fn Meter.end_sleep(edit self, now: Span) { @asleep_since = now }
+pub fn Meter.end_sleep(edit self, now: Span) {
+  proved require @is_no_later_than(now)
+
+  @asleep_since = now
+}
 
 pub fn Meter.begin_wake(edit self, now: Span) {
+  proved require @is_no_later_than(now)
+  claim @is_no_later_than(now)
+
   since = @asleep_since.take() else return
   @time_asleep += now - since
-  @picojoules_saved += i128((now - since).micros()) * @microwatts_saved
+  @picojoules = add(@picojoules, drawn(@microwatts, now - since))
 }
 
 pub fn Meter.end_wake(edit self, now: Span) {
@@ -102,20 +133,26 @@ pub fn Meter.end_wake(edit self, now: Span) {
 }
 
 pub fn Meter.usage(self, device: Device, now: Span) -> Usage {
+  proved require @is_no_later_than(now)
+
   // A sleep or a wait that's still going on counts up to now.
   var closed = copy self
   closed.begin_wake(now)
   closed.end_wake(now)
 
-  always_on_picojoules = i128(now.micros()) * device.microwatts
   Usage {
     name: device.name,
-    picojoules: always_on_picojoules - closed.picojoules_saved,
-    always_on_picojoules,
+    picojoules: add(closed.picojoules, drawn(device.microwatts, now - closed.time_asleep)),
+    always_on_picojoules: drawn(device.microwatts, now),
     time_asleep: closed.time_asleep,
     sleeps: @sleeps,
     requests: @requests,
     held_requests: @held_requests,
     longest_wait: closed.longest_wait,
   }
+}
+
+// Nothing that it has measured lies in the future.
+pub spec fn Meter.is_no_later_than(self, now: Span) -> Bool {
+  (@asleep_since else @time_asleep) <= now
 }

@@ -6,6 +6,8 @@ import ./board
 import ./manager
 import ./meter
 
+pub type Picojoules = meter.Picojoules
+
 pub type BadDevice = board.BadDevice
 pub type Board = board.Board
 pub type Device = board.Device
