@@ -68,6 +68,20 @@ pub fn Board.add(edit self, take device: Device) -> DeviceId fails BadDevice {
 
 // The claims are written in terms of these definitions, which are never compiled.
 
+pub spec fn Board.bus(self, id: Int) -> Int? {
+  claim if result is some(bus) { 0 <= bus < id < @devices.size }
+
+  Int(try (try @devices.get(id)).bus)
+}
+
+// Whether `top` is the device itself, or one of the buses above it.
+pub spec fn Board.is_at_or_above(self, top: Int, id: Int) -> Bool {
+  decreases max(id, 0)
+  claim if result { top <= id }
+
+  top == id or (@bus(id) is some(bus) and @is_at_or_above(top, bus))
+}
+
 // The microseconds that it takes to enter a state and wake again.
 pub spec fn Device.delay(self, state: Int) -> Int {
   if @states.get(state) is some(it) { it.entry_time.micros() + it.wake_time.micros() } else { 0 }
@@ -81,4 +95,12 @@ spec fn are_ordered(states: [SleepState], microwatts: u32) -> Bool {
     state.microwatts < microwatts
       and every earlier in 0..index { state.microwatts < states[earlier].microwatts }
   }
+}
+
+pub proof fn its_bus_is_above(board: Board, top: Int, id: Int) {
+  require board.is_at_or_above(top, id)
+  claim if board.bus(top) is some(bus) { board.is_at_or_above(bus, id) }
+  decreases max(id, 0)
+
+  if top != id and board.bus(id) is some(bus) { its_bus_is_above(board, top, bus) }
 }

@@ -6,6 +6,8 @@
 // its smallest allowance. The allowance of a device that's needed or isn't fully asleep is
 // negative, so no state fits its bus's budget, and if that bus is asleep then it's needed too.
 
+must not panic
+
 import ./board { Board, Span }
 import ./min_tree { MinTree }
 
@@ -17,7 +19,7 @@ pub type Phase = on | busy | entering | asleep | waking
 type Node {
   bus: Int?,
   slot: Size,  // Its position in its bus's `children` and `allowances`.
-  limit: Int,
+  limit: Int where it >= 0,
   phase: Phase = :on,
   wake_time: Int where 0 <= it <= 1 << 60 = 0,  // Of the state that it last entered.
   is_held: Bool = false,
@@ -25,7 +27,10 @@ type Node {
   allowances: MinTree,
 }
 
-pub type Tree { nodes: List<Node> }
+pub type Tree { pub readonly board: ProofOnly<Board>, nodes: List<Node> }
+  claim @nodes.size == @board.devices.size
+  claim every id, node in @nodes { node.bus == @board.bus(id) }
+  claim every id in 0..@nodes.size { knows_its_children(@nodes, id) }
   claim every id in 0..@nodes.size { is_linked(@nodes, id) and is_passed_up(@nodes, id) }
 
   // Only a device that's fully asleep can have a bus that isn't on.
@@ -35,10 +40,10 @@ pub type Tree { nodes: List<Node> }
 
 // Everything starts on.
 pub fn Tree.new(board: Board) -> Tree {
-  claim result.size() == board.devices.size
+  claim identical(result.board, board)
   claim every id, device in board.devices {
     result.phase(id) == :on
-      and result.bus(id) == device.bus.map(it => Int(it))
+      and not result.is_held(id)
       and result.limit(id) == limit_micros(device.wake_limit)
   }
 
@@ -48,7 +53,9 @@ pub fn Tree.new(board: Board) -> Tree {
     invariant every done in 0..id {
       is_linked(nodes, done)
         and nodes[done].phase == :on
-        and nodes[done].bus == board.devices[done].bus.map(it => Int(it))
+        and not nodes[done].is_held
+        and nodes[done].bus == board.bus(done)
+        and has_own_children(nodes, done)
         and nodes[done].limit == limit_micros(board.devices[done].wake_limit)
     }
 
@@ -67,31 +74,35 @@ pub fn Tree.new(board: Board) -> Tree {
     node.allowances = MinTree.filled(node.children.size, needed_now)
   }
 
-  Tree { nodes }
+  Tree { board: proof_only(board), nodes }
 }
 
 pub fn limit_micros(limit: Span?) -> Int {
   claim if limit is some(stated) { result == stated.micros() }
+  claim result >= 0
 
   limit?.micros() else Int.max_value()
 }
 
-pub fn Tree.phase(self, id: Int) -> Phase { @nodes[id].phase }
+pub inline fn Tree.phase(self, id: Int) -> Phase { @nodes[id].phase }
 
-pub fn Tree.bus(self, id: Int) -> Int? { @nodes[id].bus }
+pub inline fn Tree.bus(self, id: Int) -> Int? { @nodes[id].bus }
+
+// Of the state that the device last entered.
+pub inline fn Tree.wake_time(self, id: Int) -> Int { @nodes[id].wake_time }
 
 // The longest that the device may take to wake, given its own limit and all that's below it. It's
 // negative if the device has to be on now.
-pub fn Tree.budget(self, id: Int) -> Int { @nodes[id].budget() }
+pub inline fn Tree.budget(self, id: Int) -> Int { @nodes[id].budget() }
 
 // Whether a device just below this one is awake, or is waiting to wake.
-pub fn Tree.is_needed_below(self, id: Int) -> Bool { @nodes[id].allowances.smallest() < 0 }
+pub inline fn Tree.is_needed_below(self, id: Int) -> Bool { @nodes[id].allowances.smallest() < 0 }
 
-pub fn Tree.must_wake(self, id: Int) -> Bool {
+pub inline fn Tree.must_wake(self, id: Int) -> Bool {
   @nodes[id].phase == :asleep and @nodes[id].wake_time > @budget(id)
 }
 
-pub fn Tree.is_bus_powered(self, id: Int) -> Bool {
+pub inline fn Tree.is_bus_powered(self, id: Int) -> Bool {
   bus = @nodes[id].bus else return true
   @nodes[bus].phase is :on | :busy
 }
@@ -99,17 +110,30 @@ pub fn Tree.is_bus_powered(self, id: Int) -> Bool {
 // Returns the first child after `previous` that's awake or waiting to wake. The sleepers between
 // them aren't visited, which matters on a wide bus.
 pub fn Tree.next_needed_child(self, id: Int, previous: Int?) -> Int? {
+  proved require 0 <= id < @size()
+  proved require if previous is some(child) { @board.bus(child) == id }
+
+  claim if result is some(child) {
+    @board.bus(child) == id and child > (previous else -1) and @allowance(child) < 0
+  }
+
+  claim every child in (previous else -1) + 1..(result else @size()) {
+    if @board.bus(child) == id { @allowance(child) >= 0 }
+  }
+
   start = if previous is some(child) { @nodes[child].slot + 1 } else { 0 }
   @nodes[id].children[try @nodes[id].allowances.find_negative(start)]
 }
 
 pub fn Tree.begin_access(edit self, id: Int) {
+  proved require 0 <= id < @size()
   require @phase(id) == :on
 
   @nodes[id].phase = :busy
 }
 
 pub fn Tree.end_access(edit self, id: Int) {
+  proved require 0 <= id < @size()
   require @phase(id) == :busy
 
   @nodes[id].phase = :on
@@ -117,6 +141,7 @@ pub fn Tree.end_access(edit self, id: Int) {
 
 // A request can arrive as soon as this returns, so the time to enter the state has to fit too.
 pub fn Tree.begin_sleep(edit self, id: Int, entry_time: Span, wake_time: Span) {
+  proved require 0 <= id < @size()
   require @phase(id) == :on
   require entry_time.micros() + wake_time.micros() <= @budget(id)
 
@@ -134,20 +159,26 @@ pub fn Tree.begin_sleep(edit self, id: Int, entry_time: Span, wake_time: Span) {
 
 // Returns the highest device whose budget may have changed, as `hold` does.
 pub fn Tree.end_sleep(edit self, id: Int) -> Int {
+  proved require 0 <= id < @size()
   require @phase(id) == :entering
 
+  claim has_passed_up(old self, self, id, result) and @phase(id) == :asleep
+  claim @limit(id) == (old self).limit(id) and @is_held(id) == (old self).is_held(id)
+
   @nodes[id].phase = :asleep
-  pass_up(edit @nodes, id)
+  pass_up(edit @nodes, id, @board)
 }
 
 // Since the device must wake, its allowance is negative already.
 pub fn Tree.begin_wake(edit self, id: Int) {
+  proved require 0 <= id < @size()
   require @must_wake(id) and @is_bus_powered(id)
 
   @nodes[id].phase = :waking
 }
 
 pub fn Tree.end_wake(edit self, id: Int) {
+  proved require 0 <= id < @size()
   require @phase(id) == :waking
 
   @nodes[id].phase = :on
@@ -156,15 +187,25 @@ pub fn Tree.end_wake(edit self, id: Int) {
 // A device that's held can't go to sleep, and must wake if it's asleep. Returns the highest device
 // whose budget may have changed, which is this one or a bus above it.
 pub fn Tree.hold(edit self, id: Int, is_held: Bool) -> Int {
+  proved require 0 <= id < @size()
+
+  claim has_passed_up(old self, self, id, result) and @is_held(id) == is_held
+  claim @limit(id) == (old self).limit(id) and @phase(id) == (old self).phase(id)
+
   @nodes[id].is_held = is_held
-  pass_up(edit @nodes, id)
+  pass_up(edit @nodes, id, @board)
 }
 
 // Whatever is now too deeply asleep must wake. Returns the highest device whose budget may have
 // changed.
 pub fn Tree.set_limit(edit self, id: Int, limit: Span?) -> Int {
+  proved require 0 <= id < @size()
+
+  claim has_passed_up(old self, self, id, result) and @limit(id) == limit_micros(limit)
+  claim @is_held(id) == (old self).is_held(id) and @phase(id) == (old self).phase(id)
+
   @nodes[id].limit = limit_micros(limit)
-  pass_up(edit @nodes, id)
+  pass_up(edit @nodes, id, @board)
 }
 
 fn Node.budget(self) -> Int {
@@ -178,7 +219,12 @@ fn Node.allowance(self) -> Int {
 
 // Gives a changed device's allowance to its bus, and so on up for as long as it makes a difference.
 // Returns the last device that it reached.
-fn pass_up(edit nodes: List<Node>, changed: Int) -> Int {
+fn pass_up(edit nodes: List<Node>, changed: Int, shape: ProofOnly<Board>) -> Int {
+  proved require 0 <= changed < nodes.size
+  proved require every id, node in nodes {
+    node.bus == shape.bus(id) and node.allowances.size == node.children.size
+  }
+
   proved require every id in 0..nodes.size {
     is_linked(nodes, id) and (id == changed or is_passed_up(nodes, id))
   }
@@ -186,6 +232,11 @@ fn pass_up(edit nodes: List<Node>, changed: Int) -> Int {
   claim nodes.size == old nodes.size
   claim every id in 0..nodes.size { is_linked(nodes, id) and is_passed_up(nodes, id) }
   claim every id in 0..nodes.size { is_same_device(nodes[id], (old nodes)[id]) }
+  claim shape.is_at_or_above(result, changed)
+  claim every id in 0..nodes.size {
+    nodes[id].allowances.smallest() == (old nodes)[id].allowances.smallest()
+      or (result <= id < changed and shape.is_at_or_above(id, changed))
+  }
 
   var id = changed
   while nodes[id].bus is some(bus) {
@@ -193,6 +244,16 @@ fn pass_up(edit nodes: List<Node>, changed: Int) -> Int {
       is_linked(nodes, other) and (other == id or is_passed_up(nodes, other))
     }
 
+    invariant 0 <= id < nodes.size and shape.is_at_or_above(id, changed)
+    invariant every other in 0..nodes.size { is_same_device(nodes[other], (old nodes)[other]) }
+    invariant every other in 0..nodes.size {
+      nodes[other].allowances.smallest() == (old nodes)[other].allowances.smallest()
+        or (id <= other < changed and shape.is_at_or_above(other, changed))
+    }
+
+    decreases id
+
+    proof board.its_bus_is_above(shape, id, changed)
     slot = nodes[id].slot
     allowance = nodes[id].allowance()
     if nodes[bus].allowances.get(slot) == allowance { break }
@@ -209,7 +270,26 @@ pub spec fn Tree.size(self) -> Int { @nodes.size }
 
 pub spec fn Tree.limit(self, id: Int) -> Int { @nodes[id].limit }
 
-pub spec fn Tree.wake_time(self, id: Int) -> Int { @nodes[id].wake_time }
+pub spec fn Tree.is_held(self, id: Int) -> Bool { @nodes[id].is_held }
+
+// The budget that the devices below this one leave for it.
+pub spec fn Tree.room(self, id: Int) -> Int { @nodes[id].allowances.smallest() }
+
+pub spec fn Tree.allowance(self, id: Int) -> Int { @nodes[id].allowance() }
+
+// A change began at `lowest`, and may have reached the buses above it as far as `highest`. All
+// that it did to those was to change their room.
+pub spec fn has_passed_up(before: Tree, after: Tree, lowest: Int, highest: Int) -> Bool {
+  identical(before.board, after.board)
+    and 0 <= lowest < after.size()
+    and after.board.is_at_or_above(highest, lowest)
+    and after.wake_time(lowest) == before.wake_time(lowest)
+    and every id in 0..after.size() {
+      (id == lowest or is_same_device(before.nodes[id], after.nodes[id]))
+        and (before.room(id) == after.room(id)
+          or (highest <= id < lowest and after.board.is_at_or_above(id, lowest)))
+    }
+}
 
 // The device and every bus above it are on.
 pub spec fn Tree.is_powered(self, id: Int) -> Bool {
@@ -247,6 +327,20 @@ spec fn is_linked(nodes: [Node], id: Int) -> Bool {
   }
 }
 
+// Its children are listed in the board's order, and each has this device as its bus.
+spec fn has_own_children(nodes: [Node], id: Int) -> Bool {
+  every slot, child in nodes[id].children {
+    id < child < nodes.size
+      and nodes[child].bus == id
+      and nodes[child].slot == slot
+      and every earlier in 0..slot { nodes[id].children[earlier] < child }
+  }
+}
+
+spec fn knows_its_children(nodes: [Node], id: Int) -> Bool {
+  has_own_children(nodes, id) and nodes[id].allowances.size == nodes[id].children.size
+}
+
 spec fn is_passed_up(nodes: [Node], id: Int) -> Bool {
   if nodes[id].bus is some(bus) {
     nodes[id].slot < nodes[bus].allowances.size
@@ -255,7 +349,14 @@ spec fn is_passed_up(nodes: [Node], id: Int) -> Bool {
 }
 
 spec fn is_same_device(a: Node, b: Node) -> Bool {
-  a.bus == b.bus and a.limit == b.limit and a.phase == b.phase and a.wake_time == b.wake_time
+  a.bus == b.bus
+    and a.slot == b.slot
+    and a.limit == b.limit
+    and a.phase == b.phase
+    and a.wake_time == b.wake_time
+    and a.is_held == b.is_held
+    and identical(a.children, b.children)
+    and a.allowances.size == b.allowances.size
 }
 
 pub proof fn busy_means_powered(tree: Tree) {
