@@ -1,19 +1,10 @@
-// Runs a board in simulated time. Each device has one timer, for the next thing that it will do,
-// and each call of `next` fires the earliest.
+// Runs a board in simulated time. It holds the requests, and turns the scheduler's decisions into
+// events.
 
 import ./board { Board, DeviceId, Span }
-import ./governor { Governor }
-import ./meter { Meter, Report }
-import ./min_tree { MinTree }
+import ./meter { Report }
+import ./scheduler { Scheduler }
 import ./tree { Phase, Tree }
-
-// A timer is twice its time in microseconds, plus 1 if it begins a shutdown. So a shutdown comes
-// after all else that's due at that time, any of which might call it off.
-const no_timer = Int.max_value()
-
-fn timer_at(micros: Int) -> Int { 2 * micros }
-
-fn shutdown_timer_at(micros: Int) -> Int { 2 * micros + 1 }
 
 pub type Action<Request: Owned> =
   | start(Request)
@@ -33,53 +24,29 @@ pub type Manager<Request: Owned> {
   pub readonly board: Board,
   // The time since the manager was made.
   pub readonly now: Span,
-  tree: Tree,
-  timers: MinTree,
-  // The device whose timer fired last. It's often next too, which saves a search.
-  latest: Int = 0,
-  governors: List<Governor>,
-  meters: List<Meter>,
+  scheduler: Scheduler,
   queues: List<Deque<Job<Request>>>,
-  // The state that each device last entered.
-  states: List<Size>,
 }
   claim every pub method { identical(@board, old @board) }
-
-  // The tree, which keeps the safety rules, has the board's own shape and wake times.
-  claim @tree.size() == @board.devices.size,
-    @queues.size == @board.devices.size,
-    @states.size == @board.devices.size
-  claim every id, device in @board.devices { @tree.bus(id) == device.bus.map(it => Int(it)) }
-  claim every id, device in @board.devices {
-    if @tree.phase(id) is :entering | :asleep | :waking {
-      @states[id] < device.states.size
-        and @tree.wake_time(id) == device.states[@states[id]].wake_time.micros()
-    }
-  }
+  claim identical(@scheduler.tree.board, @board) and @scheduler.now == @now
+  claim @queues.size == @board.devices.size
+  claim every id, queue in @queues { @scheduler.has_requests[id] == (queue.size > 0) }
 
 // Every device starts on and idle, at time 0.
 pub fn Manager.new(take board: Board) -> Manager<Request> {
   claim identical(result.board, old board)
   claim every id, device in result.board.devices {
-    result.tree.phase(id) == :on
-      and result.tree.limit(id) == tree.limit_micros(device.wake_limit)
+    result.scheduler.tree.phase(id) == :on
+      and result.scheduler.tree.limit(id) == tree.limit_micros(device.wake_limit)
       and result.held(id).size == 0
   }
 
-  count = board.devices.size
-  var manager = Manager<Request> {
+  Manager {
     now: 0s,
-    tree: Tree.new(board),
-    timers: MinTree.filled(count, no_timer),
-    governors: governor.for_board(board),
-    meters: List.filled(count, Meter.new()),
-    queues: List.filled_by(count, _ => Deque<Job<Request>>()),
-    states: List.filled(count, Size(0)),
+    scheduler: Scheduler.new(board),
+    queues: List.filled_by(board.devices.size, _ => Deque<Job<Request>>()),
     board,
   }
-
-  for id in 0..count { manager.reschedule(id) }
-  manager
 }
 
 // Adds a request that arrives now, and that will keep its device busy for `service_time`. It's held
@@ -95,14 +62,12 @@ pub fn Manager.submit(edit self, device: DeviceId, take request: Request, servic
     id == Int(device) or identical(@held(id), (old self).held(id))
   }
 
-  claim has_same_phases(@tree, old @tree) and has_same_limits(@tree, old @tree)
-  claim @states == old @states
+  claim has_same_phases(@scheduler.tree, old @scheduler.tree)
+    and has_same_limits(@scheduler.tree, old @scheduler.tree)
+  claim @scheduler.states == old @scheduler.states
 
-  id = Int(device)
-  @meters[id].count_request(@now, is_held: @tree.phase(id) is not (:on | :busy))
-  had_work = @has_work(id)
-  @queues[id].push_back(Job { request, service_time })
-  if not had_work { @hold(id, true) }
+  @scheduler.add_request(Int(device))
+  @queues[Int(device)].push_back(Job { request, service_time })
 }
 
 // Replaces the device's wake limit, or lifts it. Every state that's chosen from now on meets it.
@@ -112,13 +77,12 @@ pub fn Manager.set_wake_limit(edit self, device: DeviceId, limit: Span?) {
   require Int(device) < @board.devices.size
 
   claim is_pause(old self, self)
-  claim every id in 0..@tree.size() {
-    @tree.limit(id)
-      == if id == Int(device) { tree.limit_micros(limit) } else { (old @tree).limit(id) }
+  claim every id in 0..@scheduler.tree.size() {
+    @scheduler.tree.limit(id)
+      == if id == Int(device) { tree.limit_micros(limit) } else { (old @scheduler.tree).limit(id) }
   }
 
-  highest = @tree.set_limit(Int(device), limit)
-  @reschedule_up(Int(device), highest)
+  @scheduler.set_wake_limit(Int(device), limit)
 }
 
 // Moves the clock to the next event and returns it. If there's none up to and including `until`, it
@@ -127,12 +91,12 @@ pub fn Manager.next(edit self, until: Span) -> Event<Request>? {
   require until >= @now
 
   // A device is only accessed while it and every bus above it are on.
-  claim every id in 0..@tree.size() {
-    if @tree.phase(id) == :busy { @tree.is_powered(id) }
+  claim every id in 0..@scheduler.tree.size() {
+    if @scheduler.tree.phase(id) == :busy { @scheduler.tree.is_powered(id) }
   }
 
   // A state is only chosen if it meets every limit at or below its device.
-  claim has_same_limits(@tree, old @tree)
+  claim has_same_limits(@scheduler.tree, old @scheduler.tree)
   claim if result is some(event) and event.action is :begin_sleep(index) {
     @meets_limits(Int(event.device), index)
   }
@@ -144,140 +108,46 @@ pub fn Manager.next(edit self, until: Span) -> Event<Request>? {
     is_pause(old self, self)
   }
 
-  while @timers.smallest() <= shutdown_timer_at(until.micros()) {
-    invariant is_pause(old self, self) and has_same_limits(@tree, old @tree)
-
-    @now = (@timers.smallest() / 2) * 1us
-    if @timers.get(@latest) != @timers.smallest() { @latest = @timers.first_smallest() }
-    id = @latest
-    action = @fire(id) else continue
-    proof tree.busy_means_powered(@tree)
-    return Event { at: @now, device: DeviceId(id), action }
-  }
-
-  @now = until
-  none
+  due = @scheduler.advance(until)
+  @now = @scheduler.now
+  id = try due
+  action = @fire(id)
+  proof tree.busy_means_powered(@scheduler.tree)
+  Event { at: @now, device: DeviceId(id), action }
 }
 
 // Covers the time from 0 until now.
-pub fn Manager.report(self) -> Report {
-  devices = List.filled_by(@meters.size, id => @meters[id].usage(@board.devices[id], @now))
-  Report { elapsed: @now, devices }
-}
+pub fn Manager.report(self) -> Report { @scheduler.report(@board) }
 
-// Returns none if the timer only led to a decision, and nothing has happened to the device yet.
-fn Manager.fire(edit self, id: Int) -> Action<Request>? {
-  claim has_same_limits(@tree, old @tree)
-  claim if result is some(:begin_sleep(index)) { @meets_limits(id, index) }
-  claim if result is some(action) {
-    is_step(old self, self, id, action)
-  } else {
-    is_pause(old self, self)
-  }
+fn Manager.fire(edit self, id: Int) -> Action<Request> {
+  claim has_same_limits(@scheduler.tree, old @scheduler.tree)
+  claim if result is :begin_sleep(index) { @meets_limits(id, index) }
+  claim is_step(old self, self, id, result)
 
-  match @tree.phase(id) {
-    :on => if @queues[id].pop_front() is some(job) { @start(id, job) } else { @begin_sleep(id) }
-    :busy => @finish(id)
-    :entering => @end_sleep(id)
-    :asleep if @tree.must_wake(id) => @begin_wake(id)
-    :asleep => {
-      @governors[id].begin_deepening()
-      @hold(id, true)
-      none
+  match @scheduler.tree.phase(id) {
+    :on => if @queues[id].pop_front() is some(job) {
+      @scheduler.start(id, job.service_time, has_more: not @queues[id].is_empty())
+      :start(take job.request)
+    } else {
+      :begin_sleep(@scheduler.begin_sleep(id, @board.devices[id]))
     }
-    :waking => @end_wake(id)
+    :busy => {
+      @scheduler.finish(id)
+      :finish
+    }
+    :entering => {
+      @scheduler.end_sleep(id)
+      :end_sleep
+    }
+    :asleep => {
+      @scheduler.begin_wake(id)
+      :begin_wake
+    }
+    :waking => {
+      @scheduler.end_wake(id)
+      :end_wake
+    }
   }
-}
-
-fn Manager.start(edit self, id: Int, take job: Job<Request>) -> Action<Request> {
-  @tree.begin_access(id)
-  @set_timer(id, job.service_time)
-  :start(take job.request)
-}
-
-fn Manager.finish(edit self, id: Int) -> Action<Request> {
-  @tree.end_access(id)
-  @hold(id, @has_work(id))
-  :finish
-}
-
-fn Manager.begin_sleep(edit self, id: Int) -> Action<Request> {
-  index = @governors[id].planned
-  state = @board.devices[id].states[index]
-  @tree.begin_sleep(id, state.entry_time, state.wake_time)
-  proof tree.budget_meets_limits(@tree, id, state.entry_time.micros() + state.wake_time.micros())
-  @states[id] = index
-  @meters[id].begin_sleep(state)
-  @set_timer(id, @board.devices[id].states[index].entry_time)
-  :begin_sleep(index)
-}
-
-fn Manager.end_sleep(edit self, id: Int) -> Action<Request> {
-  @meters[id].end_sleep(@now)
-  highest = @tree.end_sleep(id)
-  @reschedule_up(id, highest)
-  :end_sleep
-}
-
-fn Manager.begin_wake(edit self, id: Int) -> Action<Request> {
-  @meters[id].begin_wake(@now)
-  @tree.begin_wake(id)
-  @set_timer(id, @board.devices[id].states[@states[id]].wake_time)
-  :begin_wake
-}
-
-fn Manager.end_wake(edit self, id: Int) -> Action<Request> {
-  @meters[id].end_wake(@now)
-  @tree.end_wake(id)
-  @hold(id, @has_work(id))  // If it was only held so that it would wake, this lets it go.
-
-  var previous: Int? = none
-  while @tree.next_needed_child(id, previous) is some(child) {
-    @reschedule(child)
-    previous = child
-  }
-
-  :end_wake
-}
-
-fn Manager.has_work(self, id: Int) -> Bool {
-  not @queues[id].is_empty() or @tree.phase(id) == :busy
-}
-
-fn Manager.set_timer(edit self, id: Int, delay: Span) {
-  @timers.set(id, timer_at(@now.micros() + delay.micros()))
-}
-
-fn Manager.hold(edit self, id: Int, is_held: Bool) {
-  highest = @tree.hold(id, is_held)
-  @reschedule_up(id, highest)
-}
-
-fn Manager.reschedule_up(edit self, lowest: Int, highest: Int) {
-  var id = lowest
-  @reschedule(id)
-  while id != highest {
-    id = @tree.bus(id) else panic("the highest device is a bus above the lowest")
-    @reschedule(id)
-  }
-}
-
-// Sets a device's timer afresh. Call it whenever its work, its budget or its bus has changed.
-fn Manager.reschedule(edit self, id: Int) {
-  now = @now.micros()
-  is_needed = @has_work(id) or @tree.is_needed_below(id)
-  if is_needed { @governors[id].mark_needed(now) }
-
-  timer: Int? = match @tree.phase(id) {
-    :busy | :entering | :waking => return  // These can't be interrupted.
-    :on if not @queues[id].is_empty() => timer_at(now)
-    :on if is_needed => none
-    :on => @governors[id].plan_sleep(now, @tree.budget(id)).map(shutdown_timer_at)
-    :asleep if @tree.must_wake(id) => if @tree.is_bus_powered(id) { timer_at(now) } else { none }
-    :asleep => @governors[id].plan_deepening(@states[id], now, @tree.budget(id)).map(timer_at)
-  }
-
-  @timers.set(id, timer else no_timer)
 }
 
 // The claims are written in terms of these definitions, which are never compiled.
@@ -287,8 +157,8 @@ spec fn Manager.held(self, id: Int) -> [Job<Request>] { @queues[id].items() }
 
 spec fn Manager.meets_limits(self, id: Int, index: Int) -> Bool {
   state = @board.devices[id].states[index]
-  @states[id] == index
-    and @tree.meets_limits(id, state.entry_time.micros() + state.wake_time.micros())
+  @scheduler.states[id] == index
+    and @scheduler.tree.meets_limits(id, state.entry_time.micros() + state.wake_time.micros())
 }
 
 spec fn has_same_phases(a: Tree, b: Tree) -> Bool {
@@ -301,8 +171,8 @@ spec fn has_same_limits(a: Tree, b: Tree) -> Bool {
 
 // No device has done anything.
 spec fn is_pause<Request: Owned>(before: Manager<Request>, after: Manager<Request>) -> Bool {
-  has_same_phases(before.tree, after.tree)
-    and identical(before.states, after.states)
+  has_same_phases(before.scheduler.tree, after.scheduler.tree)
+    and identical(before.scheduler.states, after.scheduler.states)
     and every id in 0..before.queues.size { identical(before.held(id), after.held(id)) }
 }
 
@@ -314,9 +184,9 @@ spec fn is_step<Request: Owned>(
   id: Int,
   action: Action<Request>,
 ) -> Bool {
-  0 <= id < before.tree.size()
-    and (before.tree.phase(id), after.tree.phase(id)) == phases_around(action)
-    and (action is :begin_sleep(_) or before.states[id] == after.states[id])
+  0 <= id < before.scheduler.tree.size()
+    and (before.scheduler.tree.phase(id), after.scheduler.tree.phase(id)) == phases_around(action)
+    and (action is :begin_sleep(_) or before.scheduler.states[id] == after.scheduler.states[id])
     and (if action is :start(request) {
       before.held(id).size > 0
         and identical(request, before.held(id)[0].request)
@@ -324,10 +194,10 @@ spec fn is_step<Request: Owned>(
     } else {
       identical(after.held(id), before.held(id))
     })
-    and every other in 0..before.tree.size() {
+    and every other in 0..before.scheduler.tree.size() {
       other == id
-        or (before.tree.phase(other) == after.tree.phase(other)
-          and before.states[other] == after.states[other]
+        or (before.scheduler.tree.phase(other) == after.scheduler.tree.phase(other)
+          and before.scheduler.states[other] == after.scheduler.states[other]
           and identical(before.held(other), after.held(other)))
     }
 }
