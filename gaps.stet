@@ -4,8 +4,6 @@
 // gap is taken to be as short as its bucket allows, so what sleeping would gain is never
 // overstated.
 
-must not panic
-
 const bucket_count = 64
 
 // Gaps beyond this, which is about 71 minutes, share the last bucket.

@@ -1,8 +1,6 @@
 // Watches one device's idle gaps, and keeps its plan for the present one. Times are in
 // microseconds.
 
-must not panic
-
 import ./board { Board, Device }
 import ./gaps { Gaps }
 import ./policy { BusCost, Choice }
@@ -11,7 +9,7 @@ import ./policy { BusCost, Choice }
 type Now = Int where 0 <= it <= 1 << 60
 
 // A plan can lie beyond the end of time.
-type Due = Int where 0 <= it <= 3 << 60
+pub type Due = Int where 0 <= it <= 3 << 60
 
 pub type Governor {
   pub readonly device: ProofOnly<Device>,

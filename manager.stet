@@ -29,6 +29,7 @@ pub type Manager<Request: Owned> {
 }
   claim every pub method { identical(@board, old @board) }
   claim identical(@scheduler.tree.board, @board) and @scheduler.now == @now
+  claim @scheduler.is_up_to_date()
   claim @queues.size == @board.devices.size
   claim every id, queue in @queues { @scheduler.has_requests[id] == (queue.size > 0) }
 
@@ -120,6 +121,7 @@ pub fn Manager.next(edit self, until: Span) -> Event<Request>? {
 pub fn Manager.report(self) -> Report { @scheduler.report(@board) }
 
 fn Manager.fire(edit self, id: Int) -> Action<Request> {
+  proved require @scheduler.is_due(id)
   claim has_same_limits(@scheduler.tree, old @scheduler.tree)
   claim if result is :begin_sleep(index) { @meets_limits(id, index) }
   claim is_step(old self, self, id, result)

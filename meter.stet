@@ -1,7 +1,5 @@
 // Measures what each device has used, and compares that with leaving everything on.
 
-must not panic
-
 import unicode
 import ./board { Device, SleepState, Span }
 

@@ -1,8 +1,6 @@
 // A fixed row of numbers that always knows its smallest, as a tournament tree. Changing a number
 // takes logarithmic time at worst, and stops at the first match whose result stays the same.
 
-must not panic
-
 // Cell 1 is the root, cell i is the smaller of cells 2i and 2i + 1, and the row starts at `width`.
 pub type MinTree { cells: List<Int>, width: Size, pub readonly size: Size }
   where size <= width and width >= 1 and cells.size == 2 * width
@@ -35,6 +33,23 @@ pub fn MinTree.get(self, slot: Int) -> Int {
 
 // The smallest number, or the largest Int if the row is empty.
 pub fn MinTree.smallest(self) -> Int { @cells[1] }
+
+pub proof fn empty_row_has_no_smallest(tree: MinTree) {
+  claim tree.smallest() == Int.max_value() or tree.size > 0
+
+  if tree.size == 0 { padding_wins(tree, 1) }
+}
+
+proof fn padding_wins(tree: MinTree, cell: Int) {
+  require tree.size == 0, 1 <= cell < tree.cells.size
+  claim tree.cells[cell] == Int.max_value()
+  decreases tree.cells.size - cell
+
+  if cell < tree.width {
+    padding_wins(tree, 2 * cell)
+    padding_wins(tree, 2 * cell + 1)
+  }
+}
 
 pub proof fn smallest_is_least(tree: MinTree, slot: Int) {
   require 0 <= slot < tree.size

@@ -2,6 +2,9 @@
 
 pub module
 
+must not panic
+must terminate
+
 import ./board
 import ./manager
 import ./meter

@@ -3,18 +3,18 @@
 // them.
 
 import ./board { Board, Device, Span }
-import ./governor { Governor }
+import ./governor { Due, Governor }
 import ./meter { Meter, Report }
 import ./min_tree { MinTree }
-import ./tree { Tree }
+import ./tree { Phase, Tree }
 
 // A timer is twice its time in microseconds, plus 1 if it begins a shutdown. So a shutdown comes
 // after all else that's due at that time, any of which might call it off.
 const no_timer = Int.max_value()
 
-fn timer_at(micros: Int) -> Int { 2 * micros }
+fn timer_at(micros: Due) -> Int { 2 * micros }
 
-fn shutdown_timer_at(micros: Int) -> Int { 2 * micros + 1 }
+fn shutdown_timer_at(micros: Due) -> Int { 2 * micros + 1 }
 
 pub type Scheduler {
   pub readonly now: Span,
@@ -31,6 +31,28 @@ pub type Scheduler {
 }
   claim every method { identical(@tree.board, old @tree.board) }
   claim @states.size == @tree.size(), @has_requests.size == @tree.size()
+  claim @timers.size == @tree.size(), @governors.size == @tree.size(), @meters.size == @tree.size()
+  claim 0 <= @latest < max(@tree.size(), 1)
+  claim every id, it in @governors { identical(it.device, @tree.board.devices[id]) }
+
+  // Time only runs forward.
+  claim every id in 0..@tree.size() { @timers.get(id) >= 2 * @now.micros() }
+  claim every it in @governors { it.is_no_later_than(@now.micros()) }
+  claim every it in @meters { it.is_no_later_than(@now) }
+
+  // Whatever has begun is due to end.
+  claim every id in 0..@tree.size() {
+    if @is_under_way(id) { @timers.get(id) < no_timer }
+  }
+
+  // A device is held for its work, or so that it will wake.
+  claim every id in 0..@tree.size() {
+    if @has_requests[id] or @tree.phase(id) == :busy {
+      @tree.is_held(id)
+    } else {
+      not @tree.is_held(id) or @tree.phase(id) is :asleep | :waking
+    }
+  }
 
   // The tree, which keeps the safety rules, has the board's own wake times.
   claim every id, device in @tree.board.devices {
@@ -42,6 +64,13 @@ pub type Scheduler {
 
 // Every device starts on and idle, at time 0.
 pub fn Scheduler.new(board: Board) -> Scheduler {
+  claim identical(result.tree.board, board) and result.now == 0s and result.is_up_to_date()
+  claim every id, device in board.devices {
+    result.tree.phase(id) == :on
+      and result.tree.limit(id) == tree.limit_micros(device.wake_limit)
+      and not result.has_requests[id]
+  }
+
   count = board.devices.size
   var scheduler = Scheduler {
     now: 0s,
@@ -53,11 +82,21 @@ pub fn Scheduler.new(board: Board) -> Scheduler {
     states: List.filled(count, Size(0)),
   }
 
-  for id in 0..count { scheduler.reschedule(id) }
+  for id in 0..count {
+    invariant every done in 0..id { scheduler.is_scheduled(done) }
+
+    scheduler.reschedule(id)
+  }
+
   scheduler
 }
 
 pub fn Scheduler.add_request(edit self, id: Int) {
+  proved require 0 <= id < @tree.size() and @is_up_to_date()
+  claim @is_up_to_date() and has_same_limits(self, old self)
+  claim @has_requests == (old @has_requests).with_item_at(id, true)
+  claim every other in 0..@tree.size() { is_left_alone(old self, self, other) }
+
   @meters[id].count_request(@now, is_held: @tree.phase(id) is not (:on | :busy))
   had_work = @has_work(id)
   @has_requests[id] = true
@@ -68,6 +107,14 @@ pub fn Scheduler.add_request(edit self, id: Int) {
 }
 
 pub fn Scheduler.set_wake_limit(edit self, id: Int, limit: Span?) {
+  proved require 0 <= id < @tree.size() and @is_up_to_date()
+  claim @is_up_to_date()
+  claim every other in 0..@tree.size() {
+    is_left_alone(old self, self, other)
+      and @tree.limit(other)
+        == if other == id { tree.limit_micros(limit) } else { (old @tree).limit(other) }
+  }
+
   highest = @tree.set_limit(id, limit)
   @reschedule_up(id, highest)
 }
@@ -75,32 +122,73 @@ pub fn Scheduler.set_wake_limit(edit self, id: Int, limit: Span?) {
 // Moves the clock to the next event, and returns the device whose turn it is. If there's none up to
 // and including `until`, it moves the clock there and returns none.
 pub fn Scheduler.advance(edit self, until: Span) -> Int? {
+  proved require until >= @now and @is_up_to_date()
+  claim @is_up_to_date() and has_same_limits(self, old self) and old @now <= @now <= until
+  claim every id in 0..@tree.size() { is_left_alone(old self, self, id) }
+  claim if result is some(id) { @is_due(id) } else { @now == until }
+
   while @timers.smallest() <= shutdown_timer_at(until.micros()) {
-    @now = (@timers.smallest() / 2) * 1us
+    invariant @is_up_to_date() and has_same_limits(self, old self) and old @now <= @now <= until
+    invariant every id in 0..@tree.size() { is_left_alone(old self, self, id) }
+    decreases @unheld_count()
+
+    proof min_tree.empty_row_has_no_smallest(@timers)
     if @timers.get(@latest) != @timers.smallest() { @latest = @timers.first_smallest() }
+    @move_clock((@timers.smallest() / 2) * 1us)
     id = @latest
     if @tree.phase(id) != :asleep or @tree.must_wake(id) { return id }
     @begin_deepening(id)
   }
 
-  @now = until
+  @move_clock(until)
   none
+}
+
+fn Scheduler.move_clock(edit self, time: Span) {
+  proved require @now <= time and 2 * time.micros() <= @timers.smallest() and @is_up_to_date()
+  claim @now == time and @is_up_to_date()
+
+  prove every id in 0..@tree.size() { @timers.smallest() <= @timers.get(id) } by {
+    min_tree.smallest_is_least(@timers, id)
+  }
+
+  @now = time
 }
 
 // This is only a decision, and nothing happens to the device until its buses are on.
 fn Scheduler.begin_deepening(edit self, id: Int) {
+  proved require 0 <= id < @tree.size() and @is_up_to_date() and @timers.get(id) < no_timer
+  proved require @tree.phase(id) == :asleep and not @tree.must_wake(id)
+  claim @is_up_to_date() and has_same_limits(self, old self)
+  claim every other in 0..@tree.size() { is_left_alone(old self, self, other) }
+  claim @unheld_count() < (old self).unheld_count()
+
+  spec before = @tree
   @governors[id].begin_deepening()
   highest = @tree.hold(id, true)
+  proof sum_differs_at(
+    range_list(0, @tree.size()),
+    id,
+    it => Int(not before.is_held(it)),
+    it => Int(not @tree.is_held(it)),
+  )
   @reschedule_up(id, highest)
 }
 
 pub fn Scheduler.start(edit self, id: Int, service_time: Span, has_more: Bool) {
+  proved require @is_due(id) and @tree.phase(id) == :on and @has_requests[id]
+  claim has_stepped(old self, self, id, :busy)
+  claim @has_requests == (old @has_requests).with_item_at(id, has_more)
+
   @set_timer(id, service_time.micros())
   @tree.begin_access(id)
   @has_requests[id] = has_more
 }
 
 pub fn Scheduler.finish(edit self, id: Int) {
+  proved require @is_due(id) and @tree.phase(id) == :busy
+  claim has_stepped(old self, self, id, :on)
+
   @tree.end_access(id)
   highest = @tree.hold(id, @has_requests[id])
   @reschedule_up(id, highest)
@@ -108,6 +196,12 @@ pub fn Scheduler.finish(edit self, id: Int) {
 
 // Returns the state that the device is entering.
 pub fn Scheduler.begin_sleep(edit self, id: Int, device: Device) -> Size {
+  proved require @is_due(id) and @tree.phase(id) == :on and not @has_requests[id]
+  proved require identical(device, @tree.board.devices[id])
+  claim has_stepped(old self, self, id, :entering)
+  claim result == @states[id] and @tree.meets_limits(id, device.delay(result))
+
+  proof tree.room_is_least(@tree)
   index = @governors[id].planned
   state = device.states[index]
   @set_timer(id, state.entry_time.micros())
@@ -119,18 +213,27 @@ pub fn Scheduler.begin_sleep(edit self, id: Int, device: Device) -> Size {
 }
 
 pub fn Scheduler.end_sleep(edit self, id: Int) {
+  proved require @is_due(id) and @tree.phase(id) == :entering
+  claim has_stepped(old self, self, id, :asleep)
+
   @meters[id].end_sleep(@now)
   highest = @tree.end_sleep(id)
   @reschedule_up(id, highest)
 }
 
 pub fn Scheduler.begin_wake(edit self, id: Int) {
+  proved require @is_due(id) and @tree.phase(id) == :asleep
+  claim has_stepped(old self, self, id, :waking)
+
   @meters[id].begin_wake(@now)
   @set_timer(id, @tree.wake_time(id))
   @tree.begin_wake(id)
 }
 
 pub fn Scheduler.end_wake(edit self, id: Int) {
+  proved require @is_due(id) and @tree.phase(id) == :waking
+  claim has_stepped(old self, self, id, :on)
+
   @meters[id].end_wake(@now)
   @tree.end_wake(id)
 
@@ -138,8 +241,18 @@ pub fn Scheduler.end_wake(edit self, id: Int) {
   highest = @tree.hold(id, @has_requests[id])
   @reschedule_up(id, highest)
 
+  spec woken = self
   var previous: Int? = none
   while @tree.next_needed_child(id, previous) is some(child) {
+    invariant if previous is some(done) { @tree.board.bus(done) == id }
+    invariant has_same_ends(woken, self)
+    invariant every other in 0..@tree.size() {
+      @is_scheduled(other)
+        or (@tree.bus(other) == id and other > (previous else -1) and @tree.allowance(other) < 0)
+    }
+
+    decreases @tree.size() - (previous else -1)
+
     @reschedule(child)
     previous = child
   }
@@ -147,29 +260,59 @@ pub fn Scheduler.end_wake(edit self, id: Int) {
 
 // Covers the time from 0 until now.
 pub fn Scheduler.report(self, board: Board) -> Report {
+  proved require identical(board, @tree.board)
+
   devices = List.filled_by(@meters.size, id => @meters[id].usage(board.devices[id], @now))
   Report { elapsed: @now, devices }
 }
 
-inline fn Scheduler.has_work(self, id: Int) -> Bool {
+fn Scheduler.has_work(self, id: Int) -> Bool {
+  proved require 0 <= id < @tree.size()
+
   @has_requests[id] or @tree.phase(id) == :busy
 }
 
 fn Scheduler.set_timer(edit self, id: Int, delay: Int) {
+  proved require 0 <= id < @tree.size() and 0 <= delay <= 1 << 60
+
   @timers.set(id, timer_at(@now.micros() + delay))
 }
 
 fn Scheduler.reschedule_up(edit self, lowest: Int, highest: Int) {
+  proved require 0 <= lowest < @tree.size() and @tree.board.is_at_or_above(highest, lowest)
+  claim has_same_ends(old self, self)
+  claim every other in 0..@tree.size() {
+    @is_scheduled(other)
+      or not ((old self).is_scheduled(other)
+        or (other >= highest and @tree.board.is_at_or_above(other, lowest)))
+  }
+
   var id = lowest
   @reschedule(id)
   while id != highest {
-    id = @tree.bus(id) else panic("the highest device is a bus above the lowest")
+    invariant 0 <= id < @tree.size() and @tree.board.is_at_or_above(highest, id)
+    invariant has_same_ends(old self, self)
+    invariant every other in 0..@tree.size() {
+      @is_scheduled(other)
+        or (other < id and @tree.board.is_at_or_above(other, id))
+        or not ((old self).is_scheduled(other) or @tree.board.is_at_or_above(other, lowest))
+    }
+
+    decreases id
+
+    id = @tree.bus(id) else never
     @reschedule(id)
   }
 }
 
 // Sets a device's timer afresh. Call it whenever its work, its budget or its bus has changed.
 fn Scheduler.reschedule(edit self, id: Int) {
+  proved require 0 <= id < @tree.size()
+  claim @is_scheduled(id) and has_same_ends(old self, self)
+  claim every other in 0..@tree.size() {
+    other == id or @is_scheduled(other) == (old self).is_scheduled(other)
+  }
+
   now = @now.micros()
   is_needed = @has_work(id) or @tree.is_needed_below(id)
   if is_needed { @governors[id].mark_needed(now) }
@@ -184,4 +327,78 @@ fn Scheduler.reschedule(edit self, id: Int) {
   }
 
   @timers.set(id, timer else no_timer)
+}
+
+// The claims are written in terms of these definitions, which are never compiled.
+
+// Every device's timer is right for its work, its budget and its bus.
+pub spec fn Scheduler.is_up_to_date(self) -> Bool {
+  every id in 0..@tree.size() { @is_scheduled(id) }
+}
+
+// What's needed happens at once, and what's planned is safe.
+spec fn Scheduler.is_scheduled(self, id: Int) -> Bool {
+  timer = @timers.get(id)
+  at_once = 2 * @now.micros()
+  match @tree.phase(id) {
+    :busy | :entering | :waking => true
+    :on if @has_requests[id] => timer == at_once
+    :on => timer == no_timer or @has_safe_plan(id, 0)
+    :asleep if @tree.must_wake(id) => timer
+      == if @tree.is_bus_powered(id) { at_once } else { no_timer }
+    :asleep => timer == no_timer or @has_safe_plan(id, @states[id] + 1)
+  }
+}
+
+// The device plans to enter a state from `first` on, which fits its budget.
+spec fn Scheduler.has_safe_plan(self, id: Int, first: Int) -> Bool {
+  device = @tree.board.devices[id]
+  planned = @governors[id].planned
+  first <= planned < device.states.size and device.delay(planned) <= @tree.budget(id)
+}
+
+// It's the device's turn to do something now.
+pub spec fn Scheduler.is_due(self, id: Int) -> Bool {
+  @is_up_to_date()
+    and 0 <= id < @tree.size()
+    and @timers.get(id) / 2 == @now.micros()
+    and (@tree.phase(id) != :asleep or @tree.must_wake(id))
+}
+
+spec fn Scheduler.is_under_way(self, id: Int) -> Bool {
+  @tree.phase(id) is :busy | :entering | :waking
+}
+
+spec fn Scheduler.unheld_count(self) -> Int {
+  claim result >= 0
+
+  range_list(0, @tree.size()).sum(id => Int(not @tree.is_held(id)))
+}
+
+pub spec fn has_same_limits(a: Scheduler, b: Scheduler) -> Bool {
+  a.tree.size() == b.tree.size()
+    and every id in 0..a.tree.size() { a.tree.limit(id) == b.tree.limit(id) }
+}
+
+// What was under way will still end at the same time.
+spec fn has_same_ends(before: Scheduler, after: Scheduler) -> Bool {
+  before.tree.size() == after.tree.size() and every id in 0..before.tree.size() {
+    if before.is_under_way(id) { before.timers.get(id) == after.timers.get(id) }
+  }
+}
+
+// The device is doing just what it was.
+pub spec fn is_left_alone(before: Scheduler, after: Scheduler, id: Int) -> Bool {
+  before.tree.phase(id) == after.tree.phase(id)
+    and before.tree.wake_time(id) == after.tree.wake_time(id)
+    and before.states[id] == after.states[id]
+    and if before.is_under_way(id) { before.timers.get(id) == after.timers.get(id) } else { true }
+}
+
+// One device has moved on to `phase`, and the others have done nothing.
+pub spec fn has_stepped(before: Scheduler, after: Scheduler, id: Int, phase: Phase) -> Bool {
+  after.is_up_to_date()
+    and has_same_limits(before, after)
+    and after.tree.phase(id) == phase
+    and every other in 0..after.tree.size() { other == id or is_left_alone(before, after, other) }
 }

@@ -6,8 +6,6 @@
 // its smallest allowance. The allowance of a device that's needed or isn't fully asleep is
 // negative, so no state fits its bus's budget, and if that bus is asleep then it's needed too.
 
-must not panic
-
 import ./board { Board, Span }
 import ./min_tree { MinTree }
 
@@ -84,25 +82,49 @@ pub fn limit_micros(limit: Span?) -> Int {
   limit?.micros() else Int.max_value()
 }
 
-pub inline fn Tree.phase(self, id: Int) -> Phase { @nodes[id].phase }
+pub fn Tree.phase(self, id: Int) -> Phase {
+  proved require 0 <= id < @size()
 
-pub inline fn Tree.bus(self, id: Int) -> Int? { @nodes[id].bus }
+  @nodes[id].phase
+}
+
+pub fn Tree.bus(self, id: Int) -> Int? {
+  proved require 0 <= id < @size()
+
+  @nodes[id].bus
+}
 
 // Of the state that the device last entered.
-pub inline fn Tree.wake_time(self, id: Int) -> Int { @nodes[id].wake_time }
+pub fn Tree.wake_time(self, id: Int) -> Int {
+  proved require 0 <= id < @size()
+
+  @nodes[id].wake_time
+}
 
 // The longest that the device may take to wake, given its own limit and all that's below it. It's
 // negative if the device has to be on now.
-pub inline fn Tree.budget(self, id: Int) -> Int { @nodes[id].budget() }
+pub fn Tree.budget(self, id: Int) -> Int {
+  proved require 0 <= id < @size()
+
+  @nodes[id].budget()
+}
 
 // Whether a device just below this one is awake, or is waiting to wake.
-pub inline fn Tree.is_needed_below(self, id: Int) -> Bool { @nodes[id].allowances.smallest() < 0 }
+pub fn Tree.is_needed_below(self, id: Int) -> Bool {
+  proved require 0 <= id < @size()
 
-pub inline fn Tree.must_wake(self, id: Int) -> Bool {
+  @nodes[id].allowances.smallest() < 0
+}
+
+pub fn Tree.must_wake(self, id: Int) -> Bool {
+  proved require 0 <= id < @size()
+
   @nodes[id].phase == :asleep and @nodes[id].wake_time > @budget(id)
 }
 
-pub inline fn Tree.is_bus_powered(self, id: Int) -> Bool {
+pub fn Tree.is_bus_powered(self, id: Int) -> Bool {
+  proved require 0 <= id < @size()
+
   bus = @nodes[id].bus else return true
   @nodes[bus].phase is :on | :busy
 }
@@ -126,24 +148,21 @@ pub fn Tree.next_needed_child(self, id: Int, previous: Int?) -> Int? {
 }
 
 pub fn Tree.begin_access(edit self, id: Int) {
-  proved require 0 <= id < @size()
-  require @phase(id) == :on
+  proved require 0 <= id < @size() and @phase(id) == :on
 
   @nodes[id].phase = :busy
 }
 
 pub fn Tree.end_access(edit self, id: Int) {
-  proved require 0 <= id < @size()
-  require @phase(id) == :busy
+  proved require 0 <= id < @size() and @phase(id) == :busy
 
   @nodes[id].phase = :on
 }
 
 // A request can arrive as soon as this returns, so the time to enter the state has to fit too.
 pub fn Tree.begin_sleep(edit self, id: Int, entry_time: Span, wake_time: Span) {
-  proved require 0 <= id < @size()
-  require @phase(id) == :on
-  require entry_time.micros() + wake_time.micros() <= @budget(id)
+  proved require 0 <= id < @size() and @phase(id) == :on
+  proved require entry_time.micros() + wake_time.micros() <= @budget(id)
 
   prove every child in @nodes {
     if child.bus == id { child.phase == :asleep }
@@ -159,8 +178,7 @@ pub fn Tree.begin_sleep(edit self, id: Int, entry_time: Span, wake_time: Span) {
 
 // Returns the highest device whose budget may have changed, as `hold` does.
 pub fn Tree.end_sleep(edit self, id: Int) -> Int {
-  proved require 0 <= id < @size()
-  require @phase(id) == :entering
+  proved require 0 <= id < @size() and @phase(id) == :entering
 
   claim has_passed_up(old self, self, id, result) and @phase(id) == :asleep
   claim @limit(id) == (old self).limit(id) and @is_held(id) == (old self).is_held(id)
@@ -171,15 +189,13 @@ pub fn Tree.end_sleep(edit self, id: Int) -> Int {
 
 // Since the device must wake, its allowance is negative already.
 pub fn Tree.begin_wake(edit self, id: Int) {
-  proved require 0 <= id < @size()
-  require @must_wake(id) and @is_bus_powered(id)
+  proved require 0 <= id < @size() and @must_wake(id) and @is_bus_powered(id)
 
   @nodes[id].phase = :waking
 }
 
 pub fn Tree.end_wake(edit self, id: Int) {
-  proved require 0 <= id < @size()
-  require @phase(id) == :waking
+  proved require 0 <= id < @size() and @phase(id) == :waking
 
   @nodes[id].phase = :on
 }
@@ -357,6 +373,16 @@ spec fn is_same_device(a: Node, b: Node) -> Bool {
     and a.is_held == b.is_held
     and identical(a.children, b.children)
     and a.allowances.size == b.allowances.size
+}
+
+pub proof fn room_is_least(tree: Tree) {
+  claim every id in 0..tree.size() {
+    if tree.bus(id) is some(bus) { tree.room(bus) <= tree.allowance(id) }
+  } by {
+    if tree.bus(id) is some(bus) {
+      min_tree.smallest_is_least(tree.nodes[bus].allowances, tree.nodes[id].slot)
+    }
+  }
 }
 
 pub proof fn busy_means_powered(tree: Tree) {
