@@ -50,6 +50,12 @@ pub type Board { pub readonly devices: List<Device> }
 pub fn Board.new() -> Board { Board { devices: [] } }
 
 pub fn Board.add(edit self, take device: Device) -> DeviceId fails BadDevice {
+  claim if succeeds {
+    Int(result) == old @devices.size and identical(@devices, old @devices + [old device])
+  } else {
+    identical(self, old self)
+  }
+
   if device.bus is some(bus) and Int(bus) >= @devices.size { fail :unknown_bus(device.name) }
 
   var previous = device.microwatts

@@ -27,15 +27,19 @@ pub type Manager<Request: Owned> {
   scheduler: Scheduler,
   queues: List<Deque<Job<Request>>>,
 }
+  // An importer's build checks this module's guards for its own Request, and can't use claims
+  // there.
+  where queues.size == board.devices.size and scheduler.has_requests.size == queues.size
   claim every pub method { identical(@board, old @board) }
   claim identical(@scheduler.tree.board, @board) and @scheduler.now == @now
   claim @scheduler.is_up_to_date()
-  claim @queues.size == @board.devices.size
   claim every id, queue in @queues { @scheduler.has_requests[id] == (queue.size > 0) }
 
 // Every device starts on and idle, at time 0.
 pub fn Manager.new(take board: Board) -> Manager<Request> {
-  claim identical(result.board, old board)
+  claim never panics
+  claim terminates
+  claim identical(result.board, old board) and result.now == 0s
   claim every id, device in result.board.devices {
     result.scheduler.tree.phase(id) == :on
       and result.scheduler.tree.limit(id) == tree.limit_micros(device.wake_limit)
@@ -55,6 +59,9 @@ pub fn Manager.new(take board: Board) -> Manager<Request> {
 pub fn Manager.submit(edit self, device: DeviceId, take request: Request, service_time: Span) {
   require Int(device) < @board.devices.size
 
+  claim never panics
+  claim terminates
+  claim @now == old @now
   claim identical(
     @held(Int(device)),
     (old self).held(Int(device)) + [Job { request: old request, service_time }],
@@ -77,7 +84,9 @@ pub fn Manager.submit(edit self, device: DeviceId, take request: Request, servic
 pub fn Manager.set_wake_limit(edit self, device: DeviceId, limit: Span?) {
   require Int(device) < @board.devices.size
 
-  claim is_pause(old self, self)
+  claim never panics
+  claim terminates
+  claim @now == old @now and is_pause(old self, self)
   claim every id in 0..@scheduler.tree.size() {
     @scheduler.tree.limit(id)
       == if id == Int(device) { tree.limit_micros(limit) } else { (old @scheduler.tree).limit(id) }
@@ -90,6 +99,10 @@ pub fn Manager.set_wake_limit(edit self, device: DeviceId, limit: Span?) {
 // moves the clock there and returns none.
 pub fn Manager.next(edit self, until: Span) -> Event<Request>? {
   require until >= @now
+
+  claim never panics
+  claim terminates
+  claim old @now <= @now <= until and @now == (result?.at else until)
 
   // A device is only accessed while it and every bus above it are on.
   claim every id in 0..@scheduler.tree.size() {
@@ -118,9 +131,15 @@ pub fn Manager.next(edit self, until: Span) -> Event<Request>? {
 }
 
 // Covers the time from 0 until now.
-pub fn Manager.report(self) -> Report { @scheduler.report(@board) }
+pub fn Manager.report(self) -> Report {
+  claim never panics
+  claim terminates
+
+  @scheduler.report(@board)
+}
 
 fn Manager.fire(edit self, id: Int) -> Action<Request> {
+  require 0 <= id < @queues.size
   proved require @scheduler.is_due(id)
   claim has_same_limits(@scheduler.tree, old @scheduler.tree)
   claim if result is :begin_sleep(index) { @meets_limits(id, index) }

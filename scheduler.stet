@@ -64,6 +64,7 @@ pub type Scheduler {
 
 // Every device starts on and idle, at time 0.
 pub fn Scheduler.new(board: Board) -> Scheduler {
+  claim result.has_requests.size == board.devices.size
   claim identical(result.tree.board, board) and result.now == 0s and result.is_up_to_date()
   claim every id, device in board.devices {
     result.tree.phase(id) == :on
@@ -125,6 +126,7 @@ pub fn Scheduler.advance(edit self, until: Span) -> Int? {
   proved require until >= @now and @is_up_to_date()
   claim @is_up_to_date() and has_same_limits(self, old self) and old @now <= @now <= until
   claim every id in 0..@tree.size() { is_left_alone(old self, self, id) }
+  claim if result is some(id) { 0 <= id < @has_requests.size }
   claim if result is some(id) { @is_due(id) } else { @now == until }
 
   while @timers.smallest() <= shutdown_timer_at(until.micros()) {
@@ -136,7 +138,9 @@ pub fn Scheduler.advance(edit self, until: Span) -> Int? {
     if @timers.get(@latest) != @timers.smallest() { @latest = @timers.first_smallest() }
     @move_clock((@timers.smallest() / 2) * 1us)
     id = @latest
-    if @tree.phase(id) != :asleep or @tree.must_wake(id) { return id }
+    is_for_deeper_sleep =
+      not @has_requests[id] and @tree.phase(id) == :asleep and not @tree.must_wake(id)
+    if not is_for_deeper_sleep { return id }
     @begin_deepening(id)
   }
 
