@@ -87,11 +87,11 @@ pub fn Gaps.best_wait(self, idle: Int, break_even: Int) -> Wait? {
     invariant 0 <= count <= 255 * (bucket_count - remaining.bit_width())
     invariant 0 <= length <= count * histogram_end
     invariant best.gain == 0 or best.until >= idle
-    decreases remaining.bit_width()
 
     bucket = remaining.bit_width() - 1
-    prove (remaining ^ (u64(1) << bucket)).bit_width() <= bucket by bits
-    remaining ^= u64(1) << bucket
+    prove remaining >= u64(1) << bucket
+      and (remaining - (u64(1) << bucket)).bit_width() <= bucket by bits
+    remaining -= u64(1) << bucket
     count += @counts[bucket]
     length += Int(@counts[bucket]) * max(bucket_start(bucket), idle)
 

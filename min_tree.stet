@@ -117,27 +117,23 @@ pub fn MinTree.find_negative(self, start: Size) -> Int? {
 
   // Climb to the first subtree on the right that has one, and then go down to it.
   var cell = @width + start
-  while @cells[cell] >= 0 {
-    invariant 1 <= cell < 2 * @width and @is_clear(start, leaves_start(@width, cell))
-    decreases 2 * @width - leaves_start(@width, cell)
-
-    proof is_least_of_its_leaves(self, cell)
-    spec end = leaves_end(@width, cell)
-    prove @is_clear(start, end)
-    while cell % 2 == 1 {
-      invariant 0 <= cell < 2 * @width
-      invariant end == leaves_end(@width, max(cell, 1))
-      decreases cell
-
-      cell /= 2
-    }
+  if @cells[cell] < 0 { return start }
+  while cell % 2 == 1 or @cells[cell + 1] >= 0 {
+    invariant 1 <= cell < 2 * @width and @is_clear(start, leaves_end(@width, cell))
+    decreases cell
 
     proof last_leaves_end_the_row(@width, 1)
-    if cell == 0 { return none }
-    proof neighbors_meet(@width, cell)
-    cell += 1
+    if cell == 1 { return none }
+    proof if cell % 2 == 0 {
+      neighbors_meet(@width, cell)
+      is_least_of_its_leaves(self, cell + 1)
+    }
+
+    cell /= 2
   }
 
+  proof neighbors_meet(@width, cell)
+  cell += 1
   while cell < @width {
     invariant 1 <= cell < 2 * @width and @cells[cell] < 0
     invariant @is_clear(start, leaves_start(@width, cell))

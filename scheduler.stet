@@ -129,10 +129,16 @@ pub fn Scheduler.advance(edit self, until: Span) -> Int? {
   claim if result is some(id) { 0 <= id < @has_requests.size }
   claim if result is some(id) { @is_due(id) } else { @now == until }
 
-  while @timers.smallest() <= shutdown_timer_at(until.micros()) {
+  // Each device can decide to go deeper just once before something has to happen.
+  for decisions in 0..@states.size + 1 {
     invariant @is_up_to_date() and has_same_limits(self, old self) and old @now <= @now <= until
     invariant every id in 0..@tree.size() { is_left_alone(old self, self, id) }
-    decreases @unheld_count()
+    invariant @unheld_count() <= @tree.size() - decisions
+
+    if @timers.smallest() > shutdown_timer_at(until.micros()) {
+      @move_clock(until)
+      return none
+    }
 
     proof min_tree.empty_row_has_no_smallest(@timers)
     if @timers.get(@latest) != @timers.smallest() { @latest = @timers.first_smallest() }
@@ -144,8 +150,7 @@ pub fn Scheduler.advance(edit self, until: Span) -> Int? {
     @begin_deepening(id)
   }
 
-  @move_clock(until)
-  none
+  never
 }
 
 fn Scheduler.move_clock(edit self, time: Span) {
@@ -247,7 +252,8 @@ pub fn Scheduler.end_wake(edit self, id: Int) {
 
   spec woken = self
   var previous: Int? = none
-  while @tree.next_needed_child(id, previous) is some(child) {
+  for visited in 0..@states.size {
+    invariant visited <= (previous else -1) + 1
     invariant if previous is some(done) { @tree.board.bus(done) == id }
     invariant has_same_ends(woken, self)
     invariant every other in 0..@tree.size() {
@@ -255,8 +261,7 @@ pub fn Scheduler.end_wake(edit self, id: Int) {
         or (@tree.bus(other) == id and other > (previous else -1) and @tree.allowance(other) < 0)
     }
 
-    decreases @tree.size() - (previous else -1)
-
+    child = @tree.next_needed_child(id, previous) else break
     @reschedule(child)
     previous = child
   }
@@ -293,7 +298,8 @@ fn Scheduler.reschedule_up(edit self, lowest: Int, highest: Int) {
 
   var id = lowest
   @reschedule(id)
-  while id != highest {
+  for bound in reverse highest..lowest {
+    invariant id <= bound
     invariant 0 <= id < @tree.size() and @tree.board.is_at_or_above(highest, id)
     invariant has_same_ends(old self, self)
     invariant every other in 0..@tree.size() {
@@ -302,8 +308,7 @@ fn Scheduler.reschedule_up(edit self, lowest: Int, highest: Int) {
         or not ((old self).is_scheduled(other) or @tree.board.is_at_or_above(other, lowest))
     }
 
-    decreases id
-
+    if id == highest { break }
     id = @tree.bus(id) else never
     @reschedule(id)
   }
@@ -374,7 +379,7 @@ spec fn Scheduler.is_under_way(self, id: Int) -> Bool {
 }
 
 spec fn Scheduler.unheld_count(self) -> Int {
-  claim result >= 0
+  claim 0 <= result <= @tree.size()
 
   range_list(0, @tree.size()).sum(id => Int(not @tree.is_held(id)))
 }

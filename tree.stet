@@ -255,7 +255,8 @@ fn pass_up(edit nodes: List<Node>, changed: Int, shape: ProofOnly<Board>) -> Int
   }
 
   var id = changed
-  while nodes[id].bus is some(bus) {
+  for climbed in 0..changed {
+    invariant id <= changed - climbed
     invariant every other in 0..nodes.size {
       is_linked(nodes, other) and (other == id or is_passed_up(nodes, other))
     }
@@ -267,8 +268,7 @@ fn pass_up(edit nodes: List<Node>, changed: Int, shape: ProofOnly<Board>) -> Int
         or (id <= other < changed and shape.is_at_or_above(other, changed))
     }
 
-    decreases id
-
+    bus = nodes[id].bus else break
     proof board.its_bus_is_above(shape, id, changed)
     slot = nodes[id].slot
     allowance = nodes[id].allowance()
