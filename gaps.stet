@@ -28,7 +28,7 @@ fn make_edges() -> [Edge; bucket_count + 1] {
 }
 
 // Bit b of `occupied` is set if bucket b has a count.
-pub type Gaps { counts: [u8; bucket_count], total: Size, occupied: u64 }
+pub type Gaps { counts: [u8; bucket_count], total: u8, occupied: u64 }
   claim @total == @counts.sum() and @total < memory
 
 // When to sleep, counted from the start of a gap, and what that would have gained over the recorded
