@@ -44,6 +44,7 @@ pub fn Manager.new(take board: Board) -> Manager<Request> {
     result.scheduler.tree.phase(id) == :on
       and result.scheduler.tree.limit(id) == tree.limit_micros(device.wake_limit)
       and result.held(id).size == 0
+      and result.wait_for_power(id) == 0
   }
 
   Manager {
@@ -73,6 +74,9 @@ pub fn Manager.submit(edit self, device: DeviceId, take request: Request, servic
   claim has_same_phases(@scheduler.tree, old @scheduler.tree)
     and has_same_limits(@scheduler.tree, old @scheduler.tree)
   claim @scheduler.states == old @scheduler.states
+  claim has_same_times(old self, self) by {
+    scheduler.pause_keeps_times(old @scheduler, @scheduler)
+  }
 
   @scheduler.add_request(Int(device))
   @queues[Int(device)].push_back(Job { request, service_time })
@@ -87,6 +91,10 @@ pub fn Manager.set_wake_limit(edit self, device: DeviceId, limit: Span?) {
   claim never panics
   claim terminates
   claim @now == old @now and is_pause(old self, self)
+  claim has_same_times(old self, self) by {
+    scheduler.pause_keeps_times(old @scheduler, @scheduler)
+  }
+
   claim every id in 0..@scheduler.tree.size() {
     @scheduler.tree.limit(id)
       == if id == Int(device) { tree.limit_micros(limit) } else { (old @scheduler.tree).limit(id) }
@@ -115,6 +123,25 @@ pub fn Manager.next(edit self, until: Span) -> Event<Request>? {
     @meets_limits(Int(event.device), index)
   }
 
+  // A device's wait for power never grows beyond its limit.
+  claim every id in 0..@queues.size {
+    @wait_for_power(id) <= max((old self).wait_for_power(id), @scheduler.tree.limit(id))
+  }
+
+  // A request starts just when its device was due to be free, and nothing puts that time off. The
+  // clock can't get there without it, so none is only returned if every held request is due later.
+  claim every id in 0..@queues.size {
+    if result is some(event) and Int(event.device) == id and event.action is :start(_) {
+      has_started_on_time(old self, self, id)
+    } else {
+      not (old self).has_work(id) or @free_at(id) == (old self).free_at(id)
+    }
+  }
+
+  claim every id in 0..@queues.size {
+    if result is none and @held(id).size > 0 { @free_at(id) > until.micros() }
+  }
+
   // The events tell the whole story. Nothing else changes a device's phase or takes its requests.
   claim if result is some(event) {
     is_step(old self, self, Int(event.device), event.action)
@@ -125,7 +152,9 @@ pub fn Manager.next(edit self, until: Span) -> Event<Request>? {
   due = @scheduler.advance(until)
   @now = @scheduler.now
   id = try due
+  spec before = @scheduler
   action = @fire(id)
+  proof scheduler.step_keeps_promises(before, @scheduler, id)
   proof tree.busy_means_powered(@scheduler.tree)
   Event { at: @now, device: DeviceId(id), action }
 }
@@ -144,6 +173,8 @@ fn Manager.fire(edit self, id: Int) -> Action<Request> {
   claim has_same_limits(@scheduler.tree, old @scheduler.tree)
   claim if result is :begin_sleep(index) { @meets_limits(id, index) }
   claim is_step(old self, self, id, result)
+    and scheduler.has_stepped(old @scheduler, @scheduler, id)
+  claim if result is :start(_) { has_started_on_time(old self, self, id) }
 
   match @scheduler.tree.phase(id) {
     :on => if @queues[id].pop_front() is some(job) {
@@ -175,6 +206,33 @@ fn Manager.fire(edit self, id: Int) -> Action<Request> {
 
 // The device's requests that haven't started, oldest first.
 spec fn Manager.held(self, id: Int) -> [Job<Request>] { @queues[id].items() }
+
+// Whether the device is running a request, or has one that's held.
+spec fn Manager.has_work(self, id: Int) -> Bool {
+  @held(id).size > 0 or @scheduler.tree.phase(id) == :busy
+}
+
+// How many microseconds a request that arrived now would wait for the device to come on.
+spec fn Manager.wait_for_power(self, id: Int) -> Int { @scheduler.wait_for_power(id) }
+
+// The microsecond when the device will be on, and will have finished any request that's running.
+spec fn Manager.free_at(self, id: Int) -> Int { @scheduler.free_at(id) }
+
+spec fn has_started_on_time<Request: Owned>(
+  before: Manager<Request>,
+  after: Manager<Request>,
+  id: Int,
+) -> Bool {
+  before.held(id).size > 0
+    and after.now.micros() == before.free_at(id)
+    and after.free_at(id) == after.now.micros() + before.held(id)[0].service_time.micros()
+}
+
+spec fn has_same_times<Request: Owned>(a: Manager<Request>, b: Manager<Request>) -> Bool {
+  every id in 0..a.queues.size {
+    a.wait_for_power(id) == b.wait_for_power(id) and a.free_at(id) == b.free_at(id)
+  }
+}
 
 spec fn Manager.meets_limits(self, id: Int, index: Int) -> Bool {
   state = @board.devices[id].states[index]

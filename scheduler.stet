@@ -2,6 +2,8 @@
 // All that it knows of requests is whether a device has any, so its proofs hold for any type of
 // them.
 
+part waits
+
 import ./board { Board, Device, Span }
 import ./governor { Due, Governor }
 import ./meter { Meter, Report }
@@ -128,15 +130,26 @@ pub fn Scheduler.advance(edit self, until: Span) -> Int? {
   claim every id in 0..@tree.size() { is_left_alone(old self, self, id) }
   claim if result is some(id) { 0 <= id < @has_requests.size }
   claim if result is some(id) { @is_due(id) } else { @now == until }
+  claim every id in 0..@tree.size() { keeps_promise(old self, self, id) }
+  claim every id in 0..@tree.size() {
+    if result is none and @has_requests[id] { @free_at(id) > until.micros() }
+  }
 
   // Each device can decide to go deeper just once before something has to happen.
   for decisions in 0..@states.size + 1 {
     invariant @is_up_to_date() and has_same_limits(self, old self) and old @now <= @now <= until
     invariant every id in 0..@tree.size() { is_left_alone(old self, self, id) }
+    invariant every id in 0..@tree.size() { keeps_promise(old self, self, id) }
     invariant @unheld_count() <= @tree.size() - decisions
 
     if @timers.smallest() > shutdown_timer_at(until.micros()) {
       @move_clock(until)
+      prove every id in 0..@tree.size() {
+        if @has_requests[id] { @free_at(id) > until.micros() }
+      } by {
+        comes_later(self, id)
+      }
+
       return none
     }
 
@@ -156,6 +169,9 @@ pub fn Scheduler.advance(edit self, until: Span) -> Int? {
 fn Scheduler.move_clock(edit self, time: Span) {
   proved require @now <= time and 2 * time.micros() <= @timers.smallest() and @is_up_to_date()
   claim @now == time and @is_up_to_date()
+  claim every id in 0..@tree.size() { keeps_promise(old self, self, id) } by {
+    pause_keeps_time(old self, self, id)
+  }
 
   prove every id in 0..@tree.size() { @timers.smallest() <= @timers.get(id) } by {
     min_tree.smallest_is_least(@timers, id)
@@ -171,6 +187,9 @@ fn Scheduler.begin_deepening(edit self, id: Int) {
   claim @is_up_to_date() and has_same_limits(self, old self)
   claim every other in 0..@tree.size() { is_left_alone(old self, self, other) }
   claim @unheld_count() < (old self).unheld_count()
+  claim every other in 0..@tree.size() { keeps_promise(old self, self, other) } by {
+    pause_keeps_times(old self, self)
+  }
 
   spec before = @tree
   @governors[id].begin_deepening()
@@ -186,8 +205,9 @@ fn Scheduler.begin_deepening(edit self, id: Int) {
 
 pub fn Scheduler.start(edit self, id: Int, service_time: Span, has_more: Bool) {
   proved require @is_due(id) and @tree.phase(id) == :on and @has_requests[id]
-  claim has_stepped(old self, self, id, :busy)
+  claim has_stepped(old self, self, id)
   claim @has_requests == (old @has_requests).with_item_at(id, has_more)
+  claim @tree.phase(id) == :busy and @free_at(id) == @now.micros() + service_time.micros()
 
   @set_timer(id, service_time.micros())
   @tree.begin_access(id)
@@ -196,7 +216,7 @@ pub fn Scheduler.start(edit self, id: Int, service_time: Span, has_more: Bool) {
 
 pub fn Scheduler.finish(edit self, id: Int) {
   proved require @is_due(id) and @tree.phase(id) == :busy
-  claim has_stepped(old self, self, id, :on)
+  claim has_stepped(old self, self, id)
 
   @tree.end_access(id)
   highest = @tree.hold(id, @has_requests[id])
@@ -207,7 +227,8 @@ pub fn Scheduler.finish(edit self, id: Int) {
 pub fn Scheduler.begin_sleep(edit self, id: Int, device: Device) -> Size {
   proved require @is_due(id) and @tree.phase(id) == :on and not @has_requests[id]
   proved require identical(device, @tree.board.devices[id])
-  claim has_stepped(old self, self, id, :entering)
+  claim has_stepped(old self, self, id)
+  claim @tree.phase(id) == :entering
   claim result == @states[id] and @tree.meets_limits(id, device.delay(result))
 
   proof tree.room_is_least(@tree)
@@ -223,7 +244,7 @@ pub fn Scheduler.begin_sleep(edit self, id: Int, device: Device) -> Size {
 
 pub fn Scheduler.end_sleep(edit self, id: Int) {
   proved require @is_due(id) and @tree.phase(id) == :entering
-  claim has_stepped(old self, self, id, :asleep)
+  claim has_stepped(old self, self, id)
 
   @meters[id].end_sleep(@now)
   highest = @tree.end_sleep(id)
@@ -232,7 +253,7 @@ pub fn Scheduler.end_sleep(edit self, id: Int) {
 
 pub fn Scheduler.begin_wake(edit self, id: Int) {
   proved require @is_due(id) and @tree.phase(id) == :asleep
-  claim has_stepped(old self, self, id, :waking)
+  claim has_stepped(old self, self, id)
 
   @meters[id].begin_wake(@now)
   @set_timer(id, @tree.wake_time(id))
@@ -241,7 +262,7 @@ pub fn Scheduler.begin_wake(edit self, id: Int) {
 
 pub fn Scheduler.end_wake(edit self, id: Int) {
   proved require @is_due(id) and @tree.phase(id) == :waking
-  claim has_stepped(old self, self, id, :on)
+  claim has_stepped(old self, self, id)
 
   @meters[id].end_wake(@now)
   @tree.end_wake(id)
@@ -404,10 +425,31 @@ pub spec fn is_left_alone(before: Scheduler, after: Scheduler, id: Int) -> Bool 
     and if before.is_under_way(id) { before.timers.get(id) == after.timers.get(id) } else { true }
 }
 
-// One device has moved on to `phase`, and the others have done nothing.
-pub spec fn has_stepped(before: Scheduler, after: Scheduler, id: Int, phase: Phase) -> Bool {
-  after.is_up_to_date()
+// One device has moved on to its next phase, and the others have done nothing.
+pub spec fn has_stepped(before: Scheduler, after: Scheduler, id: Int) -> Bool {
+  identical(before.tree.board, after.tree.board)
+    and before.now == after.now
+    and after.is_up_to_date()
     and has_same_limits(before, after)
-    and after.tree.phase(id) == phase
-    and every other in 0..after.tree.size() { other == id or is_left_alone(before, after, other) }
+    and has_moved_on(before, after, id)
+    and every other in 0..after.tree.size() {
+      other == id
+        or (is_left_alone(before, after, other)
+          and before.has_requests[other] == after.has_requests[other])
+    }
+}
+
+spec fn has_moved_on(before: Scheduler, after: Scheduler, id: Int) -> Bool {
+  time_left = after.timers.get(id) / 2 - after.now.micros()
+  has_same_state = before.states[id] == after.states[id]
+  has_same_requests = before.has_requests[id] == after.has_requests[id]
+  match (before.tree.phase(id), after.tree.phase(id)) {
+    (:on, :busy) => has_same_state and before.has_requests[id]
+    (:on, :entering) =>
+      has_same_requests and time_left + after.tree.wake_time(id) <= after.tree.budget(id)
+    (:asleep, :waking) =>
+      has_same_state and has_same_requests and time_left == before.tree.wake_time(id)
+    (:busy, :on) | (:entering, :asleep) | (:waking, :on) => has_same_state and has_same_requests
+    else => false
+  }
 }

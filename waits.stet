@@ -1,0 +1,107 @@
+// When each device will be on, and why that's never later than its limit allows. None of this is
+// compiled. Times are in microseconds.
+
+part of scheduler
+
+// When the device would be on, if it were needed from now. Its buses wake first, from the top down,
+// and a shutdown that's under way has to end.
+pub spec fn Scheduler.on_at(self, id: Int) -> Int {
+  decreases max(id, 0)
+  claim result >= @now.micros()
+
+  if not 0 <= id < @tree.size() { return @now.micros() }
+  match @tree.phase(id) {
+    :on | :busy => @now.micros()
+    :waking => @timers.get(id) / 2
+    :entering => @timers.get(id) / 2 + @tree.wake_time(id)
+    :asleep if @tree.board.bus(id) is some(bus) => @on_at(bus) + @tree.wake_time(id)
+    :asleep => @now.micros() + @tree.wake_time(id)
+  }
+}
+
+pub spec fn Scheduler.wait_for_power(self, id: Int) -> Int { @on_at(id) - @now.micros() }
+
+// When the device could start its next request.
+pub spec fn Scheduler.free_at(self, id: Int) -> Int {
+  if @tree.phase(id) == :busy { @timers.get(id) / 2 } else { @on_at(id) }
+}
+
+// The device's wait hasn't grown beyond its limit, and if it has work then that hasn't been put
+// off.
+pub spec fn keeps_promise(before: Scheduler, after: Scheduler, id: Int) -> Bool {
+  after.wait_for_power(id) <= max(before.wait_for_power(id), before.tree.limit(id))
+    and if before.has_work(id) { after.free_at(id) == before.free_at(id) } else { true }
+}
+
+// The device is on its way to sleep or back, or is waiting for its bus so that it can wake.
+spec fn Scheduler.is_coming(self, id: Int) -> Bool {
+  @tree.phase(id) is :entering | :waking or @tree.must_wake(id)
+}
+
+// A device that's waiting for its bus has made that bus come on too.
+proof fn its_bus_is_coming(it: Scheduler, id: Int) {
+  require 0 <= id < it.tree.size()
+  claim if it.tree.must_wake(id) and not it.tree.is_bus_powered(id) {
+    it.tree.board.bus(id) is some(bus) and it.is_coming(bus)
+  }
+
+  tree.room_is_least(it.tree)
+}
+
+// Only the clock has moved, and it hasn't passed a timer.
+proof fn pause_keeps_time(before: Scheduler, after: Scheduler, id: Int) {
+  require identical(before.tree.board, after.tree.board), 0 <= id < before.tree.size()
+  require before.is_up_to_date(), before.now <= after.now
+  require every other in 0..before.tree.size() {
+    is_left_alone(before, after, other) and before.timers.get(other) >= 2 * after.now.micros()
+  }
+
+  claim after.wait_for_power(id) <= before.wait_for_power(id)
+  claim if before.is_coming(id) or before.now == after.now { after.on_at(id) == before.on_at(id) }
+  decreases id
+
+  its_bus_is_coming(before, id)
+  if before.tree.board.bus(id) is some(bus) { pause_keeps_time(before, after, bus) }
+}
+
+pub proof fn pause_keeps_times(before: Scheduler, after: Scheduler) {
+  require identical(before.tree.board, after.tree.board)
+  require before.is_up_to_date(), before.now == after.now
+  require every id in 0..before.tree.size() { is_left_alone(before, after, id) }
+  claim every id in 0..before.tree.size() {
+    after.on_at(id) == before.on_at(id) and after.free_at(id) == before.free_at(id)
+  } by {
+    pause_keeps_time(before, after, id)
+  }
+}
+
+// Only a shutdown can put off the time when a device would be on, and then only within its budget.
+proof fn step_keeps_time(before: Scheduler, after: Scheduler, moved: Int, id: Int) {
+  require before.is_due(moved), has_stepped(before, after, moved), 0 <= id < before.tree.size()
+  claim after.on_at(id) == before.on_at(id) or after.wait_for_power(id) <= after.tree.budget(id)
+  decreases id
+
+  tree.room_is_least(after.tree)
+  if before.tree.board.bus(id) is some(bus) { step_keeps_time(before, after, moved, bus) }
+}
+
+pub proof fn step_keeps_promises(before: Scheduler, after: Scheduler, moved: Int) {
+  require before.is_due(moved), has_stepped(before, after, moved)
+  claim every id in 0..before.tree.size() {
+    (id == moved and after.tree.phase(id) == :busy) or keeps_promise(before, after, id)
+  } by {
+    step_keeps_time(before, after, moved, id)
+  }
+}
+
+// If nothing is due now, then a device that's coming on is waiting for something that's due later.
+proof fn comes_later(it: Scheduler, id: Int) {
+  require it.is_up_to_date(), it.timers.smallest() / 2 > it.now.micros(), 0 <= id < it.tree.size()
+  claim if it.is_coming(id) { it.on_at(id) > it.now.micros() }
+  claim if it.has_requests[id] { it.free_at(id) > it.now.micros() }
+  decreases id
+
+  min_tree.smallest_is_least(it.timers, id)
+  its_bus_is_coming(it, id)
+  if it.tree.board.bus(id) is some(bus) { comes_later(it, bus) }
+}
