@@ -16,7 +16,7 @@ pub type Action<Request: Owned> =
 
 pub data Event<Request: Owned> { at: Span, device: DeviceId, action: Action<Request> }
 
-type Job<Request: Owned> { request: Request, service_time: Span }
+internal data Job<Request: Owned> { request: Request, service_time: Span }
 
 // A Request is whatever the caller wants to be handed back when its device is ready for it.
 pub type Manager<Request: Owned> {
@@ -125,7 +125,7 @@ pub fn Manager.next(edit self, until: Span) -> Event<Request>? {
 
   // A device's wait for power never grows beyond its limit.
   claim every id in 0..@queues.size {
-    @wait_for_power(id) <= max((old self).wait_for_power(id), @scheduler.tree.limit(id))
+    @wait_for_power(id) <= max((old self).wait_for_power(id), @limit(id))
   }
 
   // A request starts just when its device was due to be free, and nothing puts that time off. The
@@ -205,18 +205,21 @@ fn Manager.fire(edit self, id: Int) -> Action<Request> {
 // The claims are written in terms of these definitions, which are never compiled.
 
 // The device's requests that haven't started, oldest first.
-spec fn Manager.held(self, id: Int) -> [Job<Request>] { @queues[id].items() }
+internal spec fn Manager.held(self, id: Int) -> [Job<Request>] { @queues[id].items() }
 
 // Whether the device is running a request, or has one that's held.
-spec fn Manager.has_work(self, id: Int) -> Bool {
-  @held(id).size > 0 or @scheduler.tree.phase(id) == :busy
-}
+spec fn Manager.has_work(self, id: Int) -> Bool { @held(id).size > 0 or @is_busy(id) }
+
+internal spec fn Manager.is_busy(self, id: Int) -> Bool { @scheduler.tree.phase(id) == :busy }
+
+// In microseconds, or the largest Int if there's none.
+internal spec fn Manager.limit(self, id: Int) -> Int { @scheduler.tree.limit(id) }
 
 // How many microseconds a request that arrived now would wait for the device to come on.
-spec fn Manager.wait_for_power(self, id: Int) -> Int { @scheduler.wait_for_power(id) }
+internal spec fn Manager.wait_for_power(self, id: Int) -> Int { @scheduler.wait_for_power(id) }
 
 // The microsecond when the device will be on, and will have finished any request that's running.
-spec fn Manager.free_at(self, id: Int) -> Int { @scheduler.free_at(id) }
+internal spec fn Manager.free_at(self, id: Int) -> Int { @scheduler.free_at(id) }
 
 spec fn has_started_on_time<Request: Owned>(
   before: Manager<Request>,

@@ -1,0 +1,12 @@
+import ./board { Device, SleepState }
+
+// A proof can't say whether a law ever sees a request, so this takes one through each of its cases.
+test "the law follows a request that waits for the whole of its limit" {
+  gated = SleepState { name: "gated", microwatts: 0, entry_time: 20us, wake_time: 30us }
+  var board = Board.new()
+  bus = board.add(Device { name: "bus", microwatts: 100, states: [gated], wake_limit: 50us })
+
+  // The shutdown begins at 50us, and the request arrives then too.
+  calls: List<Call> = [:next(50us), :submit(bus, 5us), :submit(bus, 0us), :set_wake_limit(bus, 0us)]
+  expect starts_requests_in_time(board, bus, calls + List.filled(12, Call.next(25us)))
+}
