@@ -142,6 +142,12 @@ pub fn Manager.next(edit self, until: Span) -> Event<Request>? {
     if result is none and @held(id).size > 0 { @free_at(id) > until.micros() }
   }
 
+  // Each event brings the board closer to rest.
+  claim if result is not none {
+    @held_count() < (old self).held_count()
+      or (@held_count() == (old self).held_count() and @unrest() < (old self).unrest())
+  }
+
   // The events tell the whole story. Nothing else changes a device's phase or takes its requests.
   claim if result is some(event) {
     is_step(old self, self, Int(event.device), event.action)
@@ -155,6 +161,7 @@ pub fn Manager.next(edit self, until: Span) -> Event<Request>? {
   spec before = @scheduler
   action = @fire(id)
   proof scheduler.step_keeps_promises(before, @scheduler, id)
+  proof if action is not :start(_) { scheduler.progress_lowers_unrest(before, @scheduler, id, 0) }
   proof tree.busy_means_powered(@scheduler.tree)
   Event { at: @now, device: DeviceId(id), action }
 }
@@ -174,7 +181,12 @@ fn Manager.fire(edit self, id: Int) -> Action<Request> {
   claim if result is :begin_sleep(index) { @meets_limits(id, index) }
   claim is_step(old self, self, id, result)
     and scheduler.has_stepped(old @scheduler, @scheduler, id)
-  claim if result is :start(_) { has_started_on_time(old self, self, id) }
+  claim if result is :start(_) {
+    has_started_on_time(old self, self, id) and @held_count() < (old self).held_count()
+  } else {
+    scheduler.has_progressed(old @scheduler, @scheduler, id)
+      and @held_count() == (old self).held_count()
+  }
 
   match @scheduler.tree.phase(id) {
     :on => if @queues[id].pop_front() is some(job) {
@@ -206,6 +218,15 @@ fn Manager.fire(edit self, id: Int) -> Action<Request> {
 
 // The device's requests that haven't started, oldest first.
 internal spec fn Manager.held(self, id: Int) -> [Job<Request>] { @queues[id].items() }
+
+internal spec fn Manager.held_count(self) -> Int {
+  claim result >= 0
+
+  @queues.sum(queue => queue.size)
+}
+
+// A number that falls with every event but a `start`.
+internal spec fn Manager.unrest(self) -> Int { @scheduler.unrest(0) }
 
 // Whether the device is running a request, or has one that's held.
 spec fn Manager.has_work(self, id: Int) -> Bool { @held(id).size > 0 or @is_busy(id) }

@@ -67,3 +67,20 @@ pub fn starts_requests_in_time(board: Board, watched: DeviceId, calls: [Call]) -
 }
 
 fn micros(limit: Span?) -> Int { limit?.micros() else Int.max_value() }
+
+// The loop that every user writes comes to an end, in any state that the manager can be in. So with
+// the law above, the clock does reach the time by which a request has started.
+pub fn run_until(edit manager: Manager<Int>, until: Span) {
+  require until >= manager.now
+
+  claim never panics
+  claim terminates
+  claim manager.now == until
+
+  loop {
+    invariant manager.now <= until
+    decreases (manager.held_count(), manager.unrest())
+
+    if manager.next(until) is none { return }
+  }
+}

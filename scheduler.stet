@@ -2,7 +2,7 @@
 // All that it knows of requests is whether a device has any, so its proofs hold for any type of
 // them.
 
-part waits
+part progress, waits
 
 import ./board { Board, Device, Span }
 import ./governor { Due, Governor }
@@ -128,6 +128,7 @@ pub fn Scheduler.advance(edit self, until: Span) -> Int? {
   proved require until >= @now and @is_up_to_date()
   claim @is_up_to_date() and has_same_limits(self, old self) and old @now <= @now <= until
   claim every id in 0..@tree.size() { is_left_alone(old self, self, id) }
+  claim @unrest(0) <= (old self).unrest(0)
   claim if result is some(id) { 0 <= id < @has_requests.size }
   claim if result is some(id) { @is_due(id) } else { @now == until }
   claim every id in 0..@tree.size() { keeps_promise(old self, self, id) }
@@ -140,6 +141,7 @@ pub fn Scheduler.advance(edit self, until: Span) -> Int? {
     invariant @is_up_to_date() and has_same_limits(self, old self) and old @now <= @now <= until
     invariant every id in 0..@tree.size() { is_left_alone(old self, self, id) }
     invariant every id in 0..@tree.size() { keeps_promise(old self, self, id) }
+    invariant @unrest(0) <= (old self).unrest(0)
     invariant @unheld_count() <= @tree.size() - decisions
 
     if @timers.smallest() > shutdown_timer_at(until.micros()) {
@@ -169,6 +171,7 @@ pub fn Scheduler.advance(edit self, until: Span) -> Int? {
 fn Scheduler.move_clock(edit self, time: Span) {
   proved require @now <= time and 2 * time.micros() <= @timers.smallest() and @is_up_to_date()
   claim @now == time and @is_up_to_date()
+  claim @unrest(0) == (old self).unrest(0) by { same_ranks_keep_unrest(old self, self, 0) }
   claim every id in 0..@tree.size() { keeps_promise(old self, self, id) } by {
     pause_keeps_time(old self, self, id)
   }
@@ -187,6 +190,7 @@ fn Scheduler.begin_deepening(edit self, id: Int) {
   claim @is_up_to_date() and has_same_limits(self, old self)
   claim every other in 0..@tree.size() { is_left_alone(old self, self, other) }
   claim @unheld_count() < (old self).unheld_count()
+  claim @unrest(0) < (old self).unrest(0) by { progress_lowers_unrest(old self, self, id, 0) }
   claim every other in 0..@tree.size() { keeps_promise(old self, self, other) } by {
     pause_keeps_times(old self, self)
   }
@@ -216,7 +220,7 @@ pub fn Scheduler.start(edit self, id: Int, service_time: Span, has_more: Bool) {
 
 pub fn Scheduler.finish(edit self, id: Int) {
   proved require @is_due(id) and @tree.phase(id) == :busy
-  claim has_stepped(old self, self, id)
+  claim has_stepped(old self, self, id) and has_progressed(old self, self, id)
 
   @tree.end_access(id)
   highest = @tree.hold(id, @has_requests[id])
@@ -227,7 +231,7 @@ pub fn Scheduler.finish(edit self, id: Int) {
 pub fn Scheduler.begin_sleep(edit self, id: Int, device: Device) -> Size {
   proved require @is_due(id) and @tree.phase(id) == :on and not @has_requests[id]
   proved require identical(device, @tree.board.devices[id])
-  claim has_stepped(old self, self, id)
+  claim has_stepped(old self, self, id) and has_progressed(old self, self, id)
   claim @tree.phase(id) == :entering
   claim result == @states[id] and @tree.meets_limits(id, device.delay(result))
 
@@ -244,7 +248,7 @@ pub fn Scheduler.begin_sleep(edit self, id: Int, device: Device) -> Size {
 
 pub fn Scheduler.end_sleep(edit self, id: Int) {
   proved require @is_due(id) and @tree.phase(id) == :entering
-  claim has_stepped(old self, self, id)
+  claim has_stepped(old self, self, id) and has_progressed(old self, self, id)
 
   @meters[id].end_sleep(@now)
   highest = @tree.end_sleep(id)
@@ -253,7 +257,7 @@ pub fn Scheduler.end_sleep(edit self, id: Int) {
 
 pub fn Scheduler.begin_wake(edit self, id: Int) {
   proved require @is_due(id) and @tree.phase(id) == :asleep
-  claim has_stepped(old self, self, id)
+  claim has_stepped(old self, self, id) and has_progressed(old self, self, id)
 
   @meters[id].begin_wake(@now)
   @set_timer(id, @tree.wake_time(id))
@@ -262,7 +266,7 @@ pub fn Scheduler.begin_wake(edit self, id: Int) {
 
 pub fn Scheduler.end_wake(edit self, id: Int) {
   proved require @is_due(id) and @tree.phase(id) == :waking
-  claim has_stepped(old self, self, id)
+  claim has_stepped(old self, self, id) and has_progressed(old self, self, id)
 
   @meters[id].end_wake(@now)
   @tree.end_wake(id)
@@ -276,7 +280,7 @@ pub fn Scheduler.end_wake(edit self, id: Int) {
   for visited in 0..@states.size {
     invariant visited <= (previous else -1) + 1
     invariant if previous is some(done) { @tree.board.bus(done) == id }
-    invariant has_same_ends(woken, self)
+    invariant has_same_ends(woken, self) and has_same_ranks(woken, self, 0)
     invariant every other in 0..@tree.size() {
       @is_scheduled(other)
         or (@tree.bus(other) == id and other > (previous else -1) and @tree.allowance(other) < 0)
@@ -310,7 +314,7 @@ fn Scheduler.set_timer(edit self, id: Int, delay: Int) {
 
 fn Scheduler.reschedule_up(edit self, lowest: Int, highest: Int) {
   proved require 0 <= lowest < @tree.size() and @tree.board.is_at_or_above(highest, lowest)
-  claim has_same_ends(old self, self)
+  claim has_same_ends(old self, self) and has_same_ranks(old self, self, 0)
   claim every other in 0..@tree.size() {
     @is_scheduled(other)
       or not ((old self).is_scheduled(other)
@@ -322,7 +326,7 @@ fn Scheduler.reschedule_up(edit self, lowest: Int, highest: Int) {
   for bound in reverse highest..lowest {
     invariant id <= bound
     invariant 0 <= id < @tree.size() and @tree.board.is_at_or_above(highest, id)
-    invariant has_same_ends(old self, self)
+    invariant has_same_ends(old self, self) and has_same_ranks(old self, self, 0)
     invariant every other in 0..@tree.size() {
       @is_scheduled(other)
         or (other < id and @tree.board.is_at_or_above(other, id))
@@ -338,7 +342,7 @@ fn Scheduler.reschedule_up(edit self, lowest: Int, highest: Int) {
 // Sets a device's timer afresh. Call it whenever its work, its budget or its bus has changed.
 fn Scheduler.reschedule(edit self, id: Int) {
   proved require 0 <= id < @tree.size()
-  claim @is_scheduled(id) and has_same_ends(old self, self)
+  claim @is_scheduled(id) and has_same_ends(old self, self) and has_same_ranks(old self, self, 0)
   claim every other in 0..@tree.size() {
     other == id or @is_scheduled(other) == (old self).is_scheduled(other)
   }

@@ -29,8 +29,9 @@ pub spec fn Scheduler.free_at(self, id: Int) -> Int {
 // The device's wait hasn't grown beyond its limit, and if it has work then that hasn't been put
 // off.
 pub spec fn keeps_promise(before: Scheduler, after: Scheduler, id: Int) -> Bool {
+  has_work = before.has_requests[id] or before.tree.phase(id) == :busy
   after.wait_for_power(id) <= max(before.wait_for_power(id), before.tree.limit(id))
-    and if before.has_work(id) { after.free_at(id) == before.free_at(id) } else { true }
+    and (not has_work or after.free_at(id) == before.free_at(id))
 }
 
 // The device is on its way to sleep or back, or is waiting for its bus so that it can wake.

@@ -1,0 +1,85 @@
+// Why a board that's left alone runs out of events, even if they all take no time. None of this is
+// compiled.
+//
+// Each device has a rank, which falls with each of its own events, apart from starting a request.
+// An event can raise the ranks of the buses above it, but those come earlier on the board. So read
+// the ranks as the digits of a number, with the last device's as the highest, and that number
+// falls.
+
+part of scheduler
+
+// Each state is worth this much, which is enough for the phases between it and the next.
+const ranks_per_state = 6
+
+spec fn Scheduler.rank(self, id: Int) -> Int {
+  require 0 <= id < @tree.size()
+  claim 0 <= result < @rank_count(id)
+
+  count = @tree.board.devices[id].states.size
+  when_on = ranks_per_state
+    * if @is_bound_deeper(id) { count - @governors[id].planned } else { count + 1 }
+  when_asleep = ranks_per_state * (count - @states[id]) - 2
+  is_too_deep = @tree.wake_time(id) > @tree.budget(id)
+  match @tree.phase(id) {
+    :on => when_on
+    :busy | :waking => when_on + 1
+    :asleep => if is_too_deep { when_on + 2 } else { when_asleep }
+    :entering => if is_too_deep { when_on + 3 } else { when_asleep + 1 }
+  }
+}
+
+spec fn Scheduler.rank_count(self, id: Int) -> Int {
+  require 0 <= id < @tree.size()
+
+  ranks_per_state * (@tree.board.devices[id].states.size + 2)
+}
+
+// The device will enter its planned state as soon as it's on, and won't choose afresh.
+spec fn Scheduler.is_bound_deeper(self, id: Int) -> Bool {
+  0 <= id < @tree.size()
+    and @governors[id].is_deepening
+    and not @has_requests[id]
+    and @tree.phase(id) != :busy
+    and @tree.board.devices[id].delay(@governors[id].planned)
+      <= min(@tree.limit(id), @tree.room(id))
+}
+
+// The number whose digits are the ranks of the devices from `first` on.
+pub spec fn Scheduler.unrest(self, first: Int) -> Int {
+  decreases max(@tree.size() - first, 0)
+  claim result >= 0
+
+  if not 0 <= first < @tree.size() { return 0 }
+  @rank(first) + @rank_count(first) * @unrest(first + 1)
+}
+
+spec fn has_same_ranks(before: Scheduler, after: Scheduler, first: Int) -> Bool {
+  identical(before.tree.board, after.tree.board)
+    and every id in max(first, 0)..after.tree.size() { before.rank(id) == after.rank(id) }
+}
+
+pub spec fn has_progressed(before: Scheduler, after: Scheduler, id: Int) -> Bool {
+  0 <= id < before.tree.size()
+    and has_same_ranks(before, after, id + 1)
+    and after.rank(id) < before.rank(id)
+}
+
+proof fn same_ranks_keep_unrest(before: Scheduler, after: Scheduler, first: Int) {
+  require first >= 0, has_same_ranks(before, after, first)
+  claim after.unrest(first) == before.unrest(first)
+  decreases max(before.tree.size() - first, 0)
+
+  if first < before.tree.size() { same_ranks_keep_unrest(before, after, first + 1) }
+}
+
+pub proof fn progress_lowers_unrest(before: Scheduler, after: Scheduler, id: Int, first: Int) {
+  require has_progressed(before, after, id), 0 <= first <= id
+  claim after.unrest(first) < before.unrest(first)
+  decreases id - first
+
+  if first == id {
+    same_ranks_keep_unrest(before, after, id + 1)
+  } else {
+    progress_lowers_unrest(before, after, id, first + 1)
+  }
+}
