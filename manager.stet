@@ -74,6 +74,7 @@ pub fn Manager.submit(edit self, device: DeviceId, take request: Request, servic
   claim has_same_phases(@scheduler.tree, old @scheduler.tree)
     and has_same_limits(@scheduler.tree, old @scheduler.tree)
   claim @scheduler.states == old @scheduler.states
+  claim every id in 0..@queues.size { has_same_end(old @scheduler, @scheduler, id) }
   claim has_same_times(old self, self) by {
     scheduler.pause_keeps_times(old @scheduler, @scheduler)
   }
@@ -116,6 +117,9 @@ pub fn Manager.next(edit self, until: Span) -> Event<Request>? {
   claim every id in 0..@scheduler.tree.size() {
     if @scheduler.tree.phase(id) == :busy { @scheduler.tree.is_powered(id) }
   }
+
+  // It isn't taken to be on, or asleep, until the board's own time for that has passed.
+  claim if result is some(event) { is_timed(old self, self, Int(event.device), event.action) }
 
   // A state is only chosen if it meets every limit at or below its device.
   claim has_same_limits(@scheduler.tree, old @scheduler.tree)
@@ -181,6 +185,7 @@ fn Manager.fire(edit self, id: Int) -> Action<Request> {
   claim if result is :begin_sleep(index) { @meets_limits(id, index) }
   claim is_step(old self, self, id, result)
     and scheduler.has_stepped(old @scheduler, @scheduler, id)
+  claim is_timed(old self, self, id, result)
   claim if result is :start(_) {
     has_started_on_time(old self, self, id) and @held_count() < (old self).held_count()
   } else {
@@ -275,6 +280,7 @@ spec fn has_same_limits(a: Tree, b: Tree) -> Bool {
 // No device has done anything.
 spec fn is_pause<Request: Owned>(before: Manager<Request>, after: Manager<Request>) -> Bool {
   has_same_phases(before.scheduler.tree, after.scheduler.tree)
+    and (every id in 0..before.queues.size { has_same_end(before.scheduler, after.scheduler, id) })
     and identical(before.scheduler.states, after.scheduler.states)
     and every id in 0..before.queues.size { identical(before.held(id), after.held(id)) }
 }
@@ -300,9 +306,33 @@ spec fn is_step<Request: Owned>(
     and every other in 0..before.scheduler.tree.size() {
       other == id
         or (before.scheduler.tree.phase(other) == after.scheduler.tree.phase(other)
+          and has_same_end(before.scheduler, after.scheduler, other)
           and before.scheduler.states[other] == after.scheduler.states[other]
           and identical(before.held(other), after.held(other)))
     }
+}
+
+// What begins is due to end after the time that it takes, and what ends was due to.
+spec fn is_timed<Request: Owned>(
+  before: Manager<Request>,
+  after: Manager<Request>,
+  id: Int,
+  action: Action<Request>,
+) -> Bool {
+  if not 0 <= id < after.queues.size { return false }
+  state = after.board.devices[id].states.get(after.scheduler.states[id])
+  time_left = after.scheduler.ends_at(id) - after.now.micros()
+  match action {
+    :start(_) => before.held(id).first()?.service_time.micros() == time_left
+    :begin_sleep(_) => state?.entry_time.micros() == time_left
+    :begin_wake => state?.wake_time.micros() == time_left
+    :finish | :end_sleep | :end_wake => before.scheduler.ends_at(id) == after.now.micros()
+  }
+}
+
+spec fn has_same_end(before: Scheduler, after: Scheduler, id: Int) -> Bool {
+  0 <= id < before.tree.size()
+    and (not before.is_under_way(id) or before.ends_at(id) == after.ends_at(id))
 }
 
 spec fn phases_around<Request: Owned>(action: Action<Request>) -> (Phase, Phase) {

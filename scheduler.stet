@@ -233,6 +233,7 @@ pub fn Scheduler.begin_sleep(edit self, id: Int, device: Device) -> Size {
   proved require identical(device, @tree.board.devices[id])
   claim has_stepped(old self, self, id) and has_progressed(old self, self, id)
   claim @tree.phase(id) == :entering
+  claim @ends_at(id) == @now.micros() + device.states[result].entry_time.micros()
   claim result == @states[id] and @tree.meets_limits(id, device.delay(result))
 
   proof tree.room_is_least(@tree)
@@ -399,7 +400,12 @@ pub spec fn Scheduler.is_due(self, id: Int) -> Bool {
     and (@tree.phase(id) != :asleep or @tree.must_wake(id))
 }
 
-spec fn Scheduler.is_under_way(self, id: Int) -> Bool {
+// When what the device has begun will end.
+pub spec fn Scheduler.ends_at(self, id: Int) -> Int {
+  if 0 <= id < @tree.size() { @timers.get(id) / 2 } else { 0 }
+}
+
+pub spec fn Scheduler.is_under_way(self, id: Int) -> Bool {
   @tree.phase(id) is :busy | :entering | :waking
 }
 
