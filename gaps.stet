@@ -89,9 +89,8 @@ pub fn Gaps.best_wait(self, idle: Int, break_even: Int) -> Wait? {
     invariant best.gain == 0 or best.until >= idle
 
     bucket = remaining.bit_width() - 1
-    prove remaining >= u64(1) << bucket
-      and (remaining - (u64(1) << bucket)).bit_width() <= bucket by bits
-    remaining -= u64(1) << bucket
+    prove (remaining & ((u64(1) << bucket) - 1)).bit_width() <= bucket by bits
+    remaining &= (u64(1) << bucket) - 1
     count += @counts[bucket]
     length += Int(@counts[bucket]) * max(bucket_start(bucket), idle)
 
