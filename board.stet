@@ -60,8 +60,6 @@ pub fn Board.add(edit self, take device: Device) -> DeviceId fails BadDevice {
 
   var previous = device.microwatts
   for index, state in device.states {
-    invariant previous <= device.microwatts
-    invariant every done in 0..index { previous <= device.states[done].microwatts }
     invariant are_ordered(device.states[..index], device.microwatts)
 
     if state.microwatts >= previous { fail :state_out_of_order(device.name, state.name) }

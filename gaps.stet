@@ -53,7 +53,6 @@ fn halved(counts: [u8; bucket_count]) -> Gaps {
   var gaps = Gaps.new()
   for bucket, count in counts {
     invariant gaps.total == gaps.counts.sum() and 2 * gaps.total <= counts[..bucket].sum()
-    invariant every later in bucket..bucket_count { gaps.counts[later] == 0 }
 
     gaps.counts[bucket] = count / 2
     gaps.total += count / 2
@@ -86,7 +85,6 @@ pub fn Gaps.best_wait(self, idle: Int, break_even: Int) -> Wait? {
   while remaining != 0 {
     invariant 0 <= count <= 255 * (bucket_count - remaining.bit_width())
     invariant 0 <= length <= count * histogram_end
-    invariant best.gain == 0 or best.until >= idle
 
     bucket = remaining.bit_width() - 1
     prove (remaining & ((u64(1) << bucket) - 1)).bit_width() <= bucket by bits

@@ -40,9 +40,6 @@ pub fn for_board(board: Board) -> List<Governor> {
   var governors = List<Governor>(), costs_below = List<BusCost>()
   for id, device in board.devices {
     invariant governors.size == id and costs_below.size == id
-    invariant every done, it in governors {
-      identical(it.device, board.devices[done]) and it.is_no_later_than(0) and not it.is_deepening
-    }
 
     buses = if device.bus is some(bus) { costs_below[Int(bus)] } else { BusCost {} }
     governors.push(Governor.new(device, buses))

@@ -75,9 +75,7 @@ pub fn Manager.submit(edit self, device: DeviceId, take request: Request, servic
     and has_same_limits(@scheduler.tree, old @scheduler.tree)
   claim @scheduler.states == old @scheduler.states
   claim every id in 0..@queues.size { has_same_end(old @scheduler, @scheduler, id) }
-  claim has_same_times(old self, self) by {
-    scheduler.pause_keeps_times(old @scheduler, @scheduler)
-  }
+  claim has_same_times(old self, self)
 
   @scheduler.add_request(Int(device))
   @queues[Int(device)].push_back(Job { request, service_time })

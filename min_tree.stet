@@ -13,11 +13,7 @@ pub fn MinTree.filled(size: Size, value: Int) -> MinTree {
 
   // With a power of two, the leaves are in order from left to right.
   var width = 1
-  while width < size {
-    invariant is_power_of_two(width)
-
-    width *= 2
-  }
+  while width < size { width *= 2 }
 
   var cells = List.filled(2 * width, Int.max_value())
   for slot in 0..size { cells[width + slot] = value }
@@ -98,12 +94,7 @@ pub fn MinTree.first_smallest(self) -> Int {
 
   smallest = @cells[1]
   var cell = 1
-  while cell < @width {
-    invariant 1 <= cell < 2 * @width and @cells[cell] == smallest
-
-    cell = 2 * cell + Int(@cells[2 * cell] != smallest)
-  }
-
+  while cell < @width { cell = 2 * cell + Int(@cells[2 * cell] != smallest) }
   cell - @width
 }
 

@@ -64,9 +64,6 @@ pub fn choices_when_asleep(device: Device, present: Size, buses: BusCost) -> Lis
   lighter = device.states[present]
   var choices = List<Choice>()
   for index in present + 1..device.states.size {
-    invariant choices.size == index - present - 1
-    invariant every done, it in choices { it.is_for(device, present + 1 + done) }
-
     time = lighter.wake_time.micros() + device.states[index].entry_time.micros()
     choices.push(choice(device, index, lighter.microwatts, buses.over(time)))
   }

@@ -25,7 +25,6 @@ pub fn starts_requests_in_time(board: Board, watched: DeviceId, calls: [Call]) -
   var manager = Manager<Int>.new(board), owed = List<Owed>(), busy_until: i128 = 0
   var limit = micros(board.devices[id].wake_limit)
   for number, call in calls {
-    invariant manager.board.devices.size == board.devices.size
     invariant manager.wait_for_power(id) <= limit and manager.limit(id) <= limit
     invariant if manager.is_busy(id) { manager.free_at(id) <= busy_until }
     invariant manager.held(id).size == owed.size
@@ -78,7 +77,6 @@ pub fn run_until(edit manager: Manager<Int>, until: Span) {
   claim manager.now == until
 
   loop {
-    invariant manager.now <= until
     decreases (manager.held_count(), manager.unrest())
 
     if manager.next(until) is none { return }

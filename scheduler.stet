@@ -85,12 +85,7 @@ pub fn Scheduler.new(board: Board) -> Scheduler {
     states: List.filled(count, Size(0)),
   }
 
-  for id in 0..count {
-    invariant every done in 0..id { scheduler.is_scheduled(done) }
-
-    scheduler.reschedule(id)
-  }
-
+  for id in 0..count { scheduler.reschedule(id) }
   scheduler
 }
 
@@ -138,11 +133,10 @@ pub fn Scheduler.advance(edit self, until: Span) -> Int? {
 
   // Each device can decide to go deeper just once before something has to happen.
   for decisions in 0..@states.size + 1 {
-    invariant @is_up_to_date() and has_same_limits(self, old self) and old @now <= @now <= until
-    invariant every id in 0..@tree.size() { is_left_alone(old self, self, id) }
-    invariant every id in 0..@tree.size() { keeps_promise(old self, self, id) }
-    invariant @unrest(0) <= (old self).unrest(0)
     invariant @unheld_count() <= @tree.size() - decisions
+
+    // Neither the clock nor those decisions put off any device's work.
+    invariant every id in 0..@tree.size() { keeps_promise(old self, self, id) }
 
     if @timers.smallest() > shutdown_timer_at(until.micros()) {
       @move_clock(until)
@@ -171,7 +165,7 @@ pub fn Scheduler.advance(edit self, until: Span) -> Int? {
 fn Scheduler.move_clock(edit self, time: Span) {
   proved require @now <= time and 2 * time.micros() <= @timers.smallest() and @is_up_to_date()
   claim @now == time and @is_up_to_date()
-  claim @unrest(0) == (old self).unrest(0) by { same_ranks_keep_unrest(old self, self, 0) }
+  claim @unrest(0) == (old self).unrest(0)
   claim every id in 0..@tree.size() { keeps_promise(old self, self, id) } by {
     pause_keeps_time(old self, self, id)
   }
@@ -191,9 +185,7 @@ fn Scheduler.begin_deepening(edit self, id: Int) {
   claim every other in 0..@tree.size() { is_left_alone(old self, self, other) }
   claim @unheld_count() < (old self).unheld_count()
   claim @unrest(0) < (old self).unrest(0) by { progress_lowers_unrest(old self, self, id, 0) }
-  claim every other in 0..@tree.size() { keeps_promise(old self, self, other) } by {
-    pause_keeps_times(old self, self)
-  }
+  claim every other in 0..@tree.size() { keeps_promise(old self, self, other) }
 
   spec before = @tree
   @governors[id].begin_deepening()
@@ -276,6 +268,7 @@ pub fn Scheduler.end_wake(edit self, id: Int) {
   highest = @tree.hold(id, @has_requests[id])
   @reschedule_up(id, highest)
 
+  // The devices that were waiting for this bus can wake now.
   spec woken = self
   var previous: Int? = none
   for visited in 0..@states.size {
@@ -325,8 +318,10 @@ fn Scheduler.reschedule_up(edit self, lowest: Int, highest: Int) {
   var id = lowest
   @reschedule(id)
   for bound in reverse highest..lowest {
-    invariant id <= bound
-    invariant 0 <= id < @tree.size() and @tree.board.is_at_or_above(highest, id)
+    // A bus comes before its devices, so the walk reaches `highest` before the passes run out.
+    invariant 0 <= id <= bound and id < @tree.size() and @tree.board.is_at_or_above(highest, id)
+
+    // Setting a timer afresh doesn't disturb what's under way.
     invariant has_same_ends(old self, self) and has_same_ranks(old self, self, 0)
     invariant every other in 0..@tree.size() {
       @is_scheduled(other)

@@ -261,8 +261,7 @@ fn pass_up(edit nodes: List<Node>, changed: Int, shape: ProofOnly<Board>) -> Int
       is_linked(nodes, other) and (other == id or is_passed_up(nodes, other))
     }
 
-    invariant 0 <= id < nodes.size and shape.is_at_or_above(id, changed)
-    invariant every other in 0..nodes.size { is_same_device(nodes[other], (old nodes)[other]) }
+    // Only the buses that it has passed have a new budget.
     invariant every other in 0..nodes.size {
       nodes[other].allowances.smallest() == (old nodes)[other].allowances.smallest()
         or (id <= other < changed and shape.is_at_or_above(other, changed))

@@ -71,8 +71,6 @@ pub proof fn pause_keeps_times(before: Scheduler, after: Scheduler) {
   require every id in 0..before.tree.size() { is_left_alone(before, after, id) }
   claim every id in 0..before.tree.size() {
     after.on_at(id) == before.on_at(id) and after.free_at(id) == before.free_at(id)
-  } by {
-    pause_keeps_time(before, after, id)
   }
 }
 
