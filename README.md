@@ -55,21 +55,26 @@ An id that's beyond the board, a negative time, or an `until` that's before `man
 - A bus sleeps only when everything below it is asleep, and only as deeply as their limits leave room for.
 
 ## What's proved
-These are proved of the manager's own calls, for every board and workload. The proofs take Int as the Request, which the manager never looks inside.
-- While a request runs, its device and every bus above it are on.
-- When a device or a bus enters a state, every limit at or below it is met. That counts the time to enter the state, its wake time, and the wake times of all the sleepers on the way down.
-- No request is lost, started twice, or started ahead of an earlier one for its device.
+These are proved of the manager's own calls, for every board and workload.
+- **No access without power.** While a request runs, its device and every bus above it are on. A wake or a shutdown takes just the time that the board gives for it.
+- **No state beyond a limit.** When a device or a bus enters a state, every limit at or below it is met. That counts the time to enter the state, its wake time, and the wake times of all the sleepers on the way down.
+- **Exactly once, and in order.** No request is lost, started twice, or started ahead of an earlier one for its device. A device's oldest request starts at a time that no later call can put off, and `next` can't take the clock there and return none without having started it.
+- **No wait beyond a limit.** A request starts by the time that its limit has passed and the request before it has finished. If you've changed the limit, that goes by the loosest that the device has had. But once its wait for power is within the present limit, it stays within it.
+- **No panic and no hang.** Every call returns, and so does a loop that calls `next(until)` until it gives none.
 
-The first two rest on a small check of each change of state, which runs on every call and would panic if the scheduler asked for an unsafe one. What's proved is that passing the check is enough.
+proved.stet states the last three for whole runs of public calls. Here's where the proofs stop:
+- The caller's mistakes above are checked at run time, and still panic. Running out of memory isn't covered.
+- They're about the simulated board. They trust the times in its description, and say nothing of how long a call takes in real time.
+- The thin layer that holds requests is proved with Int as the Request, which it never looks inside. To prove that your own function can't panic or hang, with your own type, give it `claim never panics` and your program `must terminate`, as test/importer.sh does. A `must not panic` line in your program doesn't accept the package's proofs.
 
 ## What's only tested
 A plain model of the hardware (tests/rig.tests) follows every event of generated boards and workloads. It checks the rules above, and also that:
-- the safety check never trips, and every held request does run
-- each event comes at the right time, and no request waits for power for longer than its limit
+- after a limit is tightened, whatever is too deeply asleep wakes without delay
+- nothing is woken without a reason
 - a board that's left alone ends up as deeply asleep as its limits allow
 - the report's numbers are exact
 
-The histogram and the timers are compared with plain versions.
+The histogram is compared with a plain version.
 
 ## How good the choices are
 None of this is proved. tests/savings.tests compares the energy used with the least that knowing every gap in advance could use. The histogram can read a gap as up to a third shorter than it is, so a steady gap that's just long enough for a deeper state doesn't get it. These are for one device with two states, a nap and off:

@@ -8,7 +8,7 @@ import ./board { Board, Device, Span }
 import ./governor { Due, Governor }
 import ./meter { Meter, Report }
 import ./min_tree { MinTree }
-import ./tree { Phase, Tree }
+import ./tree { Tree }
 
 // A timer is twice its time in microseconds, plus 1 if it begins a shutdown. So a shutdown comes
 // after all else that's due at that time, any of which might call it off.
