@@ -156,6 +156,26 @@ test "a light state isn't entered just to be left at once for a deep one" {
   expect learned_cost(uneven, 1102us) == least_periodically(uneven, 1102us)
 }
 
+// Off saves 30uW over a nap, and coming back from it takes a joule, so it repays after 9.3 hours.
+test "a state that takes hours to repay is only entered in gaps that are long enough" {
+  slow = [
+    SleepState { name: "nap", microwatts: 30, entry_time: 0s, wake_time: 0s },
+    SleepState {
+      name: "off",
+      microwatts: 0,
+      entry_time: 0s,
+      wake_time: 0s,
+      nanojoules: 1_000_000_000,
+    },
+  ]
+
+  period = each(10h, 12h, 24h, 168h)
+  expect learned_cost(slow, period) <= learned_cost(slow[..1], period)
+  if period >= 24h {
+    expect learned_cost(slow, period) == least_periodically(slow, period)
+  }
+}
+
 test "bursts with long rests between them cost little more than the least" {
   var rng = random.new(1)
   gaps = List.filled_by(2000, _ => if rng.below(10) == 0 { 1s } else { rng.below(100) * 1us })
