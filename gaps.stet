@@ -103,6 +103,9 @@ pub fn Gaps.best_wait(self, idle: Int, break_even: Int) -> Wait? {
 fn bucket_of(gap: Int) -> Bucket {
   require gap >= 0
 
+  // No gap is taken to be longer than it was, to be over a third shorter, or to have ended early.
+  claim edges[result] <= gap and 2 * gap <= 3 * edges[result] and gap < edges[result + 1]
+
   if gap < 2 { return gap }
   if gap >= histogram_end { return bucket_count - 1 }
   doublings = u64(gap).bit_width() - 2

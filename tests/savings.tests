@@ -115,26 +115,41 @@ fn learned_cost(sleep_states: [SleepState], period: Span) -> i128 {
   run_periodically(edit manager, period)
 }
 
-// A gap can be half as long again as the start of its bucket, and a break-even time is rounded up
-// to a microsecond.
-test "with any states that wake at once, a steady workload costs within 50% of the least" (
-  seed: u64,
-) {
+// Draws some states that wake at once, and a period. Times and energies are multiples of `scale`.
+fn any_steady_workload(seed: u64, scale: Int) -> (List<SleepState>, Span) {
   var rng = random.new(seed), sleep_states = List<SleepState>(), draw = on_microwatts
   while draw > 0 and sleep_states.size < 3 {
     draw = rng.below(draw) >> rng.below(8)
     sleep_states.push(SleepState {
       name: "",
       microwatts: u32(draw),
-      entry_time: rng.below(1 << rng.below(12)) * 1us,
+      entry_time: rng.below(1 << rng.below(12)) * scale * 1us,
       wake_time: 0s,
-      nanojoules: rng.below(1 << rng.below(12)),
+      nanojoules: rng.below(1 << rng.below(12)) * scale,
     })
   }
 
-  period = (1 + rng.below(1 << (6 + rng.below(9)))) * 1us
+  (sleep_states, (1 + rng.below(1 << (6 + rng.below(9)))) * scale * 1us)
+}
+
+// A gap can be half as long again as the start of its bucket, and a break-even time is rounded up
+// to a microsecond.
+test "with any states that wake at once, a steady workload costs within 50% of the least" (
+  seed: u64,
+) {
+  (sleep_states, period) = any_steady_workload(seed, scale: 1)
   least = least_periodically(sleep_states, period) + 500 * on_microwatts
   expect 2 * learned_cost(sleep_states, period) <= 3 * least
+}
+
+// At the largest scale, a run takes a quarter of the time that the clock has.
+test "that holds for gaps of up to years, and sleeping never costs more than staying on" (
+  seed: u64,
+) {
+  (sleep_states, period) = any_steady_workload(seed, scale: 1 << Int(seed % 35))
+  used = learned_cost(sleep_states, period)
+  expect used <= least_periodically([], period)
+  expect 2 * used <= 3 * (least_periodically(sleep_states, period) + 500 * on_microwatts)
 }
 
 // The light state's own wakes make the gaps look too short for the deep one.
