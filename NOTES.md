@@ -32,7 +32,5 @@
 - A shutdown comes after everything else that's due at the same time. But `next(until)` includes
   `until`, so a request that's submitted after it has returned none may find one just begun.
 - A device decides by its own saving. It stays on, and keeps its buses on, if only they would gain.
-- Gaps of over 54 minutes all count as that long, so a state that takes longer than that to repay is
-  only reached by a timeout.
 - Time is counted in whole microseconds, up to about 36,000 years.
 - A report's counts stop at the largest Int, and its energies at about 10^25 joules.

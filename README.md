@@ -49,7 +49,7 @@ demo/main.stet is a fuller program, a fitness watch. Build it with `stet build d
 An id that's beyond the board, a negative time, or an `until` that's before `manager.now` is a caller's mistake, and panics.
 
 ## How it chooses
-- Each device has a 64-byte histogram of its last few hundred gaps. From that it picks the state, and the time to enter it, that would have saved the most. So it sleeps at once when gaps are long, and sits out the short gaps of a burst.
+- Each device has a 121-byte histogram of its recent gaps, of any length. Its counts are halved about every 128 gaps. From that it picks the state, and the time to enter it, that would have saved the most. So it sleeps at once when gaps are long, and sits out the short gaps of a burst.
 - If history gives no reason to sleep, it waits until the gap has outlasted the recorded ones and the state's break-even time.
 - If a light sleep goes on and on, it wakes the device to enter a deeper one.
 - A bus sleeps only when everything below it is asleep, and only as deeply as their limits leave room for.
@@ -83,7 +83,7 @@ None of this is proved. tests/savings.tests compares the energy used with the le
 |-|-|
 | Steady, just past where a nap overtakes staying on (173 to 211 µs) | up to 10% more than the least |
 | Steady, just past where off overtakes a nap (79 to 100.3 ms) | up to 24% more |
-| Steady, at other gaps from 1 µs to over an hour | under 1% more |
+| Steady, at other gaps from 1 µs to 13 years | under 1% more |
 | Bursts with long rests between them | under 2% more |
 | Gaps that follow no pattern | up to 5% more than the best fixed timeout, which itself costs about 50% more |
 

@@ -25,8 +25,8 @@ test "an old habit is forgotten" {
 }
 
 test "huge times don't overflow" {
-  gaps = gaps_of(List.filled(127, Int.max_value()))
-  expect gaps.best_wait(0, 0) == Wait { until: 0, gain: 127 * (3 << 30) }
+  gaps = gaps_of(List.filled(127, 1 << 60))
+  expect gaps.best_wait(0, 0) == Wait { until: 0, gain: i128(127) << 60 }
   expect gaps.best_wait(0, Int.max_value()) is none
   expect gaps.best_wait(Int.max_value(), 0) is none
 }
@@ -35,15 +35,15 @@ test "huge times don't overflow" {
 
 fn plain_edges() -> List<Int> {
   var edges: List<Int> = [0, 1]
-  for power in 0..31 { edges.extend([2 << power, 3 << power]) }
-  edges + [1 << 32]
+  for power in 0..60 { edges.extend([2 << power, 3 << power]) }
+  edges
 }
 
 fn plain_counts(lengths: [Int]) -> List<Int> {
   starts = plain_edges()
-  var counts = List.filled(64, 0)
+  var counts = List.filled(121, 0)
   for length in lengths {
-    counts[starts[..64].count(start => start <= length) - 1] += 1
+    counts[starts.count(start => start <= length) - 1] += 1
     if counts.sum() == 255 { counts = counts.map(count => count / 2) }
   }
 
@@ -55,9 +55,11 @@ fn plain_best_wait(counts: [Int], idle: Int, break_even: Int) -> Wait? {
   var best: Wait? = none
   for edge in edges {
     until = max(edge, idle)
-    var gain = 0
+    var gain: i128 = 0
     for bucket, count in counts {
-      if edges[bucket + 1] > until { gain += count * (max(edges[bucket] - until, 0) - break_even) }
+      if edges[bucket + 1] > until {
+        gain += i128(count) * (max(edges[bucket] - until, 0) - break_even)
+      }
     }
 
     if gain > (best?.gain else 0) { best = Wait { until, gain } }
@@ -66,8 +68,8 @@ fn plain_best_wait(counts: [Int], idle: Int, break_even: Int) -> Wait? {
   best
 }
 
-// A time of any magnitude, from nothing to beyond the last bucket.
-data Length { digits: u8, shift: Int where 0 <= it <= 28 }
+// A time of any magnitude, from nothing to nearly all that the clock has.
+data Length { digits: u8, shift: Int where 0 <= it <= 52 }
 
 fn Length.micros(self) -> Int { Int(@digits) << @shift }
 

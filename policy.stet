@@ -143,7 +143,7 @@ fn plan_from_history(
 // A move that's due at once doesn't count. Going straight to that state is always better, though
 // the rounding of break-even times can make it look worse.
 fn best_saving_of(choices: [Choice], gaps: Gaps, idle: Time, budget: Int) -> i128 {
-  claim 0 <= result <= 1 << 95
+  claim 0 <= result <= 1 << 112
 
   var best: i128 = 0
   for choice in choices {
@@ -155,7 +155,7 @@ fn best_saving_of(choices: [Choice], gaps: Gaps, idle: Time, budget: Int) -> i12
   best
 }
 
-fn Choice.saving(self, wait: Wait) -> i128 { i128(wait.gain) * @microwatts_saved }
+fn Choice.saving(self, wait: Wait) -> i128 { wait.gain * @microwatts_saved }
 
 // History gives no reason to sleep, but this gap may be the one that never ends. Once it has
 // outlasted the recorded ones, guess that it will last as long again, and take the deepest state

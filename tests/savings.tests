@@ -93,8 +93,8 @@ fn expect_steady_cost(micros: Int) {
   expect 99 <= percent_with_period(micros * 1us) <= worst_percent(micros)
 }
 
-test "a steady workload costs within 24% of the least, at both ends of every bucket" {
-  start = each(2, 3) << each(0..32)
+test "a steady workload costs within 24% of the least, at both ends of many buckets" {
+  start = each(2, 3) << each(0..48)
   for micros in [start - 1, start] { expect_steady_cost(micros) }
 }
 
