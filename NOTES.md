@@ -22,8 +22,8 @@
 6. The report tells me the energy that was really used, even if sleeping made it worse.
 
 ## Other rules
-- When a limit is tightened, rule 4 holds for the earlier limit until whatever was too deeply asleep
-  has woken. Rule 2 holds for the new one at once.
+- When a limit is tightened, whatever is too deeply asleep begins to wake at once, and a request may
+  have to wait for that. Otherwise rules 2 and 4 hold for the new limit from then on.
 - A limit covers the wait for power, and not the wait behind the device's earlier requests.
 - A bus can have requests and a limit of its own. Its requests run alongside those of its devices.
 - A device draws the same power busy or idle, and while it enters a state or wakes. Neither of those

@@ -59,7 +59,7 @@ These are proved of the manager's own calls, for every board and workload.
 - **No access without power.** While a request runs, its device and every bus above it are on. A wake or a shutdown takes just the time that the board gives for it.
 - **No state beyond a limit.** When a device or a bus enters a state, every limit at or below it is met. That counts the time to enter the state, its wake time, and the wake times of all the sleepers on the way down.
 - **Exactly once, and in order.** No request is lost, started twice, or started ahead of an earlier one for its device. A device's oldest request starts at a time that no later call can put off, and `next` can't take the clock there and return none without having started it.
-- **No wait beyond a limit.** A request starts by the time that its limit has passed and the request before it has finished. If you've changed the limit, that goes by the loosest that the device has had. But once its wait for power is within the present limit, it stays within it.
+- **No wait beyond a limit.** A request starts by the time that its limit has passed and the request before it has finished. If you tighten a limit, a request that arrives soon afterward may wait for longer, but it has power no later than one that arrived at the change would have.
 - **No panic and no hang.** Every call returns, and so does a loop that calls `next(until)` until it gives none.
 
 proved.stet states the last three for whole runs of public calls. Here's where the proofs stop:
@@ -69,7 +69,7 @@ proved.stet states the last three for whole runs of public calls. Here's where t
 
 ## What's only tested
 A plain model of the hardware (tests/rig.tests) follows every event of generated boards and workloads. It checks the rules above, and also that:
-- after a limit is tightened, whatever is too deeply asleep wakes without delay
+- whatever is too deeply asleep for a tightened limit wakes, even if no request comes
 - nothing is woken without a reason
 - a board that's left alone ends up as deeply asleep as its limits allow
 - the report's numbers are exact

@@ -125,9 +125,11 @@ pub fn Manager.next(edit self, until: Span) -> Event<Request>? {
     @meets_limits(Int(event.device), index)
   }
 
-  // A device's wait for power never grows beyond its limit.
+  // A device's wait for power never grows beyond its limit. If a tighter limit has left it beyond,
+  // it counts down with the clock.
   claim every id in 0..@queues.size {
-    @wait_for_power(id) <= max((old self).wait_for_power(id), @limit(id))
+    @wait_for_power(id)
+      <= max((old self).wait_for_power(id) - (@now.micros() - old @now.micros()), @limit(id))
   }
 
   // A request starts just when its device was due to be free, and nothing puts that time off. The

@@ -13,8 +13,8 @@ pub type Call =
 data Owed { number: Int, service_time: Span, powered_by: i128 }
 
 // Makes any calls on any board, and watches one device. Its requests start once each, in order, and
-// by the time that the limit has passed and the one before has finished. If the limit has been
-// changed, this goes by the loosest so far.
+// by the time that the limit has passed and the one before has finished. When a limit is replaced,
+// it's allowed for until it has passed once more, or a request has started.
 pub fn starts_requests_in_time(board: Board, watched: DeviceId, calls: [Call]) -> Bool {
   require Int(watched) < board.devices.size
 
@@ -23,9 +23,10 @@ pub fn starts_requests_in_time(board: Board, watched: DeviceId, calls: [Call]) -
 
   id = Int(watched)
   var manager = Manager<Int>.new(board), owed = List<Owed>(), busy_until: i128 = 0
-  var limit = micros(board.devices[id].wake_limit)
+  var limit = micros(board.devices[id].wake_limit), old_limits_end: i128 = 0
   for number, call in calls {
-    invariant manager.wait_for_power(id) <= limit and manager.limit(id) <= limit
+    invariant manager.limit(id) <= limit
+    invariant manager.wait_for_power(id) <= max(limit, old_limits_end - manager.now.micros())
     invariant if manager.is_busy(id) { manager.free_at(id) <= busy_until }
     invariant manager.held(id).size == owed.size
     invariant every place, it in owed {
@@ -40,12 +41,16 @@ pub fn starts_requests_in_time(board: Board, watched: DeviceId, calls: [Call]) -
       :submit(device, service_time) => {
         manager.submit(device, number, service_time)
         if device == watched {
-          owed.push(Owed { number, service_time, powered_by: i128(now.micros()) + limit })
+          powered_by = max(i128(now.micros()) + limit, old_limits_end)
+          owed.push(Owed { number, service_time, powered_by })
         }
       }
       :set_wake_limit(device, new_limit) => {
         manager.set_wake_limit(device, new_limit)
-        if device == watched { limit = max(limit, micros(new_limit)) }
+        if device == watched {
+          old_limits_end = max(old_limits_end, i128(now.micros()) + limit)
+          limit = micros(new_limit)
+        }
       }
       :next(wait) => match manager.next(now + wait) {
         some(event) => if event.device == watched and event.action is :start(request) {
@@ -54,6 +59,7 @@ pub fn starts_requests_in_time(board: Board, watched: DeviceId, calls: [Call]) -
           if request != oldest.number { return false }
           if event.at.micros() > max(oldest.powered_by, busy_until) { return false }
           busy_until = event.at.micros() + oldest.service_time.micros()
+          old_limits_end = 0
         }
         none => if owed.first() is some(oldest) {
           if (now + wait).micros() >= max(oldest.powered_by, busy_until) { return false }

@@ -10,3 +10,14 @@ test "the law follows a request that waits for the whole of its limit" {
   calls: List<Call> = [:next(50us), :submit(bus, 5us), :submit(bus, 0us), :set_wake_limit(bus, 0us)]
   expect starts_requests_in_time(board, bus, calls + List.filled(12, Call.next(25us)))
 }
+
+test "and requests that arrive just after a limit is tightened, and once the old one has passed" {
+  off = SleepState { name: "off", microwatts: 0, entry_time: 20us, wake_time: 30us }
+  var board = Board.new()
+  lamp = board.add(Device { name: "lamp", microwatts: 100, states: [off], wake_limit: 50us })
+
+  // The shutdown begins at 50us, and the lamp is on again at 100us.
+  var calls: List<Call> = [:next(50us), :set_wake_limit(lamp, 0us)]
+  calls += List.filled(each(0..8), Call.next(25us)) + [Call.submit(lamp, 0us)]
+  expect starts_requests_in_time(board, lamp, calls + List.filled(12, Call.next(25us)))
+}

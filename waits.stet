@@ -26,11 +26,11 @@ pub spec fn Scheduler.free_at(self, id: Int) -> Int {
   if @tree.phase(id) == :busy { @timers.get(id) / 2 } else { @on_at(id) }
 }
 
-// The device's wait hasn't grown beyond its limit, and if it has work then that hasn't been put
-// off.
+// The device's wait is within its limit or has counted down with the clock, and if it has work then
+// that hasn't been put off.
 pub spec fn keeps_promise(before: Scheduler, after: Scheduler, id: Int) -> Bool {
   has_work = before.has_requests[id] or before.tree.phase(id) == :busy
-  after.wait_for_power(id) <= max(before.wait_for_power(id), before.tree.limit(id))
+  after.on_at(id) <= max(before.on_at(id), after.now.micros() + before.tree.limit(id))
     and (not has_work or after.free_at(id) == before.free_at(id))
 }
 
@@ -57,11 +57,13 @@ proof fn pause_keeps_time(before: Scheduler, after: Scheduler, id: Int) {
     is_left_alone(before, after, other) and before.timers.get(other) >= 2 * after.now.micros()
   }
 
-  claim after.wait_for_power(id) <= before.wait_for_power(id)
+  claim after.on_at(id) == before.on_at(id)
+    or after.wait_for_power(id) <= max(before.tree.budget(id), 0)
   claim if before.is_coming(id) or before.now == after.now { after.on_at(id) == before.on_at(id) }
   decreases id
 
   its_bus_is_coming(before, id)
+  tree.room_is_least(before.tree)
   if before.tree.board.bus(id) is some(bus) { pause_keeps_time(before, after, bus) }
 }
 
