@@ -1,6 +1,21 @@
 # Notes
 
 ## Open questions about the spec
+- **Should a device sleep, or sleep less deeply, for the sake of its buses?** Taken as no: it goes by
+  its own saving. So a 1 µW sensor that's better off awake keeps a 400 µW bus on. Counting the
+  buses' saving would mend that, but would waste energy whenever another device keeps them on.
+- **Who gets the limit when a device and its bus can't both sleep within it?** The device, and its
+  buses share what's left. So it may go deeper to save 1 µW, and keep a bus on for good that was
+  saving 300. Sharing the limit by who saves most would mean giving up rule 5.
+- **How many gaps should a "tiny" histogram remember?** Taken as 128 to 254. So the rests between
+  bursts of 128 requests or more are never learned, and if each just outlasts the timeout then the
+  device uses nearly twice as much as if it stayed on. Wider counts would learn longer bursts, but
+  would be as much slower to follow a change of habit.
+- **Do requests come by the clock, or does each wait for the last?** The manager can't tell, and
+  measures a gap from when the device is free. By the clock, a slow wake makes the next gap look
+  short, which has cost 65% extra. Adding the wake back mends that, but can trap requests that wait
+  for each other into a wake every time, at 88 times the energy. A setting for each device would
+  serve both.
 - **Does a shutdown that's under way count as wake time?** Taken as yes. A request can arrive just
   as a shutdown begins, and has to wait for it to end, so a state's entry time counts against the
   limit too. This refuses a few states that the wake times alone would allow.
@@ -9,8 +24,6 @@
   more.
 - **In order of what?** Taken as the order of arrival at each device. A request for a device that's
   awake doesn't wait for an earlier one whose device is asleep.
-- **Who gets the limit when a device and its bus can't both sleep within it?** The device, since it
-  sleeps first. Its buses share what's left, even if a bus would have saved more.
 
 ## Rules that must always hold
 1. A device is never accessed while it or any bus above it is asleep, or on its way in or out of
@@ -31,6 +44,5 @@
 - A state's `nanojoules` are charged when its shutdown begins. The report's saving can be negative.
 - A shutdown comes after everything else that's due at the same time. But `next(until)` includes
   `until`, so a request that's submitted after it has returned none may find one just begun.
-- A device decides by its own saving. It stays on, and keeps its buses on, if only they would gain.
 - Time is counted in whole microseconds, up to about 36,000 years.
 - A report's counts stop at the largest Int, and its energies at about 10^25 joules.

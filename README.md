@@ -84,12 +84,16 @@ None of this is proved. tests/savings.tests compares the energy used with the le
 | Steady, just past where a nap overtakes staying on (173 to 211 µs) | up to 10% more than the least |
 | Steady, just past where off overtakes a nap (79 to 100.3 ms) | up to 24% more |
 | Steady, at other gaps from 1 µs to 13 years | under 1% more |
-| Bursts with long rests between them | under 2% more |
+| Bursts of up to 127 requests, with long rests between them | under 2% more |
+| Longer bursts, whose rests are forgotten and so left to the timeout | 92% more with rests of 80 ms, and 18% more with rests of 10 s |
 | Gaps that follow no pattern | up to 5% more than the best fixed timeout, which itself costs about 50% more |
 
-Other states have other bounds. With generated states that wake at once, a steady workload that has been learned costs up to 50% more than the least, plus a microsecond of full power for each request. If a wake takes much of the time between requests it can be worse, and one test costs 65% more.
+Other states have other bounds. With generated states that wake at once, a steady workload that has been learned never costs more than staying on. It costs up to 50% more than the least, plus a microsecond of full power for each request. These can be worse:
+- If a wake takes much of the time between requests, one test costs 65% more than the least.
+- If each request waits for the last, slow wakes also make the run longer. One test's requests cost 44% more than staying on, though the report shows a saving over that longer time.
+- With long bursts, and rests that just outlast the timeout, one test costs 98% more than staying on.
 
-tests/bus_savings.tests does the same for the energy of one to three buses above a sensor. They cost under 2% more than the least with bursts, under a limit, or with steady gaps that clearly suit one state, and up to 38% more where one state overtakes another. That takes the sensor's own choice as given. A device that's better off awake keeps its buses on, however much they'd have saved, so there's no bound for a whole board.
+tests/bus_savings.tests does the same for the energy of one to three buses above a sensor. They cost under 2% more than the least with bursts, under a limit, or with steady gaps that clearly suit one state, and up to 38% more where one state overtakes another. That takes the sensor's own choice as given. A device that's better off awake keeps its buses on, however much they'd have saved, and so does one whose deepest state uses up its limit. So there's no bound for a whole board.
 
 ## Speed
 Planning takes a bounded time for a given number of states, and a timer takes logarithmic time in the number of devices. bench/main.stet gives every device three states and very mixed gaps. On one core it took:

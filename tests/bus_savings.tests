@@ -150,11 +150,22 @@ test "a device doesn't wake its buses to go deeper, if that would cost more than
   expect first_wake is some(at) and 440ms <= at <= 445ms
 }
 
-// NOTES.md has this rule. The sensor would lose by sleeping, though its bus would gain far more.
+// NOTES.md asks about this. The sensor would lose by sleeping, though its bus would gain far more.
 test "a device that's better off awake keeps its bus on" {
   off = SleepState { name: "off", microwatts: 0, entry_time: 5us, wake_time: 10us, nanojoules: 20 }
   frugal = Device { name: "sensor", microwatts: 1, states: [off], bus: DeviceId(0) }
   gaps = List.filled(500, 10ms)
   used = picojoules_used([bus(), frugal], [1], gaps)
   expect used[0] == 400 * 500 * 10_000
+}
+
+// NOTES.md asks about this too. Going from a nap to off saves the sensor 1uW, and costs its
+// bus 300.
+test "a device that goes deeper can use up its limit, and so keep its bus on for good" {
+  nap = SleepState { name: "nap", microwatts: 1, entry_time: 0us, wake_time: 10us }
+  off = SleepState { name: "off", microwatts: 0, entry_time: 0us, wake_time: 100us }
+  for (states, bus_microwatts) in [([nap][..], 100), ([nap, off][..], 399)] {
+    devices = [bus(), Device { ..sensor(DeviceId(0), wake_limit: 100us), states }]
+    expect picojoules_used(devices, [1], [1h])[0] / 1h.micros() == bus_microwatts
+  }
 }

@@ -1,5 +1,5 @@
 // Compares the energy used with the least that knowing every gap in advance could have used.
-import power { Board, Device, DeviceId, Manager, SleepState, Span }
+import power { Board, Device, DeviceId, Manager, Report, SleepState, Span }
 import random
 
 const on_microwatts = 1000
@@ -21,8 +21,8 @@ fn radio_with(sleep_states: [SleepState]) -> Manager<Int> {
 }
 
 // Each gap runs from the end of one request to the arrival of the next.
-fn picojoules_used(gaps: [Duration]) -> i128 {
-  var manager = radio_with(states())
+fn report_after(sleep_states: [SleepState], gaps: [Duration]) -> Report {
+  var manager = radio_with(sleep_states)
   for gap in gaps {
     arrival = manager.now + gap
     while manager.next(arrival) is not none {}
@@ -30,8 +30,10 @@ fn picojoules_used(gaps: [Duration]) -> i128 {
     while manager.next(arrival + 1s) is some(event) and event.action is not :finish {}
   }
 
-  manager.report().picojoules()
+  manager.report()
 }
+
+fn picojoules_used(gaps: [Duration]) -> i128 { report_after(states(), gaps).picojoules() }
 
 fn cost_in(state: SleepState, gap: Duration) -> Int {
   awake = on_microwatts * (state.entry_time + state.wake_time).micros()
@@ -162,6 +164,14 @@ test "wakes that take much of the period can cost more than that" {
   expect 100 * learned_cost(slow, 2017us) / least_periodically(slow, 2017us) == 165
 }
 
+// NOTES.md asks about this. Each wake puts off the next request too, so the run takes longer.
+test "a slow wake can cost more for each request than staying on, though the report shows a saving" {
+  slow = SleepState { name: "", microwatts: 805, entry_time: 15us, wake_time: 699us }
+  report = report_after([slow], List.filled(500, 1100us))
+  expect 100 * report.picojoules() / (500 * 1100 * on_microwatts) == 144
+  expect report.picojoules() < report.always_on_picojoules()
+}
+
 test "a light state isn't entered just to be left at once for a deep one" {
   uneven = [
     SleepState { name: "", microwatts: 990, entry_time: 0s, wake_time: 72us },
@@ -195,6 +205,24 @@ test "bursts with long rests between them cost little more than the least" {
   var rng = random.new(1)
   gaps = List.filled_by(2000, _ => if rng.below(10) == 0 { 1s } else { rng.below(100) * 1us })
   expect 100 <= percent_of_least(gaps) <= 101
+}
+
+fn bursts(size: Int, gap: Duration, rest: Duration) -> List<Duration> {
+  List.filled_by(200 * size, turn => if turn % size == size - 1 { rest } else { gap })
+}
+
+// NOTES.md asks about this. The counts are halved during every such burst, which drops the one
+// rest.
+test "the rests between bursts of 128 requests or more are never learned" {
+  expect percent_of_least(bursts(127, 10us, each(80ms, 100ms, 1s, 10s))) <= 101
+  expect percent_of_least(bursts(128, 10us, 80ms)) == 192
+  expect percent_of_least(bursts(128, 10us, 10s)) == 118
+}
+
+test "so a rest that just outlasts the timeout costs nearly twice as much as staying on" {
+  off = SleepState { name: "", microwatts: 0, entry_time: 0s, wake_time: 0s, nanojoules: 10_000 }
+  report = report_after([off], bursts(128, 1us, 10_001us))
+  expect 100 * report.picojoules() / report.always_on_picojoules() == 198
 }
 
 test "it follows a change of habit" {
