@@ -83,7 +83,8 @@ pub fn Gaps.best_wait(self, idle: Int, break_even: Int) -> Wait? {
   if idle >= horizon or break_even >= horizon { return none }
 
   // The only times worth trying are the end of a bucket and now. Going down from the longest gaps,
-  // `count` and `length` cover those that would still be going at that time.
+  // `count` and `length` cover those that would still be going at that time. The earliest wins a
+  // tie.
   var count = 0, length: i128 = 0
   var best = Wait { until: 0, gain: 0 }
   for word in reverse 0..2 {
@@ -104,21 +105,16 @@ pub fn Gaps.best_wait(self, idle: Int, break_even: Int) -> Wait? {
       until = bucket_start(bucket + 1)
       if until <= idle { break }
 
-      best.consider(until, length - i128(count) * (until + break_even))
+      gain = length - i128(count) * (until + break_even)
+      if gain >= best.gain { best = Wait { until, gain } }
       count += @counts[bucket]
       length += i128(@counts[bucket]) * max(bucket_start(bucket), idle)
     }
   }
 
-  best.consider(idle, length - i128(count) * (idle + break_even))
+  gain = length - i128(count) * (idle + break_even)
+  if gain >= best.gain { best = Wait { until: idle, gain } }
   if best.gain > 0 { best } else { none }
-}
-
-// A tie goes to the time that's considered last, which is the earliest.
-fn Wait.consider(edit self, until: Edge, gain: i128) {
-  proved require gain <= 1 << 80
-
-  if gain >= @gain { self = Wait { until, gain } }
 }
 
 fn bucket_of(gap: Gap) -> Bucket {
