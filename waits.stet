@@ -62,7 +62,6 @@ proof fn pause_keeps_time(before: Scheduler, after: Scheduler, id: Int) {
   claim if before.is_coming(id) or before.now == after.now { after.on_at(id) == before.on_at(id) }
   decreases id
 
-  its_bus_is_coming(before, id)
   tree.room_is_least(before.tree)
   if before.tree.board.bus(id) is some(bus) { pause_keeps_time(before, after, bus) }
 }
