@@ -64,6 +64,7 @@ These are proved of the manager's own calls, for every board and workload.
 
 proved.stet states the last three for whole runs of public calls. Here's where the proofs stop:
 - The caller's mistakes above are checked at run time, and still panic. Running out of memory isn't covered.
+- None of them says that anything sleeps, or that the report is right. Those are only tested.
 - They're about the simulated board. They trust the times in its description, and say nothing of how long a call takes in real time.
 - The thin layer that holds requests is proved with Int as the Request, which it never looks inside. To prove that your own function can't panic or hang, with your own type, give it `claim never panics` and your program `must terminate`, as test/importer.sh does. A `must not panic` line in your program doesn't accept the package's proofs.
 
@@ -74,7 +75,7 @@ A plain model of the hardware (tests/rig.tests) follows every event of generated
 - a board that's left alone ends up as deeply asleep as its limits allow
 - the report's numbers are exact
 
-The histogram is compared with a plain version.
+Every gap is proved to fall within the bucket that it's given. The rest of the histogram is compared with a plain version.
 
 ## How good the choices are
 None of this is proved. tests/savings.tests compares the energy used with the least that knowing every gap in advance could use. The histogram can read a gap as up to a third shorter than it is, so a steady gap that's just long enough for a deeper state doesn't get it. These are for one device with two states, a nap and off:
@@ -84,7 +85,7 @@ None of this is proved. tests/savings.tests compares the energy used with the le
 | Steady, just past where a nap overtakes staying on (173 to 211 µs) | up to 10% more than the least |
 | Steady, just past where off overtakes a nap (79 to 100.3 ms) | up to 24% more |
 | Steady, at other gaps from 1 µs to 13 years | under 1% more |
-| Bursts of up to 127 requests, with long rests between them | under 2% more |
+| Bursts of up to 127 quick requests, with long rests between them | under 2% more |
 | Longer bursts, whose rests are forgotten and so left to the timeout | 92% more with rests of 80 ms, and 18% more with rests of 10 s |
 | Gaps that follow no pattern | up to 5% more than the best fixed timeout, which itself costs about 50% more |
 
@@ -100,7 +101,9 @@ Planning takes a bounded time for a given number of states, and a timer takes lo
 
 | Board | An event | A request, with its wakes and sleeps |
 |-|-:|-:|
-| 16 devices | 180 ns | 1.6 µs |
-| 1,000 devices | 230 ns | 3.1 µs |
-| 100,000 devices on one bus (120 MB) | 340 ns | 2.8 µs |
-| A chain of 1,000 buses | 130 ns | 37 µs |
+| 16 devices | 260 ns | 2.3 µs |
+| 1,000 devices | 310 ns | 4.1 µs |
+| 100,000 devices on one bus (130 MB) | 410 ns | 3.3 µs |
+| A chain of 1,000 buses | 180 ns | 52 µs |
+
+Each move to a deeper state wakes the buses above, so the events that a chain takes to come to rest grow with the square of its length. A chain of 512 took half a million.
