@@ -49,7 +49,7 @@ demo/main.stet is a fuller program, a fitness watch. Build it with `stet build d
 An id that's beyond the board, a negative time, or an `until` that's before `manager.now` is a caller's mistake, and panics.
 
 ## How it chooses
-- Each device has a 121-byte histogram of its recent gaps, of any length. Its counts are halved about every 128 gaps. From that it picks the state, and the time to enter it, that would have saved the most. So it sleeps at once when gaps are long, and sits out the short gaps of a burst.
+- Each device has a 122-byte histogram of its recent gaps, of any length. Its counts are halved about every 128 gaps. From that it picks the state, and the time to enter it, that would have saved the most. So it sleeps at once when gaps are long, and sits out the short gaps of a burst.
 - If history gives no reason to sleep, it waits until the gap has outlasted the recorded ones and the state's break-even time.
 - If a light sleep goes on and on, it wakes the device to enter a deeper one.
 - A bus sleeps only when everything below it is asleep, and only as deeply as their limits leave room for.

@@ -5,8 +5,8 @@
 // overstated.
 
 // The buckets cover every gap that the clock allows, since a state can take days to repay.
-const bucket_count = 121
-const histogram_end = 3 << 59
+const bucket_count = 122
+const histogram_end = 1 << 61
 
 // When the counts add up to this, they're halved, so that old habits fade. It's the most that a
 // byte can count, since a shorter memory sees too few of the rare long gaps.

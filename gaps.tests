@@ -36,12 +36,12 @@ test "huge times don't overflow" {
 fn plain_edges() -> List<Int> {
   var edges: List<Int> = [0, 1]
   for power in 0..60 { edges.extend([2 << power, 3 << power]) }
-  edges
+  edges + [1 << 61]
 }
 
 fn plain_counts(lengths: [Int]) -> List<Int> {
   starts = plain_edges()
-  var counts = List.filled(121, 0)
+  var counts = List.filled(122, 0)
   for length in lengths {
     counts[starts.count(start => start <= length) - 1] += 1
     if counts.sum() == 255 { counts = counts.map(count => count / 2) }
