@@ -1,0 +1,68 @@
+// Checks that a device learns the rests between long bursts, and still follows a change of habit.
+import power { Device, DeviceId, Manager }
+import random
+import ./boards { board_of, millijoule, run, state }
+
+fn card() -> Device {
+  Device { name: "card", microwatts: 15_000, states: [state(10, 5000, 100_000, 10_000_000)] }
+}
+
+// Its state breaks even after 10ms.
+fn radio() -> Device {
+  Device { name: "radio", microwatts: 1000, states: [state(0, 0, 0, 10_000)] }
+}
+
+// Each gap runs from the end of one request to the arrival of the next. Returns what they used.
+fn run_gaps(edit manager: Manager<Int>, gaps: [Duration]) -> i128 {
+  before = manager.report().picojoules()
+  for gap in gaps {
+    run(edit manager, manager.now + gap)
+    manager.submit(DeviceId(0), 0, 0s)
+    while manager.next(manager.now + 1s) is some(event) and event.action is not :finish {}
+  }
+
+  manager.report().picojoules() - before
+}
+
+fn cost_after(device: Device, earlier: [Duration], gaps: [Duration]) -> i128 {
+  var manager = Manager<Int>.new(board_of([device]))
+  _ = run_gaps(edit manager, earlier)
+  run_gaps(edit manager, gaps)
+}
+
+// What a device with one state would use if it knew every gap.
+fn least_cost(device: Device, gaps: [Duration]) -> Int {
+  off = device.states[0]
+  round_trip = (off.entry_time + off.wake_time).micros() * device.microwatts + off.nanojoules * 1000
+  gaps.sum(
+    gap => min(
+      gap.micros() * device.microwatts,
+      round_trip + max(gap - off.entry_time, 0s).micros() * off.microwatts,
+    )
+  )
+}
+
+fn bursts(count: Int, size: Int, rest: Duration, gap: fn() -> Duration) -> List<Duration> {
+  List.filled_by(count * size, turn => if turn % size == size - 1 { rest } else { gap() })
+}
+
+test "a card learns the rests between its bursts" {
+  size = each(127, 128, 256, 1024)
+  is_steady = each(true, false)
+  var rng = random.new(1)
+  gaps = bursts(40, size, 5s, () => if is_steady { 200us } else { (100 + rng.below(301)) * 1us })
+  later = gaps[20 * size..]
+  expect 100 * cost_after(card(), gaps[..20 * size], later) <= 101 * least_cost(card(), later)
+}
+
+test "a rest that just outlasts the timeout costs no more than staying on" {
+  gaps = bursts(20, each(128, 1024), 10_001us, () => 1us)
+  expect cost_after(radio(), gaps, gaps) <= gaps.sum(gap => gap.micros()) * 1000
+}
+
+test "a very old habit is given up promptly" {
+  expect cost_after(radio(), List.filled(100_000, 20ms), List.filled(500, 2ms))
+    <= 15 * millijoule / 10
+  expect cost_after(radio(), List.filled(100_000, 2ms), List.filled(500, 20ms))
+    <= 65 * millijoule / 10
+}
