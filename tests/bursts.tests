@@ -66,3 +66,18 @@ test "a very old habit is given up promptly" {
   expect cost_after(radio(), List.filled(100_000, 2ms), List.filled(500, 20ms))
     <= 65 * millijoule / 10
 }
+
+// A rest is from 4 to 100 break-even times, and the gaps of a burst vary up to a hundredth of one.
+test "any burst of up to 1,024 is learned, however its gaps vary" (seed: u64) {
+  var rng = random.new(seed)
+  break_even = 1000 << rng.below(20)
+  device = Device { ..radio(), states: [state(0, 0, 0, break_even)] }
+  size = 1024 - rng.below(1 << rng.below(11))
+  rest = (4 + rng.below(97)) * break_even * 1us
+  burst = bursts(1, size, rest, () => (rng.below(break_even / 100) >> rng.below(8)) * 1us)
+
+  // It joins in partway through a burst, so that the rests meet the halving at any point.
+  later = burst + burst + burst
+  used = cost_after(device, burst[rng.below(size)..] + burst, later)
+  expect 100 * used <= 102 * least_cost(device, later)
+}
