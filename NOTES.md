@@ -7,10 +7,6 @@
 - **Who gets the limit when a device and its bus can't both sleep within it?** The device, and its
   buses share what's left. So it may go deeper to save 1 µW, and keep a bus on for good that was
   saving 300. Sharing the limit by who saves most would mean giving up rule 5.
-- **How many gaps should a "tiny" histogram remember?** Taken as 128 to 254. So the rests between
-  bursts of 128 requests or more are never learned, and if each just outlasts the timeout then the
-  device uses nearly twice as much as if it stayed on. Wider counts would learn longer bursts, but
-  would be as much slower to follow a change of habit.
 - **Do requests come by the clock, or does each wait for the last?** The manager can't tell, and
   measures a gap from when the device is free. By the clock, a slow wake makes the next gap look
   short, which has cost 65% extra. Adding the wake back mends that, but can trap requests that wait

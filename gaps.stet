@@ -8,9 +8,12 @@
 const bucket_count = 122
 const histogram_end = 1 << 61
 
-// When the counts add up to this, they're halved, so that old habits fade. It's the most that a
-// byte can count, since a shorter memory sees too few of the rare long gaps.
-const memory = 255
+// The weights are halved after this many gaps, so that old habits fade.
+const half_life = 128
+
+// What a new gap weighs. It outlasts eight halvings, so a rest is still remembered after a burst of
+// 1,024.
+const new_weight = 256
 
 type Gap = Int where 0 <= it <= 1 << 60
 
@@ -28,47 +31,51 @@ fn make_edges() -> [Edge; bucket_count + 1] {
   starts
 }
 
-// Bit b of `occupied`, which starts with its low word, is set if bucket b has a count.
-pub type Gaps { counts: [u8; bucket_count], total: u8, occupied: [u64; 2] }
-  claim @total == @counts.sum() and @total < memory
-  claim @occupied[1] < 1 << (bucket_count - 64)
+// The buckets that have any weight lie from `first` up to `end`. `recent` counts the gaps since the
+// last halving.
+pub type Gaps { weights: [u16; bucket_count], recent: u8, first: u8, end: u8 }
+  where end <= bucket_count
+  claim @recent <= half_life
+  claim every weight in @weights { weight < (half_life + @recent) * new_weight }
 
 // When to sleep, counted from the start of a gap, and what that would have gained over the recorded
-// gaps. The gain is the time spent asleep beyond breaking even, less what the short gaps lost.
-pub data Wait { until: Edge, gain: i128 where 0 <= it <= 1 << 80 }
+// gaps, by weight. The gain is the time spent asleep beyond breaking even, less what the short gaps
+// lost.
+pub data Wait { until: Edge, gain: i128 where 0 <= it <= 1 << 84 }
 
 pub fn Gaps.new() -> Gaps {
-  Gaps { counts: [0; bucket_count], total: 0, occupied: [0; 2] }
+  Gaps { weights: [0; bucket_count], recent: 0, first: bucket_count, end: 0 }
 }
 
 pub fn Gaps.record(edit self, gap: Gap) {
-  bucket = bucket_of(gap)
-  @counts[bucket] += 1
-  @occupied[bucket / 64] |= u64(1) << (bucket % 64)
-  @total += 1
-  if @total == memory { self = halved(@counts) }
+  if @recent == half_life { self = @halved() }
+  @recent += 1
+  @add(bucket_of(gap), new_weight)
 }
 
-fn halved(counts: [u8; bucket_count]) -> Gaps {
-  proved require counts.sum() == memory
+fn Gaps.halved(self) -> Gaps {
+  claim result.recent == 0
 
   var gaps = Gaps.new()
-  for bucket, count in counts {
-    invariant gaps.total == gaps.counts.sum() and 2 * gaps.total <= counts[..bucket].sum()
+  for bucket, weight in @weights {
+    invariant gaps.recent == 0 and every later in bucket..bucket_count { gaps.weights[later] == 0 }
 
-    gaps.counts[bucket] = count / 2
-    gaps.total += count / 2
-    gaps.occupied[bucket / 64] |= u64(Int(count / 2 > 0)) << (bucket % 64)
+    if weight > 1 { gaps.add(bucket, weight / 2) }
   }
 
   gaps
 }
 
-// A gap that has lasted this long has outlasted the buckets of all that are remembered.
-pub fn Gaps.horizon(self) -> Edge {
-  word = Int(@occupied[1] != 0)
-  bucket_start(64 * word + @occupied[word].bit_width())
+fn Gaps.add(edit self, bucket: Bucket, weight: u16) {
+  proved require @weights[bucket] + weight < (half_life + @recent) * new_weight
+
+  @weights[bucket] += weight
+  @first = min(@first, u8(bucket))
+  @end = max(@end, u8(bucket + 1))
 }
+
+// A gap that has lasted this long has outlasted the buckets of all that are remembered.
+pub fn Gaps.horizon(self) -> Edge { bucket_start(@end) }
 
 // Finds the best time to enter a state that repays its cost after `break_even`, in a gap that has
 // already lasted for `idle`. Waiting gives up some sleep, but lets the short gaps of a burst pass
@@ -87,29 +94,20 @@ pub fn Gaps.best_wait(self, idle: Int, break_even: Int) -> Wait? {
   // tie.
   var count = 0, length: i128 = 0
   var best = Wait { until: 0, gain: 0 }
-  for word in reverse 0..2 {
-    invariant 0 <= count <= 255 * 64 * (2 - word) and 0 <= length <= count * histogram_end
+  for bucket in reverse Int(@first)..Int(@end) {
+    invariant 0 <= count <= 65_535 * (bucket_count - bucket)
+      and 0 <= length <= count * histogram_end
     invariant best.gain == 0 or best.until >= idle
 
-    var remaining = @occupied[word]
-    while remaining != 0 {
-      invariant 64 * word + remaining.bit_width() <= bucket_count
-      invariant 0 <= count <= 255 * (64 * (2 - word) - remaining.bit_width())
-      invariant 0 <= length <= count * histogram_end
-      invariant best.gain == 0 or best.until >= idle
+    until = bucket_start(bucket + 1)
+    if until <= idle { break }
+    weight = @weights[bucket]
+    if weight == 0 { continue }
 
-      bit = remaining.bit_width() - 1
-      prove (remaining & ((u64(1) << bit) - 1)).bit_width() <= bit by bits
-      remaining &= (u64(1) << bit) - 1
-      bucket = 64 * word + bit
-      until = bucket_start(bucket + 1)
-      if until <= idle { break }
-
-      gain = length - i128(count) * (until + break_even)
-      if gain >= best.gain { best = Wait { until, gain } }
-      count += @counts[bucket]
-      length += i128(@counts[bucket]) * max(bucket_start(bucket), idle)
-    }
+    gain = length - i128(count) * (until + break_even)
+    if gain >= best.gain { best = Wait { until, gain } }
+    count += weight
+    length += i128(weight) * max(bucket_start(bucket), idle)
   }
 
   gain = length - i128(count) * (idle + break_even)

@@ -1,3 +1,7 @@
+import bytes
+
+expect bytes.memory_size(Gaps.new()) is some(size) and size <= 256
+
 fn gaps_of(lengths: [Int]) -> Gaps {
   var gaps = Gaps.new()
   for length in lengths { gaps.record(length) }
@@ -5,7 +9,7 @@ fn gaps_of(lengths: [Int]) -> Gaps {
 }
 
 test "with steady long gaps, it's best to sleep at once" {
-  expect gaps_of([1024, 1024]).best_wait(0, 24) == Wait { until: 0, gain: 2000 }
+  expect gaps_of([1024, 1024]).best_wait(0, 24) == Wait { until: 0, gain: 2000 * 256 }
 }
 
 test "a gap that only breaks even isn't worth it" {
@@ -14,19 +18,24 @@ test "a gap that only breaks even isn't worth it" {
 }
 
 test "it waits out the short gaps of a burst" {
-  expect gaps_of([8, 8, 8, 8, 4096]).best_wait(0, 100) == Wait { until: 12, gain: 3984 }
+  expect gaps_of([8, 8, 8, 8, 4096]).best_wait(0, 100) == Wait { until: 12, gain: 3984 * 256 }
 }
 
 test "an old habit is forgotten" {
   var gaps = gaps_of(List.filled(1000, 4096))
   expect gaps.horizon() == 6144
-  for _ in 0..1000 { gaps.record(8) }
+  for _ in 0..2048 { gaps.record(8) }
   expect gaps.horizon() == 12
+}
+
+test "one gap is remembered for the next 1,024, whenever it comes" {
+  gaps = gaps_of(List.filled(each(0..=128), 8) + [4096] + List.filled(1024, 8))
+  expect gaps.horizon() == 6144
 }
 
 test "huge times don't overflow" {
   gaps = gaps_of(List.filled(127, 1 << 60))
-  expect gaps.best_wait(0, 0) == Wait { until: 0, gain: i128(127) << 60 }
+  expect gaps.best_wait(0, 0) == Wait { until: 0, gain: i128(127 * 256) << 60 }
   expect gaps.best_wait(0, Int.max_value()) is none
   expect gaps.best_wait(Int.max_value(), 0) is none
 }
@@ -42,9 +51,9 @@ fn plain_edges() -> List<Int> {
 fn plain_counts(lengths: [Int]) -> List<Int> {
   starts = plain_edges()
   var counts = List.filled(122, 0)
-  for length in lengths {
-    counts[starts.count(start => start <= length) - 1] += 1
-    if counts.sum() == 255 { counts = counts.map(count => count / 2) }
+  for number, length in lengths {
+    if number % 128 == 0 { counts = counts.map(count => count / 2) }
+    counts[starts.count(start => start <= length) - 1] += 256
   }
 
   counts

@@ -143,7 +143,7 @@ fn plan_from_history(
 // A move that's due at once doesn't count. Going straight to that state is always better, though
 // the rounding of break-even times can make it look worse.
 fn best_saving_of(choices: [Choice], gaps: Gaps, idle: Time, budget: Int) -> i128 {
-  claim 0 <= result <= 1 << 112
+  claim 0 <= result <= 1 << 116
 
   var best: i128 = 0
   for choice in choices {

@@ -211,18 +211,8 @@ fn bursts(size: Int, gap: Duration, rest: Duration) -> List<Duration> {
   List.filled_by(200 * size, turn => if turn % size == size - 1 { rest } else { gap })
 }
 
-// NOTES.md asks about this. The counts are halved during every such burst, which drops the one
-// rest.
-test "the rests between bursts of 128 requests or more are never learned" {
-  expect percent_of_least(bursts(127, 10us, each(80ms, 100ms, 1s, 10s))) <= 101
-  expect percent_of_least(bursts(128, 10us, 80ms)) == 192
-  expect percent_of_least(bursts(128, 10us, 10s)) == 118
-}
-
-test "so a rest that just outlasts the timeout costs nearly twice as much as staying on" {
-  off = SleepState { name: "", microwatts: 0, entry_time: 0s, wake_time: 0s, nanojoules: 10_000 }
-  report = report_after([off], bursts(128, 1us, 10_001us))
-  expect 100 * report.picojoules() / report.always_on_picojoules() == 198
+test "so do long bursts" {
+  expect percent_of_least(bursts(each(127, 128, 1024), 10us, each(80ms, 100ms, 1s, 10s))) <= 101
 }
 
 test "it follows a change of habit" {
