@@ -1,5 +1,5 @@
 // Short ways to write a board and to run it.
-import power { Board, Device, Manager, SleepState, Span }
+import power { Board, Device, DeviceId, Manager, SleepState, Span }
 
 pub const millijoule = 1_000_000_000  // In picojoules.
 
@@ -20,3 +20,15 @@ pub fn board_of(devices: [Device]) -> Board {
 pub fn run(edit manager: Manager<Int>, until: Span) {
   while manager.next(until) is not none {}
 }
+
+pub fn bus(above: DeviceId? = none) -> Device {
+  Device { name: "bus", microwatts: 5000, states: [state(5, 200, 1500, 2000)], bus: above }
+}
+
+// Its deep state fits its limit, but leaves too little of it for the bus.
+pub fn sensor(above: DeviceId = DeviceId(0), wake_limit: Span? = 2ms) -> Device {
+  states: List<SleepState> = [state(12, 10, 50, 5), state(2, 100, 1800, 50)]
+  Device { name: "sensor", microwatts: 200, states, bus: above, wake_limit }
+}
+
+pub fn lamp() -> Device { Device { name: "lamp", microwatts: 100, states: [], bus: DeviceId(0) } }

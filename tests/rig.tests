@@ -1,7 +1,7 @@
 // A plain model of the hardware, written from the spec. It follows a manager's events, and fails
 // the test at the first one that breaks a rule. It works everything out afresh by walking the
 // board.
-import power { Board, DeviceId, Event, Manager, Span, Usage }
+import power { Board, Device, DeviceId, Event, Manager, Span, Usage }
 
 type Status = on | busy | entering | asleep | waking
 
@@ -101,6 +101,25 @@ pub fn Rig.settle(edit self) {
     expect part.queue.is_empty() and part.status is :on | :asleep
     expect not @can_go_deeper(id)
   }
+}
+
+// The state that the device is asleep in.
+pub fn Rig.state(self, id: Int) -> Int? {
+  if @parts[id].status == :asleep { @parts[id].state } else { none }
+}
+
+// What the whole board draws now.
+pub fn Rig.microwatts(self) -> Int { draw_of(@board.devices, @arrangement()) }
+
+fn Rig.arrangement(self) -> List<Int?> { List.filled_by(@parts.size, id => @state(id)) }
+
+fn draw_of(devices: [Device], arrangement: [Int?]) -> Int {
+  var total = 0
+  for id, device in devices {
+    total += arrangement[id].map(state => device.states[state].microwatts) else device.microwatts
+  }
+
+  total
 }
 
 fn Rig.pass_time(edit self, until: Span) {

@@ -1,0 +1,48 @@
+// Checks that a limit goes where it saves the board most.
+import power { Device, DeviceId, Manager }
+import ./boards { board_of, bus, lamp, millijoule, run, sensor }
+import ./rig { Rig }
+
+const light = 0
+const deep = 1
+
+fn at_rest(devices: [Device]) -> Rig {
+  var rig = Rig.new(board_of(devices))
+  rig.settle()
+  rig
+}
+
+test "a sensor leaves room in its limit for its bus" {
+  var manager = Manager<Int>.new(board_of([bus(), sensor()]))
+  for second in 1..=600 {
+    manager.submit(DeviceId(1), 0, 500us)
+    run(edit manager, second * 1s)
+  }
+
+  expect manager.report().picojoules() <= 18 * millijoule
+  rig = at_rest([bus(), sensor()])
+  expect rig.microwatts() == 17 and rig.state(1) == light
+}
+
+test "a changed limit is shared afresh" {
+  var rig = at_rest([bus(), sensor(wake_limit: 3499us)])
+  expect rig.microwatts() == 17
+  for (limit, microwatts) in [(3500us, 7), (2ms, 17)] {
+    rig.set_limit(1, limit)
+    rig.settle()
+    expect rig.microwatts() == microwatts
+  }
+}
+
+test "where sharing gains nothing, the sensor goes deep" {
+  expect at_rest([bus(), sensor(), lamp()]).microwatts() == 5102
+  for (bus_microwatts, total, sensor_state) in [(14, 16, deep), (15, 17, deep), (16, 17, light)] {
+    rig = at_rest([Device { ..bus(), microwatts: u32(bus_microwatts) }, sensor()])
+    expect rig.microwatts() == total and rig.state(1) == sensor_state
+  }
+}
+
+test "a sensor leaves room for two buses" {
+  limit = each(3300us, 3500us, 4999us)
+  expect at_rest([bus(), bus(DeviceId(0)), sensor(DeviceId(1), limit)]).microwatts() == 22
+}
