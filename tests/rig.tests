@@ -2,6 +2,7 @@
 // the test at the first one that breaks a rule. It works everything out afresh by walking the
 // board.
 import power { Board, Device, DeviceId, Event, Manager, Span, Usage }
+import ./resting { draw_of, expect_good_rest }
 
 type Status = on | busy | entering | asleep | waking
 
@@ -19,8 +20,8 @@ data Part {
   queue: List<Pending> = [],
   // When the device has to be on, for the requests that are waiting.
   deadline: Duration? = none,
-  // Whether a deeper state has been open to it at any time in its present sleep.
-  could_deepen: Bool = false,
+  // Whether it has had cause to change its state at any time in its present sleep.
+  could_move: Bool = false,
   usage: Usage,
 }
 
@@ -69,8 +70,8 @@ pub fn Rig.set_limit(edit self, id: Int, limit: Span?) {
   @parts[id].limit = limit
   @parts[id].promise = looser(@parts[id].promise, limit)
   for above in @path(id) {
-    if @parts[above].status == :asleep and @can_go_deeper(above) {
-      @parts[above].could_deepen = true
+    if @parts[above].status == :asleep and @has_cause_to_move(above) {
+      @parts[above].could_move = true
     }
   }
 }
@@ -93,14 +94,23 @@ pub fn Rig.step(edit self, until: Span) -> Bool {
   event is not none
 }
 
-// Leaves the board alone for longer than any test's timeouts, after which every request has to have
-// run, and every device has to be as deeply asleep as the limits allow.
+// Leaves the board alone until nothing more will ever happen, after which every request has to have
+// run, and the board has to be at rest as rule 5 says.
 pub fn Rig.settle(edit self) {
-  @wait(1000h)
+  var ahead = copy @manager
+  while ahead.next((1 << 60) * 1us) is some(event) { expect @step(event.at) }
+  @wait(1s)
+
+  var devices = copy @board.devices
   for id, part in @parts {
     expect part.queue.is_empty() and part.status is :on | :asleep
-    expect not @can_go_deeper(id)
+    devices[id].wake_limit = part.limit
+
+    // Nothing holds back for a bus that stays on.
+    if @can_go_deeper(id) { expect @path(id)[1..].any(bus => not @is_on(bus)) }
   }
+
+  expect_good_rest(devices, @arrangement())
 }
 
 // The state that the device is asleep in.
@@ -112,15 +122,6 @@ pub fn Rig.state(self, id: Int) -> Int? {
 pub fn Rig.microwatts(self) -> Int { draw_of(@board.devices, @arrangement()) }
 
 fn Rig.arrangement(self) -> List<Int?> { List.filled_by(@parts.size, id => @state(id)) }
-
-fn draw_of(devices: [Device], arrangement: [Int?]) -> Int {
-  var total = 0
-  for id, device in devices {
-    total += arrangement[id].map(state => device.states[state].microwatts) else device.microwatts
-  }
-
-  total
-}
 
 fn Rig.pass_time(edit self, until: Span) {
   for id in 0..@parts.size {
@@ -183,7 +184,7 @@ fn Rig.follow(edit self, event: Event<Int>) {
     }
     :end_sleep => {
       @end(id, :entering, :asleep)
-      @parts[id].could_deepen = @can_go_deeper(id)
+      @parts[id].could_move = @has_cause_to_move(id)
     }
     :begin_wake => {
       expect @has_reason_to_wake(id)
@@ -193,7 +194,7 @@ fn Rig.follow(edit self, event: Event<Int>) {
       @end(id, :waking, :on)
       for edit pending in @parts[id].queue { pending.is_waiting = false }
       @parts[id].deadline = none
-      @parts[id].could_deepen = false
+      @parts[id].could_move = false
     }
   }
 }
@@ -254,6 +255,20 @@ fn Rig.can_go_deeper(self, id: Int) -> Bool {
   false
 }
 
+// Whether it leaves too little of a limit for some state of the buses above it.
+fn Rig.is_in_the_way(self, id: Int) -> Bool {
+  var time = @board.devices[id].states[@parts[id].state].wake_time
+  for bus in @path(id)[1..] {
+    states = @board.devices[bus].states
+    if states.any(it => not @meets_limits(id, time + it.entry_time + it.wake_time)) { return true }
+    time += states.map(it => it.wake_time).max() else break
+  }
+
+  false
+}
+
+fn Rig.has_cause_to_move(self, id: Int) -> Bool { @can_go_deeper(id) or @is_in_the_way(id) }
+
 fn Rig.is_too_deep(self, id: Int) -> Bool {
   @parts[id].status == :asleep
     and not @meets_limits(id, @board.devices[id].states[@parts[id].state].wake_time)
@@ -261,5 +276,5 @@ fn Rig.is_too_deep(self, id: Int) -> Bool {
 
 fn Rig.has_reason_to_wake(self, top: Int) -> Bool {
   if @is_too_deep(top) { return true }
-  @subtree(top).any(id => not @parts[id].queue.is_empty() or @parts[id].could_deepen)
+  @subtree(top).any(id => not @parts[id].queue.is_empty() or @parts[id].could_move)
 }

@@ -10,8 +10,9 @@ fn any_limit(edit rng: random.Rng) -> Span? {
   if rng.below(2) == 0 { none } else { rng.below(120) * 1us }
 }
 
-// Deeper states draw less, but needn't be slower or dearer.
-fn any_board(edit rng: random.Rng, size: Int) -> Board {
+// Deeper states draw less, but needn't be slower or dearer. Only the first `bus_count` devices can
+// be buses.
+fn any_board(edit rng: random.Rng, size: Int, bus_count: Int) -> Board {
   var board = Board.new()
   for id in 0..size {
     microwatts = u32(100 + rng.below(900))
@@ -28,7 +29,12 @@ fn any_board(edit rng: random.Rng, size: Int) -> Board {
       })
     }
 
-    bus: DeviceId? = if id == 0 or rng.below(8) == 0 { none } else { DeviceId(rng.below(id)) }
+    bus: DeviceId? = if id == 0 or rng.below(8) == 0 {
+      none
+    } else {
+      DeviceId(rng.below(min(id, bus_count)))
+    }
+
     device = Device {
       name: "device {id}",
       microwatts,
@@ -45,7 +51,7 @@ fn any_board(edit rng: random.Rng, size: Int) -> Board {
 
 fn exercise(seed: u64, size: Int, steps: Int) {
   var rng = random.new(seed)
-  var rig = Rig.new(any_board(edit rng, size))
+  var rig = Rig.new(any_board(edit rng, size, size))
   for _ in 0..steps {
     match rng.below(11) {
       0..=2 => rig.submit(rng.below(size), short_time(edit rng))
@@ -66,6 +72,25 @@ test "no rule is broken on a small board" (seed: u64, size: BoardSize) { exercis
 test "no rule is broken in a long run, or on a large board" {
   exercise(1, 4, 10_000)
   exercise(2, 40, 1000)
+}
+
+// Changes a limit now and then, at rest or on the way there.
+fn rest_often(edit rng: random.Rng, size: Int, bus_count: Int) {
+  var rig = Rig.new(any_board(edit rng, size, bus_count))
+  for _ in 0..12 {
+    for _ in 0..rng.below(8) { _ = rig.step(rig.now + 10ms) }
+    rig.set_limit(rng.below(size), any_limit(edit rng))
+    if rng.below(4) == 0 { rig.submit(rng.below(size), short_time(edit rng)) }
+    if rng.below(3) != 0 { rig.settle() }
+  }
+}
+
+test "a board rests as rule 5 says, however its limits change" (seed: u64) {
+  var rng = random.new(seed)
+  for size in 2..=5 {
+    rest_often(edit rng, size, bus_count: 1)
+    rest_often(edit rng, size, bus_count: size)
+  }
 }
 
 // These are too large for the rig, so they only count what wakes.
