@@ -1,0 +1,199 @@
+// The ways in which a device, with all that's below it, could come to rest. Each trades what it
+// draws against how much of the limits it leaves for the buses above. Times are in microseconds.
+
+import ./board { Device }
+import ./min_tree { MinTree }
+
+// What's left for the buses by a device that's on, and by sleepers that have no limit.
+pub const no_room = -1
+pub const any_room = Int.max_value()
+
+// It would take a billion devices to draw this.
+const most_microwatts = 1 << 62
+
+pub type Room = Int where it >= no_room
+type Draw = Int where 0 <= it <= most_microwatts
+
+// What a bus can ask of each device on it.
+pub type Ask =
+  | deepest         // Everything, from the bottom up, takes the deepest state that fits.
+  | cheapest(Room)  // Draw the least that leaves this much room.
+  | quickest        // Leave the most room.
+  | stay            // Don't move, since the bus couldn't get back to sleep.
+
+// The device rests in `state`, or stays on, after asking `below` of its own devices.
+pub data Offer { state: Size?, below: Ask, microwatts: Draw, room: Room }
+
+data State {
+  microwatts: u32,
+  wake_time: Int where 0 <= it <= 1 << 60,
+  entry_time: Int where 0 <= it <= 1 << 60,
+}
+
+fn State.delay(self) -> Int { @entry_time + @wake_time }
+
+// A draw for each device on a bus.
+type Tally { draws: List<Draw>, total: i128 }
+  claim @total == @draws.sum()
+
+fn Tally.new(size: Size) -> Tally { Tally { draws: List.filled(size, Draw(0)), total: 0 } }
+
+fn Tally.set(edit self, slot: Size, draw: Draw) {
+  proved require slot < @draws.size
+
+  @total += draw - @draws[slot]
+  @draws[slot] = draw
+}
+
+fn Tally.plus(self, microwatts: u32) -> Draw { Int(min(@total + microwatts, most_microwatts)) }
+
+// How the devices on a bus answer one ask.
+type Answers { ask: Ask, tally: Tally, rooms: MinTree }
+
+pub type Offers {
+  microwatts: u32,
+  states: List<State>,
+  limit: Int,
+  pub readonly child_count: Size,
+  // To `deepest`, to `quickest`, and then to `cheapest` for staying on and for each state. A device
+  // with nothing below it has none.
+  answers: List<Answers>,
+  // What each device on this bus drew when it last slept, with all that's below it.
+  sleepers: Tally,
+  // A tighter limit can let a device stay in a state that it could no longer enter.
+  kept: Offer? = none,
+}
+  claim @sleepers.draws.size == @child_count
+  claim every it in @answers {
+    it.tally.draws.size == @child_count and it.rooms.size == @child_count
+  }
+
+// Where those answers are.
+const to_deepest = 0
+const to_quickest = 1
+const to_staying_on = 2
+const to_first_state = 3
+
+// It has to `hear` each device on it before its offers are right.
+pub fn Offers.new(device: Device, limit: Int, child_count: Size) -> Offers {
+  claim result.child_count == child_count
+
+  states = device.states.map(it => State {
+    microwatts: it.microwatts,
+    wake_time: it.wake_time.micros(),
+    entry_time: it.entry_time.micros(),
+  })
+
+  var asks = List<Ask>()
+  if child_count > 0 {
+    asks = [:deepest, :quickest, :cheapest(no_room)]
+    for state in states { asks.push(:cheapest(state.delay())) }
+  }
+
+  Offers {
+    microwatts: device.microwatts,
+    states,
+    limit,
+    child_count,
+    answers: asks.map(ask => Answers {
+      ask,
+      tally: Tally.new(child_count),
+      rooms: MinTree.filled(child_count, no_room),
+    }),
+    sleepers: Tally.new(child_count),
+  }
+}
+
+pub fn Offers.set_limit(edit self, limit: Int) { @limit = limit }
+
+// Takes fresh answers from one of the devices on this bus.
+pub fn Offers.hear(edit self, slot: Size, child: Offers) {
+  proved require slot < @child_count
+  claim @child_count == old @child_count
+
+  for edit it in @answers {
+    offer = child.best(it.ask)
+    it.tally.set(slot, offer.microwatts)
+    it.rooms.set(slot, offer.room)
+  }
+}
+
+pub fn Offers.note_sleeper(edit self, slot: Size, child: Offers, microwatts: u32) {
+  proved require slot < @child_count
+
+  @sleepers.set(slot, child.sleepers.plus(microwatts))
+}
+
+// The device is asleep in `state`, or else is on or about to be. Returns whether that has changed
+// its offers.
+pub fn Offers.note_budget(edit self, state: Size?, budget: Int) -> Bool {
+  var kept: Offer? = none
+  if state is some(index)
+      and @states.get(index) is some(it)
+      and it.wake_time <= budget < it.delay() {
+    microwatts = @sleepers.plus(it.microwatts)
+    kept = Offer { state, below: :stay, microwatts, room: budget - it.wake_time }
+  }
+
+  replace(edit @kept, kept) != kept
+}
+
+// A tie goes to the deepest arrangement, so nothing holds back for no gain. If no offer leaves the
+// room that's asked for, then nor does the result.
+pub fn Offers.best(self, ask: Ask) -> Offer {
+  var best = @staying_on(to_deepest)
+  for state in 0..@states.size { best = @sleeping(state, to_deepest) else best }
+  if ask == :deepest { return best }
+
+  for state in reverse 0..@states.size {
+    consider(edit best, @sleeping(state, to_first_state + state), ask)
+    consider(edit best, @sleeping(state, to_quickest), ask)
+  }
+
+  consider(edit best, @staying_on(to_staying_on), ask)
+  consider(edit best, @kept, ask)
+  best
+}
+
+fn consider(edit best: Offer, other: Offer?, ask: Ask) {
+  offer = other else return
+  is_cheaper = offer.microwatts < best.microwatts
+  is_better = match ask {
+    :cheapest(room) => offer.room >= room and (is_cheaper or best.room < room)
+    :quickest => offer.room > best.room or (offer.room == best.room and is_cheaper)
+    :deepest | :stay => false
+  }
+
+  if is_better { best = offer }
+}
+
+fn Offers.staying_on(self, question: Int) -> Offer {
+  answers = @answers.get(question)
+  microwatts: Draw = answers?.tally.plus(@microwatts) else Int(@microwatts)
+  Offer { state: none, below: answers?.ask else :deepest, microwatts, room: no_room }
+}
+
+fn Offers.sleeping(self, index: Size, question: Int) -> Offer? {
+  require index < @states.size
+
+  state = @states[index]
+  answers = @answers.get(question)
+  budget = min(@limit, answers?.rooms.smallest() else any_room)
+  if state.delay() > budget { return none }
+  Offer {
+    state: index,
+    below: answers?.ask else :deepest,
+    microwatts: answers?.tally.plus(state.microwatts) else Int(state.microwatts),
+    room: if budget == any_room { any_room } else { budget - state.wake_time },
+  }
+}
+
+// The room that its devices have to leave, so that it can keep to `offer` and leave `above` too.
+pub fn Offers.room_needed(self, offer: Offer, above: Room) -> Room {
+  state = @states.get(offer.state else return no_room) else return no_room
+  if offer.room == any_room {
+    0
+  } else {
+    state.wake_time.saturating_add(max(state.entry_time, above))
+  }
+}
