@@ -4,9 +4,6 @@
 - **Should a device sleep, or sleep less deeply, for the sake of its buses?** Taken as no: it goes by
   its own saving. So a 1 µW sensor that's better off awake keeps a 400 µW bus on. Counting the
   buses' saving would mend that, but would waste energy whenever another device keeps them on.
-- **Who gets the limit when a device and its bus can't both sleep within it?** The device, and its
-  buses share what's left. So it may go deeper to save 1 µW, and keep a bus on for good that was
-  saving 300. Sharing the limit by who saves most would mean giving up rule 5.
 - **Do requests come by the clock, or does each wait for the last?** The manager can't tell, and
   measures a gap from when the device is free. By the clock, a slow wake makes the next gap look
   short, which has cost 65% extra. Adding the wake back mends that, but can trap requests that wait
@@ -27,7 +24,14 @@
 2. No state is chosen whose total wake time, parents included, exceeds a limit that I stated.
 3. My requests run exactly once, and in the order that I gave them to the device.
 4. None of my requests waits for power for longer than my limit.
-5. A device that I leave alone ends up in the deepest state that my limits allow.
+5. A board that I leave alone comes to rest, and never draws more for having shared a limit:
+   - It draws no more than if everything, from the bottom up, took the deepest state that the limits
+     allow.
+   - A device or bus rests in a lighter state than that only as part of an arrangement that draws
+     strictly less.
+   - One bus with devices directly on it draws no more than the best arrangement that the limits
+     allow it to enter.
+   - This holds after a limit is changed too, even if a device has to wake and enter a lighter state.
 6. The report tells me the energy that was really used, even if sleeping made it worse.
 
 ## Other rules

@@ -3,10 +3,14 @@
 
 import ./board { Board, Device }
 import ./gaps { Gaps }
-import ./policy { BusCost, Choice }
+import ./policy { BusCost, Choice, Leeway }
+import ./sharing { Stake }
 
 // A time on the manager's clock.
 type Now = Int where 0 <= it <= 1 << 60
+
+// A larger budget means that there's no limit to share.
+const longest_limit = 1 << 60
 
 // A plan can lie beyond the end of time.
 pub type Due = Int where 0 <= it <= 3 << 60
@@ -74,29 +78,29 @@ pub fn Governor.mark_needed(edit self, now: Now) {
 }
 
 // Plans for a device that's on and idle. Returns when it should enter `planned`, if ever.
-pub fn Governor.plan_sleep(edit self, now: Now, budget: Int) -> Due? {
+pub fn Governor.plan_sleep(edit self, now: Now, leeway: Leeway) -> Due? {
   proved require @is_no_later_than(now)
-  claim @is_no_later_than(now) and @has_planned(result, 0, now, budget)
-  claim if old @is_deepening and @device.delay(old @planned) <= budget {
+  claim @is_no_later_than(now) and @has_planned(result, 0, now, leeway.budget)
+  claim if old @is_deepening and @device.delay(old @planned) <= leeway.budget {
     @is_deepening and @planned == old @planned
   } else {
     not @is_deepening
   }
 
   // A new plan could pick the light state again, and the device would go round in circles.
-  if @is_deepening and @when_on[@planned].latency <= budget { return now }
-  @replan(none, now, budget)
+  if @is_deepening and @when_on[@planned].latency <= leeway.budget { return now }
+  @replan(none, now, leeway)
 }
 
 // Plans for a device that's asleep in `state`, in case the gap outlasts what that was chosen for.
 // Returns when it should wake to enter `planned`, if ever.
-pub fn Governor.plan_deepening(edit self, state: Size, now: Now, budget: Int) -> Due? {
+pub fn Governor.plan_deepening(edit self, state: Size, now: Now, leeway: Leeway) -> Due? {
   proved require state < @device.states.size and @is_no_later_than(now)
   claim @is_no_later_than(now)
-    and @has_planned(result, state + 1, now, budget)
+    and @has_planned(result, state + 1, now, leeway.budget)
     and not @is_deepening
 
-  @replan(state, now, budget)
+  @replan(state, now, leeway)
 }
 
 pub fn Governor.begin_deepening(edit self) {
@@ -105,18 +109,41 @@ pub fn Governor.begin_deepening(edit self) {
   @is_deepening = true
 }
 
-fn Governor.replan(edit self, asleep_in: Size?, now: Now, budget: Int) -> Due? {
+// If it's waking to go deeper, it will choose afresh when it's on.
+pub fn Governor.drop_plan(edit self) { @is_deepening = false }
+
+// How its latest plan, or its lack of one, depends on `leeway`.
+pub fn Governor.stake(self, asleep_in: Size?, has_plan: Bool, leeway: Leeway) -> Stake {
+  var stake = Stake {}
+  if leeway.budget > longest_limit { return stake }
+  for state, choice in @when_on {
+    if choice.wake_time > leeway.budget { continue }
+    room = leeway.budget - choice.wake_time
+    is_open = state > (asleep_in else -1) and choice.latency <= leeway.budget
+    if state == asleep_in or (has_plan and state == @planned) {
+      stake.room = min(stake.room, room)
+    } else if is_open and not leeway.allows(choice) {
+      stake.refused = max(stake.refused, room)
+    }
+  }
+
+  stake
+}
+
+fn Governor.replan(edit self, asleep_in: Size?, now: Now, leeway: Leeway) -> Due? {
   spec first = if asleep_in is some(state) { state + 1 } else { 0 }
 
   proved require first <= @device.states.size and @is_no_later_than(now)
-  claim @is_no_later_than(now) and @has_planned(result, first, now, budget) and not @is_deepening
+  claim @is_no_later_than(now)
+    and @has_planned(result, first, now, leeway.budget)
+    and not @is_deepening
 
   since = @idle_since else now
   @idle_since = since
   @is_deepening = false
 
   choices = if asleep_in is some(state) { @when_asleep[state][..] } else { @when_on[..] }
-  plan = try policy.plan(choices, @when_asleep, @gaps, now - since, budget)
+  plan = try policy.plan(choices, @when_asleep, @gaps, now - since, leeway)
   @planned = plan.state
   since + plan.after
 }

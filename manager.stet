@@ -83,7 +83,8 @@ pub fn Manager.submit(edit self, device: DeviceId, take request: Request, servic
 
 // Replaces the device's wake limit, or lifts it. Every state that's chosen from now on meets it.
 // Whatever is already too deeply asleep is woken to choose again, and until that's done a request
-// can wait for as long as the earlier limit allowed.
+// can wait for as long as the earlier limit allowed. So is whatever is now in the way of a bus that
+// would save more.
 pub fn Manager.set_wake_limit(edit self, device: DeviceId, limit: Span?) {
   require Int(device) < @board.devices.size
 
@@ -149,7 +150,7 @@ pub fn Manager.next(edit self, until: Span) -> Event<Request>? {
   // Each event brings the board closer to rest.
   claim if result is not none {
     @held_count() < (old self).held_count()
-      or (@held_count() == (old self).held_count() and @unrest() < (old self).unrest())
+      or (@held_count() == (old self).held_count() and is_closer_to_rest(old self, self))
   }
 
   // The events tell the whole story. Nothing else changes a device's phase or takes its requests.
@@ -230,7 +231,9 @@ internal spec fn Manager.held_count(self) -> Int {
   @queues.sum(queue => queue.size)
 }
 
-// A number that falls with every event but a `start`.
+internal spec fn Manager.reviews_left(self) -> Int { @scheduler.reviews_left() }
+
+// A number that falls with every event but a `start`, unless the limits have been shared afresh.
 internal spec fn Manager.unrest(self) -> Int { @scheduler.unrest(0) }
 
 // Whether the device is running a request, or has one that's held.
@@ -246,6 +249,14 @@ internal spec fn Manager.wait_for_power(self, id: Int) -> Int { @scheduler.wait_
 
 // The microsecond when the device will be on, and will have finished any request that's running.
 internal spec fn Manager.free_at(self, id: Int) -> Int { @scheduler.free_at(id) }
+
+spec fn is_closer_to_rest<Request: Owned>(
+  before: Manager<Request>,
+  after: Manager<Request>,
+) -> Bool {
+  after.reviews_left() < before.reviews_left()
+    or (after.reviews_left() == before.reviews_left() and after.unrest() < before.unrest())
+}
 
 spec fn has_started_on_time<Request: Owned>(
   before: Manager<Request>,

@@ -98,19 +98,19 @@ pub fn MinTree.first_smallest(self) -> Int {
   cell - @width
 }
 
-// The first slot at or after `start` that holds a negative number.
-pub fn MinTree.find_negative(self, start: Size) -> Int? {
+// The first slot at or after `start` that holds a number below `bound`.
+pub fn MinTree.find_below(self, bound: Int, start: Size) -> Int? {
   claim terminates
-  claim if result is some(slot) { start <= slot < @size and @get(slot) < 0 }
-  claim every slot in start..(result else @size) { @get(slot) >= 0 }
+  claim if result is some(slot) { start <= slot < @size and @get(slot) < bound }
+  claim every slot in start..(result else @size) { @get(slot) >= bound }
 
   if start >= @size { return none }
 
   // Climb to the first subtree on the right that has one, and then go down to it.
   var cell = @width + start
-  if @cells[cell] < 0 { return start }
-  while cell % 2 == 1 or @cells[cell + 1] >= 0 {
-    invariant 1 <= cell < 2 * @width and @is_clear(start, leaves_end(@width, cell))
+  if @cells[cell] < bound { return start }
+  while cell % 2 == 1 or @cells[cell + 1] >= bound {
+    invariant 1 <= cell < 2 * @width and @is_clear(bound, start, leaves_end(@width, cell))
     decreases cell
 
     proof last_leaves_end_the_row(@width, 1)
@@ -126,16 +126,30 @@ pub fn MinTree.find_negative(self, start: Size) -> Int? {
   proof neighbors_meet(@width, cell)
   cell += 1
   while cell < @width {
-    invariant 1 <= cell < 2 * @width and @cells[cell] < 0
-    invariant @is_clear(start, leaves_start(@width, cell))
+    invariant 1 <= cell < 2 * @width and @cells[cell] < bound
+    invariant @is_clear(bound, start, leaves_start(@width, cell))
     decreases 2 * @width - cell
 
     proof is_least_of_its_leaves(self, 2 * cell)
     proof neighbors_meet(@width, 2 * cell)
-    cell = 2 * cell + Int(@cells[2 * cell] >= 0)
+    cell = 2 * cell + Int(@cells[2 * cell] >= bound)
   }
 
   cell - @width
+}
+
+// All the slots that hold a number below `bound`. The others aren't visited.
+pub fn MinTree.slots_below(self, bound: Int) -> List<Size> {
+  claim every slot in result { slot < @size }
+
+  var slots = List<Size>(), start: Size = 0
+  for _ in 0..@size {
+    slot = @find_below(bound, start) else break
+    slots.push(slot)
+    start = slot + 1
+  }
+
+  slots
 }
 
 // The proofs are written in terms of these definitions, which are never compiled.
@@ -159,9 +173,10 @@ spec fn leaves_end(width: Int, cell: Int) -> Int {
   if 1 <= cell < width { leaves_end(width, 2 * cell + 1) } else { cell + 1 }
 }
 
-// No number is negative, from the slot `start` up to the leaf `end`.
-spec fn MinTree.is_clear(self, start: Size, end: Int) -> Bool {
-  @width + start <= end <= @cells.size and every leaf in @width + start..end { @cells[leaf] >= 0 }
+// No number is below `bound`, from the slot `start` up to the leaf `end`.
+spec fn MinTree.is_clear(self, bound: Int, start: Size, end: Int) -> Bool {
+  @width + start <= end <= @cells.size
+    and every leaf in @width + start..end { @cells[leaf] >= bound }
 }
 
 proof fn is_least_of_its_leaves(tree: MinTree, cell: Int) {

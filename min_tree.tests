@@ -3,6 +3,7 @@ type RowSize = Int where 1 <= it <= 20
 test "it agrees with a list that's searched from the start" (
   size: RowSize,
   first: i8,
+  bound: i8,
   changes: List<(u8, i8)>,
 ) {
   var tree = MinTree.filled(size, first), plain = List.filled(size, Int(first))
@@ -13,16 +14,19 @@ test "it agrees with a list that's searched from the start" (
 
     expect plain.min() == tree.smallest()
     expect plain.find(tree.smallest()) == tree.first_smallest()
+    expect tree.slots_below(bound)
+      == List.filled_by(size, at => Size(at)).filter(at => plain[at] < bound)
     for start in 0..size { expect tree.get(start) == plain[start] }
     for start in 0..=size {
-      expect tree.find_negative(start) == plain[start..].find_where(n => n < 0).map(n => start + n)
+      expect tree.find_below(bound, start)
+        == plain[start..].find_where(n => n < bound).map(n => start + n)
     }
   }
 }
 
 test "an empty row has nothing in it" {
   tree = MinTree.filled(0, -1)
-  expect tree.smallest() == Int.max_value() and tree.find_negative(0) is none
+  expect tree.smallest() == Int.max_value() and tree.find_below(0, 0) is none
 }
 
 test "the padding is never found, even when it ties" {

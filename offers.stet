@@ -12,7 +12,7 @@ pub const any_room = Int.max_value()
 const most_microwatts = 1 << 62
 
 pub type Room = Int where it >= no_room
-type Draw = Int where 0 <= it <= most_microwatts
+pub type Draw = Int where 0 <= it <= most_microwatts
 
 // What a bus can ask of each device on it.
 pub type Ask =
@@ -118,10 +118,13 @@ pub fn Offers.hear(edit self, slot: Size, child: Offers) {
   }
 }
 
-pub fn Offers.note_sleeper(edit self, slot: Size, child: Offers, microwatts: u32) {
+// What it and all that's below it draw, once it's in a state that draws `microwatts`.
+pub fn Offers.draw_asleep(self, microwatts: u32) -> Draw { @sleepers.plus(microwatts) }
+
+pub fn Offers.note_sleeper(edit self, slot: Size, draw: Draw) {
   proved require slot < @child_count
 
-  @sleepers.set(slot, child.sleepers.plus(microwatts))
+  @sleepers.set(slot, draw)
 }
 
 // The device is asleep in `state`, or else is on or about to be. Returns whether that has changed
@@ -131,7 +134,7 @@ pub fn Offers.note_budget(edit self, state: Size?, budget: Int) -> Bool {
   if state is some(index)
       and @states.get(index) is some(it)
       and it.wake_time <= budget < it.delay() {
-    microwatts = @sleepers.plus(it.microwatts)
+    microwatts = @draw_asleep(it.microwatts)
     kept = Offer { state, below: :stay, microwatts, room: budget - it.wake_time }
   }
 

@@ -24,6 +24,15 @@ pub data Choice {
   break_even: Time,
   // The longest that a request could wait for it, which is a whole shutdown and a wake.
   latency: Int,
+  wake_time: Time,
+}
+
+// A state's latency has to fit the device's budget, and its wake time has to fit the share of that
+// which its buses don't need.
+pub data Leeway { budget: Int, wake_time: Int }
+
+pub fn Leeway.allows(self, choice: Choice) -> Bool {
+  choice.latency <= @budget and choice.wake_time <= @wake_time
 }
 
 // `after` counts from the start of the idle gap.
@@ -80,7 +89,13 @@ fn choice(device: Device, index: Size, present_microwatts: u32, bus_cost: Cost) 
   microwatts_saved = present_microwatts - state.microwatts
   cost = round_trip_cost(device, state) + bus_cost
   break_even = Int(min((cost + microwatts_saved - 1) / microwatts_saved, too_long))
-  Choice { state: index, microwatts_saved, break_even, latency: latency(state) }
+  Choice {
+    state: index,
+    microwatts_saved,
+    break_even,
+    latency: latency(state),
+    wake_time: state.wake_time.micros(),
+  }
 }
 
 fn latency(state: SleepState) -> Time { state.entry_time.micros() + state.wake_time.micros() }
@@ -94,24 +109,24 @@ fn round_trip_cost(device: Device, state: SleepState) -> i128 {
 }
 
 // Plans the rest of a gap that has lasted for `idle`, where `onward` has the choices that each
-// state would leave. Returns none if no choice fits the budget.
+// state would leave. Returns none if no choice is allowed.
 pub fn plan(
   choices: [Choice],
   onward: [List<Choice>],
   gaps: Gaps,
   idle: Time,
-  budget: Int,
+  leeway: Leeway,
 ) -> Plan? {
   proved require every choice in choices { choice.state < onward.size }
-  claim (result is none) == choices.all(choice => choice.latency > budget)
+  claim (result is none) == choices.all(choice => not leeway.allows(choice))
   claim if result is some(chosen) {
-    choices.any(choice => choice.state == chosen.state and choice.latency <= budget)
+    choices.any(choice => choice.state == chosen.state and leeway.allows(choice))
   }
 
   claim if result is some(chosen) { chosen.after >= idle }
 
-  plan_from_history(choices, onward, gaps, idle, budget)
-    else plan_by_timeout(choices, gaps, idle, budget)
+  plan_from_history(choices, onward, gaps, idle, leeway)
+    else plan_by_timeout(choices, gaps, idle, leeway)
 }
 
 // The state and time that would have saved the most in the recorded gaps, if any would have saved.
@@ -122,15 +137,15 @@ fn plan_from_history(
   onward: [List<Choice>],
   gaps: Gaps,
   idle: Time,
-  budget: Int,
+  leeway: Leeway,
 ) -> Plan? {
   proved require every choice in choices { choice.state < onward.size }
 
   var best: Plan? = none, best_saving: i128 = 0
   for choice in choices {
-    if choice.latency > budget { continue }
+    if not leeway.allows(choice) { continue }
     wait = gaps.best_wait(idle, choice.break_even) else continue
-    saving = choice.saving(wait) + best_saving_of(onward[choice.state], gaps, wait.until, budget)
+    saving = choice.saving(wait) + best_saving_of(onward[choice.state], gaps, wait.until, leeway)
     if saving >= best_saving {
       best = Plan { state: choice.state, after: wait.until }
       best_saving = saving
@@ -142,12 +157,12 @@ fn plan_from_history(
 
 // A move that's due at once doesn't count. Going straight to that state is always better, though
 // the rounding of break-even times can make it look worse.
-fn best_saving_of(choices: [Choice], gaps: Gaps, idle: Time, budget: Int) -> i128 {
+fn best_saving_of(choices: [Choice], gaps: Gaps, idle: Time, leeway: Leeway) -> i128 {
   claim 0 <= result <= 1 << 116
 
   var best: i128 = 0
   for choice in choices {
-    if choice.latency > budget { continue }
+    if not leeway.allows(choice) { continue }
     wait = gaps.best_wait(idle, choice.break_even) else continue
     if wait.until > idle { best = max(best, choice.saving(wait)) }
   }
@@ -160,12 +175,12 @@ fn Choice.saving(self, wait: Wait) -> i128 { wait.gain * @microwatts_saved }
 // History gives no reason to sleep, but this gap may be the one that never ends. Once it has
 // outlasted the recorded ones, guess that it will last as long again, and take the deepest state
 // that would repay.
-fn plan_by_timeout(choices: [Choice], gaps: Gaps, idle: Time, budget: Int) -> Plan? {
+fn plan_by_timeout(choices: [Choice], gaps: Gaps, idle: Time, leeway: Leeway) -> Plan? {
   earliest = max(idle, gaps.horizon())
   var best: Plan? = none
   for choice in choices {
     after = max(earliest, choice.break_even)
-    if choice.latency <= budget and after <= (best?.after else after) {
+    if leeway.allows(choice) and after <= (best?.after else after) {
       best = Plan { state: choice.state, after }
     }
   }

@@ -20,11 +20,16 @@ fn radio() -> Device {
   }
 }
 
-fn plan_after(lengths: [Int], idle: Int = 0, budget: Int = no_limit) -> Plan? {
+fn plan_after(
+  lengths: [Int],
+  idle: Int = 0,
+  budget: Int = no_limit,
+  wake_time: Int = no_limit,
+) -> Plan? {
   var gaps = Gaps.new()
   for length in lengths { gaps.record(length) }
   onward = List.filled_by(2, state => choices_when_asleep(radio(), state, BusCost {}))
-  plan(choices_when_on(radio()), onward, gaps, idle, budget)
+  plan(choices_when_on(radio()), onward, gaps, idle, Leeway { budget, wake_time })
 }
 
 expect choices_when_on(radio()).map(choice => choice.break_even) == [20, 1200]
@@ -59,6 +64,11 @@ test "a state has to fit the budget, with its entry time" {
   expect plan_after([5000], budget: 19) is none
 }
 
+test "its wake has to leave room for the buses" {
+  expect plan_after([5000], wake_time: 150) == Plan { state: off, after: 0 }
+  expect plan_after([5000], wake_time: 149) == Plan { state: nap, after: 0 }
+}
+
 test "with no history, it waits until a state would have repaid" {
   expect plan_after([]) == Plan { state: nap, after: 20 }
   expect plan_after([], idle: 1200) == Plan { state: off, after: 1200 }
@@ -72,8 +82,10 @@ test "gaps that are too short to repay are sat out" {
 test "a state that would take longer than all time to repay is never due" {
   state = SleepState { name: "", microwatts: 0, entry_time: 0s, wake_time: 0s, nanojoules: 1 << 56 }
   choices = choices_when_on(Device { name: "", microwatts: 1, states: [state] })
-  expect plan(choices, [List<Choice>()], Gaps.new(), 0, no_limit)
-    == Plan { state: 0, after: too_long }
+  expect plan(choices, [List<Choice>()], Gaps.new(), 0, Leeway {
+    budget: no_limit,
+    wake_time: no_limit,
+  }) == Plan { state: 0, after: too_long }
 }
 
 test "with a steady gap, a state that's entered always repays" (gap: u16) {

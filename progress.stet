@@ -5,6 +5,8 @@
 // An event can raise the ranks of the buses above it, but those come earlier on the board. So read
 // the ranks as the digits of a number, with the last device's as the highest, and that number
 // falls.
+//
+// A review of the limits can raise any rank, but there are only so many before the next call.
 
 part of scheduler
 
@@ -51,6 +53,17 @@ pub spec fn Scheduler.unrest(self, first: Int) -> Int {
 
   if not 0 <= first < @tree.size() { return 0 }
   @rank(first) + @rank_count(first) * @unrest(first + 1)
+}
+
+pub spec fn Scheduler.reviews_left(self) -> Int {
+  claim result >= 0
+
+  Int(@needs_review)
+}
+
+pub spec fn is_no_further_from_rest(before: Scheduler, after: Scheduler) -> Bool {
+  after.reviews_left() < before.reviews_left()
+    or (after.reviews_left() == before.reviews_left() and after.unrest(0) <= before.unrest(0))
 }
 
 spec fn has_same_ranks(before: Scheduler, after: Scheduler, first: Int) -> Bool {

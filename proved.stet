@@ -83,7 +83,7 @@ pub fn run_until(edit manager: Manager<Int>, until: Span) {
   claim manager.now == until
 
   loop {
-    decreases (manager.held_count(), manager.unrest())
+    decreases (manager.held_count(), manager.reviews_left(), manager.unrest())
 
     if manager.next(until) is none { return }
   }

@@ -8,6 +8,7 @@ import ./board { Board, Device, Span }
 import ./governor { Due, Governor }
 import ./meter { Meter, Report }
 import ./min_tree { MinTree }
+import ./sharing { Sharing, Stake }
 import ./tree { Tree }
 
 // A timer is twice its time in microseconds, plus 1 if it begins a shutdown. So a shutdown comes
@@ -26,6 +27,9 @@ pub type Scheduler {
   latest: Int = 0,
   governors: List<Governor>,
   meters: List<Meter>,
+  sharing: Sharing,
+  // Whether the limits have to be shared out afresh before the next event.
+  needs_review: Bool = true,
   // Whether each device has a request that hasn't started.
   pub readonly has_requests: List<Bool>,
   // The state that each device last entered.
@@ -34,6 +38,7 @@ pub type Scheduler {
   claim every method { identical(@tree.board, old @tree.board) }
   claim @states.size == @tree.size(), @has_requests.size == @tree.size()
   claim @timers.size == @tree.size(), @governors.size == @tree.size(), @meters.size == @tree.size()
+  claim @sharing.size() == @tree.size()
   claim 0 <= @latest < max(@tree.size(), 1)
   claim every id, it in @governors { identical(it.device, @tree.board.devices[id]) }
 
@@ -52,7 +57,7 @@ pub type Scheduler {
     if @has_requests[id] or @tree.phase(id) == :busy {
       @tree.is_held(id)
     } else {
-      not @tree.is_held(id) or @tree.phase(id) is :asleep | :waking
+      not @tree.is_held(id) or @tree.phase(id) is :entering | :asleep | :waking
     }
   }
 
@@ -81,6 +86,7 @@ pub fn Scheduler.new(board: Board) -> Scheduler {
     timers: MinTree.filled(count, no_timer),
     governors: governor.for_board(board),
     meters: List.filled(count, Meter.new()),
+    sharing: Sharing.new(board),
     has_requests: List.filled(count, false),
     states: List.filled(count, Size(0)),
   }
@@ -101,6 +107,7 @@ pub fn Scheduler.add_request(edit self, id: Int) {
   if not had_work {
     highest = @tree.hold(id, true)
     @reschedule_up(id, highest)
+    @needs_review = @sharing.has_changes()
   }
 }
 
@@ -113,6 +120,8 @@ pub fn Scheduler.set_wake_limit(edit self, id: Int, limit: Span?) {
         == if other == id { tree.limit_micros(limit) } else { (old @tree).limit(other) }
   }
 
+  @sharing.set_limit(id, tree.limit_micros(limit))
+  @needs_review = true
   highest = @tree.set_limit(id, limit)
   @reschedule_up(id, highest)
 }
@@ -123,7 +132,8 @@ pub fn Scheduler.advance(edit self, until: Span) -> Int? {
   proved require until >= @now and @is_up_to_date()
   claim @is_up_to_date() and has_same_limits(self, old self) and old @now <= @now <= until
   claim every id in 0..@tree.size() { is_left_alone(old self, self, id) }
-  claim @unrest(0) <= (old self).unrest(0)
+  claim terminates
+  claim is_no_further_from_rest(old self, self)
   claim if result is some(id) { 0 <= id < @has_requests.size }
   claim if result is some(id) { @is_due(id) } else { @now == until }
   claim every id in 0..@tree.size() { keeps_promise(old self, self, id) }
@@ -131,12 +141,17 @@ pub fn Scheduler.advance(edit self, until: Span) -> Int? {
     if result is none and @has_requests[id] { @free_at(id) > until.micros() }
   }
 
-  // Each device can decide to go deeper just once before something has to happen.
-  for decisions in 0..@states.size + 1 {
-    invariant @unheld_count() <= @tree.size() - decisions
+  loop {
+    decreases (@reviews_left(), @unrest(0))
+    invariant is_no_further_from_rest(old self, self)
 
-    // Neither the clock nor those decisions put off any device's work.
+    // Neither the clock nor a decision puts off any device's work.
     invariant every id in 0..@tree.size() { keeps_promise(old self, self, id) }
+
+    if @needs_review {
+      @review()
+      continue
+    }
 
     if @timers.smallest() > shutdown_timer_at(until.micros()) {
       @move_clock(until)
@@ -158,8 +173,42 @@ pub fn Scheduler.advance(edit self, until: Span) -> Int? {
     if not is_for_deeper_sleep { return id }
     @begin_deepening(id)
   }
+}
 
-  never
+// Shares out the limits afresh. Like a decision to go deeper, this only sets timers.
+fn Scheduler.review(edit self) {
+  proved require @is_up_to_date() and @needs_review
+  claim has_only_decided(old self, self) and @reviews_left() < (old self).reviews_left()
+  claim every id in 0..@tree.size() { keeps_promise(old self, self, id) } by {
+    pause_keeps_times(old self, self)
+  }
+
+  @needs_review = false
+  affected = @sharing.review()
+  for id in affected {
+    invariant has_only_decided(old self, self)
+
+    @reconsider(id)
+  }
+}
+
+// Plans again under new terms, and wakes the device if its state is in the way of its buses.
+fn Scheduler.reconsider(edit self, id: Int) {
+  proved require 0 <= id < @tree.size() and @is_up_to_date()
+  claim has_only_decided(old self, self)
+
+  @governors[id].drop_plan()
+  var highest = id
+  if @sleeping_in(id) is not none and @tree.wake_time(id) <= @tree.budget(id) {
+    room = @tree.budget(id) - @tree.wake_time(id)
+    if @sharing.is_in_the_way(id, room) {
+      highest = @tree.hold(id, true)
+    } else {
+      @sharing.set_stake(id, Stake { room })
+    }
+  }
+
+  @reschedule_up(id, highest)
 }
 
 fn Scheduler.move_clock(edit self, time: Span) {
@@ -183,19 +232,11 @@ fn Scheduler.begin_deepening(edit self, id: Int) {
   proved require @tree.phase(id) == :asleep and not @tree.must_wake(id)
   claim @is_up_to_date() and has_same_limits(self, old self)
   claim every other in 0..@tree.size() { is_left_alone(old self, self, other) }
-  claim @unheld_count() < (old self).unheld_count()
   claim @unrest(0) < (old self).unrest(0) by { progress_lowers_unrest(old self, self, id, 0) }
   claim every other in 0..@tree.size() { keeps_promise(old self, self, other) }
 
-  spec before = @tree
   @governors[id].begin_deepening()
   highest = @tree.hold(id, true)
-  proof sum_differs_at(
-    range_list(0, @tree.size()),
-    id,
-    it => Int(not before.is_held(it)),
-    it => Int(not @tree.is_held(it)),
-  )
   @reschedule_up(id, highest)
 }
 
@@ -236,6 +277,7 @@ pub fn Scheduler.begin_sleep(edit self, id: Int, device: Device) -> Size {
   proof tree.budget_meets_limits(@tree, id, state.entry_time.micros() + state.wake_time.micros())
   @states[id] = index
   @meters[id].begin_sleep(state)
+  @sharing.note_sleep(id, state.microwatts)
   index
 }
 
@@ -300,6 +342,13 @@ fn Scheduler.has_work(self, id: Int) -> Bool {
   @has_requests[id] or @tree.phase(id) == :busy
 }
 
+// The state that the device is in, or is entering.
+fn Scheduler.sleeping_in(self, id: Int) -> Size? {
+  proved require 0 <= id < @tree.size()
+
+  if @tree.phase(id) is :entering | :asleep { @states[id] } else { none }
+}
+
 fn Scheduler.set_timer(edit self, id: Int, delay: Int) {
   proved require 0 <= id < @tree.size() and 0 <= delay <= 1 << 60
 
@@ -346,17 +395,33 @@ fn Scheduler.reschedule(edit self, id: Int) {
   now = @now.micros()
   is_needed = @has_work(id) or @tree.is_needed_below(id)
   if is_needed { @governors[id].mark_needed(now) }
+  @sharing.note_budget(id, @sleeping_in(id), @tree.budget(id))
 
   timer: Int? = match @tree.phase(id) {
     :busy | :entering | :waking => return  // These can't be interrupted.
     :on if @has_requests[id] => timer_at(now)
     :on if is_needed => none
-    :on => @governors[id].plan_sleep(now, @tree.budget(id)).map(shutdown_timer_at)
+    :on => @plan(id).map(shutdown_timer_at)
     :asleep if @tree.must_wake(id) => if @tree.is_bus_powered(id) { timer_at(now) } else { none }
-    :asleep => @governors[id].plan_deepening(@states[id], now, @tree.budget(id)).map(timer_at)
+    :asleep => @plan(id).map(timer_at)
   }
 
   @timers.set(id, timer else no_timer)
+}
+
+// Returns when an idle device should make its next move, if ever.
+fn Scheduler.plan(edit self, id: Int) -> Due? {
+  proved require 0 <= id < @tree.size()
+
+  asleep_in = @sleeping_in(id)
+  leeway = @sharing.leeway(id, @tree.budget(id))
+  due = match asleep_in {
+    none => @governors[id].plan_sleep(@now.micros(), leeway)
+    some(state) => @governors[id].plan_deepening(state, @now.micros(), leeway)
+  }
+
+  @sharing.set_stake(id, @governors[id].stake(asleep_in, due is not none, leeway))
+  due
 }
 
 // The claims are written in terms of these definitions, which are never compiled.
@@ -404,12 +469,6 @@ pub spec fn Scheduler.is_under_way(self, id: Int) -> Bool {
   @tree.phase(id) is :busy | :entering | :waking
 }
 
-spec fn Scheduler.unheld_count(self) -> Int {
-  claim 0 <= result <= @tree.size()
-
-  range_list(0, @tree.size()).sum(id => Int(not @tree.is_held(id)))
-}
-
 pub spec fn has_same_limits(a: Scheduler, b: Scheduler) -> Bool {
   a.tree.size() == b.tree.size()
     and every id in 0..a.tree.size() { a.tree.limit(id) == b.tree.limit(id) }
@@ -430,12 +489,20 @@ pub spec fn is_left_alone(before: Scheduler, after: Scheduler, id: Int) -> Bool 
     and if before.is_under_way(id) { before.timers.get(id) == after.timers.get(id) } else { true }
 }
 
+// Plans may have changed, but no device has done anything.
+spec fn has_only_decided(before: Scheduler, after: Scheduler) -> Bool {
+  after.is_up_to_date()
+    and has_same_limits(before, after)
+    and every id in 0..after.tree.size() { is_left_alone(before, after, id) }
+}
+
 // One device has moved on to its next phase, and the others have done nothing.
 pub spec fn has_stepped(before: Scheduler, after: Scheduler, id: Int) -> Bool {
   identical(before.tree.board, after.tree.board)
     and before.now == after.now
     and after.is_up_to_date()
     and has_same_limits(before, after)
+    and before.reviews_left() == after.reviews_left()
     and has_moved_on(before, after, id)
     and every other in 0..after.tree.size() {
       other == id

@@ -144,7 +144,7 @@ pub fn Tree.next_needed_child(self, id: Int, previous: Int?) -> Int? {
   }
 
   start = if previous is some(child) { @nodes[child].slot + 1 } else { 0 }
-  @nodes[id].children[try @nodes[id].allowances.find_negative(start)]
+  @nodes[id].children[try @nodes[id].allowances.find_below(0, start)]
 }
 
 pub fn Tree.begin_access(edit self, id: Int) {

@@ -31,4 +31,6 @@ pub fn sensor(above: DeviceId = DeviceId(0), wake_limit: Span? = 2ms) -> Device 
   Device { name: "sensor", microwatts: 200, states, bus: above, wake_limit }
 }
 
-pub fn lamp() -> Device { Device { name: "lamp", microwatts: 100, states: [], bus: DeviceId(0) } }
+pub fn lamp() -> Device {
+  Device { name: "lamp", microwatts: 100, states: [], bus: DeviceId(0) }
+}

@@ -159,13 +159,12 @@ test "a device that's better off awake keeps its bus on" {
   expect used[0] == 400 * 500 * 10_000
 }
 
-// NOTES.md asks about this too. Going from a nap to off saves the sensor 1uW, and costs its
-// bus 300.
-test "a device that goes deeper can use up its limit, and so keep its bus on for good" {
+// Going from a nap to off would save the sensor 1uW, and cost its bus 300.
+test "a device doesn't go deeper if that would keep its bus on for good" {
   nap = SleepState { name: "nap", microwatts: 1, entry_time: 0us, wake_time: 10us }
   off = SleepState { name: "off", microwatts: 0, entry_time: 0us, wake_time: 100us }
-  for (states, bus_microwatts) in [([nap][..], 100), ([nap, off][..], 399)] {
+  for states in [[nap][..], [nap, off][..]] {
     devices = [bus(), Device { ..sensor(DeviceId(0), wake_limit: 100us), states }]
-    expect picojoules_used(devices, [1], [1h])[0] / 1h.micros() == bus_microwatts
+    expect picojoules_used(devices, [1], [1h])[0] / 1h.micros() == 100
   }
 }

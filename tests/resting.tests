@@ -17,7 +17,9 @@ fn has_room(devices: [Device], arrangement: [Int?], top: Int, time: Duration) ->
   for id, device in devices {
     if device.bus.map(bus => Int(bus)) != top { continue }
     state = arrangement[id] else return false
-    if not has_room(devices, arrangement, id, time + device.states[state].wake_time) { return false }
+    if not has_room(devices, arrangement, id, time + device.states[state].wake_time) {
+      return false
+    }
   }
 
   true
@@ -64,5 +66,7 @@ pub fn expect_good_rest(devices: [Device], arrangement: [Int?]) {
   }
 
   is_tall = devices.any(device => device.bus is some(bus) and devices[Int(bus)].bus is not none)
-  if not is_tall { expect draw <= least_draw(devices, arrangement, devices.size) }
+  if not is_tall {
+    expect draw <= least_draw(devices, arrangement, devices.size)
+  }
 }

@@ -12,14 +12,20 @@ fn at_rest(devices: [Device]) -> Rig {
   rig
 }
 
-test "a sensor leaves room in its limit for its bus" {
-  var manager = Manager<Int>.new(board_of([bus(), sensor()]))
+fn ten_minutes_of(device: Device) -> i128 {
+  var manager = Manager<Int>.new(board_of([bus(), device]))
   for second in 1..=600 {
     manager.submit(DeviceId(1), 0, 500us)
     run(edit manager, second * 1s)
   }
 
-  expect manager.report().picojoules() <= 18 * millijoule
+  manager.report().picojoules()
+}
+
+test "a sensor leaves room in its limit for its bus" {
+  expect ten_minutes_of(sensor()) <= 25 * millijoule
+  expect ten_minutes_of(sensor())
+    == ten_minutes_of(Device { ..sensor(), states: sensor().states[..deep] })
   rig = at_rest([bus(), sensor()])
   expect rig.microwatts() == 17 and rig.state(1) == light
 }

@@ -1,0 +1,211 @@
+// Shares each limit between a device and its buses. Offers go up the tree, the top takes the
+// cheapest, and terms come back down. Those only say how much room each device has to leave, since
+// one that then takes the deepest state it can draws no more than was offered.
+//
+// It only ever narrows a device's choice, so no safety rule depends on it.
+
+import ./board { Board }
+import ./min_tree { MinTree }
+import ./offers { Ask, Offers, Room, any_room, no_room }
+import ./policy { Leeway }
+import ./tree
+
+// What a bus asks of the devices on it.
+data Terms { ask: Ask = :cheapest(no_room), room: Room = no_room }
+
+// How a device's plans depend on its bus's terms. They leave `room`, and it has gone without a
+// state that would leave `refused`.
+pub data Stake { room: Room = any_room, refused: Room = no_room }
+
+// The stakes of a bus's devices are kept like this so that new terms only visit those that they
+// affect.
+type Node {
+  bus: Size?,
+  slot: Size,  // Its position in its bus's `children`.
+  children: List<Size>,
+  child_buses: List<Size>,
+  offers: Offers,
+  terms: Terms = Terms {},
+  rooms: MinTree,
+  negated_refusals: MinTree,
+}
+  claim @offers.child_count == @children.size
+  claim @rooms.size == @children.size and @negated_refusals.size == @children.size
+
+// A device is listed in `changed` by its negated id, so the lowest comes first, and in `unsettled`
+// by its id, so the highest does.
+pub type Sharing { nodes: List<Node>, changed: MinTree, unsettled: MinTree }
+  claim @changed.size == @nodes.size and @unsettled.size == @nodes.size
+  claim every id, node in @nodes {
+    if node.bus is some(bus) { bus < id and node.slot < @nodes[bus].children.size }
+  }
+  claim every node in @nodes {
+    (every child in node.children { child < @nodes.size })
+      and every child in node.child_buses { child < @nodes.size }
+  }
+  claim every method { @size() == (old self).size() }
+
+const unlisted = Int.max_value()
+
+// There are no terms until the first review.
+pub fn Sharing.new(board: Board) -> Sharing {
+  claim result.size() == board.devices.size
+
+  count = board.devices.size
+  var children = List.filled(count, List<Size>()), slots = List.filled(count, Size(0))
+  var changed = MinTree.filled(count, unlisted)
+  for id, device in board.devices {
+    invariant every list in children {
+      every child in list { child < count }
+    }
+
+    invariant every done in 0..id {
+      if board.bus(done) is some(bus) { slots[done] < children[bus].size }
+    }
+
+    changed.set(id, -id)
+    bus = Int(device.bus else continue)
+    slots[id] = children[bus].size
+    children[bus].push(id)
+  }
+
+  nodes = List.filled_by(count, id => {
+    device = board.devices[id]
+    Node {
+      bus: device.bus.map(bus => Size(Int(bus))),
+      slot: slots[id],
+      children: children[id],
+      child_buses: children[id].filter(child => not children[child].is_empty()),
+      offers: Offers.new(device, tree.limit_micros(device.wake_limit), children[id].size),
+      rooms: MinTree.filled(children[id].size, any_room),
+      negated_refusals: MinTree.filled(children[id].size, -no_room),
+    }
+  })
+
+  Sharing { nodes, changed, unsettled: MinTree.filled(count, unlisted) }
+}
+
+pub fn Sharing.has_changes(self) -> Bool { @changed.smallest() != unlisted }
+
+pub fn Sharing.set_limit(edit self, id: Int, limit: Int) {
+  proved require 0 <= id < @size()
+
+  @nodes[id].offers.set_limit(limit)
+  @changed.set(id, -id)
+}
+
+// The device is entering a state that draws `microwatts`.
+pub fn Sharing.note_sleep(edit self, id: Int, microwatts: u32) {
+  proved require 0 <= id < @size()
+
+  bus = @nodes[id].bus else return
+  slot = @nodes[id].slot
+  draw = @nodes[id].offers.draw_asleep(microwatts)
+  @nodes[bus].offers.note_sleeper(slot, draw)
+}
+
+// The device is asleep in `state`, or else is on or about to be.
+pub fn Sharing.note_budget(edit self, id: Int, state: Size?, budget: Int) {
+  proved require 0 <= id < @size()
+
+  if @nodes[id].offers.note_budget(state, budget) { @changed.set(id, -id) }
+}
+
+pub fn Sharing.set_stake(edit self, id: Int, stake: Stake) {
+  proved require 0 <= id < @size()
+
+  bus = @nodes[id].bus else return
+  slot = @nodes[id].slot
+  @nodes[bus].rooms.set(slot, stake.room)
+  @nodes[bus].negated_refusals.set(slot, -stake.refused)
+}
+
+// How much of its budget the device may use.
+pub fn Sharing.leeway(self, id: Int, budget: Int) -> Leeway {
+  proved require 0 <= id < @size()
+
+  terms = @terms_for(id)
+  is_stuck = budget < 0 or terms.ask == :stay
+  Leeway { budget, wake_time: if is_stuck { no_room } else { budget - max(terms.room, 0) } }
+}
+
+// Whether a sleeper that leaves this much room has to wake and choose again.
+pub fn Sharing.is_in_the_way(self, id: Int, room: Int) -> Bool {
+  proved require 0 <= id < @size()
+
+  room < @terms_for(id).room
+}
+
+fn Sharing.terms_for(self, id: Int) -> Terms {
+  proved require 0 <= id < @size()
+
+  if @nodes[id].bus is some(bus) { @nodes[bus].terms } else { Terms {} }
+}
+
+// Brings the terms up to date. Returns the devices that have to look at their plans again, and then
+// set their stakes afresh.
+pub fn Sharing.review(edit self) -> List<Size> {
+  claim every id in result { id < @size() }
+
+  var affected = List<Size>()
+  for _ in 0..@nodes.size {
+    id = take_first(edit @changed) else break
+    affected.push(id)
+    @unsettled.set(id, id)
+    @pass_offers_up(id)
+  }
+
+  for _ in 0..@nodes.size {
+    id = take_first(edit @unsettled) else break
+    @pass_terms_down(id)
+    affected.append(@nodes[id].upset_children())
+  }
+
+  for id in affected { @set_stake(id, Stake {}) }
+  affected
+}
+
+fn Sharing.pass_offers_up(edit self, id: Size) {
+  proved require id < @size()
+
+  bus = @nodes[id].bus else return
+  @nodes[..id][bus].offers.hear(@nodes[id].slot, @nodes[id].offers)
+  @changed.set(bus, -bus)
+}
+
+fn Sharing.pass_terms_down(edit self, id: Size) {
+  proved require id < @size()
+
+  terms = terms_under(@terms_for(id), @nodes[id].offers)
+  if replace(edit @nodes[id].terms, terms) == terms { return }
+  for child in @nodes[id].child_buses { @unsettled.set(child, child) }
+}
+
+// The terms that a bus sets, given those that it has to meet.
+fn terms_under(above: Terms, bus: Offers) -> Terms {
+  offer = bus.best(above.ask)
+  if above.ask == :stay or offer.below == :stay { return Terms { ask: :stay } }
+  Terms { ask: offer.below, room: bus.room_needed(offer, above.room) }
+}
+
+// Those that leave too little room, and those that could now have a state that they were refused.
+fn Node.upset_children(self) -> List<Size> {
+  claim every id in result { @children.has(id) }
+
+  if @terms.ask == :stay { return [] }
+  slots = @rooms.slots_below(@terms.room) + @negated_refusals.slots_below(1 - @terms.room)
+  slots.map(slot => @children[slot])
+}
+
+fn take_first(edit listed: MinTree) -> Size? {
+  claim listed.size == old listed.size
+  claim if result is some(id) { id < listed.size }
+
+  if listed.smallest() == unlisted { return none }
+  proof min_tree.empty_row_has_no_smallest(listed)
+  id = listed.first_smallest()
+  listed.set(id, unlisted)
+  id
+}
+
+pub spec fn Sharing.size(self) -> Int { @nodes.size }
