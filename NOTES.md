@@ -1,22 +1,7 @@
 # Notes
 
 ## Open questions about the spec
-- **Should a device sleep, or sleep less deeply, for the sake of its buses?** Taken as no: it goes by
-  its own saving. So a 1 µW sensor that's better off awake keeps a 400 µW bus on. Counting the
-  buses' saving would mend that, but would waste energy whenever another device keeps them on.
-- **Do requests come by the clock, or does each wait for the last?** The manager can't tell, and
-  measures a gap from when the device is free. By the clock, a slow wake makes the next gap look
-  short, which has cost 65% extra. Adding the wake back mends that, but can trap requests that wait
-  for each other into a wake every time, at 88 times the energy. A setting for each device would
-  serve both.
-- **Does a shutdown that's under way count as wake time?** Taken as yes. A request can arrive just
-  as a shutdown begins, and has to wait for it to end, so a state's entry time counts against the
-  limit too. This refuses a few states that the wake times alone would allow.
-- **What is the "deepest worthwhile" state?** Taken as the one that's expected to save the most, and
-  the deeper one in a tie. A deep state that barely repays its cost loses to a light one that saves
-  more.
-- **In order of what?** Taken as the order of arrival at each device. A request for a device that's
-  awake doesn't wait for an earlier one whose device is asleep.
+None.
 
 ## Rules that must always hold
 1. A device is never accessed while it or any bus above it is asleep, or on its way in or out of
@@ -33,8 +18,17 @@
      allow it to enter.
    - This holds after a limit is changed too, even if a device has to wake and enter a lighter state.
 6. The report tells me the energy that was really used, even if sleeping made it worse.
+7. No saving for a bus makes a request wait beyond my limit, or run without power, twice or out of
+   order.
 
 ## Other rules
+- A gap is measured from when the device is free, with no setting for how requests arrive.
+- A shutdown under way counts against the limit, so a state's entry time has to fit too.
+- The worthwhile state is the one that's expected to save most, counting the buses, and the deeper
+  in a tie.
+- Order is the order of arrival at each device.
+- After a limit is tightened, a sleeper may stay in a state that it could no longer enter, if its
+  wake still fits and no other arrangement draws as little.
 - When a limit is tightened, whatever is too deeply asleep begins to wake at once, and a request may
   have to wait for that. Otherwise rules 2 and 4 hold for the new limit from then on.
 - A limit covers the wait for power, and not the wait behind the device's earlier requests.

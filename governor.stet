@@ -7,7 +7,7 @@ import ./policy { BusCost, Choice, Leeway }
 import ./sharing { Stake }
 
 // A time on the manager's clock.
-type Now = Int where 0 <= it <= 1 << 60
+pub type Now = Int where 0 <= it <= 1 << 60
 
 // A larger budget means that there's no limit to share.
 const longest_limit = 1 << 60
@@ -23,6 +23,9 @@ pub type Governor {
   pub readonly planned: Size = 0,
   // Whether the device is being woken so that it can enter `planned`.
   pub readonly is_deepening: Bool = false,
+  // How many states it's going without for its buses' sake, and when it last got one back.
+  refusals: Size = 0,
+  relieved_at: Now = 0,
   when_on: List<Choice>,
   when_asleep: List<List<Choice>>,  // For each state.
 }
@@ -41,16 +44,8 @@ pub fn for_board(board: Board) -> List<Governor> {
     identical(it.device, board.devices[id]) and it.is_no_later_than(0) and not it.is_deepening
   }
 
-  var governors = List<Governor>(), costs_below = List<BusCost>()
-  for id, device in board.devices {
-    invariant governors.size == id and costs_below.size == id
-
-    buses = if device.bus is some(bus) { costs_below[Int(bus)] } else { BusCost {} }
-    governors.push(Governor.new(device, buses))
-    costs_below.push(buses.including(device))
-  }
-
-  governors
+  costs = policy.bus_costs(board)
+  List.filled_by(board.devices.size, id => Governor.new(board.devices[id], costs[id]))
 }
 
 fn Governor.new(device: Device, buses: BusCost) -> Governor {
@@ -67,6 +62,9 @@ fn Governor.new(device: Device, buses: BusCost) -> Governor {
     ),
   }
 }
+
+// All the gaps that it remembers were shorter than this.
+pub fn Governor.horizon(self) -> Int { @gaps.horizon() }
 
 // A gap ends when the device is first needed, and not when it has woken.
 pub fn Governor.mark_needed(edit self, now: Now) {
@@ -100,7 +98,8 @@ pub fn Governor.plan_deepening(edit self, state: Size, now: Now, leeway: Leeway)
     and @has_planned(result, state + 1, now, leeway.budget)
     and not @is_deepening
 
-  @replan(state, now, leeway)
+  // Its buses can sleep already, so a deeper state gains them nothing.
+  @replan(state, now, Leeway { ..leeway, buses: BusCost {} })
 }
 
 pub fn Governor.begin_deepening(edit self) {
@@ -142,10 +141,19 @@ fn Governor.replan(edit self, asleep_in: Size?, now: Now, leeway: Leeway) -> Due
   @idle_since = since
   @is_deepening = false
 
+  refusals = @when_on.count(choice => choice.latency <= leeway.budget and not leeway.allows(choice))
+  if replace(edit @refusals, refusals) > refusals { @relieved_at = now }
+
   choices = if asleep_in is some(state) { @when_asleep[state][..] } else { @when_on[..] }
   plan = try policy.plan(choices, @when_asleep, @gaps, now - since, leeway)
   @planned = plan.state
-  since + plan.after
+  if asleep_in is none { return since + plan.after }
+
+  // The buses may soon want their room back, so a move has to wait until it would have repaid.
+  max(
+    since + plan.after,
+    @relieved_at + (choices.first_where(it => it.state == plan.state)?.break_even else 0),
+  )
 }
 
 // The claims are written in terms of these definitions, which are never compiled.

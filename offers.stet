@@ -3,6 +3,7 @@
 
 import ./board { Device }
 import ./min_tree { MinTree }
+import ./policy { Choice }
 
 // What's left for the buses by a device that's on, and by sleepers that have no limit.
 pub const no_room = -1
@@ -24,17 +25,11 @@ pub type Ask =
 // The device rests in `state`, or stays on, after asking `below` of its own devices.
 pub data Offer { state: Size?, below: Ask, microwatts: Draw, room: Room }
 
-data State {
-  microwatts: u32,
-  wake_time: Int where 0 <= it <= 1 << 60,
-  entry_time: Int where 0 <= it <= 1 << 60,
-}
-
-fn State.delay(self) -> Int { @entry_time + @wake_time }
+data State { microwatts: u32, choice: Choice }
 
 // A draw for each device on a bus.
 type Tally { draws: List<Draw>, total: i128 }
-  claim @total == @draws.sum()
+  claim @total == @draws.sum() and 0 <= @total <= @draws.size * most_microwatts
 
 fn Tally.new(size: Size) -> Tally { Tally { draws: List.filled(size, Draw(0)), total: 0 } }
 
@@ -43,6 +38,7 @@ fn Tally.set(edit self, slot: Size, draw: Draw) {
 
   @total += draw - @draws[slot]
   @draws[slot] = draw
+  proof sum_bounds(@draws, it => it, 0, most_microwatts)
 }
 
 fn Tally.plus(self, microwatts: u32) -> Draw { Int(min(@total + microwatts, most_microwatts)) }
@@ -53,6 +49,8 @@ type Answers { ask: Ask, tally: Tally, rooms: MinTree }
 pub type Offers {
   microwatts: u32,
   states: List<State>,
+  // How many of those it's expected to get to use.
+  usable: Size,
   limit: Int,
   pub readonly child_count: Size,
   // To `deepest`, to `quickest`, and then to `cheapest` for staying on and for each state. A device
@@ -76,23 +74,22 @@ const to_first_state = 3
 
 // It has to `hear` each device on it before its offers are right.
 pub fn Offers.new(device: Device, limit: Int, child_count: Size) -> Offers {
+  proved require device.has_ordered_states()
   claim result.child_count == child_count
 
-  states = device.states.map(it => State {
-    microwatts: it.microwatts,
-    wake_time: it.wake_time.micros(),
-    entry_time: it.entry_time.micros(),
-  })
+  states = policy.choices_when_on(device)
+    .map(choice => State { microwatts: device.states[choice.state].microwatts, choice })
 
   var asks = List<Ask>()
   if child_count > 0 {
     asks = [:deepest, :quickest, :cheapest(no_room)]
-    for state in states { asks.push(:cheapest(state.delay())) }
+    for state in states { asks.push(:cheapest(state.choice.latency)) }
   }
 
   Offers {
     microwatts: device.microwatts,
     states,
+    usable: if child_count > 0 { 0 } else { states.size },
     limit,
     child_count,
     answers: asks.map(ask => Answers {
@@ -105,6 +102,8 @@ pub fn Offers.new(device: Device, limit: Int, child_count: Size) -> Offers {
 }
 
 pub fn Offers.set_limit(edit self, limit: Int) { @limit = limit }
+
+pub fn Offers.set_usable(edit self, count: Size) { @usable = count }
 
 // Takes fresh answers from one of the devices on this bus.
 pub fn Offers.hear(edit self, slot: Size, child: Offers) {
@@ -133,9 +132,9 @@ pub fn Offers.note_budget(edit self, state: Size?, budget: Int) -> Bool {
   var kept: Offer? = none
   if state is some(index)
       and @states.get(index) is some(it)
-      and it.wake_time <= budget < it.delay() {
+      and it.choice.wake_time <= budget < it.choice.latency {
     microwatts = @draw_asleep(it.microwatts)
-    kept = Offer { state, below: :stay, microwatts, room: budget - it.wake_time }
+    kept = Offer { state, below: :stay, microwatts, room: budget - it.choice.wake_time }
   }
 
   replace(edit @kept, kept) != kept
@@ -144,11 +143,12 @@ pub fn Offers.note_budget(edit self, state: Size?, budget: Int) -> Bool {
 // A tie goes to the deepest arrangement, so nothing holds back for no gain. If no offer leaves the
 // room that's asked for, then nor does the result.
 pub fn Offers.best(self, ask: Ask) -> Offer {
+  usable = min(@usable, @states.size)
   var best = @staying_on(to_deepest)
-  for state in 0..@states.size { best = @sleeping(state, to_deepest) else best }
+  for state in 0..usable { best = @sleeping(state, to_deepest) else best }
   if ask == :deepest { return best }
 
-  for state in reverse 0..@states.size {
+  for state in reverse 0..usable {
     consider(edit best, @sleeping(state, to_first_state + state), ask)
     consider(edit best, @sleeping(state, to_quickest), ask)
   }
@@ -171,32 +171,29 @@ fn consider(edit best: Offer, other: Offer?, ask: Ask) {
 }
 
 fn Offers.staying_on(self, question: Int) -> Offer {
-  answers = @answers.get(question)
-  microwatts: Draw = answers?.tally.plus(@microwatts) else Int(@microwatts)
-  Offer { state: none, below: answers?.ask else :deepest, microwatts, room: no_room }
+  Offer { ..@given(question, @microwatts), room: no_room }
 }
 
 fn Offers.sleeping(self, index: Size, question: Int) -> Offer? {
   require index < @states.size
 
   state = @states[index]
-  answers = @answers.get(question)
-  budget = min(@limit, answers?.rooms.smallest() else any_room)
-  if state.delay() > budget { return none }
-  Offer {
-    state: index,
-    below: answers?.ask else :deepest,
-    microwatts: answers?.tally.plus(state.microwatts) else Int(state.microwatts),
-    room: if budget == any_room { any_room } else { budget - state.wake_time },
-  }
+  offer = @given(question, state.microwatts)
+  budget = min(@limit, offer.room)
+  if state.choice.latency > budget { return none }
+  room = if budget == any_room { any_room } else { budget - state.choice.wake_time }
+  Offer { ..offer, state: index, room }
 }
 
-// The room that its devices have to leave, so that it can keep to `offer` and leave `above` too.
-pub fn Offers.room_needed(self, offer: Offer, above: Room) -> Room {
-  state = @states.get(offer.state else return no_room) else return no_room
-  if offer.room == any_room {
-    0
-  } else {
-    state.wake_time.saturating_add(max(state.entry_time, above))
-  }
+// The room that its devices' answers leave, and what they draw with `microwatts` of its own.
+fn Offers.given(self, question: Int, microwatts: u32) -> Offer {
+  it = @answers.get(question)
+    else return Offer { state: none, below: :deepest, microwatts, room: any_room }
+  room = max(it.rooms.smallest(), no_room)
+  Offer { state: none, below: it.ask, microwatts: it.tally.plus(microwatts), room }
+}
+
+// The state that the device enters if it keeps to `offer`.
+pub fn Offers.choice_for(self, offer: Offer) -> Choice? {
+  (try @states.get(try offer.state)).choice
 }

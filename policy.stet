@@ -1,35 +1,37 @@
 // Chooses which state an idle device should sleep in, and when. Times are in microseconds, and
 // energy is in picojoules, which is microwatts times microseconds.
 
-import ./board { Device, SleepState }
+import ./board { Board, Device, SleepState }
 import ./gaps { Gaps, Wait }
 
 // Later than any time that the clock can reach.
 const too_long = 1 << 61
 
-// More than any state could save in that time, so a larger cost would give the same break-even.
-const too_dear = 1 << 93
+// More than any choice could save in that time, so a larger cost would give the same break-even.
+const too_dear = 1 << 101
 
-// It would take a chain of a billion buses to draw this.
-const most_bus_microwatts = 1 << 62
+// An estimate of what buses would save stops here, at about a megawatt.
+const most_microwatts = 1 << 40
 
-type Time = Int where 0 <= it <= too_long
+pub type Time = Int where 0 <= it <= too_long
+type Power = Int where 0 <= it <= most_microwatts
 type Cost = i128 where 0 <= it <= too_dear
 
 // A state that a device could go to, with its arithmetic done in advance.
 pub data Choice {
   state: Size,
-  microwatts_saved: u32,
+  microwatts_saved: Power,
+  cost: Cost,
   // How long the device has to stay idle to repay the cost.
   break_even: Time,
   // The longest that a request could wait for it, which is a whole shutdown and a wake.
-  latency: Int,
+  latency: Time,
   wake_time: Time,
-}
+} where wake_time <= latency
 
 // A state's latency has to fit the device's budget, and its wake time has to fit the share of that
-// which its buses don't need.
-pub data Leeway { budget: Int, wake_time: Int }
+// which its buses don't need. `buses` are those that are expected to sleep if the device does.
+pub data Leeway { budget: Int, wake_time: Int, buses: BusCost = BusCost {} }
 
 pub fn Leeway.allows(self, choice: Choice) -> Bool {
   choice.latency <= @budget and choice.wake_time <= @wake_time
@@ -38,19 +40,51 @@ pub fn Leeway.allows(self, choice: Choice) -> Bool {
 // `after` counts from the start of the idle gap.
 pub data Plan { state: Size, after: Time }
 
-// An estimate of what it takes to wake all the buses above a device from their deepest states: an
-// energy, and then a power for as long as they're kept on.
-pub data BusCost { energy: Cost = 0, microwatts: Int where 0 <= it <= most_bus_microwatts = 0 }
+// An estimate of what it takes to wake the buses above a device: an energy, and then a power for as
+// long as they're kept on.
+pub data BusCost { energy: Cost = 0, microwatts: Power = 0 }
+
+// For each device, the cost of all the buses above it in their deepest states.
+pub fn bus_costs(board: Board) -> List<BusCost> {
+  claim result.size == board.devices.size
+
+  var costs = List<BusCost>()
+  for id, device in board.devices {
+    invariant costs.size == id
+
+    costs.push(match device.bus {
+      some(bus) => costs[Int(bus)].including(board.devices[Int(bus)])
+      none => BusCost {}
+    })
+  }
+
+  costs
+}
 
 // The cost for the devices below `bus`, where self is the cost for `bus` itself.
-pub fn BusCost.including(self, bus: Device) -> BusCost {
+fn BusCost.including(self, bus: Device) -> BusCost {
   proved require bus.has_ordered_states()
 
-  deepest = bus.states.last() else return BusCost {}  // This bus keeps those above it on.
+  if bus.states.is_empty() { return BusCost {} }  // This bus keeps those above it on.
+  @plus(choice(bus, bus.states.size - 1, bus.microwatts, 0))
+}
+
+// The cost of these buses together with a device below them that makes `choice`.
+pub fn BusCost.plus(self, choice: Choice) -> BusCost {
   BusCost {
-    energy: min(@over(latency(deepest)) + round_trip_cost(bus, deepest), too_dear),
-    microwatts: min(@microwatts + (bus.microwatts - deepest.microwatts), most_bus_microwatts),
+    energy: min(@over(choice.latency) + choice.cost, too_dear),
+    microwatts: min(@microwatts + choice.microwatts_saved, most_microwatts),
   }
+}
+
+fn BusCost.break_even(self) -> Time { time_to_repay(@energy, @microwatts) }
+
+fn time_to_repay(cost: Cost, microwatts: Int) -> Time {
+  if microwatts <= 0 { return too_long }
+
+  // Dividing an i128 is much slower.
+  if cost <= too_long { return Int(cost).ceil_div(microwatts) }
+  Int(min((cost + microwatts - 1) / microwatts, too_long))
 }
 
 fn BusCost.over(self, time: Time) -> Cost { min(@energy + i128(@microwatts) * time, too_dear) }
@@ -87,11 +121,12 @@ fn choice(device: Device, index: Size, present_microwatts: u32, bus_cost: Cost) 
 
   state = device.states[index]
   microwatts_saved = present_microwatts - state.microwatts
-  cost = round_trip_cost(device, state) + bus_cost
-  break_even = Int(min((cost + microwatts_saved - 1) / microwatts_saved, too_long))
+  cost = min(round_trip_cost(device, state) + bus_cost, too_dear)
+  break_even = time_to_repay(cost, microwatts_saved)
   Choice {
     state: index,
     microwatts_saved,
+    cost,
     break_even,
     latency: latency(state),
     wake_time: state.wake_time.micros(),
@@ -106,6 +141,37 @@ fn round_trip_cost(device: Device, state: SleepState) -> i128 {
   claim 0 <= result <= 2 * too_dear
 
   i128(latency(state)) * (device.microwatts - state.microwatts) + i128(state.nanojoules) * 1000
+}
+
+// No gap that's shorter than this repays any state, even if all of `buses` slept at no cost.
+pub fn shortest_timeout(device: Device, buses: BusCost) -> Time {
+  proved require device.has_ordered_states()
+
+  choices_when_on(device).map(choice => choice.soonest_repaid(buses)).min() else 0
+}
+
+// For each state, the shortest gap in which it or a deeper one could be the best choice.
+pub fn suited_gaps(device: Device, buses: BusCost) -> List<Time> {
+  proved require device.has_ordered_states()
+
+  choices = choices_when_on(device)
+  var suited = List<Time>(), shortest: Time = too_long
+  for state, choice in reverse choices {
+    var gap: Time = max(choice.soonest_repaid(buses), 1)
+    for lighter in choices[..state] {
+      extra_saving = choice.microwatts_saved - lighter.microwatts_saved
+      gap = max(gap, time_to_repay(max(choice.cost - lighter.cost, 0), extra_saving))
+    }
+
+    shortest = min(shortest, gap)
+    suited.push(shortest)
+  }
+
+  suited.reversed()
+}
+
+fn Choice.soonest_repaid(self, buses: BusCost) -> Time {
+  BusCost { ..buses, energy: 0 }.plus(self).break_even()
 }
 
 // Plans the rest of a gap that has lasted for `idle`, where `onward` has the choices that each
@@ -141,11 +207,25 @@ fn plan_from_history(
 ) -> Plan? {
   proved require every choice in choices { choice.state < onward.size }
 
+  bus_break_even = leeway.buses.break_even()
   var best: Plan? = none, best_saving: i128 = 0
   for choice in choices {
     if not leeway.allows(choice) { continue }
-    wait = gaps.best_wait(idle, choice.break_even) else continue
-    saving = choice.saving(wait) + best_saving_of(onward[choice.state], gaps, wait.until, leeway)
+
+    // Buses that repay sooner than the device will sleep when it does. Others take their own time.
+    is_joint = bus_break_even + choice.latency < choice.break_even
+    counted = if is_joint { choice.along_with(leeway.buses) } else { choice }
+    wait = gaps.best_wait(idle, counted.break_even) else continue
+    var saving =
+      counted.saving(wait) + best_saving_of(onward[choice.state], gaps, wait.until, leeway)
+
+    // The device's latency keeps them on. That's weighed against gaps that are read as a fifth too
+    // short on average, so it's shortened to match.
+    buses_repay = bus_break_even + choice.latency - choice.latency / 5
+    if not is_joint and gaps.best_wait(wait.until, buses_repay) is some(later) {
+      saving += later.gain * leeway.buses.microwatts
+    }
+
     if saving >= best_saving {
       best = Plan { state: choice.state, after: wait.until }
       best_saving = saving
@@ -158,7 +238,7 @@ fn plan_from_history(
 // A move that's due at once doesn't count. Going straight to that state is always better, though
 // the rounding of break-even times can make it look worse.
 fn best_saving_of(choices: [Choice], gaps: Gaps, idle: Time, leeway: Leeway) -> i128 {
-  claim 0 <= result <= 1 << 116
+  claim 0 <= result <= 1 << 124
 
   var best: i128 = 0
   for choice in choices {
@@ -170,6 +250,16 @@ fn best_saving_of(choices: [Choice], gaps: Gaps, idle: Time, leeway: Leeway) -> 
   best
 }
 
+fn Choice.along_with(self, buses: BusCost) -> Choice {
+  all = buses.plus(self)
+  Choice {
+    ..self,
+    microwatts_saved: all.microwatts,
+    cost: all.energy,
+    break_even: all.break_even(),
+  }
+}
+
 fn Choice.saving(self, wait: Wait) -> i128 { wait.gain * @microwatts_saved }
 
 // History gives no reason to sleep, but this gap may be the one that never ends. Once it has
@@ -179,7 +269,7 @@ fn plan_by_timeout(choices: [Choice], gaps: Gaps, idle: Time, leeway: Leeway) ->
   earliest = max(idle, gaps.horizon())
   var best: Plan? = none
   for choice in choices {
-    after = max(earliest, choice.break_even)
+    after = max(earliest, min(choice.break_even, choice.along_with(leeway.buses).break_even))
     if leeway.allows(choice) and after <= (best?.after else after) {
       best = Plan { state: choice.state, after }
     }

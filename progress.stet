@@ -58,7 +58,7 @@ pub spec fn Scheduler.unrest(self, first: Int) -> Int {
 pub spec fn Scheduler.reviews_left(self) -> Int {
   claim result >= 0
 
-  Int(@needs_review)
+  2 * @lulls.unexpected_count() + Int(@needs_review)
 }
 
 pub spec fn is_no_further_from_rest(before: Scheduler, after: Scheduler) -> Bool {
@@ -73,6 +73,7 @@ spec fn has_same_ranks(before: Scheduler, after: Scheduler, first: Int) -> Bool 
 
 pub spec fn has_progressed(before: Scheduler, after: Scheduler, id: Int) -> Bool {
   0 <= id < before.tree.size()
+    and before.reviews_left() == after.reviews_left()
     and has_same_ranks(before, after, id + 1)
     and after.rank(id) < before.rank(id)
 }

@@ -6,8 +6,10 @@ part progress, waits
 
 import ./board { Board, Device, Span }
 import ./governor { Due, Governor }
+import ./lulls { Lulls }
 import ./meter { Meter, Report }
 import ./min_tree { MinTree }
+import ./offers { no_room }
 import ./sharing { Sharing, Stake }
 import ./tree { Tree }
 
@@ -27,6 +29,7 @@ pub type Scheduler {
   latest: Int = 0,
   governors: List<Governor>,
   meters: List<Meter>,
+  lulls: Lulls,
   sharing: Sharing,
   // Whether the limits have to be shared out afresh before the next event.
   needs_review: Bool = true,
@@ -38,7 +41,7 @@ pub type Scheduler {
   claim every method { identical(@tree.board, old @tree.board) }
   claim @states.size == @tree.size(), @has_requests.size == @tree.size()
   claim @timers.size == @tree.size(), @governors.size == @tree.size(), @meters.size == @tree.size()
-  claim @sharing.size() == @tree.size()
+  claim @sharing.size() == @tree.size(), @lulls.expected.size == @tree.size()
   claim 0 <= @latest < max(@tree.size(), 1)
   claim every id, it in @governors { identical(it.device, @tree.board.devices[id]) }
 
@@ -86,6 +89,7 @@ pub fn Scheduler.new(board: Board) -> Scheduler {
     timers: MinTree.filled(count, no_timer),
     governors: governor.for_board(board),
     meters: List.filled(count, Meter.new()),
+    lulls: Lulls.new(board),
     sharing: Sharing.new(board),
     has_requests: List.filled(count, false),
     states: List.filled(count, Size(0)),
@@ -148,6 +152,19 @@ pub fn Scheduler.advance(edit self, until: Span) -> Int? {
     // Neither the clock nor a decision puts off any device's work.
     invariant every id in 0..@tree.size() { keeps_promise(old self, self, id) }
 
+    // All the lulls that are due together share one review.
+    next_step = if @needs_review {
+      @now.micros()
+    } else {
+      min(@timers.smallest() / 2, until.micros())
+    }
+
+    if @lulls.next_due() <= next_step {
+      if @lulls.next_due() > @now.micros() { @move_clock(@lulls.next_due() * 1us) }
+      @expect_more()
+      continue
+    }
+
     if @needs_review {
       @review()
       continue
@@ -173,6 +190,19 @@ pub fn Scheduler.advance(edit self, until: Span) -> Int? {
     if not is_for_deeper_sleep { return id }
     @begin_deepening(id)
   }
+}
+
+// A lull has gone on for long enough to suit one more of a bus's states.
+fn Scheduler.expect_more(edit self) {
+  proved require @is_up_to_date() and @lulls.next_due() < no_timer
+  claim has_only_decided(old self, self) and @reviews_left() < (old self).reviews_left()
+  claim every id in 0..@tree.size() { keeps_promise(old self, self, id) } by {
+    pause_keeps_times(old self, self)
+  }
+
+  bus = @lulls.expect_more()
+  @sharing.set_usable(bus, @lulls.expected[bus])
+  @needs_review = true
 }
 
 // Shares out the limits afresh. Like a decision to go deeper, this only sets timers.
@@ -249,6 +279,18 @@ pub fn Scheduler.start(edit self, id: Int, service_time: Span, has_more: Bool) {
   @set_timer(id, service_time.micros())
   @tree.begin_access(id)
   @has_requests[id] = has_more
+  @end_lulls(id, service_time)
+}
+
+fn Scheduler.end_lulls(edit self, id: Int, service_time: Span) {
+  proved require 0 <= id < @tree.size()
+
+  now = @now.micros()
+  lowered = @lulls.note_request(id, now, now + service_time.micros(), @governors[id].horizon())
+  for bus in lowered {
+    @sharing.set_usable(bus, @lulls.expected[bus])
+    @needs_review = true
+  }
 }
 
 pub fn Scheduler.finish(edit self, id: Int) {
@@ -420,7 +462,10 @@ fn Scheduler.plan(edit self, id: Int) -> Due? {
     some(state) => @governors[id].plan_deepening(state, @now.micros(), leeway)
   }
 
-  @sharing.set_stake(id, @governors[id].stake(asleep_in, due is not none, leeway))
+  // If it's staying on because its bus isn't expected to sleep, it has to hear when that changes.
+  var stake = @governors[id].stake(asleep_in, due is not none, leeway)
+  if asleep_in is none and leeway.buses.microwatts == 0 { stake.room = no_room }
+  @sharing.set_stake(id, stake)
   due
 }
 
@@ -502,7 +547,6 @@ pub spec fn has_stepped(before: Scheduler, after: Scheduler, id: Int) -> Bool {
     and before.now == after.now
     and after.is_up_to_date()
     and has_same_limits(before, after)
-    and before.reviews_left() == after.reviews_left()
     and has_moved_on(before, after, id)
     and every other in 0..after.tree.size() {
       other == id

@@ -7,11 +7,11 @@
 import ./board { Board }
 import ./min_tree { MinTree }
 import ./offers { Ask, Offers, Room, any_room, no_room }
-import ./policy { Leeway }
+import ./policy { BusCost, Leeway }
 import ./tree
 
-// What a bus asks of the devices on it.
-data Terms { ask: Ask = :cheapest(no_room), room: Room = no_room }
+// What a bus asks of the devices on it, and what it and those above it will save in return.
+data Terms { ask: Ask = :cheapest(no_room), room: Room = no_room, buses: BusCost = BusCost {} }
 
 // How a device's plans depend on its bus's terms. They leave `room`, and it has gone without a
 // state that would leave `refused`.
@@ -94,6 +94,14 @@ pub fn Sharing.set_limit(edit self, id: Int, limit: Int) {
   @changed.set(id, -id)
 }
 
+// The bus is expected to get to use this many of its states, from the lightest on.
+pub fn Sharing.set_usable(edit self, id: Int, count: Size) {
+  proved require 0 <= id < @size()
+
+  @nodes[id].offers.set_usable(count)
+  @changed.set(id, -id)
+}
+
 // The device is entering a state that draws `microwatts`.
 pub fn Sharing.note_sleep(edit self, id: Int, microwatts: u32) {
   proved require 0 <= id < @size()
@@ -126,7 +134,11 @@ pub fn Sharing.leeway(self, id: Int, budget: Int) -> Leeway {
 
   terms = @terms_for(id)
   is_stuck = budget < 0 or terms.ask == :stay
-  Leeway { budget, wake_time: if is_stuck { no_room } else { budget - max(terms.room, 0) } }
+  Leeway {
+    budget,
+    wake_time: if is_stuck { no_room } else { budget - max(terms.room, 0) },
+    buses: terms.buses,
+  }
 }
 
 // Whether a sleeper that leaves this much room has to wake and choose again.
@@ -177,15 +189,22 @@ fn Sharing.pass_terms_down(edit self, id: Size) {
   proved require id < @size()
 
   terms = terms_under(@terms_for(id), @nodes[id].offers)
-  if replace(edit @nodes[id].terms, terms) == terms { return }
+  if terms == @nodes[id].terms { return }
   for child in @nodes[id].child_buses { @unsettled.set(child, child) }
+  @nodes[id].terms = terms
 }
 
 // The terms that a bus sets, given those that it has to meet.
 fn terms_under(above: Terms, bus: Offers) -> Terms {
   offer = bus.best(above.ask)
   if above.ask == :stay or offer.below == :stay { return Terms { ask: :stay } }
-  Terms { ask: offer.below, room: bus.room_needed(offer, above.room) }
+  choice = bus.choice_for(offer) else return Terms { ask: offer.below }
+  needed = max(choice.latency, above.room.saturating_add(choice.wake_time))
+  Terms {
+    ask: offer.below,
+    room: if offer.room == any_room { 0 } else { needed },
+    buses: above.buses.plus(choice),
+  }
 }
 
 // Those that leave too little room, and those that could now have a state that they were refused.
@@ -193,7 +212,7 @@ fn Node.upset_children(self) -> List<Size> {
   claim every id in result { @children.has(id) }
 
   if @terms.ask == :stay { return [] }
-  slots = @rooms.slots_below(@terms.room) + @negated_refusals.slots_below(1 - @terms.room)
+  slots = @rooms.slots_below(@terms.room) + @negated_refusals.slots_below(1 - max(@terms.room, 0))
   slots.map(slot => @children[slot])
 }
 

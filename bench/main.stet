@@ -1,5 +1,5 @@
 // Times the manager on boards from a handful of devices up to far more than a product has.
-import power { Board, Device, DeviceId, Manager, SleepState }
+import power { Board, Device, DeviceId, Manager, SleepState, Span }
 import random
 
 const request_count = 1_000_000
@@ -47,7 +47,7 @@ fn drain(edit manager: Manager<Int>, until: Duration, edit started: [Int]) -> In
   events
 }
 
-fn measure(name: Str, size: Int, fan_out: Int, requests: Int) {
+fn measure(name: Str, size: Int, fan_out: Int, requests: Int, changes_limits: Bool) {
   var manager = Manager<Int>.new(board_of(size, fan_out)), rng = random.new(1), events = 0
   var submitted = List.filled(size, 0), started = List.filled(size, 0)
   began = Clock.monotonic()
@@ -58,6 +58,10 @@ fn measure(name: Str, size: Int, fan_out: Int, requests: Int) {
     id = rng.below(size)
     manager.submit(DeviceId(id), submitted[id], 10us)
     submitted[id] += 1
+    if changes_limits {
+      limit: Span? = if rng.below(2) == 0 { none } else { (10 + rng.below(3000)) * 1us }
+      manager.set_wake_limit(DeviceId(rng.below(size)), limit)
+    }
   }
 
   events += drain(edit manager, manager.now + 24h, edit started)
@@ -69,8 +73,11 @@ fn measure(name: Str, size: Int, fan_out: Int, requests: Int) {
 }
 
 fn main() {
-  measure("16 devices", 16, 4, request_count)
-  measure("1,000 devices", 1000, 10, request_count)
-  measure("100,000 devices on one bus", 100_000, 100_000, request_count)
-  measure("a chain of 1,000 buses", 1000, 1, request_count / 100)
+  for changes_limits in [false, true] {
+    if changes_limits { Console.print("With a limit changed after each request:") }
+    measure("16 devices", 16, 4, request_count, changes_limits)
+    measure("1,000 devices", 1000, 10, request_count, changes_limits)
+    measure("100,000 devices on one bus", 100_000, 100_000, request_count, changes_limits)
+    measure("a chain of 1,000 buses", 1000, 1, request_count / 100, changes_limits)
+  }
 }

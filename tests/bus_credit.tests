@@ -1,7 +1,7 @@
 // Checks that a device counts what its buses would save, but only while they can.
 import power { Device, DeviceId, Manager, Report, Span }
 import random
-import ./boards { board_of, bus, lamp, millijoule, run, state }
+import ./boards { board_of, bus, lamp, millijoule, run, sensor, state }
 
 // It breaks even after 167ms.
 fn frugal(above: DeviceId = DeviceId(0)) -> Device {
@@ -36,6 +36,54 @@ test "but not if something else keeps the bus on" {
   expect report.devices[1].picojoules <= 13 * millijoule
 }
 
+test "nor if that's a long request, a device that's too dear to sleep, or one whose limit is tight" {
+  dear = Device { ..frugal(), states: [state(2, 100, 500, 100_000_000)] }
+  for (other, load) in [
+    (frugal(), Load { id: 2, period: 1h, service_time: 1h, from: 1s }),
+    (dear, Load { id: 2, period: 1s }),
+    (Device { ..frugal(), wake_limit: 1ms }, Load { id: 2, period: 1h }),
+  ] {
+    expect report_of([bus(), frugal(), other], [readings, load]).devices[1].picojoules
+      <= 13 * millijoule
+  }
+}
+
+// Ten seconds of the bus cost 50mJ.
+test "it sleeps for the bus again once the other device has stopped" {
+  loads = [readings, Load { id: 2, period: 1ms, from: 10s, to: 20s }]
+  expect report_of([bus(), frugal(), frugal()], loads).picojoules() <= 170 * millijoule
+}
+
+test "two devices don't each stay awake because of the other" {
+  loads = [readings, Load { ..readings, id: 2, from: each(0ms, 50ms) }]
+  expect report_of([bus(), frugal(), frugal()], loads).picojoules() <= 2 * 120 * millijoule
+}
+
+// Deep would save the sensor 0.6uJ in each gap, and its slow wake would cost the bus 9.
+test "a state has to repay keeping the bus on while it wakes" {
+  unlimited = sensor(wake_limit: none)
+  only_light = Device { ..unlimited, states: unlimited.states[..1] }
+  expect report_of([bus(), unlimited], [readings]).picojoules()
+    == report_of([bus(), only_light], [readings]).picojoules()
+}
+
+test "a sensor has its limit to itself while the bus is busy, and then shares it again" {
+  devices = [bus(), sensor(), frugal()]
+  loads = [Load { id: 2, period: 1ms, from: 1s, to: 20s }, Load { id: 2, period: 1s, from: 20s }]
+  for (second, microwatts) in [(10s, 2), (21s, 12)] {
+    before = report_of(devices, loads, second).devices[1].picojoules
+    expect report_of(devices, loads, second + 1s).devices[1].picojoules - before
+      == microwatts * 1s.micros()
+  }
+}
+
+// README.md gives this as a wrong guess.
+test "a rare lull is enough to make it pay in every gap" {
+  other = Load { id: 2, period: 1s, service_time: 990ms }
+  report = report_of([bus(), frugal(), frugal()], [readings, other])
+  expect report.devices[1].picojoules / millijoule == 19
+}
+
 // What a chain uses in one period if all of it sleeps as soon as it can. The lowest device is last.
 fn cost_asleep(chain: [Device], period: Span) -> Int {
   var total = 0, awake = 0
@@ -49,8 +97,15 @@ fn cost_asleep(chain: [Device], period: Span) -> Int {
   total
 }
 
-// Any of them may be better off awake, when it's taken by itself.
-test "a chain sleeps in every gap, if that would save half of what it all uses" (seed: u64) {
+// What the second hundred requests cost, when one comes every 100ms.
+fn learned_cost(chain: [Device]) -> i128 {
+  loads = [Load { id: chain.size - 1, period: 100ms, service_time: 0s, from: 100ms }]
+  report_of(chain, loads, 20s).picojoules() - report_of(chain, loads, 10s).picojoules()
+}
+
+// Any of them may be better off awake, when it's taken by itself. A gap can be half as long again
+// as it's read, so a bus that only just repays may stay on.
+test "a chain costs within 50% of sleeping in every gap, or in none" (seed: u64) {
   var rng = random.new(seed), chain = List<Device>()
   for id in 0..2 + rng.below(3) {
     off = state(0, rng.below(200), rng.below(2000), rng.below(1 << rng.below(18)))
@@ -59,9 +114,21 @@ test "a chain sleeps in every gap, if that would save half of what it all uses" 
     chain.push(Device { name: "", microwatts, states: [off], bus: above })
   }
 
-  loads = [Load { id: chain.size - 1, period: 100ms, service_time: 0s }]
-  used = report_of(chain, loads, 20s).picojoules() - report_of(chain, loads, 10s).picojoules()
+  used = learned_cost(chain)
   always_on = chain.sum(device => Int(device.microwatts)) * 10s.micros()
   asleep = 100 * cost_asleep(chain, 100ms)
-  expect used <= if 2 * asleep <= always_on { asleep } else { always_on }
+  expect 2 * used <= 3 * min(asleep, always_on)
+  is_close = 2 * max(asleep, always_on) < 3 * min(asleep, always_on)
+  expect used <= always_on or is_close
+}
+
+// The one chain in 20,000 drawn that lost by it. README.md gives this as a wrong guess.
+test "near the break-even, a device can pay for a bus that then stays on" {
+  chain = [
+    Device { ..bus(), microwatts: 12, states: [state(0, 83, 168, 17)] },
+    Device { ..bus(DeviceId(0)), microwatts: 898, states: [state(0, 61, 989, 83_121)] },
+    Device { ..bus(DeviceId(1)), microwatts: 2, states: [state(0, 47, 1747, 1277)] },
+  ]
+
+  expect 10_000 * learned_cost(chain) / (912 * 10s.micros()) == 10_009
 }

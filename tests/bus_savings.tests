@@ -150,13 +150,13 @@ test "a device doesn't wake its buses to go deeper, if that would cost more than
   expect first_wake is some(at) and 440ms <= at <= 445ms
 }
 
-// NOTES.md asks about this. The sensor would lose by sleeping, though its bus would gain far more.
-test "a device that's better off awake keeps its bus on" {
+// The sensor would lose by sleeping, though its bus would gain far more.
+test "a device that's better off awake sleeps for its bus" {
   off = SleepState { name: "off", microwatts: 0, entry_time: 5us, wake_time: 10us, nanojoules: 20 }
   frugal = Device { name: "sensor", microwatts: 1, states: [off], bus: DeviceId(0) }
   gaps = List.filled(500, 10ms)
   used = picojoules_used([bus(), frugal], [1], gaps)
-  expect used[0] == 400 * 500 * 10_000
+  expect percent_of_least(used, [bus()], gaps, sensor_times) == 100
 }
 
 // Going from a nap to off would save the sensor 1uW, and cost its bus 300.

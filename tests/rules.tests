@@ -1,6 +1,7 @@
 // Runs generated boards and workloads on the rig, which checks every event.
 import power { Board, Device, DeviceId, Manager, SleepState, Span }
 import random
+import ./boards
 import ./rig { Rig }
 
 // Times are short and often 0, so that events collide.
@@ -80,7 +81,12 @@ fn rest_often(edit rng: random.Rng, size: Int, bus_count: Int) {
   for _ in 0..12 {
     for _ in 0..rng.below(8) { _ = rig.step(rig.now + 10ms) }
     rig.set_limit(rng.below(size), any_limit(edit rng))
-    if rng.below(4) == 0 { rig.submit(rng.below(size), short_time(edit rng)) }
+
+    // The longest run is enough for a bus to be given up as busy.
+    for _ in 0..[0, 0, 0, 0, 0, 1, 1, 40][rng.below(8)] {
+      rig.submit(rng.below(size), short_time(edit rng))
+    }
+
     if rng.below(3) != 0 { rig.settle() }
   }
 }
@@ -116,6 +122,19 @@ fn wakes_for_last_device(size: Int, fan_out: Int) -> Int {
 test "a request wakes just its own path, on a very wide bus or a very long chain" {
   expect wakes_for_last_device(50_000, fan_out: 50_000) == 2
   expect wakes_for_last_device(50_000, fan_out: 1) == 50_000
+}
+
+// If a change visited every device, this would take an hour.
+test "a limit that turns a very wide bus on and off leaves its other devices alone" {
+  var manager = Manager<Int>.new(
+    boards.board_of([boards.bus()] + List.filled(50_000, boards.sensor(wake_limit: 4ms)))
+  )
+  boards.run(edit manager, 1h)
+  for turn in 0..50_000 {
+    manager.set_wake_limit(DeviceId(1), [1ms, 2ms, 4ms][turn % 3])
+    until = manager.now + 10s
+    while manager.next(until) is some(event) { expect Int(event.device) <= 1 }
+  }
 }
 
 test "the cost of waking a very long chain of the dearest buses doesn't overflow" {

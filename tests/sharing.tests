@@ -1,6 +1,6 @@
 // Checks that a limit goes where it saves the board most.
 import power { Device, DeviceId, Manager }
-import ./boards { board_of, bus, lamp, millijoule, run, sensor }
+import ./boards { board_of, bus, lamp, millijoule, run, sensor, state }
 import ./rig { Rig }
 
 const light = 0
@@ -51,4 +51,29 @@ test "where sharing gains nothing, the sensor goes deep" {
 test "a sensor leaves room for two buses" {
   limit = each(3300us, 3500us, 4999us)
   expect at_rest([bus(), bus(DeviceId(0)), sensor(DeviceId(1), limit)]).microwatts() == 22
+}
+
+test "a tighter limit leaves alone a better arrangement that it could no longer enter" {
+  var rig = at_rest([bus(), sensor(wake_limit: 3500us)])
+  rig.set_limit(1, 3300us)
+  rig.settle()
+  expect rig.microwatts() == 7
+
+  rig = at_rest([Device { ..bus(), microwatts: 14 }, sensor()])
+  rig.set_limit(1, 1800us)
+  rig.settle()
+  expect rig.microwatts() == 16
+}
+
+test "a bus has to save more than all its sensors give up" {
+  sensors = List.filled(5, sensor())
+  expect at_rest([Device { ..bus(), microwatts: 55 }] + sensors).state(5) == deep
+  expect at_rest([Device { ..bus(), microwatts: 56 }] + sensors).microwatts() == 65
+}
+
+// README.md gives this limit. In light, with both buses asleep, the board would draw 22uW.
+test "a tall tree can miss a state between the cheapest and the quickest" {
+  napper = Device { ..sensor(DeviceId(1), 3500us), states: [state(150, 1, 1, 0)] + sensor().states }
+  expect at_rest([Device { ..bus(), microwatts: 100 }, bus(DeviceId(0)), napper]).microwatts()
+    == 107
 }
