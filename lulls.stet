@@ -144,13 +144,15 @@ fn Watch.timer(self, expected: Size) -> Int {
 
 // How many times `expect_more` can be called before the next request.
 pub spec fn Lulls.unexpected_count(self) -> Int {
-  claim result >= 0
+  claim 0 <= result <= @expected.size * (1 << 56) by {
+    sum_bounds(range_list(0, @watches.size), id => @unexpected_at(id), 0, 1 << 56)
+  }
 
   range_list(0, @watches.size).sum(id => @unexpected_at(id))
 }
 
 spec fn Lulls.unexpected_at(self, id: Int) -> Int {
-  claim result >= 0
+  claim 0 <= result <= 1 << 56
 
   if 0 <= id < @watches.size { @watches[id].suited_lulls.size - @expected[id] } else { 0 }
 }

@@ -56,7 +56,7 @@ pub spec fn Scheduler.unrest(self, first: Int) -> Int {
 }
 
 pub spec fn Scheduler.reviews_left(self) -> Int {
-  claim result >= 0
+  claim 0 <= result <= @tree.size() * (1 << 57) + 1
 
   2 * @lulls.unexpected_count() + Int(@needs_review)
 }

@@ -136,7 +136,6 @@ pub fn Scheduler.advance(edit self, until: Span) -> Int? {
   proved require until >= @now and @is_up_to_date()
   claim @is_up_to_date() and has_same_limits(self, old self) and old @now <= @now <= until
   claim every id in 0..@tree.size() { is_left_alone(old self, self, id) }
-  claim terminates
   claim is_no_further_from_rest(old self, self)
   claim if result is some(id) { 0 <= id < @has_requests.size }
   claim if result is some(id) { @is_due(id) } else { @now == until }
@@ -145,12 +144,17 @@ pub fn Scheduler.advance(edit self, until: Span) -> Int? {
     if result is none and @has_requests[id] { @free_at(id) > until.micros() }
   }
 
-  loop {
-    decreases (@reviews_left(), @unrest(0))
+  // Before something has to happen, each device can decide to go deeper just once, and each state
+  // of a bus can cause just one review. An importer's build needs to see that bound in the code.
+  var decisions_left = i128(@states.size + 1) * (1 << 58)
+  while decisions_left > 0 {
+    invariant @reviews_left() + @unheld_count() < decisions_left
     invariant is_no_further_from_rest(old self, self)
 
     // Neither the clock nor a decision puts off any device's work.
     invariant every id in 0..@tree.size() { keeps_promise(old self, self, id) }
+
+    decisions_left -= 1
 
     // All the lulls that are due together share one review.
     next_step = if @needs_review {
@@ -190,6 +194,8 @@ pub fn Scheduler.advance(edit self, until: Span) -> Int? {
     if not is_for_deeper_sleep { return id }
     @begin_deepening(id)
   }
+
+  never
 }
 
 // A lull has gone on for long enough to suit one more of a bus's states.
@@ -211,6 +217,14 @@ fn Scheduler.review(edit self) {
   claim has_only_decided(old self, self) and @reviews_left() < (old self).reviews_left()
   claim every id in 0..@tree.size() { keeps_promise(old self, self, id) } by {
     pause_keeps_times(old self, self)
+  }
+
+  claim @unheld_count() <= (old self).unheld_count() by {
+    sum_le(
+      range_list(0, @tree.size()),
+      it => Int(not @tree.is_held(it)),
+      it => Int(not (old @tree).is_held(it)),
+    )
   }
 
   @needs_review = false
@@ -262,11 +276,19 @@ fn Scheduler.begin_deepening(edit self, id: Int) {
   proved require @tree.phase(id) == :asleep and not @tree.must_wake(id)
   claim @is_up_to_date() and has_same_limits(self, old self)
   claim every other in 0..@tree.size() { is_left_alone(old self, self, other) }
+  claim @unheld_count() < (old self).unheld_count()
   claim @unrest(0) < (old self).unrest(0) by { progress_lowers_unrest(old self, self, id, 0) }
   claim every other in 0..@tree.size() { keeps_promise(old self, self, other) }
 
+  spec before = @tree
   @governors[id].begin_deepening()
   highest = @tree.hold(id, true)
+  proof sum_differs_at(
+    range_list(0, @tree.size()),
+    id,
+    it => Int(not before.is_held(it)),
+    it => Int(not @tree.is_held(it)),
+  )
   @reschedule_up(id, highest)
 }
 
@@ -514,6 +536,12 @@ pub spec fn Scheduler.is_under_way(self, id: Int) -> Bool {
   @tree.phase(id) is :busy | :entering | :waking
 }
 
+spec fn Scheduler.unheld_count(self) -> Int {
+  claim 0 <= result <= @tree.size()
+
+  range_list(0, @tree.size()).sum(id => Int(not @tree.is_held(id)))
+}
+
 pub spec fn has_same_limits(a: Scheduler, b: Scheduler) -> Bool {
   a.tree.size() == b.tree.size()
     and every id in 0..a.tree.size() { a.tree.limit(id) == b.tree.limit(id) }
@@ -536,9 +564,9 @@ pub spec fn is_left_alone(before: Scheduler, after: Scheduler, id: Int) -> Bool 
 
 // Plans may have changed, but no device has done anything.
 spec fn has_only_decided(before: Scheduler, after: Scheduler) -> Bool {
-  after.is_up_to_date()
-    and has_same_limits(before, after)
-    and every id in 0..after.tree.size() { is_left_alone(before, after, id) }
+  after.is_up_to_date() and has_same_limits(before, after) and every id in 0..after.tree.size() {
+    is_left_alone(before, after, id) and (after.tree.is_held(id) or not before.tree.is_held(id))
+  }
 }
 
 // One device has moved on to its next phase, and the others have done nothing.
