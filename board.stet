@@ -70,6 +70,12 @@ pub fn Board.add(edit self, take device: Device) -> DeviceId fails BadDevice {
   DeviceId(@devices.size - 1)
 }
 
+internal fn Board.bus_of(self, id: Size) -> Size? {
+  require id < @devices.size
+
+  Size(Int(try @devices[id].bus))
+}
+
 // The claims are written in terms of these definitions, which are never compiled.
 
 pub spec fn Board.bus(self, id: Int) -> Int? {

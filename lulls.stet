@@ -51,7 +51,7 @@ pub fn Lulls.new(board: Board) -> Lulls {
   costs = policy.bus_costs(board)
   var watches = List.filled_by(count, id => {
     timeout = policy.shortest_timeout(board.devices[id], costs[id])
-    Watch { bus: board.devices[id].bus.map(bus => Size(Int(bus))), timeout, quiet_from: timeout }
+    Watch { bus: board.bus_of(id), timeout, quiet_from: timeout }
   })
 
   var timers = MinTree.filled(count, no_timer)
@@ -111,8 +111,9 @@ pub fn Lulls.expect_more(edit self) -> Size {
 
   proof min_tree.empty_row_has_no_smallest(@timers)
   id = @timers.first_smallest()
-  @expected[id] += 1
-  @timers.set(id, @watches[id].timer(@expected[id]))
+  expected = Size(@expected[id] + 1)
+  @expected[id] = expected
+  @timers.set(id, @watches[id].timer(expected))
   id
 }
 

@@ -28,17 +28,17 @@ pub data Offer { state: Size?, below: Ask, microwatts: Draw, room: Room }
 data State { microwatts: u32, choice: Choice }
 
 // A draw for each device on a bus.
-type Tally { draws: List<Draw>, total: i128 }
-  claim @total == @draws.sum() and 0 <= @total <= @draws.size * most_microwatts
+type Tally { draws: List<Draw>, total: i128 where 0 <= it <= 1 << 118 }
+  claim @total == @draws.sum()
 
 fn Tally.new(size: Size) -> Tally { Tally { draws: List.filled(size, Draw(0)), total: 0 } }
 
 fn Tally.set(edit self, slot: Size, draw: Draw) {
   proved require slot < @draws.size
 
-  @total += draw - @draws[slot]
-  @draws[slot] = draw
+  total = @total - replace(edit @draws[slot], draw) + draw
   proof sum_bounds(@draws, it => it, 0, most_microwatts)
+  @total = total
 }
 
 fn Tally.plus(self, microwatts: u32) -> Draw { Int(min(@total + microwatts, most_microwatts)) }
@@ -77,8 +77,11 @@ pub fn Offers.new(device: Device, limit: Int, child_count: Size) -> Offers {
   proved require device.has_ordered_states()
   claim result.child_count == child_count
 
-  states = policy.choices_when_on(device)
-    .map(choice => State { microwatts: device.states[choice.state].microwatts, choice })
+  choices = policy.choices_when_on(device)
+  var states = List<State>()
+  for index, it in device.states {
+    states.push(State { microwatts: it.microwatts, choice: choices[index] })
+  }
 
   var asks = List<Ask>()
   if child_count > 0 {

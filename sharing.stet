@@ -72,7 +72,7 @@ pub fn Sharing.new(board: Board) -> Sharing {
   nodes = List.filled_by(count, id => {
     device = board.devices[id]
     Node {
-      bus: device.bus.map(bus => Size(Int(bus))),
+      bus: board.bus_of(id),
       slot: slots[id],
       children: children[id],
       child_buses: children[id].filter(child => not children[child].is_empty()),
