@@ -60,6 +60,12 @@ test "a rest that just outlasts the timeout costs no more than staying on" {
   expect cost_after(radio(), gaps, gaps) <= gaps.sum(gap => gap.micros()) * 1000
 }
 
+// README.md gives this limit.
+test "the rests between much longer bursts are left to the timeout" {
+  gaps = bursts(5, 2048, 10_001us, () => 1us)
+  expect 100 * cost_after(radio(), gaps, gaps) / (gaps.sum(gap => gap.micros()) * 1000) == 182
+}
+
 test "a very old habit is given up promptly" {
   expect cost_after(radio(), List.filled(100_000, 20ms), List.filled(500, 2ms))
     <= 15 * millijoule / 10

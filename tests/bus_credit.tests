@@ -77,6 +77,17 @@ test "a sensor has its limit to itself while the bus is busy, and then shares it
   }
 }
 
+// Going deep would take 1,000s to repay, and each burst is over in 50ms.
+test "an idle sensor doesn't go deep and back for each of another device's bursts" {
+  dear = Device { ..sensor(), states: [sensor().states[0], state(2, 100, 1800, 10_000_000)] }
+  loads = List.filled_by(5, burst => {
+    from: Span = 1h + burst * 10s
+    Load { id: 2, period: 25us, service_time: 0s, from, to: from + 50ms }
+  })
+
+  expect report_of([bus(), dear, frugal()], loads, 2h).devices[1].sleeps == 1
+}
+
 // README.md gives this as a wrong guess.
 test "a rare lull is enough to make it pay in every gap" {
   other = Load { id: 2, period: 1s, service_time: 990ms }
