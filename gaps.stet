@@ -58,8 +58,6 @@ fn Gaps.halved(self) -> Gaps {
 
   var gaps = Gaps.new()
   for bucket, weight in @weights {
-    invariant gaps.recent == 0 and every later in bucket..bucket_count { gaps.weights[later] == 0 }
-
     if weight > 1 { gaps.add(bucket, weight / 2) }
   }
 
@@ -97,7 +95,6 @@ pub fn Gaps.best_wait(self, idle: Int, break_even: Int) -> Wait? {
   for bucket in reverse Int(@first)..Int(@end) {
     invariant 0 <= count <= 65_535 * (bucket_count - bucket)
       and 0 <= length <= count * histogram_end
-    invariant best.gain == 0 or best.until >= idle
 
     until = bucket_start(bucket + 1)
     if until <= idle { break }

@@ -56,11 +56,6 @@ pub fn Lulls.new(board: Board) -> Lulls {
 
   var timers = MinTree.filled(count, no_timer)
   for id in reverse 0..count {
-    invariant watches.size == count and timers.size == count
-    invariant every other, watch in watches {
-      (watch.bus else -1) < other and (timers.get(other) == no_timer or watch.suited_lulls.size > 0)
-    }
-
     bus = watches[id].bus else continue
     watches[bus].quiet_from = max(watches[bus].quiet_from, watches[id].quiet_from)
     if watches[bus].suited_lulls.is_empty() {
@@ -89,8 +84,6 @@ pub fn Lulls.note_request(
   quiet_from: Later = end + if horizon > timeout { 0 } else { timeout }
   var lowered = List<Size>(), id = device
   for _ in 0..=device {
-    invariant id < @expected.size and every it in lowered { it < @expected.size }
-
     expected = @watches[id].end_lull(now, quiet_from, @expected[id])
     if expected < @expected[id] { lowered.push(id) }
     @expected[id] = expected

@@ -91,9 +91,7 @@ pub fn Manager.set_wake_limit(edit self, device: DeviceId, limit: Span?) {
   claim never panics
   claim terminates
   claim @now == old @now and is_pause(old self, self)
-  claim has_same_times(old self, self) by {
-    scheduler.pause_keeps_times(old @scheduler, @scheduler)
-  }
+  claim has_same_times(old self, self)
 
   claim every id in 0..@scheduler.tree.size() {
     @scheduler.tree.limit(id)

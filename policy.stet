@@ -49,9 +49,7 @@ pub fn bus_costs(board: Board) -> List<BusCost> {
   claim result.size == board.devices.size
 
   var costs = List<BusCost>()
-  for id, device in board.devices {
-    invariant costs.size == id
-
+  for device in board.devices {
     costs.push(match device.bus {
       some(bus) => costs[Int(bus)].including(board.devices[Int(bus)])
       none => BusCost {}

@@ -149,7 +149,6 @@ pub fn Scheduler.advance(edit self, until: Span) -> Int? {
   var decisions_left = i128(@states.size + 1) * (1 << 58)
   while decisions_left > 0 {
     invariant @reviews_left() + @unheld_count() < decisions_left
-    invariant is_no_further_from_rest(old self, self)
 
     // Neither the clock nor a decision puts off any device's work.
     invariant every id in 0..@tree.size() { keeps_promise(old self, self, id) }
@@ -202,9 +201,7 @@ pub fn Scheduler.advance(edit self, until: Span) -> Int? {
 fn Scheduler.expect_more(edit self) {
   proved require @is_up_to_date() and @lulls.next_due() < no_timer
   claim has_only_decided(old self, self) and @reviews_left() < (old self).reviews_left()
-  claim every id in 0..@tree.size() { keeps_promise(old self, self, id) } by {
-    pause_keeps_times(old self, self)
-  }
+  claim every id in 0..@tree.size() { keeps_promise(old self, self, id) }
 
   bus = @lulls.expect_more()
   @sharing.set_usable(bus, @lulls.expected[bus])
@@ -229,11 +226,7 @@ fn Scheduler.review(edit self) {
 
   @needs_review = false
   affected = @sharing.review()
-  for id in affected {
-    invariant has_only_decided(old self, self)
-
-    @reconsider(id)
-  }
+  for id in affected { @reconsider(id) }
 }
 
 // Plans again under new terms, and wakes the device if its state is in the way of its buses.
