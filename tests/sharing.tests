@@ -65,6 +65,17 @@ test "a tighter limit leaves alone a better arrangement that it could no longer 
   expect rig.microwatts() == 16
 }
 
+test "a device waits to go deeper while its bus couldn't get back to sleep" {
+  quick = Device { ..sensor(), states: sensor().states[..deep] }
+  var rig = Rig.new(board_of([bus(), quick, sensor(wake_limit: none)]))
+  rig.wait(100ms)
+  for (limit, microwatts) in [(1600us, 29), (2ms, 19)] {
+    rig.set_limit(1, limit)
+    rig.settle()
+    expect rig.microwatts() == microwatts
+  }
+}
+
 test "a bus has to save more than all its sensors give up" {
   sensors = List.filled(5, sensor())
   expect at_rest([Device { ..bus(), microwatts: 55 }] + sensors).state(5) == deep
