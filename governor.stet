@@ -113,8 +113,8 @@ pub fn Governor.drop_plan(edit self) { @is_deepening = false }
 
 // How its latest plan, or its lack of one, depends on `leeway`.
 pub fn Governor.stake(self, asleep_in: Size?, has_plan: Bool, leeway: Leeway) -> Stake {
-  var stake = Stake {}
-  if leeway.budget > longest_limit { return stake }
+  var stake = Stake { will_move: has_plan and asleep_in is not none }
+  if leeway.budget > longest_limit and @refusals == 0 { return stake }
   for state, choice in @when_on {
     if choice.wake_time > leeway.budget { continue }
     room = leeway.budget - choice.wake_time

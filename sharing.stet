@@ -14,8 +14,8 @@ import ./tree
 data Terms { ask: Ask = :cheapest(no_room), room: Room = no_room, buses: BusCost = BusCost {} }
 
 // How a device's plans depend on its bus's terms. They leave `room`, and it has gone without a
-// state that would leave `refused`.
-pub data Stake { room: Room = any_room, refused: Room = no_room }
+// state that would leave `refused`. A sleeper `will_move` if it plans to wake and go deeper.
+pub data Stake { room: Room = any_room, refused: Room = no_room, will_move: Bool = false }
 
 // The stakes of a bus's devices are kept like this so that new terms only visit those that they
 // affect.
@@ -28,8 +28,9 @@ type Node {
   terms: Terms = Terms {},
   rooms: MinTree,
   negated_refusals: MinTree,
+  negated_moves: MinTree,
 }
-  claim @offers.child_count == @children.size
+  claim @offers.child_count == @children.size and @negated_moves.size == @children.size
   claim @rooms.size == @children.size and @negated_refusals.size == @children.size
 
 // A device is listed in `changed` by its negated id, so the lowest comes first, and in `unsettled`
@@ -79,6 +80,7 @@ pub fn Sharing.new(board: Board) -> Sharing {
       offers: Offers.new(device, tree.limit_micros(device.wake_limit), children[id].size),
       rooms: MinTree.filled(children[id].size, any_room),
       negated_refusals: MinTree.filled(children[id].size, -no_room),
+      negated_moves: MinTree.filled(children[id].size, 0),
     }
   })
 
@@ -126,6 +128,7 @@ pub fn Sharing.set_stake(edit self, id: Int, stake: Stake) {
   slot = @nodes[id].slot
   @nodes[bus].rooms.set(slot, stake.room)
   @nodes[bus].negated_refusals.set(slot, -stake.refused)
+  @nodes[bus].negated_moves.set(slot, -Int(stake.will_move))
 }
 
 // How much of its budget the device may use.
@@ -208,11 +211,16 @@ fn terms_under(above: Terms, bus: Offers) -> Terms {
 }
 
 // Those that leave too little room, and those that could now have a state that they were refused.
+// If all have to stay as they are, it's those that plan not to.
 fn Node.upset_children(self) -> List<Size> {
   claim every id in result { @children.has(id) }
 
-  if @terms.ask == :stay { return [] }
-  slots = @rooms.slots_below(@terms.room) + @negated_refusals.slots_below(1 - max(@terms.room, 0))
+  slots = if @terms.ask == :stay {
+    @negated_moves.slots_below(0)
+  } else {
+    @rooms.slots_below(@terms.room) + @negated_refusals.slots_below(1 - max(@terms.room, 0))
+  }
+
   slots.map(slot => @children[slot])
 }
 
