@@ -115,10 +115,10 @@ Planning takes a bounded time for a given number of states, and a timer takes lo
 
 | Board | An event | A request, with its wakes and sleeps | The same, with a limit changed after each request |
 |-|-:|-:|-:|
-| 16 devices | 530 ns | 4.8 µs | 6.0 µs |
-| 1,000 devices | 700 ns | 9.4 µs | 10 µs |
-| 100,000 devices on one bus (260 MB) | 790 ns | 6.4 µs | 9.1 µs |
-| A chain of 1,000 buses | 630 ns | 93 µs | 290 µs |
+| 16 devices | 550 ns | 5.0 µs | 6.8 µs |
+| 1,000 devices | 720 ns | 9.6 µs | 11 µs |
+| 100,000 devices on one bus (270 MB) | 740 ns | 6.1 µs | 11 µs |
+| A chain of 1,000 buses | 620 ns | 92 µs | 310 µs |
 
 A request visits each bus above its device. So does a change of limit, and then it visits the buses under any whose share has changed, and just those devices whose plans that upsets.
 
