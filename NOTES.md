@@ -17,9 +17,16 @@ None.
    - One bus with devices directly on it draws no more than the best arrangement that the limits
      allow it to enter.
    - This holds after a limit is changed too, even if a device has to wake and enter a lighter state.
+   - It applies once the reservations that have an end are over. A device that's reserved with no end
+     counts as having no states, until I release it.
 6. The report tells me the energy that was really used, even if sleeping made it worse.
 7. No saving for a bus makes a request wait beyond my limit, or run without power, twice or out of
    order.
+8. From a reservation's ready time until it ends or I release it, its device and every bus above it
+   are on, whatever else I call.
+9. Nothing is woken for a reservation earlier than it has to be, or kept on for one that's over.
+10. No reservation or release makes a request wait beyond my limit, or run without power, twice or
+    out of order.
 
 ## Other rules
 - A gap is measured from when the device is free, with no setting for how requests arrive.
@@ -38,5 +45,14 @@ None.
 - A state's `nanojoules` are charged when its shutdown begins. The report's saving can be negative.
 - A shutdown comes after everything else that's due at the same time. But `next(until)` includes
   `until`, so a request that's submitted after it has returned none may find one just begun.
+- A wake that ends at a ready time is an event at that time. A request that's submitted before `next`
+  has returned that event counts as held, though it waits for no time.
+- A reservation that couldn't be ready before the clock runs out is refused, even if it has no end.
+- Before a reservation, a state that would just repay its cost is allowed, unless it would leave no
+  time asleep.
+- A gap before a reservation ends at the ready time. Once the wake has begun, it's learned even if
+  the reservation is then released.
+- Reservations that touch or overlap count as one request, for a bus's lulls. Requests at or below
+  the reserved device then count for nothing, and its neighbors' find the bus busy.
 - Time is counted in whole microseconds, up to about 36,000 years.
 - A report's counts stop at the largest Int, and its energies at about 10^25 joules.
