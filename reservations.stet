@@ -1,0 +1,132 @@
+// The reservations that are outstanding, and when each device's next begins or ends. It knows
+// nothing of power. Times are in microseconds.
+
+import ./agenda { Agenda }
+import ./board { DeviceId, Span }
+import ./min_tree { MinTree }
+
+const no_time = Int.max_value()
+
+// The handle of a reservation. It only means something to the manager that gave it out.
+pub type Reservation {
+  pub readonly device: DeviceId,
+  // The device and every bus above it are on from this time.
+  pub readonly ready_at: Span,
+  pub readonly end: Span?,
+  // This tells apart reservations that are otherwise alike.
+  serial: u64,
+}
+
+pub Reservation is Equal
+
+// Whether any of a device's reservations has begun.
+pub type Status = free | reserved
+
+// One device's reservations.
+type Book {
+  by_ready: Agenda<Reservation> = Agenda.new(),
+  by_end: Agenda<Reservation> = Agenda.new(),
+  status: Status = :free,
+}
+
+pub type Reservations { books: List<Book>, timers: MinTree, serial: u64 = 0 }
+  claim @timers.size == @books.size
+  claim every id, book in @books { @timers.get(id) == book.next_due() }
+  claim every method { @size() == (old self).size() }
+
+pub fn Reservations.new(device_count: Size) -> Reservations {
+  claim result.size() == device_count
+
+  Reservations {
+    books: List.filled(device_count, Book {}),
+    timers: MinTree.filled(device_count, no_time),
+  }
+}
+
+pub fn Reservations.add(edit self, id: Int, ready_at: Span, end: Span?) -> Reservation {
+  proved require 0 <= id < @size()
+
+  reservation = Reservation { device: DeviceId(id), ready_at, end, serial: @serial }
+  @serial = @serial +% 1  // It would take centuries to come round again.
+  @books[id].add(reservation)
+  @timers.set(id, @books[id].next_due())
+  reservation
+}
+
+pub fn Reservations.has(self, reservation: Reservation) -> Bool {
+  proved require Int(reservation.device) < @size()
+
+  @books[Int(reservation.device)].by_ready.times.has(reservation)
+}
+
+pub fn Reservations.remove(edit self, reservation: Reservation, now: Span) {
+  proved require Int(reservation.device) < @size()
+
+  id = Int(reservation.device)
+  @books[id].remove(reservation, now)
+  @timers.set(id, @books[id].next_due())
+}
+
+// The earliest ready time of the device's reservations, or the largest Int if it has none. It's in
+// the past while one is in force.
+pub fn Reservations.first_ready(self, id: Int) -> Int {
+  proved require 0 <= id < @size()
+
+  @books[id].by_ready.earliest()
+}
+
+pub fn Reservations.status(self, id: Int) -> Status {
+  proved require 0 <= id < @size()
+
+  @books[id].status
+}
+
+// When a reservation will next end or a status change, or the largest Int if neither will.
+pub fn Reservations.next_due(self) -> Int { @timers.smallest() }
+
+pub fn Reservations.due_device(self) -> Size {
+  proved require @next_due() < no_time
+
+  proof min_tree.empty_row_has_no_smallest(@timers)
+  @timers.first_smallest()
+}
+
+// Makes one change that's due.
+pub fn Reservations.step(edit self, id: Int, now: Span) {
+  proved require 0 <= id < @size()
+
+  @books[id].step(now)
+  @timers.set(id, @books[id].next_due())
+}
+
+fn Book.add(edit self, reservation: Reservation) {
+  @by_ready.add(reservation, reservation.ready_at.micros())
+  if reservation.end is some(end) { @by_end.add(reservation, end.micros()) }
+}
+
+fn Book.remove(edit self, reservation: Reservation, now: Span) {
+  @by_ready.remove(reservation)
+  @by_end.remove(reservation)
+  if @by_ready.earliest() > now.micros() { @status = :free }
+}
+
+fn Book.next_due(self) -> Int {
+  change = match @status {
+    :free => @by_ready.earliest()
+    :reserved => no_time
+  }
+
+  min(change, @by_end.earliest())
+}
+
+fn Book.step(edit self, now: Span) {
+  if @by_end.earliest() <= now.micros() {
+    @remove(@by_end.first(), now)
+  } else {
+    @status = :reserved
+  }
+}
+
+// The claims are written in terms of these definitions, which are never compiled.
+
+pub spec fn Reservations.size(self) -> Int { @books.size }
