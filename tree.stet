@@ -5,12 +5,17 @@
 // wake, and its *allowance* is what's left of that for its bus. A bus's budget is never more than
 // its smallest allowance. The allowance of a device that's needed or isn't fully asleep is
 // negative, so no state fits its bus's budget, and if that bus is asleep then it's needed too.
+//
+// Reservations go up the tree in the same way. A device's *deadline* is when it has to be on, and a
+// sleeper's *alarm* is when it has to begin to wake for that. A bus's deadline is never later than
+// its earliest alarm.
 
 import ./board { Board, Span }
 import ./min_tree { MinTree }
 
 // Times and budgets are in microseconds.
 const needed_now = -1
+pub const no_deadline = Int.max_value()
 
 pub type Phase = on | busy | entering | asleep | waking
 
@@ -23,6 +28,8 @@ type Node {
   is_held: Bool = false,
   children: List<Int> = [],
   allowances: MinTree,
+  reserved_from: Int = no_deadline,
+  alarms: MinTree,
 }
 
 pub type Tree { pub readonly board: ProofOnly<Board>, nodes: List<Node> }
@@ -65,11 +72,13 @@ pub fn Tree.new(board: Board) -> Tree {
     }
 
     limit = limit_micros(device.wake_limit)
-    nodes.push(Node { bus, slot, limit, allowances: MinTree.filled(0, needed_now) })
+    empty = MinTree.filled(0, needed_now)
+    nodes.push(Node { bus, slot, limit, allowances: empty, alarms: empty })
   }
 
   for edit node in nodes {
     node.allowances = MinTree.filled(node.children.size, needed_now)
+    node.alarms = MinTree.filled(node.children.size, no_deadline)
   }
 
   Tree { board: proof_only(board), nodes }
@@ -107,6 +116,20 @@ pub fn Tree.budget(self, id: Int) -> Int {
   proved require 0 <= id < @size()
 
   @nodes[id].budget()
+}
+
+// When the device has to be on, for its own reservations and those of the sleepers below it.
+pub fn Tree.deadline(self, id: Int) -> Int {
+  proved require 0 <= id < @size()
+
+  @nodes[id].deadline()
+}
+
+// When the device has to begin to wake, if it's asleep and isn't needed yet.
+pub fn Tree.alarm(self, id: Int) -> Int {
+  proved require 0 <= id < @size()
+
+  @nodes[id].alarm()
 }
 
 // Whether a device just below this one is awake, or is waiting to wake.
@@ -224,6 +247,14 @@ pub fn Tree.set_limit(edit self, id: Int, limit: Span?) -> Int {
   pass_up(edit @nodes, id, @board)
 }
 
+// Returns the highest device whose deadline may have changed.
+pub fn Tree.reserve_from(edit self, id: Int, time: Int) -> Int {
+  proved require 0 <= id < @size()
+
+  @nodes[id].reserved_from = time
+  pass_up(edit @nodes, id, @board)
+}
+
 fn Node.budget(self) -> Int {
   if @is_held { needed_now } else { min(@limit, @allowances.smallest()) }
 }
@@ -233,12 +264,22 @@ fn Node.allowance(self) -> Int {
   if @phase == :asleep and @wake_time <= budget { budget - @wake_time } else { needed_now }
 }
 
-// Gives a changed device's allowance to its bus, and so on up for as long as it makes a difference.
-// Returns the last device that it reached.
+fn Node.deadline(self) -> Int { min(@reserved_from, @alarms.smallest()) }
+
+fn Node.alarm(self) -> Int {
+  deadline = @deadline()
+  if deadline == no_deadline or @allowance() < 0 { return no_deadline }
+  max(deadline, @wake_time) - @wake_time
+}
+
+// Gives a changed device's allowance and alarm to its bus, and so on up for as long as it makes a
+// difference. Returns the last device that it reached.
 fn pass_up(edit nodes: List<Node>, changed: Int, shape: ProofOnly<Board>) -> Int {
   proved require 0 <= changed < nodes.size
   proved require every id, node in nodes {
-    node.bus == shape.bus(id) and node.allowances.size == node.children.size
+    node.bus == shape.bus(id)
+      and node.allowances.size == node.children.size
+      and node.alarms.size == node.children.size
   }
 
   proved require every id in 0..nodes.size {
@@ -271,8 +312,13 @@ fn pass_up(edit nodes: List<Node>, changed: Int, shape: ProofOnly<Board>) -> Int
     proof board.its_bus_is_above(shape, id, changed)
     slot = nodes[id].slot
     allowance = nodes[id].allowance()
-    if nodes[bus].allowances.get(slot) == allowance { break }
+    alarm = nodes[id].alarm()
+    if nodes[bus].allowances.get(slot) == allowance and nodes[bus].alarms.get(slot) == alarm {
+      break
+    }
+
     nodes[bus].allowances.set(slot, allowance)
+    nodes[bus].alarms.set(slot, alarm)
     id = bus
   }
 
@@ -353,13 +399,17 @@ spec fn has_own_children(nodes: [Node], id: Int) -> Bool {
 }
 
 spec fn knows_its_children(nodes: [Node], id: Int) -> Bool {
-  has_own_children(nodes, id) and nodes[id].allowances.size == nodes[id].children.size
+  has_own_children(nodes, id)
+    and nodes[id].allowances.size == nodes[id].children.size
+    and nodes[id].alarms.size == nodes[id].children.size
 }
 
 spec fn is_passed_up(nodes: [Node], id: Int) -> Bool {
   if nodes[id].bus is some(bus) {
     nodes[id].slot < nodes[bus].allowances.size
       and nodes[bus].allowances.get(nodes[id].slot) == nodes[id].allowance()
+      and nodes[id].slot < nodes[bus].alarms.size
+      and nodes[bus].alarms.get(nodes[id].slot) == nodes[id].alarm()
   }
 }
 
@@ -372,6 +422,8 @@ spec fn is_same_device(a: Node, b: Node) -> Bool {
     and a.is_held == b.is_held
     and identical(a.children, b.children)
     and a.allowances.size == b.allowances.size
+    and a.alarms.size == b.alarms.size
+    and a.reserved_from == b.reserved_from
 }
 
 pub proof fn room_is_least(tree: Tree) {

@@ -73,3 +73,22 @@ test "only the children that are needed are listed" {
   expect tree.next_needed_child(hub, none) == pen
   expect tree.next_needed_child(hub, pen) == mouse and tree.next_needed_child(hub, mouse) is none
 }
+
+test "each sleeper's alarm leaves just the time to wake all the way down" {
+  var tree = sleeping_desk()
+  expect tree.reserve_from(mouse, 1000) == root
+  expect [root, hub, pen, mouse].map(id => tree.alarm(id)) == [940, 960, no_deadline, 990]
+
+  // The pen is needed later, but takes longer.
+  _ = tree.reserve_from(pen, 1010)
+  expect [root, hub, pen, mouse].map(id => tree.alarm(id)) == [910, 930, 960, 990]
+  _ = tree.reserve_from(pen, no_deadline)
+  expect tree.alarm(root) == 940
+}
+
+test "a bus hears of a reservation when its device falls asleep" {
+  var tree = desk()
+  expect tree.reserve_from(pen, 1000) == pen
+  tree.sleep(pen, 50us)
+  expect tree.deadline(hub) == 950
+}
