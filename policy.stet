@@ -31,10 +31,17 @@ pub data Choice {
 
 // A state's latency has to fit the device's budget, and its wake time has to fit the share of that
 // which its buses don't need. `buses` are those that are expected to sleep if the device does.
-pub data Leeway { budget: Int, wake_time: Int, buses: BusCost = BusCost {} }
+// `time_left` is how long it has until it must be on for a reservation.
+pub data Leeway { budget: Int, wake_time: Int, buses: BusCost = BusCost {}, time_left: Int? = none }
 
 pub fn Leeway.allows(self, choice: Choice) -> Bool {
   choice.latency <= @budget and choice.wake_time <= @wake_time
+}
+
+// Whether a state that's entered after `wait` would repay its cost, and be over, in the time left.
+pub fn Leeway.has_time_for(self, choice: Choice, wait: Int) -> Bool {
+  time = i128(@time_left else return true) - wait
+  choice.latency < time and choice.repaid_after(@buses) <= time
 }
 
 // `after` counts from the start of the idle gap.
@@ -173,7 +180,7 @@ fn Choice.soonest_repaid(self, buses: BusCost) -> Time {
 }
 
 // Plans the rest of a gap that has lasted for `idle`, where `onward` has the choices that each
-// state would leave. Returns none if no choice is allowed.
+// state would leave. Returns none if no choice is allowed, or there's no time for any.
 pub fn plan(
   choices: [Choice],
   onward: [List<Choice>],
@@ -182,9 +189,16 @@ pub fn plan(
   leeway: Leeway,
 ) -> Plan? {
   proved require every choice in choices { choice.state < onward.size }
-  claim (result is none) == choices.all(choice => not leeway.allows(choice))
+  claim if leeway.time_left is none {
+    (result is none) == choices.all(choice => not leeway.allows(choice))
+  }
+
   claim if result is some(chosen) {
-    choices.any(choice => choice.state == chosen.state and leeway.allows(choice))
+    choices.any(
+      choice => choice.state == chosen.state
+        and leeway.allows(choice)
+        and leeway.has_time_for(choice, chosen.after - idle)
+    )
   }
 
   claim if result is some(chosen) { chosen.after >= idle }
@@ -214,6 +228,7 @@ fn plan_from_history(
     is_joint = bus_break_even + choice.latency < choice.break_even
     counted = if is_joint { choice.along_with(leeway.buses) } else { choice }
     wait = gaps.best_wait(idle, counted.break_even) else continue
+    if not leeway.has_time_for(choice, wait.until - idle) { continue }
     var saving =
       counted.saving(wait) + best_saving_of(onward[choice.state], gaps, wait.until, leeway)
 
@@ -258,6 +273,10 @@ fn Choice.along_with(self, buses: BusCost) -> Choice {
   }
 }
 
+fn Choice.repaid_after(self, buses: BusCost) -> Time {
+  min(@break_even, @along_with(buses).break_even)
+}
+
 fn Choice.saving(self, wait: Wait) -> i128 { wait.gain * @microwatts_saved }
 
 // History gives no reason to sleep, but this gap may be the one that never ends. Once it has
@@ -267,7 +286,8 @@ fn plan_by_timeout(choices: [Choice], gaps: Gaps, idle: Time, leeway: Leeway) ->
   earliest = max(idle, gaps.horizon())
   var best: Plan? = none
   for choice in choices {
-    after = max(earliest, min(choice.break_even, choice.along_with(leeway.buses).break_even))
+    after = max(earliest, choice.repaid_after(leeway.buses))
+    if not leeway.has_time_for(choice, after - idle) { continue }
     if leeway.allows(choice) and after <= (best?.after else after) {
       best = Plan { state: choice.state, after }
     }

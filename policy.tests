@@ -25,11 +25,12 @@ fn plan_after(
   idle: Int = 0,
   budget: Int = no_limit,
   wake_time: Int = no_limit,
+  time_left: Int? = none,
 ) -> Plan? {
   var gaps = Gaps.new()
   for length in lengths { gaps.record(length) }
   onward = List.filled_by(2, state => choices_when_asleep(radio(), state, BusCost {}))
-  plan(choices_when_on(radio()), onward, gaps, idle, Leeway { budget, wake_time })
+  plan(choices_when_on(radio()), onward, gaps, idle, Leeway { budget, wake_time, time_left })
 }
 
 expect choices_when_on(radio()).map(choice => choice.break_even) == [20, 1200]
@@ -67,6 +68,19 @@ test "a state has to fit the budget, with its entry time" {
 test "its wake has to leave room for the buses" {
   expect plan_after([5000], wake_time: 150) == Plan { state: off, after: 0 }
   expect plan_after([5000], wake_time: 149) == Plan { state: nap, after: 0 }
+}
+
+test "a state has to repay in the time that's left" {
+  expect plan_after([5000], time_left: 1200) == Plan { state: off, after: 0 }
+  expect plan_after([5000], time_left: 1199) == Plan { state: nap, after: 0 }
+  expect plan_after([5000], time_left: 21) == Plan { state: nap, after: 0 }
+  expect plan_after([5000], time_left: 20) is none
+}
+
+test "the wait for a timeout comes out of the time that's left" {
+  expect plan_after([], time_left: 41) == Plan { state: nap, after: 20 }
+  expect plan_after([], time_left: 40) is none
+  expect plan_after([], idle: 10, time_left: 31) == Plan { state: nap, after: 20 }
 }
 
 test "with no history, it waits until a state would have repaid" {
