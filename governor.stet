@@ -3,7 +3,7 @@
 
 import ./board { Board, Device }
 import ./gaps { Gaps }
-import ./policy { BusCost, Choice, Leeway }
+import ./policy { BusCost, Choice, Leeway, Time }
 import ./sharing { Stake }
 
 // A time on the manager's clock.
@@ -26,6 +26,8 @@ pub type Governor {
   // How many states it's going without for its buses' sake, and when it last got one back.
   refusals: Size = 0,
   relieved_at: Now = 0,
+  // The longest that its buses can take to come on.
+  bus_delay: Time,
   when_on: List<Choice>,
   when_asleep: List<List<Choice>>,  // For each state.
 }
@@ -45,16 +47,18 @@ pub fn for_board(board: Board) -> List<Governor> {
   }
 
   costs = policy.bus_costs(board)
-  List.filled_by(board.devices.size, id => Governor.new(board.devices[id], costs[id]))
+  delays = policy.bus_delays(board)
+  List.filled_by(board.devices.size, id => Governor.new(board.devices[id], costs[id], delays[id]))
 }
 
-fn Governor.new(device: Device, buses: BusCost) -> Governor {
+fn Governor.new(device: Device, buses: BusCost, bus_delay: Time) -> Governor {
   proved require device.has_ordered_states()
   claim identical(result.device, device) and result.is_no_later_than(0) and not result.is_deepening
 
   Governor {
     device: proof_only(device),
     gaps: Gaps.new(),
+    bus_delay,
     when_on: policy.choices_when_on(device),
     when_asleep: List.filled_by(
       device.states.size,
@@ -71,8 +75,16 @@ pub fn Governor.mark_needed(edit self, now: Now) {
   proved require @is_no_later_than(now)
   claim @is_no_later_than(now) and not @is_deepening
 
-  if @idle_since.take() is some(since) { @gaps.record(now - since) }
+  @end_gap(now)
   @is_deepening = false
+}
+
+// A device that's woken for a reservation knows beforehand when it will be needed.
+pub fn Governor.end_gap(edit self, end: Now) {
+  proved require @is_no_later_than(end)
+  claim @is_no_later_than(0)
+
+  if @idle_since.take() is some(since) { @gaps.record(end - since) }
 }
 
 // Plans for a device that's on and idle. Returns when it should enter `planned`, if ever.
@@ -86,8 +98,21 @@ pub fn Governor.plan_sleep(edit self, now: Now, leeway: Leeway) -> Due? {
   }
 
   // A new plan could pick the light state again, and the device would go round in circles.
-  if @is_deepening and @when_on[@planned].latency <= leeway.budget { return now }
+  if @is_deepening
+      and @when_on[@planned].latency <= leeway.budget
+      and @has_time_to_deepen(leeway.time_left) {
+    return now
+  }
+
   @replan(none, now, leeway)
+}
+
+// A reservation can be made while the device is waking to go deeper.
+pub fn Governor.has_time_to_deepen(self, time_left: Int?) -> Bool {
+  proved require @is_deepening
+
+  choice = @when_on[@planned]
+  (time_left else return true) >= max(choice.latency + 1, choice.break_even)
 }
 
 // Plans for a device that's asleep in `state`, in case the gap outlasts what that was chosen for.
@@ -98,8 +123,12 @@ pub fn Governor.plan_deepening(edit self, state: Size, now: Now, leeway: Leeway)
     and @has_planned(result, state + 1, now, leeway.budget)
     and not @is_deepening
 
+  // It can't enter the state until its buses and it have woken.
+  delay = @bus_delay + @when_on[state].wake_time
+  time_left = leeway.time_left.map(time => max(time, delay) - delay)
+
   // Its buses can sleep already, so a deeper state gains them nothing.
-  @replan(state, now, Leeway { ..leeway, buses: BusCost {} })
+  @replan(state, now, Leeway { ..leeway, buses: BusCost {}, time_left })
 }
 
 pub fn Governor.begin_deepening(edit self) {
@@ -150,10 +179,9 @@ fn Governor.replan(edit self, asleep_in: Size?, now: Now, leeway: Leeway) -> Due
   if asleep_in is none { return since + plan.after }
 
   // The buses may soon want their room back, so a move has to wait until it would have repaid.
-  max(
-    since + plan.after,
-    @relieved_at + (choices.first_where(it => it.state == plan.state)?.break_even else 0),
-  )
+  choice = try choices.first_where(it => it.state == plan.state)
+  due: Due = max(since + plan.after, @relieved_at + choice.break_even)
+  if leeway.has_time_for(choice, due - now) { due } else { none }
 }
 
 // The claims are written in terms of these definitions, which are never compiled.

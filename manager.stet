@@ -3,8 +3,11 @@
 
 import ./board { Board, DeviceId, Span }
 import ./meter { Report }
+import ./reservations { Reservation }
 import ./scheduler { Scheduler }
 import ./tree { Phase, Tree }
+
+const end_of_time = 1 << 60  // In microseconds.
 
 pub type Action<Request: Owned> =
   | start(Request)
@@ -15,6 +18,19 @@ pub type Action<Request: Owned> =
   | end_wake
 
 pub data Event<Request: Owned> { at: Span, device: DeviceId, action: Action<Request> }
+
+// A reservation is `never_ready` if the clock would run out first.
+pub type BadReservation = ends_too_soon(ready_at: Span) | never_ready
+
+BadReservation is Shown {
+  fn text(self) -> Text {
+    match self {
+      :ends_too_soon(ready_at) =>
+        "the reservation has to end after {ready_at}, when it would be ready"
+      :never_ready => "the clock would run out before the reservation was ready"
+    }
+  }
+}
 
 internal data Job<Request: Owned> { request: Request, service_time: Span }
 
@@ -99,6 +115,28 @@ pub fn Manager.set_wake_limit(edit self, device: DeviceId, limit: Span?) {
   }
 
   @scheduler.set_wake_limit(Int(device), limit)
+}
+
+// Has the device and every bus above it on from the result's `ready_at` until `end`, or until it's
+// released. That time is `start` or, if it's later, when a request submitted now would have power.
+// It fails, and changes nothing, if the reservation would be over by then.
+pub fn Manager.reserve(edit self, device: DeviceId, start: Span, end: Span? = none) -> Reservation
+    fails BadReservation {
+  require Int(device) < @board.devices.size, start >= @now
+
+  ready = max(start.micros(), @scheduler.soonest_on(Int(device)))
+  if ready > end_of_time { fail :never_ready }
+  ready_at = Int(ready) * 1us
+  if end is some(time) and time <= ready_at { fail :ends_too_soon(ready_at) }
+  @scheduler.reserve(Int(device), ready_at, end)
+}
+
+// Ends just this reservation, whether it has begun or not. A wake that's under way finishes, but no
+// more are begun for it. It does nothing if the reservation is already over.
+pub fn Manager.release(edit self, reservation: Reservation) {
+  require Int(reservation.device) < @board.devices.size
+
+  @scheduler.release(reservation)
 }
 
 // Moves the clock to the next event and returns it. If there's none up to and including `until`, it

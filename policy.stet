@@ -66,6 +66,24 @@ pub fn bus_costs(board: Board) -> List<BusCost> {
   costs
 }
 
+// For each device, the longest that the buses above it can take to come on.
+pub fn bus_delays(board: Board) -> List<Time> {
+  claim result.size == board.devices.size
+
+  var delays = List<Time>()
+  for device in board.devices {
+    delays.push(match device.bus {
+      some(bus) => {
+        slowest = board.devices[Int(bus)].states.map(latency).max() else 0
+        min(delays[Int(bus)] + slowest, too_long)
+      }
+      none => 0
+    })
+  }
+
+  delays
+}
+
 // The cost for the devices below `bus`, where self is the cost for `bus` itself.
 fn BusCost.including(self, bus: Device) -> BusCost {
   proved require bus.has_ordered_states()

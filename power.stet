@@ -8,6 +8,7 @@ must terminate
 import ./board
 import ./manager
 import ./meter
+import ./reservations
 
 pub type Picojoules = meter.Picojoules
 
@@ -21,6 +22,9 @@ pub type Span = board.Span
 pub type Action<Request: Owned> = manager.Action<Request>
 pub type Event<Request: Owned> = manager.Event<Request>
 pub type Manager<Request: Owned> = manager.Manager<Request>
+
+pub type BadReservation = manager.BadReservation
+pub type Reservation = reservations.Reservation
 
 pub type Report = meter.Report
 pub type Usage = meter.Usage

@@ -2,7 +2,7 @@
 // All that it knows of requests is whether a device has any, so its proofs hold for any type of
 // them.
 
-part progress, waits
+part progress, reserving, waits
 
 import ./board { Board, Device, Span }
 import ./governor { Due, Governor }
@@ -10,8 +10,10 @@ import ./lulls { Lulls }
 import ./meter { Meter, Report }
 import ./min_tree { MinTree }
 import ./offers { no_room }
+import ./policy { Leeway }
+import ./reservations { Reservation, Reservations }
 import ./sharing { Sharing, Stake }
-import ./tree { Tree }
+import ./tree { Tree, no_deadline }
 
 // A timer is twice its time in microseconds, plus 1 if it begins a shutdown. So a shutdown comes
 // after all else that's due at that time, any of which might call it off.
@@ -31,6 +33,7 @@ pub type Scheduler {
   meters: List<Meter>,
   lulls: Lulls,
   sharing: Sharing,
+  pub readonly reservations: Reservations,
   // Whether the limits have to be shared out afresh before the next event.
   needs_review: Bool = true,
   // Whether each device has a request that hasn't started.
@@ -91,6 +94,7 @@ pub fn Scheduler.new(board: Board) -> Scheduler {
     meters: List.filled(count, Meter.new()),
     lulls: Lulls.new(board),
     sharing: Sharing.new(board),
+    reservations: Reservations.new(count),
     has_requests: List.filled(count, false),
     states: List.filled(count, Size(0)),
   }
@@ -155,16 +159,17 @@ pub fn Scheduler.advance(edit self, until: Span) -> Int? {
 
     decisions_left -= 1
 
-    // All the lulls that are due together share one review.
+    // All the lulls and reservations that are due together share one review.
     next_step = if @needs_review {
       @now.micros()
     } else {
       min(@timers.smallest() / 2, until.micros())
     }
 
-    if @lulls.next_due() <= next_step {
-      if @lulls.next_due() > @now.micros() { @move_clock(@lulls.next_due() * 1us) }
-      @expect_more()
+    due = min(@lulls.next_due(), @reservations.next_due())
+    if due <= next_step {
+      if due > @now.micros() { @move_clock(due * 1us) }
+      if due == @lulls.next_due() { @expect_more() } else { @step_reservations() }
       continue
     }
 
@@ -185,13 +190,17 @@ pub fn Scheduler.advance(edit self, until: Span) -> Int? {
     }
 
     proof min_tree.empty_row_has_no_smallest(@timers)
-    if @timers.get(@latest) != @timers.smallest() { @latest = @timers.first_smallest() }
+
+    // A bus comes before its devices, so an alarm that waits its turn goes off with its bus on.
+    if @timers.get(@latest) != @timers.smallest() or @tree.alarm(@latest) != no_deadline {
+      @latest = @timers.first_smallest()
+    }
+
     @move_clock((@timers.smallest() / 2) * 1us)
     id = @latest
-    is_for_deeper_sleep =
-      not @has_requests[id] and @tree.phase(id) == :asleep and not @tree.must_wake(id)
-    if not is_for_deeper_sleep { return id }
-    @begin_deepening(id)
+    is_decision = not @has_requests[id] and @tree.phase(id) == :asleep and not @tree.must_wake(id)
+    if not is_decision { return id }
+    if @tree.alarm(id) <= @now.micros() { @wake_ahead(id) } else { @begin_deepening(id) }
   }
 
   never
@@ -441,7 +450,7 @@ fn Scheduler.reschedule_up(edit self, lowest: Int, highest: Int) {
   }
 }
 
-// Sets a device's timer afresh. Call it whenever its work, its budget or its bus has changed.
+// Sets a device's timer afresh. Call it whenever its work, budget, deadline or bus has changed.
 fn Scheduler.reschedule(edit self, id: Int) {
   proved require 0 <= id < @tree.size()
   claim @is_scheduled(id) and has_same_ends(old self, self) and has_same_ranks(old self, self, 0)
@@ -450,7 +459,7 @@ fn Scheduler.reschedule(edit self, id: Int) {
   }
 
   now = @now.micros()
-  is_needed = @has_work(id) or @tree.is_needed_below(id)
+  is_needed = @has_work(id) or @tree.is_needed_below(id) or @tree.deadline(id) <= now
   if is_needed { @governors[id].mark_needed(now) }
   @sharing.note_budget(id, @sleeping_in(id), @tree.budget(id))
 
@@ -460,7 +469,8 @@ fn Scheduler.reschedule(edit self, id: Int) {
     :on if is_needed => none
     :on => @plan(id).map(shutdown_timer_at)
     :asleep if @tree.must_wake(id) => if @tree.is_bus_powered(id) { timer_at(now) } else { none }
-    :asleep => @plan(id).map(timer_at)
+    :asleep if @tree.alarm(id) <= now => timer_at(now)
+    :asleep => (@plan(id) else Due.of(@tree.alarm(id))).map(timer_at)
   }
 
   @timers.set(id, timer else no_timer)
@@ -471,7 +481,7 @@ fn Scheduler.plan(edit self, id: Int) -> Due? {
   proved require 0 <= id < @tree.size()
 
   asleep_in = @sleeping_in(id)
-  leeway = @sharing.leeway(id, @tree.budget(id))
+  leeway = Leeway { ..@sharing.leeway(id, @tree.budget(id)), time_left: @time_left(id) }
   due = match asleep_in {
     none => @governors[id].plan_sleep(@now.micros(), leeway)
     some(state) => @governors[id].plan_deepening(state, @now.micros(), leeway)

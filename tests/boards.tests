@@ -34,3 +34,16 @@ pub fn sensor(above: DeviceId = DeviceId(0), wake_limit: Span? = 2ms) -> Device 
 pub fn lamp() -> Device {
   Device { name: "lamp", microwatts: 100, states: [], bus: DeviceId(0) }
 }
+
+pub fn gps() -> Device {
+  Device {
+    name: "gps",
+    microwatts: 30_000,
+    states: [state(10, 5000, 300_000, 600_000)],
+    bus: DeviceId(0),
+  }
+}
+
+pub fn radio() -> Device {
+  Device { name: "radio", microwatts: 1000, states: [state(1, 100, 2000, 100)], bus: DeviceId(0) }
+}

@@ -1,0 +1,180 @@
+// Stories of devices that are reserved.
+import power { BadReservation, Device, DeviceId, Manager, Span }
+import ./boards { board_of, millijoule, run, state }
+
+const bus = DeviceId(0)
+const gps = DeviceId(1)
+
+fn manager_of(devices: [Device]) -> Manager<Int> { Manager<Int>.new(board_of(devices)) }
+
+fn gps_on_bus(at: Span = 0s) -> Manager<Int> {
+  var manager = manager_of([boards.bus(), boards.gps()])
+  run(edit manager, at)
+  manager
+}
+
+fn story(edit manager: Manager<Int>, until: Span) -> List<Text> {
+  var lines = List<Text>()
+  while manager.next(until) is some(event) {
+    what = match event.action {
+      :start(_) => "starts"
+      :finish => "finishes"
+      :begin_sleep(index) => "enters {index}"
+      :end_sleep => "is asleep"
+      :begin_wake => "wakes"
+      :end_wake => "is on"
+    }
+
+    lines.push("{event.at} {manager.board.devices[Int(event.device)].name} {what}")
+  }
+
+  lines
+}
+
+fn wakes(edit manager: Manager<Int>, until: Span) -> List<Text> {
+  story(edit manager, until).filter(line => line.ends_with("wakes"))
+}
+
+fn reserve_every_ten_seconds(edit manager: Manager<Int>, device: DeviceId) {
+  for turn in 1..=100 {
+    expect manager.reserve(device, turn * 10s, turn * 10s + 20ms).ready_at == turn * 10s
+  }
+}
+
+test "a periodic GPS never waits, and uses no more for that" {
+  var manager = gps_on_bus()
+  reserve_every_ten_seconds(edit manager, gps)
+  expect wakes(edit manager, 10s) == ["9.6985s bus wakes", "9.7s gps wakes"]
+  for turn in 1..=100 {
+    run(edit manager, turn * 10s)
+    manager.submit(gps, turn, 20ms)
+    expect story(edit manager, turn * 10s) == ["{turn * 10s} gps starts"]
+  }
+
+  run(edit manager, 1005s)
+  report = manager.report()
+  expect report.devices[1].held_requests == 0 and report.picojoules() <= 1230 * millijoule
+}
+
+test "a reservation from now is ready when a request would have power" {
+  var manager = gps_on_bus(at: 10s)
+  expect manager.reserve(gps, 10s).ready_at == 10.3015s
+  expect wakes(edit manager, 11s) == ["10s bus wakes", "10.0015s gps wakes"]
+}
+
+test "a reservation that would be over by then is refused" {
+  var manager = gps_on_bus(at: 10s)
+  expect manager.reserve(gps, 10.1s, each(0s, 10.1s, 10.3015s)) fails BadReservation.ends_too_soon(
+    10.3015s
+  )
+  expect story(edit manager, 1h).is_empty()
+
+  manager = gps_on_bus(at: 10s)
+  expect manager.reserve(gps, 10.1s, 10.301501s).ready_at == 10.3015s
+}
+
+test "so is one that couldn't be ready before the clock runs out" {
+  var manager = gps_on_bus(at: (1 << 60) * 1us - 301_499us)
+  expect manager.reserve(gps, manager.now) fails :never_ready
+}
+
+test "a microsecond to spare is spent asleep" {
+  var manager = gps_on_bus(at: 10s)
+  expect manager.reserve(gps, 10.301501s, 11s).ready_at == 10.301501s
+  expect wakes(edit manager, 11s) == ["10.000001s bus wakes", "10.001501s gps wakes"]
+}
+
+test "a release ends just its own reservation" {
+  var manager = gps_on_bus()
+  first = manager.reserve(gps, 20s, 30s)
+  second = manager.reserve(gps, 25s)
+  third = manager.reserve(gps, 60s, 61s)
+  expect story(edit manager, 26s).last() == "20s gps is on"
+  manager.release(first)
+  expect story(edit manager, 27s).is_empty()
+  manager.release(first)
+  expect story(edit manager, 35s).is_empty()
+  expect story(edit manager, 40s).is_empty()
+  manager.release(second)
+  expect wakes(edit manager, 59.699s) == ["59.6985s bus wakes"]
+  manager.release(third)
+  expect story(edit manager, 24h)
+    == ["59.7s bus is on", "59.7s bus enters 0", "59.7002s bus is asleep"]
+}
+
+test "a release calls off a wake that's due at that very time" {
+  var manager = gps_on_bus(at: 10s)
+  reservation = manager.reserve(gps, 20s)
+  expect manager.next(20s)?.action is some(:begin_wake)
+  expect manager.next(20s)?.action is some(:end_wake) and manager.now == 19.7s
+  manager.release(reservation)
+  expect wakes(edit manager, 1h).is_empty()
+}
+
+test "a bus wakes for whichever device needs it first" {
+  radio = DeviceId(2)
+  var manager = manager_of([boards.bus(), boards.gps(), boards.radio()])
+  _ = manager.reserve(radio, 19.9s, 21s)
+  _ = manager.reserve(gps, 20s, 21s)
+  _ = manager.reserve(bus, 30s, 31s)
+  if each(false, true) {
+    run(edit manager, 15s)
+    manager.submit(radio, 0, 1ms)
+    expect story(edit manager, 16s).has("15.0035s radio starts")
+  }
+
+  expect wakes(edit manager, 1h)
+    == ["19.6985s bus wakes", "19.7s gps wakes", "19.898s radio wakes", "29.9985s bus wakes"]
+}
+
+// The GPS would repay its sleep in 325,007us by itself, and in 322,451us with its bus.
+test "a device stays on between two reservations, unless a sleep would repay" {
+  (gap, sleeps) = each((250ms, 0), (310ms, 0), (322_450us, 0), (322_451us, 1), (1s, 1))
+  var manager = gps_on_bus()
+  reserve_every_ten_seconds(edit manager, gps)
+  start = 1000.02s + gap
+  _ = manager.reserve(gps, start, start + 20ms)
+  run(edit manager, 1000s)
+  lines = story(edit manager, start)
+  expect lines.count(line => line.ends_with("gps enters 0")) == sleeps
+  if sleeps > 0 { expect lines.last() == "{start} gps is on" }
+}
+
+test "it takes a lighter state if there's only time for that" {
+  sensor = DeviceId(0)
+  var manager = manager_of([Device { ..boards.sensor(wake_limit: none), bus: none }])
+  reserve_every_ten_seconds(edit manager, sensor)
+  _ = manager.reserve(sensor, 1000.0215s, 1000.0415s)
+  run(edit manager, 990s)
+  expect story(edit manager, 1000s)[0] == "{990.02s} sensor enters 1"
+  expect story(edit manager, 1000.0215s) == [
+    "{1000.02s} sensor enters 0",
+    "{1000.02001s} sensor is asleep",
+    "{1000.02145s} sensor wakes",
+    "{1000.0215s} sensor is on",
+  ]
+}
+
+// With no history, the sensor moves from light to deep after 42.62ms, which is that move's
+// break-even.
+test "a sleeper only wakes to go deeper if the move would repay in time" {
+  var manager = manager_of([Device { ..boards.sensor(wake_limit: none), bus: none }])
+  (start, count) = each((85_289us, 1), (85_290us, 2))
+  _ = manager.reserve(DeviceId(0), start)
+  expect wakes(edit manager, 1h).size == count
+}
+
+test "a reservation that's made during that wake turns it back" {
+  var manager = manager_of([Device { ..boards.sensor(wake_limit: none), bus: none }])
+  expect wakes(edit manager, 42.63ms) == ["42.62ms sensor wakes"]
+  _ = manager.reserve(DeviceId(0), 44ms)
+  expect story(edit manager, 42.67ms) == ["42.67ms sensor is on", "42.67ms sensor enters 0"]
+}
+
+test "a state that takes no time isn't entered during a reservation" {
+  var manager = manager_of([Device { name: "led", microwatts: 1, states: [state(0, 0, 0, 0)] }])
+  run(edit manager, 1s)
+  _ = manager.reserve(DeviceId(0), 2s, 3s)
+  expect story(edit manager, 1h)
+    == ["2s led wakes", "2s led is on", "3s led enters 0", "3s led is asleep"]
+}
