@@ -1,12 +1,15 @@
 // A plain model of the hardware, written from the spec. It follows a manager's events, and fails
 // the test at the first one that breaks a rule. It works everything out afresh by walking the
 // board.
-import power { Board, Device, DeviceId, Event, Manager, Span, Usage }
+import power { BadReservation, Board, Device, DeviceId, Event, Manager, Reservation, Span, Usage }
 import ./resting { draw_of, expect_good_rest }
 
 type Status = on | busy | entering | asleep | waking
 
 data Pending { number: Int, service_time: Span, arrived_at: Span, is_waiting: Bool }
+
+// A release brings `end` forward.
+data Booking { handle: Reservation, id: Int, ready_at: Span, end: Span? }
 
 data Part {
   status: Status = :on,
@@ -31,6 +34,8 @@ pub type Rig {
   parts: List<Part>,
   pub readonly now: Span,
   submitted: Int,
+  // Those that are over are kept, so that they can be released again.
+  bookings: List<Booking> = [],
 }
 
 pub fn Rig.new(board: Board) -> Rig {
@@ -76,6 +81,26 @@ pub fn Rig.set_limit(edit self, id: Int, limit: Span?) {
   }
 }
 
+pub fn Rig.reserve(edit self, id: Int, start: Span, end: Span? = none) {
+  ready_at: Span = max(start, @soonest_on(id))
+  if end is some(time) and time <= ready_at {
+    expect @manager.reserve(DeviceId(id), start, end) fails BadReservation.ends_too_soon(ready_at)
+    return
+  }
+
+  handle = @manager.reserve(DeviceId(id), start, end) catch e { panic("{e}") }
+  expect handle.ready_at == ready_at
+  @bookings.push(Booking { handle, id, ready_at, end })
+}
+
+// Releases the latest reservation but `skipped`, if there have been that many.
+pub fn Rig.release(edit self, skipped: Size = 0) {
+  if skipped >= @bookings.size { return }
+  edit booking = @bookings[@bookings.size - 1 - skipped]
+  @manager.release(booking.handle)
+  booking.end = min(booking.end else @now, @now)
+}
+
 fn looser(a: Span?, b: Span?) -> Span? { max(try a, try b) }
 
 pub fn Rig.wait(edit self, time: Span) {
@@ -90,6 +115,10 @@ pub fn Rig.step(edit self, until: Span) -> Bool {
   expect @now <= at <= until and @manager.now == at
   if at > @now { @pass_time(at) }
   if event is some(it) { @follow(it) }
+  for it in @outstanding() {
+    if event is none and it.ready_at <= at { expect @path(it.id).all(id => @is_on(id)) }
+  }
+
   expect @manager.report().devices == @parts.map(part => part.usage)
   event is not none
 }
@@ -99,7 +128,7 @@ pub fn Rig.step(edit self, until: Span) -> Bool {
 pub fn Rig.settle(edit self) {
   var ahead = copy @manager
   while ahead.next((1 << 60) * 1us) is some(event) { expect @step(event.at) }
-  @wait(1s)
+  @wait(max(@bookings.filter_map(it => it.end).max() else 0s, @now) - @now + 1s)
 
   var devices = copy @board.devices
   for id, part in @parts {
@@ -124,6 +153,10 @@ pub fn Rig.microwatts(self) -> Int { draw_of(@board.devices, @arrangement()) }
 fn Rig.arrangement(self) -> List<Int?> { List.filled_by(@parts.size, id => @state(id)) }
 
 fn Rig.pass_time(edit self, until: Span) {
+  for it in @outstanding() {
+    if it.ready_at < until { expect @path(it.id).all(id => @is_on(id)) }
+  }
+
   for id in 0..@parts.size {
     part = @parts[id]
     if part.status is :busy | :entering | :waking { expect until <= part.ends_at }
@@ -177,6 +210,7 @@ fn Rig.follow(edit self, event: Event<Int>) {
     :finish => @end(id, :busy, :on)
     :begin_sleep(state) => {
       expect @may_enter(id, state)
+      if @deadline(id) is some(deadline) { expect @could_repay(id, state, deadline - @now) }
       @parts[id].state = state
       @parts[id].usage.sleeps += 1
       @parts[id].usage.picojoules += i128(states[state].nanojoules) * 1000
@@ -222,6 +256,53 @@ fn Rig.path(self, id: Int) -> List<Int> {
 // The device, and all that's below it.
 fn Rig.subtree(self, top: Int) -> List<Int> {
   List.filled_by(@parts.size, id => id).filter(id => @path(id).has(top))
+}
+
+fn Rig.outstanding(self) -> List<Booking> {
+  @bookings.filter(it => it.end.map(end => end > @now) else true)
+}
+
+fn Rig.wake_time(self, id: Int) -> Span { @board.devices[id].states[@parts[id].state].wake_time }
+
+// When a request that was submitted now would have power.
+fn Rig.soonest_on(self, id: Int) -> Duration {
+  var time: Duration = @now
+  for above in @path(id).reversed() {
+    match @parts[above].status {
+      :on | :busy => {}
+      :entering => time = @parts[above].ends_at + @wake_time(above)
+      :asleep => time += @wake_time(above)
+      :waking => time = @parts[above].ends_at
+    }
+  }
+
+  time
+}
+
+// The last time at which `top` can come on and keep every ready time. All below it must be asleep.
+fn Rig.deadline(self, top: Int) -> Duration? {
+  var times = List<Duration>()
+  for it in @outstanding() {
+    path = @path(it.id)
+    var time: Duration = it.ready_at
+    for between in path[..path.find(top) else continue] { time -= @wake_time(between) }
+    times.push(time)
+  }
+
+  times.min()
+}
+
+// Whether a sleep fits in `time`, and would repay if all the buses above slept too, at no cost.
+fn Rig.could_repay(self, id: Int, index: Int, time: Duration) -> Bool {
+  state = @board.devices[id].states[index]
+  var saved = Int(@board.devices[id].microwatts - state.microwatts)
+  for above in @path(id)[1..] {
+    bus = @board.devices[above]
+    saved += bus.microwatts - (bus.states.last() else break).microwatts
+  }
+
+  asleep = time - state.entry_time - state.wake_time
+  asleep > 0s and asleep.micros() * saved >= state.nanojoules * 1000
 }
 
 // Whether every limit at or below `top` is met if it takes `time` to come on.
@@ -275,6 +356,6 @@ fn Rig.is_too_deep(self, id: Int) -> Bool {
 }
 
 fn Rig.has_reason_to_wake(self, top: Int) -> Bool {
-  if @is_too_deep(top) { return true }
+  if @is_too_deep(top) or @deadline(top) == @now + @wake_time(top) { return true }
   @subtree(top).any(id => not @parts[id].queue.is_empty() or @parts[id].could_move)
 }

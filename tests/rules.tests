@@ -50,10 +50,21 @@ fn any_board(edit rng: random.Rng, size: Int, bus_count: Int) -> Board {
   board
 }
 
-fn exercise(seed: u64, size: Int, steps: Int) {
+// Some are refused, and some are released when they're over.
+fn reserve_or_release(edit rig: Rig, edit rng: random.Rng, size: Int) {
+  start = rig.now + rng.below(1 << rng.below(13)) * 1us
+  match rng.below(8) {
+    0 => rig.reserve(rng.below(size), start)
+    1..=3 => rig.reserve(rng.below(size), start, start + rng.below(1 << rng.below(11)) * 1us)
+    else => rig.release(rng.below(6))
+  }
+}
+
+fn exercise(seed: u64, size: Int, steps: Int, reserves: Bool = false) {
   var rng = random.new(seed)
   var rig = Rig.new(any_board(edit rng, size, size))
   for _ in 0..steps {
+    if reserves and rng.below(4) == 0 { reserve_or_release(edit rig, edit rng, size) }
     match rng.below(11) {
       0..=2 => rig.submit(rng.below(size), short_time(edit rng))
       3..=4 => rig.wait(short_time(edit rng))
@@ -63,6 +74,7 @@ fn exercise(seed: u64, size: Int, steps: Int) {
     }
   }
 
+  for skipped in 0..steps { rig.release(skipped) }
   rig.settle()
 }
 
@@ -74,6 +86,12 @@ test "no rule is broken in a long run, or on a large board" {
   exercise(1, 4, 10_000)
   exercise(2, 40, 1000)
 }
+
+test "nor with reservations among the calls" (seed: u64, size: BoardSize) {
+  exercise(seed, size, 200, reserves: true)
+}
+
+test "nor with reservations on a large board" { exercise(3, 40, 1000, reserves: true) }
 
 // Changes a limit now and then, at rest or on the way there.
 fn rest_often(edit rng: random.Rng, size: Int, bus_count: Int) {
