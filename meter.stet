@@ -29,10 +29,14 @@ pub data Usage {
   held_requests: Int,
   // The longest that a request waited for the device to come on.
   longest_wait: Duration,
+  // What the device's own reservations have covered so far, with overlaps counted once.
+  time_reserved: Duration = 0s,
+  // Its own reservations that have neither ended nor been released.
+  outstanding_reservations: Int = 0,
 }
 
-// `devices` is in the board's order.
-pub data Report { elapsed: Duration, devices: List<Usage> }
+// `devices` is in the board's order. `has_reservations` says whether any was ever accepted.
+pub data Report { elapsed: Duration, devices: List<Usage>, has_reservations: Bool = false }
 
 pub fn Report.picojoules(self) -> Picojoules { @total(usage => usage.picojoules) }
 
@@ -52,15 +56,32 @@ pub Report is Shown {
       ["device", "used mJ", "always on mJ", "saved", "sleeps", "requests", "held", "longest wait"],
     ]
 
+    if @has_reservations { rows[0].append(["reserved", "outstanding"]) }
+
     for usage in @devices {
       var row = energy_cells(usage.name, usage.picojoules, usage.always_on_picojoules)
       for count in [usage.sleeps, usage.requests, usage.held_requests] { row.push("{count}") }
       row.push("{usage.longest_wait}")
+      if @has_reservations {
+        row.append(["{usage.time_reserved}", "{usage.outstanding_reservations}"])
+      }
+
       rows.push(row)
     }
 
     rows.push(energy_cells("total", @picojoules(), @always_on_picojoules()))
-    unicode.format_table(rows, [:left, :right, :right, :right, :right, :right, :right, :right])
+    unicode.format_table(rows, [
+      :left,
+      :right,
+      :right,
+      :right,
+      :right,
+      :right,
+      :right,
+      :right,
+      :right,
+      :right,
+    ])
   }
 }
 

@@ -27,9 +27,17 @@ type Book {
   by_ready: Agenda<Reservation> = Agenda.new(),
   by_end: Agenda<Reservation> = Agenda.new(),
   status: Status = :free,
+  // When it last ceased to be free, and how long it had been reserved for before that.
+  reserved_since: Span = 0s,
+  earlier_time: Duration = 0s,
 }
 
-pub type Reservations { books: List<Book>, timers: MinTree, serial: u64 = 0 }
+pub type Reservations {
+  books: List<Book>,
+  timers: MinTree,
+  serial: u64 = 0,
+  pub readonly has_had_any: Bool = false,
+}
   claim @timers.size == @books.size
   claim every id, book in @books { @timers.get(id) == book.next_due() }
   claim every method { @size() == (old self).size() }
@@ -48,6 +56,7 @@ pub fn Reservations.add(edit self, id: Int, ready_at: Span, end: Span?) -> Reser
 
   reservation = Reservation { device: DeviceId(id), ready_at, end, serial: @serial }
   @serial = @serial +% 1  // It would take centuries to come round again.
+  @has_had_any = true
   @books[id].add(reservation)
   @timers.set(id, @books[id].next_due())
   reservation
@@ -81,6 +90,18 @@ pub fn Reservations.status(self, id: Int) -> Status {
   @books[id].status
 }
 
+pub fn Reservations.count(self, id: Int) -> Size {
+  proved require 0 <= id < @size()
+
+  @books[id].by_ready.times.size
+}
+
+pub fn Reservations.time_reserved(self, id: Int, now: Span) -> Duration {
+  proved require 0 <= id < @size()
+
+  @books[id].time_reserved(now)
+}
+
 // When a reservation will next end or a status change, or the largest Int if neither will.
 pub fn Reservations.next_due(self) -> Int { @timers.smallest() }
 
@@ -107,7 +128,14 @@ fn Book.add(edit self, reservation: Reservation) {
 fn Book.remove(edit self, reservation: Reservation, now: Span) {
   @by_ready.remove(reservation)
   @by_end.remove(reservation)
-  if @by_ready.earliest() > now.micros() { @status = :free }
+  if @by_ready.earliest() > now.micros() {
+    @earlier_time = @time_reserved(now)
+    @status = :free
+  }
+}
+
+fn Book.time_reserved(self, now: Span) -> Duration {
+  if @status == :free { @earlier_time } else { @earlier_time + (now - @reserved_since) }
 }
 
 fn Book.next_due(self) -> Int {
@@ -124,6 +152,7 @@ fn Book.step(edit self, now: Span) {
     @remove(@by_end.first(), now)
   } else {
     @status = :reserved
+    @reserved_since = now
   }
 }
 

@@ -7,7 +7,7 @@ part progress, reserving, waits
 import ./board { Board, Device, Span }
 import ./governor { Due, Governor }
 import ./lulls { Lulls }
-import ./meter { Meter, Report }
+import ./meter { Meter, Report, Usage }
 import ./min_tree { MinTree }
 import ./offers { no_room }
 import ./policy { Leeway }
@@ -398,8 +398,13 @@ pub fn Scheduler.end_wake(edit self, id: Int) {
 pub fn Scheduler.report(self, board: Board) -> Report {
   proved require identical(board, @tree.board)
 
-  devices = List.filled_by(@meters.size, id => @meters[id].usage(board.devices[id], @now))
-  Report { elapsed: @now, devices }
+  devices = List.filled_by(@meters.size, id => Usage {
+    ..@meters[id].usage(board.devices[id], @now),
+    time_reserved: @reservations.time_reserved(id, @now),
+    outstanding_reservations: @reservations.count(id),
+  })
+
+  Report { elapsed: @now, devices, has_reservations: @reservations.has_had_any }
 }
 
 fn Scheduler.has_work(self, id: Int) -> Bool {

@@ -35,6 +35,11 @@ fn wakes(edit manager: Manager<Int>, until: Span) -> List<Text> {
   story(edit manager, until).filter(line => line.ends_with("wakes"))
 }
 
+// For each device, its time reserved and how many reservations are outstanding.
+fn reserved(manager: Manager<Int>) -> List<(Duration, Int)> {
+  manager.report().devices.map(usage => (usage.time_reserved, usage.outstanding_reservations))
+}
+
 fn reserve_every_ten_seconds(edit manager: Manager<Int>, device: DeviceId) {
   for turn in 1..=100 {
     expect manager.reserve(device, turn * 10s, turn * 10s + 20ms).ready_at == turn * 10s
@@ -54,12 +59,14 @@ test "a periodic GPS never waits, and uses no more for that" {
   run(edit manager, 1005s)
   report = manager.report()
   expect report.devices[1].held_requests == 0 and report.picojoules() <= 1230 * millijoule
+  expect reserved(manager) == [(0s, 0), (2s, 0)]
 }
 
 test "a reservation from now is ready when a request would have power" {
   var manager = gps_on_bus(at: 10s)
   expect manager.reserve(gps, 10s).ready_at == 10.3015s
   expect wakes(edit manager, 11s) == ["10s bus wakes", "10.0015s gps wakes"]
+  expect reserved(manager)[1] == (698.5ms, 1)
 }
 
 test "a reservation that would be over by then is refused" {
@@ -93,9 +100,10 @@ test "a release ends just its own reservation" {
   manager.release(first)
   expect story(edit manager, 27s).is_empty()
   manager.release(first)
-  expect story(edit manager, 35s).is_empty()
+  expect story(edit manager, 35s).is_empty() and reserved(manager)[1] == (15s, 2)
   expect story(edit manager, 40s).is_empty()
   manager.release(second)
+  expect reserved(manager)[1] == (20s, 1)
   expect wakes(edit manager, 59.699s) == ["59.6985s bus wakes"]
   manager.release(third)
   expect story(edit manager, 24h)
@@ -177,4 +185,23 @@ test "a state that takes no time isn't entered during a reservation" {
   _ = manager.reserve(DeviceId(0), 2s, 3s)
   expect story(edit manager, 1h)
     == ["2s led wakes", "2s led is on", "3s led enters 0", "3s led is asleep"]
+}
+
+test "the table gains two columns once a reservation has been accepted" {
+  var manager = gps_on_bus(at: 10s)
+  before = "{manager.report()}"
+  expect manager.reserve(gps, 10s, 10s) fails :ends_too_soon(_)
+  expect "{manager.report()}" == before and before.lines()[0].ends_with("longest wait")
+
+  manager.release(manager.reserve(gps, 20s))
+  expect "{manager.report()}".lines()[0].ends_with("outstanding")
+
+  _ = manager.reserve(gps, 10s)
+  run(edit manager, 11s)
+  expect "{manager.report()}".lines() == [
+    "device  used mJ  always on mJ  saved  sleeps  requests  held  longest wait  reserved  outstanding",
+    "bus       6.708        55.000  87.8%       1         0     0            0s        0s            0",
+    "gps      40.529       330.000  87.7%       1         0     0            0s   698.5ms            1",
+    "total    47.237       385.000  87.7%",
+  ]
 }

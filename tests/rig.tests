@@ -115,8 +115,13 @@ pub fn Rig.step(edit self, until: Span) -> Bool {
   expect @now <= at <= until and @manager.now == at
   if at > @now { @pass_time(at) }
   if event is some(it) { @follow(it) }
-  for it in @outstanding() {
+  outstanding = @outstanding()
+  for it in outstanding {
     if event is none and it.ready_at <= at { expect @path(it.id).all(id => @is_on(id)) }
+  }
+
+  for id in 0..@parts.size {
+    @parts[id].usage.outstanding_reservations = outstanding.count(it => it.id == id)
   }
 
   expect @manager.report().devices == @parts.map(part => part.usage)
@@ -175,7 +180,9 @@ fn Rig.pass_time(edit self, until: Span) {
 
 fn Rig.measure(edit self, id: Int, until: Span) {
   device = @board.devices[id]
+  time_reserved = @time_reserved(id, until)
   edit part = @parts[id]
+  part.usage.time_reserved = time_reserved
   time = until - @now
   draw = if part.status == :asleep {
     device.states[part.state].microwatts
@@ -191,6 +198,19 @@ fn Rig.measure(edit self, id: Int, until: Span) {
       part.usage.longest_wait = max(part.usage.longest_wait, until - pending.arrived_at)
     }
   }
+}
+
+fn Rig.time_reserved(self, id: Int, until: Span) -> Duration {
+  var total: Duration = 0s, counted_to: Span = 0s
+  for it in @bookings.filter(it => it.id == id).sorted_by(it => it.ready_at) {
+    start = max(it.ready_at, counted_to)
+    end = min(it.end else until, until)
+    if end <= start { continue }
+    total += end - start
+    counted_to = end
+  }
+
+  total
 }
 
 fn Rig.follow(edit self, event: Event<Int>) {
