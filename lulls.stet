@@ -1,6 +1,6 @@
 // Guesses which states each bus will get to use, from the lulls between the requests at or below
 // it. It doesn't go by when the bus has slept, or two devices that each stayed awake because of the
-// other would never find out. Times are in microseconds.
+// other would never find out. Reserved time counts as busy. Times are in microseconds.
 
 import ./board { Board }
 import ./governor { Now }
@@ -30,6 +30,8 @@ type Watch {
   misses: Int where 0 <= it <= longest_burst = 0,
   longest_miss: Int = 0,
   awaited_until: Int = 0,
+  // This device if it's reserved, and each device on it that has a reservation at or below it.
+  reserved: Set<Size> = Set(),
 }
 
 // `expected` says how many of each bus's states it's expected to use, from the lightest on. Its
@@ -82,9 +84,10 @@ pub fn Lulls.note_request(
 
   timeout = @watches[device].timeout
   quiet_from: Later = end + if horizon > timeout { 0 } else { timeout }
-  var lowered = List<Size>(), id = device
+  var lowered = List<Size>(), id = device, is_reserved = false
   for _ in 0..=device {
-    expected = @watches[id].end_lull(now, quiet_from, @expected[id])
+    is_reserved = is_reserved or @watches[id].reserved.has(id)
+    expected = @watches[id].end_lull(now, quiet_from, @expected[id], is_reserved)
     if expected < @expected[id] { lowered.push(id) }
     @expected[id] = expected
     @timers.set(id, @watches[id].timer(expected))
@@ -92,6 +95,25 @@ pub fn Lulls.note_request(
   }
 
   lowered
+}
+
+// While a device is reserved, neither it nor any bus above it has a lull.
+pub fn Lulls.set_reserved(edit self, device: Size, is_reserved: Bool) {
+  proved require device < @expected.size
+
+  var id = device, cause = device, is_busy = is_reserved
+  for _ in 0..=device {
+    if is_busy {
+      @watches[id].reserved.add(cause)
+    } else {
+      @watches[id].reserved.swap_remove(cause)
+    }
+
+    @timers.set(id, @watches[id].timer(@expected[id]))
+    is_busy = not @watches[id].reserved.is_empty()
+    cause = id
+    id = @watches[id].bus else break
+  }
 }
 
 // When a lull will have gone on for longer than expected, or the largest Int if none will.
@@ -110,14 +132,20 @@ pub fn Lulls.expect_more(edit self) -> Size {
   id
 }
 
-// Returns how many states to expect from now on.
-fn Watch.end_lull(edit self, now: Now, quiet_from: Later, expected: Size) -> Size {
+// Returns how many states to expect from now on. A request within a reservation teaches nothing.
+fn Watch.end_lull(
+  edit self,
+  now: Now,
+  quiet_from: Later,
+  expected: Size,
+  is_reserved: Bool,
+) -> Size {
   proved require expected <= @suited_lulls.size
   claim result <= expected
 
   lull = now - @quiet_from
   @quiet_from = max(@quiet_from, quiet_from)
-  if expected == 0 { return 0 }
+  if expected == 0 or is_reserved { return expected }
 
   @longest_miss = max(@longest_miss, lull)
   is_patient = @misses < patience or (now < @awaited_until and @misses < longest_burst)
@@ -133,6 +161,7 @@ fn Watch.end_lull(edit self, now: Now, quiet_from: Later, expected: Size) -> Siz
 }
 
 fn Watch.timer(self, expected: Size) -> Int {
+  if not @reserved.is_empty() { return no_timer }
   @quiet_from + (@suited_lulls.get(expected) else return no_timer)
 }
 

@@ -27,7 +27,7 @@ pub fn Scheduler.reserve(edit self, id: Int, ready_at: Span, end: Span?) -> Rese
   proved require 0 <= id < @tree.size()
 
   reservation = @reservations.add(id, ready_at, end)
-  @follow_reservations(id)
+  @follow_reservations(id, @reservations.status(id))
   reservation
 }
 
@@ -36,8 +36,9 @@ pub fn Scheduler.release(edit self, reservation: Reservation) {
 
   if not @reservations.has(reservation) { return }
   id = Int(reservation.device)
+  before = @reservations.status(id)
   @reservations.remove(reservation, @now)
-  @follow_reservations(id)
+  @follow_reservations(id, before)
 }
 
 // A reservation begins or ends.
@@ -45,16 +46,25 @@ fn Scheduler.step_reservations(edit self) {
   proved require @reservations.next_due() <= @now.micros()
 
   id = @reservations.due_device()
+  before = @reservations.status(id)
   @reservations.step(id, @now)
-  @follow_reservations(id)
+  @follow_reservations(id, before)
 }
 
 // Call this whenever the device's reservations have changed.
-fn Scheduler.follow_reservations(edit self, id: Int) {
+fn Scheduler.follow_reservations(edit self, id: Int, before: Status) {
   proved require 0 <= id < @tree.size()
 
   highest = @tree.reserve_from(id, @reservations.first_ready(id))
   @reschedule_up(id, highest)
+
+  // To its buses, a stretch of reserved time is one long request.
+  status = @reservations.status(id)
+  if (status == :free) != (before == :free) {
+    @end_lulls(id, 0s)
+    @lulls.set_reserved(id, status != :free)
+  }
+
   @needs_review = @sharing.has_changes()
 }
 

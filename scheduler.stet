@@ -11,7 +11,7 @@ import ./meter { Meter, Report, Usage }
 import ./min_tree { MinTree }
 import ./offers { no_room }
 import ./policy { Leeway }
-import ./reservations { Reservation, Reservations }
+import ./reservations { Reservation, Reservations, Status }
 import ./sharing { Sharing, Stake }
 import ./tree { Tree, no_deadline }
 

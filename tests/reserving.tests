@@ -205,3 +205,68 @@ test "the table gains two columns once a reservation has been accepted" {
     "total    47.237       385.000  87.7%",
   ]
 }
+
+test "the pauses within a reservation teach nothing" {
+  var manager = gps_on_bus()
+  for turn in 1..=20 { _ = manager.reserve(gps, turn * 10s, turn * 10s + 1s) }
+  for turn in 1..=20 {
+    for number in 0..2000 {
+      run(edit manager, turn * 10s + number * 500us)
+      manager.submit(gps, number, 100us)
+    }
+
+    end = turn * 10s + 1s
+    expect story(edit manager, end).last() == "{end} gps enters 0"
+  }
+
+  expect manager.report().devices[1].held_requests == 0
+}
+
+// If the bus were given up as busy, the sensor would take back its room and go deep.
+test "nor do they teach a bus, whether it or its device is reserved" {
+  radio = DeviceId(1)
+  var manager = manager_of([boards.bus(), boards.radio(), boards.sensor()])
+  _ = manager.reserve(each(bus, radio), 10s, 15s)
+  var lines = List<Text>()
+  for number in 0..5000 {
+    lines += wakes(edit manager, 10s + number * 1ms)
+    manager.submit(radio, number, 100us)
+  }
+
+  lines += wakes(edit manager, 1h)
+  expect not lines.any(line => line.contains("sensor"))
+}
+
+// It takes 5s to repay a sleep by itself, and 23ms with its bus.
+fn frugal() -> Device {
+  Device { name: "frugal", microwatts: 20, states: [state(0, 10, 10, 100_000)], bus }
+}
+
+test "a device learns to sleep for its bus between reservations, unless they leave no lulls" {
+  (neighbors_time, sleeps) = each((1ms, 100), (999ms, 0))
+  var manager = manager_of([boards.bus(), frugal(), boards.radio()])
+  for second in 1..=300 {
+    _ = manager.reserve(DeviceId(1), second * 1s, second * 1s + 1ms)
+    _ = manager.reserve(DeviceId(2), second * 1s, second * 1s + neighbors_time)
+  }
+
+  run(edit manager, 200s)
+  expect story(edit manager, 300s).count(line => line.ends_with("frugal enters 0")) == sleeps
+}
+
+test "a lull begins at a release, and not when the reservation would have ended" {
+  var manager = manager_of([boards.bus(), frugal()])
+  reservation = manager.reserve(DeviceId(1), 0s, 1h)
+  expect story(edit manager, 1s).is_empty()
+  manager.release(reservation)
+  expect story(edit manager, 1.1s).any(line => line.ends_with("bus is asleep"))
+}
+
+test "a device that's released while it wakes goes straight back to sleep" {
+  var manager = gps_on_bus()
+  for turn in 1..=5 { _ = manager.reserve(gps, turn * 10s, turn * 10s + 20ms) }
+  last = manager.reserve(gps, 60s, 60.02s)
+  run(edit manager, 59.9s)
+  manager.release(last)
+  expect story(edit manager, 60s) == ["{60s} gps is on", "{60s} gps enters 0"]
+}
