@@ -51,6 +51,7 @@ pub type Offers {
   states: List<State>,
   // How many of those it's expected to get to use.
   usable: Size,
+  is_kept_on: Bool = false,
   limit: Int,
   pub readonly child_count: Size,
   // To `deepest`, to `quickest`, and then to `cheapest` for staying on and for each state. A device
@@ -108,6 +109,8 @@ pub fn Offers.set_limit(edit self, limit: Int) { @limit = limit }
 
 pub fn Offers.set_usable(edit self, count: Size) { @usable = count }
 
+pub fn Offers.set_kept_on(edit self, is_kept_on: Bool) { @is_kept_on = is_kept_on }
+
 // Takes fresh answers from one of the devices on this bus.
 pub fn Offers.hear(edit self, slot: Size, child: Offers) {
   proved require slot < @child_count
@@ -146,7 +149,7 @@ pub fn Offers.note_budget(edit self, state: Size?, budget: Int) -> Bool {
 // A tie goes to the deepest arrangement, so nothing holds back for no gain. If no offer leaves the
 // room that's asked for, then nor does the result.
 pub fn Offers.best(self, ask: Ask) -> Offer {
-  usable = min(@usable, @states.size)
+  usable = if @is_kept_on { 0 } else { min(@usable, @states.size) }
   var best = @staying_on(to_deepest)
   for state in 0..usable { best = @sleeping(state, to_deepest) else best }
   if ask == :deepest { return best }

@@ -13,6 +13,9 @@ const too_dear = 1 << 101
 // An estimate of what buses would save stops here, at about a megawatt.
 const most_microwatts = 1 << 40
 
+// Nothing that has lasted for a minute is brief, however slowly some device's states repay.
+const longest_brief_time = 60_000_000
+
 pub type Time = Int where 0 <= it <= too_long
 type Power = Int where 0 <= it <= most_microwatts
 type Cost = i128 where 0 <= it <= too_dear
@@ -171,6 +174,21 @@ pub fn shortest_timeout(device: Device, buses: BusCost) -> Time {
   proved require device.has_ordered_states()
 
   choices_when_on(device).map(choice => choice.soonest_repaid(buses)).min() else 0
+}
+
+// A reservation is brief until it has lasted as long as any move to a deeper state takes to repay.
+pub fn brief_time(board: Board) -> Time {
+  costs = bus_costs(board)
+  var longest: Time = 0
+  for id, device in board.devices {
+    for state in 0..device.states.size {
+      for move in choices_when_asleep(device, state, costs[id]) {
+        longest = max(longest, move.break_even)
+      }
+    }
+  }
+
+  min(longest, longest_brief_time)
 }
 
 // For each state, the shortest gap in which it or a deeper one could be the best choice.

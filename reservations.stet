@@ -4,6 +4,7 @@
 import ./agenda { Agenda }
 import ./board { DeviceId, Span }
 import ./min_tree { MinTree }
+import ./policy { Time }
 
 const no_time = Int.max_value()
 
@@ -19,13 +20,15 @@ pub type Reservation {
 
 pub Reservation is Equal
 
-// Whether any of a device's reservations has begun.
-pub type Status = free | reserved
+// Whether any of a device's reservations has begun. It's `lasting` once the device has been
+// reserved with no end for longer than a brief time.
+pub type Status = free | reserved | lasting
 
 // One device's reservations.
 type Book {
   by_ready: Agenda<Reservation> = Agenda.new(),
   by_end: Agenda<Reservation> = Agenda.new(),
+  endless_by_ready: Agenda<Reservation> = Agenda.new(),
   status: Status = :free,
   // When it last ceased to be free, and how long it had been reserved for before that.
   reserved_since: Span = 0s,
@@ -35,19 +38,21 @@ type Book {
 pub type Reservations {
   books: List<Book>,
   timers: MinTree,
+  brief_time: Time,
   serial: u64 = 0,
   pub readonly has_had_any: Bool = false,
 }
   claim @timers.size == @books.size
-  claim every id, book in @books { @timers.get(id) == book.next_due() }
+  claim every id, book in @books { @timers.get(id) == book.next_due(@brief_time) }
   claim every method { @size() == (old self).size() }
 
-pub fn Reservations.new(device_count: Size) -> Reservations {
+pub fn Reservations.new(device_count: Size, brief_time: Time) -> Reservations {
   claim result.size() == device_count
 
   Reservations {
     books: List.filled(device_count, Book {}),
     timers: MinTree.filled(device_count, no_time),
+    brief_time,
   }
 }
 
@@ -58,7 +63,7 @@ pub fn Reservations.add(edit self, id: Int, ready_at: Span, end: Span?) -> Reser
   @serial = @serial +% 1  // It would take centuries to come round again.
   @has_had_any = true
   @books[id].add(reservation)
-  @timers.set(id, @books[id].next_due())
+  @timers.set(id, @books[id].next_due(@brief_time))
   reservation
 }
 
@@ -73,7 +78,7 @@ pub fn Reservations.remove(edit self, reservation: Reservation, now: Span) {
 
   id = Int(reservation.device)
   @books[id].remove(reservation, now)
-  @timers.set(id, @books[id].next_due())
+  @timers.set(id, @books[id].next_due(@brief_time))
 }
 
 // The earliest ready time of the device's reservations, or the largest Int if it has none. It's in
@@ -117,20 +122,26 @@ pub fn Reservations.step(edit self, id: Int, now: Span) {
   proved require 0 <= id < @size()
 
   @books[id].step(now)
-  @timers.set(id, @books[id].next_due())
+  @timers.set(id, @books[id].next_due(@brief_time))
 }
 
 fn Book.add(edit self, reservation: Reservation) {
   @by_ready.add(reservation, reservation.ready_at.micros())
-  if reservation.end is some(end) { @by_end.add(reservation, end.micros()) }
+  match reservation.end {
+    some(end) => @by_end.add(reservation, end.micros())
+    none => @endless_by_ready.add(reservation, reservation.ready_at.micros())
+  }
 }
 
 fn Book.remove(edit self, reservation: Reservation, now: Span) {
   @by_ready.remove(reservation)
   @by_end.remove(reservation)
+  @endless_by_ready.remove(reservation)
   if @by_ready.earliest() > now.micros() {
     @earlier_time = @time_reserved(now)
     @status = :free
+  } else if @status == :lasting and @endless_by_ready.earliest() > now.micros() {
+    @status = :reserved
   }
 }
 
@@ -138,10 +149,11 @@ fn Book.time_reserved(self, now: Span) -> Duration {
   if @status == :free { @earlier_time } else { @earlier_time + (now - @reserved_since) }
 }
 
-fn Book.next_due(self) -> Int {
+fn Book.next_due(self, brief_time: Time) -> Int {
   change = match @status {
     :free => @by_ready.earliest()
-    :reserved => no_time
+    :reserved => min(@endless_by_ready.earliest(), no_time - brief_time) + brief_time
+    :lasting => no_time
   }
 
   min(change, @by_end.earliest())
@@ -150,9 +162,11 @@ fn Book.next_due(self) -> Int {
 fn Book.step(edit self, now: Span) {
   if @by_end.earliest() <= now.micros() {
     @remove(@by_end.first(), now)
-  } else {
+  } else if @status == :free {
     @status = :reserved
     @reserved_since = now
+  } else {
+    @status = :lasting
   }
 }
 

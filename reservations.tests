@@ -12,7 +12,7 @@ fn Reservations.story(edit self) -> List<Text> {
   lines
 }
 
-fn two_devices() -> Reservations { Reservations.new(2) }
+fn two_devices() -> Reservations { Reservations.new(2, brief_time: 2_000_000) }
 
 test "reservations that touch or overlap make one stretch, in whatever order they're made" {
   var all = two_devices()
@@ -32,4 +32,16 @@ test "removing one of two that are alike leaves the other" {
   expect not all.has(first) and all.has(second)
   expect all.story() == ["1s 0 reserved", "2s 0 free"]
   expect not all.has(second) and all.first_ready(0) == no_time
+}
+
+test "only a reservation with no end is lasting, until the last such is removed" {
+  var all = two_devices()
+  first = all.add(0, 1s, none)
+  second = all.add(0, 2s, none)
+  expect all.story() == ["1s 0 reserved", "3s 0 lasting"]
+  _ = all.add(0, 3s, 9s)
+  all.remove(first, 3s)
+  expect all.status(0) == :lasting
+  all.remove(second, 3s)
+  expect all.status(0) == :reserved and all.story() == ["9s 0 free"]
 }

@@ -65,6 +65,8 @@ fn Scheduler.follow_reservations(edit self, id: Int, before: Status) {
     @lulls.set_reserved(id, status != :free)
   }
 
+  // If the limits were shared afresh for a brief one, its neighbors would move back and forth.
+  if (status == :lasting) != (before == :lasting) { @sharing.set_kept_on(id, status == :lasting) }
   @needs_review = @sharing.has_changes()
 }
 

@@ -94,7 +94,7 @@ pub fn Scheduler.new(board: Board) -> Scheduler {
     meters: List.filled(count, Meter.new()),
     lulls: Lulls.new(board),
     sharing: Sharing.new(board),
-    reservations: Reservations.new(count),
+    reservations: Reservations.new(count, policy.brief_time(board)),
     has_requests: List.filled(count, false),
     states: List.filled(count, Size(0)),
   }

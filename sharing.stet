@@ -104,6 +104,14 @@ pub fn Sharing.set_usable(edit self, id: Int, count: Size) {
   @changed.set(id, -id)
 }
 
+// A device that's kept on counts as having no states.
+pub fn Sharing.set_kept_on(edit self, id: Int, is_kept_on: Bool) {
+  proved require 0 <= id < @size()
+
+  @nodes[id].offers.set_kept_on(is_kept_on)
+  @changed.set(id, -id)
+}
+
 // The device is entering a state that draws `microwatts`.
 pub fn Sharing.note_sleep(edit self, id: Int, microwatts: u32) {
   proved require 0 <= id < @size()

@@ -139,6 +139,10 @@ pub fn Rig.settle(edit self) {
   for id, part in @parts {
     expect part.queue.is_empty() and part.status is :on | :asleep
     devices[id].wake_limit = part.limit
+    if @outstanding().any(it => it.id == id) {
+      devices[id].states = []
+      continue
+    }
 
     // Nothing holds back for a bus that stays on.
     if @can_go_deeper(id) { expect @path(id)[1..].any(bus => not @is_on(bus)) }

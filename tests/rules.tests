@@ -74,6 +74,7 @@ fn exercise(seed: u64, size: Int, steps: Int, reserves: Bool = false) {
     }
   }
 
+  rig.settle()
   for skipped in 0..steps { rig.release(skipped) }
   rig.settle()
 }
@@ -94,11 +95,14 @@ test "nor with reservations among the calls" (seed: u64, size: BoardSize) {
 test "nor with reservations on a large board" { exercise(3, 40, 1000, reserves: true) }
 
 // Changes a limit now and then, at rest or on the way there.
-fn rest_often(edit rng: random.Rng, size: Int, bus_count: Int) {
+fn rest_often(edit rng: random.Rng, size: Int, bus_count: Int, reserves: Bool = false) {
   var rig = Rig.new(any_board(edit rng, size, bus_count))
   for _ in 0..12 {
     for _ in 0..rng.below(8) { _ = rig.step(rig.now + 10ms) }
     rig.set_limit(rng.below(size), any_limit(edit rng))
+    if reserves {
+      for _ in 0..rng.below(6) { reserve_or_release(edit rig, edit rng, size) }
+    }
 
     // The longest run is enough for a bus to be given up as busy.
     for _ in 0..[0, 0, 0, 0, 0, 1, 1, 40][rng.below(8)] {
@@ -114,6 +118,29 @@ test "a board rests as rule 5 says, however its limits change" (seed: u64) {
   for size in 2..=5 {
     rest_often(edit rng, size, bus_count: 1)
     rest_often(edit rng, size, bus_count: size)
+  }
+}
+
+test "and however it's reserved and released" (seed: u64) {
+  var rng = random.new(seed)
+  for size in 2..=5 {
+    rest_often(edit rng, size, bus_count: 1, reserves: true)
+    rest_often(edit rng, size, bus_count: size, reserves: true)
+  }
+}
+
+// No other call comes between, which might have shared the limits afresh by itself.
+test "and after a single reservation or release" (seed: u64, size: BoardSize) {
+  var rng = random.new(seed)
+  var rig = Rig.new(any_board(edit rng, size, bus_count: each(1, size)))
+  for _ in 0..8 {
+    rig.set_limit(rng.below(size), any_limit(edit rng))
+    rig.settle()
+    rig.reserve(rng.below(size), rig.now + short_time(edit rng))
+    for _ in 0..rng.below(5) { _ = rig.step(rig.now + 10ms) }
+    if rng.below(2) == 0 { rig.settle() }
+    rig.release()
+    rig.settle()
   }
 }
 

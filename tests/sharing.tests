@@ -1,6 +1,6 @@
 // Checks that a limit goes where it saves the board most.
 import power { Device, DeviceId, Manager }
-import ./boards { board_of, bus, lamp, millijoule, run, sensor, state }
+import ./boards { board_of, bus, lamp, millijoule, radio, run, sensor, state }
 import ./rig { Rig }
 
 const light = 0
@@ -87,4 +87,42 @@ test "a tall tree can miss a state between the cheapest and the quickest" {
   napper = Device { ..sensor(DeviceId(1), 3500us), states: [state(150, 1, 1, 0)] + sensor().states }
   expect at_rest([Device { ..bus(), microwatts: 100 }, bus(DeviceId(0)), napper]).microwatts()
     == 107
+}
+
+test "a device that's reserved with no end counts as having no states" {
+  var rig = at_rest([bus(), radio(), sensor()])
+  expect rig.microwatts() == 18
+  rig.reserve(1, rig.now)
+  rig.settle()
+  expect rig.microwatts() == 6002 and rig.state(2) == deep
+  rig.release()
+  rig.settle()
+  expect rig.microwatts() == 18
+}
+
+test "brief reservations leave a neighbor asleep" {
+  var manager = Manager<Int>.new(board_of([bus(), radio(), sensor()]))
+  for second in 10..610 {
+    _ = manager.reserve(DeviceId(1), second * 1s, second * 1s + 1ms)
+  }
+
+  while manager.next(610s) is some(event) {
+    expect event.device != DeviceId(2) or event.action is not :begin_wake
+  }
+
+  expect manager.report().picojoules() <= 30 * millijoule
+}
+
+test "so do those that have no end, even if the neighbor chooses a state during each" {
+  var manager = Manager<Int>.new(board_of([bus(), radio(), sensor()]))
+  for second in 10..110 {
+    run(edit manager, second * 1s)
+    reservation = manager.reserve(DeviceId(1), manager.now)
+    manager.submit(DeviceId(2), 0, 1ms)
+    run(edit manager, second * 1s + 100ms)
+    manager.release(reservation)
+  }
+
+  run(edit manager, 1h)
+  expect manager.report().devices[2].sleeps == 101
 }
