@@ -4,6 +4,9 @@ import random
 
 const request_count = 1_000_000
 
+// What goes with each request.
+type Extra = nothing | limit | reservation
+
 // Each bus has `fan_out` devices below it, so 1 makes a chain.
 fn board_of(size: Int, fan_out: Int) -> Board {
   states: List<SleepState> = [
@@ -47,7 +50,7 @@ fn drain(edit manager: Manager<Int>, until: Duration, edit started: [Int]) -> In
   events
 }
 
-fn measure(name: Str, size: Int, fan_out: Int, requests: Int, changes_limits: Bool) {
+fn measure(name: Str, size: Int, fan_out: Int, requests: Int, extra: Extra) {
   var manager = Manager<Int>.new(board_of(size, fan_out)), rng = random.new(1), events = 0
   var submitted = List.filled(size, 0), started = List.filled(size, 0)
   began = Clock.monotonic()
@@ -58,9 +61,16 @@ fn measure(name: Str, size: Int, fan_out: Int, requests: Int, changes_limits: Bo
     id = rng.below(size)
     manager.submit(DeviceId(id), submitted[id], 10us)
     submitted[id] += 1
-    if changes_limits {
-      limit: Span? = if rng.below(2) == 0 { none } else { (10 + rng.below(3000)) * 1us }
-      manager.set_wake_limit(DeviceId(rng.below(size)), limit)
+    match extra {
+      :nothing => {}
+      :limit => {
+        limit: Span? = if rng.below(2) == 0 { none } else { (10 + rng.below(3000)) * 1us }
+        manager.set_wake_limit(DeviceId(rng.below(size)), limit)
+      }
+      :reservation => {
+        start = manager.now + 1s  // This leaves several hundred outstanding.
+        _ = manager.reserve(DeviceId(rng.below(size)), start, start + 10us)
+      }
     }
   }
 
@@ -73,11 +83,11 @@ fn measure(name: Str, size: Int, fan_out: Int, requests: Int, changes_limits: Bo
 }
 
 fn main() {
-  for changes_limits in [false, true] {
-    if changes_limits { Console.print("With a limit changed after each request:") }
-    measure("16 devices", 16, 4, request_count, changes_limits)
-    measure("1,000 devices", 1000, 10, request_count, changes_limits)
-    measure("100,000 devices on one bus", 100_000, 100_000, request_count, changes_limits)
-    measure("a chain of 1,000 buses", 1000, 1, request_count / 100, changes_limits)
+  for extra in Extra.all {
+    if extra != :nothing { Console.print("With a new {extra.name} after each request:") }
+    measure("16 devices", 16, 4, request_count, extra)
+    measure("1,000 devices", 1000, 10, request_count, extra)
+    measure("100,000 devices on one bus", 100_000, 100_000, request_count, extra)
+    measure("a chain of 1,000 buses", 1000, 1, request_count / 100, extra)
   }
 }
