@@ -90,8 +90,10 @@ pub fn Governor.end_gap(edit self, end: Now) {
 // Plans for a device that's on and idle. Returns when it should enter `planned`, if ever.
 pub fn Governor.plan_sleep(edit self, now: Now, leeway: Leeway) -> Due? {
   proved require @is_no_later_than(now)
-  claim @is_no_later_than(now) and @has_planned(result, 0, now, leeway.budget)
-  claim if old @is_deepening and @device.delay(old @planned) <= leeway.budget {
+  claim @is_no_later_than(now) and @has_planned(result, 0, now, leeway)
+  claim if old @is_deepening
+      and @device.delay(old @planned) <= leeway.budget
+      and (old self).has_time_to_deepen(leeway.time_left) {
     @is_deepening and @planned == old @planned
   } else {
     not @is_deepening
@@ -107,12 +109,13 @@ pub fn Governor.plan_sleep(edit self, now: Now, leeway: Leeway) -> Due? {
   @replan(none, now, leeway)
 }
 
-// A reservation can be made while the device is waking to go deeper.
-pub fn Governor.has_time_to_deepen(self, time_left: Int?) -> Bool {
-  proved require @is_deepening
+// Whether `planned` would repay if it were entered after `wait`. That's asked again when the device
+// is on, since a reservation can be made while it wakes.
+pub fn Governor.has_time_to_deepen(self, time_left: Int?, wait: Due = 0) -> Bool {
+  proved require @planned < @device.states.size
 
   choice = @when_on[@planned]
-  (time_left else return true) >= max(choice.latency + 1, choice.break_even)
+  (time_left else return true) >= wait + max(choice.latency + 1, choice.break_even)
 }
 
 // Plans for a device that's asleep in `state`, in case the gap outlasts what that was chosen for.
@@ -120,15 +123,17 @@ pub fn Governor.has_time_to_deepen(self, time_left: Int?) -> Bool {
 pub fn Governor.plan_deepening(edit self, state: Size, now: Now, leeway: Leeway) -> Due? {
   proved require state < @device.states.size and @is_no_later_than(now)
   claim @is_no_later_than(now)
-    and @has_planned(result, state + 1, now, leeway.budget)
+    and @has_planned(result, state + 1, now, leeway)
     and not @is_deepening
+  claim if result is some(due) { @has_time_to_deepen(leeway.time_left, due - now) }
 
   // It can't enter the state until its buses and it have woken.
   delay = @bus_delay + @when_on[state].wake_time
   time_left = leeway.time_left.map(time => max(time, delay) - delay)
 
   // Its buses can sleep already, so a deeper state gains them nothing.
-  @replan(state, now, Leeway { ..leeway, buses: BusCost {}, time_left })
+  due = try @replan(state, now, Leeway { ..leeway, buses: BusCost {}, time_left })
+  if @has_time_to_deepen(time_left, due - now) { due } else { none }
 }
 
 pub fn Governor.begin_deepening(edit self) {
@@ -162,9 +167,7 @@ fn Governor.replan(edit self, asleep_in: Size?, now: Now, leeway: Leeway) -> Due
   spec first = if asleep_in is some(state) { state + 1 } else { 0 }
 
   proved require first <= @device.states.size and @is_no_later_than(now)
-  claim @is_no_later_than(now)
-    and @has_planned(result, first, now, leeway.budget)
-    and not @is_deepening
+  claim @is_no_later_than(now) and @has_planned(result, first, now, leeway) and not @is_deepening
 
   since = @idle_since else now
   @idle_since = since
@@ -189,9 +192,17 @@ fn Governor.replan(edit self, asleep_in: Size?, now: Now, leeway: Leeway) -> Due
 // The present gap doesn't start in the future.
 pub spec fn Governor.is_no_later_than(self, now: Int) -> Bool { (@idle_since else 0) <= now }
 
-// The plan isn't in the past, and is for a state from `first` on that fits the budget.
-pub spec fn Governor.has_planned(self, due: Due?, first: Int, now: Int, budget: Int) -> Bool {
+// The plan isn't in the past, and is for a state from `first` on that fits the budget and the time
+// left.
+pub spec fn Governor.has_planned(self, due: Due?, first: Int, now: Int, leeway: Leeway) -> Bool {
   if due is some(time) {
-    time >= now and first <= @planned < @device.states.size and @device.delay(@planned) <= budget
+    time >= now
+      and first <= @planned < @device.states.size
+      and @device.delay(@planned) <= leeway.budget
+      and if leeway.time_left is some(left) {
+        time + @device.delay(@planned) < now + left
+      } else {
+        true
+      }
   }
 }

@@ -48,7 +48,7 @@ pub type Manager<Request: Owned> {
   where queues.size == board.devices.size and scheduler.has_requests.size == queues.size
   claim every pub method { identical(@board, old @board) }
   claim identical(@scheduler.tree.board, @board) and @scheduler.now == @now
-  claim @scheduler.is_up_to_date()
+  claim @scheduler.is_up_to_date(), @scheduler.is_on_time()
   claim every id, queue in @queues { @scheduler.has_requests[id] == (queue.size > 0) }
 
 // Every device starts on and idle, at time 0.
@@ -124,6 +124,26 @@ pub fn Manager.reserve(edit self, device: DeviceId, start: Span, end: Span? = no
     fails BadReservation {
   require Int(device) < @board.devices.size, start >= @now
 
+  spec due = max(start.micros(), (old @now).micros() + (old self).wait_for_power(Int(device)))
+
+  claim never panics
+  claim terminates
+  claim fails == (due > end_of_time or (end is some(time) and time.micros() <= due))
+  claim if succeeds {
+    result.device == device
+      and result.ready_at.micros() == due
+      and result.end == end
+      and every it: Reservation {
+        @is_outstanding(it) == (it == result or (old self).is_outstanding(it))
+      }
+  } else {
+    identical(self, old self)
+  }
+
+  claim leaves_requests_alone(old self, self) by {
+    scheduler.pause_keeps_times(old @scheduler, @scheduler)
+  }
+
   ready = max(start.micros(), @scheduler.soonest_on(Int(device)))
   if ready > end_of_time { fail :never_ready }
   ready_at = Int(ready) * 1us
@@ -135,6 +155,16 @@ pub fn Manager.reserve(edit self, device: DeviceId, start: Span, end: Span? = no
 // more are begun for it. It does nothing if the reservation is already over.
 pub fn Manager.release(edit self, reservation: Reservation) {
   require Int(reservation.device) < @board.devices.size
+
+  claim never panics
+  claim terminates
+  claim every it: Reservation {
+    @is_outstanding(it) == (it != reservation and (old self).is_outstanding(it))
+  }
+
+  claim leaves_requests_alone(old self, self) by {
+    scheduler.pause_keeps_times(old @scheduler, @scheduler)
+  }
 
   @scheduler.release(reservation)
 }
@@ -181,6 +211,17 @@ pub fn Manager.next(edit self, until: Span) -> Event<Request>? {
 
   claim every id in 0..@queues.size {
     if result is none and @held(id).size > 0 { @free_at(id) > until.micros() }
+  }
+
+  // A reservation lasts until its end. Its device and buses are on once its ready time has passed,
+  // and at that time itself once the events that are due then have been returned.
+  claim reservations.has_only_expired(old @scheduler.reservations, @scheduler.reservations, @now)
+  claim every it: Reservation {
+    if @is_outstanding(it) and (it.ready_at < @now or (it.ready_at == @now and result is none)) {
+      @scheduler.tree.is_on_with_buses(Int(it.device))
+    }
+  } by {
+    scheduler.reserved_means_powered(@scheduler, it)
   }
 
   // Each event brings the board closer to rest.
@@ -230,7 +271,7 @@ fn Manager.fire(edit self, id: Int) -> Action<Request> {
       and @held_count() == (old self).held_count()
   }
 
-  match @scheduler.tree.phase(id) {
+  action: Action<Request> = match @scheduler.tree.phase(id) {
     :on => if @queues[id].pop_front() is some(job) {
       @scheduler.start(id, job.service_time, has_more: not @queues[id].is_empty())
       :start(take job.request)
@@ -254,6 +295,9 @@ fn Manager.fire(edit self, id: Int) -> Action<Request> {
       :end_wake
     }
   }
+
+  proof scheduler.step_stays_on_time(old @scheduler, @scheduler, id)
+  action
 }
 
 // The claims are written in terms of these definitions, which are never compiled.
@@ -267,15 +311,24 @@ internal spec fn Manager.held_count(self) -> Int {
   @queues.sum(queue => queue.size)
 }
 
+// How many more times a reservation can begin, become lasting or end.
+internal spec fn Manager.steps_left(self) -> Int { @scheduler.reservations.steps_left() }
+
 internal spec fn Manager.reviews_left(self) -> Int { @scheduler.reviews_left() }
 
-// A number that falls with every event but a `start`, unless the limits have been shared afresh.
+internal spec fn Manager.is_outstanding(self, reservation: Reservation) -> Bool {
+  @scheduler.reservations.is_outstanding(reservation)
+}
+
+// A number that falls with every event but a `start`, unless one of those two has fallen.
 internal spec fn Manager.unrest(self) -> Int { @scheduler.unrest(0) }
 
 // Whether the device is running a request, or has one that's held.
 spec fn Manager.has_work(self, id: Int) -> Bool { @held(id).size > 0 or @is_busy(id) }
 
 internal spec fn Manager.is_busy(self, id: Int) -> Bool { @scheduler.tree.phase(id) == :busy }
+
+internal spec fn Manager.is_on(self, id: Int) -> Bool { @scheduler.tree.phase(id) is :on | :busy }
 
 // In microseconds, or the largest Int if there's none.
 internal spec fn Manager.limit(self, id: Int) -> Int { @scheduler.tree.limit(id) }
@@ -290,6 +343,7 @@ spec fn is_closer_to_rest<Request: Owned>(
   before: Manager<Request>,
   after: Manager<Request>,
 ) -> Bool {
+  if after.steps_left() != before.steps_left() { return after.steps_left() < before.steps_left() }
   after.reviews_left() < before.reviews_left()
     or (after.reviews_left() == before.reviews_left() and after.unrest() < before.unrest())
 }
@@ -308,6 +362,17 @@ spec fn has_same_times<Request: Owned>(a: Manager<Request>, b: Manager<Request>)
   every id in 0..a.queues.size {
     a.wait_for_power(id) == b.wait_for_power(id) and a.free_at(id) == b.free_at(id)
   }
+}
+
+// No device has done anything, and no request will wait any longer.
+spec fn leaves_requests_alone<Request: Owned>(
+  before: Manager<Request>,
+  after: Manager<Request>,
+) -> Bool {
+  before.now == after.now
+    and is_pause(before, after)
+    and has_same_times(before, after)
+    and has_same_limits(before.scheduler.tree, after.scheduler.tree)
 }
 
 spec fn Manager.meets_limits(self, id: Int, index: Int) -> Bool {

@@ -54,6 +54,14 @@ pub proof fn smallest_is_least(tree: MinTree, slot: Int) {
   root_is_least(tree, tree.width + slot)
 }
 
+pub proof fn smallest_is_in_row(tree: MinTree) {
+  claim tree.smallest() == Int.max_value()
+    or any slot in 0..tree.size { tree.get(slot) == tree.smallest() }
+
+  empty_row_has_no_smallest(tree)
+  if tree.smallest() < Int.max_value() { prove tree.get(tree.first_smallest()) == tree.smallest() }
+}
+
 proof fn root_is_least(tree: MinTree, cell: Int) {
   require 1 <= cell < tree.cells.size
   claim tree.cells[1] <= tree.cells[cell]

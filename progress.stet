@@ -6,7 +6,9 @@
 // the ranks as the digits of a number, with the last device's as the highest, and that number
 // falls.
 //
-// A review of the limits can raise any rank, but there are only so many before the next call.
+// A review of the limits can raise any rank, and so can a reservation that begins or ends, but
+// there are only so many of those before the next call. The clock can bring a deadline so near that
+// a device has to change its plan, so the time that it has left outweighs the rest of its rank.
 
 part of scheduler
 
@@ -15,31 +17,35 @@ const ranks_per_state = 6
 
 spec fn Scheduler.rank(self, id: Int) -> Int {
   require 0 <= id < @tree.size()
-  claim 0 <= result < @rank_count(id)
+  claim 0 <= result < 1 << 123
+
+  (@time_left(id) else 0) * (1 << 60) + @phase_rank(id)
+}
+
+spec fn Scheduler.phase_rank(self, id: Int) -> Int {
+  require 0 <= id < @tree.size()
+  claim 0 <= result < 1 << 60
 
   count = @tree.board.devices[id].states.size
   when_on = ranks_per_state
     * if @is_bound_deeper(id) { count - @governors[id].planned } else { count + 1 }
   when_asleep = ranks_per_state * (count - @states[id]) - 2
   is_too_deep = @tree.wake_time(id) > @tree.budget(id)
+  is_alarm_due = @now.micros() + @tree.wake_time(id) >= @tree.deadline(id)
   match @tree.phase(id) {
     :on => when_on
     :busy | :waking => when_on + 1
-    :asleep => if is_too_deep { when_on + 2 } else { when_asleep }
-    :entering => if is_too_deep { when_on + 3 } else { when_asleep + 1 }
+    :asleep if is_too_deep => when_on + 2
+    :asleep => if is_alarm_due { when_on + 3 } else { when_asleep }
+    :entering => if is_too_deep or is_alarm_due { when_on + 4 } else { when_asleep + 1 }
   }
-}
-
-spec fn Scheduler.rank_count(self, id: Int) -> Int {
-  require 0 <= id < @tree.size()
-
-  ranks_per_state * (@tree.board.devices[id].states.size + 2)
 }
 
 // The device will enter its planned state as soon as it's on, and won't choose afresh.
 spec fn Scheduler.is_bound_deeper(self, id: Int) -> Bool {
   0 <= id < @tree.size()
     and @governors[id].is_deepening
+    and @governors[id].has_time_to_deepen(@time_left(id))
     and not @has_requests[id]
     and @tree.phase(id) != :busy
     and @tree.board.devices[id].delay(@governors[id].planned)
@@ -52,7 +58,7 @@ pub spec fn Scheduler.unrest(self, first: Int) -> Int {
   claim result >= 0
 
   if not 0 <= first < @tree.size() { return 0 }
-  @rank(first) + @rank_count(first) * @unrest(first + 1)
+  @rank(first) + (1 << 123) * @unrest(first + 1)
 }
 
 pub spec fn Scheduler.reviews_left(self) -> Int {
@@ -62,6 +68,8 @@ pub spec fn Scheduler.reviews_left(self) -> Int {
 }
 
 pub spec fn is_no_further_from_rest(before: Scheduler, after: Scheduler) -> Bool {
+  steps_taken = before.reservations.steps_left() - after.reservations.steps_left()
+  if steps_taken != 0 { return steps_taken > 0 }
   after.reviews_left() < before.reviews_left()
     or (after.reviews_left() == before.reviews_left() and after.unrest(0) <= before.unrest(0))
 }
@@ -86,6 +94,15 @@ proof fn same_ranks_keep_unrest(before: Scheduler, after: Scheduler, first: Int)
   if first < before.tree.size() { same_ranks_keep_unrest(before, after, first + 1) }
 }
 
+proof fn lower_ranks_lower_unrest(before: Scheduler, after: Scheduler, first: Int) {
+  require first >= 0, identical(before.tree.board, after.tree.board)
+  require every id in first..after.tree.size() { after.rank(id) <= before.rank(id) }
+  claim after.unrest(first) <= before.unrest(first)
+  decreases max(before.tree.size() - first, 0)
+
+  if first < before.tree.size() { lower_ranks_lower_unrest(before, after, first + 1) }
+}
+
 pub proof fn progress_lowers_unrest(before: Scheduler, after: Scheduler, id: Int, first: Int) {
   require has_progressed(before, after, id), 0 <= first <= id
   claim after.unrest(first) < before.unrest(first)
@@ -96,4 +113,15 @@ pub proof fn progress_lowers_unrest(before: Scheduler, after: Scheduler, id: Int
   } else {
     progress_lowers_unrest(before, after, id, first + 1)
   }
+}
+
+proof fn decisions_only_hold(before: Scheduler, after: Scheduler) {
+  require has_only_decided(before, after)
+  claim after.unheld_count() <= before.unheld_count()
+
+  sum_le(
+    range_list(0, after.tree.size()),
+    it => Int(not after.tree.is_held(it)),
+    it => Int(not before.tree.is_held(it)),
+  )
 }

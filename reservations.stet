@@ -34,6 +34,12 @@ type Book {
   reserved_since: Span = 0s,
   earlier_time: Duration = 0s,
 }
+  claim every it: Reservation {
+    if @by_ready.times.get(it) is some(time) { time == it.ready_at.micros() }
+  }
+  claim every it: Reservation {
+    if @by_end.times.get(it) is some(time) { time == it.end?.micros() }
+  }
 
 pub type Reservations {
   books: List<Book>,
@@ -48,6 +54,7 @@ pub type Reservations {
 
 pub fn Reservations.new(device_count: Size, brief_time: Time) -> Reservations {
   claim result.size() == device_count
+  claim every id in 0..device_count { result.first_ready(id) == no_time }
 
   Reservations {
     books: List.filled(device_count, Book {}),
@@ -58,6 +65,13 @@ pub fn Reservations.new(device_count: Size, brief_time: Time) -> Reservations {
 
 pub fn Reservations.add(edit self, id: Int, ready_at: Span, end: Span?) -> Reservation {
   proved require 0 <= id < @size()
+  claim Int(result.device) == id and result.ready_at == ready_at and result.end == end
+  claim every it: Reservation {
+    @is_outstanding(it) == (it == result or (old self).is_outstanding(it))
+  }
+
+  claim @first_ready(id) >= min((old self).first_ready(id), ready_at.micros())
+  claim has_changed_only(old self, self, id)
 
   reservation = Reservation { device: DeviceId(id), ready_at, end, serial: @serial }
   @serial = @serial +% 1  // It would take centuries to come round again.
@@ -75,6 +89,12 @@ pub fn Reservations.has(self, reservation: Reservation) -> Bool {
 
 pub fn Reservations.remove(edit self, reservation: Reservation, now: Span) {
   proved require Int(reservation.device) < @size()
+  claim every it: Reservation {
+    @is_outstanding(it) == (it != reservation and (old self).is_outstanding(it))
+  }
+
+  claim @first_ready(Int(reservation.device)) >= (old self).first_ready(Int(reservation.device))
+  claim has_changed_only(old self, self, Int(reservation.device))
 
   id = Int(reservation.device)
   @books[id].remove(reservation, now)
@@ -112,6 +132,7 @@ pub fn Reservations.next_due(self) -> Int { @timers.smallest() }
 
 pub fn Reservations.due_device(self) -> Size {
   proved require @next_due() < no_time
+  claim result < @size() and @due_at(result) == @next_due()
 
   proof min_tree.empty_row_has_no_smallest(@timers)
   @timers.first_smallest()
@@ -119,7 +140,9 @@ pub fn Reservations.due_device(self) -> Size {
 
 // Makes one change that's due.
 pub fn Reservations.step(edit self, id: Int, now: Span) {
-  proved require 0 <= id < @size()
+  proved require 0 <= id < @size() and @due_at(id) <= now.micros()
+  claim has_only_expired(old self, self, now) and @steps_left() < (old self).steps_left()
+  claim @first_ready(id) >= (old self).first_ready(id) and has_changed_only(old self, self, id)
 
   @books[id].step(now)
   @timers.set(id, @books[id].next_due(@brief_time))
@@ -160,6 +183,9 @@ fn Book.next_due(self, brief_time: Time) -> Int {
 }
 
 fn Book.step(edit self, now: Span) {
+  proved require @status != :lasting or @by_end.earliest() <= now.micros()
+  claim @steps_left() < (old self).steps_left()
+
   if @by_end.earliest() <= now.micros() {
     @remove(@by_end.first(), now)
   } else if @status == :free {
@@ -173,3 +199,48 @@ fn Book.step(edit self, now: Span) {
 // The claims are written in terms of these definitions, which are never compiled.
 
 pub spec fn Reservations.size(self) -> Int { @books.size }
+
+pub spec fn Reservations.due_at(self, id: Int) -> Int { @timers.get(id) }
+
+pub spec fn Reservations.is_outstanding(self, it: Reservation) -> Bool {
+  Int(it.device) < @size() and @has(it)
+}
+
+pub spec fn Reservation.has_ended_by(self, now: Span) -> Bool { @end is some(end) and end <= now }
+
+// No reservation has gone before its end.
+pub spec fn has_only_expired(before: Reservations, after: Reservations, now: Span) -> Bool {
+  every it: Reservation {
+    if before.is_outstanding(it) { after.is_outstanding(it) or it.has_ended_by(now) }
+  }
+}
+
+pub spec fn has_changed_only(before: Reservations, after: Reservations, id: Int) -> Bool {
+  before.size() == after.size() and every other in 0..after.size() {
+    other == id or before.first_ready(other) == after.first_ready(other)
+  }
+}
+
+// `step` can be called at most this many times before the next reservation or release.
+pub spec fn Reservations.steps_left(self) -> Int {
+  claim 0 <= result <= @size() * (1 << 58) by {
+    sum_bounds(@books, book => book.steps_left(), 0, 1 << 58)
+  }
+
+  @books.sum(book => book.steps_left())
+}
+
+// An end can set the status back by two.
+spec fn Book.steps_left(self) -> Int {
+  claim 0 <= result <= 1 << 58
+
+  3 * @by_end.times.size + Int(@status == :free) + Int(@status != :lasting)
+}
+
+pub proof fn first_ready_is_least(all: Reservations) {
+  claim every it: Reservation {
+    if all.is_outstanding(it) { all.first_ready(Int(it.device)) <= it.ready_at.micros() }
+  } by {
+    if all.is_outstanding(it) { agenda.earliest_is_least(all.books[Int(it.device)].by_ready) }
+  }
+}

@@ -7,9 +7,13 @@ part of scheduler
 // time.
 pub fn Scheduler.soonest_on(self, id: Int) -> i128 {
   proved require 0 <= id < @tree.size()
+  claim result == @on_at(id)
 
   var waking: i128 = 0, above = id
-  for _ in 0..=id {
+  for climbed in 0..id + 1 {
+    invariant 0 <= above <= id - climbed and 0 <= waking <= climbed * (1 << 60)
+    invariant @on_at(id) == @on_at(above) + waking
+
     match @tree.phase(above) {
       :on | :busy => break
       :waking => return waking + @timers.get(above) / 2
@@ -24,7 +28,13 @@ pub fn Scheduler.soonest_on(self, id: Int) -> i128 {
 }
 
 pub fn Scheduler.reserve(edit self, id: Int, ready_at: Span, end: Span?) -> Reservation {
-  proved require 0 <= id < @tree.size()
+  proved require 0 <= id < @tree.size() and @is_up_to_date() and @on_at(id) <= ready_at.micros()
+  claim has_only_decided(old self, self)
+  claim stays_on_time(old self, self) by { pause_keeps_times(old self, self) }
+  claim Int(result.device) == id and result.ready_at == ready_at and result.end == end
+  claim every it: Reservation {
+    @reservations.is_outstanding(it) == (it == result or (old @reservations).is_outstanding(it))
+  }
 
   reservation = @reservations.add(id, ready_at, end)
   @follow_reservations(id, @reservations.status(id))
@@ -32,7 +42,13 @@ pub fn Scheduler.reserve(edit self, id: Int, ready_at: Span, end: Span?) -> Rese
 }
 
 pub fn Scheduler.release(edit self, reservation: Reservation) {
-  proved require Int(reservation.device) < @tree.size()
+  proved require Int(reservation.device) < @tree.size() and @is_up_to_date()
+  claim has_only_decided(old self, self)
+  claim stays_on_time(old self, self) by { pause_keeps_times(old self, self) }
+  claim every it: Reservation {
+    @reservations.is_outstanding(it)
+      == (it != reservation and (old @reservations).is_outstanding(it))
+  }
 
   if not @reservations.has(reservation) { return }
   id = Int(reservation.device)
@@ -43,7 +59,16 @@ pub fn Scheduler.release(edit self, reservation: Reservation) {
 
 // A reservation begins or ends.
 fn Scheduler.step_reservations(edit self) {
-  proved require @reservations.next_due() <= @now.micros()
+  proved require @reservations.next_due() <= @now.micros() and @is_up_to_date()
+  claim has_only_decided(old self, self)
+    and @reservations.steps_left() < (old @reservations).steps_left()
+  claim @unheld_count() <= (old self).unheld_count() by { decisions_only_hold(old self, self) }
+  claim every id in 0..@tree.size() { keeps_promise(old self, self, id) } by {
+    pause_keeps_times(old self, self)
+  }
+
+  claim stays_on_time(old self, self) by { pause_keeps_times(old self, self) }
+  claim reservations.has_only_expired(old @reservations, @reservations, @now)
 
   id = @reservations.due_device()
   before = @reservations.status(id)
@@ -54,6 +79,9 @@ fn Scheduler.step_reservations(edit self) {
 // Call this whenever the device's reservations have changed.
 fn Scheduler.follow_reservations(edit self, id: Int, before: Status) {
   proved require 0 <= id < @tree.size()
+  proved require every other in 0..@tree.size() { @is_scheduled(other) }
+  proved require every other in 0..@tree.size() { other == id or @knows_reservations(other) }
+  claim has_only_decided(old self, self)
 
   highest = @tree.reserve_from(id, @reservations.first_ready(id))
   @reschedule_up(id, highest)
@@ -72,10 +100,25 @@ fn Scheduler.follow_reservations(edit self, id: Int, before: Status) {
 
 // A sleeper's alarm has gone off. Its wake is the very next event, so no release can come between.
 fn Scheduler.wake_ahead(edit self, id: Int) {
-  proved require 0 <= id < @tree.size()
+  proved require 0 <= id < @tree.size() and @is_up_to_date() and @tree.alarm(id) <= @now.micros()
+  claim has_only_decided(old self, self)
+  claim @unheld_count() < (old self).unheld_count()
+  claim @unrest(0) < (old self).unrest(0) by { progress_lowers_unrest(old self, self, id, 0) }
+  claim every other in 0..@tree.size() { keeps_promise(old self, self, other) } by {
+    pause_keeps_times(old self, self)
+  }
 
+  claim stays_on_time(old self, self) by { pause_keeps_times(old self, self) }
+
+  spec before = @tree
   @governors[id].end_gap((@now + @tree.wake_time(id) * 1us).micros())
   highest = @tree.hold(id, true)
+  proof sum_differs_at(
+    range_list(0, @tree.size()),
+    id,
+    it => Int(not before.is_held(it)),
+    it => Int(not @tree.is_held(it)),
+  )
   @reschedule_up(id, highest)
 }
 

@@ -2,7 +2,7 @@
 // All that it knows of requests is whether a device has any, so its proofs hold for any type of
 // them.
 
-part progress, reserving, waits
+part on_time, progress, reserving, waits
 
 import ./board { Board, Device, Span }
 import ./governor { Due, Governor }
@@ -45,6 +45,7 @@ pub type Scheduler {
   claim @states.size == @tree.size(), @has_requests.size == @tree.size()
   claim @timers.size == @tree.size(), @governors.size == @tree.size(), @meters.size == @tree.size()
   claim @sharing.size() == @tree.size(), @lulls.expected.size == @tree.size()
+  claim @reservations.size() == @tree.size()
   claim 0 <= @latest < max(@tree.size(), 1)
   claim every id, it in @governors { identical(it.device, @tree.board.devices[id]) }
 
@@ -79,6 +80,7 @@ pub type Scheduler {
 pub fn Scheduler.new(board: Board) -> Scheduler {
   claim result.has_requests.size == board.devices.size
   claim identical(result.tree.board, board) and result.now == 0s and result.is_up_to_date()
+  claim result.is_on_time()
   claim every id, device in board.devices {
     result.tree.phase(id) == :on
       and result.tree.limit(id) == tree.limit_micros(device.wake_limit)
@@ -137,7 +139,7 @@ pub fn Scheduler.set_wake_limit(edit self, id: Int, limit: Span?) {
 // Moves the clock to the next event, and returns the device whose turn it is. If there's none up to
 // and including `until`, it moves the clock there and returns none.
 pub fn Scheduler.advance(edit self, until: Span) -> Int? {
-  proved require until >= @now and @is_up_to_date()
+  proved require until >= @now and @is_up_to_date() and @is_on_time()
   claim @is_up_to_date() and has_same_limits(self, old self) and old @now <= @now <= until
   claim every id in 0..@tree.size() { is_left_alone(old self, self, id) }
   claim is_no_further_from_rest(old self, self)
@@ -148,14 +150,24 @@ pub fn Scheduler.advance(edit self, until: Span) -> Int? {
     if result is none and @has_requests[id] { @free_at(id) > until.micros() }
   }
 
-  // Before something has to happen, each device can decide to go deeper just once, and each state
-  // of a bus can cause just one review. An importer's build needs to see that bound in the code.
-  var decisions_left = i128(@states.size + 1) * (1 << 58)
-  while decisions_left > 0 {
+  claim @is_on_time() and reservations.has_only_expired(old @reservations, @reservations, @now)
+  claim if result is none { @is_ready() }
+
+  // Before something has to happen, each device can decide to wake just once, and each state of a
+  // bus can cause just one review. That starts afresh with each step of a reservation. An
+  // importer's build needs to see those bounds in the code.
+  most = i128(@states.size + 1) * (1 << 58)
+  var steps_left = most, decisions_left = most
+  while steps_left > 0 and decisions_left > 0 {
+    decreases (steps_left, decisions_left)
+    invariant @reservations.steps_left() < steps_left
     invariant @reviews_left() + @unheld_count() < decisions_left
 
     // Neither the clock nor a decision puts off any device's work.
     invariant every id in 0..@tree.size() { keeps_promise(old self, self, id) }
+    invariant every id in 0..@tree.size() { is_left_alone(old self, self, id) }
+    invariant @is_on_time()
+      and reservations.has_only_expired(old @reservations, @reservations, @now)
 
     decisions_left -= 1
 
@@ -169,7 +181,14 @@ pub fn Scheduler.advance(edit self, until: Span) -> Int? {
     due = min(@lulls.next_due(), @reservations.next_due())
     if due <= next_step {
       if due > @now.micros() { @move_clock(due * 1us) }
-      if due == @lulls.next_due() { @expect_more() } else { @step_reservations() }
+      if due == @lulls.next_due() {
+        @expect_more()
+      } else {
+        @step_reservations()
+        steps_left -= 1
+        decisions_left = most
+      }
+
       continue
     }
 
@@ -186,6 +205,7 @@ pub fn Scheduler.advance(edit self, until: Span) -> Int? {
         comes_later(self, id)
       }
 
+      proof quiet_means_ready(self)
       return none
     }
 
@@ -211,6 +231,7 @@ fn Scheduler.expect_more(edit self) {
   proved require @is_up_to_date() and @lulls.next_due() < no_timer
   claim has_only_decided(old self, self) and @reviews_left() < (old self).reviews_left()
   claim every id in 0..@tree.size() { keeps_promise(old self, self, id) }
+  claim stays_on_time(old self, self) by { pause_keeps_times(old self, self) }
 
   bus = @lulls.expect_more()
   @sharing.set_usable(bus, @lulls.expected[bus])
@@ -225,13 +246,8 @@ fn Scheduler.review(edit self) {
     pause_keeps_times(old self, self)
   }
 
-  claim @unheld_count() <= (old self).unheld_count() by {
-    sum_le(
-      range_list(0, @tree.size()),
-      it => Int(not @tree.is_held(it)),
-      it => Int(not (old @tree).is_held(it)),
-    )
-  }
+  claim stays_on_time(old self, self) by { pause_keeps_times(old self, self) }
+  claim @unheld_count() <= (old self).unheld_count() by { decisions_only_hold(old self, self) }
 
   @needs_review = false
   affected = @sharing.review()
@@ -260,7 +276,8 @@ fn Scheduler.reconsider(edit self, id: Int) {
 fn Scheduler.move_clock(edit self, time: Span) {
   proved require @now <= time and 2 * time.micros() <= @timers.smallest() and @is_up_to_date()
   claim @now == time and @is_up_to_date()
-  claim @unrest(0) == (old self).unrest(0)
+  claim @unrest(0) <= (old self).unrest(0) by { lower_ranks_lower_unrest(old self, self, 0) }
+  claim stays_on_time(old self, self) by { pause_stays_on_time(old self, self) }
   claim every id in 0..@tree.size() { keeps_promise(old self, self, id) } by {
     pause_keeps_time(old self, self, id)
   }
@@ -276,11 +293,13 @@ fn Scheduler.move_clock(edit self, time: Span) {
 fn Scheduler.begin_deepening(edit self, id: Int) {
   proved require 0 <= id < @tree.size() and @is_up_to_date() and @timers.get(id) < no_timer
   proved require @tree.phase(id) == :asleep and not @tree.must_wake(id)
+  proved require @timers.get(id) < 2 * @tree.alarm(id) and @now.micros() < @tree.alarm(id)
   claim @is_up_to_date() and has_same_limits(self, old self)
   claim every other in 0..@tree.size() { is_left_alone(old self, self, other) }
   claim @unheld_count() < (old self).unheld_count()
   claim @unrest(0) < (old self).unrest(0) by { progress_lowers_unrest(old self, self, id, 0) }
   claim every other in 0..@tree.size() { keeps_promise(old self, self, other) }
+  claim stays_on_time(old self, self) by { pause_keeps_times(old self, self) }
 
   spec before = @tree
   @governors[id].begin_deepening()
@@ -475,7 +494,7 @@ fn Scheduler.reschedule(edit self, id: Int) {
     :on => @plan(id).map(shutdown_timer_at)
     :asleep if @tree.must_wake(id) => if @tree.is_bus_powered(id) { timer_at(now) } else { none }
     :asleep if @tree.alarm(id) <= now => timer_at(now)
-    :asleep => (@plan(id) else Due.of(@tree.alarm(id))).map(timer_at)
+    :asleep => Due.of(min(@plan(id) else no_deadline, @tree.alarm(id))).map(timer_at)
   }
 
   @timers.set(id, timer else no_timer)
@@ -501,23 +520,43 @@ fn Scheduler.plan(edit self, id: Int) -> Due? {
 
 // The claims are written in terms of these definitions, which are never compiled.
 
-// Every device's timer is right for its work, its budget and its bus.
+// Every device's timer is right for its work, its budget, its reservations and its bus.
 pub spec fn Scheduler.is_up_to_date(self) -> Bool {
-  every id in 0..@tree.size() { @is_scheduled(id) }
+  (every id in 0..@tree.size() { @is_scheduled(id) })
+    and every id in 0..@tree.size() { @knows_reservations(id) }
+}
+
+spec fn Scheduler.knows_reservations(self, id: Int) -> Bool {
+  @tree.reserved_from(id) == @reservations.first_ready(id)
 }
 
 // What's needed happens at once, and what's planned is safe.
 spec fn Scheduler.is_scheduled(self, id: Int) -> Bool {
   timer = @timers.get(id)
   at_once = 2 * @now.micros()
+  alarm = @tree.alarm(id)
   match @tree.phase(id) {
     :busy | :entering | :waking => true
     :on if @has_requests[id] => timer == at_once
-    :on => timer == no_timer or @has_safe_plan(id, 0)
+    :on => timer == no_timer
+      or (@has_safe_plan(id, 0) and timer / 2 + @planned_delay(id) < @tree.deadline(id))
     :asleep if @tree.must_wake(id) => timer
       == if @tree.is_bus_powered(id) { at_once } else { no_timer }
-    :asleep => timer == no_timer or @has_safe_plan(id, @states[id] + 1)
+    :asleep => (alarm > 1 << 60 or timer <= max(2 * alarm, at_once))
+      and (timer == no_timer or timer >= 2 * alarm or @has_safe_move(id))
   }
+}
+
+// The sleeper plans to go deeper, and will have the time for that when its timer fires.
+spec fn Scheduler.has_safe_move(self, id: Int) -> Bool {
+  wait = @timers.get(id) / 2 - @now.micros()
+  @has_safe_plan(id, @states[id] + 1)
+    and 0 <= wait <= 3 << 60
+    and @governors[id].has_time_to_deepen(@time_left(id), wait)
+}
+
+spec fn Scheduler.planned_delay(self, id: Int) -> Int {
+  @tree.board.devices[id].delay(@governors[id].planned)
 }
 
 // The device plans to enter a state from `first` on, which fits its budget.
@@ -581,6 +620,7 @@ spec fn has_only_decided(before: Scheduler, after: Scheduler) -> Bool {
 pub spec fn has_stepped(before: Scheduler, after: Scheduler, id: Int) -> Bool {
   identical(before.tree.board, after.tree.board)
     and before.now == after.now
+    and identical(before.reservations, after.reservations)
     and after.is_up_to_date()
     and has_same_limits(before, after)
     and has_moved_on(before, after, id)
@@ -597,8 +637,9 @@ spec fn has_moved_on(before: Scheduler, after: Scheduler, id: Int) -> Bool {
   has_same_requests = before.has_requests[id] == after.has_requests[id]
   match (before.tree.phase(id), after.tree.phase(id)) {
     (:on, :busy) => has_same_state and before.has_requests[id]
-    (:on, :entering) =>
-      has_same_requests and time_left + after.tree.wake_time(id) <= after.tree.budget(id)
+    (:on, :entering) => has_same_requests
+      and time_left + after.tree.wake_time(id) <= after.tree.budget(id)
+      and after.ends_at(id) + after.tree.wake_time(id) < after.tree.deadline(id)
     (:asleep, :waking) =>
       has_same_state and has_same_requests and time_left == before.tree.wake_time(id)
     (:busy, :on) | (:entering, :asleep) | (:waking, :on) => has_same_state and has_same_requests

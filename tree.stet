@@ -49,6 +49,7 @@ pub fn Tree.new(board: Board) -> Tree {
   claim every id, device in board.devices {
     result.phase(id) == :on
       and not result.is_held(id)
+      and result.reserved_from(id) == no_deadline
       and result.limit(id) == limit_micros(device.wake_limit)
   }
 
@@ -59,6 +60,7 @@ pub fn Tree.new(board: Board) -> Tree {
       is_linked(nodes, done)
         and nodes[done].phase == :on
         and not nodes[done].is_held
+        and nodes[done].reserved_from == no_deadline
         and nodes[done].bus == board.bus(done)
         and has_own_children(nodes, done)
         and nodes[done].limit == limit_micros(board.devices[done].wake_limit)
@@ -205,6 +207,7 @@ pub fn Tree.end_sleep(edit self, id: Int) -> Int {
 
   claim has_passed_up(old self, self, id, result) and @phase(id) == :asleep
   claim @limit(id) == (old self).limit(id) and @is_held(id) == (old self).is_held(id)
+  claim @reserved_from(id) == (old self).reserved_from(id)
 
   @nodes[id].phase = :asleep
   pass_up(edit @nodes, id, @board)
@@ -230,6 +233,7 @@ pub fn Tree.hold(edit self, id: Int, is_held: Bool) -> Int {
 
   claim has_passed_up(old self, self, id, result) and @is_held(id) == is_held
   claim @limit(id) == (old self).limit(id) and @phase(id) == (old self).phase(id)
+  claim @reserved_from(id) == (old self).reserved_from(id)
 
   @nodes[id].is_held = is_held
   pass_up(edit @nodes, id, @board)
@@ -242,6 +246,7 @@ pub fn Tree.set_limit(edit self, id: Int, limit: Span?) -> Int {
 
   claim has_passed_up(old self, self, id, result) and @limit(id) == limit_micros(limit)
   claim @is_held(id) == (old self).is_held(id) and @phase(id) == (old self).phase(id)
+  claim @reserved_from(id) == (old self).reserved_from(id)
 
   @nodes[id].limit = limit_micros(limit)
   pass_up(edit @nodes, id, @board)
@@ -250,6 +255,10 @@ pub fn Tree.set_limit(edit self, id: Int, limit: Span?) -> Int {
 // Returns the highest device whose deadline may have changed.
 pub fn Tree.reserve_from(edit self, id: Int, time: Int) -> Int {
   proved require 0 <= id < @size()
+
+  claim has_passed_up(old self, self, id, result) and @reserved_from(id) == time
+  claim @is_held(id) == (old self).is_held(id) and @phase(id) == (old self).phase(id)
+  claim @limit(id) == (old self).limit(id)
 
   @nodes[id].reserved_from = time
   pass_up(edit @nodes, id, @board)
@@ -291,7 +300,7 @@ fn pass_up(edit nodes: List<Node>, changed: Int, shape: ProofOnly<Board>) -> Int
   claim every id in 0..nodes.size { is_same_device(nodes[id], (old nodes)[id]) }
   claim shape.is_at_or_above(result, changed)
   claim every id in 0..nodes.size {
-    nodes[id].allowances.smallest() == (old nodes)[id].allowances.smallest()
+    hears_the_same(nodes[id], (old nodes)[id])
       or (result <= id < changed and shape.is_at_or_above(id, changed))
   }
 
@@ -302,9 +311,9 @@ fn pass_up(edit nodes: List<Node>, changed: Int, shape: ProofOnly<Board>) -> Int
       is_linked(nodes, other) and (other == id or is_passed_up(nodes, other))
     }
 
-    // Only the buses that it has passed have a new budget.
+    // Only the buses that it has passed have a new budget or deadline.
     invariant every other in 0..nodes.size {
-      nodes[other].allowances.smallest() == (old nodes)[other].allowances.smallest()
+      hears_the_same(nodes[other], (old nodes)[other])
         or (id <= other < changed and shape.is_at_or_above(other, changed))
     }
 
@@ -333,13 +342,15 @@ pub spec fn Tree.limit(self, id: Int) -> Int { @nodes[id].limit }
 
 pub spec fn Tree.is_held(self, id: Int) -> Bool { @nodes[id].is_held }
 
+pub spec fn Tree.reserved_from(self, id: Int) -> Int { @nodes[id].reserved_from }
+
 // The budget that the devices below this one leave for it.
 pub spec fn Tree.room(self, id: Int) -> Int { @nodes[id].allowances.smallest() }
 
 pub spec fn Tree.allowance(self, id: Int) -> Int { @nodes[id].allowance() }
 
 // A change began at `lowest`, and may have reached the buses above it as far as `highest`. All
-// that it did to those was to change their room.
+// that it did to those was to change their room and their deadlines.
 pub spec fn has_passed_up(before: Tree, after: Tree, lowest: Int, highest: Int) -> Bool {
   identical(before.board, after.board)
     and 0 <= lowest < after.size()
@@ -347,7 +358,7 @@ pub spec fn has_passed_up(before: Tree, after: Tree, lowest: Int, highest: Int) 
     and after.wake_time(lowest) == before.wake_time(lowest)
     and every id in 0..after.size() {
       (id == lowest or is_same_device(before.nodes[id], after.nodes[id]))
-        and (before.room(id) == after.room(id)
+        and (hears_the_same(before.nodes[id], after.nodes[id])
           or (highest <= id < lowest and after.board.is_at_or_above(id, lowest)))
     }
 }
@@ -359,6 +370,13 @@ pub spec fn Tree.is_powered(self, id: Int) -> Bool {
   0 <= id < @nodes.size
     and @nodes[id].phase is :on | :busy
     and if @nodes[id].bus is some(bus) { bus < id and @is_powered(bus) } else { true }
+}
+
+// The same, in the board's terms.
+pub spec fn Tree.is_on_with_buses(self, id: Int) -> Bool {
+  every top in 0..@size() {
+    if @board.is_at_or_above(top, id) { @phase(top) is :on | :busy }
+  }
 }
 
 // How long a device would take to come on after `top` had, which is the sum of its wake time and
@@ -426,6 +444,20 @@ spec fn is_same_device(a: Node, b: Node) -> Bool {
     and a.reserved_from == b.reserved_from
 }
 
+// The devices below it leave the same room, and have the same earliest alarm.
+spec fn hears_the_same(a: Node, b: Node) -> Bool {
+  a.allowances.smallest() == b.allowances.smallest() and a.alarms.smallest() == b.alarms.smallest()
+}
+
+pub proof fn deadline_is_least(tree: Tree, id: Int) {
+  require 0 <= id < tree.size()
+  claim if tree.bus(id) is some(bus) { tree.deadline(bus) <= tree.alarm(id) }
+
+  if tree.bus(id) is some(bus) {
+    min_tree.smallest_is_least(tree.nodes[bus].alarms, tree.nodes[id].slot)
+  }
+}
+
 pub proof fn room_is_least(tree: Tree) {
   claim every id in 0..tree.size() {
     if tree.bus(id) is some(bus) { tree.room(bus) <= tree.allowance(id) }
@@ -442,6 +474,14 @@ pub proof fn busy_means_powered(tree: Tree) {
   } by {
     if tree.phase(id) == :busy { on_means_powered(tree, id) }
   }
+}
+
+pub proof fn on_means_buses_are_on(tree: Tree, id: Int) {
+  require 0 <= id < tree.size() and tree.phase(id) is :on | :busy
+  claim tree.is_on_with_buses(id)
+  decreases id
+
+  if tree.bus(id) is some(bus) { on_means_buses_are_on(tree, bus) }
 }
 
 proof fn on_means_powered(tree: Tree, id: Int) {

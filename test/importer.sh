@@ -27,7 +27,9 @@ fn main() {
   var manager = Manager<(Text, u8)>.new(board)
   manager.set_wake_limit(sensor, 5ms)
   manager.submit(sensor, ("reading", 1), service_time: 2ms)
+  reservation = manager.reserve(sensor, start: 1s, end: 2s)
   _ = manager.next(1s)
+  manager.release(reservation)
   _ = manager.report()
 }
 PROGRAM
