@@ -44,9 +44,57 @@ demo/main.stet is a fuller program, a fitness watch. Build it with `stet build d
 | `submit(device, request, service_time)` | Adds a request that arrives now. It's held until the device and its buses are on. |
 | `next(until)` | Returns the next event, or none once the clock has reached `until`. The actions are `start(request)`, `finish`, `begin_sleep(state)`, `end_sleep`, `begin_wake` and `end_wake`. |
 | `set_wake_limit(device, limit)` | Changes how long a request may wait for power, wakes whatever is now too deeply asleep, and shares the limit afresh. |
-| `report()` | Gives each device's energy beside that of leaving it on, with its sleeps and waits. It prints as a table. |
+| `reserve(device, start, end)` | Has the device and its buses on from a ready time until `end`, which you may leave out. It returns a handle, with that time in `ready_at`. It fails, and changes nothing, if the reservation would be over by then. |
+| `release(reservation)` | Ends just that reservation, even before it starts. It does nothing if it's already over. |
+| `report()` | Gives each device's energy beside that of leaving it on, with its sleeps, waits and reservations. It prints as a table. |
 
-An id that's beyond the board, a negative time, or an `until` that's before `manager.now` is a caller's mistake, and panics.
+An id that's beyond the board, a negative time, or an `until` or a `start` that's before `manager.now` is a caller's mistake, and panics.
+
+## Reserving a device
+If you know when you'll need a device, reserve it. This GPS takes a fix every ten seconds and sleeps in between. Without the reservations, each fix would wait 301.5 ms.
+
+```stet
+import local/power { Board, Device, Manager, SleepState }
+
+fn main() {
+  gated = SleepState { name: "gated", microwatts: 5, entry_time: 200us, wake_time: 1.5ms }
+  off = SleepState { name: "off", microwatts: 10, entry_time: 5ms, wake_time: 300ms }
+
+  var board = Board.new()
+  bus = board.add(Device { name: "uart", microwatts: 5000, states: [gated] })
+  gps = board.add(Device { name: "gps", microwatts: 30_000, states: [off], bus })
+
+  var manager = Manager<Text>.new(board)
+  for fix in 1..=3 {
+    reservation = manager.reserve(gps, start: fix * 10s, end: fix * 10s + 20ms)
+    while manager.next(until: reservation.ready_at) is not none {}
+
+    manager.submit(gps, "fix {fix}", service_time: 20ms)
+    while manager.next(until: fix * 10s + 1s) is some(event) {
+      if event.action is :start(request) { Console.print("{request} runs at {event.at}") }
+    }
+  }
+
+  Console.print("{manager.report()}")
+}
+```
+```text
+fix 1 runs at 10s
+fix 2 runs at 20s
+fix 3 runs at 30s
+device  used mJ  always on mJ  saved  sleeps  requests  held  longest wait  reserved  outstanding
+uart      6.609       155.000  95.7%       4         0     0            0s        0s            0
+gps      38.847       930.000  95.8%       4         3     0            0s      60ms            0
+total    45.456      1085.000  95.8%
+
+```
+
+- **The ready time** is the start or, if it's later, the time when a request submitted now would have power.
+- Any number may be outstanding, in any order and overlapping, and those that are over take no memory. A handle only means something to the manager that gave it out.
+- The device and each sleeping bus begin to wake at the last microsecond that keeps every ready time.
+- Beforehand, nothing enters a state that would make it late, or that can't repay its cost by then. It takes a lighter state if one is worthwhile.
+- Reserved time counts as busy, so the time between reservations is learned, and the pauses within one aren't.
+- **To find one that you forgot,** look at the report's `time_reserved` and `outstanding_reservations`, which count just the device's own. The table shows them once any reservation has been accepted.
 
 ## How it chooses
 - Each device has a histogram of its recent gaps, of any length, in under 256 bytes. Its weights are halved every 128 gaps, and a gap is remembered for at least 1,024 more, so **the longest burst that's learned is 1,024 requests**. From that it picks the state, and the time to enter it, that would have saved the most, counting its buses. So it sleeps at once when gaps are long, and sits out the short gaps of a burst.
@@ -55,7 +103,7 @@ An id that's beyond the board, a negative time, or an `until` that's before `man
 - A bus sleeps only when everything below it is asleep, and only as deeply as their limits leave room for.
 
 ### Counting the buses
-**A bus is counted for the states that its recent lulls suit.** A lull is a time with no request running at or below the bus. It leaves out the time that a device stays on because none of its gaps could repay a sleep. A state is counted as soon as a lull is long enough for it, and given up after more than 32 requests without one. A long lull is waited for until as long again has passed, for up to 1,024 requests. A bus that a limit or a device with no states keeps on is never counted.
+**A bus is counted for the states that its recent lulls suit.** A lull is a time with no request running, and no reservation in force, at or below the bus. It leaves out the time that a device stays on because none of its gaps could repay a sleep. A state is counted as soon as a lull is long enough for it, and given up after more than 32 requests without one. A long lull is waited for until as long again has passed, for up to 1,024 requests. A bus that a limit or a device with no states keeps on is never counted.
 
 A device adds the saving of the counted buses to its own, and only leaves room in its limit for those. Here's where that guesses wrong:
 - If something else keeps the bus on nearly always, but leaves a lull every few requests, a device pays for sleeping in every gap. One test's 20 µW device uses 19 mJ and not 12.
@@ -67,6 +115,8 @@ A device adds the saving of the counted buses to its own, and only leaves room i
 ### Sharing a limit
 A board that's left alone comes to rest, drawing no more than if everything, from the bottom up, took the deepest state that the limits allow. Anything rests in a lighter state only if the board then draws strictly less. After a limit changes, a device may be woken to enter a lighter state.
 
+That applies once the reservations that have an end are over. A device that's reserved with no end counts as having no states until it's released, though not while the reservation is still brief (NOTES.md says how long that is).
+
 One bus with devices directly on it gets the best arrangement that the limits allow. In a taller tree, each bus offers the bus above it only two arrangements for each of its states, besides the bottom-up one: the cheapest, and the one in which all below it wakes quickest. **So a taller tree can miss an arrangement that lies between those two,** and its only bound is the bottom-up one. One test, with a three-state sensor under two buses, rests at 107 µW where 22 was possible.
 
 ## What's proved
@@ -75,22 +125,25 @@ These are proved of the manager's own calls, for every board and workload.
 - **No state beyond a limit.** When a device or a bus enters a state, every limit at or below it is met. That counts the time to enter the state, its wake time, and the wake times of all the sleepers on the way down.
 - **Exactly once, and in order.** No request is lost, started twice, or started ahead of an earlier one for its device. A device's oldest request starts at a time that no later call can put off, and `next` can't take the clock there and return none without having started it.
 - **No wait beyond a limit.** A request starts by the time that its limit has passed and the request before it has finished. If you tighten a limit, a request that arrives soon afterward may wait for longer, but it has power no later than one that arrived at the change would have.
+- **A reservation is kept.** From its ready time until it ends or is released, its device and every bus above it are on, whatever else you call. At the ready time itself, that's once `next` has returned the events that are due then. Its ready time is as given above, and it's only refused if it, or the clock, would run out first.
 - **No panic and no hang.** Every call returns, and so does a loop that calls `next(until)` until it gives none, so a board that's left alone runs out of events.
 
-proved.stet states the last three for whole runs of public calls. Here's where the proofs stop:
+proved.stet states the last four for whole runs of public calls, with reservations and releases among them. Here's where the proofs stop:
 - The caller's mistakes above are checked at run time, and still panic. Running out of memory isn't covered.
-- None of them says that anything sleeps, what a board draws at rest, or that the report is right. Those are only tested.
+- None of them says that anything sleeps, that a wake for a reservation isn't early, what a board draws at rest, or that the report is right. Those are only tested.
 - They're about the simulated board. They trust the times in its description, and say nothing of how long a call takes in real time.
 - The thin layer that holds requests is proved with Int as the Request, which it never looks inside. To prove that your own function can't panic or hang, with your own type, give it `claim never panics` and your program `must terminate`, as test/importer.sh does. A `must not panic` line in your program doesn't accept the package's proofs.
 
 ## What's only tested
 A plain model of the hardware (tests/rig.tests) follows every event of generated boards and workloads. It checks the rules above, and also that:
 - whatever is too deeply asleep for a tightened limit wakes, even if no request comes
-- nothing is woken but for a request, a limit, a deeper state, or a bus's state that it's in the way of
+- nothing is woken but for a request, a limit, a deeper state, a bus's state that it's in the way of, or a reservation at its last microsecond
+- nothing is kept on for a reservation that's over
+- no state is entered before a reservation unless it could repay by then with all its buses counted
 - a board that's left alone rests as "Sharing a limit" says, which for one bus is checked against every arrangement
 - the report's numbers are exact
 
-Every gap is proved to fall within the bucket that it's given. The rest of the histogram is compared with a plain version.
+Every gap is proved to fall within the bucket that it's given. The rest of the histogram is compared with a plain version. What reservations teach, and that brief ones leave their neighbors alone, are tested by examples.
 
 ## How good the choices are
 None of this is proved. tests/savings.tests compares the energy used with the least that knowing every gap in advance could use. The histogram can read a gap as up to a third shorter than it is, so a steady gap that's just long enough for a deeper state doesn't get it. These are for one device with two states, a nap and off:
