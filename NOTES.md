@@ -54,8 +54,9 @@ None.
   the reservation is then released.
 - Reservations that touch or overlap count as one request, for a bus's lulls. Requests at or below
   the reserved device then count for nothing, and its neighbors' find the bus busy.
-- A reservation with an end never has the limits shared afresh. One with no end does once it's no
-  longer brief: when it has lasted as long as the board's slowest move to a deeper state takes to
-  repay, or for a minute.
+- A reservation with an end only has the limits shared afresh as a long request would, when its
+  neighbors' requests keep finding the bus busy. One with no end also does once it's no longer brief:
+  when it has lasted as long as the board's slowest move to a deeper state takes to repay, or for a
+  minute.
 - Time is counted in whole microseconds, up to about 36,000 years.
 - A report's counts stop at the largest Int, and its energies at about 10^25 joules.

@@ -132,7 +132,8 @@ pub fn Lulls.expect_more(edit self) -> Size {
   id
 }
 
-// Returns how many states to expect from now on. A request within a reservation teaches nothing.
+// Returns how many states to expect from now on. A request within a reservation teaches nothing,
+// and one beside a neighbor's reservation finds the bus busy.
 fn Watch.end_lull(
   edit self,
   now: Now,
@@ -143,7 +144,7 @@ fn Watch.end_lull(
   proved require expected <= @suited_lulls.size
   claim result <= expected
 
-  lull = now - @quiet_from
+  lull = if @reserved.is_empty() { now - @quiet_from } else { 0 }
   @quiet_from = max(@quiet_from, quiet_from)
   if expected == 0 or is_reserved { return expected }
 

@@ -254,6 +254,30 @@ test "a device learns to sleep for its bus between reservations, unless they lea
   expect story(edit manager, 300s).count(line => line.ends_with("frugal enters 0")) == sleeps
 }
 
+// Its sleeps cost it more than they save, so they're only for the sake of the bus.
+test "it stops paying for a bus that a neighbor's reservation keeps on, as for a long request" {
+  (is_reserved, is_neighbor_reserved) = (each(false, true), each(false, true))
+  var manager = manager_of([boards.bus(), frugal(), boards.radio()])
+  for second in 1..=300 {
+    run(edit manager, second * 1s)
+    if second == 100 {
+      if is_neighbor_reserved {
+        _ = manager.reserve(DeviceId(2), manager.now, manager.now + 1h)
+      } else {
+        manager.submit(DeviceId(2), 0, 1h)
+      }
+    }
+
+    if is_reserved {
+      _ = manager.reserve(DeviceId(1), manager.now + 10ms, manager.now + 11ms)
+    } else {
+      manager.submit(DeviceId(1), 0, 1ms)
+    }
+  }
+
+  expect manager.report().devices[1].sleeps == 132
+}
+
 test "a lull begins at a release, and not when the reservation would have ended" {
   var manager = manager_of([boards.bus(), frugal()])
   reservation = manager.reserve(DeviceId(1), 0s, 1h)
