@@ -465,7 +465,11 @@ fn Scheduler.reschedule_up(edit self, lowest: Int, highest: Int) {
     invariant every other in 0..@tree.size() {
       @is_scheduled(other)
         or (other < id and @tree.board.is_at_or_above(other, id))
-        or not ((old self).is_scheduled(other) or @tree.board.is_at_or_above(other, lowest))
+        or not @tree.board.is_at_or_above(other, lowest)
+    }
+
+    invariant every other in 0..@tree.size() {
+      @is_scheduled(other) or not (old self).is_scheduled(other)
     }
 
     if id == highest { break }
