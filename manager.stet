@@ -140,9 +140,7 @@ pub fn Manager.reserve(edit self, device: DeviceId, start: Span, end: Span? = no
     identical(self, old self)
   }
 
-  claim leaves_requests_alone(old self, self) by {
-    scheduler.pause_keeps_times(old @scheduler, @scheduler)
-  }
+  claim leaves_requests_alone(old self, self)
 
   ready = max(start.micros(), @scheduler.soonest_on(Int(device)))
   if ready > end_of_time { fail :never_ready }

@@ -86,14 +86,6 @@ pub spec fn has_progressed(before: Scheduler, after: Scheduler, id: Int) -> Bool
     and after.rank(id) < before.rank(id)
 }
 
-proof fn same_ranks_keep_unrest(before: Scheduler, after: Scheduler, first: Int) {
-  require first >= 0, has_same_ranks(before, after, first)
-  claim after.unrest(first) == before.unrest(first)
-  decreases max(before.tree.size() - first, 0)
-
-  if first < before.tree.size() { same_ranks_keep_unrest(before, after, first + 1) }
-}
-
 proof fn lower_ranks_lower_unrest(before: Scheduler, after: Scheduler, first: Int) {
   require first >= 0, identical(before.tree.board, after.tree.board)
   require every id in first..after.tree.size() { after.rank(id) <= before.rank(id) }
@@ -108,20 +100,5 @@ pub proof fn progress_lowers_unrest(before: Scheduler, after: Scheduler, id: Int
   claim after.unrest(first) < before.unrest(first)
   decreases id - first
 
-  if first == id {
-    same_ranks_keep_unrest(before, after, id + 1)
-  } else {
-    progress_lowers_unrest(before, after, id, first + 1)
-  }
-}
-
-proof fn decisions_only_hold(before: Scheduler, after: Scheduler) {
-  require has_only_decided(before, after)
-  claim after.unheld_count() <= before.unheld_count()
-
-  sum_le(
-    range_list(0, after.tree.size()),
-    it => Int(not after.tree.is_held(it)),
-    it => Int(not before.tree.is_held(it)),
-  )
+  if first < id { progress_lowers_unrest(before, after, id, first + 1) }
 }

@@ -62,12 +62,12 @@ fn Scheduler.step_reservations(edit self) {
   proved require @reservations.next_due() <= @now.micros() and @is_up_to_date()
   claim has_only_decided(old self, self)
     and @reservations.steps_left() < (old @reservations).steps_left()
-  claim @unheld_count() <= (old self).unheld_count() by { decisions_only_hold(old self, self) }
+  claim @unheld_count() <= (old self).unheld_count()
   claim every id in 0..@tree.size() { keeps_promise(old self, self, id) } by {
     pause_keeps_times(old self, self)
   }
 
-  claim stays_on_time(old self, self) by { pause_keeps_times(old self, self) }
+  claim stays_on_time(old self, self)
   claim reservations.has_only_expired(old @reservations, @reservations, @now)
 
   id = @reservations.due_device()
@@ -108,7 +108,7 @@ fn Scheduler.wake_ahead(edit self, id: Int) {
     pause_keeps_times(old self, self)
   }
 
-  claim stays_on_time(old self, self) by { pause_keeps_times(old self, self) }
+  claim stays_on_time(old self, self)
 
   spec before = @tree
   @governors[id].end_gap((@now + @tree.wake_time(id) * 1us).micros())

@@ -231,7 +231,7 @@ fn Scheduler.expect_more(edit self) {
   proved require @is_up_to_date() and @lulls.next_due() < no_timer
   claim has_only_decided(old self, self) and @reviews_left() < (old self).reviews_left()
   claim every id in 0..@tree.size() { keeps_promise(old self, self, id) }
-  claim stays_on_time(old self, self) by { pause_keeps_times(old self, self) }
+  claim stays_on_time(old self, self)
 
   bus = @lulls.expect_more()
   @sharing.set_usable(bus, @lulls.expected[bus])
@@ -246,8 +246,8 @@ fn Scheduler.review(edit self) {
     pause_keeps_times(old self, self)
   }
 
-  claim stays_on_time(old self, self) by { pause_keeps_times(old self, self) }
-  claim @unheld_count() <= (old self).unheld_count() by { decisions_only_hold(old self, self) }
+  claim stays_on_time(old self, self)
+  claim @unheld_count() <= (old self).unheld_count()
 
   @needs_review = false
   affected = @sharing.review()
