@@ -126,3 +126,19 @@ test "so do those that have no end, even if the neighbor chooses a state during 
   run(edit manager, 1h)
   expect manager.report().devices[2].sleeps == 101
 }
+
+// The other radio's requests find the bus busy for long enough that it's given up each time.
+test "and those during which another device keeps finding the bus busy" {
+  var manager = Manager<Int>.new(board_of([bus(), radio(), sensor(), radio()]))
+  for turn in 1..=20 {
+    _ = manager.reserve(DeviceId(1), turn * 2s, turn * 2s + 800ms)
+  }
+
+  for number in 0..4200 {
+    run(edit manager, number * 10ms)
+    manager.submit(DeviceId(3), 0, 100us)
+  }
+
+  run(edit manager, 1h)
+  expect manager.report().devices[2].sleeps == 1
+}
