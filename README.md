@@ -86,7 +86,6 @@ device  used mJ  always on mJ  saved  sleeps  requests  held  longest wait  rese
 uart      6.609       155.000  95.7%       4         0     0            0s        0s            0
 gps      38.847       930.000  95.8%       4         3     0            0s      60ms            0
 total    45.456      1085.000  95.8%
-
 ```
 
 - **The ready time** is the start or, if it's later, the time when a request submitted now would have power.
@@ -130,7 +129,7 @@ These are proved of the manager's own calls, for every board and workload.
 
 proved.stet states the last four for whole runs of public calls, with reservations and releases among them. Here's where the proofs stop:
 - The caller's mistakes above are checked at run time, and still panic. Running out of memory isn't covered.
-- None of them says that anything sleeps, that a wake for a reservation isn't early, what a board draws at rest, or that the report is right. Those are only tested.
+- None of them says that anything sleeps, that a wake for a reservation isn't early, what a board draws at rest, that two reservations for the same times get different handles, or that the report is right. Those are only tested.
 - They're about the simulated board. They trust the times in its description, and say nothing of how long a call takes in real time.
 - The thin layer that holds requests is proved with Int as the Request, which it never looks inside. To prove that your own function can't panic or hang, with your own type, give it `claim never panics` and your program `must terminate`, as test/importer.sh does. A `must not panic` line in your program doesn't accept the package's proofs.
 
@@ -166,13 +165,21 @@ tests/bus_savings.tests does the same for the energy of one to three buses above
 ## Speed
 Planning takes a bounded time for a given number of states, and a timer takes logarithmic time in the number of devices. bench/main.stet gives every device three states and very mixed gaps. On one core it took:
 
-| Board | An event | A request, with its wakes and sleeps | The same, with a limit changed after each request |
-|-|-:|-:|-:|
-| 16 devices | 550 ns | 5.0 µs | 6.8 µs |
-| 1,000 devices | 720 ns | 9.6 µs | 11 µs |
-| 100,000 devices on one bus (270 MB) | 740 ns | 6.1 µs | 11 µs |
-| A chain of 1,000 buses | 620 ns | 92 µs | 310 µs |
+| Board | An event | A request, with its wakes and sleeps | The same, with a limit changed after each request | Or with a reservation after each, and its wakes and sleeps |
+|-|-:|-:|-:|-:|
+| 16 devices | 300 ns | 2.7 µs | 3.9 µs | 6.1 µs |
+| 1,000 devices | 420 ns | 5.6 µs | 6.7 µs | 12 µs |
+| 100,000 devices on one bus (320 MB) | 520 ns | 4.2 µs | 6.6 µs | 11 µs |
+| A chain of 1,000 buses | 380 ns | 57 µs | 180 µs | 89 µs |
 
 A request visits each bus above its device. So does a change of limit, and then it visits the buses under any whose share has changed, and just those devices whose plans that upsets.
+
+Making, beginning or ending a reservation visits the buses above its device too, and takes logarithmic time, on average, in the number that are outstanding. bench/many_reservations.stet makes each of these and runs them to their ends:
+
+| Reservations | Time |
+|-|-:|
+| One for each of 100,000 radios on a bus, in shuffled order | 0.6 s |
+| 100,000 for one radio, with half released | 0.1 s |
+| A million, one after another, in the same memory as 10,000 | 0.8 s |
 
 Each move to a deeper state wakes the buses above, so the events that a chain takes to come to rest grow with the square of its length. A chain of 512 took half a million.
