@@ -1,6 +1,7 @@
 #!/bin/sh
 # Adds the package to a new program, which has a request type of its own. An importer's build checks
 # generic code again, by stricter rules than this project's, so only this shows that it still can.
+# It ends with `stet check`, or the command that it's given.
 set -eu
 
 package=$(pwd)
@@ -34,4 +35,4 @@ fn main() {
 }
 PROGRAM
 
-stet prove
+stet "${1:-check}"
