@@ -1,7 +1,10 @@
 # Notes
 
 ## Open questions about the spec
-None.
+- **Should saying that I'm done with a device outrank its bus's share of a limit?** Rule 5 says not,
+  so the device may rest in a lighter state where the board then draws strictly less. It also stays
+  put while its bus is in a state that a tightened limit wouldn't let it enter again. Rule 5 doesn't
+  demand that, but the move would leave one test's board at 5,014 µW for good, and not at 29.
 
 ## Rules that must always hold
 1. A device is never accessed while it or any bus above it is asleep, or on its way in or out of
@@ -27,6 +30,10 @@ None.
 9. Nothing is woken for a reservation earlier than it has to be, or kept on for one that's over.
 10. No reservation or release makes a request wait beyond my limit, or run without power, twice or
     out of order.
+11. Saying that I'm done with a device never loses, repeats or reorders a request.
+12. A program that never says so isn't affected by that call, in its events, its reports or, by much,
+    its speed.
+13. My own program can be proved never to panic or hang, as README.md says.
 
 ## Other rules
 - A gap is measured from when the device is free, with no setting for how requests arrive.
@@ -49,7 +56,7 @@ None.
   has returned that event counts as held, though it waits for no time.
 - A reservation that couldn't be ready before the clock runs out is refused, even if it has no end.
 - Before a reservation, a state that would just repay its cost is allowed, unless it would leave no
-  time asleep.
+  time asleep. For a device that I'm done with, it only has to leave some time asleep.
 - A gap before a reservation ends at the ready time. Once the wake has begun, it's learned even if
   the reservation is then released.
 - Reservations that touch or overlap count as one request, for a bus's lulls. Requests at or below
@@ -58,5 +65,10 @@ None.
   neighbors' requests keep finding the bus busy. One with no end also does once it's no longer brief:
   when it has lasted as long as the board's slowest move to a deeper state takes to repay, or for a
   minute.
+- A device or bus that I'm done with goes to its deepest state as soon as its work is over and all
+  that's below it is asleep, until I next submit a request at or below it. Rules 1 to 10 come first,
+  so that's the deepest state that fits its limits, its share of them, and the time until a
+  reservation. It moves on at once if a deeper one comes to fit.
+- Only a request ends that. A reservation, a change of limit or a wake for something below doesn't.
 - Time is counted in whole microseconds, up to about 36,000 years.
 - A report's counts stop at the largest Int, and its energies at about 10^25 joules.
