@@ -78,9 +78,13 @@ pub fn Tree.new(board: Board) -> Tree {
     nodes.push(Node { bus, slot, limit, allowances: empty, alarms: empty })
   }
 
-  for edit node in nodes {
-    node.allowances = MinTree.filled(node.children.size, needed_now)
-    node.alarms = MinTree.filled(node.children.size, no_deadline)
+  for id in 0..nodes.size {
+    // This project's proof finds this by itself, but an importer's may not.
+    invariant every done in 0..id { has_all_on_below(nodes[done]) }
+
+    count = nodes[id].children.size
+    nodes[id].allowances = MinTree.filled(count, needed_now)
+    nodes[id].alarms = MinTree.filled(count, no_deadline)
   }
 
   Tree { board: proof_only(board), nodes }
@@ -429,6 +433,15 @@ spec fn is_passed_up(nodes: [Node], id: Int) -> Bool {
       and nodes[id].slot < nodes[bus].alarms.size
       and nodes[bus].alarms.get(nodes[id].slot) == nodes[id].alarm()
   }
+}
+
+// It has the allowance and the alarm of a device that's on, for each of its children.
+spec fn has_all_on_below(node: Node) -> Bool {
+  node.allowances.size == node.children.size
+    and node.alarms.size == node.children.size
+    and every slot in 0..node.children.size {
+      node.allowances.get(slot) == needed_now and node.alarms.get(slot) == no_deadline
+    }
 }
 
 spec fn is_same_device(a: Node, b: Node) -> Bool {
