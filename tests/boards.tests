@@ -17,8 +17,29 @@ pub fn board_of(devices: [Device]) -> Board {
   board
 }
 
+pub fn manager_of(devices: [Device]) -> Manager<Int> { Manager<Int>.new(board_of(devices)) }
+
 pub fn run(edit manager: Manager<Int>, until: Span) {
   while manager.next(until) is not none {}
+}
+
+// Runs the board, and returns a line for each event.
+pub fn story(edit manager: Manager<Int>, until: Span) -> List<Text> {
+  var lines = List<Text>()
+  while manager.next(until) is some(event) {
+    what = match event.action {
+      :start(_) => "starts"
+      :finish => "finishes"
+      :begin_sleep(index) => "enters {index}"
+      :end_sleep => "is asleep"
+      :begin_wake => "wakes"
+      :end_wake => "is on"
+    }
+
+    lines.push("{event.at} {manager.board.devices[Int(event.device)].name} {what}")
+  }
+
+  lines
 }
 
 pub fn bus(above: DeviceId? = none) -> Device {

@@ -1,34 +1,14 @@
 // Stories of devices that are reserved.
 import power { BadReservation, Device, DeviceId, Manager, Span }
-import ./boards { board_of, millijoule, run, state }
+import ./boards { manager_of, millijoule, run, state, story }
 
 const bus = DeviceId(0)
 const gps = DeviceId(1)
-
-fn manager_of(devices: [Device]) -> Manager<Int> { Manager<Int>.new(board_of(devices)) }
 
 fn gps_on_bus(at: Span = 0s) -> Manager<Int> {
   var manager = manager_of([boards.bus(), boards.gps()])
   run(edit manager, at)
   manager
-}
-
-fn story(edit manager: Manager<Int>, until: Span) -> List<Text> {
-  var lines = List<Text>()
-  while manager.next(until) is some(event) {
-    what = match event.action {
-      :start(_) => "starts"
-      :finish => "finishes"
-      :begin_sleep(index) => "enters {index}"
-      :end_sleep => "is asleep"
-      :begin_wake => "wakes"
-      :end_wake => "is on"
-    }
-
-    lines.push("{event.at} {manager.board.devices[Int(event.device)].name} {what}")
-  }
-
-  lines
 }
 
 fn wakes(edit manager: Manager<Int>, until: Span) -> List<Text> {
