@@ -23,6 +23,8 @@ pub type Governor {
   pub readonly planned: Size = 0,
   // Whether the device is being woken so that it can enter `planned`.
   pub readonly is_deepening: Bool = false,
+  // Whether the caller has said that it won't be needed for a long while.
+  pub readonly is_done: Bool = false,
   // How many states it's going without for its buses' sake, and when it last got one back.
   refusals: Size = 0,
   relieved_at: Now = 0,
@@ -145,6 +147,11 @@ pub fn Governor.begin_deepening(edit self) {
 // If it's waking to go deeper, it will choose afresh when it's on.
 pub fn Governor.drop_plan(edit self) { @is_deepening = false }
 
+pub fn Governor.set_done(edit self, is_done: Bool) {
+  @is_done = is_done
+  @drop_plan()
+}
+
 // How its latest plan, or its lack of one, depends on `leeway`.
 pub fn Governor.stake(self, asleep_in: Size?, has_plan: Bool, leeway: Leeway) -> Stake {
   var stake = Stake { will_move: has_plan and asleep_in is not none }
@@ -177,6 +184,11 @@ fn Governor.replan(edit self, asleep_in: Size?, now: Now, leeway: Leeway) -> Due
   if replace(edit @refusals, refusals) > refusals { @relieved_at = now }
 
   choices = if asleep_in is some(state) { @when_asleep[state][..] } else { @when_on[..] }
+  if @is_done {
+    @planned = try policy.deepest_allowed(choices, leeway)
+    return now
+  }
+
   plan = try policy.plan(choices, @when_asleep, @gaps, now - since, leeway)
   @planned = plan.state
   if asleep_in is none { return since + plan.after }

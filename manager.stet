@@ -167,6 +167,15 @@ pub fn Manager.release(edit self, reservation: Reservation) {
   @scheduler.release(reservation)
 }
 
+// Says that the device won't be needed for a long while. Once its work is over and all that's below
+// it is asleep, it goes to the deepest state that limits and reservations allow, whether or not
+// that would repay. This lasts until the next request at or below it.
+pub fn Manager.done_with(edit self, device: DeviceId) {
+  require Int(device) < @board.devices.size
+
+  @scheduler.done_with(Int(device))
+}
+
 // Moves the clock to the next event and returns it. If there's none up to and including `until`, it
 // moves the clock there and returns none.
 pub fn Manager.next(edit self, until: Span) -> Event<Request>? {

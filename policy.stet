@@ -243,6 +243,11 @@ pub fn plan(
     else plan_by_timeout(choices, gaps, idle, leeway)
 }
 
+// The deepest state that's allowed and that there's time for, whatever the gaps suggest.
+pub fn deepest_allowed(choices: [Choice], leeway: Leeway) -> Size? {
+  choices.last_where(choice => leeway.allows(choice) and leeway.has_time_for(choice, 0))?.state
+}
+
 // The state and time that would have saved the most in the recorded gaps, if any would have saved.
 // A state is also credited with the best move on from it. Without that, a device would stay on
 // while it waited for a deep state, when it could have napped.

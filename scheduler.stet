@@ -2,7 +2,7 @@
 // All that it knows of requests is whether a device has any, so its proofs hold for any type of
 // them.
 
-part on_time, progress, reserving, waits
+part done, on_time, progress, reserving, waits
 
 import ./board { Board, Device, Span }
 import ./governor { Due, Governor }
@@ -36,6 +36,8 @@ pub type Scheduler {
   pub readonly reservations: Reservations,
   // Whether the limits have to be shared out afresh before the next event.
   needs_review: Bool = true,
+  // Until the caller has been done with something, a request needn't look for that above it.
+  has_had_done: Bool = false,
   // Whether each device has a request that hasn't started.
   pub readonly has_requests: List<Bool>,
   // The state that each device last entered.
@@ -119,6 +121,8 @@ pub fn Scheduler.add_request(edit self, id: Int) {
     @reschedule_up(id, highest)
     @needs_review = @sharing.has_changes()
   }
+
+  @end_done(id)
 }
 
 pub fn Scheduler.set_wake_limit(edit self, id: Int, limit: Span?) {

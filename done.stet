@@ -1,0 +1,39 @@
+// Keeps track of the devices that the caller is done with. That only changes which state a governor
+// plans, and when, so every rule that a plan has to meet still holds.
+
+part of scheduler
+
+pub fn Scheduler.done_with(edit self, id: Int) {
+  proved require 0 <= id < @tree.size() and @is_up_to_date()
+
+  if @governors[id].is_done { return }
+  @has_had_done = true
+  @set_done(id, true)
+}
+
+// After a request, the device and its buses choose for themselves again.
+fn Scheduler.end_done(edit self, id: Int) {
+  proved require 0 <= id < @tree.size() and @is_up_to_date()
+
+  for above in @done_at_or_above(id) { @set_done(above, false) }
+}
+
+fn Scheduler.set_done(edit self, id: Int, is_done: Bool) {
+  proved require 0 <= id < @tree.size() and @is_up_to_date()
+
+  @governors[id].set_done(is_done)
+  @reschedule(id)
+}
+
+fn Scheduler.done_at_or_above(self, lowest: Int) -> List<Int> {
+  proved require 0 <= lowest < @tree.size()
+
+  if not @has_had_done { return [] }
+  var found = List<Int>(), id = lowest
+  for _ in 0..=lowest {
+    if @governors[id].is_done { found.push(id) }
+    id = @tree.bus(id) else break
+  }
+
+  found
+}

@@ -1,0 +1,238 @@
+// Stories of devices that the caller is done with.
+import power { Device, DeviceId, Manager }
+import sim
+import tasks
+import ./boards { manager_of, millijoule, run, state, story }
+
+const first = DeviceId(0)
+const second = DeviceId(1)
+
+fn modem(bus: DeviceId? = none) -> Device {
+  standby = state(30, 1000, 10_000, 1000)
+  off = state(1, 100_000, 1_000_000, 100_000_000)
+  Device { name: "modem", microwatts: 50_000, states: [standby, off], bus }
+}
+
+fn hub() -> Device {
+  Device {
+    name: "hub",
+    microwatts: 5000,
+    states: [state(500, 10, 50, 5), state(5, 200, 1500, 50_000_000)],
+  }
+}
+
+fn shutdowns(edit manager: Manager<Int>, until: Duration) -> List<Text> {
+  story(edit manager, until).filter(line => line.contains("enters"))
+}
+
+// What the board draws over the next second.
+fn microwatts(edit manager: Manager<Int>) -> i128 {
+  before = manager.report().picojoules()
+  expect story(edit manager, manager.now + 1s).is_empty()
+  (manager.report().picojoules() - before) / 1_000_000
+}
+
+test "a modem turns off at once" {
+  var manager = manager_of([modem()])
+  manager.done_with(first)
+  expect story(edit manager, 6h) == ["0s modem enters 1", "100ms modem is asleep"]
+  expect manager.report().devices[0].sleeps == 1
+  expect manager.report().picojoules() == 1_265_999 * millijoule / 10_000
+}
+
+test "the requests that it already has finish first" {
+  var manager = manager_of([modem()])
+  for number in 0..3 { manager.submit(first, number, 1s) }
+  manager.done_with(first)
+  expect story(edit manager, 6h).filter(line => not line.ends_with("finishes")) == [
+    "0s modem starts",
+    "1s modem starts",
+    "2s modem starts",
+    "3s modem enters 1",
+    "3.1s modem is asleep",
+  ]
+}
+
+test "a light sleeper is woken to turn off, however often it's told" {
+  var manager = manager_of([boards.bus(), modem(first)])
+  run(edit manager, 9s)
+  expect microwatts(edit manager) == 35
+
+  manager.done_with(second)
+  lines = story(edit manager, 10.05s)
+  var told_once = copy manager
+  manager.done_with(second)
+  expect lines == [
+    "10s bus wakes",
+    "10.0015s bus is on",
+    "10.0015s modem wakes",
+    "10.0115s modem is on",
+    "10.0115s modem enters 1",
+  ]
+  expect story(edit manager, 20s) == story(edit told_once, 20s)
+  manager.done_with(second)
+  expect story(edit manager, 24h).is_empty() and microwatts(edit manager) == 6
+}
+
+test "a request during the shutdown is held, and the modem then chooses for itself" {
+  var manager = manager_of([modem()])
+  manager.done_with(first)
+  run(edit manager, 50ms)
+  manager.submit(first, 0, 1s)
+  expect story(edit manager, 1.1s)
+    == ["100ms modem is asleep", "100ms modem wakes", "1.1s modem is on", "1.1s modem starts"]
+  expect shutdowns(edit manager, 1m) == ["2.1s modem enters 0"]
+}
+
+test "a request before any event calls it off" {
+  var manager = manager_of([modem()])
+  manager.done_with(first)
+  manager.submit(first, 0, 1s)
+  expect story(edit manager, 1.012s)
+    == ["0s modem starts", "1s modem finishes", "1.011021s modem enters 0"]
+  expect manager.report().devices[0].held_requests == 0
+}
+
+// Returns the GPS's events after the last request of each burst has been submitted.
+fn after_bursts(done_until: Int) -> List<List<Text>> {
+  var manager = manager_of([boards.bus(), boards.gps()]), endings = List<List<Text>>()
+  for burst in 1..=20 {
+    for number in 0..2000 {
+      run(edit manager, burst * 10s + number * 500us)
+      manager.submit(second, number, 100us)
+    }
+
+    if burst <= done_until { manager.done_with(second) }
+    endings.push(story(edit manager, burst * 10s + 9s).filter(line => line.contains("gps")))
+  }
+
+  endings
+}
+
+test "a GPS shuts down just as each long burst finishes" {
+  for index, lines in after_bursts(done_until: 20) {
+    [.., finish, shutdown, _] = lines[..] else panic("too few events")
+    expect shutdown == finish.replace("finishes", "enters 0")
+    if index >= 4 {
+      expect shutdown == "{(index + 1) * 10s + 999.6ms} gps enters 0"
+    }
+  }
+}
+
+test "its gaps are still learned" {
+  expect after_bursts(done_until: each(0, 19))[19].has("201.323852s gps enters 0")
+
+  // A modem that has learned nothing starts with standby.
+  var manager = manager_of([modem()])
+  for turn in 1..=3 {
+    manager.done_with(first)
+    run(edit manager, turn * 24h)
+    manager.submit(first, turn, 1s)
+  }
+
+  expect shutdowns(edit manager, 100h) == ["{72h + 2s} modem enters 1"]
+}
+
+test "it speaks for a hub alone, and does nothing to a lamp" {
+  var manager = manager_of([hub(), boards.gps(), Device { ..boards.lamp(), bus: none }])
+  run(edit manager, 10s)
+  manager.done_with(first)
+  manager.done_with(DeviceId(2))
+  expect story(edit manager, 24h)
+    == ["10s hub wakes", "10.00005s hub is on", "10.00005s hub enters 1", "10.00025s hub is asleep"]
+}
+
+test "a hub waits for its devices to choose for themselves, until one of them gets a request" {
+  var manager = manager_of([hub(), modem(first)])
+  manager.done_with(first)
+  expect shutdowns(edit manager, 10s) == ["11.021ms modem enters 0", "12.021ms hub enters 1"]
+
+  // The hub is woken for the modem's move, and goes straight back.
+  manager.done_with(second)
+  expect shutdowns(edit manager, 11s) == ["10.0115s modem enters 1", "10.1115s hub enters 1"]
+
+  manager.submit(second, 0, 1ms)
+  expect shutdowns(edit manager, 13s).map(line => line.cut(' ').1 else "")
+    == ["modem enters 0", "hub enters 0"]
+}
+
+test "a request to a bus or a neighbor doesn't end it" {
+  var manager = manager_of([boards.bus(), modem(first), boards.radio()])
+  manager.submit(second, 0, 1s)
+  manager.done_with(second)
+  manager.submit(DeviceId(each(0, 2)), 1, 1ms)
+  expect story(edit manager, 2s).has("1s modem enters 1")
+}
+
+test "a shutdown that's under way finishes first" {
+  var manager = manager_of([modem()])
+  expect story(edit manager, 12ms) == ["11.021ms modem enters 0"]
+  manager.done_with(first)
+  expect story(edit manager, 100ms) == [
+    "12.021ms modem is asleep",
+    "12.021ms modem wakes",
+    "22.021ms modem is on",
+    "22.021ms modem enters 1",
+  ]
+}
+
+// It has a state between standby and off.
+fn dozing_modem() -> Device {
+  states = modem().states
+  Device { ..modem(), states: [states[0], state(10, 2000, 20_000, 2000), states[1]] }
+}
+
+test "so does a wake, and a device that was bound for a middle state then skips it" {
+  var manager = manager_of([dozing_modem()])
+  while manager.next(1h) is some(event) and event.action is not :begin_wake {}
+  on_at = manager.now + 10ms
+  var left_alone = copy manager
+  expect shutdowns(edit left_alone, on_at) == ["{on_at} modem enters 1"]
+  manager.done_with(first)
+  expect shutdowns(edit manager, 24h) == ["{on_at} modem enters 2"]
+}
+
+test "a limit comes first, and the device moves on as soon as it's lifted" {
+  var manager = manager_of([Device { ..dozing_modem(), wake_limit: 1_099_999us }])
+  manager.done_with(first)
+  expect shutdowns(edit manager, 1s) == ["0s modem enters 1"]
+  manager.set_wake_limit(first, 1.1s)
+  expect shutdowns(edit manager, 2s) == ["1.02s modem enters 2"]
+  manager.set_wake_limit(first, 11ms)
+  expect shutdowns(edit manager, 24h) == ["3s modem enters 0"]
+}
+
+test "so does a bus's share of a limit, for as long as the bus can use it" {
+  var manager = manager_of([boards.bus(), boards.sensor()])
+  run(edit manager, each(0s, 10s))
+  manager.done_with(second)
+  run(edit manager, 1h)
+  expect microwatts(edit manager) == 17
+
+  manager.set_wake_limit(second, 3500us)
+  run(edit manager, manager.now + 5ms)
+  expect microwatts(edit manager) == 7
+
+  manager = manager_of([boards.bus(), boards.sensor(), boards.lamp()])
+  manager.done_with(second)
+  expect shutdowns(edit manager, 24h) == ["0s sensor enters 1"]
+}
+
+test "and a sleeper stays put while its bus couldn't get back to sleep" {
+  quick = Device { ..boards.sensor(), states: boards.sensor().states[..1] }
+  var manager = manager_of([boards.bus(), quick, boards.sensor(wake_limit: none)])
+  run(edit manager, 100ms)
+  manager.set_wake_limit(second, 1600us)
+  manager.done_with(DeviceId(2))
+  expect microwatts(edit manager) == 29
+  manager.set_wake_limit(second, 2ms)
+  expect shutdowns(edit manager, 2s)[0] == "1.10155s sensor enters 1"
+}
+
+test "a device that's beyond the board is a caller's mistake" {
+  sim.allow_panics(1)
+  expect tasks.isolated(() => {
+    var manager = manager_of([modem()])
+    manager.done_with(second)
+  }) fails tasks.StopReport { .. }
+}
