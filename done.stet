@@ -25,6 +25,15 @@ fn Scheduler.set_done(edit self, id: Int, is_done: Bool) {
   @reschedule(id)
 }
 
+// A sleeper's wait for power, if that decides whether it can go deeper before a reservation. It
+// takes a walk up the tree, so the devices that choose for themselves make do with a bound.
+fn Scheduler.exact_wait(self, id: Int, state: Size, leeway: Leeway) -> Time? {
+  proved require 0 <= id < @tree.size() and state < @tree.board.devices[id].states.size
+
+  if leeway.time_left is none or not @governors[id].is_too_light(state, leeway) { return none }
+  Time.of(@soonest_on(id) - @now.micros())
+}
+
 fn Scheduler.done_at_or_above(self, lowest: Int) -> List<Int> {
   proved require 0 <= lowest < @tree.size()
 

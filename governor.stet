@@ -111,18 +111,26 @@ pub fn Governor.plan_sleep(edit self, now: Now, leeway: Leeway) -> Due? {
   @replan(none, now, leeway)
 }
 
-// Whether `planned` would repay if it were entered after `wait`. That's asked again when the device
-// is on, since a reservation can be made while it wakes.
+// Whether there's time for `planned`, and for it to repay if it has to, if it's entered after
+// `wait`. That's asked again when the device is on, since a reservation can be made while it wakes.
 pub fn Governor.has_time_to_deepen(self, time_left: Int?, wait: Due = 0) -> Bool {
   proved require @planned < @device.states.size
 
   choice = @when_on[@planned]
-  (time_left else return true) >= wait + max(choice.latency + 1, choice.break_even)
+  to_repay = if @is_done { 0 } else { choice.break_even }
+  (time_left else return true) >= wait + max(choice.latency + 1, to_repay)
 }
 
 // Plans for a device that's asleep in `state`, in case the gap outlasts what that was chosen for.
-// Returns when it should wake to enter `planned`, if ever.
-pub fn Governor.plan_deepening(edit self, state: Size, now: Now, leeway: Leeway) -> Due? {
+// Returns when it should wake to enter `planned`, if ever. Unless it's given `wait_for_power`, it
+// allows for its buses being as slow as they can be.
+pub fn Governor.plan_deepening(
+  edit self,
+  state: Size,
+  now: Now,
+  leeway: Leeway,
+  wait_for_power: Time?,
+) -> Due? {
   proved require state < @device.states.size and @is_no_later_than(now)
   claim @is_no_later_than(now)
     and @has_planned(result, state + 1, now, leeway)
@@ -130,12 +138,19 @@ pub fn Governor.plan_deepening(edit self, state: Size, now: Now, leeway: Leeway)
   claim if result is some(due) { @has_time_to_deepen(leeway.time_left, due - now) }
 
   // It can't enter the state until its buses and it have woken.
-  delay = @bus_delay + @when_on[state].wake_time
+  delay = wait_for_power else (@bus_delay + @when_on[state].wake_time)
   time_left = leeway.time_left.map(time => max(time, delay) - delay)
 
   // Its buses can sleep already, so a deeper state gains them nothing.
   due = try @replan(state, now, Leeway { ..leeway, buses: BusCost {}, time_left })
   if @has_time_to_deepen(time_left, due - now) { due } else { none }
+}
+
+// Whether the caller is done with it, and it would leave `state` if it could be on at once.
+pub fn Governor.is_too_light(self, state: Size, leeway: Leeway) -> Bool {
+  proved require state < @device.states.size
+
+  @is_done and policy.deepest_allowed(@when_asleep[state], leeway) is not none
 }
 
 pub fn Governor.begin_deepening(edit self) {

@@ -243,9 +243,10 @@ pub fn plan(
     else plan_by_timeout(choices, gaps, idle, leeway)
 }
 
-// The deepest state that's allowed and that there's time for, whatever the gaps suggest.
+// The deepest state that's allowed and would be over in the time left, whether or not it repays.
 pub fn deepest_allowed(choices: [Choice], leeway: Leeway) -> Size? {
-  choices.last_where(choice => leeway.allows(choice) and leeway.has_time_for(choice, 0))?.state
+  time_left = leeway.time_left else Int.max_value()
+  choices.last_where(choice => leeway.allows(choice) and choice.latency < time_left)?.state
 }
 
 // The state and time that would have saved the most in the recorded gaps, if any would have saved.

@@ -52,6 +52,10 @@ pub fn Scheduler.release(edit self, reservation: Reservation) {
 
   if not @reservations.has(reservation) { return }
   id = Int(reservation.device)
+
+  // Whatever the caller is done with may now have time for a deeper state than it's waking for.
+  for above in @done_at_or_above(id) { @governors[above].drop_plan() }
+
   before = @reservations.status(id)
   @reservations.remove(reservation, @now)
   @follow_reservations(id, before)

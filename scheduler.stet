@@ -10,7 +10,7 @@ import ./lulls { Lulls }
 import ./meter { Meter, Report, Usage }
 import ./min_tree { MinTree }
 import ./offers { no_room }
-import ./policy { Leeway }
+import ./policy { Leeway, Time }
 import ./reservations { Reservation, Reservations, Status }
 import ./sharing { Sharing, Stake }
 import ./tree { Tree, no_deadline }
@@ -516,7 +516,10 @@ fn Scheduler.plan(edit self, id: Int) -> Due? {
   leeway = Leeway { ..@sharing.leeway(id, @tree.budget(id)), time_left: @time_left(id) }
   due = match asleep_in {
     none => @governors[id].plan_sleep(@now.micros(), leeway)
-    some(state) => @governors[id].plan_deepening(state, @now.micros(), leeway)
+    some(state) => {
+      wait_for_power = @exact_wait(id, state, leeway)
+      @governors[id].plan_deepening(state, @now.micros(), leeway, wait_for_power)
+    }
   }
 
   // If it's staying on because its bus isn't expected to sleep, it has to hear when that changes.

@@ -229,6 +229,58 @@ test "and a sleeper stays put while its bus couldn't get back to sleep" {
   expect shutdowns(edit manager, 2s)[0] == "1.10155s sensor enters 1"
 }
 
+test "a reservation is kept, and the device turns off as soon as that's over" {
+  var manager = manager_of([modem()])
+  _ = manager.reserve(first, 0s, 5s)
+  last = manager.reserve(first, 10s)
+  manager.done_with(first)
+  expect story(edit manager, 20s)
+    == ["5s modem enters 1", "5.1s modem is asleep", "9s modem wakes", "10s modem is on"]
+  manager.release(last)
+  expect shutdowns(edit manager, 24h) == ["20s modem enters 1"]
+}
+
+test "before a reservation it takes the deepest state that leaves any time asleep" {
+  (start, lines) = each(
+    (1_100_001us, "0s modem enters 1"),
+    (1_100_000us, "0s modem enters 0"),
+    (11_001us, "0s modem enters 0"),
+    (11_000us, ""),
+  )
+
+  var manager = manager_of([modem()])
+  _ = manager.reserve(first, start)
+  manager.done_with(first)
+  expect shutdowns(edit manager, 24h).join(", ") == lines
+}
+
+test "a sleeper is woken for that if there's just time, whether its bus is asleep or on" {
+  (neighbor, wait) = each((boards.radio(), 11_500us), (boards.lamp(), 10ms))
+  spare = each(0us, 1us)
+  var manager = manager_of([boards.bus(), modem(first), neighbor])
+  run(edit manager, 10s)
+  _ = manager.reserve(second, 10s + wait + 1.1s + spare)
+  manager.done_with(second)
+  expect shutdowns(edit manager, 24h).join(", ")
+    == if spare > 0s { "{10s + wait} modem enters 1" } else { "" }
+}
+
+test "a release lets it move on, even from a state that it was only waking for" {
+  var manager = manager_of([dozing_modem()])
+  run(edit manager, 1s)
+  reservation = manager.reserve(first, 2s)
+  manager.done_with(first)
+  var waking = copy manager
+
+  expect shutdowns(edit manager, 1.5s) == ["1.01s modem enters 1"]
+  manager.release(reservation)
+  expect shutdowns(edit manager, 24h) == ["1.52s modem enters 2"]
+
+  run(edit waking, 1.005s)
+  waking.release(reservation)
+  expect shutdowns(edit waking, 24h) == ["1.01s modem enters 2"]
+}
+
 test "a device that's beyond the board is a caller's mistake" {
   sim.allow_panics(1)
   expect tasks.isolated(() => {
