@@ -70,5 +70,7 @@
   so that's the deepest state that fits its limits, its share of them, and the time until a
   reservation. It moves on at once if a deeper one comes to fit.
 - Only a request ends that. A reservation, a change of limit or a wake for something below doesn't.
+- A sleeper that's staying put for a bus that couldn't get back to sleep is freed when the limits are
+  next shared. If a reservation wakes that bus, that's when the reservation next begins or ends.
 - Time is counted in whole microseconds, up to about 36,000 years.
 - A report's counts stop at the largest Int, and its energies at about 10^25 joules.

@@ -229,6 +229,16 @@ test "and a sleeper stays put while its bus couldn't get back to sleep" {
   expect shutdowns(edit manager, 2s)[0] == "1.10155s sensor enters 1"
 }
 
+test "if a reservation wakes that bus anyway, the sleeper moves on when it begins" {
+  quick = Device { ..boards.sensor(), states: boards.sensor().states[..1] }
+  var manager = manager_of([boards.bus(), quick, boards.sensor(wake_limit: none)])
+  run(edit manager, 100ms)
+  manager.set_wake_limit(second, 1600us)
+  manager.done_with(DeviceId(2))
+  _ = manager.reserve(second, 1s, 1h)
+  expect shutdowns(edit manager, 2s) == ["1.00005s sensor enters 1"]
+}
+
 test "a reservation is kept, and the device turns off as soon as that's over" {
   var manager = manager_of([modem()])
   _ = manager.reserve(first, 0s, 5s)

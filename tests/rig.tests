@@ -25,6 +25,10 @@ data Part {
   deadline: Duration? = none,
   // Whether it has had cause to change its state at any time in its present sleep.
   could_move: Bool = false,
+  is_done: Bool = false,
+  // It has left a state that it couldn't return to, though no request or limit woke it. So its
+  // devices may keep still until the limits are next shared.
+  has_old_terms: Bool = false,
   usage: Usage,
 }
 
@@ -68,12 +72,19 @@ pub fn Rig.submit(edit self, id: Int, service_time: Span) {
   @parts[id].usage.requests += 1
   @parts[id].usage.held_requests += Int(is_waiting)
   @submitted += 1
+  for above in @path(id) { @parts[above].is_done = false }
+}
+
+pub fn Rig.done_with(edit self, id: Int) {
+  @manager.done_with(DeviceId(id))
+  @parts[id].is_done = true
 }
 
 pub fn Rig.set_limit(edit self, id: Int, limit: Span?) {
   @manager.set_wake_limit(DeviceId(id), limit)
   @parts[id].limit = limit
   @parts[id].promise = looser(@parts[id].promise, limit)
+  for edit part in @parts { part.has_old_terms = false }
   for above in @path(id) {
     if @parts[above].status == :asleep and @has_cause_to_move(above) {
       @parts[above].could_move = true
@@ -135,9 +146,12 @@ pub fn Rig.settle(edit self) {
   while ahead.next((1 << 60) * 1us) is some(event) { expect @step(event.at) }
   @wait(max(@bookings.filter_map(it => it.end).max() else 0s, @now) - @now + 1s)
 
+  for edit part in @parts { part.has_old_terms = false }
+
   var devices = copy @board.devices
   for id, part in @parts {
     expect part.queue.is_empty() and part.status is :on | :asleep
+    expect not @owes_deeper_than(id, @state(id))
     devices[id].wake_limit = part.limit
     if @outstanding().any(it => it.id == id) {
       devices[id].states = []
@@ -175,6 +189,7 @@ fn Rig.pass_time(edit self, until: Span) {
     // Nothing is under way, so nothing that's needed may be left waiting.
     expect part.queue.is_empty() or part.status == :busy
     expect not @is_too_deep(id)
+    if part.status != :busy { expect not @owes_deeper_than(id, @state(id)) }
     @parts[id].promise = @parts[id].limit
   }
 
@@ -234,7 +249,11 @@ fn Rig.follow(edit self, event: Event<Int>) {
     :finish => @end(id, :busy, :on)
     :begin_sleep(state) => {
       expect @may_enter(id, state)
-      if @deadline(id) is some(deadline) { expect @could_repay(id, state, deadline - @now) }
+      expect @has_time_for(id, state) and not @owes_deeper_than(id, state)
+      if not @parts[id].is_done and @deadline(id) is some(deadline) {
+        expect @could_repay(id, state, deadline - @now)
+      }
+
       @parts[id].state = state
       @parts[id].usage.sleeps += 1
       @parts[id].usage.picojoules += i128(states[state].nanojoules) * 1000
@@ -246,6 +265,8 @@ fn Rig.follow(edit self, event: Event<Int>) {
     }
     :begin_wake => {
       expect @has_reason_to_wake(id)
+      is_asked_for = @is_too_deep(id) or @subtree(id).any(it => not @parts[it].queue.is_empty())
+      if @could_not_return(id) and not is_asked_for { @parts[id].has_old_terms = true }
       @begin(id, :asleep, :waking, states[@parts[id].state].wake_time)
     }
     :end_wake => {
@@ -360,9 +381,34 @@ fn Rig.can_go_deeper(self, id: Int) -> Bool {
   false
 }
 
-// Whether it leaves too little of a limit for some state of the buses above it.
-fn Rig.is_in_the_way(self, id: Int) -> Bool {
-  var time = @board.devices[id].states[@parts[id].state].wake_time
+// Whether the device could come on, enter the state, sleep and wake again by its deadline.
+fn Rig.has_time_for(self, id: Int, index: Int) -> Bool {
+  state = @board.devices[id].states[index]
+  @soonest_on(id) + state.entry_time + state.wake_time < (@deadline(id) else return true)
+}
+
+// Whether the caller is done with it, and nothing could excuse it from some deeper state.
+fn Rig.owes_deeper_than(self, id: Int, present: Int?) -> Bool {
+  if not @parts[id].is_done { return false }
+  if @path(id)[1..].any(bus => @could_not_return(bus) or @parts[bus].has_old_terms) { return false }
+  for state in (present else -1) + 1..@board.devices[id].states.size {
+    if @may_enter(id, state) and @has_time_for(id, state) and not @is_in_the_way(id, state) {
+      return true
+    }
+  }
+
+  false
+}
+
+// Whether it's asleep in a state that the limits wouldn't let it enter again.
+fn Rig.could_not_return(self, id: Int) -> Bool {
+  state = @board.devices[id].states[@state(id) else return false]
+  not @meets_limits(id, state.entry_time + state.wake_time)
+}
+
+// Whether this state of its leaves too little of a limit for some state of the buses above it.
+fn Rig.is_in_the_way(self, id: Int, index: Int) -> Bool {
+  var time = @board.devices[id].states[index].wake_time
   for bus in @path(id)[1..] {
     states = @board.devices[bus].states
     if states.any(it => not @meets_limits(id, time + it.entry_time + it.wake_time)) { return true }
@@ -372,7 +418,9 @@ fn Rig.is_in_the_way(self, id: Int) -> Bool {
   false
 }
 
-fn Rig.has_cause_to_move(self, id: Int) -> Bool { @can_go_deeper(id) or @is_in_the_way(id) }
+fn Rig.has_cause_to_move(self, id: Int) -> Bool {
+  @can_go_deeper(id) or @is_in_the_way(id, @parts[id].state)
+}
 
 fn Rig.is_too_deep(self, id: Int) -> Bool {
   @parts[id].status == :asleep

@@ -60,11 +60,12 @@ fn reserve_or_release(edit rig: Rig, edit rng: random.Rng, size: Int) {
   }
 }
 
-fn exercise(seed: u64, size: Int, steps: Int, reserves: Bool = false) {
+fn exercise(seed: u64, size: Int, steps: Int, reserves: Bool = false, says_done: Bool = false) {
   var rng = random.new(seed)
   var rig = Rig.new(any_board(edit rng, size, size))
   for _ in 0..steps {
     if reserves and rng.below(4) == 0 { reserve_or_release(edit rig, edit rng, size) }
+    if says_done and rng.below(3) == 0 { rig.done_with(rng.below(size)) }
     match rng.below(11) {
       0..=2 => rig.submit(rng.below(size), short_time(edit rng))
       3..=4 => rig.wait(short_time(edit rng))
@@ -94,8 +95,26 @@ test "nor with reservations among the calls" (seed: u64, size: BoardSize) {
 
 test "nor with reservations on a large board" { exercise(3, 40, 1000, reserves: true) }
 
+test "nor when the caller says that it's done with devices" (seed: u64, size: BoardSize) {
+  exercise(seed, size, 200, reserves: each(false, true), says_done: true)
+}
+
+test "nor when a reservation wakes, in no time, a bus that a done sleeper was keeping still for" {
+  exercise(10841887621285762070, 3, 200, reserves: true, says_done: true)
+}
+
+test "nor with done devices on a large board" {
+  exercise(4, 40, 1000, reserves: true, says_done: true)
+}
+
 // Changes a limit now and then, at rest or on the way there.
-fn rest_often(edit rng: random.Rng, size: Int, bus_count: Int, reserves: Bool = false) {
+fn rest_often(
+  edit rng: random.Rng,
+  size: Int,
+  bus_count: Int,
+  reserves: Bool = false,
+  says_done: Bool = false,
+) {
   var rig = Rig.new(any_board(edit rng, size, bus_count))
   for _ in 0..12 {
     for _ in 0..rng.below(8) { _ = rig.step(rig.now + 10ms) }
@@ -107,6 +126,10 @@ fn rest_often(edit rng: random.Rng, size: Int, bus_count: Int, reserves: Bool = 
     // The longest run is enough for a bus to be given up as busy.
     for _ in 0..[0, 0, 0, 0, 0, 1, 1, 40][rng.below(8)] {
       rig.submit(rng.below(size), short_time(edit rng))
+    }
+
+    if says_done {
+      for _ in 0..rng.below(4) { rig.done_with(rng.below(size)) }
     }
 
     if rng.below(3) != 0 { rig.settle() }
@@ -129,6 +152,14 @@ test "and however it's reserved and released" (seed: u64) {
   }
 }
 
+test "and whatever the caller is done with" (seed: u64) {
+  var rng = random.new(seed)
+  for size in 2..=5 {
+    rest_often(edit rng, size, bus_count: 1, reserves: rng.below(2) == 0, says_done: true)
+    rest_often(edit rng, size, bus_count: size, reserves: rng.below(2) == 0, says_done: true)
+  }
+}
+
 // No other call comes between, which might have shared the limits afresh by itself.
 test "and after a single reservation or release" (seed: u64, size: BoardSize) {
   var rng = random.new(seed)
@@ -141,6 +172,42 @@ test "and after a single reservation or release" (seed: u64, size: BoardSize) {
     if rng.below(2) == 0 { rig.settle() }
     rig.release()
     rig.settle()
+  }
+}
+
+test "it changes no event to say done twice, or just before a request at or below" (
+  seed: u64,
+  size: BoardSize,
+) {
+  var rng = random.new(seed)
+  board = any_board(edit rng, size, size)
+  var plain = Manager<Int>.new(board), wordy = Manager<Int>.new(board), done = Set<DeviceId>()
+  for number in 0..300 {
+    id = DeviceId(rng.below(size))
+    match rng.below(8) {
+      0 => {
+        plain.done_with(id)
+        wordy.done_with(id)
+        done.add(id)
+      }
+      1 => {
+        var above: DeviceId? = id
+        while above is some(it) {
+          wordy.done_with(it)
+          done.swap_remove(it)
+          above = board.devices[Int(it)].bus
+        }
+
+        service_time = short_time(edit rng)
+        plain.submit(id, number, service_time)
+        wordy.submit(id, number, service_time)
+      }
+      else => {
+        for it in done { wordy.done_with(it) }
+        until = plain.now + rng.below(1 << rng.below(14)) * 1us
+        expect wordy.next(until) == plain.next(until)
+      }
+    }
   }
 }
 
