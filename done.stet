@@ -5,6 +5,8 @@ part of scheduler
 
 pub fn Scheduler.done_with(edit self, id: Int) {
   proved require 0 <= id < @tree.size() and @is_up_to_date()
+  claim has_only_decided(old self, self)
+  claim stays_on_time(old self, self) by { pause_keeps_times(old self, self) }
 
   if @governors[id].is_done { return }
   @has_had_done = true
@@ -14,12 +16,14 @@ pub fn Scheduler.done_with(edit self, id: Int) {
 // After a request, the device and its buses choose for themselves again.
 fn Scheduler.end_done(edit self, id: Int) {
   proved require 0 <= id < @tree.size() and @is_up_to_date()
+  claim @is_up_to_date() and has_same_ends(old self, self)
 
   for above in @done_at_or_above(id) { @set_done(above, false) }
 }
 
 fn Scheduler.set_done(edit self, id: Int, is_done: Bool) {
   proved require 0 <= id < @tree.size() and @is_up_to_date()
+  claim @is_up_to_date() and has_same_ends(old self, self)
 
   @governors[id].set_done(is_done)
   @reschedule(id)
@@ -36,6 +40,7 @@ fn Scheduler.exact_wait(self, id: Int, state: Size, leeway: Leeway) -> Time? {
 
 fn Scheduler.done_at_or_above(self, lowest: Int) -> List<Int> {
   proved require 0 <= lowest < @tree.size()
+  claim every id in result { 0 <= id < @tree.size() }
 
   if not @has_had_done { return [] }
   var found = List<Int>(), id = lowest

@@ -173,6 +173,14 @@ pub fn Manager.release(edit self, reservation: Reservation) {
 pub fn Manager.done_with(edit self, device: DeviceId) {
   require Int(device) < @board.devices.size
 
+  claim never panics
+  claim terminates
+  claim leaves_requests_alone(old self, self) by {
+    scheduler.pause_keeps_times(old @scheduler, @scheduler)
+  }
+
+  claim identical(@scheduler.reservations, old @scheduler.reservations)
+
   @scheduler.done_with(Int(device))
 }
 

@@ -245,6 +245,14 @@ pub fn plan(
 
 // The deepest state that's allowed and would be over in the time left, whether or not it repays.
 pub fn deepest_allowed(choices: [Choice], leeway: Leeway) -> Size? {
+  claim if result is some(state) {
+    choices.any(
+      choice => choice.state == state
+        and leeway.allows(choice)
+        and choice.latency < (leeway.time_left else Int.max_value())
+    )
+  }
+
   time_left = leeway.time_left else Int.max_value()
   choices.last_where(choice => leeway.allows(choice) and choice.latency < time_left)?.state
 }

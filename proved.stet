@@ -10,6 +10,7 @@ pub type Call =
   | set_wake_limit(DeviceId, Span?)
   | reserve(DeviceId, wait: Span, end: Span?)
   | release(Reservation)
+  | done_with(DeviceId)
   | next(wait: Span)
 
 // A request that hasn't started, with the microsecond by which its limit says it must have power.
@@ -40,7 +41,8 @@ pub fn starts_requests_in_time(board: Board, watched: DeviceId, calls: [Call]) -
 
     now = manager.now
     match call {
-      :submit(device, _) | :set_wake_limit(device, _) if Int(device) >= board.devices.size => {}
+      :submit(device, _) | :set_wake_limit(device, _) | :done_with(device)
+        if Int(device) >= board.devices.size => {}
       :submit(device, service_time) => {
         manager.submit(device, number, service_time)
         if device == watched {
@@ -55,6 +57,7 @@ pub fn starts_requests_in_time(board: Board, watched: DeviceId, calls: [Call]) -
           limit = micros(new_limit)
         }
       }
+      :done_with(device) => manager.done_with(device)
       :reserve(_, _, _) | :release(_) => _ = reserve_or_release(edit manager, call)
       :next(wait) => match manager.next(now + wait) {
         some(event) => if event.device == watched and event.action is :start(request) {
@@ -96,9 +99,11 @@ pub fn keeps_reserved_devices_on(board: Board, calls: [Call], watched: Int, top:
     }
 
     match call {
-      :submit(device, _) | :set_wake_limit(device, _) if Int(device) >= board.devices.size => {}
+      :submit(device, _) | :set_wake_limit(device, _) | :done_with(device)
+        if Int(device) >= board.devices.size => {}
       :submit(device, service_time) => manager.submit(device, number, service_time)
       :set_wake_limit(device, limit) => manager.set_wake_limit(device, limit)
+      :done_with(device) => manager.done_with(device)
       :reserve(_, _, _) | :release(_) => {
         made = reserve_or_release(edit manager, call)
         if number == watched { kept = made }

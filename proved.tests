@@ -34,7 +34,9 @@ test "the laws follow a reservation from its wake until it ends or is released" 
 
   waits = List.filled(20, Call.next(125us))
   var calls: List<Call> = [:reserve(lamp, 1ms, 2ms), :reserve(lamp, 1ms, 1ms)]
-  calls += waits + [each(Call.submit(lamp, 5us), Call.release(reservation))] + waits
+  calls += waits
+    + [each(Call.submit(lamp, 5us), Call.release(reservation), Call.done_with(lamp))]
+    + waits
   expect keeps_reserved_devices_on(board, calls, watched: 0, top: each(0, 1))
   expect starts_requests_in_time(board, lamp, calls)
 }

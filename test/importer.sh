@@ -29,6 +29,7 @@ fn main() {
   manager.set_wake_limit(sensor, 5ms)
   manager.submit(sensor, ("reading", 1), service_time: 2ms)
   reservation = manager.reserve(sensor, start: 1s, end: 2s)
+  manager.done_with(sensor)
   _ = manager.next(1s)
   manager.release(reservation)
   _ = manager.report()
