@@ -36,4 +36,5 @@ fn main() {
 }
 PROGRAM
 
-stet "${1:-check}"
+[ $# -gt 0 ] || set -- check
+stet "$@"
