@@ -35,7 +35,8 @@ fn Scheduler.exact_wait(self, id: Int, state: Size, leeway: Leeway) -> Time? {
   proved require 0 <= id < @tree.size() and state < @tree.board.devices[id].states.size
 
   if leeway.time_left is none or not @governors[id].is_too_light(state, leeway) { return none }
-  Time.of(@soonest_on(id) - @now.micros())
+  on_at = try Time.of(@soonest_on(id))
+  Time.of(on_at - @now.micros())
 }
 
 fn Scheduler.done_at_or_above(self, lowest: Int) -> List<Int> {
