@@ -5,7 +5,7 @@ import random
 const request_count = 1_000_000
 
 // What goes with each request.
-type Extra = nothing | limit | reservation
+type Extra = nothing | limit | reservation | done
 
 // Each bus has `fan_out` devices below it, so 1 makes a chain.
 fn board_of(size: Int, fan_out: Int) -> Board {
@@ -71,6 +71,7 @@ fn measure(name: Str, size: Int, fan_out: Int, requests: Int, extra: Extra) {
         start = manager.now + 1s  // This leaves several hundred outstanding.
         _ = manager.reserve(DeviceId(rng.below(size)), start, start + 10us)
       }
+      :done => manager.done_with(DeviceId(id))
     }
   }
 
@@ -84,7 +85,10 @@ fn measure(name: Str, size: Int, fan_out: Int, requests: Int, extra: Extra) {
 
 fn main() {
   for extra in Extra.all {
-    if extra != :nothing { Console.print("With a new {extra.name} after each request:") }
+    if extra != :nothing {
+      Console.print("With one more call after each request ({extra.name}):")
+    }
+
     measure("16 devices", 16, 4, request_count, extra)
     measure("1,000 devices", 1000, 10, request_count, extra)
     measure("100,000 devices on one bus", 100_000, 100_000, request_count, extra)

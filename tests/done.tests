@@ -291,6 +291,27 @@ test "a release lets it move on, even from a state that it was only waking for" 
   expect shutdowns(edit waking, 24h) == ["1.01s modem enters 2"]
 }
 
+// If each call visited every device, or every bus above its own, this would take many minutes.
+test "every device of a very wide bus or a very long chain turns off just once" {
+  size = 50_000
+  fan_out = each(size, 1)
+  var manager = manager_of(List.filled_by(size, id => {
+    modem(if id == 0 { none } else { DeviceId((id - 1) / fan_out) })
+  }))
+
+  _ = manager.reserve(DeviceId(size - 1), 0s, 1us)
+  for id in 0..size { manager.done_with(DeviceId(id)) }
+  var sleeps = 0
+  while manager.next(24h) is some(event) {
+    if event.action is :begin_sleep(index) {
+      sleeps += 1
+      expect index == 1
+    }
+  }
+
+  expect sleeps == size and microwatts(edit manager) == size
+}
+
 test "a device that's beyond the board is a caller's mistake" {
   sim.allow_panics(1)
   expect tasks.isolated(() => {
