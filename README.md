@@ -46,6 +46,7 @@ demo/main.stet is a fuller program, a fitness watch. Build it with `stet build d
 | `set_wake_limit(device, limit)` | Changes how long a request may wait for power, wakes whatever is now too deeply asleep, and shares the limit afresh. |
 | `reserve(device, start, end)` | Has the device and its buses on from a ready time until `end`, which you may leave out. It returns a handle, with that time in `ready_at`. It fails, and changes nothing, if the reservation would be over by then. |
 | `release(reservation)` | Ends just that reservation, even before it starts. It does nothing if it's already over. |
+| `done_with(device)` | Says that a device or a bus won't be needed for a long while, so it goes to its deepest state at once. That lasts until your next request at or below it. |
 | `report()` | Gives each device's energy beside that of leaving it on, with its sleeps, waits and reservations. It prints as a table. |
 
 An id that's beyond the board, a negative time, or an `until` or a `start` that's before `manager.now` is a caller's mistake, and panics.
@@ -91,9 +92,43 @@ total    45.456      1085.000  95.8%
 - **The ready time** is the start or, if it's later, the time when a request submitted now would have power.
 - Any number may be outstanding, in any order and overlapping, and those that are over take no memory. A handle only means something to the manager that gave it out.
 - The device and each sleeping bus begin to wake at the last microsecond that keeps every ready time.
-- Beforehand, nothing enters a state that would make it late, or that can't repay its cost by then. It takes a lighter state if one is worthwhile.
+- Beforehand, nothing enters a state that would make it late, or that can't repay its cost by then. It takes a lighter state if one is worthwhile. Only a device that you're done with needn't repay.
 - Reserved time counts as busy, so the time between reservations is learned, and the pauses within one aren't.
 - **To find one that you forgot,** look at the report's `time_reserved` and `outstanding_reservations`, which count just the device's own. The table shows them once any reservation has been accepted.
+
+## Saying that you're done
+If you know that a device won't be needed for a long while, say so. Left to find that out, this modem would spend half an hour in standby.
+
+```stet
+import local/power { Board, Device, Manager, SleepState }
+
+fn main() {
+  standby = SleepState { name: "standby", microwatts: 30, entry_time: 1ms, wake_time: 10ms }
+  off = SleepState { name: "off", microwatts: 1, entry_time: 100ms, wake_time: 1s }
+
+  var board = Board.new()
+  modem = board.add(Device { name: "modem", microwatts: 50_000, states: [standby, off] })
+
+  var manager = Manager<Text>.new(board)
+  manager.submit(modem, "upload", service_time: 3s)
+  manager.done_with(modem)
+  while manager.next(until: 6h) is some(event) {
+    if event.action is :begin_sleep(state) {
+      Console.print("{board.devices[0].states[state].name} at {event.at}")
+    }
+  }
+}
+```
+```text
+off at 3s
+```
+
+- It goes to its deepest state whatever its gaps suggest, and whether or not that repays. If it's asleep in a lighter one, it's woken for that. Its gaps are still learned.
+- The requests that it already has finish first, and so does a wake or a shutdown that's under way.
+- It speaks for that device or bus alone. A bus waits until all that's below it has chosen to sleep.
+- Your next request at or below it is served as usual, and it then chooses for itself again. Nothing else ends it, and saying it twice is the same as once.
+- **Limits and reservations come first.** It stays on while it's reserved, and otherwise takes the deepest state that fits its limits and the time until its next reservation. It moves on as soon as a deeper one fits.
+- **So does sharing a limit.** It stays in a lighter state if a deeper one would keep a bus on that saves more, or if the move would wake a bus that a tightened limit wouldn't let back into its state.
 
 ## How it chooses
 - Each device has a histogram of its recent gaps, of any length, in under 256 bytes. Its weights are halved every 128 gaps, and a gap is remembered for at least 1,024 more, so **the longest burst that's learned is 1,024 requests**. From that it picks the state, and the time to enter it, that would have saved the most, counting its buses. So it sleeps at once when gaps are long, and sits out the short gaps of a burst.
@@ -127,22 +162,23 @@ These are proved of the manager's own calls, for every board and workload.
 - **A reservation is kept.** From its ready time until it ends or is released, its device and every bus above it are on, whatever else you call. At the ready time itself, that's once `next` has returned the events that are due then. Its ready time is as given above, and it's only refused if it, or the clock, would run out first.
 - **No panic and no hang.** Every call returns, and so does a loop that calls `next(until)` until it gives none, so a board that's left alone runs out of events.
 
-proved.stet states the last four for whole runs of public calls, with reservations and releases among them. Here's where the proofs stop:
+proved.stet states the last four for whole runs of public calls, with reservations, releases and `done_with` among them. Here's where the proofs stop:
 - The caller's mistakes above are checked at run time, and still panic. Running out of memory isn't covered.
-- None of them says that anything sleeps, that a wake for a reservation isn't early, what a board draws at rest, that two reservations for the same times get different handles, or that the report is right. Those are only tested.
+- None of them says that anything sleeps, even once you're done with it, that a wake for a reservation isn't early, what a board draws at rest, that two reservations for the same times get different handles, or that the report is right. Those are only tested.
 - They're about the simulated board. They trust the times in its description, and say nothing of how long a call takes in real time.
-- The thin layer that holds requests is proved with Int as the Request, which it never looks inside. To prove that your own function can't panic or hang, with your own type, give it `claim never panics` and your program `must terminate`, as test/importer.sh does. That proof takes over a minute, so it's left to slow/importer_proof.sh. A `must not panic` line in your program doesn't accept the package's proofs.
+- The thin layer that holds requests is proved with Int as the Request, which it never looks inside. To prove that your own function can't panic or hang, with your own type, give it `claim never panics` and your program `must terminate`, as test/importer.sh does. That proof takes about two minutes on four cores, so it's left to slow/importer_proof.sh. A `must not panic` line in your program doesn't accept the package's proofs.
 
 ## What's only tested
 A plain model of the hardware (tests/rig.tests) follows every event of generated boards and workloads. It checks the rules above, and also that:
 - whatever is too deeply asleep for a tightened limit wakes, even if no request comes
 - nothing is woken but for a request, a limit, a deeper state, a bus's state that it's in the way of, or a reservation at its last microsecond
 - nothing is kept on for a reservation that's over
-- no state is entered before a reservation unless it could repay by then with all its buses counted
+- no state is entered before a reservation unless it could repay by then with all its buses counted, or you're done with the device
+- a device that you're done with goes at once to the deepest state that fits, unless its buses could use the room
 - a board that's left alone rests as "Sharing a limit" says, which for one bus is checked against every arrangement
 - the report's numbers are exact
 
-Every gap is proved to fall within the bucket that it's given. The rest of the histogram is compared with a plain version. What reservations teach, and that brief ones leave their neighbors alone, are tested by examples.
+Every gap is proved to fall within the bucket that it's given. The rest of the histogram is compared with a plain version. What reservations teach, that brief ones leave their neighbors alone, and that a device that you're done with still learns, are tested by examples. Generated calls check that it changes no event to say that you're done twice, or just before a request.
 
 ## How good the choices are
 None of this is proved. tests/savings.tests compares the energy used with the least that knowing every gap in advance could use. The histogram can read a gap as up to a third shorter than it is, so a steady gap that's just long enough for a deeper state doesn't get it. These are for one device with two states, a nap and off:
@@ -165,12 +201,12 @@ tests/bus_savings.tests does the same for the energy of one to three buses above
 ## Speed
 Planning takes a bounded time for a given number of states, and a timer takes logarithmic time in the number of devices. bench/main.stet gives every device three states and very mixed gaps. On one core it took:
 
-| Board | An event | A request, with its wakes and sleeps | The same, with a limit changed after each request | Or with a reservation after each, and its wakes and sleeps |
-|-|-:|-:|-:|-:|
-| 16 devices | 300 ns | 2.7 µs | 3.9 µs | 6.1 µs |
-| 1,000 devices | 420 ns | 5.6 µs | 6.7 µs | 12 µs |
-| 100,000 devices on one bus (320 MB) | 520 ns | 4.2 µs | 6.6 µs | 11 µs |
-| A chain of 1,000 buses | 380 ns | 57 µs | 180 µs | 89 µs |
+| Board | An event | A request, with its wakes and sleeps | The same, with a limit changed after each request | Or with a reservation after each, and its wakes and sleeps | Or with `done_with` after each |
+|-|-:|-:|-:|-:|-:|
+| 16 devices | 300 ns | 2.7 µs | 3.9 µs | 6.1 µs | 1.4 µs |
+| 1,000 devices | 420 ns | 5.6 µs | 6.7 µs | 12 µs | 3.9 µs |
+| 100,000 devices on one bus (320 MB) | 520 ns | 4.2 µs | 6.6 µs | 11 µs | 3.9 µs |
+| A chain of 1,000 buses | 380 ns | 57 µs | 180 µs | 89 µs | 130 µs |
 
 A request visits each bus above its device. So does a change of limit, and then it visits the buses under any whose share has changed, and just those devices whose plans that upsets.
 
