@@ -173,6 +173,10 @@ pub fn Scheduler.advance(edit self, until: Span) -> Int? {
     invariant @is_on_time()
       and reservations.has_only_expired(old @reservations, @reservations, @now)
 
+    // This project's proof finds these by itself, but an importer's may not.
+    invariant is_no_further_from_rest(old self, self)
+    invariant @is_up_to_date() and has_same_limits(self, old self) and old @now <= @now <= until
+
     decisions_left -= 1
 
     // All the lulls and reservations that are due together share one review.
@@ -217,7 +221,9 @@ pub fn Scheduler.advance(edit self, until: Span) -> Int? {
 
     // A bus comes before its devices, so an alarm that waits its turn goes off with its bus on.
     if @timers.get(@latest) != @timers.smallest() or @tree.alarm(@latest) != no_deadline {
+      spec before = self
       @latest = @timers.first_smallest()
+      proof lower_ranks_lower_unrest(before, self, 0)  // No rank depends on `latest`.
     }
 
     @move_clock((@timers.smallest() / 2) * 1us)
@@ -255,7 +261,12 @@ fn Scheduler.review(edit self) {
 
   @needs_review = false
   affected = @sharing.review()
-  for id in affected { @reconsider(id) }
+  for id in affected {
+    // This project's proof finds this by itself, but an importer's may not.
+    invariant has_only_decided(old self, self)
+
+    @reconsider(id)
+  }
 }
 
 // Plans again under new terms, and wakes the device if its state is in the way of its buses.
