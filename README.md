@@ -166,7 +166,7 @@ proved.stet states the last four for whole runs of public calls, with reservatio
 - The caller's mistakes above are checked at run time, and still panic. Running out of memory isn't covered.
 - None of them says that anything sleeps, even once you're done with it, that a wake for a reservation isn't early, what a board draws at rest, that two reservations for the same times get different handles, or that the report is right. Those are only tested.
 - They're about the simulated board. They trust the times in its description, and say nothing of how long a call takes in real time.
-- The thin layer that holds requests is proved with Int as the Request, which it never looks inside. To prove that your own function can't panic or hang, with your own type, give it `claim never panics` and your program `must terminate`, as test/importer.sh does. That proof takes about two minutes on four cores, so it's left to slow/importer_proof.sh. A `must not panic` line in your program doesn't accept the package's proofs.
+- The thin layer that holds requests is proved with Int as the Request, which it never looks inside. To prove that your own function can't panic or hang, with your own type, give it `claim never panics` and your program `must terminate`, as test/importer.sh does. That's checked with every change, and takes about 50 s on four cores with nothing cached. Give your own loop over `next` a bound, since your proof can't use the package's reason why it ends. A `must not panic` line in your program doesn't accept the package's proofs.
 
 ## What's only tested
 A plain model of the hardware (tests/rig.tests) follows every event of generated boards and workloads. It checks the rules above, and also that:

@@ -1,7 +1,8 @@
 #!/bin/sh
-# Adds the package to a new program, which has a request type of its own. An importer's build checks
-# generic code again, by stricter rules than this project's, so only this shows that it still can.
-# It ends with `stet check`, or the command that it's given.
+# Adds the package to a new program, which has a request type of its own, and proves that it can't
+# panic or hang. An importer's build proves the package again, by stricter rules than this project's,
+# so only this shows that it still can. If it fails or slows down, look for a loop whose invariant is
+# left to be guessed.
 set -eu
 
 package=$(pwd)
@@ -36,5 +37,5 @@ fn main() {
 }
 PROGRAM
 
-[ $# -gt 0 ] || set -- check
-stet "$@"
+# A cache could hold a proof that a clean machine wouldn't find.
+stet prove --fresh
