@@ -176,7 +176,7 @@ pub fn Manager.done_with(edit self, device: DeviceId) {
   claim never panics
   claim terminates
   claim leaves_requests_alone(old self, self) by {
-    scheduler.pause_keeps_times(old @scheduler, @scheduler)
+    scheduler.pause_keeps_times(old @scheduler, @scheduler)  // Only plans have changed.
   }
 
   claim identical(@scheduler.reservations, old @scheduler.reservations)

@@ -1,8 +1,8 @@
 #!/bin/sh
 # Adds the package to a new program, which has a request type of its own, and proves that it can't
-# panic or hang. An importer's build proves the package again, by stricter rules than this project's,
-# so only this shows that it still can. If it fails or slows down, look for a loop whose invariant is
-# left to be guessed.
+# panic or hang. An importer's build proves the package again, by stricter rules than this
+# project's, so only this shows that it still can. If it fails or slows down, look for a loop whose
+# invariant is left to be guessed.
 set -eu
 
 package=$(pwd)
