@@ -158,15 +158,18 @@ These are proved of the manager's own calls, for every board and workload.
 - **No access without power.** While a request runs, its device and every bus above it are on. A wake or a shutdown takes just the time that the board gives for it.
 - **No state beyond a limit.** When a device or a bus enters a state, every limit at or below it is met. That counts the time to enter the state, its wake time, and the wake times of all the sleepers on the way down.
 - **Exactly once, and in order.** No request is lost, started twice, or started ahead of an earlier one for its device. A device's oldest request starts at a time that no later call can put off, and `next` can't take the clock there and return none without having started it.
-- **No wait beyond a limit.** A request starts by the time that its limit has passed and the request before it has finished. If you tighten a limit, a request that arrives soon afterward may wait for longer, but it has power no later than one that arrived at the change would have.
+- **No wait beyond a limit.** A request starts by the time that its device's limit has passed and the request before it has finished. A bus's limit only covers the bus's own requests, and not those of the devices on it. Tightening a limit doesn't hurry the requests that are already waiting. One that arrives soon afterward may also wait beyond the new limit, but it has power no later than one that arrived at the change would have.
 - **A reservation is kept.** From its ready time until it ends or is released, its device and every bus above it are on, whatever else you call. At the ready time itself, that's once `next` has returned the events that are due then. Its ready time is as given above, and it's only refused if it, or the clock, would run out first.
 - **No panic and no hang.** Every call returns, and so does a loop that calls `next(until)` until it gives none, so a board that's left alone runs out of events.
 
-proved.stet states the last four for whole runs of public calls, with reservations, releases and `done_with` among them. Here's where the proofs stop:
+They hold for any mix of calls, with reservations, releases and `done_with` among them. The claims are in manager.stet and proved.stet. Here's where the proofs stop:
+- **Nothing about energy is proved.** A manager that never put anything to sleep would meet every rule above. So it's only tested that anything sleeps, even once you're done with it, that a wake for a reservation isn't early, what a board draws at rest, and that the report is right.
+- It's only tested that two reservations for the same times get different handles, so that releasing one leaves the other.
 - The caller's mistakes above are checked at run time, and still panic. Running out of memory isn't covered.
-- None of them says that anything sleeps, even once you're done with it, that a wake for a reservation isn't early, what a board draws at rest, that two reservations for the same times get different handles, or that the report is right. Those are only tested.
 - They're about the simulated board. They trust the times in its description, and say nothing of how long a call takes in real time.
-- The thin layer that holds requests is proved with Int as the Request, which it never looks inside. To prove that your own function can't panic or hang, with your own type, give it `claim never panics` and your program `must terminate`, as test/importer.sh does. That's checked with every change, and takes about 50 s on four cores with nothing cached. Give your own loop over `next` a bound, since your proof can't use the package's reason why it ends. A `must not panic` line in your program doesn't accept the package's proofs.
+- The thin layer that holds requests is proved with Int as the Request, which it never looks inside.
+
+**To prove that your own program can't panic or hang,** with your own type of Request, put `must terminate` at the top of its file and `claim never panics` in its function. Don't use `must not panic`, which can't use this package's proofs. Give each loop over `next` a bound, as in `for _ in 0..1000`, since your proof can't tell that it ends otherwise. test/importer.sh proves a small program in this way with every change, in about 50 s on four cores with nothing cached.
 
 ## What's only tested
 A plain model of the hardware (tests/rig.tests) follows every event of generated boards and workloads. It checks the rules above, and also that:
