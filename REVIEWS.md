@@ -42,3 +42,41 @@ README.md names each of these, but not how much it can cost.
 - **Is the bottom-up bound enough for a tall tree?** Put a 30,000 µW sensor with a limit of 3.5 ms under two such buses, and it rests at 22 µW. Give it a lighter first state (20,000, 1, 1, 0), and it rests at 5,007 µW for good. README.md's example is 107 against 22.
 - **Should being done outlast a reservation?** I'm done with TICKET.md's modem at 0, and it's reserved for 10 ms every 2 s, with no requests. Ten minutes cost 46,650 mJ, against 333 without that call, and 30,000 if it stays on.
 - **Should another manager's handle be refused?** If two managers each make the same first reservation, releasing one's handle on the other silently ends the other's reservation.
+
+## 2027-01-07, a second review, of ebaa8f1
+Two more bugs, and both waste energy. In each, giving a bus a deeper state makes the board cost about three times as much. The code hasn't changed since the review above, so its bugs stand.
+
+**What I tried,** through callers that aren't committed. I didn't run the rig again.
+- 5,000 buses with up to 400 devices, with every call, and limits within a microsecond of fitting. Each came to rest eight times, and never drew more than the best arrangement.
+- 20,000 boards with their devices added in another order, and 20,000 beside an unrelated tree. Neither changed the energy.
+- 6,000 steady loads after a random history of limits, reservations and `done_with`. The history cost at most 1.6 times as much, 2,200 periods later.
+- 24,000 steady or repeating loads, of requests or reservations, with each state left out in turn. Four cost over twice as much with all their states.
+- 700 repeating mixes of calls, on 200 and on 8,000 devices. The only slow ones changed a limit beside 8,000 buses, at about 0.5 ms a change, which README.md allows for.
+- The demo, and the release of an importing program whose requests are a unique type, a recursive variant, a float, an optional and `()`.
+
+A state is written (µW, entry µs, wake µs, nJ). Nothing has a limit unless a case gives one. The bus, radio, sensor and tag are as above.
+- **Hub,** as in TICKET.md: 5,000 µW, with idle (500, 10, 50, 5) and off (5, 200, 1,500, 50,000,000).
+- **Lamp:** 100 µW, with no states.
+- **Probe:** 20 µW, with one state (2, 100, 500, 3,000).
+- **Camera:** 50,000 µW, with light (5,000, 10, 10, 10) and deep (1, 100, 1,000, 500,000).
+
+### Bugs
+**1. Once a long rest has suited a bus's deep state, its devices stop sleeping for its light one.**
+- Input: the probe on the hub. From each of 0 s, 300 s and so on to 5,700 s, it gets 1,000 requests of 500 µs, 100 ms apart.
+- Right answer: about 2,250 mJ at 6,000 s. A sleep in each gap costs the probe about 1 µJ more than staying on, and lets the hub save about 445 µJ in idle. README.md says that "a bus is counted for the states that its recent lulls suit", and every one of these suits idle. None of its wrong guesses covers this. Calling `done_with(probe)` after each request gives 2,247 mJ, and a hub with no off state gives 3,177.
+- It did: **10,679 mJ.** It slept in the gaps of the first burst. After the first rest, neither it nor the hub slept within a burst again.
+- Shorter bursts show it too: with 100 requests and the same 200 s rests, 20 periods cost 2,042 mJ against 1,195.
+- So does a second bus. Put the probe on the bus, and that on a 500 µW bus whose one state is the hub's off. The first load costs 11,660 mJ, against 3,422 if the top bus has no states.
+- It isn't the first review's bug 1. Restating the probe's limit in every gap changes nothing.
+
+**2. A bus's state that can never be entered still keeps its devices from going deeper.**
+- Input: the camera on the hub, which has a limit of 1 ms, so off never fits. From each of 0 s, 4 s and so on to 596 s, the camera gets 100 requests of 100 µs, 10 ms apart.
+- Right answer: 1,229 mJ at 600 s, which is what it uses if off is left out of the hub's description. The camera then goes deep in each 3 s rest. README.md says that a device picks what "would have saved the most", and a state that's never entered costs nothing.
+- It did: **3,393 mJ, and the camera never went deep.**
+- It's the same with no limit and the lamp on the hub, though README.md says that a bus that a device with no states keeps on "is never counted". The camera uses 3,081 mJ, against 916 if the hub has no states.
+- It needs no requests. Leave the lamp and the sensor, with no limit, alone on the hub. The sensor **goes deep after 83 minutes,** against 43 ms if the hub has no states. The hub never sleeps in either case.
+
+### For the owner to decide
+README.md or NOTES.md names each of these, but not how much it can cost.
+- **Should a device that I'm done with move back and forth with a neighbor's bursts?** NOTES.md has it move on at once when a deeper state fits, and it's woken again when the bus wants its share of the limit back. Put the radio and TICKET.md's modem on the bus, with 100 µs to enter off and a limit of 1.001 s. From each of 10 s, 20 s and so on to 590 s, the radio gets 2,000 requests of 100 µs, 500 µs apart. I'm done with the modem at 0, and never use it. It's woken 119 times, and ten minutes cost **9,707 mJ, against 377 without that call.**
+- **Should a rare lull make a device pay in every gap?** README.md's example is 19 mJ against 12. Put the probe on the bus, busy for 990 ms of each second, and beside it a tag of 300,000 nJ with a request of 500 µs every 100 ms. In ten minutes the tag uses **1,797 mJ, where staying on costs 12,** and the bus saves 22.
