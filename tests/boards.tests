@@ -1,5 +1,5 @@
 // Short ways to write a board and to run it.
-import power { Board, Device, DeviceId, Manager, SleepState, Span }
+import power { Board, Device, DeviceId, Manager, Report, SleepState, Span }
 
 pub const millijoule = 1_000_000_000  // In picojoules.
 
@@ -67,4 +67,34 @@ pub fn gps() -> Device {
 
 pub fn radio() -> Device {
   Device { name: "radio", microwatts: 1000, states: [state(1, 100, 2000, 100)], bus: DeviceId(0) }
+}
+
+pub fn mux(above: DeviceId = DeviceId(0)) -> Device {
+  Device { name: "mux", microwatts: 10, states: [state(0, 10, 10, 0)], bus: above }
+}
+
+// It takes 50s to repay a sleep by itself, and 0.2s with its bus.
+pub fn tag(above: DeviceId = DeviceId(0), nanojoules: Size = 1_000_000) -> Device {
+  Device { name: "tag", microwatts: 20, states: [state(0, 10, 10, nanojoules)], bus: above }
+}
+
+// A burst of `size` requests for one device, `spacing` apart, at the start of each period.
+pub data Bursts { id: Size, size: Size, spacing: Span, period: Span, service_time: Span = 100us }
+
+pub fn run_bursts(edit manager: Manager<Int>, bursts: Bursts, until: Span) {
+  while manager.now < until {
+    start = manager.now
+    for number in 0..bursts.size {
+      run(edit manager, start + number * bursts.spacing)
+      manager.submit(DeviceId(bursts.id), number, bursts.service_time)
+    }
+
+    run(edit manager, start + bursts.period)
+  }
+}
+
+pub fn report_after(devices: [Device], bursts: Bursts, until: Span = 600s) -> Report {
+  var manager = manager_of(devices)
+  run_bursts(edit manager, bursts, until)
+  manager.report()
 }
