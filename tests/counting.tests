@@ -1,5 +1,6 @@
 // Checks that a device counts each state of each bus above it, whether it's busy or idle.
-import power { Device, DeviceId }
+import power { Device, DeviceId, Manager, SleepState, Span }
+import random
 import ./boards {
   Bursts, bus, lamp, manager_of, millijoule, mux, report_after, run, state, story, tag,
 }
@@ -26,4 +27,75 @@ test "and with no requests at all" {
 
 test "but not for a bus that a lamp keeps on" {
   expect report_after(tag_on_mux() + [lamp()], scans).devices[2].picojoules == 12 * millijoule
+}
+
+fn next_shutdown(edit manager: Manager<Int>, id: Int) -> Span {
+  while manager.next(100_000h) is some(event) {
+    if Int(event.device) == id and event.action is :begin_sleep(_) { return event.at }
+  }
+
+  panic("it never slept")
+}
+
+// Each state may save almost nothing or almost all, and overtakes the one before it within 3ms.
+fn quick_bus(edit rng: random.Rng, above: DeviceId?) -> Device {
+  microwatts = u32(1 + rng.below(1 << rng.below(14)))
+  wake = rng.below(20)
+  var states = List<SleepState>(), draw = microwatts, nanojoules = 0
+  for _ in 0..=rng.below(3) {
+    if draw == 0 { break }
+    saved = 1 + rng.below(1 + (Int(draw) - 1) / (1 << rng.below(8)))
+    draw -= u32(saved)
+    nanojoules += saved * rng.below(3)
+    states.push(state(draw, 1, wake, nanojoules))
+  }
+
+  Device { name: "bus", microwatts, states, bus: above }
+}
+
+fn most_saved(device: Device) -> Int {
+  device.microwatts - (device.states.last()?.microwatts else device.microwatts)
+}
+
+// The burst is too long for its buses to still be counted when it ends.
+test "an idle device sleeps as soon as that would have repaid with all its buses" (seed: u64) {
+  var rng = random.new(seed), chain = List<Device>()
+  count = 1 + rng.below(4)
+  for id in 0..count {
+    chain.push(quick_bus(edit rng, if id == 0 { none } else { DeviceId(id - 1) }))
+  }
+
+  nanojoules = 1_000_000 + rng.below(1 << rng.below(30))
+  chain.push(tag(DeviceId(count - 1), nanojoules))
+
+  var manager = manager_of(chain)
+  for _ in 0..each(0, 1100) {
+    manager.submit(DeviceId(count), 0, 1us)
+    run(edit manager, manager.now + 1us)
+  }
+
+  repaid_at = manager.now + nanojoules * 1000 / chain.sum(most_saved) * 1us
+  expect repaid_at <= next_shutdown(edit manager, count) <= repaid_at + 3ms
+}
+
+// It has learned to sit out 131ms, and then to sleep for the bus.
+test "and stops counting a bus that's kept on while it waits" {
+  var manager = manager_of(tag_on_mux() + [boards.radio()])
+  for number in 0..20 {
+    run(edit manager, 10s + number * 100ms)
+    manager.submit(DeviceId(2), number, 0s)
+  }
+
+  idle_since = manager.now
+  run(edit manager, idle_since + 50ms)
+  var left_alone = copy manager
+  expect next_shutdown(edit left_alone, 2) == idle_since + 131_072us
+
+  if each(false, true) {
+    manager.set_wake_limit(DeviceId(0), 1ms)
+  } else {
+    _ = manager.reserve(DeviceId(3), manager.now)
+  }
+
+  expect next_shutdown(edit manager, 2) > idle_since + 33s
 }
