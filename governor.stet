@@ -169,7 +169,12 @@ pub fn Governor.set_done(edit self, is_done: Bool) {
 
 // How its latest plan, or its lack of one, depends on `leeway`.
 pub fn Governor.stake(self, asleep_in: Size?, has_plan: Bool, leeway: Leeway) -> Stake {
-  var stake = Stake { will_move: has_plan and asleep_in is not none }
+  is_choosing = asleep_in is none and not @is_done and not @is_deepening
+  var stake = Stake {
+    will_move: has_plan and asleep_in is not none,
+    counts_buses: is_choosing and @when_on.any(choice => leeway.allows(choice)),
+  }
+
   if leeway.budget > longest_limit and @refusals == 0 { return stake }
   for state, choice in @when_on {
     if choice.wake_time > leeway.budget { continue }

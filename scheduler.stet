@@ -9,7 +9,6 @@ import ./governor { Due, Governor }
 import ./lulls { Lulls }
 import ./meter { Meter, Report, Usage }
 import ./min_tree { MinTree }
-import ./offers { no_room }
 import ./policy { Leeway, Time }
 import ./reservations { Reservation, Reservations, Status }
 import ./sharing { Sharing, Stake }
@@ -533,10 +532,7 @@ fn Scheduler.plan(edit self, id: Int) -> Due? {
     }
   }
 
-  // If it's staying on because its bus isn't expected to sleep, it has to hear when that changes.
-  var stake = @governors[id].stake(asleep_in, due is not none, leeway)
-  if asleep_in is none and leeway.buses.microwatts == 0 { stake.room = no_room }
-  @sharing.set_stake(id, stake)
+  @sharing.set_stake(id, @governors[id].stake(asleep_in, due is not none, leeway))
   due
 }
 

@@ -14,8 +14,14 @@ import ./tree
 data Terms { ask: Ask = :cheapest(no_room), room: Room = no_room, buses: BusCost = BusCost {} }
 
 // How a device's plans depend on its bus's terms. They leave `room`, and it has gone without a
-// state that would leave `refused`. A sleeper `will_move` if it plans to wake and go deeper.
-pub data Stake { room: Room = any_room, refused: Room = no_room, will_move: Bool = false }
+// state that would leave `refused`. A sleeper `will_move` if it plans to wake and go deeper. One
+// that's on `counts_buses` if what they would save has a say in when it sleeps.
+pub data Stake {
+  room: Room = any_room,
+  refused: Room = no_room,
+  will_move: Bool = false,
+  counts_buses: Bool = false,
+}
 
 // The stakes of a bus's devices are kept like this so that new terms only visit those that they
 // affect.
@@ -29,9 +35,11 @@ type Node {
   rooms: MinTree,
   negated_refusals: MinTree,
   negated_moves: MinTree,
+  negated_counters: MinTree,
 }
   claim @offers.child_count == @children.size and @negated_moves.size == @children.size
   claim @rooms.size == @children.size and @negated_refusals.size == @children.size
+  claim @negated_counters.size == @children.size
 
 // A device is listed in `changed` by its negated id, so the lowest comes first, and in `unsettled`
 // by its id, so the highest does.
@@ -81,6 +89,7 @@ pub fn Sharing.new(board: Board) -> Sharing {
       rooms: MinTree.filled(children[id].size, any_room),
       negated_refusals: MinTree.filled(children[id].size, -no_room),
       negated_moves: MinTree.filled(children[id].size, 0),
+      negated_counters: MinTree.filled(children[id].size, 0),
     }
   })
 
@@ -137,6 +146,7 @@ pub fn Sharing.set_stake(edit self, id: Int, stake: Stake) {
   @nodes[bus].rooms.set(slot, stake.room)
   @nodes[bus].negated_refusals.set(slot, -stake.refused)
   @nodes[bus].negated_moves.set(slot, -Int(stake.will_move))
+  @nodes[bus].negated_counters.set(slot, -Int(stake.counts_buses))
 }
 
 // How much of its budget the device may use.
@@ -180,8 +190,9 @@ pub fn Sharing.review(edit self) -> List<Size> {
 
   for _ in 0..@nodes.size {
     id = take_first(edit @unsettled) else break
+    counted = @nodes[id].terms.buses
     @pass_terms_down(id)
-    affected.append(@nodes[id].upset_children())
+    affected.append(@nodes[id].upset_children(is_recounted: @nodes[id].terms.buses != counted))
   }
 
   for id in affected { @set_stake(id, Stake {}) }
@@ -219,16 +230,18 @@ fn terms_under(above: Terms, bus: Offers) -> Terms {
 }
 
 // Those that leave too little room, and those that could now have a state that they were refused.
-// If all have to stay as they are, it's those that plan not to.
-fn Node.upset_children(self) -> List<Size> {
+// If all have to stay as they are, it's those that plan not to. If what the buses would save has
+// changed, it's also those that counted it.
+fn Node.upset_children(self, is_recounted: Bool) -> List<Size> {
   claim every id in result { @children.has(id) }
 
-  slots = if @terms.ask == :stay {
+  var slots = if @terms.ask == :stay {
     @negated_moves.slots_below(0)
   } else {
     @rooms.slots_below(@terms.room) + @negated_refusals.slots_below(1 - max(@terms.room, 0))
   }
 
+  if is_recounted { slots.append(@negated_counters.slots_below(0)) }
   slots.map(slot => @children[slot])
 }
 
