@@ -98,3 +98,14 @@ pub fn report_after(devices: [Device], bursts: Bursts, until: Span = 600s) -> Re
   run_bursts(edit manager, bursts, until)
   manager.report()
 }
+
+// Idle repays after 61us, and off overtakes it after 101s.
+pub fn hub(wake_limit: Span? = none) -> Device {
+  states: List<SleepState> = [state(500, 10, 50, 5), state(5, 200, 1500, 50_000_000)]
+  Device { name: "hub", microwatts: 5000, states, wake_limit }
+}
+
+// It breaks even after 167ms.
+pub fn probe(above: DeviceId = DeviceId(0)) -> Device {
+  Device { name: "probe", microwatts: 20, states: [state(2, 100, 500, 3000)], bus: above }
+}

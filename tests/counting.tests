@@ -2,7 +2,7 @@
 import power { Device, DeviceId, Manager, SleepState, Span }
 import random
 import ./boards {
-  Bursts, bus, lamp, manager_of, millijoule, mux, report_after, run, state, story, tag,
+  Bursts, bus, hub, lamp, manager_of, millijoule, mux, probe, report_after, run, state, story, tag,
 }
 
 fn tag_on_mux() -> List<Device> { [bus(), mux(), tag(DeviceId(1))] }
@@ -98,4 +98,20 @@ test "and stops counting a bus that's kept on while it waits" {
   }
 
   expect next_shutdown(edit manager, 2) > idle_since + 33s
+}
+
+const samples = Bursts { id: 1, size: 1000, spacing: 100ms, period: 300s, service_time: 500us }
+
+test "a probe sleeps within its bursts for a hub's light state, though the rests suit its deep one" {
+  rest = each(200s, 20_000s)
+  report =
+    report_after([hub(), probe()], Bursts { ..samples, period: 100s + rest }, 20 * (100s + rest))
+  expect report.devices[1].sleeps > 19_990
+  if rest == 200s { expect report.picojoules() < 2500 * millijoule }
+}
+
+test "and for its own bus, though they suit the bus above that" {
+  top = Device { ..hub(), microwatts: 500, states: hub().states[1..] }
+  devices = [top, bus(DeviceId(0)), probe(DeviceId(1))]
+  expect report_after(devices, Bursts { ..samples, id: 2 }, 6000s).picojoules() < 2800 * millijoule
 }

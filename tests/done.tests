@@ -2,7 +2,7 @@
 import power { Device, DeviceId, Manager }
 import sim
 import tasks
-import ./boards { manager_of, millijoule, run, state, story }
+import ./boards { hub, manager_of, millijoule, run, state, story }
 
 const first = DeviceId(0)
 const second = DeviceId(1)
@@ -11,14 +11,6 @@ fn modem(bus: DeviceId? = none) -> Device {
   standby = state(30, 1000, 10_000, 1000)
   off = state(1, 100_000, 1_000_000, 100_000_000)
   Device { name: "modem", microwatts: 50_000, states: [standby, off], bus }
-}
-
-fn hub() -> Device {
-  Device {
-    name: "hub",
-    microwatts: 5000,
-    states: [state(500, 10, 50, 5), state(5, 200, 1500, 50_000_000)],
-  }
 }
 
 fn shutdowns(edit manager: Manager<Int>, until: Duration) -> List<Text> {
