@@ -115,3 +115,43 @@ test "and for its own bus, though they suit the bus above that" {
   devices = [top, bus(DeviceId(0)), probe(DeviceId(1))]
   expect report_after(devices, Bursts { ..samples, id: 2 }, 6000s).picojoules() < 2800 * millijoule
 }
+
+// Its states may take from microseconds to hours to repay, in any order.
+fn any_bus(edit rng: random.Rng, above: DeviceId?) -> Device {
+  var device = quick_bus(edit rng, above)
+  for edit it in device.states { it.nanojoules = rng.below(1 << rng.below(28)) }
+  device
+}
+
+// The most that a chain could save in a gap if its lowest device, which is last, sleeps. It tries
+// every state of every bus, and leaving each on.
+fn most_picojoules_saved(chain: [Device], gap: Duration) -> Int {
+  lowest = chain.last() else return 0
+  savings = lowest.states.map(it => {
+    asleep = gap - it.entry_time - it.wake_time
+    own = (lowest.microwatts - it.microwatts) * asleep.micros() - it.nanojoules * 1000
+    own + max(most_picojoules_saved(chain[..chain.size - 1], asleep), 0)
+  })
+
+  savings.max() else 0
+}
+
+// Gaps that are within a factor of two of the break-even may go either way.
+test "a device sleeps in a burst if any states of its buses would repay, whatever the rests suit" (
+  seed: u64,
+) {
+  var rng = random.new(seed), chain = List<Device>()
+  count = 1 + rng.below(4)
+  for id in 0..count {
+    chain.push(any_bus(edit rng, if id == 0 { none } else { DeviceId(id - 1) }))
+  }
+
+  chain.push(tag(DeviceId(count - 1), 2000 + rng.below(1 << rng.below(20))))
+  rest = (100 << rng.below(12)) * 1s
+  bursts = Bursts { id: count, size: 50, spacing: 100ms, period: 5s + rest, service_time: 0s }
+
+  sleeps = report_after(chain, bursts, 4 * bursts.period).devices[count].sleeps
+    - report_after(chain, bursts, 2 * bursts.period).devices[count].sleeps
+  if most_picojoules_saved(chain, 50ms) > 0 { expect sleeps == 100 }
+  if most_picojoules_saved(chain, 200ms) <= 0 { expect sleeps <= 2 }
+}
