@@ -38,10 +38,17 @@ pub type Gaps { weights: [u16; bucket_count], recent: u8, first: u8, end: u8 }
   claim @recent <= half_life
   claim every weight in @weights { weight < (half_life + @recent) * new_weight }
 
-// When to sleep, counted from the start of a gap, and what that would have gained over the recorded
-// gaps, by weight. The gain is the time spent asleep beyond breaking even, less what the short gaps
-// lost.
-pub data Wait { until: Edge, gain: i128 where 0 <= it <= 1 << 84 }
+// When to sleep, counted from the start of a gap. `count` of the recorded gaps would still have
+// been going then, and would have given `time_asleep` in all. Both are by weight.
+pub data Wait {
+  until: Edge,
+  count: Int where 0 <= it <= 1 << 23,
+  time_asleep: i128 where 0 <= it <= 1 << 84,
+}
+
+// The waits that are best for some break-even time, from the latest to the earliest. A plan asks
+// about many such times, and this saves reading the whole histogram for each.
+pub type Waits { list: List<Wait> }
 
 pub fn Gaps.new() -> Gaps {
   Gaps { weights: [0; bucket_count], recent: 0, first: bucket_count, end: 0 }
@@ -75,23 +82,19 @@ fn Gaps.add(edit self, bucket: Bucket, weight: u16) {
 // A gap that has lasted this long has outlasted the buckets of all that are remembered.
 pub fn Gaps.horizon(self) -> Edge { bucket_start(@end) }
 
-// Finds the best time to enter a state that repays its cost after `break_even`, in a gap that has
-// already lasted for `idle`. Waiting gives up some sleep, but lets the short gaps of a burst pass
-// for free. Returns none if no time would have gained anything.
-pub fn Gaps.best_wait(self, idle: Int, break_even: Int) -> Wait? {
-  require idle >= 0, break_even >= 0
+// For a gap that has already lasted for `idle`. Waiting gives up some sleep, but lets the short
+// gaps of a burst pass for free.
+pub fn Gaps.waits(self, idle: Int) -> Waits {
+  require idle >= 0
 
   claim terminates
-  claim if result is some(wait) { wait.until >= idle and wait.gain > 0 }
 
-  horizon = @horizon()
-  if idle >= horizon or break_even >= horizon { return none }
+  var waits = Waits { list: [] }
+  if idle >= @horizon() { return waits }
 
   // The only times worth trying are the end of a bucket and now. Going down from the longest gaps,
-  // `count` and `length` cover those that would still be going at that time. The earliest wins a
-  // tie.
+  // `count` and `length` cover those that would still be going at that time.
   var count = 0, length: i128 = 0
-  var best = Wait { until: 0, gain: 0 }
   for bucket in reverse Int(@first)..Int(@end) {
     invariant 0 <= count <= 65_535 * (bucket_count - bucket)
       and 0 <= length <= count * histogram_end
@@ -101,16 +104,50 @@ pub fn Gaps.best_wait(self, idle: Int, break_even: Int) -> Wait? {
     weight = @weights[bucket]
     if weight == 0 { continue }
 
-    gain = length - i128(count) * (until + break_even)
-    if gain >= best.gain { best = Wait { until, gain } }
+    waits.add(Wait { until, count, time_asleep: length - i128(count) * until })
     count += weight
     length += i128(weight) * max(bucket_start(bucket), idle)
   }
 
-  gain = length - i128(count) * (idle + break_even)
-  if gain >= best.gain { best = Wait { until: idle, gain } }
-  if best.gain > 0 { best } else { none }
+  waits.add(Wait { until: idle, count, time_asleep: length - i128(count) * idle })
+  waits
 }
+
+// Adds an earlier wait, and drops those that it leaves best for no break-even time.
+fn Waits.add(edit self, wait: Wait) {
+  while @list[..] is [.., later, last]
+      and (wait.time_asleep - last.time_asleep) * (last.count - later.count)
+        >= (last.time_asleep - later.time_asleep) * (wait.count - last.count) {
+    decreases @list.size
+
+    _ = @list.pop()
+  }
+
+  @list.push(wait)
+}
+
+// Finds the best time to enter a state that repays its cost after `break_even`, or none if no time
+// would have gained anything. The earliest wins a tie. It's no earlier than `from`, which should be
+// the time that the gap has lasted, or another that this has returned.
+pub fn Waits.best(self, from: Int, break_even: Int) -> Wait? {
+  require break_even >= 0
+
+  claim terminates
+  claim if result is some(wait) { wait.until >= from and wait.gain(break_even) > 0 }
+
+  var best: Wait? = none, best_gain: i128 = 0
+  for wait in @list {
+    gain = wait.gain(break_even)
+    if wait.until < from or gain < best_gain { break }
+    best = wait
+    best_gain = gain
+  }
+
+  if best_gain > 0 { best } else { none }
+}
+
+// The time spent asleep beyond breaking even, less what the short gaps lost.
+pub fn Wait.gain(self, break_even: Int) -> i128 { @time_asleep - i128(@count) * break_even }
 
 fn bucket_of(gap: Gap) -> Bucket {
   // No gap is taken to be longer than it was, to be over a third shorter, or to have ended early.

@@ -8,8 +8,18 @@ fn gaps_of(lengths: [Int]) -> Gaps {
   gaps
 }
 
+data Best { until: Int, gain: i128 }
+
+fn Waits.best_with_gain(self, from: Int, break_even: Int) -> Best? {
+  @best(from, break_even).map(wait => Best { until: wait.until, gain: wait.gain(break_even) })
+}
+
+fn Gaps.best_wait(self, idle: Int, break_even: Int) -> Best? {
+  @waits(idle).best_with_gain(idle, break_even)
+}
+
 test "with steady long gaps, it's best to sleep at once" {
-  expect gaps_of([1024, 1024]).best_wait(0, 24) == Wait { until: 0, gain: 2000 * 256 }
+  expect gaps_of([1024, 1024]).best_wait(0, 24) == Best { until: 0, gain: 2000 * 256 }
 }
 
 test "a gap that only breaks even isn't worth it" {
@@ -18,7 +28,7 @@ test "a gap that only breaks even isn't worth it" {
 }
 
 test "it waits out the short gaps of a burst" {
-  expect gaps_of([8, 8, 8, 8, 4096]).best_wait(0, 100) == Wait { until: 12, gain: 3984 * 256 }
+  expect gaps_of([8, 8, 8, 8, 4096]).best_wait(0, 100) == Best { until: 12, gain: 3984 * 256 }
 }
 
 test "an old habit is forgotten" {
@@ -35,7 +45,7 @@ test "one gap is remembered for the next 1,024, whenever it comes" {
 
 test "huge times don't overflow" {
   gaps = gaps_of(List.filled(127, 1 << 60))
-  expect gaps.best_wait(0, 0) == Wait { until: 0, gain: i128(127 * 256) << 60 }
+  expect gaps.best_wait(0, 0) == Best { until: 0, gain: i128(127 * 256) << 60 }
   expect gaps.best_wait(0, Int.max_value()) is none
   expect gaps.best_wait(Int.max_value(), 0) is none
 }
@@ -59,9 +69,9 @@ fn plain_counts(lengths: [Int]) -> List<Int> {
   counts
 }
 
-fn plain_best_wait(counts: [Int], idle: Int, break_even: Int) -> Wait? {
+fn plain_best_wait(counts: [Int], idle: Int, break_even: Int) -> Best? {
   edges = plain_edges()
-  var best: Wait? = none
+  var best: Best? = none
   for edge in edges {
     until = max(edge, idle)
     var gain: i128 = 0
@@ -71,7 +81,7 @@ fn plain_best_wait(counts: [Int], idle: Int, break_even: Int) -> Wait? {
       }
     }
 
-    if gain > (best?.gain else 0) { best = Wait { until, gain } }
+    if gain > (best?.gain else 0) { best = Best { until, gain } }
   }
 
   best
@@ -90,4 +100,15 @@ test "it agrees with the plain version" (runs: List<(Length, u8)>, idle: Length,
   for elapsed in [0, idle.micros()] {
     expect gaps.best_wait(elapsed, cost.micros()) == plain_best_wait(counts, elapsed, cost.micros())
   }
+}
+
+test "and so does a second wait that follows the first" (
+  lengths: List<Length>,
+  costs: [Length; 2],
+) {
+  micros = lengths.map(length => length.micros())
+  waits = gaps_of(micros).waits(0)
+  first = waits.best(0, costs[0].micros()) else return
+  expect waits.best_with_gain(first.until, costs[1].micros())
+    == plain_best_wait(plain_counts(micros), first.until, costs[1].micros())
 }

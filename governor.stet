@@ -142,7 +142,7 @@ pub fn Governor.plan_deepening(
   time_left = leeway.time_left.map(time => max(time, delay) - delay)
 
   // Its buses can sleep already, so a deeper state gains them nothing.
-  due = try @replan(state, now, Leeway { ..leeway, buses: BusCost {}, time_left })
+  due = try @replan(state, now, Leeway { ..leeway, tiers: [], time_left })
   if @has_time_to_deepen(time_left, due - now) { due } else { none }
 }
 

@@ -203,3 +203,12 @@ fn Offers.given(self, question: Int, microwatts: u32) -> Offer {
 pub fn Offers.choice_for(self, offer: Offer) -> Choice? {
   (try @states.get(try offer.state)).choice
 }
+
+// The states that it's expected to use, and that leave `room`, if its devices keep to `offer`.
+pub fn Offers.choices_beside(self, offer: Offer, room: Room) -> List<Choice> {
+  choice = @choice_for(offer) else return []
+  budget = offer.room.saturating_add(choice.wake_time)
+  @states.first_items(@usable)
+    .map(it => it.choice)
+    .filter(it => it.latency <= budget and room <= budget - it.wake_time)
+}

@@ -2,7 +2,7 @@
 // energy is in picojoules, which is microwatts times microseconds.
 
 import ./board { Board, Device, SleepState }
-import ./gaps { Gaps, Wait }
+import ./gaps { Gaps, Wait, Waits }
 
 // Later than any time that the clock can reach.
 const too_long = 1 << 61
@@ -12,6 +12,9 @@ const too_dear = 1 << 101
 
 // An estimate of what buses would save stops here, at about a megawatt.
 const most_microwatts = 1 << 40
+
+// Planning takes time for each tier, and a long chain of buses could have thousands.
+const most_tiers = 12
 
 // Nothing that has lasted for a minute is brief, however slowly some device's states repay.
 const longest_brief_time = 60_000_000
@@ -33,9 +36,9 @@ pub data Choice {
 } where wake_time <= latency
 
 // A state's latency has to fit the device's budget, and its wake time has to fit the share of that
-// which its buses don't need. `buses` are those that are expected to sleep if the device does.
+// which its buses don't need. `tiers` are how they're expected to sleep if the device does.
 // `time_left` is how long it has until it must be on for a reservation.
-pub data Leeway { budget: Int, wake_time: Int, buses: BusCost = BusCost {}, time_left: Int? = none }
+pub data Leeway { budget: Int, wake_time: Int, tiers: [Tier] = [], time_left: Int? = none }
 
 pub fn Leeway.allows(self, choice: Choice) -> Bool {
   choice.latency <= @budget and choice.wake_time <= @wake_time
@@ -44,7 +47,7 @@ pub fn Leeway.allows(self, choice: Choice) -> Bool {
 // Whether a state that's entered after `wait` would repay its cost, and be over, in the time left.
 pub fn Leeway.has_time_for(self, choice: Choice, wait: Int) -> Bool {
   time = i128(@time_left else return true) - wait
-  choice.latency < time and choice.repaid_after(@buses) <= time
+  choice.latency < time and choice.repaid_after(@tiers) <= time
 }
 
 // `after` counts from the start of the idle gap.
@@ -53,6 +56,69 @@ pub data Plan { state: Size, after: Time }
 // An estimate of what it takes to wake the buses above a device: an energy, and then a power for as
 // long as they're kept on.
 pub data BusCost { energy: Cost = 0, microwatts: Power = 0 }
+
+// An arrangement of the buses above a device. In a gap that's longer than `best_from`, it saves
+// more than the tier before it, or than staying on if it's the first.
+pub data Tier { buses: BusCost, best_from: Time }
+
+// The tiers for the devices on a bus that may make any of `choices`, where `above` are those for
+// the bus itself. They're the arrangements that are best for some length of gap, from the shortest
+// on.
+pub fn tiers_under(choices: [Choice], above: [Tier]) -> List<Tier> {
+  var arrangements = List<BusCost>()
+  arrangements.reserve(3 * most_tiers + 3)
+  for choice in choices {
+    arrangements.push(BusCost {}.plus(choice))
+    for tier in above { arrangements.push(tier.buses.plus(choice)) }
+  }
+
+  arrangements.sort_by(it => it.microwatts)
+  var tiers = List<Tier>()
+  for buses in arrangements { add_deeper(edit tiers, buses) }
+  for _ in most_tiers..tiers.size { drop_narrowest(edit tiers) }
+  tiers
+}
+
+// Adds an arrangement that saves at least as much power as the others, and drops those that it
+// leaves best for no gap.
+fn add_deeper(edit tiers: List<Tier>, buses: BusCost) {
+  while tiers.last() is some(last) {
+    decreases tiers.size
+
+    best_from = buses.overtakes(last.buses)
+    if best_from > last.best_from {
+      if buses.microwatts > last.buses.microwatts { tiers.push(Tier { buses, best_from }) }
+      return
+    }
+
+    _ = tiers.pop()
+  }
+
+  tiers.push(Tier { buses, best_from: buses.break_even() })
+}
+
+// Leaves out the tier that's best for the narrowest range of gaps, which loses the least.
+fn drop_narrowest(edit tiers: List<Tier>) {
+  var narrowest: Size? = none, least_ratio = F64.infinity()
+  for index in 1..tiers.size {
+    ratio = F64(tiers[index].best_from + 1) / F64(tiers[index - 1].best_from + 1)
+    if ratio < least_ratio {
+      narrowest = index - 1
+      least_ratio = ratio
+    }
+  }
+
+  index = narrowest else return
+  _ = tiers.remove(index)
+  before = tiers.get(index - 1)?.buses else BusCost {}
+  tiers[index].best_from = tiers[index].buses.overtakes(before)
+}
+
+// The shortest gap in which it saves as much as `other`, which saves no more power.
+fn BusCost.overtakes(self, other: BusCost) -> Time {
+  if @energy <= other.energy { return 0 }
+  time_to_repay(@energy - other.energy, @microwatts - other.microwatts)
+}
 
 // For each device, the cost of all the buses above it in their deepest states.
 pub fn bus_costs(board: Board) -> List<BusCost> {
@@ -239,7 +305,9 @@ pub fn plan(
 
   claim if result is some(chosen) { chosen.after >= idle }
 
-  plan_from_history(choices, onward, gaps, idle, leeway)
+  if choices.is_empty() { return none }
+  waits = gaps.waits(idle)
+  plan_from_history(shortlist(choices, onward, waits, idle, leeway), onward, waits, idle, leeway)
     else plan_by_timeout(choices, gaps, idle, leeway)
 }
 
@@ -257,39 +325,49 @@ pub fn deepest_allowed(choices: [Choice], leeway: Leeway) -> Size? {
   choices.last_where(choice => leeway.allows(choice) and choice.latency < time_left)?.state
 }
 
+// On a long chain, a device picks its state by the deepest tier alone, and the others only say when
+// to enter it. If it kept to its quickest state for the sake of hundreds of buses, they would save
+// more, but each request would take several times as many events.
+fn shortlist(
+  choices: [Choice],
+  onward: [List<Choice>],
+  waits: Waits,
+  idle: Time,
+  leeway: Leeway,
+) -> [Choice] {
+  proved require every choice in choices { choice.state < onward.size }
+
+  if leeway.tiers.size < most_tiers { return choices }
+  buses = leeway.tiers[leeway.tiers.size - 1].buses
+  deepest = [Tier { buses, best_from: buses.break_even() }]
+  best = plan_from_history(choices, onward, waits, idle, Leeway { ..leeway, tiers: deepest })
+  index = choices.find_where(it => it.state == best?.state) else return choices
+  choices[index..index + 1]
+}
+
 // The state and time that would have saved the most in the recorded gaps, if any would have saved.
 // A state is also credited with the best move on from it. Without that, a device would stay on
 // while it waited for a deep state, when it could have napped.
 fn plan_from_history(
   choices: [Choice],
   onward: [List<Choice>],
-  gaps: Gaps,
+  waits: Waits,
   idle: Time,
   leeway: Leeway,
 ) -> Plan? {
   proved require every choice in choices { choice.state < onward.size }
 
-  bus_break_even = leeway.buses.break_even()
   var best: Plan? = none, best_saving: i128 = 0
   for choice in choices {
     if not leeway.allows(choice) { continue }
-
-    // Buses that repay sooner than the device will sleep when it does. Others take their own time.
-    is_joint = bus_break_even + choice.latency < choice.break_even
-    counted = if is_joint { choice.along_with(leeway.buses) } else { choice }
-    wait = gaps.best_wait(idle, counted.break_even) else continue
+    wait = waits.best(idle, choice.repaid_after(leeway.tiers)) else continue
     if not leeway.has_time_for(choice, wait.until - idle) { continue }
-    var saving =
-      counted.saving(wait) + best_saving_of(onward[choice.state], gaps, wait.until, leeway)
+    if choices.size == 1 { return Plan { state: choice.state, after: wait.until } }
 
-    // The device's latency keeps them on. That's weighed against gaps that are read as a fifth too
-    // short on average, so it's shortened to match.
-    buses_repay = bus_break_even + choice.latency - choice.latency / 5
-    if not is_joint and gaps.best_wait(wait.until, buses_repay) is some(later) {
-      saving += later.gain * leeway.buses.microwatts
-    }
-
-    if saving >= best_saving {
+    saving = choice.saving(wait)
+      + best_saving_of(onward[choice.state], waits, wait.until, leeway)
+      + saving_of_buses(leeway.tiers, waits, wait.until, choice.latency)
+    if best is none or saving >= best_saving {
       best = Plan { state: choice.state, after: wait.until }
       best_saving = saving
     }
@@ -300,34 +378,50 @@ fn plan_from_history(
 
 // A move that's due at once doesn't count. Going straight to that state is always better, though
 // the rounding of break-even times can make it look worse.
-fn best_saving_of(choices: [Choice], gaps: Gaps, idle: Time, leeway: Leeway) -> i128 {
+fn best_saving_of(choices: [Choice], waits: Waits, idle: Time, leeway: Leeway) -> i128 {
   claim 0 <= result <= 1 << 124
 
   var best: i128 = 0
   for choice in choices {
     if not leeway.allows(choice) { continue }
-    wait = gaps.best_wait(idle, choice.break_even) else continue
+    wait = waits.best(idle, choice.break_even) else continue
     if wait.until > idle { best = max(best, choice.saving(wait)) }
   }
 
   best
 }
 
-fn Choice.along_with(self, buses: BusCost) -> Choice {
-  all = buses.plus(self)
-  Choice {
-    ..self,
-    microwatts_saved: all.microwatts,
-    cost: all.energy,
-    break_even: all.break_even(),
+// What the buses would save above a device that sleeps after `idle`, if each tier takes over in its
+// own time.
+fn saving_of_buses(tiers: [Tier], waits: Waits, idle: Time, latency: Time) -> i128 {
+  claim 0 <= result <= 1 << 124
+
+  var saving: i128 = 0, microwatts: Power = 0
+  for tier in tiers {
+    // The device's latency keeps them on. That's weighed against gaps that are read as a fifth too
+    // short on average, so it's shortened to match.
+    break_even = tier.best_from + latency - latency / 5
+    wait = waits.best(idle, break_even) else break
+    saving += wait.gain(break_even) * (tier.buses.microwatts - microwatts)
+    microwatts = tier.buses.microwatts
   }
+
+  saving
 }
 
-fn Choice.repaid_after(self, buses: BusCost) -> Time {
-  min(@break_even, @along_with(buses).break_even)
+// The shortest gap that repays it, together with the buses that repay sooner and so sleep when it
+// does.
+fn Choice.repaid_after(self, tiers: [Tier]) -> Time {
+  var soonest = @break_even
+  for tier in tiers {
+    if tier.best_from + @latency >= soonest { break }
+    soonest = tier.buses.plus(self).break_even()
+  }
+
+  soonest
 }
 
-fn Choice.saving(self, wait: Wait) -> i128 { wait.gain * @microwatts_saved }
+fn Choice.saving(self, wait: Wait) -> i128 { wait.gain(@break_even) * @microwatts_saved }
 
 // History gives no reason to sleep, but this gap may be the one that never ends. Once it has
 // outlasted the recorded ones, guess that it will last as long again, and take the deepest state
@@ -336,7 +430,7 @@ fn plan_by_timeout(choices: [Choice], gaps: Gaps, idle: Time, leeway: Leeway) ->
   earliest = max(idle, gaps.horizon())
   var best: Plan? = none
   for choice in choices {
-    after = max(earliest, choice.repaid_after(leeway.buses))
+    after = max(earliest, choice.repaid_after(leeway.tiers))
     if not leeway.has_time_for(choice, after - idle) { continue }
     if leeway.allows(choice) and after <= (best?.after else after) {
       best = Plan { state: choice.state, after }

@@ -7,11 +7,13 @@
 import ./board { Board }
 import ./min_tree { MinTree }
 import ./offers { Ask, Offers, Room, any_room, no_room }
-import ./policy { BusCost, Leeway }
+import ./policy { Leeway, Tier }
 import ./tree
 
 // What a bus asks of the devices on it, and what it and those above it will save in return.
-data Terms { ask: Ask = :cheapest(no_room), room: Room = no_room, buses: BusCost = BusCost {} }
+data Terms { ask: Ask = :cheapest(no_room), room: Room = no_room, tiers: List<Tier> = [] }
+
+const no_terms = Terms {}
 
 // How a device's plans depend on its bus's terms. They leave `room`, and it has gone without a
 // state that would leave `refused`. A sleeper `will_move` if it plans to wake and go deeper. One
@@ -158,7 +160,7 @@ pub fn Sharing.leeway(self, id: Int, budget: Int) -> Leeway {
   Leeway {
     budget,
     wake_time: if is_stuck { no_room } else { budget - max(terms.room, 0) },
-    buses: terms.buses,
+    tiers: terms.tiers,
   }
 }
 
@@ -169,10 +171,10 @@ pub fn Sharing.is_in_the_way(self, id: Int, room: Int) -> Bool {
   room < @terms_for(id).room
 }
 
-fn Sharing.terms_for(self, id: Int) -> Terms {
+fn Sharing.terms_for(self, id: Int) -> read Terms {
   proved require 0 <= id < @size()
 
-  if @nodes[id].bus is some(bus) { @nodes[bus].terms } else { Terms {} }
+  if @nodes[id].bus is some(bus) { @nodes[bus].terms } else { no_terms }
 }
 
 // Brings the terms up to date. Returns the devices that have to look at their plans again, and then
@@ -190,9 +192,8 @@ pub fn Sharing.review(edit self) -> List<Size> {
 
   for _ in 0..@nodes.size {
     id = take_first(edit @unsettled) else break
-    counted = @nodes[id].terms.buses
-    @pass_terms_down(id)
-    affected.append(@nodes[id].upset_children(is_recounted: @nodes[id].terms.buses != counted))
+    is_recounted = @pass_terms_down(id)
+    affected.append(@nodes[id].upset_children(is_recounted))
   }
 
   for id in affected { @set_stake(id, Stake {}) }
@@ -207,13 +208,15 @@ fn Sharing.pass_offers_up(edit self, id: Size) {
   @changed.set(bus, -bus)
 }
 
-fn Sharing.pass_terms_down(edit self, id: Size) {
+// Returns whether the bus's tiers have changed.
+fn Sharing.pass_terms_down(edit self, id: Size) -> Bool {
   proved require id < @size()
 
+  if @nodes[id].children.is_empty() { return false }
   terms = terms_under(@terms_for(id), @nodes[id].offers)
-  if terms == @nodes[id].terms { return }
+  if terms == @nodes[id].terms { return false }
   for child in @nodes[id].child_buses { @unsettled.set(child, child) }
-  @nodes[id].terms = terms
+  replace(edit @nodes[id].terms, terms).tiers != @nodes[id].terms.tiers
 }
 
 // The terms that a bus sets, given those that it has to meet.
@@ -225,7 +228,7 @@ fn terms_under(above: Terms, bus: Offers) -> Terms {
   Terms {
     ask: offer.below,
     room: if offer.room == any_room { 0 } else { needed },
-    buses: above.buses.plus(choice),
+    tiers: policy.tiers_under(bus.choices_beside(offer, above.room), above.tiers),
   }
 }
 

@@ -155,3 +155,18 @@ test "a device sleeps in a burst if any states of its buses would repay, whateve
   if most_picojoules_saved(chain, 50ms) > 0 { expect sleeps == 100 }
   if most_picojoules_saved(chain, 200ms) <= 0 { expect sleeps <= 2 }
 }
+
+test "a light state counts from beyond more buses than there are tiers for" {
+  muxes = List.filled_by(each(5, 40), id => mux(DeviceId(id)))
+  id = muxes.size + 1
+  report =
+    report_after([hub()] + muxes + [tag(DeviceId(id - 1), 200_000)], Bursts { ..samples, id }, 900s)
+  expect report.devices[id].sleeps > 2990
+}
+
+// Deep would save the sensor 0.6uJ in each gap of a burst, and its slow wake would cost the hub 8.
+// It's only worth that while a rest is fresh in its memory.
+test "a state has to repay keeping a hub out of its light state" {
+  report = report_after([hub(), boards.sensor(wake_limit: none)], samples, 3000s)
+  expect report.devices[1].time_asleep > 3000s - 10_000 * (500us + 60us) - 300 * 1900us
+}
