@@ -1,7 +1,8 @@
 // Checks that a device that the caller is done with doesn't count against its buses once it's
 // asleep.
 import power { Device, DeviceId }
-import ./boards { bus, manager_of, millijoule, run, sensor, story, tag }
+import random
+import ./boards { bus, manager_of, millijoule, run, sensor, state, story, tag }
 
 // The tag would take 19.9s to repay a sleep, even with the bus.
 const devices: List<Device> = [bus(), sensor(), tag(nanojoules: 100_000_000)]
@@ -25,4 +26,36 @@ test "and beside one that I'm done with after each request" {
   }
 
   expect manager.report().devices[0].picojoules < 10 * millijoule
+}
+
+// The others may be buses for each other, and may take from microseconds to days to repay a sleep.
+test "however dear the devices and buses that I'm done with, their bus sleeps as soon as they do" (
+  seed: u64,
+) {
+  var rng = random.new(seed), board: List<Device> = [bus(), sensor()]
+  for _ in 0..=rng.below(4) {
+    above = rng.below(board.size)
+    var other = tag(DeviceId(if above == 1 { 0 } else { above }))
+    other.states = List.filled_by(1 + rng.below(2), index => {
+      state(u32(1 - index), 10, 10, rng.below(1 << rng.below(36)))
+    })
+
+    board.push(other)
+  }
+
+  var manager = manager_of(board), awake: Duration = 0s
+  for turn in 1..=50 {
+    if rng.below(4) > 0 {
+      manager.submit(DeviceId(2 + rng.below(board.size - 2)), turn, 1ms)
+    }
+
+    delay = rng.below(1 << rng.below(17)) * 1us
+    run(edit manager, manager.now + delay)
+    for id in 2..board.size { manager.done_with(DeviceId(id)) }
+    run(edit manager, turn * 10s)
+    awake += delay + 10ms
+  }
+
+  report = manager.report()
+  expect report.devices[0].time_asleep > manager.now - awake and report.devices[1].sleeps == 1
 }
