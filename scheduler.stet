@@ -377,6 +377,7 @@ pub fn Scheduler.begin_sleep(edit self, id: Int, device: Device) -> Size {
   @states[id] = index
   @meters[id].begin_sleep(state)
   @sharing.note_sleep(id, state.microwatts)
+  @lulls.note_sleep(id, @now.micros(), @governors[id].is_done)
   index
 }
 
