@@ -523,6 +523,7 @@ fn Scheduler.reschedule(edit self, id: Int) {
 fn Scheduler.plan(edit self, id: Int) -> Due? {
   proved require 0 <= id < @tree.size()
 
+  @sharing.touch(id)
   asleep_in = @sleeping_in(id)
   leeway = Leeway { ..@sharing.leeway(id, @tree.budget(id)), time_left: @time_left(id) }
   due = match asleep_in {

@@ -2,6 +2,9 @@
 // cheapest, and terms come back down. Those only say how much room each device has to leave, since
 // one that then takes the deepest state it can draws no more than was offered.
 //
+// New terms don't go down to a bus if the same ones have before, and nothing at or below it has
+// been touched since. They upset nothing then, so it can catch up when something there next plans.
+//
 // It only ever narrows a device's choice, so no safety rule depends on it.
 
 import ./board { Board }
@@ -14,6 +17,12 @@ import ./tree
 data Terms { ask: Ask = :cheapest(no_room), room: Room = no_room, tiers: List<Tier> = [] }
 
 const no_terms = Terms {}
+
+// Each review begins a round.
+type Round = Int where it >= 0
+
+// A bus forgets the terms that it has set when there are more than this, which only costs time.
+const most_remembered = 64
 
 // How a device's plans depend on its bus's terms. They leave `room`, and it has gone without a
 // state that would leave `refused`. A sleeper `will_move` if it plans to wake and go deeper. One
@@ -31,9 +40,16 @@ type Node {
   bus: Size?,
   slot: Size,  // Its position in its bus's `children`.
   children: List<Size>,
-  child_buses: List<Size>,
   offers: Offers,
   terms: Terms = Terms {},
+  // When its terms last changed, and when its bus's had at the time that they were last worked out.
+  changed_in: Round = 0,
+  based_on: Round = 0,
+  // When anything at or below it last planned or changed its offers.
+  touched_in: Round? = none,
+  // The same for each bus on it, and when each set of terms last went down to those.
+  negated_touches: MinTree,
+  passed_down_in: Map<Terms, Round> = Map(),
   rooms: MinTree,
   negated_refusals: MinTree,
   negated_moves: MinTree,
@@ -41,18 +57,17 @@ type Node {
 }
   claim @offers.child_count == @children.size and @negated_moves.size == @children.size
   claim @rooms.size == @children.size and @negated_refusals.size == @children.size
-  claim @negated_counters.size == @children.size
+  claim @negated_counters.size == @children.size and @negated_touches.size == @children.size
 
 // A device is listed in `changed` by its negated id, so the lowest comes first, and in `unsettled`
 // by its id, so the highest does.
-pub type Sharing { nodes: List<Node>, changed: MinTree, unsettled: MinTree }
+pub type Sharing { nodes: List<Node>, changed: MinTree, unsettled: MinTree, round: Round = 0 }
   claim @changed.size == @nodes.size and @unsettled.size == @nodes.size
   claim every id, node in @nodes {
     if node.bus is some(bus) { bus < id and node.slot < @nodes[bus].children.size }
   }
   claim every node in @nodes {
-    (every child in node.children { child < @nodes.size })
-      and every child in node.child_buses { child < @nodes.size }
+    every child in node.children { child < @nodes.size }
   }
   claim every method { @size() == (old self).size() }
 
@@ -86,7 +101,7 @@ pub fn Sharing.new(board: Board) -> Sharing {
       bus: board.bus_of(id),
       slot: slots[id],
       children: children[id],
-      child_buses: children[id].filter(child => not children[child].is_empty()),
+      negated_touches: MinTree.filled(children[id].size, unlisted),
       offers: Offers.new(device, tree.limit_micros(device.wake_limit), children[id].size),
       rooms: MinTree.filled(children[id].size, any_room),
       negated_refusals: MinTree.filled(children[id].size, -no_room),
@@ -151,6 +166,30 @@ pub fn Sharing.set_stake(edit self, id: Int, stake: Stake) {
   @nodes[bus].negated_counters.set(slot, -Int(stake.counts_buses))
 }
 
+// Call this before the device plans. It brings the terms above it up to date.
+pub fn Sharing.touch(edit self, lowest: Int) {
+  proved require 0 <= lowest < @size()
+
+  var path = List<Size>(), above: Size = lowest
+  for _ in 0..=lowest {
+    if @nodes[above].touched_in == @round { break }
+    path.push(above)
+    above = @nodes[above].bus else break
+  }
+
+  for id in reverse path {
+    @nodes[id].touched_in = @round
+    if @nodes[id].children.is_empty() { continue }
+    bus = @nodes[id].bus else continue
+    @nodes[bus].negated_touches.set(@nodes[id].slot, -@round)
+
+    // If its own offers have changed, the next review has to see what that does to its terms.
+    if @nodes[id].based_on != @nodes[bus].changed_in and @changed.get(id) == unlisted {
+      _ = @renew_terms(id)
+    }
+  }
+}
+
 // How much of its budget the device may use.
 pub fn Sharing.leeway(self, id: Int, budget: Int) -> Leeway {
   proved require 0 <= id < @size()
@@ -183,6 +222,8 @@ pub fn Sharing.review(edit self) -> List<Size> {
   claim every id in result { id < @size() }
 
   var affected = List<Size>()
+  if not @has_changes() { return affected }
+  @round = @round.saturating_add(1)  // It would take centuries to get there.
   for _ in 0..@nodes.size {
     id = take_first(edit @changed) else break
     affected.push(id)
@@ -192,11 +233,18 @@ pub fn Sharing.review(edit self) -> List<Size> {
 
   for _ in 0..@nodes.size {
     id = take_first(edit @unsettled) else break
-    is_recounted = @pass_terms_down(id)
+    if @nodes[id].children.is_empty() { continue }
+    replaced = @renew_terms(id)
+    if replaced is not none { @pass_terms_down(id) }
+    is_recounted = replaced is some(terms) and terms.tiers != @nodes[id].terms.tiers
     affected.append(@nodes[id].upset_children(is_recounted))
   }
 
-  for id in affected { @set_stake(id, Stake {}) }
+  for id in affected {
+    @touch(id)
+    @set_stake(id, Stake {})
+  }
+
   affected
 }
 
@@ -208,15 +256,28 @@ fn Sharing.pass_offers_up(edit self, id: Size) {
   @changed.set(bus, -bus)
 }
 
-// Returns whether the bus's tiers have changed.
-fn Sharing.pass_terms_down(edit self, id: Size) -> Bool {
+// Returns the terms that the bus had, if they've changed.
+fn Sharing.renew_terms(edit self, id: Size) -> Terms? {
   proved require id < @size()
 
-  if @nodes[id].children.is_empty() { return false }
+  if @nodes[id].bus is some(bus) { @nodes[id].based_on = @nodes[bus].changed_in }
   terms = terms_under(@terms_for(id), @nodes[id].offers)
-  if terms == @nodes[id].terms { return false }
-  for child in @nodes[id].child_buses { @unsettled.set(child, child) }
-  replace(edit @nodes[id].terms, terms).tiers != @nodes[id].terms.tiers
+  if terms == @nodes[id].terms { return none }
+  @nodes[id].changed_in = @round
+  replace(edit @nodes[id].terms, terms)
+}
+
+fn Sharing.pass_terms_down(edit self, id: Size) {
+  proved require id < @size()
+
+  edit node = @nodes[id]
+  if node.negated_touches.smallest() == unlisted { return }
+  if node.passed_down_in.size > most_remembered { node.passed_down_in.clear() }
+  since = replace(edit node.passed_down_in.get_or_insert(node.terms, 0), @round)
+  for slot in node.negated_touches.slots_below(1 - since) {
+    child = node.children[slot]
+    @unsettled.set(child, child)
+  }
 }
 
 // The terms that a bus sets, given those that it has to meet.
