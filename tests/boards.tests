@@ -109,3 +109,8 @@ pub fn hub(wake_limit: Span? = none) -> Device {
 pub fn probe(above: DeviceId = DeviceId(0)) -> Device {
   Device { name: "probe", microwatts: 20, states: [state(2, 100, 500, 3000)], bus: above }
 }
+
+pub fn camera() -> Device {
+  states: List<SleepState> = [state(5000, 10, 10, 10), state(1, 100, 1000, 500_000)]
+  Device { name: "camera", microwatts: 50_000, states, bus: DeviceId(0) }
+}
