@@ -3,7 +3,7 @@
 
 import ./board { Board, Device }
 import ./gaps { Gaps }
-import ./policy { BusCost, Choice, Leeway, Time }
+import ./policy { BusCost, Choice, Leeway, Overhead, Time }
 import ./sharing { Stake }
 
 // A time on the manager's clock.
@@ -28,8 +28,8 @@ pub type Governor {
   // How many states it's going without for its buses' sake, and when it last got one back.
   refusals: Size = 0,
   relieved_at: Now = 0,
-  // The longest that its buses can take to come on.
-  bus_delay: Time,
+  // What its latest plan allowed for waking its buses, which `when_asleep` includes.
+  pub readonly overhead: Overhead = Overhead {},
   when_on: List<Choice>,
   when_asleep: List<List<Choice>>,  // For each state.
 }
@@ -48,25 +48,16 @@ pub fn for_board(board: Board) -> List<Governor> {
     identical(it.device, board.devices[id]) and it.is_no_later_than(0) and not it.is_deepening
   }
 
-  costs = policy.bus_costs(board)
-  delays = policy.bus_delays(board)
-  List.filled_by(board.devices.size, id => Governor.new(board.devices[id], costs[id], delays[id]))
+  List.filled_by(board.devices.size, id => Governor.new(board.devices[id]))
 }
 
-fn Governor.new(device: Device, buses: BusCost, bus_delay: Time) -> Governor {
+fn Governor.new(device: Device) -> Governor {
   proved require device.has_ordered_states()
   claim identical(result.device, device) and result.is_no_later_than(0) and not result.is_deepening
 
-  Governor {
-    device: proof_only(device),
-    gaps: Gaps.new(),
-    bus_delay,
-    when_on: policy.choices_when_on(device),
-    when_asleep: List.filled_by(
-      device.states.size,
-      state => policy.choices_when_asleep(device, state, buses),
-    ),
-  }
+  when_on = policy.choices_when_on(device)
+  when_asleep = policy.choices_when_asleep(when_on, BusCost {})
+  Governor { device: proof_only(device), gaps: Gaps.new(), when_on, when_asleep }
 }
 
 // All the gaps that it remembers were shorter than this.
@@ -138,7 +129,7 @@ pub fn Governor.plan_deepening(
   claim if result is some(due) { @has_time_to_deepen(leeway.time_left, due - now) }
 
   // It can't enter the state until its buses and it have woken.
-  delay = wait_for_power else (@bus_delay + @when_on[state].wake_time)
+  delay = wait_for_power else (leeway.overhead.delay + @when_on[state].wake_time)
   time_left = leeway.time_left.map(time => max(time, delay) - delay)
 
   // Its buses can sleep already, so a deeper state gains them nothing.
@@ -169,10 +160,10 @@ pub fn Governor.set_done(edit self, is_done: Bool) {
 
 // How its latest plan, or its lack of one, depends on `leeway`.
 pub fn Governor.stake(self, asleep_in: Size?, has_plan: Bool, leeway: Leeway) -> Stake {
-  is_choosing = asleep_in is none and not @is_done and not @is_deepening
-  var stake = Stake {
-    will_move: has_plan and asleep_in is not none,
-    counts_buses: is_choosing and @when_on.any(choice => leeway.allows(choice)),
+  var stake = Stake { will_move: has_plan and asleep_in is not none }
+  has_choice = @when_on.any(choice => choice.state > (asleep_in else -1) and leeway.allows(choice))
+  if has_choice and not @is_done and not @is_deepening {
+    if asleep_in is none { stake.counts_buses = true } else { stake.charge = @overhead.charge() }
   }
 
   if leeway.budget > longest_limit and @refusals == 0 { return stake }
@@ -199,6 +190,9 @@ fn Governor.replan(edit self, asleep_in: Size?, now: Now, leeway: Leeway) -> Due
   since = @idle_since else now
   @idle_since = since
   @is_deepening = false
+  if replace(edit @overhead, leeway.overhead) != leeway.overhead {
+    @when_asleep = policy.choices_when_asleep(@when_on, leeway.overhead.buses)
+  }
 
   refusals = @when_on.count(choice => choice.latency <= leeway.budget and not leeway.allows(choice))
   if replace(edit @refusals, refusals) > refusals { @relieved_at = now }

@@ -57,12 +57,14 @@ pub type Offers {
   // To `deepest`, to `quickest`, and then to `cheapest` for staying on and for each state. A device
   // with nothing below it has none.
   answers: List<Answers>,
+  // The most room that each device on this bus could leave, whatever is expected of it.
+  most_rooms: MinTree,
   // What each device on this bus drew when it last slept, with all that's below it.
   sleepers: Tally,
   // A tighter limit can let a device stay in a state that it could no longer enter.
   kept: Offer? = none,
 }
-  claim @sleepers.draws.size == @child_count
+  claim @sleepers.draws.size == @child_count and @most_rooms.size == @child_count
   claim every it in @answers {
     it.tally.draws.size == @child_count and it.rooms.size == @child_count
   }
@@ -101,6 +103,7 @@ pub fn Offers.new(device: Device, limit: Int, child_count: Size) -> Offers {
       tally: Tally.new(child_count),
       rooms: MinTree.filled(child_count, no_room),
     }),
+    most_rooms: MinTree.filled(child_count, no_room),
     sleepers: Tally.new(child_count),
   }
 }
@@ -121,6 +124,33 @@ pub fn Offers.hear(edit self, slot: Size, child: Offers) {
     it.tally.set(slot, offer.microwatts)
     it.rooms.set(slot, offer.room)
   }
+
+  @most_rooms.set(slot, child.most_room())
+}
+
+// The states that it could enter, if all that's below it left as much room as it could.
+pub fn Offers.reachable(self) -> List<Choice> {
+  @states.map(it => it.choice).filter(it => it.latency <= @best_budget())
+}
+
+fn Offers.best_budget(self) -> Int {
+  if @is_kept_on { no_room } else { min(@limit, @most_rooms.smallest()) }
+}
+
+fn Offers.most_room(self) -> Room {
+  budget = @best_budget()
+  var most: Room = no_room
+  for it in @states {
+    if it.choice.latency <= budget { most = max(most, room_after(it.choice, budget)) }
+  }
+
+  most
+}
+
+fn room_after(choice: Choice, budget: Int) -> Room {
+  proved require choice.latency <= budget
+
+  if budget == any_room { any_room } else { budget - choice.wake_time }
 }
 
 // What it and all that's below it draw, once it's in a state that draws `microwatts`.
@@ -187,8 +217,7 @@ fn Offers.sleeping(self, index: Size, question: Int) -> Offer? {
   offer = @given(question, state.microwatts)
   budget = min(@limit, offer.room)
   if state.choice.latency > budget { return none }
-  room = if budget == any_room { any_room } else { budget - state.choice.wake_time }
-  Offer { ..offer, state: index, room }
+  Offer { ..offer, state: index, room: room_after(state.choice, budget) }
 }
 
 // The room that its devices' answers leave, and what they draw with `microwatts` of its own.

@@ -38,7 +38,13 @@ pub data Choice {
 // A state's latency has to fit the device's budget, and its wake time has to fit the share of that
 // which its buses don't need. `tiers` are how they're expected to sleep if the device does.
 // `time_left` is how long it has until it must be on for a reservation.
-pub data Leeway { budget: Int, wake_time: Int, tiers: [Tier] = [], time_left: Int? = none }
+pub data Leeway {
+  budget: Int,
+  wake_time: Int,
+  tiers: [Tier] = [],
+  overhead: Overhead = Overhead {},
+  time_left: Int? = none,
+}
 
 pub fn Leeway.allows(self, choice: Choice) -> Bool {
   choice.latency <= @budget and choice.wake_time <= @wake_time
@@ -56,6 +62,22 @@ pub data Plan { state: Size, after: Time }
 // An estimate of what it takes to wake the buses above a device: an energy, and then a power for as
 // long as they're kept on.
 pub data BusCost { energy: Cost = 0, microwatts: Power = 0 }
+
+// The most that it could take to wake the buses above a device: their cost from the deepest states
+// that they could enter, and the longest `delay` until they're on.
+pub data Overhead { buses: BusCost = BusCost {}, delay: Time = 0 }
+
+// The overhead for the devices on a bus that could make any of `choices`, where self is the bus's
+// own. If it has none, it keeps the buses above it on too.
+pub fn Overhead.including(self, choices: [Choice]) -> Overhead {
+  deepest = choices.last() else return Overhead {}
+  var slowest = deepest.latency
+  for choice in choices { slowest = max(slowest, choice.latency) }
+  Overhead { buses: @buses.plus(deepest), delay: min(@delay + slowest, too_long) }
+}
+
+// One number for how dear it is, which is what a wake would cost if it lasted for a microsecond.
+pub fn Overhead.charge(self) -> Time { Int(min(@buses.over(1), too_long)) }
 
 // An arrangement of the buses above a device. In a gap that's longer than `best_from`, it saves
 // more than the tier before it, or than staying on if it's the first.
@@ -135,30 +157,12 @@ pub fn bus_costs(board: Board) -> List<BusCost> {
   costs
 }
 
-// For each device, the longest that the buses above it can take to come on.
-pub fn bus_delays(board: Board) -> List<Time> {
-  claim result.size == board.devices.size
-
-  var delays = List<Time>()
-  for device in board.devices {
-    delays.push(match device.bus {
-      some(bus) => {
-        slowest = board.devices[Int(bus)].states.map(latency).max() else 0
-        min(delays[Int(bus)] + slowest, too_long)
-      }
-      none => 0
-    })
-  }
-
-  delays
-}
-
 // The cost for the devices below `bus`, where self is the cost for `bus` itself.
 fn BusCost.including(self, bus: Device) -> BusCost {
   proved require bus.has_ordered_states()
 
   if bus.states.is_empty() { return BusCost {} }  // This bus keeps those above it on.
-  @plus(choice(bus, bus.states.size - 1, bus.microwatts, 0))
+  @plus(choice(bus, bus.states.size - 1))
 }
 
 // The cost of these buses together with a device below them that makes `choice`.
@@ -186,34 +190,40 @@ pub fn choices_when_on(device: Device) -> List<Choice> {
   proved require device.has_ordered_states()
   claim are_choices_from(result, device, 0)
 
-  List.filled_by(device.states.size, index => choice(device, index, device.microwatts, 0))
+  List.filled_by(device.states.size, index => choice(device, index))
 }
 
-// The choices of a device that's asleep in `present`. It can only reach a deeper state by waking
-// first, and that wakes its buses too.
-pub fn choices_when_asleep(device: Device, present: Size, buses: BusCost) -> List<Choice> {
-  require present < device.states.size
-  proved require device.has_ordered_states()
-  claim are_choices_from(result, device, present + 1)
-
-  lighter = device.states[present]
-  var choices = List<Choice>()
-  for index in present + 1..device.states.size {
-    time = lighter.wake_time.micros() + device.states[index].entry_time.micros()
-    choices.push(choice(device, index, lighter.microwatts, buses.over(time)))
+// For each of a device's choices when it's on, those that it has once it's in that state. It can
+// only reach a deeper one by waking first, and that wakes its buses too.
+pub fn choices_when_asleep(when_on: [Choice], buses: BusCost) -> List<List<Choice>> {
+  claim result.size == when_on.size
+  claim every present, moves in result {
+    moves.size == when_on.size - present - 1 and every index, move in moves {
+      move.state == when_on[present + 1 + index].state
+        and move.latency == when_on[present + 1 + index].latency
+    }
   }
 
-  choices
+  List.filled_by(when_on.size, present => {
+    when_on[present + 1..].map(deeper => deeper.from(when_on[present], buses))
+  })
 }
 
-fn choice(device: Device, index: Size, present_microwatts: u32, bus_cost: Cost) -> Choice {
+fn Choice.from(self, lighter: Choice, buses: BusCost) -> Choice {
+  microwatts_saved = max(@microwatts_saved - lighter.microwatts_saved, 0)
+  time = min(lighter.wake_time + (@latency - @wake_time), too_long)
+  cost = min(@cost + buses.over(time), too_dear)
+  Choice { ..self, microwatts_saved, cost, break_even: time_to_repay(cost, microwatts_saved) }
+}
+
+fn choice(device: Device, index: Size) -> Choice {
   require index < device.states.size
-  require device.states[index].microwatts < present_microwatts <= device.microwatts
+  require device.states[index].microwatts < device.microwatts
   claim result.is_for(device, index)
 
   state = device.states[index]
-  microwatts_saved = present_microwatts - state.microwatts
-  cost = min(round_trip_cost(device, state) + bus_cost, too_dear)
+  microwatts_saved = device.microwatts - state.microwatts
+  cost = min(round_trip_cost(device, state), too_dear)
   break_even = time_to_repay(cost, microwatts_saved)
   Choice {
     state: index,
@@ -247,10 +257,8 @@ pub fn brief_time(board: Board) -> Time {
   costs = bus_costs(board)
   var longest: Time = 0
   for id, device in board.devices {
-    for state in 0..device.states.size {
-      for move in choices_when_asleep(device, state, costs[id]) {
-        longest = max(longest, move.break_even)
-      }
+    for moves in choices_when_asleep(choices_when_on(device), costs[id]) {
+      for move in moves { longest = max(longest, move.break_even) }
     }
   }
 

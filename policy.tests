@@ -29,21 +29,23 @@ fn plan_after(
 ) -> Plan? {
   var gaps = Gaps.new()
   for length in lengths { gaps.record(length) }
-  onward = List.filled_by(2, state => choices_when_asleep(radio(), state, BusCost {}))
+  onward = choices_when_asleep(choices_when_on(radio()), BusCost {})
   plan(choices_when_on(radio()), onward, gaps, idle, Leeway { budget, wake_time, time_left })
 }
 
 expect choices_when_on(radio()).map(choice => choice.break_even) == [20, 1200]
 
 test "going deeper has to repay waking the buses too" {
-  expect choices_when_asleep(radio(), nap, BusCost {}).map(choice => choice.break_even) == [2400]
-  expect choices_when_asleep(radio(), off, BusCost {}).is_empty()
+  choices = choices_when_on(radio())
+  expect choices_when_asleep(choices, BusCost {})[nap].map(choice => choice.break_even) == [2400]
+  expect choices_when_asleep(choices, BusCost {})[off].is_empty()
 
   // As a bus, the radio costs 1,200,000pJ, and 1,000uW for the 60us that the move takes.
-  buses = BusCost {}.including(radio())
-  expect choices_when_asleep(radio(), nap, buses).map(choice => choice.break_even) == [4920]
-  expect buses.including(radio()) == BusCost { energy: 2_600_000, microwatts: 2000 }
-  expect buses.including(Device { ..radio(), states: [] }) == BusCost {}
+  one = Overhead {}.including(choices)
+  expect choices_when_asleep(choices, one.buses)[nap].map(choice => choice.break_even) == [4920]
+  expect one.including(choices)
+    == Overhead { buses: BusCost { energy: 2_600_000, microwatts: 2000 }, delay: 400 }
+  expect one.including([]) == Overhead {}
 }
 
 test "longer gaps earn a deeper state" {

@@ -157,12 +157,13 @@ pub fn Scheduler.advance(edit self, until: Span) -> Int? {
   claim if result is none { @is_ready() }
 
   // Before something has to happen, each device can decide to wake just once, and each state of a
-  // bus can cause just one review. That starts afresh with each step of a reservation. An
-  // importer's build needs to see those bounds in the code.
+  // bus can cause just one review. That starts afresh with each step of a reservation. A
+  // review can leave each device's plan outdated. An importer's build needs to see those bounds in
+  // the code.
   most = i128(@states.size + 1) * (1 << 58)
-  var steps_left = most, decisions_left = most
+  var steps_left = most, decisions_left = most, replans_left = @states.size
   while steps_left > 0 and decisions_left > 0 {
-    decreases (steps_left, decisions_left)
+    decreases (steps_left, decisions_left, replans_left)
     invariant @reservations.steps_left() < steps_left
     invariant @reviews_left() + @unheld_count() < decisions_left
 
@@ -176,8 +177,6 @@ pub fn Scheduler.advance(edit self, until: Span) -> Int? {
     invariant is_no_further_from_rest(old self, self)
     invariant @is_up_to_date() and has_same_limits(self, old self) and old @now <= @now <= until
 
-    decisions_left -= 1
-
     // All the lulls and reservations that are due together share one review.
     next_step = if @needs_review {
       @now.micros()
@@ -190,6 +189,7 @@ pub fn Scheduler.advance(edit self, until: Span) -> Int? {
       if due > @now.micros() { @move_clock(due * 1us) }
       if due == @lulls.next_due() {
         @expect_more()
+        decisions_left -= 1
       } else {
         @step_reservations()
         steps_left -= 1
@@ -201,6 +201,8 @@ pub fn Scheduler.advance(edit self, until: Span) -> Int? {
 
     if @needs_review {
       @review()
+      decisions_left -= 1
+      replans_left = @states.size
       continue
     }
 
@@ -229,7 +231,17 @@ pub fn Scheduler.advance(edit self, until: Span) -> Int? {
     id = @latest
     is_decision = not @has_requests[id] and @tree.phase(id) == :asleep and not @tree.must_wake(id)
     if not is_decision { return id }
-    if @tree.alarm(id) <= @now.micros() { @wake_ahead(id) } else { @begin_deepening(id) }
+    if @tree.alarm(id) <= @now.micros() {
+      @wake_ahead(id)
+    } else if replans_left > 0 and @is_plan_outdated(id) {
+      @plan_again(id)
+      replans_left -= 1
+      continue
+    } else {
+      @begin_deepening(id)
+    }
+
+    decisions_left -= 1
   }
 
   never
@@ -301,6 +313,27 @@ fn Scheduler.move_clock(edit self, time: Span) {
   }
 
   @now = time
+}
+
+// Whether what it takes to wake the device's buses has changed since it planned.
+fn Scheduler.is_plan_outdated(edit self, id: Int) -> Bool {
+  proved require 0 <= id < @tree.size()
+
+  @sharing.touch(id)
+  @sharing.overhead(id) != @governors[id].overhead
+}
+
+fn Scheduler.plan_again(edit self, id: Int) {
+  proved require 0 <= id < @tree.size() and @is_up_to_date()
+  claim has_only_decided(old self, self)
+  claim @unrest(0) <= (old self).unrest(0) by { lower_ranks_lower_unrest(old self, self, 0) }
+  claim every other in 0..@tree.size() { keeps_promise(old self, self, other) } by {
+    pause_keeps_times(old self, self)
+  }
+
+  claim stays_on_time(old self, self)
+
+  @reschedule(id)
 }
 
 // This is only a decision, and nothing happens to the device until its buses are on.

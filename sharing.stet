@@ -10,11 +10,16 @@
 import ./board { Board }
 import ./min_tree { MinTree }
 import ./offers { Ask, Offers, Room, any_room, no_room }
-import ./policy { Leeway, Tier }
+import ./policy { Leeway, Overhead, Tier, Time }
 import ./tree
 
 // What a bus asks of the devices on it, and what it and those above it will save in return.
-data Terms { ask: Ask = :cheapest(no_room), room: Room = no_room, tiers: List<Tier> = [] }
+data Terms {
+  ask: Ask = :cheapest(no_room),
+  room: Room = no_room,
+  tiers: List<Tier> = [],
+  overhead: Overhead = Overhead {},
+}
 
 const no_terms = Terms {}
 
@@ -26,12 +31,14 @@ const most_remembered = 64
 
 // How a device's plans depend on its bus's terms. They leave `room`, and it has gone without a
 // state that would leave `refused`. A sleeper `will_move` if it plans to wake and go deeper. One
-// that's on `counts_buses` if what they would save has a say in when it sleeps.
+// that's on `counts_buses` if what they would save has a say in when it sleeps. A sleeper that
+// could go deeper has put that off until it would repay the `charge` of waking them.
 pub data Stake {
   room: Room = any_room,
   refused: Room = no_room,
   will_move: Bool = false,
   counts_buses: Bool = false,
+  charge: Time = 0,
 }
 
 // The stakes of a bus's devices are kept like this so that new terms only visit those that they
@@ -54,9 +61,11 @@ type Node {
   negated_refusals: MinTree,
   negated_moves: MinTree,
   negated_counters: MinTree,
+  negated_charges: MinTree,
 }
   claim @offers.child_count == @children.size and @negated_moves.size == @children.size
   claim @rooms.size == @children.size and @negated_refusals.size == @children.size
+  claim @negated_charges.size == @children.size
   claim @negated_counters.size == @children.size and @negated_touches.size == @children.size
 
 // A device is listed in `changed` by its negated id, so the lowest comes first, and in `unsettled`
@@ -107,6 +116,7 @@ pub fn Sharing.new(board: Board) -> Sharing {
       negated_refusals: MinTree.filled(children[id].size, -no_room),
       negated_moves: MinTree.filled(children[id].size, 0),
       negated_counters: MinTree.filled(children[id].size, 0),
+      negated_charges: MinTree.filled(children[id].size, 0),
     }
   })
 
@@ -164,6 +174,7 @@ pub fn Sharing.set_stake(edit self, id: Int, stake: Stake) {
   @nodes[bus].negated_refusals.set(slot, -stake.refused)
   @nodes[bus].negated_moves.set(slot, -Int(stake.will_move))
   @nodes[bus].negated_counters.set(slot, -Int(stake.counts_buses))
+  @nodes[bus].negated_charges.set(slot, -stake.charge)
 }
 
 // Call this before the device plans. It brings the terms above it up to date.
@@ -200,7 +211,14 @@ pub fn Sharing.leeway(self, id: Int, budget: Int) -> Leeway {
     budget,
     wake_time: if is_stuck { no_room } else { budget - max(terms.room, 0) },
     tiers: terms.tiers,
+    overhead: terms.overhead,
   }
+}
+
+pub fn Sharing.overhead(self, id: Int) -> Overhead {
+  proved require 0 <= id < @size()
+
+  @terms_for(id).overhead
 }
 
 // Whether a sleeper that leaves this much room has to wake and choose again.
@@ -282,20 +300,23 @@ fn Sharing.pass_terms_down(edit self, id: Size) {
 
 // The terms that a bus sets, given those that it has to meet.
 fn terms_under(above: Terms, bus: Offers) -> Terms {
+  overhead = above.overhead.including(bus.reachable())
   offer = bus.best(above.ask)
-  if above.ask == :stay or offer.below == :stay { return Terms { ask: :stay } }
-  choice = bus.choice_for(offer) else return Terms { ask: offer.below }
+  if above.ask == :stay or offer.below == :stay { return Terms { ask: :stay, overhead } }
+  choice = bus.choice_for(offer) else return Terms { ask: offer.below, overhead }
   needed = max(choice.latency, above.room.saturating_add(choice.wake_time))
   Terms {
     ask: offer.below,
     room: if offer.room == any_room { 0 } else { needed },
     tiers: policy.tiers_under(bus.choices_beside(offer, above.room), above.tiers),
+    overhead,
   }
 }
 
 // Those that leave too little room, and those that could now have a state that they were refused.
 // If all have to stay as they are, it's those that plan not to. If what the buses would save has
-// changed, it's also those that counted it.
+// changed, it's also those that counted it. So are the sleepers that could move sooner, though one
+// that should now move later only finds that out when its move is due.
 fn Node.upset_children(self, is_recounted: Bool) -> List<Size> {
   claim every id in result { @children.has(id) }
 
@@ -306,6 +327,7 @@ fn Node.upset_children(self, is_recounted: Bool) -> List<Size> {
   }
 
   if is_recounted { slots.append(@negated_counters.slots_below(0)) }
+  slots.append(@negated_charges.slots_below(-@terms.overhead.charge()))
   slots.map(slot => @children[slot])
 }
 
