@@ -18,37 +18,38 @@ const no_timer = Int.max_value()
 // This can lie beyond the end of time.
 type Later = Int where 0 <= it <= 1 << 62
 
+// One state of a bus. `misses` counts the requests since a lull was as long as `suited_lull`.
+data Prospect { suited_lull: Time, misses: Int where 0 <= it <= longest_burst = 0 }
+
 type Watch {
   bus: Size?,
   slot: Size,  // Its position in its bus's `below`.
   // How long the device stays on after a request, unless its gaps have been longer than this.
   timeout: Time,
-  // For each state of a bus, the shortest lull that suits it or a deeper one.
-  suited_lulls: List<Time>,
+  prospects: List<Prospect>,  // A device with nothing on it has none.
   // When its own requests so far will be over, and it will be ready to sleep.
   ready_at: Later,
   // The `quiet_from` of each device on it, with its bits flipped so that the latest is the
   // smallest.
   below: MinTree,
-  // Whether it has gone to sleep in the present lull because the caller is done with it. The lull
-  // then suits its lightest state, however short it is, or the buses above couldn't be counted.
-  is_sent_to_sleep: Bool = false,
-  // The requests since a lull last suited the deepest expected state, and their longest lull.
-  misses: Int where 0 <= it <= longest_burst = 0,
-  longest_miss: Int = 0,
+  // If it has gone to sleep because the caller is done with it, the present lull suits this state
+  // however short it is. Otherwise the buses above it couldn't be counted.
+  imposed: Size? = none,
   awaited_until: Int = 0,
   // This device if it's reserved, and each device on it that has a reservation at or below it.
   reserved: Set<Size> = Set(),
 }
 
-// `expected` says how many of each bus's states it's expected to use, from the lightest on. Its
-// timer is for when the present lull will suit one more.
-pub type Lulls { watches: List<Watch>, pub readonly expected: List<Size>, timers: MinTree }
+// `expected` says whether each bus is expected to use each of its states. Its timer is for when the
+// present lull will suit one more.
+pub type Lulls { watches: List<Watch>, pub readonly expected: List<List<Bool>>, timers: MinTree }
   claim @expected.size == @watches.size and @timers.size == @watches.size
   claim every id, watch in @watches {
-    (if watch.bus is some(bus) { bus < id and watch.slot < @watches[bus].below.size } else { true })
-      and @expected[id] <= watch.suited_lulls.size
-      and (@timers.get(id) == no_timer or @expected[id] < watch.suited_lulls.size)
+    if watch.bus is some(bus) { bus < id and watch.slot < @watches[bus].below.size }
+  }
+  claim every id, watch in @watches {
+    @expected[id].size == watch.prospects.size
+      and (@timers.get(id) == no_timer or @expected[id].has(false))
   }
   claim every method { @expected.size == old @expected.size }
 
@@ -70,25 +71,25 @@ pub fn Lulls.new(board: Board) -> Lulls {
     child_counts[bus] += 1
   }
 
-  var watches = List.filled_by(count, id => {
+  watches = List.filled_by(count, id => {
     device = board.devices[id]
     timeout = policy.shortest_timeout(device, costs[id])
     Watch {
       bus: board.bus_of(id),
       slot: slots[id],
       timeout,
-      suited_lulls: if child_counts[id] > 0 { policy.suited_gaps(device, costs[id]) } else { [] },
+      prospects: if child_counts[id] > 0 {
+        policy.suited_gaps(device, costs[id]).map(suited_lull => Prospect { suited_lull })
+      } else {
+        []
+      },
       ready_at: timeout,
       below: MinTree.filled(child_counts[id], ~0),
     }
   })
 
-  var lulls = Lulls {
-    watches,
-    expected: List.filled(count, Size(0)),
-    timers: MinTree.filled(count, no_timer),
-  }
-
+  expected = watches.map(watch => List.filled(watch.prospects.size, false))
+  var lulls = Lulls { watches, expected, timers: MinTree.filled(count, no_timer) }
   for id in reverse 0..count { _ = lulls.pass_up(id) }
   lulls
 }
@@ -108,9 +109,7 @@ pub fn Lulls.note_request(
   var lowered = List<Size>(), id = device, is_reserved = false
   for _ in 0..=device {
     is_reserved = is_reserved or @watches[id].reserved.has(id)
-    expected = @watches[id].end_lull(now, @expected[id], is_reserved)
-    if expected < @expected[id] { lowered.push(id) }
-    @expected[id] = expected
+    if @watches[id].end_lull(now, edit @expected[id], is_reserved) { lowered.push(id) }
     id = @watches[id].bus else break
   }
 
@@ -127,13 +126,13 @@ pub fn Lulls.note_request(
 }
 
 // The device is entering a state, so it won't keep its buses on for the rest of its timeout.
-pub fn Lulls.note_sleep(edit self, device: Size, now: Now, is_done: Bool) {
+pub fn Lulls.note_sleep(edit self, device: Size, now: Now, imposed: Size?) {
   proved require device < @expected.size
 
   edit watch = @watches[device]
-  if watch.ready_at <= now and not is_done { return }
+  if watch.ready_at <= now and imposed is none { return }
   watch.ready_at = min(watch.ready_at, now)
-  watch.is_sent_to_sleep = is_done
+  watch.imposed = imposed
 
   var id = device
   for _ in 0..=device { id = @pass_up(id) else break }
@@ -183,56 +182,73 @@ pub fn Lulls.expect_more(edit self) -> Size {
 
   proof min_tree.empty_row_has_no_smallest(@timers)
   id = @timers.first_smallest()
-  expected = Size(@expected[id] + 1)
-  @expected[id] = expected
-  @timers.set(id, @watches[id].timer(expected))
+  (state, _) = @watches[id].next_suited(@expected[id]) else never
+  @expected[id][state] = true
+  @timers.set(id, @watches[id].timer(@expected[id]))
   id
 }
 
-// Returns how many states to expect from now on. A request within a reservation teaches nothing,
-// and one beside a neighbor's reservation finds the bus busy.
-fn Watch.end_lull(edit self, now: Now, expected: Size, is_reserved: Bool) -> Size {
-  proved require expected <= @suited_lulls.size
-  claim result <= expected
+// Returns whether any state has been given up. A request within a reservation teaches nothing, and
+// one beside a neighbor's reservation finds the bus busy.
+fn Watch.end_lull(edit self, now: Now, edit expected: [Bool], is_reserved: Bool) -> Bool {
+  proved require expected.size == @prospects.size
 
-  was_sent_to_sleep = replace(edit @is_sent_to_sleep, false)
-  if expected == 0 or is_reserved { return expected }
+  imposed = @imposed.take()
+  if is_reserved { return false }
 
   lull = if @reserved.is_empty() { now - @quiet_from() } else { 0 }
-  suits = if was_sent_to_sleep { max(lull, @suited_lulls[0]) } else { lull }
-  @longest_miss = max(@longest_miss, suits)
-  is_patient = @misses < patience or (now < @awaited_until and @misses < longest_burst)
+  most_misses = if now < @awaited_until { longest_burst } else { patience }
   @awaited_until = max(@awaited_until, now + lull)
-  if suits < @suited_lulls[expected - 1] and is_patient {
-    @misses += 1
-    return expected
+  var has_given_up = false
+  for state, edit it in @prospects {
+    if not expected[state] or lull >= it.suited_lull or state == imposed {
+      it.misses = 0
+    } else if it.misses < most_misses {
+      it.misses += 1
+    } else {
+      expected[state] = false
+      has_given_up = true
+    }
   }
 
-  longest = replace(edit @longest_miss, 0)
-  @misses = 0
-  @suited_lulls[..expected].count(it => it <= longest)
+  has_given_up
 }
 
 // When the requests so far at or below it will be over, and their devices ready to sleep.
 fn Watch.quiet_from(self) -> Int { max(@ready_at, ~@below.smallest()) }
 
-fn Watch.timer(self, expected: Size) -> Int {
+fn Watch.timer(self, expected: [Bool]) -> Int {
+  proved require expected.size == @prospects.size
+
   if not @reserved.is_empty() { return no_timer }
-  suited = @suited_lulls.get(expected) else return no_timer
-  if expected == 0 and @is_sent_to_sleep { 0 } else { @quiet_from().saturating_add(suited) }
+  (_, time) = @next_suited(expected) else return no_timer
+  time
+}
+
+// The next state that isn't expected and that the present lull will suit, and when.
+fn Watch.next_suited(self, expected: [Bool]) -> (Size, Int)? {
+  proved require expected.size == @prospects.size
+  claim if result is some((state, _)) {
+    state < expected.size and not expected[state]
+  } else {
+    not expected.has(false)
+  }
+
+  var next: (Size, Int)? = none
+  for state, it in @prospects {
+    if expected[state] { continue }
+    time = if state == @imposed { 0 } else { @quiet_from().saturating_add(it.suited_lull) }
+    if time <= (next?.1 else time) { next = (state, time) }
+  }
+
+  next
 }
 
 // How many times `expect_more` can be called before the next request.
 pub spec fn Lulls.unexpected_count(self) -> Int {
   claim 0 <= result <= @expected.size * (1 << 56) by {
-    sum_bounds(range_list(0, @watches.size), id => @unexpected_at(id), 0, 1 << 56)
+    sum_bounds(@expected, states => states.count(it => not it), 0, 1 << 56)
   }
 
-  range_list(0, @watches.size).sum(id => @unexpected_at(id))
-}
-
-spec fn Lulls.unexpected_at(self, id: Int) -> Int {
-  claim 0 <= result <= 1 << 56
-
-  if 0 <= id < @watches.size { @watches[id].suited_lulls.size - @expected[id] } else { 0 }
+  @expected.sum(states => states.count(it => not it))
 }

@@ -25,7 +25,7 @@ pub type Ask =
 // The device rests in `state`, or stays on, after asking `below` of its own devices.
 pub data Offer { state: Size?, below: Ask, microwatts: Draw, room: Room }
 
-data State { microwatts: u32, choice: Choice }
+data State { microwatts: u32, choice: Choice, is_expected: Bool }
 
 // A draw for each device on a bus.
 type Tally { draws: List<Draw>, total: i128 where 0 <= it <= 1 << 118 }
@@ -49,8 +49,6 @@ type Answers { ask: Ask, tally: Tally, rooms: MinTree }
 pub type Offers {
   microwatts: u32,
   states: List<State>,
-  // How many of those it's expected to get to use.
-  usable: Size,
   is_kept_on: Bool = false,
   limit: Int,
   pub readonly child_count: Size,
@@ -83,7 +81,11 @@ pub fn Offers.new(device: Device, limit: Int, child_count: Size) -> Offers {
   choices = policy.choices_when_on(device)
   var states = List<State>()
   for index, it in device.states {
-    states.push(State { microwatts: it.microwatts, choice: choices[index] })
+    states.push(State {
+      microwatts: it.microwatts,
+      choice: choices[index],
+      is_expected: child_count == 0,
+    })
   }
 
   var asks = List<Ask>()
@@ -95,7 +97,6 @@ pub fn Offers.new(device: Device, limit: Int, child_count: Size) -> Offers {
   Offers {
     microwatts: device.microwatts,
     states,
-    usable: if child_count > 0 { 0 } else { states.size },
     limit,
     child_count,
     answers: asks.map(ask => Answers {
@@ -110,7 +111,21 @@ pub fn Offers.new(device: Device, limit: Int, child_count: Size) -> Offers {
 
 pub fn Offers.set_limit(edit self, limit: Int) { @limit = limit }
 
-pub fn Offers.set_usable(edit self, count: Size) { @usable = count }
+// Returns whether that has changed its offers.
+pub fn Offers.set_expected(edit self, expected: [Bool]) -> Bool {
+  before = @usable()
+  for index, edit it in @states { it.is_expected = expected.get(index) == true }
+  @usable() != before
+}
+
+// How many states it's counted for, which is up to the deepest that's expected and that it could
+// enter.
+fn Offers.usable(self) -> Size {
+  claim result <= @states.size
+
+  budget = @best_budget()
+  (@states.find_last_where(it => it.is_expected and it.choice.latency <= budget) else return 0) + 1
+}
 
 pub fn Offers.set_kept_on(edit self, is_kept_on: Bool) { @is_kept_on = is_kept_on }
 
@@ -179,7 +194,7 @@ pub fn Offers.note_budget(edit self, state: Size?, budget: Int) -> Bool {
 // A tie goes to the deepest arrangement, so nothing holds back for no gain. If no offer leaves the
 // room that's asked for, then nor does the result.
 pub fn Offers.best(self, ask: Ask) -> Offer {
-  usable = if @is_kept_on { 0 } else { min(@usable, @states.size) }
+  usable = @usable()
   var best = @staying_on(to_deepest)
   for state in 0..usable { best = @sleeping(state, to_deepest) else best }
   if ask == :deepest { return best }
@@ -237,7 +252,7 @@ pub fn Offers.choice_for(self, offer: Offer) -> Choice? {
 pub fn Offers.choices_beside(self, offer: Offer, room: Room) -> List<Choice> {
   choice = @choice_for(offer) else return []
   budget = offer.room.saturating_add(choice.wake_time)
-  @states.first_items(@usable)
+  @states.first_items(@usable())
     .map(it => it.choice)
     .filter(it => it.latency <= budget and room <= budget - it.wake_time)
 }

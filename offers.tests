@@ -12,7 +12,7 @@ fn sensor(limit: Int) -> Offers {
 fn bus_of(microwatts: u32, children: [Offers]) -> Offers {
   device = Device { name: "", microwatts, states: [state(5, 200, 1500)] }
   var bus = Offers.new(device, any_room, children.size)
-  bus.set_usable(1)
+  _ = bus.set_expected([true])
   for slot, child in children { bus.hear(slot, child) }
   bus
 }

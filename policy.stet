@@ -265,24 +265,21 @@ pub fn brief_time(board: Board) -> Time {
   min(longest, longest_brief_time)
 }
 
-// For each state, the shortest gap in which it or a deeper one could be the best choice.
+// For each state, the shortest gap in which it could be better than the lighter ones.
 pub fn suited_gaps(device: Device, buses: BusCost) -> List<Time> {
   proved require device.has_ordered_states()
 
   choices = choices_when_on(device)
-  var suited = List<Time>(), shortest: Time = too_long
-  for state, choice in reverse choices {
+  choices.map(choice => {
     var gap: Time = max(choice.soonest_repaid(buses), 1)
-    for lighter in choices[..state] {
+    for lighter in choices {
+      if lighter.state >= choice.state { break }
       extra_saving = choice.microwatts_saved - lighter.microwatts_saved
       gap = max(gap, time_to_repay(max(choice.cost - lighter.cost, 0), extra_saving))
     }
 
-    shortest = min(shortest, gap)
-    suited.push(shortest)
-  }
-
-  suited.reversed()
+    gap
+  })
 }
 
 fn Choice.soonest_repaid(self, buses: BusCost) -> Time {

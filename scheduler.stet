@@ -255,7 +255,7 @@ fn Scheduler.expect_more(edit self) {
   claim stays_on_time(old self, self)
 
   bus = @lulls.expect_more()
-  @sharing.set_usable(bus, @lulls.expected[bus])
+  @sharing.set_expected(bus, @lulls.expected[bus])
   @needs_review = true
 }
 
@@ -378,7 +378,7 @@ fn Scheduler.end_lulls(edit self, id: Int, service_time: Span) {
   now = @now.micros()
   lowered = @lulls.note_request(id, now, now + service_time.micros(), @governors[id].horizon())
   for bus in lowered {
-    @sharing.set_usable(bus, @lulls.expected[bus])
+    @sharing.set_expected(bus, @lulls.expected[bus])
     @needs_review = true
   }
 }
@@ -410,7 +410,8 @@ pub fn Scheduler.begin_sleep(edit self, id: Int, device: Device) -> Size {
   @states[id] = index
   @meters[id].begin_sleep(state)
   @sharing.note_sleep(id, state.microwatts)
-  @lulls.note_sleep(id, @now.micros(), @governors[id].is_done)
+  imposed = if @governors[id].is_done { @sharing.reachable(id).first()?.state } else { none }
+  @lulls.note_sleep(id, @now.micros(), imposed)
   index
 }
 

@@ -10,7 +10,7 @@
 import ./board { Board }
 import ./min_tree { MinTree }
 import ./offers { Ask, Offers, Room, any_room, no_room }
-import ./policy { Leeway, Overhead, Tier, Time }
+import ./policy { Choice, Leeway, Overhead, Tier, Time }
 import ./tree
 
 // What a bus asks of the devices on it, and what it and those above it will save in return.
@@ -132,12 +132,11 @@ pub fn Sharing.set_limit(edit self, id: Int, limit: Int) {
   @changed.set(id, -id)
 }
 
-// The bus is expected to get to use this many of its states, from the lightest on.
-pub fn Sharing.set_usable(edit self, id: Int, count: Size) {
+// Whether the bus is expected to get to use each of its states.
+pub fn Sharing.set_expected(edit self, id: Int, expected: [Bool]) {
   proved require 0 <= id < @size()
 
-  @nodes[id].offers.set_usable(count)
-  @changed.set(id, -id)
+  if @nodes[id].offers.set_expected(expected) { @changed.set(id, -id) }
 }
 
 // A device that's kept on counts as having no states.
@@ -213,6 +212,13 @@ pub fn Sharing.leeway(self, id: Int, budget: Int) -> Leeway {
     tiers: terms.tiers,
     overhead: terms.overhead,
   }
+}
+
+// The states that the device could enter, if all that's below it left as much room as it could.
+pub fn Sharing.reachable(self, id: Int) -> List<Choice> {
+  proved require 0 <= id < @size()
+
+  @nodes[id].offers.reachable()
 }
 
 pub fn Sharing.overhead(self, id: Int) -> Overhead {
