@@ -30,7 +30,7 @@ pub type Governor {
   relieved_at: Now = 0,
   // What its latest plan allowed for waking its buses, which `when_asleep` includes.
   pub readonly overhead: Overhead = Overhead {},
-  when_on: List<Choice>,
+  pub readonly when_on: List<Choice>,
   when_asleep: List<List<Choice>>,  // For each state.
 }
   claim @when_asleep.size == @device.states.size

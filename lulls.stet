@@ -5,7 +5,7 @@
 import ./board { Board }
 import ./governor { Now }
 import ./min_tree { MinTree }
-import ./policy { BusCost, Time }
+import ./policy { BusCost, Choice, Time }
 
 // A state is given up after this many requests without a lull that suits it.
 const patience = 32
@@ -15,20 +15,19 @@ const longest_burst = 1024
 
 const no_timer = Int.max_value()
 
-// This can lie beyond the end of time.
-type Later = Int where 0 <= it <= 1 << 62
-
 // One state of a bus. `misses` counts the requests since a lull was as long as `suited_lull`.
-data Prospect { suited_lull: Time, misses: Int where 0 <= it <= longest_burst = 0 }
+data Prospect { suited_lull: Time = 0, misses: Int where 0 <= it <= longest_burst = 0 }
 
 type Watch {
   bus: Size?,
   slot: Size,  // Its position in its bus's `below`.
   // How long the device stays on after a request, unless its gaps have been longer than this.
-  timeout: Time,
+  timeout: Time = 0,
+  horizon: Int = 0,           // They have all been shorter than this.
   prospects: List<Prospect>,  // A device with nothing on it has none.
-  // When its own requests so far will be over, and it will be ready to sleep.
-  ready_at: Later,
+  // When its own requests so far will be over, and when it first began to sleep after them.
+  free_at: Time = 0,
+  slept_at: Now? = none,
   // The `quiet_from` of each device on it, with its bits flipped so that the latest is the
   // smallest.
   below: MinTree,
@@ -53,12 +52,11 @@ pub type Lulls { watches: List<Watch>, pub readonly expected: List<List<Bool>>, 
   }
   claim every method { @expected.size == old @expected.size }
 
-// No state is expected at first, and every device has just fallen idle.
+// No state is expected at first, and every device has just fallen idle. Each has to be `refit`.
 pub fn Lulls.new(board: Board) -> Lulls {
   claim result.expected.size == board.devices.size
 
   count = board.devices.size
-  costs = policy.bus_costs(board)
   var child_counts = List.filled(count, Size(0)), slots = List.filled(count, Size(0))
   for id in 0..count {
     invariant every it in child_counts { it <= id }
@@ -71,27 +69,32 @@ pub fn Lulls.new(board: Board) -> Lulls {
     child_counts[bus] += 1
   }
 
-  watches = List.filled_by(count, id => {
-    device = board.devices[id]
-    timeout = policy.shortest_timeout(device, costs[id])
-    Watch {
-      bus: board.bus_of(id),
-      slot: slots[id],
-      timeout,
-      prospects: if child_counts[id] > 0 {
-        policy.suited_gaps(device, costs[id]).map(suited_lull => Prospect { suited_lull })
-      } else {
-        []
-      },
-      ready_at: timeout,
-      below: MinTree.filled(child_counts[id], ~0),
-    }
+  watches = List.filled_by(count, id => Watch {
+    bus: board.bus_of(id),
+    slot: slots[id],
+    prospects: List.filled(
+      if child_counts[id] > 0 { board.devices[id].states.size } else { 0 },
+      Prospect {},
+    ),
+    below: MinTree.filled(child_counts[id], ~0),
   })
 
   expected = watches.map(watch => List.filled(watch.prospects.size, false))
-  var lulls = Lulls { watches, expected, timers: MinTree.filled(count, no_timer) }
-  for id in reverse 0..count { _ = lulls.pass_up(id) }
-  lulls
+  Lulls { watches, expected, timers: MinTree.filled(count, no_timer) }
+}
+
+// Of the device's `choices`, it could now make those that are `reachable`, and its buses could save
+// as much as `buses`. Call `pass_up` afterward.
+pub fn Lulls.refit(edit self, id: Size, choices: [Choice], reachable: [Choice], buses: BusCost) {
+  proved require id < @expected.size
+
+  edit watch = @watches[id]
+  watch.timeout = policy.shortest_timeout(reachable, buses)
+  for choice in choices {
+    if edit watch.prospects.get(choice.state) is some(it) {
+      it.suited_lull = choice.suited_gap(reachable, buses)
+    }
+  }
 }
 
 // A request runs from now until `end`, on a device whose gaps have all been shorter than `horizon`.
@@ -114,11 +117,12 @@ pub fn Lulls.note_request(
   }
 
   edit watch = @watches[device]
-  watch.ready_at =
-    max(watch.ready_at, end + if horizon > watch.timeout { 0 } else { watch.timeout })
+  watch.free_at = max(watch.free_at, end)
+  watch.horizon = horizon
+  watch.slept_at = none
   id = device
   for _ in 0..=device {
-    _ = @pass_up(id)
+    _ = @tell_bus(id)
     id = @watches[id].bus else break
   }
 
@@ -126,21 +130,28 @@ pub fn Lulls.note_request(
 }
 
 // The device is entering a state, so it won't keep its buses on for the rest of its timeout.
-pub fn Lulls.note_sleep(edit self, device: Size, now: Now, imposed: Size?) {
+pub fn Lulls.note_sleep(edit self, id: Size, now: Now, imposed: Size?) {
+  proved require id < @expected.size
+
+  edit watch = @watches[id]
+  is_early = now < watch.ready_at()
+  watch.slept_at = watch.slept_at else now
+  watch.imposed = imposed
+  if is_early or imposed is not none { @pass_up(id) }
+}
+
+// Brings the device's timer up to date, and those of its buses for as long as it makes a
+// difference.
+pub fn Lulls.pass_up(edit self, device: Size) {
   proved require device < @expected.size
 
-  edit watch = @watches[device]
-  if watch.ready_at <= now and imposed is none { return }
-  watch.ready_at = min(watch.ready_at, now)
-  watch.imposed = imposed
-
   var id = device
-  for _ in 0..=device { id = @pass_up(id) else break }
+  for _ in 0..=device { id = @tell_bus(id) else break }
 }
 
 // Sets the device's timer afresh, and tells its bus when it will be quiet. Returns that bus, if
 // it's news.
-fn Lulls.pass_up(edit self, id: Size) -> Size? {
+fn Lulls.tell_bus(edit self, id: Size) -> Size? {
   proved require id < @expected.size
   claim if result is some(bus) { bus < id }
 
@@ -215,7 +226,12 @@ fn Watch.end_lull(edit self, now: Now, edit expected: [Bool], is_reserved: Bool)
 }
 
 // When the requests so far at or below it will be over, and their devices ready to sleep.
-fn Watch.quiet_from(self) -> Int { max(@ready_at, ~@below.smallest()) }
+fn Watch.quiet_from(self) -> Int { max(@ready_at(), ~@below.smallest()) }
+
+fn Watch.ready_at(self) -> Int {
+  if @horizon > @timeout { return @free_at }
+  min(@free_at + @timeout, @slept_at else no_timer)
+}
 
 fn Watch.timer(self, expected: [Bool]) -> Int {
   proved require expected.size == @prospects.size

@@ -148,6 +148,11 @@ pub fn Offers.reachable(self) -> List<Choice> {
   @states.map(it => it.choice).filter(it => it.latency <= @best_budget())
 }
 
+// How many of those there are. They're always the quickest, so that's enough to tell which.
+pub fn Offers.reachable_count(self) -> Size {
+  @states.count(it => it.choice.latency <= @best_budget())
+}
+
 fn Offers.best_budget(self) -> Int {
   if @is_kept_on { no_room } else { min(@limit, @most_rooms.smallest()) }
 }

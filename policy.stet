@@ -1,7 +1,7 @@
 // Chooses which state an idle device should sleep in, and when. Times are in microseconds, and
 // energy is in picojoules, which is microwatts times microseconds.
 
-import ./board { Board, Device, SleepState }
+import ./board { Device, SleepState }
 import ./gaps { Gaps, Wait, Waits }
 
 // Later than any time that the clock can reach.
@@ -142,29 +142,6 @@ fn BusCost.overtakes(self, other: BusCost) -> Time {
   time_to_repay(@energy - other.energy, @microwatts - other.microwatts)
 }
 
-// For each device, the cost of all the buses above it in their deepest states.
-pub fn bus_costs(board: Board) -> List<BusCost> {
-  claim result.size == board.devices.size
-
-  var costs = List<BusCost>()
-  for device in board.devices {
-    costs.push(match device.bus {
-      some(bus) => costs[Int(bus)].including(board.devices[Int(bus)])
-      none => BusCost {}
-    })
-  }
-
-  costs
-}
-
-// The cost for the devices below `bus`, where self is the cost for `bus` itself.
-fn BusCost.including(self, bus: Device) -> BusCost {
-  proved require bus.has_ordered_states()
-
-  if bus.states.is_empty() { return BusCost {} }  // This bus keeps those above it on.
-  @plus(choice(bus, bus.states.size - 1))
-}
-
 // The cost of these buses together with a device below them that makes `choice`.
 pub fn BusCost.plus(self, choice: Choice) -> BusCost {
   BusCost {
@@ -245,41 +222,34 @@ fn round_trip_cost(device: Device, state: SleepState) -> i128 {
   i128(latency(state)) * (device.microwatts - state.microwatts) + i128(state.nanojoules) * 1000
 }
 
-// No gap that's shorter than this repays any state, even if all of `buses` slept at no cost.
-pub fn shortest_timeout(device: Device, buses: BusCost) -> Time {
-  proved require device.has_ordered_states()
-
-  choices_when_on(device).map(choice => choice.soonest_repaid(buses)).min() else 0
+// No gap that's shorter than this repays any of `choices`, even if all of `buses` slept at no cost.
+pub fn shortest_timeout(choices: [Choice], buses: BusCost) -> Time {
+  choices.map(choice => choice.soonest_repaid(buses)).min() else 0
 }
 
 // A reservation is brief until it has lasted as long as any move to a deeper state takes to repay.
-pub fn brief_time(board: Board) -> Time {
-  costs = bus_costs(board)
+// This is how long that is for the moves between one device's `choices`.
+pub fn brief_time(choices: [Choice], buses: BusCost) -> Time {
   var longest: Time = 0
-  for id, device in board.devices {
-    for moves in choices_when_asleep(choices_when_on(device), costs[id]) {
-      for move in moves { longest = max(longest, move.break_even) }
+  for index, deeper in choices {
+    for lighter in choices[..index] {
+      longest = max(longest, deeper.from(lighter, buses).break_even)
     }
   }
 
   min(longest, longest_brief_time)
 }
 
-// For each state, the shortest gap in which it could be better than the lighter ones.
-pub fn suited_gaps(device: Device, buses: BusCost) -> List<Time> {
-  proved require device.has_ordered_states()
+// The shortest gap in which it could repay, and be better than the lighter of `others`.
+pub fn Choice.suited_gap(self, others: [Choice], buses: BusCost) -> Time {
+  var gap: Time = max(@soonest_repaid(buses), 1)
+  for lighter in others {
+    if lighter.state >= @state { break }
+    extra_saving = @microwatts_saved - lighter.microwatts_saved
+    gap = max(gap, time_to_repay(max(@cost - lighter.cost, 0), extra_saving))
+  }
 
-  choices = choices_when_on(device)
-  choices.map(choice => {
-    var gap: Time = max(choice.soonest_repaid(buses), 1)
-    for lighter in choices {
-      if lighter.state >= choice.state { break }
-      extra_saving = choice.microwatts_saved - lighter.microwatts_saved
-      gap = max(gap, time_to_repay(max(choice.cost - lighter.cost, 0), extra_saving))
-    }
-
-    gap
-  })
+  gap
 }
 
 fn Choice.soonest_repaid(self, buses: BusCost) -> Time {

@@ -4,7 +4,6 @@
 import ./agenda { Agenda }
 import ./board { DeviceId, Span }
 import ./min_tree { MinTree }
-import ./policy { Time }
 
 const no_time = Int.max_value()
 
@@ -29,6 +28,7 @@ type Book {
   by_ready: Agenda<Reservation> = Agenda.new(),
   by_end: Agenda<Reservation> = Agenda.new(),
   endless_by_ready: Agenda<Reservation> = Agenda.new(),
+  brief_time: Int = 0,  // As it was when the latest was made.
   status: Status = :free,
   // When it last ceased to be free, and how long it had been reserved for before that.
   reserved_since: Span = 0s,
@@ -44,26 +44,30 @@ type Book {
 pub type Reservations {
   books: List<Book>,
   timers: MinTree,
-  brief_time: Time,
   serial: u64 = 0,
   pub readonly has_had_any: Bool = false,
 }
   claim @timers.size == @books.size
-  claim every id, book in @books { @timers.get(id) == book.next_due(@brief_time) }
+  claim every id, book in @books { @timers.get(id) == book.next_due() }
   claim every method { @size() == (old self).size() }
 
-pub fn Reservations.new(device_count: Size, brief_time: Time) -> Reservations {
+pub fn Reservations.new(device_count: Size) -> Reservations {
   claim result.size() == device_count
   claim every id in 0..device_count { result.first_ready(id) == no_time }
 
   Reservations {
     books: List.filled(device_count, Book {}),
     timers: MinTree.filled(device_count, no_time),
-    brief_time,
   }
 }
 
-pub fn Reservations.add(edit self, id: Int, ready_at: Span, end: Span?) -> Reservation {
+pub fn Reservations.add(
+  edit self,
+  id: Int,
+  ready_at: Span,
+  end: Span?,
+  brief_time: Int,
+) -> Reservation {
   proved require 0 <= id < @size()
   claim Int(result.device) == id and result.ready_at == ready_at and result.end == end
   claim every it: Reservation {
@@ -77,7 +81,8 @@ pub fn Reservations.add(edit self, id: Int, ready_at: Span, end: Span?) -> Reser
   @serial = @serial +% 1  // It would take centuries to come round again.
   @has_had_any = true
   @books[id].add(reservation)
-  @timers.set(id, @books[id].next_due(@brief_time))
+  @books[id].brief_time = brief_time
+  @timers.set(id, @books[id].next_due())
   reservation
 }
 
@@ -98,7 +103,7 @@ pub fn Reservations.remove(edit self, reservation: Reservation, now: Span) {
 
   id = Int(reservation.device)
   @books[id].remove(reservation, now)
-  @timers.set(id, @books[id].next_due(@brief_time))
+  @timers.set(id, @books[id].next_due())
 }
 
 // The earliest ready time of the device's reservations, or the largest Int if it has none. It's in
@@ -145,7 +150,7 @@ pub fn Reservations.step(edit self, id: Int, now: Span) {
   claim @first_ready(id) >= (old self).first_ready(id) and has_changed_only(old self, self, id)
 
   @books[id].step(now)
-  @timers.set(id, @books[id].next_due(@brief_time))
+  @timers.set(id, @books[id].next_due())
 }
 
 fn Book.add(edit self, reservation: Reservation) {
@@ -172,10 +177,10 @@ fn Book.time_reserved(self, now: Span) -> Duration {
   if @status == :free { @earlier_time } else { @earlier_time + (now - @reserved_since) }
 }
 
-fn Book.next_due(self, brief_time: Time) -> Int {
+fn Book.next_due(self) -> Int {
   change = match @status {
     :free => @by_ready.earliest()
-    :reserved => min(@endless_by_ready.earliest(), no_time - brief_time) + brief_time
+    :reserved => @endless_by_ready.earliest().saturating_add(@brief_time)
     :lasting => no_time
   }
 

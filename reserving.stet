@@ -36,7 +36,7 @@ pub fn Scheduler.reserve(edit self, id: Int, ready_at: Span, end: Span?) -> Rese
     @reservations.is_outstanding(it) == (it == result or (old @reservations).is_outstanding(it))
   }
 
-  reservation = @reservations.add(id, ready_at, end)
+  reservation = @reservations.add(id, ready_at, end, @brief_time())
   @follow_reservations(id, @reservations.status(id))
   reservation
 }

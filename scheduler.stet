@@ -2,7 +2,7 @@
 // All that it knows of requests is whether a device has any, so its proofs hold for any type of
 // them.
 
-part done, on_time, progress, reserving, waits
+part done, on_time, progress, reach, reserving, waits
 
 import ./board { Board, Device, Span }
 import ./governor { Due, Governor }
@@ -33,6 +33,8 @@ pub type Scheduler {
   lulls: Lulls,
   sharing: Sharing,
   pub readonly reservations: Reservations,
+  // For each device, how long it would have a reservation be brief for, with its bits flipped.
+  brief_times: MinTree,
   // Whether the limits have to be shared out afresh before the next event.
   needs_review: Bool = true,
   // Until the caller has been done with something, a request needn't look for that above it.
@@ -46,7 +48,7 @@ pub type Scheduler {
   claim @states.size == @tree.size(), @has_requests.size == @tree.size()
   claim @timers.size == @tree.size(), @governors.size == @tree.size(), @meters.size == @tree.size()
   claim @sharing.size() == @tree.size(), @lulls.expected.size == @tree.size()
-  claim @reservations.size() == @tree.size()
+  claim @reservations.size() == @tree.size(), @brief_times.size == @tree.size()
   claim 0 <= @latest < max(@tree.size(), 1)
   claim every id, it in @governors { identical(it.device, @tree.board.devices[id]) }
 
@@ -97,12 +99,14 @@ pub fn Scheduler.new(board: Board) -> Scheduler {
     meters: List.filled(count, Meter.new()),
     lulls: Lulls.new(board),
     sharing: Sharing.new(board),
-    reservations: Reservations.new(count, policy.brief_time(board)),
+    reservations: Reservations.new(count),
+    brief_times: MinTree.filled(count, ~0),
     has_requests: List.filled(count, false),
     states: List.filled(count, Size(0)),
   }
 
   for id in 0..count { scheduler.reschedule(id) }
+  scheduler.review()
   scheduler
 }
 
@@ -271,8 +275,9 @@ fn Scheduler.review(edit self) {
   claim @unheld_count() <= (old self).unheld_count()
 
   @needs_review = false
-  affected = @sharing.review()
-  for id in affected {
+  review = @sharing.review()
+  @refit(review.refitted)
+  for id in review.affected {
     // This project's proof finds this by itself, but an importer's may not.
     invariant has_only_decided(old self, self)
 
@@ -313,27 +318,6 @@ fn Scheduler.move_clock(edit self, time: Span) {
   }
 
   @now = time
-}
-
-// Whether what it takes to wake the device's buses has changed since it planned.
-fn Scheduler.is_plan_outdated(edit self, id: Int) -> Bool {
-  proved require 0 <= id < @tree.size()
-
-  @sharing.touch(id)
-  @sharing.overhead(id) != @governors[id].overhead
-}
-
-fn Scheduler.plan_again(edit self, id: Int) {
-  proved require 0 <= id < @tree.size() and @is_up_to_date()
-  claim has_only_decided(old self, self)
-  claim @unrest(0) <= (old self).unrest(0) by { lower_ranks_lower_unrest(old self, self, 0) }
-  claim every other in 0..@tree.size() { keeps_promise(old self, self, other) } by {
-    pause_keeps_times(old self, self)
-  }
-
-  claim stays_on_time(old self, self)
-
-  @reschedule(id)
 }
 
 // This is only a decision, and nothing happens to the device until its buses are on.
@@ -557,7 +541,7 @@ fn Scheduler.reschedule(edit self, id: Int) {
 fn Scheduler.plan(edit self, id: Int) -> Due? {
   proved require 0 <= id < @tree.size()
 
-  @sharing.touch(id)
+  @catch_up(id)
   asleep_in = @sleeping_in(id)
   leeway = Leeway { ..@sharing.leeway(id, @tree.budget(id)), time_left: @time_left(id) }
   due = match asleep_in {

@@ -10,7 +10,7 @@
 import ./board { Board }
 import ./min_tree { MinTree }
 import ./offers { Ask, Offers, Room, any_room, no_room }
-import ./policy { Choice, Leeway, Overhead, Tier, Time }
+import ./policy { BusCost, Choice, Leeway, Overhead, Tier, Time }
 import ./tree
 
 // What a bus asks of the devices on it, and what it and those above it will save in return.
@@ -41,6 +41,10 @@ pub data Stake {
   charge: Time = 0,
 }
 
+// The `affected` devices have to look at their plans again, and then set their stakes afresh. Those
+// that are `refitted` have a new reach, and each comes after its buses.
+pub data Review { affected: List<Size>, refitted: List<Size> }
+
 // The stakes of a bus's devices are kept like this so that new terms only visit those that they
 // affect.
 type Node {
@@ -57,6 +61,9 @@ type Node {
   // The same for each bus on it, and when each set of terms last went down to those.
   negated_touches: MinTree,
   passed_down_in: Map<Terms, Round> = Map(),
+  // How many states it could enter when it was last touched, and what its buses could save.
+  reach: (Size, BusCost)? = none,
+  reached_savings: MinTree,  // The latter, in microwatts, for each device on it.
   rooms: MinTree,
   negated_refusals: MinTree,
   negated_moves: MinTree,
@@ -65,7 +72,7 @@ type Node {
 }
   claim @offers.child_count == @children.size and @negated_moves.size == @children.size
   claim @rooms.size == @children.size and @negated_refusals.size == @children.size
-  claim @negated_charges.size == @children.size
+  claim @negated_charges.size == @children.size and @reached_savings.size == @children.size
   claim @negated_counters.size == @children.size and @negated_touches.size == @children.size
 
 // A device is listed in `changed` by its negated id, so the lowest comes first, and in `unsettled`
@@ -112,6 +119,7 @@ pub fn Sharing.new(board: Board) -> Sharing {
       children: children[id],
       negated_touches: MinTree.filled(children[id].size, unlisted),
       offers: Offers.new(device, tree.limit_micros(device.wake_limit), children[id].size),
+      reached_savings: MinTree.filled(children[id].size, 0),
       rooms: MinTree.filled(children[id].size, any_room),
       negated_refusals: MinTree.filled(children[id].size, -no_room),
       negated_moves: MinTree.filled(children[id].size, 0),
@@ -176,9 +184,11 @@ pub fn Sharing.set_stake(edit self, id: Int, stake: Stake) {
   @nodes[bus].negated_charges.set(slot, -stake.charge)
 }
 
-// Call this before the device plans. It brings the terms above it up to date.
-pub fn Sharing.touch(edit self, lowest: Int) {
+// Call this before the device plans. It brings the terms above it up to date, and returns those of
+// it and its buses whose reach has changed, from the top down.
+pub fn Sharing.touch(edit self, lowest: Int) -> List<Size> {
   proved require 0 <= lowest < @size()
+  claim every id in result { id < @size() }
 
   var path = List<Size>(), above: Size = lowest
   for _ in 0..=lowest {
@@ -187,17 +197,43 @@ pub fn Sharing.touch(edit self, lowest: Int) {
     above = @nodes[above].bus else break
   }
 
+  var refitted = List<Size>()
   for id in reverse path {
-    @nodes[id].touched_in = @round
-    if @nodes[id].children.is_empty() { continue }
-    bus = @nodes[id].bus else continue
-    @nodes[bus].negated_touches.set(@nodes[id].slot, -@round)
-
-    // If its own offers have changed, the next review has to see what that does to its terms.
-    if @nodes[id].based_on != @nodes[bus].changed_in and @changed.get(id) == unlisted {
-      _ = @renew_terms(id)
-    }
+    @catch_up(id)
+    if @renew_reach(id) { refitted.push(id) }
   }
+
+  refitted
+}
+
+// Its bus has to have caught up first.
+fn Sharing.catch_up(edit self, id: Size) {
+  proved require id < @size()
+
+  @nodes[id].touched_in = @round
+  if @nodes[id].children.is_empty() { return }
+  bus = @nodes[id].bus else return
+  @nodes[bus].negated_touches.set(@nodes[id].slot, -@round)
+
+  // If its own offers have changed, the next review has to see what that does to its terms.
+  if @nodes[id].based_on != @nodes[bus].changed_in and @changed.get(id) == unlisted {
+    _ = @renew_terms(id)
+  }
+}
+
+// Returns whether it has changed.
+fn Sharing.renew_reach(edit self, id: Size) -> Bool {
+  proved require id < @size()
+
+  buses = @overhead(id).buses
+  reach = (@nodes[id].offers.reachable_count(), buses)
+  if @nodes[id].reach == reach { return false }
+  @nodes[id].reach = reach
+  if @nodes[id].bus is some(bus) {
+    @nodes[bus].reached_savings.set(@nodes[id].slot, buses.microwatts)
+  }
+
+  true
 }
 
 // How much of its budget the device may use.
@@ -240,13 +276,13 @@ fn Sharing.terms_for(self, id: Int) -> read Terms {
   if @nodes[id].bus is some(bus) { @nodes[bus].terms } else { no_terms }
 }
 
-// Brings the terms up to date. Returns the devices that have to look at their plans again, and then
-// set their stakes afresh.
-pub fn Sharing.review(edit self) -> List<Size> {
-  claim every id in result { id < @size() }
+// Brings the terms up to date.
+pub fn Sharing.review(edit self) -> Review {
+  claim every id in result.affected { id < @size() }
+  claim every id in result.refitted { id < @size() }
 
-  var affected = List<Size>()
-  if not @has_changes() { return affected }
+  var affected = List<Size>(), outgrown = List<Size>(), refitted = List<Size>()
+  if not @has_changes() { return Review { affected, refitted } }
   @round = @round.saturating_add(1)  // It would take centuries to get there.
   for _ in 0..@nodes.size {
     id = take_first(edit @changed) else break
@@ -262,14 +298,12 @@ pub fn Sharing.review(edit self) -> List<Size> {
     if replaced is not none { @pass_terms_down(id) }
     is_recounted = replaced is some(terms) and terms.tiers != @nodes[id].terms.tiers
     affected.append(@nodes[id].upset_children(is_recounted))
+    outgrown.append(@nodes[id].outgrown_children())
   }
 
-  for id in affected {
-    @touch(id)
-    @set_stake(id, Stake {})
-  }
-
-  affected
+  for id in affected { @set_stake(id, Stake {}) }
+  for id in affected + outgrown { refitted.append(@touch(id)) }
+  Review { affected, refitted }
 }
 
 fn Sharing.pass_offers_up(edit self, id: Size) {
@@ -335,6 +369,14 @@ fn Node.upset_children(self, is_recounted: Bool) -> List<Size> {
   if is_recounted { slots.append(@negated_counters.slots_below(0)) }
   slots.append(@negated_charges.slots_below(-@terms.overhead.charge()))
   slots.map(slot => @children[slot])
+}
+
+// Those whose buses could now save more than when they were last touched. If it's less, they only
+// hear when they're next touched, so that a limit that comes and goes doesn't keep visiting them.
+fn Node.outgrown_children(self) -> List<Size> {
+  claim every id in result { @children.has(id) }
+
+  @reached_savings.slots_below(@terms.overhead.buses.microwatts).map(slot => @children[slot])
 }
 
 fn take_first(edit listed: MinTree) -> Size? {
