@@ -94,6 +94,7 @@ pub fn Gaps.waits(self, idle: Int) -> Waits {
 
   // The only times worth trying are the end of a bucket and now. Going down from the longest gaps,
   // `count` and `length` cover those that would still be going at that time.
+  waits.list.reserve(Size(@end) + 1)
   var count = 0, length: i128 = 0
   for bucket in reverse Int(@first)..Int(@end) {
     invariant 0 <= count <= 65_535 * (bucket_count - bucket)

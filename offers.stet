@@ -145,7 +145,9 @@ pub fn Offers.hear(edit self, slot: Size, child: Offers) {
 
 // The states that it could enter, if all that's below it left as much room as it could.
 pub fn Offers.reachable(self) -> List<Choice> {
-  @states.map(it => it.choice).filter(it => it.latency <= @best_budget())
+  var choices = @states.map(it => it.choice)
+  choices.retain(it => it.latency <= @best_budget())
+  choices
 }
 
 // How many of those there are. They're always the quickest, so that's enough to tell which.

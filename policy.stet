@@ -13,8 +13,9 @@ const too_dear = 1 << 101
 // An estimate of what buses would save stops here, at about a megawatt.
 const most_microwatts = 1 << 40
 
-// Planning takes time for each tier, and a long chain of buses could have thousands.
-const most_tiers = 12
+// Planning takes time for each tier, and a long chain of buses could have thousands. Three buses
+// with three states each have fewer than this.
+const most_tiers = 10
 
 // Nothing that has lasted for a minute is brief, however slowly some device's states repay.
 const longest_brief_time = 60_000_000
@@ -94,8 +95,9 @@ pub fn tiers_under(choices: [Choice], above: [Tier]) -> List<Tier> {
     for tier in above { arrangements.push(tier.buses.plus(choice)) }
   }
 
-  arrangements.sort_by(it => it.microwatts)
+  arrangements.sort_by_int(it => it.microwatts)
   var tiers = List<Tier>()
+  tiers.reserve(arrangements.size)
   for buses in arrangements { add_deeper(edit tiers, buses) }
   for _ in most_tiers..tiers.size { drop_narrowest(edit tiers) }
   tiers
@@ -280,7 +282,7 @@ pub fn plan(
 
   claim if result is some(chosen) { chosen.after >= idle }
 
-  if choices.is_empty() { return none }
+  if not choices.any(choice => leeway.allows(choice)) { return none }
   waits = gaps.waits(idle)
   plan_from_history(shortlist(choices, onward, waits, idle, leeway), onward, waits, idle, leeway)
     else plan_by_timeout(choices, gaps, idle, leeway)

@@ -330,8 +330,14 @@ fn Sharing.pass_terms_down(edit self, id: Size) {
 
   edit node = @nodes[id]
   if node.negated_touches.smallest() == unlisted { return }
-  if node.passed_down_in.size > most_remembered { node.passed_down_in.clear() }
-  since = replace(edit node.passed_down_in.get_or_insert(node.terms, 0), @round)
+
+  // On a chain, remembering them would cost more than it saves.
+  var since: Round = 0
+  if node.children.size > 1 {
+    if node.passed_down_in.size > most_remembered { node.passed_down_in.clear() }
+    since = replace(edit node.passed_down_in.get_or_insert(node.terms, 0), @round)
+  }
+
   for slot in node.negated_touches.slots_below(1 - since) {
     child = node.children[slot]
     @unsettled.set(child, child)
