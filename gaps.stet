@@ -98,7 +98,7 @@ pub fn Gaps.waits(self, idle: Int) -> Waits {
   var count = 0, length: i128 = 0
   for bucket in reverse Int(@first)..Int(@end) {
     invariant 0 <= count <= 65_535 * (bucket_count - bucket)
-      and 0 <= length <= count * histogram_end
+      and count * max(edges[bucket], idle) <= length <= count * histogram_end
 
     until = bucket_start(bucket + 1)
     if until <= idle { break }

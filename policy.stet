@@ -375,12 +375,15 @@ fn saving_of_buses(tiers: [Tier], waits: Waits, idle: Time, latency: Time) -> i1
 
   var saving: i128 = 0, microwatts: Power = 0
   for tier in tiers {
+    invariant 0 <= saving <= microwatts * (1 << 84)
+
     // The device's latency keeps them on. That's weighed against gaps that are read as a fifth too
     // short on average, so it's shortened to match.
     break_even = tier.best_from + latency - latency / 5
     wait = waits.best(idle, break_even) else break
-    saving += wait.gain(break_even) * (tier.buses.microwatts - microwatts)
-    microwatts = tier.buses.microwatts
+    most = max(microwatts, tier.buses.microwatts)
+    saving += wait.gain(break_even) * (most - microwatts)
+    microwatts = most
   }
 
   saving
