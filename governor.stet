@@ -4,7 +4,7 @@
 import ./board { Board, Device }
 import ./gaps { Gaps }
 import ./policy { BusCost, Choice, Leeway, Overhead, Time }
-import ./sharing { Stake }
+import ./stakes { Stake }
 
 // A time on the manager's clock.
 pub type Now = Int where 0 <= it <= 1 << 60

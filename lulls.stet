@@ -109,6 +109,7 @@ pub fn Lulls.note_request(
   proved require device < @expected.size
   claim every id in result { id < @expected.size }
 
+  // Every lull has to be measured before any bus hears of the request.
   var lowered = List<Size>(), id = device, is_reserved = false
   for _ in 0..=device {
     is_reserved = is_reserved or @watches[id].reserved.has(id)

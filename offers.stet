@@ -25,6 +25,7 @@ pub type Ask =
 // The device rests in `state`, or stays on, after asking `below` of its own devices.
 pub data Offer { state: Size?, below: Ask, microwatts: Draw, room: Room }
 
+// A bus's state `is_expected` if its recent lulls suit it, and any other device's always is.
 data State { microwatts: u32, choice: Choice, is_expected: Bool }
 
 // A draw for each device on a bus.
@@ -255,8 +256,8 @@ pub fn Offers.choice_for(self, offer: Offer) -> Choice? {
   (try @states.get(try offer.state)).choice
 }
 
-// The states that it's expected to use, and that leave `room`, if its devices keep to `offer`.
-pub fn Offers.choices_beside(self, offer: Offer, room: Room) -> List<Choice> {
+// The states that it's counted for, and that leave `room`, if its devices keep to `offer`.
+pub fn Offers.counted_choices(self, offer: Offer, room: Room) -> List<Choice> {
   choice = @choice_for(offer) else return []
   budget = offer.room.saturating_add(choice.wake_time)
   @states.first_items(@usable())

@@ -89,7 +89,7 @@ pub data Tier { buses: BusCost, best_from: Time }
 // on.
 pub fn tiers_under(choices: [Choice], above: [Tier]) -> List<Tier> {
   var arrangements = List<BusCost>()
-  arrangements.reserve(3 * most_tiers + 3)
+  arrangements.reserve(3 * (most_tiers + 1))  // Few buses have more than three states.
   for choice in choices {
     arrangements.push(BusCost {}.plus(choice))
     for tier in above { arrangements.push(tier.buses.plus(choice)) }
@@ -282,6 +282,7 @@ pub fn plan(
 
   claim if result is some(chosen) { chosen.after >= idle }
 
+  // This saves reading the gaps.
   if not choices.any(choice => leeway.allows(choice)) { return none }
   waits = gaps.waits(idle)
   plan_from_history(shortlist(choices, onward, waits, idle, leeway), onward, waits, idle, leeway)
@@ -339,6 +340,8 @@ fn plan_from_history(
     if not leeway.allows(choice) { continue }
     wait = waits.best(idle, choice.repaid_after(leeway.tiers)) else continue
     if not leeway.has_time_for(choice, wait.until - idle) { continue }
+
+    // With nothing to weigh it against, its saving needn't be worked out.
     if choices.size == 1 { return Plan { state: choice.state, after: wait.until } }
 
     saving = choice.saving(wait)

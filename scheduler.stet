@@ -11,7 +11,8 @@ import ./meter { Meter, Report, Usage }
 import ./min_tree { MinTree }
 import ./policy { Leeway, Time }
 import ./reservations { Reservation, Reservations, Status }
-import ./sharing { Sharing, Stake }
+import ./sharing { Sharing }
+import ./stakes { Stake }
 import ./tree { Tree, no_deadline }
 
 // A timer is twice its time in microseconds, plus 1 if it begins a shutdown. So a shutdown comes
@@ -33,7 +34,8 @@ pub type Scheduler {
   lulls: Lulls,
   sharing: Sharing,
   pub readonly reservations: Reservations,
-  // For each device, how long it would have a reservation be brief for, with its bits flipped.
+  // How long each device's slowest move takes to repay, flipped so that the longest is the
+  // smallest.
   brief_times: MinTree,
   // Whether the limits have to be shared out afresh before the next event.
   needs_review: Bool = true,
@@ -161,9 +163,9 @@ pub fn Scheduler.advance(edit self, until: Span) -> Int? {
   claim if result is none { @is_ready() }
 
   // Before something has to happen, each device can decide to wake just once, and each state of a
-  // bus can cause just one review. That starts afresh with each step of a reservation. A
-  // review can leave each device's plan outdated. An importer's build needs to see those bounds in
-  // the code.
+  // bus can cause just one review, after which each device can find its plan outdated just once.
+  // That starts afresh with each step of a reservation. An importer's build needs to see those
+  // bounds in the code.
   most = i128(@states.size + 1) * (1 << 58)
   var steps_left = most, decisions_left = most, replans_left = @states.size
   while steps_left > 0 and decisions_left > 0 {

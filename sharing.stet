@@ -10,10 +10,12 @@
 import ./board { Board }
 import ./min_tree { MinTree }
 import ./offers { Ask, Offers, Room, any_room, no_room }
-import ./policy { BusCost, Choice, Leeway, Overhead, Tier, Time }
+import ./policy { BusCost, Choice, Leeway, Overhead, Tier }
+import ./stakes { Stake, Stakes }
 import ./tree
 
-// What a bus asks of the devices on it, and what it and those above it will save in return.
+// What a bus asks of the devices on it, what it and those above it will save in return, and what it
+// could take to wake them.
 data Terms {
   ask: Ask = :cheapest(no_room),
   room: Room = no_room,
@@ -23,35 +25,22 @@ data Terms {
 
 const no_terms = Terms {}
 
-// Each review begins a round.
+// Each review that has any changes begins a round.
 type Round = Int where it >= 0
 
 // A bus forgets the terms that it has set when there are more than this, which only costs time.
 const most_remembered = 64
 
-// How a device's plans depend on its bus's terms. They leave `room`, and it has gone without a
-// state that would leave `refused`. A sleeper `will_move` if it plans to wake and go deeper. One
-// that's on `counts_buses` if what they would save has a say in when it sleeps. A sleeper that
-// could go deeper has put that off until it would repay the `charge` of waking them.
-pub data Stake {
-  room: Room = any_room,
-  refused: Room = no_room,
-  will_move: Bool = false,
-  counts_buses: Bool = false,
-  charge: Time = 0,
-}
-
 // The `affected` devices have to look at their plans again, and then set their stakes afresh. Those
 // that are `refitted` have a new reach, and each comes after its buses.
 pub data Review { affected: List<Size>, refitted: List<Size> }
 
-// The stakes of a bus's devices are kept like this so that new terms only visit those that they
-// affect.
 type Node {
   bus: Size?,
   slot: Size,  // Its position in its bus's `children`.
   children: List<Size>,
   offers: Offers,
+  stakes: Stakes,
   terms: Terms = Terms {},
   // When its terms last changed, and when its bus's had at the time that they were last worked out.
   changed_in: Round = 0,
@@ -61,19 +50,13 @@ type Node {
   // The same for each bus on it, and when each set of terms last went down to those.
   negated_touches: MinTree,
   passed_down_in: Map<Terms, Round> = Map(),
-  // How many states it could enter when it was last touched, and what its buses could save.
+  // As of when it was last touched, how many states it could enter and what its buses could save.
   reach: (Size, BusCost)? = none,
-  reached_savings: MinTree,  // The latter, in microwatts, for each device on it.
-  rooms: MinTree,
-  negated_refusals: MinTree,
-  negated_moves: MinTree,
-  negated_counters: MinTree,
-  negated_charges: MinTree,
+  // The microwatts of that saving, for each device on it.
+  reached_savings: MinTree,
 }
-  claim @offers.child_count == @children.size and @negated_moves.size == @children.size
-  claim @rooms.size == @children.size and @negated_refusals.size == @children.size
-  claim @negated_charges.size == @children.size and @reached_savings.size == @children.size
-  claim @negated_counters.size == @children.size and @negated_touches.size == @children.size
+  claim @offers.child_count == @children.size and @stakes.size == @children.size
+  claim @negated_touches.size == @children.size and @reached_savings.size == @children.size
 
 // A device is listed in `changed` by its negated id, so the lowest comes first, and in `unsettled`
 // by its id, so the highest does.
@@ -117,14 +100,10 @@ pub fn Sharing.new(board: Board) -> Sharing {
       bus: board.bus_of(id),
       slot: slots[id],
       children: children[id],
-      negated_touches: MinTree.filled(children[id].size, unlisted),
       offers: Offers.new(device, tree.limit_micros(device.wake_limit), children[id].size),
+      stakes: Stakes.new(children[id].size),
+      negated_touches: MinTree.filled(children[id].size, unlisted),
       reached_savings: MinTree.filled(children[id].size, 0),
-      rooms: MinTree.filled(children[id].size, any_room),
-      negated_refusals: MinTree.filled(children[id].size, -no_room),
-      negated_moves: MinTree.filled(children[id].size, 0),
-      negated_counters: MinTree.filled(children[id].size, 0),
-      negated_charges: MinTree.filled(children[id].size, 0),
     }
   })
 
@@ -176,12 +155,7 @@ pub fn Sharing.set_stake(edit self, id: Int, stake: Stake) {
   proved require 0 <= id < @size()
 
   bus = @nodes[id].bus else return
-  slot = @nodes[id].slot
-  @nodes[bus].rooms.set(slot, stake.room)
-  @nodes[bus].negated_refusals.set(slot, -stake.refused)
-  @nodes[bus].negated_moves.set(slot, -Int(stake.will_move))
-  @nodes[bus].negated_counters.set(slot, -Int(stake.counts_buses))
-  @nodes[bus].negated_charges.set(slot, -stake.charge)
+  @nodes[bus].stakes.set(@nodes[id].slot, stake)
 }
 
 // Call this before the device plans. It brings the terms above it up to date, and returns those of
@@ -296,8 +270,8 @@ pub fn Sharing.review(edit self) -> Review {
     if @nodes[id].children.is_empty() { continue }
     replaced = @renew_terms(id)
     if replaced is not none { @pass_terms_down(id) }
-    is_recounted = replaced is some(terms) and terms.tiers != @nodes[id].terms.tiers
-    affected.append(@nodes[id].upset_children(is_recounted))
+    has_new_tiers = replaced is some(terms) and terms.tiers != @nodes[id].terms.tiers
+    affected.append(@nodes[id].upset_children(has_new_tiers))
     outgrown.append(@nodes[id].outgrown_children())
   }
 
@@ -354,26 +328,19 @@ fn terms_under(above: Terms, bus: Offers) -> Terms {
   Terms {
     ask: offer.below,
     room: if offer.room == any_room { 0 } else { needed },
-    tiers: policy.tiers_under(bus.choices_beside(offer, above.room), above.tiers),
+    tiers: policy.tiers_under(bus.counted_choices(offer, above.room), above.tiers),
     overhead,
   }
 }
 
-// Those that leave too little room, and those that could now have a state that they were refused.
-// If all have to stay as they are, it's those that plan not to. If what the buses would save has
-// changed, it's also those that counted it. So are the sleepers that could move sooner, though one
-// that should now move later only finds that out when its move is due.
-fn Node.upset_children(self, is_recounted: Bool) -> List<Size> {
+// If all have to stay as they are, it's those that plan not to. A sleeper that should now move
+// later isn't among them, and only finds that out when its move is due.
+fn Node.upset_children(self, has_new_tiers: Bool) -> List<Size> {
   claim every id in result { @children.has(id) }
 
-  var slots = if @terms.ask == :stay {
-    @negated_moves.slots_below(0)
-  } else {
-    @rooms.slots_below(@terms.room) + @negated_refusals.slots_below(1 - max(@terms.room, 0))
-  }
-
-  if is_recounted { slots.append(@negated_counters.slots_below(0)) }
-  slots.append(@negated_charges.slots_below(-@terms.overhead.charge()))
+  var slots = if @terms.ask == :stay { @stakes.moving() } else { @stakes.at_odds_with(@terms.room) }
+  slots.append(@stakes.charged_over(@terms.overhead.charge()))
+  if has_new_tiers { slots.append(@stakes.counting_buses()) }
   slots.map(slot => @children[slot])
 }
 
