@@ -1,0 +1,105 @@
+// How bad each rule that README.md warns of can be. It gives these numbers.
+import power { Device, DeviceId, Manager, SleepState }
+import ./boards {
+  Bursts, bus, camera, hub, manager_of, millijoule, probe, radio, report_after, run, run_bursts,
+  sensor, state, tag,
+}
+
+fn modem(entry: Size = 100_000) -> Device {
+  states: List<SleepState> = [
+    state(30, 1000, 10_000, 1000),
+    state(1, entry, 1_000_000, 100_000_000),
+  ]
+  Device { name: "modem", microwatts: 50_000, states }
+}
+
+fn millijoules(manager: Manager<Int>) -> i128 {
+  (manager.report().picojoules() + millijoule / 2) / millijoule
+}
+
+fn microwatts_at_rest(take manager: Manager<Int>) -> i128 {
+  run(edit manager, 1000h)
+  before = manager.report().picojoules()
+  run(edit manager, 1000h + 1s)
+  (manager.report().picojoules() - before) / 1_000_000
+}
+
+test "tags that each count their bus's whole saving" {
+  (count, used, always_on) = each((10, 18_082, 3120), (50, 90_085, 3600))
+  var manager = manager_of([bus()] + List.filled(count, tag(nanojoules: 300_000)))
+  for turn in 1..=6000 {
+    for id in 1..=count { manager.submit(DeviceId(id), turn, 500us) }
+    run(edit manager, turn * 100ms)
+  }
+
+  expect millijoules(manager) == used
+  expect manager.report().devices.sum(it => it.always_on_picojoules) == always_on * millijoule
+}
+
+test "a tag that pays in every gap for a rare lull" {
+  var manager = manager_of([bus(), probe(), tag(nanojoules: 300_000)])
+  for turn in 0..6000 {
+    if turn % 10 == 0 { manager.submit(DeviceId(1), turn, 990ms) }
+    manager.submit(DeviceId(2), turn, 500us)
+    run(edit manager, (turn + 1) * 100ms)
+  }
+
+  expect manager.report().devices[2].picojoules / millijoule == 1797
+}
+
+test "a tall tree that misses the state between its cheapest and its quickest" {
+  hungry = Device { ..sensor(DeviceId(1), 3.5ms), microwatts: 30_000 }
+  napper = Device { ..hungry, states: [state(20_000, 1, 1, 0)] + hungry.states }
+  expect microwatts_at_rest(manager_of([bus(), bus(DeviceId(0)), hungry])) == 22
+  expect microwatts_at_rest(manager_of([bus(), bus(DeviceId(0)), napper])) == 5007
+}
+
+test "a done modem that's reserved every two seconds" {
+  (is_done, used) = each((true, 46_650), (false, 333))
+  var manager = manager_of([modem()])
+  if is_done { manager.done_with(DeviceId(0)) }
+  for turn in 1..=300 {
+    _ = manager.reserve(DeviceId(0), turn * 2s, turn * 2s + 10ms)
+  }
+
+  run(edit manager, 600s)
+  expect millijoules(manager) == used
+}
+
+test "a done modem whose share of a limit moves with a neighbor's bursts" {
+  (is_done, used) = each((true, 9707), (false, 377))
+  var manager = manager_of([
+    bus(),
+    radio(),
+    Device { ..modem(entry: 100), bus: DeviceId(0), wake_limit: 1.001s },
+  ])
+  if is_done { manager.done_with(DeviceId(2)) }
+  run(edit manager, 10s)
+  run_bursts(edit manager, Bursts { id: 1, size: 2000, spacing: 500us, period: 10s }, 600s)
+  expect millijoules(manager) == used
+}
+
+test "a done camera that stays in its light state for its bus's sake" {
+  light_camera = Device {
+    ..camera(),
+    states: [state(4990, 10, 10, 10), camera().states[1]],
+    wake_limit: 2ms,
+  }
+
+  var manager = manager_of([bus(), light_camera])
+  manager.done_with(DeviceId(1))
+  expect microwatts_at_rest(manager) == 4995
+}
+
+test "another manager's handle ends a reservation that's just like its own" {
+  var mine = manager_of([modem()]), other = manager_of([modem()])
+  _ = mine.reserve(DeviceId(0), 1s)
+  mine.release(other.reserve(DeviceId(0), 1s))
+  expect mine.report().devices[0].outstanding_reservations == 0
+}
+
+test "a camera that's charged for a state that its hub could enter, but never does" {
+  frames = Bursts { id: 1, size: 100, spacing: 10ms, period: 4s }
+  expect report_after([hub(), camera()], frames).picojoules() / millijoule == 3393
+  expect report_after([hub(wake_limit: 1ms), camera()], frames).picojoules() / millijoule == 1229
+}
