@@ -151,6 +151,7 @@ pub fn MinTree.slots_below(self, bound: Int) -> List<Size> {
   claim every slot in result { slot < @size }
 
   var slots = List<Size>(), start: Size = 0
+  if @smallest() >= bound { return slots }
   for _ in 0..@size {
     slot = @find_below(bound, start) else break
     slots.push(slot)
