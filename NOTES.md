@@ -1,10 +1,13 @@
 # Notes
 
 ## Open questions about the spec
-- **Should saying that I'm done with a device outrank its bus's share of a limit?** Rule 5 says not,
-  so the device may rest in a lighter state where the board then draws strictly less. It also stays
-  put while its bus is in a state that a tightened limit wouldn't let it enter again. Rule 5 doesn't
-  demand that, but the move would leave one test's board at 5,014 µW for good, and not at 29.
+- **Should a move to a deeper state be charged for a bus's state that its lulls never suit?** It is
+  today, so long as the bus could enter that state. A camera on a hub with no limit uses 3,393 mJ,
+  and 1,229 if a limit rules out the hub's off state, which it never uses anyway.
+- **On a very long chain, should counting every state outrank speed?** Where ten or more
+  arrangements of its buses are each best for some gap, a device counts them all in deciding when to
+  sleep, but picks its state by the deepest alone. Otherwise bench/main.stet's chain would use 37%
+  less energy, but take about three to five times as many events.
 
 ## Rules that must always hold
 1. A device is never accessed while it or any bus above it is asleep, or on its way in or out of
@@ -34,6 +37,9 @@
 12. A program that never says so isn't affected by that call, in its events, its reports or, by much,
     its speed.
 13. My own program can be proved never to panic or hang, as README.md says.
+14. A device counts each state of each bus above it that the recent lulls suit and that the bus
+    could enter, whether the device is busy or idle.
+15. A state that a bus can never enter costs me nothing.
 
 ## Other rules
 - A gap is measured from when the device is free, with no setting for how requests arrive.
@@ -64,12 +70,15 @@
 - A reservation with an end only has the limits shared afresh as a long request would, when its
   neighbors' requests keep finding the bus busy. One with no end also does once it's no longer brief:
   when it has lasted as long as the board's slowest move to a deeper state takes to repay, or for a
-  minute.
+  minute. That goes by the states that could be entered when the reservation was made.
 - A device or bus that I'm done with goes to its deepest state as soon as its work is over and all
   that's below it is asleep, until I next submit a request at or below it. Rules 1 to 10 come first,
   so that's the deepest state that fits its limits, its share of them, and the time until a
   reservation. It moves on at once if a deeper one comes to fit.
 - Only a request ends that. A reservation, a change of limit or a wake for something below doesn't.
+- Sharing a limit outranks saying that I'm done, so the device may rest in a lighter state where the
+  board then draws strictly less. A done sleeper also stays put while its bus is in a state that a
+  tightened limit wouldn't let it enter again.
 - A sleeper that's staying put for a bus that couldn't get back to sleep is freed when the limits are
   next shared. If a reservation wakes that bus, that's when the reservation next begins or ends.
 - Time is counted in whole microseconds, up to about 36,000 years.

@@ -90,7 +90,7 @@ total    45.456      1085.000  95.8%
 ```
 
 - **The ready time** is the start or, if it's later, the time when a request submitted now would have power.
-- Any number may be outstanding, in any order and overlapping, and those that are over take no memory. A handle only means something to the manager that gave it out.
+- Any number may be outstanding, in any order and overlapping, and those that are over take no memory. A handle only means something to the manager that gave it out. **Another manager needn't refuse it, and releasing it there can silently end one of that manager's reservations.**
 - The device and each sleeping bus begin to wake at the last microsecond that keeps every ready time.
 - Beforehand, nothing enters a state that would make it late, or that can't repay its cost by then. It takes a lighter state if one is worthwhile. Only a device that you're done with needn't repay.
 - Reserved time counts as busy, so the time between reservations is learned, and the pauses within one aren't.
@@ -128,30 +128,36 @@ off at 3s
 - It speaks for that device or bus alone. A bus waits until all that's below it has chosen to sleep.
 - Your next request at or below it is served as usual, and it then chooses for itself again. Nothing else ends it, and saying it twice is the same as once.
 - **Limits and reservations come first.** It stays on while it's reserved, and otherwise takes the deepest state that fits its limits and the time until its next reservation. It moves on as soon as a deeper one fits.
-- **So does sharing a limit.** It stays in a lighter state if a deeper one would keep a bus on that saves more, or if the move would wake a bus that a tightened limit wouldn't let back into its state.
+- **Being done outlasts a reservation, which can cost far more than staying on.** It pays for its deepest state after each one. A modem that's reserved every 2 s uses 46,650 mJ in ten minutes, which is 140 times the 333 that it otherwise would. Staying on costs 30,000.
+- **Sharing a limit comes first too.** It stays in a lighter state if a deeper one would keep a bus on that saves more, or if the move would wake a bus that a tightened limit wouldn't let back into its state. That can last for good, and one test's camera rests at 4,990 µW where its deep state draws 1.
+- **It moves whenever its share of a limit does,** however dear that is. An unused modem that shares a limit with its bus is woken twice for each of a neighbor's bursts. That board uses 9,707 mJ in ten minutes, against 377 without `done_with`.
 
 ## How it chooses
 - Each device has a histogram of its recent gaps, of any length, in under 256 bytes. Its weights are halved every 128 gaps, and a gap is remembered for at least 1,024 more, so **the longest burst that's learned is 1,024 requests**. From that it picks the state, and the time to enter it, that would have saved the most, counting its buses. So it sleeps at once when gaps are long, and sits out the short gaps of a burst.
 - If history gives no reason to sleep, it waits until the gap has outlasted the recorded ones and the state's break-even time.
-- If a light sleep goes on and on, it wakes the device to enter a deeper one.
+- If a light sleep goes on and on, it wakes the device to enter a deeper one. That has to repay waking its buses, from the deepest states that they could enter.
 - A bus sleeps only when everything below it is asleep, and only as deeply as their limits leave room for.
 
 ### Counting the buses
-**A bus is counted for the states that its recent lulls suit.** A lull is a time with no request running, and no reservation in force, at or below the bus. It leaves out the time that a device stays on because none of its gaps could repay a sleep. A state is counted as soon as a lull is long enough for it, and given up after more than 32 requests without one. A long lull is waited for until as long again has passed, for up to 1,024 requests. A bus that a limit or a device with no states keeps on is never counted.
+**A bus is counted for each state that its recent lulls suit, and that it could enter.** A lull is a time with no request running, and no reservation in force, at or below the bus. It leaves out the time that a device stays on because none of its gaps could repay a sleep. A state is counted as soon as a lull is long enough for it or a deeper one, and given up after more than 32 requests without one. A long lull is waited for until as long again has passed, for up to 1,024 requests. A bus that goes to sleep because you're done with it is counted for its lightest state, however short the lull.
 
-A device adds the saving of the counted buses to its own, and only leaves room in its limit for those. Here's where that guesses wrong:
-- If something else keeps the bus on nearly always, but leaves a lull every few requests, a device pays for sleeping in every gap. One test's 20 µW device uses 19 mJ and not 12.
-- Each device counts the bus's whole saving, so several can together pay more than it saves.
+**A state that a bus can't enter costs nothing,** whether that's because of a limit, a device with no states, or a reservation with no end that's no longer brief. It isn't counted, and no device allows for waking the bus from it.
+
+A device adds the saving of the counted states to its own, and only leaves room in its limit for those. So it sleeps through a burst's gaps for a bus's light state, even if the rests suit a deep one. If it's idle, it plans again whenever what's counted changes. Here's where that guesses wrong, and tests/worst.tests has the worst cases:
+- **Each device counts the bus's whole saving, so together they can cost many times as much as staying on,** and they never learn otherwise. Ten tags on a bus use 18,082 mJ in ten minutes, which is six times the 3,120 of leaving everything on. Fifty use 25 times as much.
+- **A rare lull can make a device pay in every gap,** if something else keeps the bus on nearly always but leaves a lull every few requests. One tag uses 1,797 mJ where staying on costs 12.
+- A move to a deeper state is charged for the deepest state that each bus could enter, even if the lulls are too short for that. One board uses 3,393 mJ where 1,229 was possible.
 - When a bus turns busy, its devices go on paying for those 32 to 1,024 requests.
 - Near a bus's break-even, a device can pay and the bus still stay on. One test costs 0.1% more than staying on.
 - A slow wake counts as part of the lull before it, though the bus is on for it.
+- On a long chain, ten or more arrangements of a device's buses may each be best for some gap. The most alike are then taken together, and the device picks its state by the deepest alone, though they all count toward when it sleeps. Three buses with three states each never have that many.
 
 ### Sharing a limit
 A board that's left alone comes to rest, drawing no more than if everything, from the bottom up, took the deepest state that the limits allow. Anything rests in a lighter state only if the board then draws strictly less. After a limit changes, a device may be woken to enter a lighter state.
 
 That applies once the reservations that have an end are over. A device that's reserved with no end counts as having no states until it's released, though not while the reservation is still brief (NOTES.md says how long that is).
 
-One bus with devices directly on it gets the best arrangement that the limits allow. In a taller tree, each bus offers the bus above it only two arrangements for each of its states, besides the bottom-up one: the cheapest, and the one in which all below it wakes quickest. **So a taller tree can miss an arrangement that lies between those two,** and its only bound is the bottom-up one. One test, with a three-state sensor under two buses, rests at 107 µW where 22 was possible.
+One bus with devices directly on it gets the best arrangement that the limits allow. In a taller tree, each bus offers the bus above it only two arrangements for each of its states, besides the bottom-up one: the cheapest, and the one in which all below it wakes quickest. **So a taller tree can miss an arrangement that lies between those two,** and its only bound is the bottom-up one. That can be hundreds of times the best. A sensor under two buses rests at 22 µW, but given one more light state, the board rests at 5,007 µW for good.
 
 ## What's proved
 These are proved of the manager's own calls, for every board and workload.
@@ -183,6 +189,12 @@ A plain model of the hardware (tests/rig.tests) follows every event of generated
 
 Every gap is proved to fall within the bucket that it's given. The rest of the histogram is compared with a plain version. What reservations teach, that brief ones leave their neighbors alone, and that a device that you're done with still learns, are tested by examples. Generated calls check that it changes no event to say that you're done twice, or just before a request.
 
+Generated boards also check that:
+- an idle device sleeps as soon as that would have repaid with all its buses
+- a device sleeps in a burst if any arrangement of its buses would clearly repay that, whatever the rests suit
+- a bus sleeps as soon as the devices that you're done with do, however dear they are
+- a state that a limit or a device with no states rules out changes no shutdown and no energy
+
 ## How good the choices are
 None of this is proved. tests/savings.tests compares the energy used with the least that knowing every gap in advance could use. The histogram can read a gap as up to a third shorter than it is, so a steady gap that's just long enough for a deeper state doesn't get it. These are for one device with two states, a nap and off:
 
@@ -211,7 +223,7 @@ Planning takes a bounded time for a given number of states, and a timer takes lo
 | 100,000 devices on one bus (320 MB) | 520 ns | 4.2 µs | 6.6 µs | 11 µs | 3.9 µs |
 | A chain of 1,000 buses | 380 ns | 57 µs | 180 µs | 89 µs | 130 µs |
 
-A request visits each bus above its device. So does a change of limit, and then it visits the buses under any whose share has changed, and just those devices whose plans that upsets.
+A request visits each bus above its device, and so does a change of limit. If a call or a lull changes a bus's share of a limit or what it's counted for, that also visits the devices below it whose plans are upset, which includes any that are on and waiting to sleep. The other buses below it are visited once for each such arrangement, and then left alone until something on them stirs. bench/many_buses.stet makes 100,000 requests, reservations or changes of limit beside 10,000 buses in under 0.5 s.
 
 Making, beginning or ending a reservation visits the buses above its device too, and takes logarithmic time, on average, in the number that are outstanding. bench/many_reservations.stet makes each of these and runs them to their ends:
 
