@@ -166,6 +166,8 @@ pub fn Sharing.touch(edit self, lowest: Int) -> List<Size> {
 
   var path = List<Size>(), above: Size = lowest
   for _ in 0..=lowest {
+    invariant above <= lowest and every id in path { id <= lowest }
+
     if @nodes[above].touched_in == @round { break }
     path.push(above)
     above = @nodes[above].bus else break
@@ -173,6 +175,8 @@ pub fn Sharing.touch(edit self, lowest: Int) -> List<Size> {
 
   var refitted = List<Size>()
   for id in reverse path {
+    invariant @size() == (old self).size() and every done in refitted { done < @size() }
+
     @catch_up(id)
     if @renew_reach(id) { refitted.push(id) }
   }
@@ -255,29 +259,65 @@ pub fn Sharing.review(edit self) -> Review {
   claim every id in result.affected { id < @size() }
   claim every id in result.refitted { id < @size() }
 
-  var affected = List<Size>(), outgrown = List<Size>(), refitted = List<Size>()
-  if not @has_changes() { return Review { affected, refitted } }
+  if not @has_changes() { return Review { affected: [], refitted: [] } }
   @round = @round.saturating_add(1)  // It would take centuries to get there.
+  changed = @gather_offers()
+  (upset, outgrown) = @settle_terms()
+  affected = changed + upset
+  for id in affected { @set_stake(id, Stake {}) }
+  Review { affected, refitted: @touch_all(affected + outgrown) }
+}
+
+// Returns the devices whose offers may have changed.
+fn Sharing.gather_offers(edit self) -> List<Size> {
+  claim every id in result { id < @size() }
+
+  var changed = List<Size>()
   for _ in 0..@nodes.size {
+    invariant @size() == (old self).size() and every id in changed { id < @size() }
+
     id = take_first(edit @changed) else break
-    affected.push(id)
+    changed.push(id)
     @unsettled.set(id, id)
     @pass_offers_up(id)
   }
 
+  changed
+}
+
+// Returns the devices that the new terms upset, and those whose reach they outgrow.
+fn Sharing.settle_terms(edit self) -> (List<Size>, List<Size>) {
+  claim (every id in result.0 { id < @size() }) and every id in result.1 { id < @size() }
+
+  var upset = List<Size>(), outgrown = List<Size>()
   for _ in 0..@nodes.size {
+    invariant @size() == (old self).size()
+    invariant (every id in upset { id < @size() }) and every id in outgrown { id < @size() }
+
     id = take_first(edit @unsettled) else break
     if @nodes[id].children.is_empty() { continue }
     replaced = @renew_terms(id)
     if replaced is not none { @pass_terms_down(id) }
     has_new_tiers = replaced is some(terms) and terms.tiers != @nodes[id].terms.tiers
-    affected.append(@nodes[id].upset_children(has_new_tiers))
+    upset.append(@nodes[id].upset_children(has_new_tiers))
     outgrown.append(@nodes[id].outgrown_children())
   }
 
-  for id in affected { @set_stake(id, Stake {}) }
-  for id in affected + outgrown { refitted.append(@touch(id)) }
-  Review { affected, refitted }
+  (upset, outgrown)
+}
+
+fn Sharing.touch_all(edit self, ids: [Size]) -> List<Size> {
+  proved require every id in ids { id < @size() }
+  claim every id in result { id < @size() }
+
+  var refitted = List<Size>()
+  for id in ids {
+    invariant @size() == (old self).size() and every done in refitted { done < @size() }
+
+    refitted.append(@touch(id))
+  }
+
+  refitted
 }
 
 fn Sharing.pass_offers_up(edit self, id: Size) {
