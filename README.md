@@ -175,7 +175,7 @@ They hold for any mix of calls, with reservations, releases and `done_with` amon
 - They're about the simulated board. They trust the times in its description, and say nothing of how long a call takes in real time.
 - The thin layer that holds requests is proved with Int as the Request, which it never looks inside.
 
-**To prove that your own program can't panic or hang,** with your own type of Request, put `must terminate` at the top of its file and `claim never panics` in its function. Don't use `must not panic`, which can't use this package's proofs. Give each loop over `next` a bound, as in `for _ in 0..1000`, since your proof can't tell that it ends otherwise. test/importer.sh proves a small program in this way with every change, in about 50 s on four cores with nothing cached.
+**To prove that your own program can't panic or hang,** with your own type of Request, put `must terminate` at the top of its file and `claim never panics` in its function. Don't use `must not panic`, which can't use this package's proofs. Give each loop over `next` a bound, as in `for _ in 0..1000`, since your proof can't tell that it ends otherwise. slow/importer.sh proves a small program in this way, in under two minutes on four cores with nothing cached. The gate doesn't run it, so run it from the project's top after a change.
 
 ## What's only tested
 A plain model of the hardware (tests/rig.tests) follows every event of generated boards and workloads. It checks the rules above, and also that:
