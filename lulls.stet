@@ -59,7 +59,6 @@ pub fn Lulls.new(board: Board) -> Lulls {
   count = board.devices.size
   var child_counts = List.filled(count, Size(0)), slots = List.filled(count, Size(0))
   for id in 0..count {
-    invariant every it in child_counts { it <= id }
     invariant every done in 0..id {
       if board.bus(done) is some(bus) { slots[done] < child_counts[bus] }
     }

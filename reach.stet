@@ -38,7 +38,7 @@ fn Scheduler.is_plan_outdated(edit self, id: Int) -> Bool {
 fn Scheduler.plan_again(edit self, id: Int) {
   proved require 0 <= id < @tree.size() and @is_up_to_date()
   claim has_only_decided(old self, self)
-  claim @unrest(0) <= (old self).unrest(0) by { lower_ranks_lower_unrest(old self, self, 0) }
+  claim @unrest(0) <= (old self).unrest(0)
   claim every other in 0..@tree.size() { keeps_promise(old self, self, other) } by {
     pause_keeps_times(old self, self)
   }

@@ -175,8 +175,6 @@ pub fn Sharing.touch(edit self, lowest: Int) -> List<Size> {
 
   var refitted = List<Size>()
   for id in reverse path {
-    invariant @size() == (old self).size() and every done in refitted { done < @size() }
-
     @catch_up(id)
     if @renew_reach(id) { refitted.push(id) }
   }
@@ -274,8 +272,6 @@ fn Sharing.gather_offers(edit self) -> List<Size> {
 
   var changed = List<Size>()
   for _ in 0..@nodes.size {
-    invariant @size() == (old self).size() and every id in changed { id < @size() }
-
     id = take_first(edit @changed) else break
     changed.push(id)
     @unsettled.set(id, id)
@@ -291,9 +287,6 @@ fn Sharing.settle_terms(edit self) -> (List<Size>, List<Size>) {
 
   var upset = List<Size>(), outgrown = List<Size>()
   for _ in 0..@nodes.size {
-    invariant @size() == (old self).size()
-    invariant (every id in upset { id < @size() }) and every id in outgrown { id < @size() }
-
     id = take_first(edit @unsettled) else break
     if @nodes[id].children.is_empty() { continue }
     replaced = @renew_terms(id)
@@ -311,11 +304,7 @@ fn Sharing.touch_all(edit self, ids: [Size]) -> List<Size> {
   claim every id in result { id < @size() }
 
   var refitted = List<Size>()
-  for id in ids {
-    invariant @size() == (old self).size() and every done in refitted { done < @size() }
-
-    refitted.append(@touch(id))
-  }
+  for id in ids { refitted.append(@touch(id)) }
 
   refitted
 }
