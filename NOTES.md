@@ -7,7 +7,7 @@
 - **On a very long chain, should counting every state outrank speed?** Where ten or more
   arrangements of its buses are each best for some gap, a device counts them all in deciding when to
   sleep, but picks its state by the deepest alone. Otherwise bench/main.stet's chain would use 37%
-  less energy, but take about three to five times as many events.
+  less energy, but take about five times as many events.
 
 ## Rules that must always hold
 1. A device is never accessed while it or any bus above it is asleep, or on its way in or out of

@@ -218,12 +218,12 @@ Planning takes a bounded time for a given number of states, and a timer takes lo
 
 | Board | An event | A request, with its wakes and sleeps | The same, with a limit changed after each request | Or with a reservation after each, and its wakes and sleeps | Or with `done_with` after each |
 |-|-:|-:|-:|-:|-:|
-| 16 devices | 300 ns | 2.7 µs | 3.9 µs | 6.1 µs | 1.4 µs |
-| 1,000 devices | 420 ns | 5.6 µs | 6.7 µs | 12 µs | 3.9 µs |
-| 100,000 devices on one bus (320 MB) | 520 ns | 4.2 µs | 6.6 µs | 11 µs | 3.9 µs |
-| A chain of 1,000 buses | 380 ns | 57 µs | 180 µs | 89 µs | 130 µs |
+| 16 devices | 370 ns | 3.4 µs | 6.0 µs | 8.6 µs | 1.6 µs |
+| 1,000 devices | 460 ns | 6.1 µs | 11 µs | 15 µs | 3.8 µs |
+| 100,000 devices on one bus (410 MB) | 620 ns | 5.0 µs | 8.6 µs | 15 µs | 4.1 µs |
+| A chain of 1,000 buses | 560 ns | 83 µs | 190 µs | 140 µs | 120 µs |
 
-A request visits each bus above its device, and so does a change of limit. If a call or a lull changes a bus's share of a limit or what it's counted for, that also visits the devices below it whose plans are upset, which includes any that are on and waiting to sleep. The other buses below it are visited once for each such arrangement, and then left alone until something on them stirs. bench/many_buses.stet makes 100,000 requests, reservations or changes of limit beside 10,000 buses in under 0.5 s.
+A request visits each bus above its device, and so does a change of limit. If a call or a lull changes a bus's share of a limit or what it's counted for, that also visits the devices below it whose plans are upset, which includes any that are on and waiting to sleep. The other buses below it are visited once for each such arrangement, and then left alone until something on them stirs. bench/many_buses.stet makes 100,000 requests, reservations or changes of limit beside 10,000 buses in up to 0.5 s.
 
 Making, beginning or ending a reservation visits the buses above its device too, and takes logarithmic time, on average, in the number that are outstanding. bench/many_reservations.stet makes each of these and runs them to their ends:
 
