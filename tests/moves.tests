@@ -1,5 +1,6 @@
 // Checks that a move to a deeper state repays all that it adds to the board's energy.
-import power { Device, DeviceId, Report, SleepState, Span }
+import power { Device, DeviceId, Manager, Report, SleepState, Span }
+import random
 import ./boards { Bursts, bus, lamp, manager_of, millijoule, mux, report_after, run, state, story }
 
 fn link() -> Device {
@@ -60,4 +61,104 @@ test "and does so at once if the caller is done with it" {
   run(edit manager, 10ms)
   manager.done_with(DeviceId(1))
   expect story(edit manager, 1s).has("{10_100us} sensor enters 1")
+}
+
+fn any_amount(edit rng: random.Rng, doublings: Int) -> Size { rng.below(1 << rng.below(doublings)) }
+
+// Deeper states tend to be slower, but needn't be.
+fn any_device(edit rng: random.Rng, id: Int, state_count: Int) -> Device {
+  microwatts = u32(4 + any_amount(edit rng, 14))
+  var states = List<SleepState>(), draw = Int(microwatts)
+  for depth in 0..state_count {
+    draw = state_count - depth - 1 + (rng.below(draw - state_count + depth + 1) >> rng.below(6))
+    wake = any_amount(edit rng, 7) << (4 * depth)
+    states.push(state(u32(draw), any_amount(edit rng, 7), wake, any_amount(edit rng, 10)))
+  }
+
+  Device { name: "{id}", microwatts, states, bus: if id == 0 { none } else { DeviceId(id - 1) } }
+}
+
+// The buses come first, and then a device with two states.
+fn any_chain(edit rng: random.Rng, most_bus_states: Int) -> List<Device> {
+  var chain = List<Device>()
+  for id in 0..=rng.below(3) {
+    chain.push(any_device(edit rng, id, 1 + rng.below(most_bus_states)))
+  }
+
+  chain + [any_device(edit rng, chain.size, 2)]
+}
+
+// How often the last device reached its deeper state by a move, and how often it went straight
+// there.
+data Outcome { picojoules: i128 = 0, moves: Int = 0, direct_entries: Int = 0 }
+
+// Gives the last device a request before each gap, 20 times over.
+fn repeat(edit manager: Manager<Int>, gaps: [Span]) -> Outcome {
+  id = DeviceId(manager.board.devices.size - 1)
+  var outcome = Outcome { picojoules: -manager.report().picojoules() }
+  for gap in List.filled(20, gaps).flat_map(it => it) {
+    manager.submit(id, 0, 0s)
+    until = manager.now + gap
+    var has_slept = false
+    while manager.next(until) is some(event) {
+      if event.device != id { continue }
+      :begin_sleep(index) = event.action else continue
+      if has_slept { outcome.moves += 1 } else { outcome.direct_entries += index }
+      has_slept = true
+    }
+  }
+
+  outcome.picojoules += manager.report().picojoules()
+  outcome
+}
+
+fn once_learned(devices: [Device], gaps: [Span]) -> Outcome {
+  var manager = manager_of(devices)
+  _ = repeat(edit manager, gaps)
+  repeat(edit manager, gaps)
+}
+
+// If moves are all that the last device uses its deeper state for, the board has to use no more
+// than it would without that state.
+fn expect_no_loss(devices: [Device], gaps: [Span]) {
+  outcome = once_learned(devices, gaps)
+  if outcome.moves == 0 or outcome.direct_entries > 0 { return }
+  var only_light = copy devices
+  only_light[devices.size - 1].states.truncate(1)
+  expect outcome.picojoules <= once_learned(only_light, gaps).picojoules
+}
+
+// From 16ms to over an hour. Each is just past the start of a bucket, where the histogram has the
+// least to spare.
+fn long_gaps() -> List<Span> {
+  List.filled_by(38, step => ((2 + step % 2) << (13 + step / 2)) * 1us + 4ms)
+}
+
+test "with a steady gap, a device only wakes to go deeper if the board saves by it" (seed: u64) {
+  var rng = random.new(seed)
+  chain = any_chain(edit rng, most_bus_states: 3)
+  for gap in long_gaps() { expect_no_loss(chain, [gap]) }
+}
+
+// Its buses repay a sleep in the shortest gaps, so they go straight back to sleep after a move.
+// tests/worst.tests has one that doesn't.
+fn any_quick_chain(edit rng: random.Rng) -> List<Device> {
+  var chain = any_chain(edit rng, most_bus_states: 1)
+  for id in 0..chain.size - 1 {
+    saved = Int(chain[id].microwatts - chain[id].states[0].microwatts)
+    chain[id].states[0].nanojoules = rng.below(saved)
+  }
+
+  chain
+}
+
+fn any_burst(edit rng: random.Rng) -> List<Span> {
+  List.filled(1 + rng.below(4), (6000 + any_amount(edit rng, 14)) * 1us)
+}
+
+test "and so in the rests between bursts" (seed: u64) {
+  var rng = random.new(seed)
+  chain = any_quick_chain(edit rng)
+  burst = any_burst(edit rng)
+  for rest in long_gaps() { expect_no_loss(chain, burst + [rest]) }
 }
