@@ -40,12 +40,16 @@
 14. A device counts each state of each bus above it that the recent lulls suit and that the bus
     could enter, whether the device is busy or idle.
 15. A state that a bus can never enter costs me nothing.
+16. Once a steady load is learned, a device that chooses for itself never wakes to go deeper in gaps
+    where that costs the board more than it saves.
 
 ## Other rules
 - A gap is measured from when the device is free, with no setting for how requests arrive.
 - A shutdown under way counts against the limit, so a state's entry time has to fit too.
 - The worthwhile state is the one that's expected to save most, counting the buses, and the deeper
   in a tie.
+- A move to a deeper state has to repay all that it adds to the board's energy, up to when the device
+  is next on.
 - Order is the order of arrival at each device.
 - After a limit is tightened, a sleeper may stay in a state that it could no longer enter, if its
   wake still fits and no other arrangement draws as little.

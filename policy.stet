@@ -188,10 +188,11 @@ pub fn choices_when_asleep(when_on: [Choice], buses: BusCost) -> List<List<Choic
   })
 }
 
+// A move keeps the buses on for the lighter state's wake and this one's entry. Later it keeps them
+// on for this one's wake in place of the lighter one's, so it adds this one's latency in all.
 fn Choice.from(self, lighter: Choice, buses: BusCost) -> Choice {
   microwatts_saved = max(@microwatts_saved - lighter.microwatts_saved, 0)
-  time = min(lighter.wake_time + (@latency - @wake_time), too_long)
-  cost = min(@cost + buses.over(time), too_dear)
+  cost = buses.plus(self).energy
   Choice { ..self, microwatts_saved, cost, break_even: time_to_repay(cost, microwatts_saved) }
 }
 

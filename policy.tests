@@ -40,9 +40,10 @@ test "going deeper has to repay waking the buses too" {
   expect choices_when_asleep(choices, BusCost {})[nap].map(choice => choice.break_even) == [2400]
   expect choices_when_asleep(choices, BusCost {})[off].is_empty()
 
-  // As a bus, the radio costs 1,200,000pJ, and 1,000uW for the 60us that the move takes.
+  // As a bus, the radio costs 1,200,000pJ, and 1,000uW for the 200us that off takes to enter and
+  // leave.
   one = Overhead {}.including(choices)
-  expect choices_when_asleep(choices, one.buses)[nap].map(choice => choice.break_even) == [4920]
+  expect choices_when_asleep(choices, one.buses)[nap].map(choice => choice.break_even) == [5200]
   expect one.including(choices)
     == Overhead { buses: BusCost { energy: 2_600_000, microwatts: 2000 }, delay: 400 }
   expect one.including([]) == Overhead {}

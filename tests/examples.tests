@@ -159,22 +159,22 @@ test "a nap that goes on and on becomes a deep sleep, by way of the bus" {
     "30 sensor is asleep",
     "80 bus enters gated",
     "100 bus is asleep",
-    "422 bus wakes",
-    "452 bus is on",
-    "452 sensor wakes",
-    "462 sensor is on",
-    "462 sensor enters off",
-    "507 sensor is asleep",
-    "507 bus enters gated",
-    "527 bus is asleep",
+    "438 bus wakes",
+    "468 bus is on",
+    "468 sensor wakes",
+    "478 sensor is on",
+    "478 sensor enters off",
+    "523 sensor is asleep",
+    "523 bus enters gated",
+    "543 bus is asleep",
   ]
 }
 
 test "a request that arrives on the way to a deeper state runs first" {
   var manager = napping_sensor()
-  _ = story(edit manager, 430us)
+  _ = story(edit manager, 446us)
   manager.submit(sensor, "read", 5us)
-  expect story(edit manager, 462us).last() == "462 sensor starts read"
+  expect story(edit manager, 478us).last() == "478 sensor starts read"
 }
 
 test "a tighter limit wakes only what's now too deeply asleep" {

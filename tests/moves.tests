@@ -118,14 +118,14 @@ fn once_learned(devices: [Device], gaps: [Span]) -> Outcome {
   repeat(edit manager, gaps)
 }
 
-// If moves are all that the last device uses its deeper state for, the board has to use no more
-// than it would without that state.
-fn expect_no_loss(devices: [Device], gaps: [Span]) {
+// Whether moves are all that the last device uses its deeper state for, and the board would use
+// less without that state.
+fn loses_by_moving(devices: [Device], gaps: [Span]) -> Bool {
   outcome = once_learned(devices, gaps)
-  if outcome.moves == 0 or outcome.direct_entries > 0 { return }
+  if outcome.moves == 0 or outcome.direct_entries > 0 { return false }
   var only_light = copy devices
   only_light[devices.size - 1].states.truncate(1)
-  expect outcome.picojoules <= once_learned(only_light, gaps).picojoules
+  outcome.picojoules > once_learned(only_light, gaps).picojoules
 }
 
 // From 16ms to over an hour. Each is just past the start of a bucket, where the histogram has the
@@ -137,11 +137,10 @@ fn long_gaps() -> List<Span> {
 test "with a steady gap, a device only wakes to go deeper if the board saves by it" (seed: u64) {
   var rng = random.new(seed)
   chain = any_chain(edit rng, most_bus_states: 3)
-  for gap in long_gaps() { expect_no_loss(chain, [gap]) }
+  for gap in long_gaps() { expect not loses_by_moving(chain, [gap]) }
 }
 
 // Its buses repay a sleep in the shortest gaps, so they go straight back to sleep after a move.
-// tests/worst.tests has one that doesn't.
 fn any_quick_chain(edit rng: random.Rng) -> List<Device> {
   var chain = any_chain(edit rng, most_bus_states: 1)
   for id in 0..chain.size - 1 {
@@ -160,5 +159,5 @@ test "and so in the rests between bursts" (seed: u64) {
   var rng = random.new(seed)
   chain = any_quick_chain(edit rng)
   burst = any_burst(edit rng)
-  for rest in long_gaps() { expect_no_loss(chain, burst + [rest]) }
+  for rest in long_gaps() { expect not loses_by_moving(chain, burst + [rest]) }
 }

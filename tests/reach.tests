@@ -33,7 +33,7 @@ fn moves(edit manager: Manager<Int>, until: Span) -> List<Text> {
   story(edit manager, until).filter(line => line.ends_with("sensor wakes"))
 }
 
-// The move repays after 43ms by itself, after 138ms with the hub in idle, and after 83 minutes with
+// The move repays after 43ms by itself, after 925ms with the hub in idle, and after 83 minutes with
 // the hub off.
 test "a sleeper's move follows what its hub could enter, as limits change" {
   var manager = manager_of([hub(), sensor(wake_limit: none)])
@@ -48,7 +48,7 @@ test "a sleeper's move follows what its hub could enter, as limits change" {
   var lifted = copy manager
   lifted.set_wake_limit(DeviceId(0), none)
   expect moves(edit lifted, 83m).is_empty() and moves(edit lifted, 84m).size == 1
-  expect moves(edit manager, 140ms).size == 1
+  expect moves(edit manager, 925ms).is_empty() and moves(edit manager, 926ms).size == 1
 }
 
 test "and as a reservation with no end stops being brief" {
