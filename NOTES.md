@@ -1,13 +1,7 @@
 # Notes
 
 ## Open questions about the spec
-- **Should a move to a deeper state be charged for a bus's state that its lulls never suit?** It is
-  today, so long as the bus could enter that state. A camera on a hub with no limit uses 3,393 mJ,
-  and 1,229 if a limit rules out the hub's off state, which it never uses anyway.
-- **On a very long chain, should counting every state outrank speed?** Where ten or more
-  arrangements of its buses are each best for some gap, a device counts them all in deciding when to
-  sleep, but picks its state by the deepest alone. Otherwise bench/main.stet's chain would use 37%
-  less energy, but take about five times as many events.
+None.
 
 ## Rules that must always hold
 1. A device is never accessed while it or any bus above it is asleep, or on its way in or out of
@@ -38,7 +32,10 @@
     its speed.
 13. My own program can be proved never to panic or hang, as README.md says.
 14. A device counts each state of each bus above it that the recent lulls suit and that the bus
-    could enter, whether the device is busy or idle.
+    could enter, whether the device is busy or idle. The exception is a very long chain, where speed
+    outranks counting every state when a device picks its own. If ten or more arrangements of its
+    buses are each best for some gap, it picks by the deepest alone, though they all count toward
+    when it sleeps.
 15. A state that a bus can never enter costs me nothing.
 16. Once a steady load is learned, a device that chooses for itself never wakes to go deeper in gaps
     where that costs the board more than it saves.
@@ -50,6 +47,8 @@
   in a tie.
 - A move to a deeper state has to repay all that it adds to the board's energy, up to when the device
   is next on.
+- A move is charged for the deepest state that each bus could enter, even if its lulls never suit
+  that.
 - Order is the order of arrival at each device.
 - After a limit is tightened, a sleeper may stay in a state that it could no longer enter, if its
   wake still fits and no other arrangement draws as little.
