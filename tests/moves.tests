@@ -1,7 +1,9 @@
 // Checks that a move to a deeper state repays all that it adds to the board's energy.
 import power { Device, DeviceId, Manager, Report, SleepState, Span }
 import random
-import ./boards { Bursts, bus, lamp, manager_of, millijoule, mux, report_after, run, state, story }
+import ./boards {
+  Bursts, bus, camera, lamp, manager_of, millijoule, mux, radio, report_after, run, state, story,
+}
 
 fn link() -> Device {
   Device { name: "link", microwatts: 5000, states: [state(5, 10, 50, 5)] }
@@ -61,6 +63,38 @@ test "and does so at once if the caller is done with it" {
   run(edit manager, 10ms)
   manager.done_with(DeviceId(1))
   expect story(edit manager, 1s).has("{10_100us} sensor enters 1")
+}
+
+fn without_deep(device: Device) -> Device { Device { ..device, states: device.states[..1] } }
+
+// Deep saves the camera 4,999uW, but leaves too little of its limit for the bus, which saves 4,995.
+fn limited_camera() -> Device { Device { ..camera(), wake_limit: 2ms } }
+
+const frames = Bursts { id: 1, size: 100, spacing: 10ms, period: 4s }
+
+fn later_picojoules(devices: [Device], bursts: Bursts) -> i128 {
+  report_after(devices, bursts, 20 * bursts.period).picojoules()
+    - report_after(devices, bursts, 10 * bursts.period).picojoules()
+}
+
+test "a camera stays in light between its bursts if deep would keep its bus on" {
+  expect later_picojoules([bus(), limited_camera()], frames)
+    == later_picojoules([bus(), without_deep(limited_camera())], frames)
+}
+
+// The sensor has its limit to itself from 1.1s into each gap, when the radio has made the bus busy.
+// Deep repays after 12s, so it's too late by the time that the sensor has waited that long.
+test "a sensor doesn't make a move that has been put off until late in its gap" {
+  dear = Device { ..boards.sensor(), states: [state(12, 10, 50, 5), state(2, 100, 1800, 100_000)] }
+  var manager = manager_of([bus(), dear, radio()])
+  for turn in 1..=20 {
+    manager.submit(DeviceId(1), turn, 500us)
+    for ms in [1100] + List.filled(40, 0) + [15_000] { manager.submit(DeviceId(2), turn, ms * 1ms) }
+    events = story(edit manager, turn * 17s)
+    if turn > 1 {
+      expect not events.any(line => line.ends_with("sensor enters 1"))
+    }
+  }
 }
 
 fn any_amount(edit rng: random.Rng, doublings: Int) -> Size { rng.below(1 << rng.below(doublings)) }
@@ -124,7 +158,7 @@ fn loses_by_moving(devices: [Device], gaps: [Span]) -> Bool {
   outcome = once_learned(devices, gaps)
   if outcome.moves == 0 or outcome.direct_entries > 0 { return false }
   var only_light = copy devices
-  only_light[devices.size - 1].states.truncate(1)
+  only_light[devices.size - 1] = without_deep(devices[devices.size - 1])
   outcome.picojoules > once_learned(only_light, gaps).picojoules
 }
 
