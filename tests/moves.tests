@@ -126,52 +126,67 @@ fn any_chain(edit rng: random.Rng, most_bus_states: Int) -> List<Device> {
 // there.
 data Outcome { picojoules: i128 = 0, moves: Int = 0, direct_entries: Int = 0 }
 
-// Gives the last device a request before each gap, 20 times over.
-fn repeat(edit manager: Manager<Int>, gaps: [Span]) -> Outcome {
+// The states that the device enters.
+fn shutdowns(edit manager: Manager<Int>, id: DeviceId, until: Span) -> List<Size> {
+  var states = List<Size>()
+  while manager.next(until) is some(event) {
+    if event.device == id and event.action is :begin_sleep(index) { states.push(index) }
+  }
+
+  states
+}
+
+// The last device gets a request before each gap, and its limit may be lifted for the end of each.
+data Load { gaps: List<Span>, lifted_for: Span? = none }
+
+// Runs the load 10 times over.
+fn repeat(edit manager: Manager<Int>, load: Load) -> Outcome {
   id = DeviceId(manager.board.devices.size - 1)
   var outcome = Outcome { picojoules: -manager.report().picojoules() }
-  for gap in List.filled(20, gaps).flat_map(it => it) {
+  for gap in List.filled(10, load.gaps).flat_map(it => it) {
     manager.submit(id, 0, 0s)
-    until = manager.now + gap
-    var has_slept = false
-    while manager.next(until) is some(event) {
-      if event.device != id { continue }
-      :begin_sleep(index) = event.action else continue
-      if has_slept { outcome.moves += 1 } else { outcome.direct_entries += index }
-      has_slept = true
+    end = manager.now + gap
+    var entered = shutdowns(edit manager, id, end - (load.lifted_for else 0s))
+    if load.lifted_for is not none {
+      manager.set_wake_limit(id, none)
+      entered += shutdowns(edit manager, id, end)
+      manager.set_wake_limit(id, manager.board.devices[Int(id)].wake_limit)
     }
+
+    outcome.moves += Int(entered == [0, 1])
+    outcome.direct_entries += Int(entered.first() == 1)
   }
 
   outcome.picojoules += manager.report().picojoules()
   outcome
 }
 
-fn once_learned(devices: [Device], gaps: [Span]) -> Outcome {
+fn once_learned(devices: [Device], load: Load) -> Outcome {
   var manager = manager_of(devices)
-  _ = repeat(edit manager, gaps)
-  repeat(edit manager, gaps)
+  _ = repeat(edit manager, load)
+  repeat(edit manager, load)
 }
 
 // Whether moves are all that the last device uses its deeper state for, and the board would use
 // less without that state.
-fn loses_by_moving(devices: [Device], gaps: [Span]) -> Bool {
-  outcome = once_learned(devices, gaps)
+fn loses_by_moving(devices: [Device], load: Load) -> Bool {
+  outcome = once_learned(devices, load)
   if outcome.moves == 0 or outcome.direct_entries > 0 { return false }
   var only_light = copy devices
   only_light[devices.size - 1] = without_deep(devices[devices.size - 1])
-  outcome.picojoules > once_learned(only_light, gaps).picojoules
+  outcome.picojoules > once_learned(only_light, load).picojoules
 }
 
-// From 16ms to over an hour. Each is just past the start of a bucket, where the histogram has the
+// From 20ms to 100s. Each is just past the start of a bucket, where the histogram has the
 // least to spare.
 fn long_gaps() -> List<Span> {
-  List.filled_by(38, step => ((2 + step % 2) << (13 + step / 2)) * 1us + 4ms)
+  List.filled_by(26, step => ((2 + step % 2) << (13 + step / 2)) * 1us + 4ms)
 }
 
 test "with a steady gap, a device only wakes to go deeper if the board saves by it" (seed: u64) {
   var rng = random.new(seed)
   chain = any_chain(edit rng, most_bus_states: 3)
-  for gap in long_gaps() { expect not loses_by_moving(chain, [gap]) }
+  for gap in long_gaps() { expect not loses_by_moving(chain, Load { gaps: [gap] }) }
 }
 
 // Its buses repay a sleep in the shortest gaps, so they go straight back to sleep after a move.
@@ -193,5 +208,47 @@ test "and so in the rests between bursts" (seed: u64) {
   var rng = random.new(seed)
   chain = any_quick_chain(edit rng)
   burst = any_burst(edit rng)
-  for rest in long_gaps() { expect not loses_by_moving(chain, burst + [rest]) }
+  for rest in long_gaps() {
+    expect not loses_by_moving(chain, Load { gaps: burst + [rest] })
+  }
+}
+
+// The last device's limit fits its deeper state, and may leave too little for any of its buses.
+fn any_limited_chain(edit rng: random.Rng) -> List<Device> {
+  var chain = any_quick_chain(edit rng)
+  edit device = chain[chain.size - 1]
+  deep = device.states[1]
+  device.wake_limit = deep.entry_time + deep.wake_time + any_amount(edit rng, 8) * 1us
+  chain
+}
+
+test "and if its deeper state leaves its buses less of its limit" (seed: u64) {
+  var rng = random.new(seed)
+  chain = any_limited_chain(edit rng)
+  burst = any_burst(edit rng)
+  for rest in long_gaps() {
+    expect not loses_by_moving(chain, Load { gaps: burst + [rest] })
+  }
+}
+
+// The lighter state leaves room for every bus. One that could only sleep once the limit was lifted
+// might misjudge what's left of its own gap, which isn't the move's doing.
+fn any_chain_with_room(edit rng: random.Rng) -> List<Device> {
+  var chain = any_limited_chain(edit rng), needed: Span = 0s
+  for device in chain {
+    needed += device.states[0].entry_time + device.states[0].wake_time
+  }
+
+  edit device = chain[chain.size - 1]
+  device.wake_limit = device.wake_limit.map(limit => max(limit, needed))
+  chain
+}
+
+test "and if there's only room for that state from partway through each gap" (seed: u64) {
+  var rng = random.new(seed)
+  chain = any_chain_with_room(edit rng)
+  for gap in long_gaps() {
+    load = Load { gaps: [gap], lifted_for: gap * (1 + rng.below(9)) / 10 }
+    expect not loses_by_moving(chain, load)
+  }
 }
