@@ -49,6 +49,9 @@ None.
   is next on.
 - A move is charged for the deepest state that each bus could enter, even if its lulls never suit
   that.
+- A move that leaves too little of a limit for a bus is also charged for what that bus was expected
+  to save, unless another device's resting state would take that room anyway. Once a gap has outlasted
+  the recorded ones, rule 5 comes first and that charge is dropped.
 - Order is the order of arrival at each device.
 - After a limit is tightened, a sleeper may stay in a state that it could no longer enter, if its
   wake still fits and no other arrangement draws as little.

@@ -135,7 +135,7 @@ off at 3s
 ## How it chooses
 - Each device has a histogram of its recent gaps, of any length, in under 256 bytes. Its weights are halved every 128 gaps, and a gap is remembered for at least 1,024 more, so **the longest burst that's learned is 1,024 requests**. From that it picks the state, and the time to enter it, that would have saved the most, counting its buses. So it sleeps at once when gaps are long, and sits out the short gaps of a burst.
 - If history gives no reason to sleep, it waits until the gap has outlasted the recorded ones and the state's break-even time.
-- If a light sleep goes on and on, it wakes the device to enter a deeper one. That has to repay all that it adds to the board's energy, up to when the device is next on. So it's charged for waking its buses, from the deepest states that they could enter, and for keeping them on through the deeper state's entry and its wake.
+- If a light sleep goes on and on, it wakes the device to enter a deeper one. That has to repay all that it adds to the board's energy, up to when the device is next on. So it's charged for waking its buses, from the deepest states that they could enter, and for keeping them on through the deeper state's entry and its wake. If that state leaves too little of a limit for a bus, the move also has to make up what the bus would have saved, until the gap has outlasted the recorded ones.
 - A bus sleeps only when everything below it is asleep, and only as deeply as their limits leave room for.
 
 ### Counting the buses

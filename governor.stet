@@ -3,7 +3,7 @@
 
 import ./board { Board, Device }
 import ./gaps { Gaps }
-import ./policy { BusCost, Choice, Leeway, Overhead, Time }
+import ./policy { BusCost, Choice, Leeway, Overhead, Power, Time }
 import ./stakes { Stake }
 
 // A time on the manager's clock.
@@ -28,6 +28,8 @@ pub type Governor {
   // How many states it's going without for its buses' sake, and when it last got one back.
   refusals: Size = 0,
   relieved_at: Now = 0,
+  // How far into the present gap it has put off its next move.
+  put_off_until: Time = 0,
   // What its latest plan allowed for waking its buses, which `when_asleep` includes.
   pub readonly overhead: Overhead = Overhead {},
   pub readonly when_on: List<Choice>,
@@ -78,6 +80,7 @@ pub fn Governor.end_gap(edit self, end: Now) {
   claim @is_no_later_than(0)
 
   if @idle_since.take() is some(since) { @gaps.record(end - since) }
+  @put_off_until = 0
 }
 
 // Plans for a device that's on and idle. Returns when it should enter `planned`, if ever.
@@ -144,6 +147,19 @@ pub fn Governor.is_too_light(self, state: Size, leeway: Leeway) -> Bool {
   @is_done and policy.deepest_allowed(@when_asleep[state], leeway) is not none
 }
 
+// Its move from `state` is due, maybe later than history chose, and would keep its buses from
+// saving `forgone` microwatts. Puts that off if it wouldn't repay from now, and returns whether it
+// did.
+pub fn Governor.put_off_move(edit self, state: Size, now: Now, forgone: Power) -> Bool {
+  proved require state < @device.states.size and @is_no_later_than(now)
+
+  if @is_done or @overhead.buses.microwatts == 0 { return false }
+  move = @when_asleep[state].first_where(it => it.state == @planned) else return false
+  idle = now - (@idle_since else now)
+  @put_off_until = policy.time_to_move(move, forgone, @gaps, idle)
+  @put_off_until > idle
+}
+
 pub fn Governor.begin_deepening(edit self) {
   proved require @device.states.size > 0
 
@@ -151,7 +167,10 @@ pub fn Governor.begin_deepening(edit self) {
 }
 
 // If it's waking to go deeper, it will choose afresh when it's on.
-pub fn Governor.drop_plan(edit self) { @is_deepening = false }
+pub fn Governor.drop_plan(edit self) {
+  @is_deepening = false
+  @put_off_until = 0
+}
 
 pub fn Governor.set_done(edit self, is_done: Bool) {
   @is_done = is_done
@@ -209,7 +228,7 @@ fn Governor.replan(edit self, asleep_in: Size?, now: Now, leeway: Leeway) -> Due
 
   // The buses may soon want their room back, so a move has to wait until it would have repaid.
   choice = try choices.first_where(it => it.state == plan.state)
-  due: Due = max(since + plan.after, @relieved_at + choice.break_even)
+  due: Due = max(since + max(plan.after, @put_off_until), @relieved_at + choice.break_even)
   if leeway.has_time_for(choice, due - now) { due } else { none }
 }
 

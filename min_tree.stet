@@ -30,6 +30,19 @@ pub fn MinTree.get(self, slot: Int) -> Int {
 // The smallest number, or the largest Int if the row is empty.
 pub fn MinTree.smallest(self) -> Int { @cells[1] }
 
+// The smallest number in any other slot, or the largest Int if there's none.
+pub fn MinTree.smallest_except(self, slot: Size) -> Int {
+  require slot < @size
+
+  var cell = @width + slot, smallest = Int.max_value()
+  while cell > 1 {
+    smallest = min(smallest, @cells[cell ^ 1])
+    cell /= 2
+  }
+
+  smallest
+}
+
 pub proof fn empty_row_has_no_smallest(tree: MinTree) {
   claim tree.smallest() == Int.max_value() or tree.size > 0
 

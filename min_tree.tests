@@ -13,6 +13,8 @@ test "it agrees with a list that's searched from the start" (
     plain[slot] = value
 
     expect plain.min() == tree.smallest()
+    expect tree.smallest_except(slot)
+      == ((plain[..slot] + plain[slot + 1..]).min() else Int.max_value())
     expect plain.find(tree.smallest()) == tree.first_smallest()
     expect tree.slots_below(bound)
       == List.filled_by(size, at => Size(at)).filter(at => plain[at] < bound)

@@ -259,7 +259,19 @@ pub fn Offers.choice_for(self, offer: Offer) -> Choice? {
 // The states that it's counted for, and that leave `room`, if its devices keep to `offer`.
 pub fn Offers.counted_choices(self, offer: Offer, room: Room) -> List<Choice> {
   choice = @choice_for(offer) else return []
-  budget = offer.room.saturating_add(choice.wake_time)
+  @counted_within(offer.room.saturating_add(choice.wake_time), room)
+}
+
+// Its budget if the device in `slot` leaves `room`, and the others keep to `ask`.
+pub fn Offers.budget_given(self, ask: Ask, slot: Size, room: Int) -> Int {
+  proved require slot < @child_count
+
+  answers = @answers.first_where(it => it.ask == ask) else return no_room
+  min(@limit, min(room, answers.rooms.smallest_except(slot)))
+}
+
+// The states that it's counted for, and that fit `budget` and leave `room`.
+pub fn Offers.counted_within(self, budget: Int, room: Room) -> List<Choice> {
   @states.first_items(@usable())
     .map(it => it.choice)
     .filter(it => it.latency <= budget and room <= budget - it.wake_time)

@@ -21,7 +21,7 @@ const most_tiers = 10
 const longest_brief_time = 60_000_000
 
 pub type Time = Int where 0 <= it <= too_long
-type Power = Int where 0 <= it <= most_microwatts
+pub type Power = Int where 0 <= it <= most_microwatts
 type Cost = i128 where 0 <= it <= too_dear
 
 // A state that a device could go to, with its arithmetic done in advance.
@@ -288,6 +288,13 @@ pub fn plan(
   waits = gaps.waits(idle)
   plan_from_history(shortlist(choices, onward, waits, idle, leeway), onward, waits, idle, leeway)
     else plan_by_timeout(choices, gaps, idle, leeway)
+}
+
+// When a move would have saved the most in the recorded gaps, from `idle` on, if it keeps the buses
+// from saving `forgone` microwatts. If it wouldn't have saved, that's once the gap outlasts them.
+pub fn time_to_move(move: Choice, forgone: Power, gaps: Gaps, idle: Time) -> Time {
+  break_even = time_to_repay(move.cost, move.microwatts_saved - forgone)
+  gaps.waits(idle).best(idle, break_even)?.until else gaps.horizon()
 }
 
 // The deepest state that's allowed and would be over in the time left, whether or not it repays.

@@ -9,7 +9,7 @@ import ./governor { Due, Governor }
 import ./lulls { Lulls }
 import ./meter { Meter, Report, Usage }
 import ./min_tree { MinTree }
-import ./policy { Leeway, Time }
+import ./policy { Leeway, Power, Time }
 import ./reservations { Reservation, Reservations, Status }
 import ./sharing { Sharing }
 import ./stakes { Stake }
@@ -163,11 +163,11 @@ pub fn Scheduler.advance(edit self, until: Span) -> Int? {
   claim if result is none { @is_ready() }
 
   // Before something has to happen, each device can decide to wake just once, and each state of a
-  // bus can cause just one review, after which each device can find its plan outdated just once.
-  // That starts afresh with each step of a reservation. An importer's build needs to see those
-  // bounds in the code.
+  // bus can cause just one review, after which each device has two chances to plan again: one for
+  // an outdated plan, and one for a move that it puts off. That starts afresh with each step of a
+  // reservation. An importer's build needs to see those bounds in the code.
   most = i128(@states.size + 1) * (1 << 58)
-  var steps_left = most, decisions_left = most, replans_left = @states.size
+  var steps_left = most, decisions_left = most, replans_left = 2 * @states.size
   while steps_left > 0 and decisions_left > 0 {
     decreases (steps_left, decisions_left, replans_left)
     invariant @reservations.steps_left() < steps_left
@@ -208,7 +208,7 @@ pub fn Scheduler.advance(edit self, until: Span) -> Int? {
     if @needs_review {
       @review()
       decisions_left -= 1
-      replans_left = @states.size
+      replans_left = 2 * @states.size
       continue
     }
 
@@ -239,8 +239,7 @@ pub fn Scheduler.advance(edit self, until: Span) -> Int? {
     if not is_decision { return id }
     if @tree.alarm(id) <= @now.micros() {
       @wake_ahead(id)
-    } else if replans_left > 0 and @is_plan_outdated(id) {
-      @plan_again(id)
+    } else if replans_left > 0 and @plan_again(id) {
       replans_left -= 1
       continue
     } else {

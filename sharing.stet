@@ -10,7 +10,7 @@
 import ./board { Board }
 import ./min_tree { MinTree }
 import ./offers { Ask, Offers, Room, any_room, no_room }
-import ./policy { BusCost, Choice, Leeway, Overhead, Tier }
+import ./policy { BusCost, Choice, Leeway, Overhead, Power, Tier }
 import ./stakes { Stake, Stakes }
 import ./tree
 
@@ -244,6 +244,24 @@ pub fn Sharing.is_in_the_way(self, id: Int, room: Int) -> Bool {
   proved require 0 <= id < @size()
 
   room < @terms_for(id).room
+}
+
+// The microwatts that a sleeper's buses are expected to save if it leaves them `room`, and all else
+// keeps to its terms.
+pub fn Sharing.saving_above(self, lowest: Int, room: Int) -> Power {
+  proved require 0 <= lowest < @size()
+
+  var buses = BusCost {}, id = lowest, left = room
+  for _ in 0..lowest {
+    bus = @nodes[id].bus else break
+    budget = @nodes[bus].offers.budget_given(@nodes[bus].terms.ask, @nodes[id].slot, left)
+    choice = @nodes[bus].offers.counted_within(budget, @terms_for(bus).room).last() else break
+    buses = buses.plus(choice)
+    left = budget - choice.wake_time
+    id = bus
+  }
+
+  buses.microwatts
 }
 
 fn Sharing.terms_for(self, id: Int) -> read Terms {

@@ -2,7 +2,8 @@
 import power { Device, DeviceId, Manager, Report, SleepState, Span }
 import random
 import ./boards {
-  Bursts, bus, camera, lamp, manager_of, millijoule, mux, radio, report_after, run, state, story,
+  Bursts, bus, camera, lamp, manager_of, millijoule, mux, radio, report_after, run, run_bursts,
+  state, story,
 }
 
 fn link() -> Device {
@@ -80,6 +81,35 @@ fn later_picojoules(devices: [Device], bursts: Bursts) -> i128 {
 test "a camera stays in light between its bursts if deep would keep its bus on" {
   expect later_picojoules([bus(), limited_camera()], frames)
     == later_picojoules([bus(), without_deep(limited_camera())], frames)
+}
+
+test "but it goes deep in the end if it's left alone" {
+  var manager = manager_of([bus(), limited_camera()])
+  run_bursts(edit manager, frames, 40s)
+  expect story(edit manager, 1h).count(line => line.ends_with("camera enters 1")) == 1
+}
+
+test "and in each rest, if that saves much more than its bus would" {
+  hungry = Device { ..limited_camera(), states: [state(6000, 10, 10, 10), camera().states[1]] }
+  expect report_after([bus(), hungry], frames, 40s).devices[1].sleeps == 1010
+}
+
+test "or if a second camera's deep state would keep the bus on anyway" {
+  var manager = manager_of([
+    bus(),
+    mux(),
+    limited_camera(),
+    Device { ..limited_camera(), bus: DeviceId(each(0, 1)) },
+  ])
+  for turn in 0..10 {
+    for frame in 0..100 {
+      for id in [2, 3] { manager.submit(DeviceId(id), frame, 100us) }
+      run(edit manager, manager.now + 10ms)
+    }
+
+    expect story(edit manager, (turn + 1) * 4s).count(line => line.ends_with("camera enters 1"))
+      == 2
+  }
 }
 
 // The sensor has its limit to itself from 1.1s into each gap, when the radio has made the bus busy.
