@@ -1,7 +1,12 @@
 # Notes
 
 ## Open questions about the spec
-None.
+- **Do bursts that repeat count as a steady load, for rule 16?** I took it to mean a steady gap.
+  Between bursts, a move can still lose in the three ways that README.md lists under "Moves that can
+  still lose". The worst that I found is two cameras that use 500 mJ where 334 was possible.
+- **Should going straight to a state also be charged for the room that it takes from a bus?** Only a
+  move is. A camera with a 2 ms limit that's read every 200 ms uses 4,680 mJ with its bus, and 3,052
+  without its deep state. That falls short of rule 14.
 
 ## Rules that must always hold
 1. A device is never accessed while it or any bus above it is asleep, or on its way in or out of

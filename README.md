@@ -146,11 +146,18 @@ off at 3s
 A device adds the saving of the counted states to its own, and only leaves room in its limit for those. So it sleeps through a burst's gaps for a bus's light state, even if the rests suit a deep one. If it's idle, it plans again whenever what's counted changes. Here's where that guesses wrong, and tests/worst.tests has the worst cases:
 - **Each device counts the bus's whole saving, so together they can cost many times as much as staying on,** and they never learn otherwise. Ten tags on a bus use 18,082 mJ in ten minutes, which is six times the 3,120 of leaving everything on. Fifty use 25 times as much.
 - **A rare lull can make a device pay in every gap,** if something else keeps the bus on nearly always but leaves a lull every few requests. One tag uses 1,797 mJ where staying on costs 12.
+- Going straight to a state isn't charged for leaving a bus too little of a limit, though a move to it is. One board uses 4,680 mJ where 3,052 was possible.
 - A move to a deeper state is charged for the deepest state that each bus could enter, even if the lulls are too short for that. One board uses 3,393 mJ where 1,229 was possible.
 - When a bus turns busy, its devices go on paying for those 32 to 1,024 requests.
 - Near a bus's break-even, a device can pay and the bus still stay on. One test costs 0.1% more than staying on.
 - A slow wake counts as part of the lull before it, though the bus is on for it.
 - On a long chain, ten or more arrangements of a device's buses may each be best for some gap. The most alike are then taken together, and the device picks its state by the deepest alone, though they all count toward when it sleeps. Three buses with three states each never have that many.
+
+### Moves that can still lose
+Once a steady gap is learned, a device doesn't wake to go deeper unless the board saves by it. Between bursts it can, and tests/worst.tests has these cases:
+- **If two devices would each take a bus's room, neither is charged for it,** or each would wait for the other. Two cameras use 500 mJ where 334 was possible.
+- A device that has its limit to itself while its bus is busy guesses that this will last as long again, and never learns otherwise. One idle sensor uses 4.6 mJ where 3.6 was possible.
+- A bus is charged for one sleep in its deepest state, but after a move it may wait, or go by way of a lighter one. One board uses 3% more than it could.
 
 ### Sharing a limit
 A board that's left alone comes to rest, drawing no more than if everything, from the bottom up, took the deepest state that the limits allow. Anything rests in a lighter state only if the board then draws strictly less. After a limit changes, a device may be woken to enter a lighter state.
@@ -194,6 +201,7 @@ Generated boards also check that:
 - a device sleeps in a burst if any arrangement of its buses would clearly repay that, whatever the rests suit
 - a bus sleeps as soon as the devices that you're done with do, however dear they are
 - a state that a limit or a device with no states rules out changes no shutdown and no energy
+- a chain whose last device only reaches its deeper state by moves uses no more than it would without that state. That's with a steady gap under any buses, and with bursts or a limit under buses that go straight back to sleep
 
 ## How good the choices are
 None of this is proved. tests/savings.tests compares the energy used with the least that knowing every gap in advance could use. The histogram can read a gap as up to a third shorter than it is, so a steady gap that's just long enough for a deeper state doesn't get it. These are for one device with two states, a nap and off:
@@ -223,7 +231,7 @@ Planning takes a bounded time for a given number of states, and a timer takes lo
 | 100,000 devices on one bus (410 MB) | 620 ns | 5.0 µs | 8.6 µs | 15 µs | 4.1 µs |
 | A chain of 1,000 buses | 560 ns | 83 µs | 190 µs | 140 µs | 120 µs |
 
-A request visits each bus above its device, and so does a change of limit. If a call or a lull changes a bus's share of a limit or what it's counted for, that also visits the devices below it whose plans are upset, which includes any that are on and waiting to sleep. The other buses below it are visited once for each such arrangement, and then left alone until something on them stirs. bench/many_buses.stet makes 100,000 requests, reservations or changes of limit beside 10,000 buses in up to 0.5 s.
+A request visits each bus above its device, and so does a change of limit, or a move to a deeper state. If a call or a lull changes a bus's share of a limit or what it's counted for, that also visits the devices below it whose plans are upset, which includes any that are on and waiting to sleep. The other buses below it are visited once for each such arrangement, and then left alone until something on them stirs. bench/many_buses.stet makes 100,000 requests, reservations or changes of limit beside 10,000 buses in up to 0.5 s.
 
 Making, beginning or ending a reservation visits the buses above its device too, and takes logarithmic time, on average, in the number that are outstanding. bench/many_reservations.stet makes each of these and runs them to their ends:
 

@@ -114,3 +114,5 @@ pub fn camera() -> Device {
   states: List<SleepState> = [state(5000, 10, 10, 10), state(1, 100, 1000, 500_000)]
   Device { name: "camera", microwatts: 50_000, states, bus: DeviceId(0) }
 }
+
+pub fn without_deep(device: Device) -> Device { Device { ..device, states: device.states[..1] } }

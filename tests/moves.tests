@@ -3,7 +3,7 @@ import power { Device, DeviceId, Manager, Report, SleepState, Span }
 import random
 import ./boards {
   Bursts, bus, camera, lamp, manager_of, millijoule, mux, radio, report_after, run, run_bursts,
-  state, story,
+  state, story, without_deep,
 }
 
 fn link() -> Device {
@@ -65,8 +65,6 @@ test "and does so at once if the caller is done with it" {
   manager.done_with(DeviceId(1))
   expect story(edit manager, 1s).has("{10_100us} sensor enters 1")
 }
-
-fn without_deep(device: Device) -> Device { Device { ..device, states: device.states[..1] } }
 
 // Deep saves the camera 4,999uW, but leaves too little of its limit for the bus, which saves 4,995.
 fn limited_camera() -> Device { Device { ..camera(), wake_limit: 2ms } }

@@ -2,7 +2,7 @@
 import power { Device, DeviceId, Manager, SleepState }
 import ./boards {
   Bursts, bus, camera, hub, manager_of, millijoule, probe, radio, report_after, run, run_bursts,
-  sensor, state, tag,
+  sensor, state, tag, without_deep,
 }
 
 fn modem(entry: Size = 100_000) -> Device {
@@ -102,4 +102,55 @@ test "a camera that's charged for a state that its hub could enter, but never do
   frames = Bursts { id: 1, size: 100, spacing: 10ms, period: 4s }
   expect report_after([hub(), camera()], frames).picojoules() / millijoule == 3393
   expect report_after([hub(wake_limit: 1ms), camera()], frames).picojoules() / millijoule == 1229
+}
+
+test "two cameras whose moves take their bus's room, and together only just make up for it" {
+  limited = Device {
+    ..camera(),
+    states: [state(2500, 10, 10, 10), camera().states[1]],
+    wake_limit: 2ms,
+  }
+
+  (device, used) = each((limited, 500), (without_deep(limited), 334))
+  var manager = manager_of([bus(), device, device])
+  for turn in 0..1500 {
+    for id in [1, 2] { manager.submit(DeviceId(id), turn, 100us) }
+    run(edit manager, manager.now + if turn % 10 == 9 { 310ms } else { 10ms })
+  }
+
+  expect millijoules(manager) == used
+}
+
+test "a camera that goes straight to a state that takes its bus's room" {
+  limited = Device { ..camera(), wake_limit: 2ms }
+  (device, used) = each((limited, 4680), (without_deep(limited), 3052))
+  frames = Bursts { id: 1, size: 1, spacing: 0s, period: 200ms }
+  expect report_after([bus(), device], frames).picojoules() / millijoule == used
+}
+
+// Deep repays after 12s, and each burst lasts for 13.
+test "an idle sensor that goes deep just before its bus wants the room back" {
+  dear = Device { ..sensor(), states: [sensor().states[0], state(2, 100, 1800, 100_000)] }
+  (device, microjoules) = each((dear, 4553), (without_deep(dear), 3600))
+  scans = Bursts { id: 2, size: 26_000, spacing: 500us, period: 30s }
+  report = report_after([bus(), device, radio()], scans, 300s)
+  expect report.devices[1].picojoules / 1_000_000 == microjoules
+}
+
+test "a bus that takes its time to get back to its deepest state after a move" {
+  top = Device {
+    ..bus(),
+    microwatts: 14,
+    states: [state(3, 1, 15, 0), state(1, 30, 112, 173), state(0, 2, 1280, 0)],
+  }
+
+  frugal = Device {
+    ..sensor(wake_limit: none),
+    microwatts: 5,
+    states: [state(1, 35, 18, 7), state(0, 31, 16, 35)],
+  }
+
+  bursts = Bursts { id: 1, size: 4, spacing: 6041us, period: 87_659us, service_time: 0s }
+  (device, microjoules) = each((frugal, 134), (without_deep(frugal), 131))
+  expect report_after([top, device], bursts, 60s).picojoules() / 1_000_000 == microjoules
 }
