@@ -38,7 +38,7 @@ fn Scheduler.plan_again(edit self, id: Int) -> Bool {
     pause_keeps_times(old self, self)
   }
 
-  claim stays_on_time(old self, self) by { pause_keeps_times(old self, self) }
+  claim stays_on_time(old self, self)
 
   @catch_up(id)
   is_outdated = @sharing.overhead(id) != @governors[id].overhead
