@@ -182,7 +182,7 @@ They hold for any mix of calls, with reservations, releases and `done_with` amon
 - They're about the simulated board. They trust the times in its description, and say nothing of how long a call takes in real time.
 - The thin layer that holds requests is proved with Int as the Request, which it never looks inside.
 
-**To prove that your own program can't panic or hang,** with your own type of Request, put `must terminate` at the top of its file and `claim never panics` in its function. Don't use `must not panic`, which can't use this package's proofs. Give each loop over `next` a bound, as in `for _ in 0..1000`, since your proof can't tell that it ends otherwise. importer/main.stet is a small program that's proved in this way with every change, as part of this project, and test/importer.sh checks that it builds in a project of its own. Proving it there, by an importer's stricter rules, takes about two minutes on four cores with nothing cached. So the gate leaves that to slow/importer.sh, which you should run from the project's top after a change.
+**To prove that your own program can't panic or hang,** with your own type of Request, put `must terminate` at the top of its file and `claim never panics` in its function. Don't use `must not panic`, which can't use this package's proofs. Give each loop over `next` a bound, as in `for _ in 0..1000`, since your proof can't tell that it ends otherwise. importer/main.stet is a small program that's proved in this way with every change, as part of this project. In a project of its own it's proved by stricter rules, and on four cores with nothing cached it takes about two minutes to add the package and two more to prove. So the gate leaves that to slow/importer.sh, which you should run from the project's top after a change.
 
 ## What's only tested
 A plain model of the hardware (tests/rig.tests) follows every event of generated boards and workloads. It checks the rules above, and also that:
