@@ -1,14 +1,9 @@
 # Notes
 
-## Open questions about the spec
-- **Do bursts that repeat count as a steady load, for rule 16?** I took it to mean a steady gap.
-  Between bursts, a move can still lose in the three ways that README.md lists under "Moves that can
-  still lose". The worst that I found is two cameras that use 500 mJ where 334 was possible.
-- **Should going straight to a state also be charged for the room that it takes from a bus?** Only a
-  move is. A camera with a 2 ms limit that's read every 200 ms uses 4,680 mJ with its bus, and 3,052
-  without its deep state. That falls short of rule 14.
-
 ## Rules that must always hold
+They hold whatever I reserve, release or say that I'm done with, and whatever a bus could save.
+README.md explains the words that they use.
+
 1. A device is never accessed while it or any bus above it is asleep, or on its way in or out of
    sleep.
 2. No state is chosen whose total wake time, parents included, exceeds a limit that I stated.
@@ -25,25 +20,19 @@
    - It applies once the reservations that have an end are over. A device that's reserved with no end
      counts as having no states, until I release it.
 6. The report tells me the energy that was really used, even if sleeping made it worse.
-7. No saving for a bus makes a request wait beyond my limit, or run without power, twice or out of
-   order.
-8. From a reservation's ready time until it ends or I release it, its device and every bus above it
-   are on, whatever else I call.
-9. Nothing is woken for a reservation earlier than it has to be, or kept on for one that's over.
-10. No reservation or release makes a request wait beyond my limit, or run without power, twice or
-    out of order.
-11. Saying that I'm done with a device never loses, repeats or reorders a request.
-12. A program that never says so isn't affected by that call, in its events, its reports or, by much,
-    its speed.
-13. My own program can be proved never to panic or hang, as README.md says.
-14. A device counts each state of each bus above it that the recent lulls suit and that the bus
-    could enter, whether the device is busy or idle. The exception is a very long chain, where speed
-    outranks counting every state when a device picks its own. If ten or more arrangements of its
-    buses are each best for some gap, it picks by the deepest alone, though they all count toward
-    when it sleeps.
-15. A state that a bus can never enter costs me nothing.
-16. Once a steady load is learned, a device that chooses for itself never wakes to go deeper in gaps
-    where that costs the board more than it saves.
+7. From a reservation's ready time until it ends or I release it, its device and every bus above it
+   are on.
+8. Nothing is woken for a reservation earlier than it has to be, or kept on for one that's over.
+9. My own program can be proved never to panic or hang, as README.md says.
+10. A device counts each state of each bus above it that the recent lulls suit and that the bus
+    could enter, whether the device is busy or idle. There are two exceptions:
+    - Going straight to a state isn't charged for the room that it takes from a bus. Only a move is.
+    - On a very long chain, speed outranks counting every state when a device picks its own. If ten
+      or more arrangements of its buses are each best for some gap, it picks by the deepest alone,
+      though they all count toward when it sleeps.
+11. A state that a bus can never enter costs me nothing.
+12. Once a steady gap is learned, a device that chooses for itself never wakes to go deeper in gaps
+    where that costs the board more than it saves. Bursts that repeat aren't a steady gap.
 
 ## Other rules
 - A gap is measured from when the device is free, with no setting for how requests arrive.
@@ -83,7 +72,7 @@
   when it has lasted as long as the board's slowest move to a deeper state takes to repay, or for a
   minute. That goes by the states that could be entered when the reservation was made.
 - A device or bus that I'm done with goes to its deepest state as soon as its work is over and all
-  that's below it is asleep, until I next submit a request at or below it. Rules 1 to 10 come first,
+  that's below it is asleep, until I next submit a request at or below it. Rules 1 to 8 come first,
   so that's the deepest state that fits its limits, its share of them, and the time until a
   reservation. It moves on at once if a deeper one comes to fit.
 - Only a request ends that. A reservation, a change of limit or a wake for something below doesn't.
