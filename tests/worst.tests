@@ -1,8 +1,8 @@
 // How bad each rule that README.md warns of can be. It gives these numbers.
-import power { Device, DeviceId, Manager, SleepState }
+import power { Device, DeviceId, Manager, SleepState, Span }
 import ./boards {
-  Bursts, bus, camera, hub, manager_of, millijoule, probe, radio, report_after, run, run_bursts,
-  sensor, state, tag, without_deep,
+  Bursts, bus, camera, gps, hub, manager_of, millijoule, probe, radio, report_after, run,
+  run_bursts, sensor, state, story, tag, without_deep,
 }
 
 fn modem(entry: Size = 100_000) -> Device {
@@ -15,6 +15,10 @@ fn modem(entry: Size = 100_000) -> Device {
 
 fn millijoules(manager: Manager<Int>) -> i128 {
   (manager.report().picojoules() + millijoule / 2) / millijoule
+}
+
+fn tenths_of_millijoules(picojoules: i128) -> i128 {
+  (10 * picojoules + millijoule / 2) / millijoule
 }
 
 fn microwatts_at_rest(take manager: Manager<Int>) -> i128 {
@@ -153,4 +157,55 @@ test "a bus that takes its time to get back to its deepest state after a move" {
   bursts = Bursts { id: 1, size: 4, spacing: 6041us, period: 87_659us, service_time: 0s }
   (device, microjoules) = each((frugal, 134), (without_deep(frugal), 131))
   expect report_after([top, device], bursts, 60s).picojoules() / 1_000_000 == microjoules
+}
+
+test "a far-off reservation is no reason to go deep sooner, though being done is" {
+  var reserved = manager_of([modem()]), unreserved = manager_of([modem()])
+  _ = reserved.reserve(DeviceId(0), 6h, 6h + 1s)
+  var done = copy reserved
+  done.done_with(DeviceId(0))
+
+  lines = story(edit reserved, 6h - 2s)
+  expect lines.filter(line => line.contains("enters"))
+    == ["{11_021us} modem enters 0", "{5_344_799_656us} modem enters 1"]
+  expect lines == story(edit unreserved, 6h - 2s)
+  expect tenths_of_millijoules(reserved.report().picojoules()) == 2827
+  run(edit done, 6h - 2s)
+  expect tenths_of_millijoules(done.report().picojoules()) == 1266
+}
+
+test "a probe goes on paying for a bus that's reserved with a far-off end" {
+  (has_end, sleeps, tenths) = each((true, 6000, 193), (false, 100, 121))
+  end: Span? = if has_end { 1h } else { none }
+  var manager = manager_of([bus(), probe()])
+  _ = manager.reserve(DeviceId(0), 10s, end)
+  readings = Bursts { id: 1, size: 1, spacing: 0s, period: 100ms, service_time: 500us }
+  run_bursts(edit manager, readings, 600s)
+  usage = manager.report().devices[1]
+  expect usage.sleeps == sleeps and tenths_of_millijoules(usage.picojoules) == tenths
+}
+
+test "a done hub pays for off after each reservation below it" {
+  (is_done, offs, used) = each((true, 101, 6275), (false, 0, 1705))
+  var manager = manager_of([hub(), gps()])
+  if is_done { manager.done_with(DeviceId(0)) }
+  for turn in 1..=100 {
+    _ = manager.reserve(DeviceId(1), turn * 10s, turn * 10s + 20ms)
+  }
+
+  expect story(edit manager, 1005s).count(line => line.ends_with("hub enters 1")) == offs
+  expect millijoules(manager) == used
+}
+
+test "a modem that I'm done with too often costs more" {
+  (is_done, offs, used) = each((true, 48, 14_593), (false, 0, 7309))
+  var manager = manager_of([modem()]), lines = List<Text>()
+  for turn in 1..=48 {
+    manager.submit(DeviceId(0), turn, 3s)
+    if is_done { manager.done_with(DeviceId(0)) }
+    lines += story(edit manager, turn * 1m)
+  }
+
+  expect lines.count(line => line.ends_with("modem enters 1")) == offs
+  expect millijoules(manager) == used
 }
