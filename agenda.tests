@@ -16,7 +16,7 @@ test "it agrees with a plain list" (changes: List<Change>) {
     }
 
     expect agenda.times.size == plain.size
-    expect agenda.earliest() == (plain.map(it => it.1).min() else no_time)
+    expect agenda.earliest() == (plain.map(it => it.1).min() else infinity)
     if not plain.is_empty() { expect plain.has((agenda.first(), agenda.earliest())) }
   }
 }

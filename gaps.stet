@@ -4,9 +4,10 @@
 // gap is taken to be as short as its bucket allows, so what sleeping would gain is never
 // overstated.
 
+import ./clock { Micros, Time, too_long }
+
 // The buckets cover every gap that the clock allows, since a state can take days to repay.
 const bucket_count = 122
-const histogram_end = 1 << 61
 
 // The weights are halved after this many gaps, so that old habits fade.
 const half_life = 128
@@ -15,17 +16,13 @@ const half_life = 128
 // 1,024.
 const new_weight = 256
 
-type Gap = Int where 0 <= it <= 1 << 60
-
 type Bucket = Int where 0 <= it < bucket_count
 
-type Edge = Int where 0 <= it <= histogram_end
-
 // Where each bucket starts, and then where the last one ends.
-const edges: [Edge; bucket_count + 1] = make_edges()
+const edges: [Time; bucket_count + 1] = make_edges()
 
-fn make_edges() -> [Edge; bucket_count + 1] {
-  var starts: [Edge; bucket_count + 1] = [0; bucket_count + 1]
+fn make_edges() -> [Time; bucket_count + 1] {
+  var starts: [Time; bucket_count + 1] = [0; bucket_count + 1]
   starts[1] = 1
   for bucket in 2..=bucket_count { starts[bucket] = (2 + bucket % 2) << (bucket / 2 - 1) }
   starts
@@ -41,7 +38,7 @@ pub type Gaps { weights: [u16; bucket_count], recent: u8, first: u8, end: u8 }
 // When to sleep, counted from the start of a gap. `count` of the recorded gaps would still have
 // been going then, and would have given `time_asleep` in all. Both are by weight.
 pub data Wait {
-  until: Edge,
+  until: Time,
   count: Int where 0 <= it <= 1 << 23,
   time_asleep: i128 where 0 <= it <= 1 << 84,
 }
@@ -54,7 +51,7 @@ pub fn Gaps.new() -> Gaps {
   Gaps { weights: [0; bucket_count], recent: 0, first: bucket_count, end: 0 }
 }
 
-pub fn Gaps.record(edit self, gap: Gap) {
+pub fn Gaps.record(edit self, gap: Micros) {
   if @recent == half_life { self = @halved() }
   @recent += 1
   @add(bucket_of(gap), new_weight)
@@ -80,7 +77,7 @@ fn Gaps.add(edit self, bucket: Bucket, weight: u16) {
 }
 
 // A gap that has lasted this long has outlasted the buckets of all that are remembered.
-pub fn Gaps.horizon(self) -> Edge { bucket_start(@end) }
+pub fn Gaps.horizon(self) -> Time { bucket_start(@end) }
 
 // For a gap that has already lasted for `idle`. Waiting gives up some sleep, but lets the short
 // gaps of a burst pass for free.
@@ -98,7 +95,7 @@ pub fn Gaps.waits(self, idle: Int) -> Waits {
   var count = 0, length: i128 = 0
   for bucket in reverse Int(@first)..Int(@end) {
     invariant 0 <= count <= 65_535 * (bucket_count - bucket)
-      and count * max(edges[bucket], idle) <= length <= count * histogram_end
+      and count * max(edges[bucket], idle) <= length <= count * too_long
 
     until = bucket_start(bucket + 1)
     if until <= idle { break }
@@ -150,7 +147,7 @@ pub fn Waits.best(self, from: Int, break_even: Int) -> Wait? {
 // The time spent asleep beyond breaking even, less what the short gaps lost.
 pub fn Wait.gain(self, break_even: Int) -> i128 { @time_asleep - i128(@count) * break_even }
 
-fn bucket_of(gap: Gap) -> Bucket {
+fn bucket_of(gap: Micros) -> Bucket {
   // No gap is taken to be longer than it was, to be over a third shorter, or to have ended early.
   claim edges[result] <= gap and 2 * gap <= 3 * edges[result] and gap < edges[result + 1]
 
@@ -159,7 +156,7 @@ fn bucket_of(gap: Gap) -> Bucket {
   2 * doublings + (gap >> doublings)
 }
 
-fn bucket_start(bucket: Int) -> Edge {
+fn bucket_start(bucket: Int) -> Time {
   require 0 <= bucket <= bucket_count
 
   edges[bucket]

@@ -1,4 +1,5 @@
 import bytes
+import ./clock
 
 expect bytes.memory_size(Gaps.new()) is some(size) and size <= 256
 
@@ -44,7 +45,7 @@ test "one gap is remembered for the next 1,024, whenever it comes" {
 }
 
 test "huge times don't overflow" {
-  gaps = gaps_of(List.filled(127, 1 << 60))
+  gaps = gaps_of(List.filled(127, clock.end_of_time))
   expect gaps.best_wait(0, 0) == Best { until: 0, gain: i128(127 * 256) << 60 }
   expect gaps.best_wait(0, Int.max_value()) is none
   expect gaps.best_wait(Int.max_value(), 0) is none

@@ -2,23 +2,15 @@
 // microseconds.
 
 import ./board { Board, Device }
+import ./clock { Due, Micros, Time, end_of_time }
 import ./gaps { Gaps }
-import ./policy { BusCost, Choice, Leeway, Overhead, Power, Time }
+import ./policy { BusCost, Choice, Leeway, Overhead, Power }
 import ./stakes { Stake }
-
-// A time on the manager's clock.
-pub type Now = Int where 0 <= it <= 1 << 60
-
-// A larger budget means that there's no limit to share.
-const longest_limit = 1 << 60
-
-// A plan can lie beyond the end of time.
-pub type Due = Int where 0 <= it <= 3 << 60
 
 pub type Governor {
   pub readonly device: ProofOnly<Device>,
   gaps: Gaps,
-  idle_since: Now? = none,
+  idle_since: Micros? = none,
   // The state of the latest plan.
   pub readonly planned: Size = 0,
   // Whether the device is being woken so that it can enter `planned`.
@@ -27,7 +19,7 @@ pub type Governor {
   pub readonly is_done: Bool = false,
   // How many states it's going without for its buses' sake, and when it last got one back.
   refusals: Size = 0,
-  relieved_at: Now = 0,
+  relieved_at: Micros = 0,
   // How far into the present gap it has put off its next move.
   put_off_until: Time = 0,
   // What its latest plan allowed for waking its buses, which `when_asleep` includes.
@@ -66,7 +58,7 @@ fn Governor.new(device: Device) -> Governor {
 pub fn Governor.horizon(self) -> Int { @gaps.horizon() }
 
 // A gap ends when the device is first needed, and not when it has woken.
-pub fn Governor.mark_needed(edit self, now: Now) {
+pub fn Governor.mark_needed(edit self, now: Micros) {
   proved require @is_no_later_than(now)
   claim @is_no_later_than(now) and not @is_deepening
 
@@ -75,7 +67,7 @@ pub fn Governor.mark_needed(edit self, now: Now) {
 }
 
 // A device that's woken for a reservation knows beforehand when it will be needed.
-pub fn Governor.end_gap(edit self, end: Now) {
+pub fn Governor.end_gap(edit self, end: Micros) {
   proved require @is_no_later_than(end)
   claim @is_no_later_than(0)
 
@@ -84,7 +76,7 @@ pub fn Governor.end_gap(edit self, end: Now) {
 }
 
 // Plans for a device that's on and idle. Returns when it should enter `planned`, if ever.
-pub fn Governor.plan_sleep(edit self, now: Now, leeway: Leeway) -> Due? {
+pub fn Governor.plan_sleep(edit self, now: Micros, leeway: Leeway) -> Due? {
   proved require @is_no_later_than(now)
   claim @is_no_later_than(now) and @has_planned(result, 0, now, leeway)
   claim if old @is_deepening
@@ -121,7 +113,7 @@ pub fn Governor.has_time_to_deepen(self, time_left: Int?, wait: Due = 0) -> Bool
 pub fn Governor.plan_deepening(
   edit self,
   state: Size,
-  now: Now,
+  now: Micros,
   leeway: Leeway,
   wait_for_power: Time?,
 ) -> Due? {
@@ -150,7 +142,7 @@ pub fn Governor.is_too_light(self, state: Size, leeway: Leeway) -> Bool {
 // Its move from `state` is due, maybe later than history chose, and would keep its buses from
 // saving `forgone` microwatts. Puts that off if it wouldn't repay from now, and returns whether it
 // did.
-pub fn Governor.put_off_move(edit self, state: Size, now: Now, forgone: Power) -> Bool {
+pub fn Governor.put_off_move(edit self, state: Size, now: Micros, forgone: Power) -> Bool {
   proved require state < @device.states.size and @is_no_later_than(now)
 
   if @is_done or @overhead.buses.microwatts == 0 { return false }
@@ -185,7 +177,8 @@ pub fn Governor.stake(self, asleep_in: Size?, has_plan: Bool, leeway: Leeway) ->
     if asleep_in is none { stake.counts_buses = true } else { stake.charge = @overhead.charge() }
   }
 
-  if leeway.budget > longest_limit and @refusals == 0 { return stake }
+  // A budget that's longer than any limit means that there's none to share.
+  if leeway.budget > end_of_time and @refusals == 0 { return stake }
   for state, choice in @when_on {
     if choice.wake_time > leeway.budget { continue }
     room = leeway.budget - choice.wake_time
@@ -200,7 +193,7 @@ pub fn Governor.stake(self, asleep_in: Size?, has_plan: Bool, leeway: Leeway) ->
   stake
 }
 
-fn Governor.replan(edit self, asleep_in: Size?, now: Now, leeway: Leeway) -> Due? {
+fn Governor.replan(edit self, asleep_in: Size?, now: Micros, leeway: Leeway) -> Due? {
   spec first = if asleep_in is some(state) { state + 1 } else { 0 }
 
   proved require first <= @device.states.size and @is_no_later_than(now)

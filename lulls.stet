@@ -3,17 +3,15 @@
 // other would never find out. Reserved time counts as busy. Times are in microseconds.
 
 import ./board { Board }
-import ./governor { Now }
+import ./clock { Micros, Time, infinity }
 import ./min_tree { MinTree }
-import ./policy { BusCost, Choice, Time }
+import ./policy { BusCost, Choice }
 
 // A state is given up after this many requests without a lull that suits it.
 const patience = 32
 
 // A long lull is waited for until as long again has passed, or the longest burst that's learned.
 const longest_burst = 1024
-
-const no_timer = Int.max_value()
 
 // One state of a bus. `misses` counts the requests since a lull was as long as `suited_lull`.
 data Prospect { suited_lull: Time = 0, misses: Int where 0 <= it <= longest_burst = 0 }
@@ -27,7 +25,7 @@ type Watch {
   prospects: List<Prospect>,  // A device with nothing on it has none.
   // When its own requests so far will be over, and when it first began to sleep after them.
   free_at: Time = 0,
-  slept_at: Now? = none,
+  slept_at: Micros? = none,
   // The `quiet_from` of each device on it, with its bits flipped so that the latest is the
   // smallest.
   below: MinTree,
@@ -48,7 +46,7 @@ pub type Lulls { watches: List<Watch>, pub readonly expected: List<List<Bool>>, 
   }
   claim every id, watch in @watches {
     @expected[id].size == watch.prospects.size
-      and (@timers.get(id) == no_timer or @expected[id].has(false))
+      and (@timers.get(id) == infinity or @expected[id].has(false))
   }
   claim every method { @expected.size == old @expected.size }
 
@@ -79,7 +77,7 @@ pub fn Lulls.new(board: Board) -> Lulls {
   })
 
   expected = watches.map(watch => List.filled(watch.prospects.size, false))
-  Lulls { watches, expected, timers: MinTree.filled(count, no_timer) }
+  Lulls { watches, expected, timers: MinTree.filled(count, infinity) }
 }
 
 // Of the device's `choices`, it could now make those that are `reachable`, and its buses could save
@@ -101,7 +99,7 @@ pub fn Lulls.refit(edit self, id: Size, choices: [Choice], reachable: [Choice], 
 pub fn Lulls.note_request(
   edit self,
   device: Size,
-  now: Now,
+  now: Micros,
   end: Time,
   horizon: Int,
 ) -> List<Size> {
@@ -130,7 +128,7 @@ pub fn Lulls.note_request(
 }
 
 // The device is entering a state, so it won't keep its buses on for the rest of its timeout.
-pub fn Lulls.note_sleep(edit self, id: Size, now: Now, imposed: Size?) {
+pub fn Lulls.note_sleep(edit self, id: Size, now: Micros, imposed: Size?) {
   proved require id < @expected.size
 
   edit watch = @watches[id]
@@ -183,12 +181,12 @@ pub fn Lulls.set_reserved(edit self, device: Size, is_reserved: Bool) {
   }
 }
 
-// When a lull will have gone on for longer than expected, or the largest Int if none will.
+// When a lull will have gone on for longer than expected, or infinity if none will.
 pub fn Lulls.next_due(self) -> Int { @timers.smallest() }
 
 // Expects one more state of the bus that's due, and returns that bus.
 pub fn Lulls.expect_more(edit self) -> Size {
-  proved require @next_due() < no_timer
+  proved require @next_due() < infinity
   claim result < @expected.size and @unexpected_count() < (old self).unexpected_count()
 
   proof min_tree.empty_row_has_no_smallest(@timers)
@@ -201,7 +199,7 @@ pub fn Lulls.expect_more(edit self) -> Size {
 
 // Returns whether any state has been given up. A request within a reservation teaches nothing, and
 // one beside a neighbor's reservation finds the bus busy.
-fn Watch.end_lull(edit self, now: Now, edit expected: [Bool], is_reserved: Bool) -> Bool {
+fn Watch.end_lull(edit self, now: Micros, edit expected: [Bool], is_reserved: Bool) -> Bool {
   proved require expected.size == @prospects.size
 
   imposed = @imposed.take()
@@ -230,14 +228,14 @@ fn Watch.quiet_from(self) -> Int { max(@ready_at(), ~@below.smallest()) }
 
 fn Watch.ready_at(self) -> Int {
   if @horizon > @timeout { return @free_at }
-  min(@free_at + @timeout, @slept_at else no_timer)
+  min(@free_at + @timeout, @slept_at else infinity)
 }
 
 fn Watch.timer(self, expected: [Bool]) -> Int {
   proved require expected.size == @prospects.size
 
-  if not @reserved.is_empty() { return no_timer }
-  (_, time) = @next_suited(expected) else return no_timer
+  if not @reserved.is_empty() { return infinity }
+  (_, time) = @next_suited(expected) else return infinity
   time
 }
 

@@ -2,12 +2,11 @@
 // events.
 
 import ./board { Board, DeviceId, Span }
+import ./clock { end_of_time }
 import ./meter { Report }
 import ./reservations { Reservation }
 import ./scheduler { Scheduler }
 import ./tree { Phase, Tree }
-
-const end_of_time = 1 << 60  // In microseconds.
 
 pub type Action<Request: Owned> =
   | start(Request)
@@ -345,7 +344,7 @@ internal spec fn Manager.is_busy(self, id: Int) -> Bool { @scheduler.tree.phase(
 
 internal spec fn Manager.is_on(self, id: Int) -> Bool { @scheduler.tree.phase(id) is :on | :busy }
 
-// In microseconds, or the largest Int if there's none.
+// In microseconds, or infinity if there's none.
 internal spec fn Manager.limit(self, id: Int) -> Int { @scheduler.tree.limit(id) }
 
 // How many microseconds a request that arrived now would wait for the device to come on.

@@ -2,18 +2,18 @@
 // draws against how much of the limits it leaves for the buses above. Times are in microseconds.
 
 import ./board { Device }
+import ./clock { infinity }
 import ./min_tree { MinTree }
 import ./policy { Choice }
 
-// What's left for the buses by a device that's on, and by sleepers that have no limit.
+// What a device that's on leaves for its buses. Sleepers that have no limit leave infinity.
 pub const no_room = -1
-pub const any_room = Int.max_value()
 
 // It would take a billion devices to draw this.
-const most_microwatts = 1 << 62
+const most_microwatts_drawn = 1 << 62
 
 pub type Room = Int where it >= no_room
-pub type Draw = Int where 0 <= it <= most_microwatts
+pub type Draw = Int where 0 <= it <= most_microwatts_drawn
 
 // What a bus can ask of each device on it.
 pub type Ask =
@@ -38,11 +38,13 @@ fn Tally.set(edit self, slot: Size, draw: Draw) {
   proved require slot < @draws.size
 
   total = @total - replace(edit @draws[slot], draw) + draw
-  proof sum_bounds(@draws, it => it, 0, most_microwatts)
+  proof sum_bounds(@draws, it => it, 0, most_microwatts_drawn)
   @total = total
 }
 
-fn Tally.plus(self, microwatts: u32) -> Draw { Int(min(@total + microwatts, most_microwatts)) }
+fn Tally.plus(self, microwatts: u32) -> Draw {
+  Int(min(@total + microwatts, most_microwatts_drawn))
+}
 
 // How the devices on a bus answer one ask.
 type Answers { ask: Ask, tally: Tally, rooms: MinTree }
@@ -173,7 +175,7 @@ fn Offers.most_room(self) -> Room {
 fn room_after(choice: Choice, budget: Int) -> Room {
   proved require choice.latency <= budget
 
-  if budget == any_room { any_room } else { budget - choice.wake_time }
+  if budget == infinity { infinity } else { budget - choice.wake_time }
 }
 
 // What it and all that's below it draw, once it's in a state that draws `microwatts`.
@@ -246,7 +248,7 @@ fn Offers.sleeping(self, index: Size, question: Int) -> Offer? {
 // The room that its devices' answers leave, and what they draw with `microwatts` of its own.
 fn Offers.given(self, question: Int, microwatts: u32) -> Offer {
   it = @answers.get(question)
-    else return Offer { state: none, below: :deepest, microwatts, room: any_room }
+    else return Offer { state: none, below: :deepest, microwatts, room: infinity }
   room = max(it.rooms.smallest(), no_room)
   Offer { state: none, below: it.ask, microwatts: it.tally.plus(microwatts), room }
 }

@@ -11,7 +11,7 @@ fn sensor(limit: Int) -> Offers {
 
 fn bus_of(microwatts: u32, children: [Offers]) -> Offers {
   device = Device { name: "", microwatts, states: [state(5, 200, 1500)] }
-  var bus = Offers.new(device, any_room, children.size)
+  var bus = Offers.new(device, infinity, children.size)
   _ = bus.set_expected([true])
   for slot, child in children { bus.hear(slot, child) }
   bus
@@ -21,7 +21,7 @@ test "a device offers the deepest state that leaves the room" {
   expect sensor(2000).best(:cheapest(200)).microwatts == 2
   expect sensor(2000).best(:cheapest(201)).microwatts == 12
   expect sensor(2000).best(:quickest).room == 1950
-  expect sensor(any_room).best(:quickest).microwatts == 2
+  expect sensor(infinity).best(:quickest).microwatts == 2
   expect sensor(59).best(:deepest).room == no_room
 }
 

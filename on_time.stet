@@ -10,7 +10,7 @@ pub spec fn Scheduler.is_on_time(self) -> Bool {
 
 spec fn Scheduler.keeps_ready_time(self, id: Int) -> Bool {
   ready = @reservations.first_ready(id)
-  if ready < @now.micros() { @is_on(id) } else { ready == no_deadline or @on_at(id) <= ready }
+  if ready < @now.micros() { @is_on(id) } else { ready == infinity or @on_at(id) <= ready }
 }
 
 // Each device is on if its first ready time has come.
@@ -40,7 +40,7 @@ spec fn has_paused(before: Scheduler, after: Scheduler) -> Bool {
 proof fn pause_keeps_deadline(before: Scheduler, after: Scheduler, id: Int) {
   require has_paused(before, after), 0 <= id < before.tree.size()
   claim after.on_at(id) == before.on_at(id)
-    or after.tree.deadline(id) == no_deadline
+    or after.tree.deadline(id) == infinity
     or after.on_at(id) <= max(after.tree.deadline(id), after.now.micros())
   decreases id
 
@@ -65,7 +65,7 @@ proof fn pause_stays_on_time(before: Scheduler, after: Scheduler) {
 proof fn step_keeps_deadline(before: Scheduler, after: Scheduler, moved: Int, id: Int) {
   require before.is_due(moved), has_stepped(before, after, moved), 0 <= id < before.tree.size()
   claim after.on_at(id) == before.on_at(id)
-    or after.tree.deadline(id) == no_deadline
+    or after.tree.deadline(id) == infinity
     or after.on_at(id) < after.tree.deadline(id)
   decreases id
 

@@ -2,16 +2,14 @@
 // energy is in picojoules, which is microwatts times microseconds.
 
 import ./board { Device, SleepState }
+import ./clock { Time, infinity, too_long }
 import ./gaps { Gaps, Wait, Waits }
 
-// Later than any time that the clock can reach.
-const too_long = 1 << 61
-
-// More than any choice could save in that time, so a larger cost would give the same break-even.
+// More than any choice could save in any Time, so a larger cost would give the same break-even.
 const too_dear = 1 << 101
 
 // An estimate of what buses would save stops here, at about a megawatt.
-const most_microwatts = 1 << 40
+const most_microwatts_saved = 1 << 40
 
 // Planning takes time for each tier, and a long chain of buses could have thousands. Three buses
 // with three states each have fewer than this.
@@ -20,8 +18,7 @@ const most_tiers = 10
 // Nothing that has lasted for a minute is brief, however slowly some device's states repay.
 const longest_brief_time = 60_000_000
 
-pub type Time = Int where 0 <= it <= too_long
-pub type Power = Int where 0 <= it <= most_microwatts
+pub type Power = Int where 0 <= it <= most_microwatts_saved
 type Cost = i128 where 0 <= it <= too_dear
 
 // A state that a device could go to, with its arithmetic done in advance.
@@ -148,7 +145,7 @@ fn BusCost.overtakes(self, other: BusCost) -> Time {
 pub fn BusCost.plus(self, choice: Choice) -> BusCost {
   BusCost {
     energy: min(@over(choice.latency) + choice.cost, too_dear),
-    microwatts: min(@microwatts + choice.microwatts_saved, most_microwatts),
+    microwatts: min(@microwatts + choice.microwatts_saved, most_microwatts_saved),
   }
 }
 
@@ -303,11 +300,11 @@ pub fn deepest_allowed(choices: [Choice], leeway: Leeway) -> Size? {
     choices.any(
       choice => choice.state == state
         and leeway.allows(choice)
-        and choice.latency < (leeway.time_left else Int.max_value())
+        and choice.latency < (leeway.time_left else infinity)
     )
   }
 
-  time_left = leeway.time_left else Int.max_value()
+  time_left = leeway.time_left else infinity
   choices.last_where(choice => leeway.allows(choice) and choice.latency < time_left)?.state
 }
 

@@ -1,6 +1,7 @@
+import ./clock { end_of_time }
+
 const nap = 0
 const off = 1
-const no_limit = 1 << 60
 
 // A nap breaks even after 20us. Off does after 1,200us, and saves more than a nap after 2,380us.
 fn radio() -> Device {
@@ -23,8 +24,8 @@ fn radio() -> Device {
 fn plan_after(
   lengths: [Int],
   idle: Int = 0,
-  budget: Int = no_limit,
-  wake_time: Int = no_limit,
+  budget: Int = end_of_time,
+  wake_time: Int = end_of_time,
   time_left: Int? = none,
 ) -> Plan? {
   var gaps = Gaps.new()
@@ -100,8 +101,8 @@ test "a state that would take longer than all time to repay is never due" {
   state = SleepState { name: "", microwatts: 0, entry_time: 0s, wake_time: 0s, nanojoules: 1 << 56 }
   choices = choices_when_on(Device { name: "", microwatts: 1, states: [state] })
   expect plan(choices, [List<Choice>()], Gaps.new(), 0, Leeway {
-    budget: no_limit,
-    wake_time: no_limit,
+    budget: end_of_time,
+    wake_time: end_of_time,
   }) == Plan { state: 0, after: too_long }
 }
 

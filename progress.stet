@@ -15,16 +15,20 @@ part of scheduler
 // Each state is worth this much, which is enough for the phases between it and the next.
 const ranks_per_state = 6
 
+// Each microsecond that's left is worth this much, which is enough for all the states of any
+// device.
+const ranks_per_microsecond = 1 << 60
+
 spec fn Scheduler.rank(self, id: Int) -> Int {
   require 0 <= id < @tree.size()
   claim 0 <= result < 1 << 123
 
-  (@time_left(id) else 0) * (1 << 60) + @phase_rank(id)
+  (@time_left(id) else 0) * ranks_per_microsecond + @phase_rank(id)
 }
 
 spec fn Scheduler.phase_rank(self, id: Int) -> Int {
   require 0 <= id < @tree.size()
-  claim 0 <= result < 1 << 60
+  claim 0 <= result < ranks_per_microsecond
 
   count = @tree.board.devices[id].states.size
   when_on = ranks_per_state

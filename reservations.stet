@@ -3,9 +3,8 @@
 
 import ./agenda { Agenda }
 import ./board { DeviceId, Span }
+import ./clock { infinity }
 import ./min_tree { MinTree }
-
-const no_time = Int.max_value()
 
 // The handle of a reservation. It only means something to the manager that gave it out.
 pub type Reservation {
@@ -53,11 +52,11 @@ pub type Reservations {
 
 pub fn Reservations.new(device_count: Size) -> Reservations {
   claim result.size() == device_count
-  claim every id in 0..device_count { result.first_ready(id) == no_time }
+  claim every id in 0..device_count { result.first_ready(id) == infinity }
 
   Reservations {
     books: List.filled(device_count, Book {}),
-    timers: MinTree.filled(device_count, no_time),
+    timers: MinTree.filled(device_count, infinity),
   }
 }
 
@@ -106,7 +105,7 @@ pub fn Reservations.remove(edit self, reservation: Reservation, now: Span) {
   @timers.set(id, @books[id].next_due())
 }
 
-// The earliest ready time of the device's reservations, or the largest Int if it has none. It's in
+// The earliest ready time of the device's reservations, or infinity if it has none. It's in
 // the past while one is in force.
 pub fn Reservations.first_ready(self, id: Int) -> Int {
   proved require 0 <= id < @size()
@@ -132,11 +131,11 @@ pub fn Reservations.time_reserved(self, id: Int, now: Span) -> Duration {
   @books[id].time_reserved(now)
 }
 
-// When a reservation will next end or a status change, or the largest Int if neither will.
+// When a reservation will next end or a status change, or infinity if neither will.
 pub fn Reservations.next_due(self) -> Int { @timers.smallest() }
 
 pub fn Reservations.due_device(self) -> Size {
-  proved require @next_due() < no_time
+  proved require @next_due() < infinity
   claim result < @size() and @due_at(result) == @next_due()
 
   proof min_tree.empty_row_has_no_smallest(@timers)
@@ -181,7 +180,7 @@ fn Book.next_due(self) -> Int {
   change = match @status {
     :free => @by_ready.earliest()
     :reserved => @endless_by_ready.earliest().saturating_add(@brief_time)
-    :lasting => no_time
+    :lasting => infinity
   }
 
   min(change, @by_end.earliest())

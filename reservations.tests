@@ -1,7 +1,7 @@
 // Makes every change that will ever be due, and lists those that change a status.
 fn Reservations.story(edit self) -> List<Text> {
   var lines = List<Text>()
-  while @next_due() < no_time {
+  while @next_due() < infinity {
     now = @next_due() * 1us
     id = @due_device()
     before = @status(id)
@@ -33,7 +33,7 @@ test "removing one of two that are alike leaves the other" {
   all.remove(first, 0s)
   expect not all.has(first) and all.has(second)
   expect all.story() == ["1s 0 reserved", "2s 0 free"]
-  expect not all.has(second) and all.first_ready(0) == no_time
+  expect not all.has(second) and all.first_ready(0) == infinity
 }
 
 test "only a reservation with no end is lasting, until the last such is removed" {

@@ -11,7 +11,7 @@ pub fn Scheduler.soonest_on(self, id: Int) -> i128 {
 
   var waking: i128 = 0, above = id
   for climbed in 0..id + 1 {
-    invariant 0 <= above <= id - climbed and 0 <= waking <= climbed * (1 << 60)
+    invariant 0 <= above <= id - climbed and 0 <= waking <= climbed * end_of_time
     invariant @on_at(id) == @on_at(above) + waking
 
     match @tree.phase(above) {
@@ -131,5 +131,5 @@ fn Scheduler.time_left(self, id: Int) -> Int? {
   proved require 0 <= id < @tree.size()
 
   deadline = @tree.deadline(id)
-  if deadline == no_deadline { none } else { max(deadline, @now.micros()) - @now.micros() }
+  if deadline == infinity { none } else { max(deadline, @now.micros()) - @now.micros() }
 }

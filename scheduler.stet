@@ -5,20 +5,19 @@
 part done, on_time, progress, reach, reserving, waits
 
 import ./board { Board, Device, Span }
-import ./governor { Due, Governor }
+import ./clock { Due, Time, end_of_time, infinity, too_long }
+import ./governor { Governor }
 import ./lulls { Lulls }
 import ./meter { Meter, Report, Usage }
 import ./min_tree { MinTree }
-import ./policy { Leeway, Power, Time }
+import ./policy { Leeway, Power }
 import ./reservations { Reservation, Reservations, Status }
 import ./sharing { Sharing }
 import ./stakes { Stake }
-import ./tree { Tree, no_deadline }
+import ./tree { Tree }
 
 // A timer is twice its time in microseconds, plus 1 if it begins a shutdown. So a shutdown comes
 // after all else that's due at that time, any of which might call it off.
-const no_timer = Int.max_value()
-
 fn timer_at(micros: Due) -> Int { 2 * micros }
 
 fn shutdown_timer_at(micros: Due) -> Int { 2 * micros + 1 }
@@ -61,7 +60,7 @@ pub type Scheduler {
 
   // Whatever has begun is due to end.
   claim every id in 0..@tree.size() {
-    if @is_under_way(id) { @timers.get(id) < no_timer }
+    if @is_under_way(id) { @timers.get(id) < infinity }
   }
 
   // A device is held for its work, or so that it will wake.
@@ -96,7 +95,7 @@ pub fn Scheduler.new(board: Board) -> Scheduler {
   var scheduler = Scheduler {
     now: 0s,
     tree: Tree.new(board),
-    timers: MinTree.filled(count, no_timer),
+    timers: MinTree.filled(count, infinity),
     governors: governor.for_board(board),
     meters: List.filled(count, Meter.new()),
     lulls: Lulls.new(board),
@@ -227,7 +226,7 @@ pub fn Scheduler.advance(edit self, until: Span) -> Int? {
     proof min_tree.empty_row_has_no_smallest(@timers)
 
     // A bus comes before its devices, so an alarm that waits its turn goes off with its bus on.
-    if @timers.get(@latest) != @timers.smallest() or @tree.alarm(@latest) != no_deadline {
+    if @timers.get(@latest) != @timers.smallest() or @tree.alarm(@latest) != infinity {
       spec before = self
       @latest = @timers.first_smallest()
       proof lower_ranks_lower_unrest(before, self, 0)  // No rank depends on `latest`.
@@ -254,7 +253,7 @@ pub fn Scheduler.advance(edit self, until: Span) -> Int? {
 
 // A lull has gone on for long enough to suit one more of a bus's states.
 fn Scheduler.expect_more(edit self) {
-  proved require @is_up_to_date() and @lulls.next_due() < no_timer
+  proved require @is_up_to_date() and @lulls.next_due() < infinity
   claim has_only_decided(old self, self) and @reviews_left() < (old self).reviews_left()
   claim every id in 0..@tree.size() { keeps_promise(old self, self, id) }
   claim stays_on_time(old self, self)
@@ -323,7 +322,7 @@ fn Scheduler.move_clock(edit self, time: Span) {
 
 // This is only a decision, and nothing happens to the device until its buses are on.
 fn Scheduler.begin_deepening(edit self, id: Int) {
-  proved require 0 <= id < @tree.size() and @is_up_to_date() and @timers.get(id) < no_timer
+  proved require 0 <= id < @tree.size() and @is_up_to_date() and @timers.get(id) < infinity
   proved require @tree.phase(id) == :asleep and not @tree.must_wake(id)
   proved require @timers.get(id) < 2 * @tree.alarm(id) and @now.micros() < @tree.alarm(id)
   claim @is_up_to_date() and has_same_limits(self, old self)
@@ -474,7 +473,7 @@ fn Scheduler.sleeping_in(self, id: Int) -> Size? {
 }
 
 fn Scheduler.set_timer(edit self, id: Int, delay: Int) {
-  proved require 0 <= id < @tree.size() and 0 <= delay <= 1 << 60
+  proved require 0 <= id < @tree.size() and 0 <= delay <= end_of_time
 
   @timers.set(id, timer_at(@now.micros() + delay))
 }
@@ -532,10 +531,10 @@ fn Scheduler.reschedule(edit self, id: Int) {
     :on => @plan(id).map(shutdown_timer_at)
     :asleep if @tree.must_wake(id) => if @tree.is_bus_powered(id) { timer_at(now) } else { none }
     :asleep if @tree.alarm(id) <= now => timer_at(now)
-    :asleep => Due.of(min(@plan(id) else no_deadline, @tree.alarm(id))).map(timer_at)
+    :asleep => Due.of(min(@plan(id) else infinity, @tree.alarm(id))).map(timer_at)
   }
 
-  @timers.set(id, timer else no_timer)
+  @timers.set(id, timer else infinity)
 }
 
 // Returns when an idle device should make its next move, if ever.
@@ -577,12 +576,12 @@ spec fn Scheduler.is_scheduled(self, id: Int) -> Bool {
   match @tree.phase(id) {
     :busy | :entering | :waking => true
     :on if @has_requests[id] => timer == at_once
-    :on => timer == no_timer
+    :on => timer == infinity
       or (@has_safe_plan(id, 0) and timer / 2 + @planned_delay(id) < @tree.deadline(id))
     :asleep if @tree.must_wake(id) => timer
-      == if @tree.is_bus_powered(id) { at_once } else { no_timer }
-    :asleep => (alarm > 1 << 60 or timer <= max(2 * alarm, at_once))
-      and (timer == no_timer or timer >= 2 * alarm or @has_safe_move(id))
+      == if @tree.is_bus_powered(id) { at_once } else { infinity }
+    :asleep => (alarm > end_of_time or timer <= max(2 * alarm, at_once))
+      and (timer == infinity or timer >= 2 * alarm or @has_safe_move(id))
   }
 }
 
@@ -590,7 +589,7 @@ spec fn Scheduler.is_scheduled(self, id: Int) -> Bool {
 spec fn Scheduler.has_safe_move(self, id: Int) -> Bool {
   wait = @timers.get(id) / 2 - @now.micros()
   @has_safe_plan(id, @states[id] + 1)
-    and 0 <= wait <= 3 << 60
+    and 0 <= wait <= end_of_time + too_long
     and @governors[id].has_time_to_deepen(@time_left(id), wait)
 }
 

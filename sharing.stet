@@ -8,8 +8,9 @@
 // It only ever narrows a device's choice, so no safety rule depends on it.
 
 import ./board { Board }
+import ./clock { infinity }
 import ./min_tree { MinTree }
-import ./offers { Ask, Offers, Room, any_room, no_room }
+import ./offers { Ask, Offers, Room, no_room }
 import ./policy { BusCost, Choice, Leeway, Overhead, Power, Tier }
 import ./stakes { Stake, Stakes }
 import ./tree
@@ -70,15 +71,13 @@ pub type Sharing { nodes: List<Node>, changed: MinTree, unsettled: MinTree, roun
   }
   claim every method { @size() == (old self).size() }
 
-const unlisted = Int.max_value()
-
 // There are no terms until the first review.
 pub fn Sharing.new(board: Board) -> Sharing {
   claim result.size() == board.devices.size
 
   count = board.devices.size
   var children = List.filled(count, List<Size>()), slots = List.filled(count, Size(0))
-  var changed = MinTree.filled(count, unlisted)
+  var changed = MinTree.filled(count, infinity)
   for id, device in board.devices {
     invariant every list in children {
       every child in list { child < count }
@@ -102,15 +101,15 @@ pub fn Sharing.new(board: Board) -> Sharing {
       children: children[id],
       offers: Offers.new(device, tree.limit_micros(device.wake_limit), children[id].size),
       stakes: Stakes.new(children[id].size),
-      negated_touches: MinTree.filled(children[id].size, unlisted),
+      negated_touches: MinTree.filled(children[id].size, infinity),
       reached_savings: MinTree.filled(children[id].size, 0),
     }
   })
 
-  Sharing { nodes, changed, unsettled: MinTree.filled(count, unlisted) }
+  Sharing { nodes, changed, unsettled: MinTree.filled(count, infinity) }
 }
 
-pub fn Sharing.has_changes(self) -> Bool { @changed.smallest() != unlisted }
+pub fn Sharing.has_changes(self) -> Bool { @changed.smallest() != infinity }
 
 pub fn Sharing.set_limit(edit self, id: Int, limit: Int) {
   proved require 0 <= id < @size()
@@ -192,7 +191,7 @@ fn Sharing.catch_up(edit self, id: Size) {
   @nodes[bus].negated_touches.set(@nodes[id].slot, -@round)
 
   // If its own offers have changed, the next review has to see what that does to its terms.
-  if @nodes[id].based_on != @nodes[bus].changed_in and @changed.get(id) == unlisted {
+  if @nodes[id].based_on != @nodes[bus].changed_in and @changed.get(id) == infinity {
     _ = @renew_terms(id)
   }
 }
@@ -350,7 +349,7 @@ fn Sharing.pass_terms_down(edit self, id: Size) {
   proved require id < @size()
 
   edit node = @nodes[id]
-  if node.negated_touches.smallest() == unlisted { return }
+  if node.negated_touches.smallest() == infinity { return }
 
   // On a chain, remembering them would cost more than it saves.
   var since: Round = 0
@@ -374,7 +373,7 @@ fn terms_under(above: Terms, bus: Offers) -> Terms {
   needed = max(choice.latency, above.room.saturating_add(choice.wake_time))
   Terms {
     ask: offer.below,
-    room: if offer.room == any_room { 0 } else { needed },
+    room: if offer.room == infinity { 0 } else { needed },
     tiers: policy.tiers_under(bus.counted_choices(offer, above.room), above.tiers),
     overhead,
   }
@@ -403,10 +402,10 @@ fn take_first(edit listed: MinTree) -> Size? {
   claim listed.size == old listed.size
   claim if result is some(id) { id < listed.size }
 
-  if listed.smallest() == unlisted { return none }
+  if listed.smallest() == infinity { return none }
   proof min_tree.empty_row_has_no_smallest(listed)
   id = listed.first_smallest()
-  listed.set(id, unlisted)
+  listed.set(id, infinity)
   id
 }
 

@@ -1,13 +1,13 @@
 // How the plans of the devices on one bus depend on its terms. They're kept like this so that new
 // terms only visit the devices that they upset, and each search returns those devices' slots.
 
+import ./clock { Time, infinity }
 import ./min_tree { MinTree }
-import ./offers { Room, any_room, no_room }
-import ./policy { Time }
+import ./offers { Room, no_room }
 
 pub data Stake {
   // Its plans leave `room`, and it has gone without a state that would leave `refused`.
-  room: Room = any_room,
+  room: Room = infinity,
   refused: Room = no_room,
   // It's asleep, and plans to wake and go deeper.
   will_move: Bool = false,
@@ -34,7 +34,7 @@ pub fn Stakes.new(size: Size) -> Stakes {
 
   Stakes {
     size,
-    rooms: MinTree.filled(size, any_room),
+    rooms: MinTree.filled(size, infinity),
     negated_refusals: MinTree.filled(size, -no_room),
     negated_moves: MinTree.filled(size, 0),
     negated_counts: MinTree.filled(size, 0),

@@ -11,11 +11,11 @@
 // its earliest alarm.
 
 import ./board { Board, Span }
+import ./clock { Micros, infinity }
 import ./min_tree { MinTree }
 
 // Times and budgets are in microseconds.
 const needed_now = -1
-pub const no_deadline = Int.max_value()
 
 pub type Phase = on | busy | entering | asleep | waking
 
@@ -24,11 +24,11 @@ type Node {
   slot: Size,  // Its position in its bus's `children` and `allowances`.
   limit: Int where it >= 0,
   phase: Phase = :on,
-  wake_time: Int where 0 <= it <= 1 << 60 = 0,  // Of the state that it last entered.
+  wake_time: Micros = 0,  // Of the state that it last entered.
   is_held: Bool = false,
   children: List<Int> = [],
   allowances: MinTree,
-  reserved_from: Int = no_deadline,
+  reserved_from: Int = infinity,
   alarms: MinTree,
 }
 
@@ -49,7 +49,7 @@ pub fn Tree.new(board: Board) -> Tree {
   claim every id, device in board.devices {
     result.phase(id) == :on
       and not result.is_held(id)
-      and result.reserved_from(id) == no_deadline
+      and result.reserved_from(id) == infinity
       and result.limit(id) == limit_micros(device.wake_limit)
   }
 
@@ -60,7 +60,7 @@ pub fn Tree.new(board: Board) -> Tree {
       is_linked(nodes, done)
         and nodes[done].phase == :on
         and not nodes[done].is_held
-        and nodes[done].reserved_from == no_deadline
+        and nodes[done].reserved_from == infinity
         and nodes[done].bus == board.bus(done)
         and has_own_children(nodes, done)
         and nodes[done].limit == limit_micros(board.devices[done].wake_limit)
@@ -84,7 +84,7 @@ pub fn Tree.new(board: Board) -> Tree {
 
     count = nodes[id].children.size
     nodes[id].allowances = MinTree.filled(count, needed_now)
-    nodes[id].alarms = MinTree.filled(count, no_deadline)
+    nodes[id].alarms = MinTree.filled(count, infinity)
   }
 
   Tree { board: proof_only(board), nodes }
@@ -94,7 +94,7 @@ pub fn limit_micros(limit: Span?) -> Int {
   claim if limit is some(stated) { result == stated.micros() }
   claim result >= 0
 
-  limit?.micros() else Int.max_value()
+  limit?.micros() else infinity
 }
 
 pub fn Tree.phase(self, id: Int) -> Phase {
@@ -281,7 +281,7 @@ fn Node.deadline(self) -> Int { min(@reserved_from, @alarms.smallest()) }
 
 fn Node.alarm(self) -> Int {
   deadline = @deadline()
-  if deadline == no_deadline or @allowance() < 0 { return no_deadline }
+  if deadline == infinity or @allowance() < 0 { return infinity }
   max(deadline, @wake_time) - @wake_time
 }
 
@@ -440,7 +440,7 @@ spec fn has_all_on_below(node: Node) -> Bool {
   node.allowances.size == node.children.size
     and node.alarms.size == node.children.size
     and every slot in 0..node.children.size {
-      node.allowances.get(slot) == needed_now and node.alarms.get(slot) == no_deadline
+      node.allowances.get(slot) == needed_now and node.alarms.get(slot) == infinity
     }
 }
 

@@ -77,12 +77,12 @@ test "only the children that are needed are listed" {
 test "each sleeper's alarm leaves just the time to wake all the way down" {
   var tree = sleeping_desk()
   expect tree.reserve_from(mouse, 1000) == root
-  expect [root, hub, pen, mouse].map(id => tree.alarm(id)) == [940, 960, no_deadline, 990]
+  expect [root, hub, pen, mouse].map(id => tree.alarm(id)) == [940, 960, infinity, 990]
 
   // The pen is needed later, but takes longer.
   _ = tree.reserve_from(pen, 1010)
   expect [root, hub, pen, mouse].map(id => tree.alarm(id)) == [910, 930, 960, 990]
-  _ = tree.reserve_from(pen, no_deadline)
+  _ = tree.reserve_from(pen, infinity)
   expect tree.alarm(root) == 940
 }
 
