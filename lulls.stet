@@ -4,6 +4,7 @@
 
 import ./board { Board }
 import ./clock { Micros, Time, infinity }
+import ./max_tree { MaxTree }
 import ./min_tree { MinTree }
 import ./policy { BusCost, Choice }
 
@@ -26,9 +27,7 @@ type Watch {
   // When its own requests so far will be over, and when it first began to sleep after them.
   free_at: Time = 0,
   slept_at: Micros? = none,
-  // The `quiet_from` of each device on it, with its bits flipped so that the latest is the
-  // smallest.
-  below: MinTree,
+  below: MaxTree,  // The `quiet_from` of each device on it.
   // If it has gone to sleep because the caller is done with it, the present lull suits this state
   // however short it is. Otherwise the buses above it couldn't be counted.
   imposed: Size? = none,
@@ -42,7 +41,7 @@ type Watch {
 pub type Lulls { watches: List<Watch>, pub readonly expected: List<List<Bool>>, timers: MinTree }
   claim @expected.size == @watches.size and @timers.size == @watches.size
   claim every id, watch in @watches {
-    if watch.bus is some(bus) { bus < id and watch.slot < @watches[bus].below.size }
+    if watch.bus is some(bus) { bus < id and watch.slot < @watches[bus].below.size() }
   }
   claim every id, watch in @watches {
     @expected[id].size == watch.prospects.size
@@ -73,7 +72,7 @@ pub fn Lulls.new(board: Board) -> Lulls {
       if child_counts[id] > 0 { board.devices[id].states.size } else { 0 },
       Prospect {},
     ),
-    below: MinTree.filled(child_counts[id], ~0),
+    below: MaxTree.filled(child_counts[id], 0),
   })
 
   expected = watches.map(watch => List.filled(watch.prospects.size, false))
@@ -156,9 +155,9 @@ fn Lulls.tell_bus(edit self, id: Size) -> Size? {
   @timers.set(id, @watches[id].timer(@expected[id]))
   bus = try @watches[id].bus
   slot = @watches[id].slot
-  flipped = ~@watches[id].quiet_from()
-  if @watches[bus].below.get(slot) == flipped { return none }
-  @watches[bus].below.set(slot, flipped)
+  quiet_from = @watches[id].quiet_from()
+  if @watches[bus].below.get(slot) == quiet_from { return none }
+  @watches[bus].below.set(slot, quiet_from)
   bus
 }
 
@@ -224,7 +223,7 @@ fn Watch.end_lull(edit self, now: Micros, edit expected: [Bool], is_reserved: Bo
 }
 
 // When the requests so far at or below it will be over, and their devices ready to sleep.
-fn Watch.quiet_from(self) -> Int { max(@ready_at(), ~@below.smallest()) }
+fn Watch.quiet_from(self) -> Int { max(@ready_at(), @below.largest()) }
 
 fn Watch.ready_at(self) -> Int {
   if @horizon > @timeout { return @free_at }

@@ -119,6 +119,19 @@ pub fn MinTree.first_smallest(self) -> Int {
   cell - @width
 }
 
+// The last slot that holds the smallest number.
+pub fn MinTree.last_smallest(self) -> Int {
+  require @size > 0
+
+  claim terminates
+  claim if @smallest() < Int.max_value() { 0 <= result < @size and @get(result) == @smallest() }
+
+  smallest = @cells[1]
+  var cell = 1
+  while cell < @width { cell = 2 * cell + Int(@cells[2 * cell + 1] == smallest) }
+  cell - @width
+}
+
 // The first slot at or after `start` that holds a number below `bound`.
 pub fn MinTree.find_below(self, bound: Int, start: Size) -> Int? {
   claim terminates

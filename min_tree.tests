@@ -16,6 +16,7 @@ test "it agrees with a list that's searched from the start" (
     expect tree.smallest_except(slot)
       == ((plain[..slot] + plain[slot + 1..]).min() else Int.max_value())
     expect plain.find(tree.smallest()) == tree.first_smallest()
+    expect plain.find_last_where(n => n == tree.smallest()) == tree.last_smallest()
     expect tree.slots_below(bound)
       == List.filled_by(size, at => Size(at)).filter(at => plain[at] < bound)
     for start in 0..size { expect tree.get(start) == plain[start] }

@@ -17,7 +17,7 @@ fn Scheduler.refit(edit self, ids: [Size]) {
     reachable = @sharing.reachable(id)
     buses = @sharing.overhead(id).buses
     @lulls.refit(id, @governors[id].when_on, reachable, buses)
-    @brief_times.set(id, ~policy.brief_time(reachable, buses))
+    @brief_times.set(id, policy.brief_time(reachable, buses))
   }
 
   // From the bottom up, one walk does for a whole chain.
@@ -25,7 +25,7 @@ fn Scheduler.refit(edit self, ids: [Size]) {
 }
 
 // How long a reservation that's made now would be brief for.
-fn Scheduler.brief_time(self) -> Int { ~@brief_times.smallest() }
+fn Scheduler.brief_time(self) -> Int { @brief_times.largest() }
 
 // A sleeper's move is due. It plans again if what it takes to wake its buses has changed, or if the
 // move has to be put off. Returns whether it did.

@@ -8,6 +8,7 @@ import ./board { Board, Device, Span }
 import ./clock { Due, Time, end_of_time, infinity, too_long }
 import ./governor { Governor }
 import ./lulls { Lulls }
+import ./max_tree { MaxTree }
 import ./meter { Meter, Report, Usage }
 import ./min_tree { MinTree }
 import ./policy { Leeway, Power }
@@ -33,9 +34,8 @@ pub type Scheduler {
   lulls: Lulls,
   sharing: Sharing,
   pub readonly reservations: Reservations,
-  // How long each device's slowest move takes to repay, flipped so that the longest is the
-  // smallest.
-  brief_times: MinTree,
+  // How long each device's slowest move takes to repay.
+  brief_times: MaxTree,
   // Whether the limits have to be shared out afresh before the next event.
   needs_review: Bool = true,
   // Until the caller has been done with something, a request needn't look for that above it.
@@ -49,7 +49,7 @@ pub type Scheduler {
   claim @states.size == @tree.size(), @has_requests.size == @tree.size()
   claim @timers.size == @tree.size(), @governors.size == @tree.size(), @meters.size == @tree.size()
   claim @sharing.size() == @tree.size(), @lulls.expected.size == @tree.size()
-  claim @reservations.size() == @tree.size(), @brief_times.size == @tree.size()
+  claim @reservations.size() == @tree.size(), @brief_times.size() == @tree.size()
   claim 0 <= @latest < max(@tree.size(), 1)
   claim every id, it in @governors { identical(it.device, @tree.board.devices[id]) }
 
@@ -101,7 +101,7 @@ pub fn Scheduler.new(board: Board) -> Scheduler {
     lulls: Lulls.new(board),
     sharing: Sharing.new(board),
     reservations: Reservations.new(count),
-    brief_times: MinTree.filled(count, ~0),
+    brief_times: MaxTree.filled(count, 0),
     has_requests: List.filled(count, false),
     states: List.filled(count, Size(0)),
   }

@@ -9,9 +9,11 @@
 
 import ./board { Board }
 import ./clock { infinity }
+import ./max_tree { MaxTree }
 import ./min_tree { MinTree }
 import ./offers { Ask, Offers, Room, no_room }
 import ./policy { BusCost, Choice, Leeway, Overhead, Power, Tier }
+import ./slot_set { SlotSet }
 import ./stakes { Stake, Stakes }
 import ./tree
 
@@ -28,6 +30,8 @@ const no_terms = Terms {}
 
 // Each review that has any changes begins a round.
 type Round = Int where it >= 0
+
+const before_any_round = -1
 
 // A bus forgets the terms that it has set when there are more than this, which only costs time.
 const most_remembered = 64
@@ -49,7 +53,7 @@ type Node {
   // When anything at or below it last planned or changed its offers.
   touched_in: Round? = none,
   // The same for each bus on it, and when each set of terms last went down to those.
-  negated_touches: MinTree,
+  touches: MaxTree,
   passed_down_in: Map<Terms, Round> = Map(),
   // As of when it was last touched, how many states it could enter and what its buses could save.
   reach: (Size, BusCost)? = none,
@@ -57,12 +61,17 @@ type Node {
   reached_savings: MinTree,
 }
   claim @offers.child_count == @children.size and @stakes.size == @children.size
-  claim @negated_touches.size == @children.size and @reached_savings.size == @children.size
+  claim @touches.size() == @children.size and @reached_savings.size == @children.size
 
-// A device is listed in `changed` by its negated id, so the lowest comes first, and in `unsettled`
-// by its id, so the highest does.
-pub type Sharing { nodes: List<Node>, changed: MinTree, unsettled: MinTree, round: Round = 0 }
-  claim @changed.size == @nodes.size and @unsettled.size == @nodes.size
+pub type Sharing {
+  nodes: List<Node>,
+  // The devices whose offers may have changed since the last review.
+  changed: SlotSet,
+  // During a review, those whose terms have yet to be worked out.
+  unsettled: SlotSet,
+  round: Round = 0,
+}
+  claim @changed.row_size() == @nodes.size and @unsettled.row_size() == @nodes.size
   claim every id, node in @nodes {
     if node.bus is some(bus) { bus < id and node.slot < @nodes[bus].children.size }
   }
@@ -77,7 +86,6 @@ pub fn Sharing.new(board: Board) -> Sharing {
 
   count = board.devices.size
   var children = List.filled(count, List<Size>()), slots = List.filled(count, Size(0))
-  var changed = MinTree.filled(count, infinity)
   for id, device in board.devices {
     invariant every list in children {
       every child in list { child < count }
@@ -87,7 +95,6 @@ pub fn Sharing.new(board: Board) -> Sharing {
       if board.bus(done) is some(bus) { slots[done] < children[bus].size }
     }
 
-    changed.set(id, -id)
     bus = Int(device.bus else continue)
     slots[id] = children[bus].size
     children[bus].push(id)
@@ -101,28 +108,28 @@ pub fn Sharing.new(board: Board) -> Sharing {
       children: children[id],
       offers: Offers.new(device, tree.limit_micros(device.wake_limit), children[id].size),
       stakes: Stakes.new(children[id].size),
-      negated_touches: MinTree.filled(children[id].size, infinity),
+      touches: MaxTree.filled(children[id].size, before_any_round),
       reached_savings: MinTree.filled(children[id].size, 0),
     }
   })
 
-  Sharing { nodes, changed, unsettled: MinTree.filled(count, infinity) }
+  Sharing { nodes, changed: SlotSet.full(count), unsettled: SlotSet.empty(count) }
 }
 
-pub fn Sharing.has_changes(self) -> Bool { @changed.smallest() != infinity }
+pub fn Sharing.has_changes(self) -> Bool { not @changed.is_empty() }
 
 pub fn Sharing.set_limit(edit self, id: Int, limit: Int) {
   proved require 0 <= id < @size()
 
   @nodes[id].offers.set_limit(limit)
-  @changed.set(id, -id)
+  @changed.add(id)
 }
 
 // Whether the bus is expected to get to use each of its states.
 pub fn Sharing.set_expected(edit self, id: Int, expected: [Bool]) {
   proved require 0 <= id < @size()
 
-  if @nodes[id].offers.set_expected(expected) { @changed.set(id, -id) }
+  if @nodes[id].offers.set_expected(expected) { @changed.add(id) }
 }
 
 // A device that's kept on counts as having no states.
@@ -130,7 +137,7 @@ pub fn Sharing.set_kept_on(edit self, id: Int, is_kept_on: Bool) {
   proved require 0 <= id < @size()
 
   @nodes[id].offers.set_kept_on(is_kept_on)
-  @changed.set(id, -id)
+  @changed.add(id)
 }
 
 // The device is entering a state that draws `microwatts`.
@@ -147,7 +154,7 @@ pub fn Sharing.note_sleep(edit self, id: Int, microwatts: u32) {
 pub fn Sharing.note_budget(edit self, id: Int, state: Size?, budget: Int) {
   proved require 0 <= id < @size()
 
-  if @nodes[id].offers.note_budget(state, budget) { @changed.set(id, -id) }
+  if @nodes[id].offers.note_budget(state, budget) { @changed.add(id) }
 }
 
 pub fn Sharing.set_stake(edit self, id: Int, stake: Stake) {
@@ -188,12 +195,10 @@ fn Sharing.catch_up(edit self, id: Size) {
   @nodes[id].touched_in = @round
   if @nodes[id].children.is_empty() { return }
   bus = @nodes[id].bus else return
-  @nodes[bus].negated_touches.set(@nodes[id].slot, -@round)
+  @nodes[bus].touches.set(@nodes[id].slot, @round)
 
   // If its own offers have changed, the next review has to see what that does to its terms.
-  if @nodes[id].based_on != @nodes[bus].changed_in and @changed.get(id) == infinity {
-    _ = @renew_terms(id)
-  }
+  if @nodes[id].based_on != @nodes[bus].changed_in and not @changed.has(id) { _ = @renew_terms(id) }
 }
 
 // Returns whether it has changed.
@@ -283,28 +288,29 @@ pub fn Sharing.review(edit self) -> Review {
   Review { affected, refitted: @touch_all(affected + outgrown) }
 }
 
-// Returns the devices whose offers may have changed.
+// Works from the bottom up, and returns the devices whose offers may have changed.
 fn Sharing.gather_offers(edit self) -> List<Size> {
   claim every id in result { id < @size() }
 
   var changed = List<Size>()
   for _ in 0..@nodes.size {
-    id = take_first(edit @changed) else break
+    id = @changed.pop_last() else break
     changed.push(id)
-    @unsettled.set(id, id)
+    @unsettled.add(id)
     @pass_offers_up(id)
   }
 
   changed
 }
 
-// Returns the devices that the new terms upset, and those whose reach they outgrow.
+// Works from the top down. Returns the devices that the new terms upset, and those whose reach they
+// outgrow.
 fn Sharing.settle_terms(edit self) -> (List<Size>, List<Size>) {
   claim (every id in result.0 { id < @size() }) and every id in result.1 { id < @size() }
 
   var upset = List<Size>(), outgrown = List<Size>()
   for _ in 0..@nodes.size {
-    id = take_first(edit @unsettled) else break
+    id = @unsettled.pop_first() else break
     if @nodes[id].children.is_empty() { continue }
     replaced = @renew_terms(id)
     if replaced is not none { @pass_terms_down(id) }
@@ -331,7 +337,7 @@ fn Sharing.pass_offers_up(edit self, id: Size) {
 
   bus = @nodes[id].bus else return
   @nodes[..id][bus].offers.hear(@nodes[id].slot, @nodes[id].offers)
-  @changed.set(bus, -bus)
+  @changed.add(bus)
 }
 
 // Returns the terms that the bus had, if they've changed.
@@ -349,7 +355,7 @@ fn Sharing.pass_terms_down(edit self, id: Size) {
   proved require id < @size()
 
   edit node = @nodes[id]
-  if node.negated_touches.smallest() == infinity { return }
+  if node.touches.largest() <= before_any_round { return }
 
   // On a chain, remembering them would cost more than it saves.
   var since: Round = 0
@@ -358,9 +364,9 @@ fn Sharing.pass_terms_down(edit self, id: Size) {
     since = replace(edit node.passed_down_in.get_or_insert(node.terms, 0), @round)
   }
 
-  for slot in node.negated_touches.slots_below(1 - since) {
+  for slot in node.touches.slots_at_least(since) {
     child = node.children[slot]
-    @unsettled.set(child, child)
+    @unsettled.add(child)
   }
 }
 
@@ -396,17 +402,6 @@ fn Node.outgrown_children(self) -> List<Size> {
   claim every id in result { @children.has(id) }
 
   @reached_savings.slots_below(@terms.overhead.buses.microwatts).map(slot => @children[slot])
-}
-
-fn take_first(edit listed: MinTree) -> Size? {
-  claim listed.size == old listed.size
-  claim if result is some(id) { id < listed.size }
-
-  if listed.smallest() == infinity { return none }
-  proof min_tree.empty_row_has_no_smallest(listed)
-  id = listed.first_smallest()
-  listed.set(id, infinity)
-  id
 }
 
 pub spec fn Sharing.size(self) -> Int { @nodes.size }

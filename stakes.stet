@@ -2,8 +2,10 @@
 // terms only visit the devices that they upset, and each search returns those devices' slots.
 
 import ./clock { Time, infinity }
+import ./max_tree { MaxTree }
 import ./min_tree { MinTree }
 import ./offers { Room, no_room }
+import ./slot_set { SlotSet }
 
 pub data Stake {
   // Its plans leave `room`, and it has gone without a state that would leave `refused`.
@@ -21,13 +23,13 @@ pub data Stake {
 pub type Stakes {
   pub readonly size: Size,
   rooms: MinTree,
-  negated_refusals: MinTree,
-  negated_moves: MinTree,
-  negated_counts: MinTree,
-  negated_charges: MinTree,
+  refusals: MaxTree,
+  movers: SlotSet,
+  bus_counters: SlotSet,
+  charges: MaxTree,
 }
-  claim @rooms.size == @size and @negated_refusals.size == @size and @negated_moves.size == @size
-  claim @negated_counts.size == @size and @negated_charges.size == @size
+  claim @rooms.size == @size and @refusals.size() == @size and @movers.row_size() == @size
+  claim @bus_counters.row_size() == @size and @charges.size() == @size
 
 pub fn Stakes.new(size: Size) -> Stakes {
   claim result.size == size
@@ -35,10 +37,10 @@ pub fn Stakes.new(size: Size) -> Stakes {
   Stakes {
     size,
     rooms: MinTree.filled(size, infinity),
-    negated_refusals: MinTree.filled(size, -no_room),
-    negated_moves: MinTree.filled(size, 0),
-    negated_counts: MinTree.filled(size, 0),
-    negated_charges: MinTree.filled(size, 0),
+    refusals: MaxTree.filled(size, no_room),
+    movers: SlotSet.empty(size),
+    bus_counters: SlotSet.empty(size),
+    charges: MaxTree.filled(size, 0),
   }
 }
 
@@ -46,33 +48,33 @@ pub fn Stakes.set(edit self, slot: Size, stake: Stake) {
   proved require slot < @size
 
   @rooms.set(slot, stake.room)
-  @negated_refusals.set(slot, -stake.refused)
-  @negated_moves.set(slot, -Int(stake.will_move))
-  @negated_counts.set(slot, -Int(stake.counts_buses))
-  @negated_charges.set(slot, -stake.charge)
+  @refusals.set(slot, stake.refused)
+  @movers.set(slot, stake.will_move)
+  @bus_counters.set(slot, stake.counts_buses)
+  @charges.set(slot, stake.charge)
 }
 
 // Those that leave less than `room`, and those that could now have a state that they were refused.
 pub fn Stakes.at_odds_with(self, room: Room) -> List<Size> {
   claim every slot in result { slot < @size }
 
-  @rooms.slots_below(room) + @negated_refusals.slots_below(1 - max(room, 0))
+  @rooms.slots_below(room) + @refusals.slots_at_least(max(room, 0))
 }
 
 pub fn Stakes.moving(self) -> List<Size> {
   claim every slot in result { slot < @size }
 
-  @negated_moves.slots_below(0)
+  @movers.list()
 }
 
 pub fn Stakes.counting_buses(self) -> List<Size> {
   claim every slot in result { slot < @size }
 
-  @negated_counts.slots_below(0)
+  @bus_counters.list()
 }
 
 pub fn Stakes.charged_over(self, charge: Time) -> List<Size> {
   claim every slot in result { slot < @size }
 
-  @negated_charges.slots_below(-charge)
+  @charges.slots_above(charge)
 }
