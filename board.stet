@@ -6,6 +6,9 @@ pub type Span = Duration where it >= 0s
 // A device's position on its board, counted from 0 in the order that the devices were added.
 pub type DeviceId = distinct Int where Int(it) >= 0
 
+// The same position, as the package's own code holds it.
+pub type Id = Size
+
 pub data SleepState {
   name: Text,
   microwatts: u32,
@@ -70,23 +73,23 @@ pub fn Board.add(edit self, take device: Device) -> DeviceId fails BadDevice {
   DeviceId(@devices.size - 1)
 }
 
-internal fn Board.bus_of(self, id: Size) -> Size? {
+internal fn Board.bus_of(self, id: Id) -> Id? {
   require id < @devices.size
 
-  Size(Int(try @devices[id].bus))
+  Id(Int(try @devices[id].bus))
 }
 
 // The claims are written in terms of these definitions, which are never compiled.
 
-pub spec fn Board.bus(self, id: Int) -> Int? {
-  claim if result is some(bus) { 0 <= bus < id < @devices.size }
+pub spec fn Board.bus(self, id: Id) -> Int? {
+  claim if result is some(bus) { bus < id < @devices.size }
 
   Int(try (try @devices.get(id)).bus)
 }
 
 // Whether `top` is the device itself, or one of the buses above it.
-pub spec fn Board.is_at_or_above(self, top: Int, id: Int) -> Bool {
-  decreases max(id, 0)
+pub spec fn Board.is_at_or_above(self, top: Id, id: Id) -> Bool {
+  decreases id
   claim if result { top <= id }
 
   top == id or (@bus(id) is some(bus) and @is_at_or_above(top, bus))
@@ -107,10 +110,10 @@ spec fn are_ordered(states: [SleepState], microwatts: u32) -> Bool {
   }
 }
 
-pub proof fn its_bus_is_above(board: Board, top: Int, id: Int) {
+pub proof fn its_bus_is_above(board: Board, top: Id, id: Id) {
   require board.is_at_or_above(top, id)
   claim if board.bus(top) is some(bus) { board.is_at_or_above(bus, id) }
-  decreases max(id, 0)
+  decreases id
 
   if top != id and board.bus(id) is some(bus) { its_bus_is_above(board, top, bus) }
 }

@@ -2,7 +2,7 @@
 // it. It doesn't go by when the bus has slept, or two devices that each stayed awake because of the
 // other would never find out. Reserved time counts as busy. Times are in microseconds.
 
-import ./board { Board }
+import ./board { Board, Id }
 import ./clock { Micros, Time, infinity }
 import ./max_tree { MaxTree }
 import ./min_tree { MinTree }
@@ -18,7 +18,7 @@ const longest_burst = 1024
 data Prospect { suited_lull: Time = 0, misses: Int where 0 <= it <= longest_burst = 0 }
 
 type Watch {
-  bus: Size?,
+  bus: Id?,
   slot: Size,  // Its position in its bus's `below`.
   // How long the device stays on after a request, unless its gaps have been longer than this.
   timeout: Time = 0,
@@ -33,7 +33,7 @@ type Watch {
   imposed: Size? = none,
   awaited_until: Int = 0,
   // This device if it's reserved, and each device on it that has a reservation at or below it.
-  reserved: Set<Size> = Set(),
+  reserved: Set<Id> = Set(),
 }
 
 // `expected` says whether each bus is expected to use each of its states. Its timer is for when the
@@ -81,7 +81,7 @@ pub fn Lulls.new(board: Board) -> Lulls {
 
 // Of the device's `choices`, it could now make those that are `reachable`, and its buses could save
 // as much as `buses`. Call `pass_up` afterward.
-pub fn Lulls.refit(edit self, id: Size, choices: [Choice], reachable: [Choice], buses: BusCost) {
+pub fn Lulls.refit(edit self, id: Id, choices: [Choice], reachable: [Choice], buses: BusCost) {
   proved require id < @expected.size
 
   edit watch = @watches[id]
@@ -95,18 +95,12 @@ pub fn Lulls.refit(edit self, id: Size, choices: [Choice], reachable: [Choice], 
 
 // A request runs from now until `end`, on a device whose gaps have all been shorter than `horizon`.
 // Returns the buses of which less is now expected.
-pub fn Lulls.note_request(
-  edit self,
-  device: Size,
-  now: Micros,
-  end: Time,
-  horizon: Int,
-) -> List<Size> {
+pub fn Lulls.note_request(edit self, device: Id, now: Micros, end: Time, horizon: Int) -> List<Id> {
   proved require device < @expected.size
   claim every id in result { id < @expected.size }
 
   // Every lull has to be measured before any bus hears of the request.
-  var lowered = List<Size>(), id = device, is_reserved = false
+  var lowered = List<Id>(), id = device, is_reserved = false
   for _ in 0..=device {
     is_reserved = is_reserved or @watches[id].reserved.has(id)
     if @watches[id].end_lull(now, edit @expected[id], is_reserved) { lowered.push(id) }
@@ -127,7 +121,7 @@ pub fn Lulls.note_request(
 }
 
 // The device is entering a state, so it won't keep its buses on for the rest of its timeout.
-pub fn Lulls.note_sleep(edit self, id: Size, now: Micros, imposed: Size?) {
+pub fn Lulls.note_sleep(edit self, id: Id, now: Micros, imposed: Size?) {
   proved require id < @expected.size
 
   edit watch = @watches[id]
@@ -139,7 +133,7 @@ pub fn Lulls.note_sleep(edit self, id: Size, now: Micros, imposed: Size?) {
 
 // Brings the device's timer up to date, and those of its buses for as long as it makes a
 // difference.
-pub fn Lulls.pass_up(edit self, device: Size) {
+pub fn Lulls.pass_up(edit self, device: Id) {
   proved require device < @expected.size
 
   var id = device
@@ -148,7 +142,7 @@ pub fn Lulls.pass_up(edit self, device: Size) {
 
 // Sets the device's timer afresh, and tells its bus when it will be quiet. Returns that bus, if
 // it's news.
-fn Lulls.tell_bus(edit self, id: Size) -> Size? {
+fn Lulls.tell_bus(edit self, id: Id) -> Id? {
   proved require id < @expected.size
   claim if result is some(bus) { bus < id }
 
@@ -162,7 +156,7 @@ fn Lulls.tell_bus(edit self, id: Size) -> Size? {
 }
 
 // While a device is reserved, neither it nor any bus above it has a lull.
-pub fn Lulls.set_reserved(edit self, device: Size, is_reserved: Bool) {
+pub fn Lulls.set_reserved(edit self, device: Id, is_reserved: Bool) {
   proved require device < @expected.size
 
   var id = device, cause = device, is_busy = is_reserved
@@ -184,7 +178,7 @@ pub fn Lulls.set_reserved(edit self, device: Size, is_reserved: Bool) {
 pub fn Lulls.next_due(self) -> Int { @timers.smallest() }
 
 // Expects one more state of the bus that's due, and returns that bus.
-pub fn Lulls.expect_more(edit self) -> Size {
+pub fn Lulls.expect_more(edit self) -> Id {
   proved require @next_due() < infinity
   claim result < @expected.size and @unexpected_count() < (old self).unexpected_count()
 

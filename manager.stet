@@ -1,7 +1,7 @@
 // Runs a board in simulated time. It holds the requests, and turns the scheduler's decisions into
 // events.
 
-import ./board { Board, DeviceId, Span }
+import ./board { Board, DeviceId, Id, Span }
 import ./clock { end_of_time }
 import ./meter { Report }
 import ./reservations { Reservation }
@@ -270,8 +270,8 @@ pub fn Manager.report(self) -> Report {
   @scheduler.report(@board)
 }
 
-fn Manager.fire(edit self, id: Int) -> Action<Request> {
-  require 0 <= id < @queues.size
+fn Manager.fire(edit self, id: Id) -> Action<Request> {
+  require id < @queues.size
   proved require @scheduler.is_due(id)
   claim has_same_limits(@scheduler.tree, old @scheduler.tree)
   claim if result is :begin_sleep(index) { @meets_limits(id, index) }
@@ -317,7 +317,7 @@ fn Manager.fire(edit self, id: Int) -> Action<Request> {
 // The claims are written in terms of these definitions, which are never compiled.
 
 // The device's requests that haven't started, oldest first.
-internal spec fn Manager.held(self, id: Int) -> [Job<Request>] { @queues[id].items() }
+internal spec fn Manager.held(self, id: Id) -> [Job<Request>] { @queues[id].items() }
 
 internal spec fn Manager.held_count(self) -> Int {
   claim result >= 0
@@ -338,20 +338,20 @@ internal spec fn Manager.is_outstanding(self, reservation: Reservation) -> Bool 
 internal spec fn Manager.unrest(self) -> Int { @scheduler.unrest(0) }
 
 // Whether the device is running a request, or has one that's held.
-spec fn Manager.has_work(self, id: Int) -> Bool { @held(id).size > 0 or @is_busy(id) }
+spec fn Manager.has_work(self, id: Id) -> Bool { @held(id).size > 0 or @is_busy(id) }
 
-internal spec fn Manager.is_busy(self, id: Int) -> Bool { @scheduler.tree.phase(id) == :busy }
+internal spec fn Manager.is_busy(self, id: Id) -> Bool { @scheduler.tree.phase(id) == :busy }
 
-internal spec fn Manager.is_on(self, id: Int) -> Bool { @scheduler.tree.phase(id) is :on | :busy }
+internal spec fn Manager.is_on(self, id: Id) -> Bool { @scheduler.tree.phase(id) is :on | :busy }
 
 // In microseconds, or infinity if there's none.
-internal spec fn Manager.limit(self, id: Int) -> Int { @scheduler.tree.limit(id) }
+internal spec fn Manager.limit(self, id: Id) -> Int { @scheduler.tree.limit(id) }
 
 // How many microseconds a request that arrived now would wait for the device to come on.
-internal spec fn Manager.wait_for_power(self, id: Int) -> Int { @scheduler.wait_for_power(id) }
+internal spec fn Manager.wait_for_power(self, id: Id) -> Int { @scheduler.wait_for_power(id) }
 
 // The microsecond when the device will be on, and will have finished any request that's running.
-internal spec fn Manager.free_at(self, id: Int) -> Int { @scheduler.free_at(id) }
+internal spec fn Manager.free_at(self, id: Id) -> Int { @scheduler.free_at(id) }
 
 spec fn is_closer_to_rest<Request: Owned>(
   before: Manager<Request>,
@@ -365,7 +365,7 @@ spec fn is_closer_to_rest<Request: Owned>(
 spec fn has_started_on_time<Request: Owned>(
   before: Manager<Request>,
   after: Manager<Request>,
-  id: Int,
+  id: Id,
 ) -> Bool {
   before.held(id).size > 0
     and after.now.micros() == before.free_at(id)
@@ -389,7 +389,7 @@ spec fn leaves_requests_alone<Request: Owned>(
     and has_same_limits(before.scheduler.tree, after.scheduler.tree)
 }
 
-spec fn Manager.meets_limits(self, id: Int, index: Int) -> Bool {
+spec fn Manager.meets_limits(self, id: Id, index: Int) -> Bool {
   state = @board.devices[id].states[index]
   @scheduler.states[id] == index
     and @scheduler.tree.meets_limits(id, state.entry_time.micros() + state.wake_time.micros())
@@ -416,10 +416,10 @@ spec fn is_pause<Request: Owned>(before: Manager<Request>, after: Manager<Reques
 spec fn is_step<Request: Owned>(
   before: Manager<Request>,
   after: Manager<Request>,
-  id: Int,
+  id: Id,
   action: Action<Request>,
 ) -> Bool {
-  0 <= id < before.scheduler.tree.size()
+  id < before.scheduler.tree.size()
     and (before.scheduler.tree.phase(id), after.scheduler.tree.phase(id)) == phases_around(action)
     and (action is :begin_sleep(_) or before.scheduler.states[id] == after.scheduler.states[id])
     and (if action is :start(request) {
@@ -442,10 +442,10 @@ spec fn is_step<Request: Owned>(
 spec fn is_timed<Request: Owned>(
   before: Manager<Request>,
   after: Manager<Request>,
-  id: Int,
+  id: Id,
   action: Action<Request>,
 ) -> Bool {
-  if not 0 <= id < after.queues.size { return false }
+  if not id < after.queues.size { return false }
   state = after.board.devices[id].states.get(after.scheduler.states[id])
   time_left = after.scheduler.ends_at(id) - after.now.micros()
   match action {
@@ -456,8 +456,8 @@ spec fn is_timed<Request: Owned>(
   }
 }
 
-spec fn has_same_end(before: Scheduler, after: Scheduler, id: Int) -> Bool {
-  0 <= id < before.tree.size()
+spec fn has_same_end(before: Scheduler, after: Scheduler, id: Id) -> Bool {
+  id < before.tree.size()
     and (not before.is_under_way(id) or before.ends_at(id) == after.ends_at(id))
 }
 

@@ -8,7 +8,7 @@ pub spec fn Scheduler.is_on_time(self) -> Bool {
   every id in 0..@tree.size() { @keeps_ready_time(id) }
 }
 
-spec fn Scheduler.keeps_ready_time(self, id: Int) -> Bool {
+spec fn Scheduler.keeps_ready_time(self, id: Id) -> Bool {
   ready = @reservations.first_ready(id)
   if ready < @now.micros() { @is_on(id) } else { ready == infinity or @on_at(id) <= ready }
 }
@@ -20,7 +20,7 @@ pub spec fn Scheduler.is_ready(self) -> Bool {
   }
 }
 
-spec fn Scheduler.is_on(self, id: Int) -> Bool { @tree.phase(id) is :on | :busy }
+spec fn Scheduler.is_on(self, id: Id) -> Bool { @tree.phase(id) is :on | :busy }
 
 pub spec fn stays_on_time(before: Scheduler, after: Scheduler) -> Bool {
   after.is_on_time() or not before.is_on_time()
@@ -37,8 +37,8 @@ spec fn has_paused(before: Scheduler, after: Scheduler) -> Bool {
 }
 
 // The clock puts off the time when a sleeper would be on, but it stops at the sleeper's alarm.
-proof fn pause_keeps_deadline(before: Scheduler, after: Scheduler, id: Int) {
-  require has_paused(before, after), 0 <= id < before.tree.size()
+proof fn pause_keeps_deadline(before: Scheduler, after: Scheduler, id: Id) {
+  require has_paused(before, after), id < before.tree.size()
   claim after.on_at(id) == before.on_at(id)
     or after.tree.deadline(id) == infinity
     or after.on_at(id) <= max(after.tree.deadline(id), after.now.micros())
@@ -62,8 +62,8 @@ proof fn pause_stays_on_time(before: Scheduler, after: Scheduler) {
 }
 
 // A shutdown puts that time off too, but it always leaves time to wake before the deadline.
-proof fn step_keeps_deadline(before: Scheduler, after: Scheduler, moved: Int, id: Int) {
-  require before.is_due(moved), has_stepped(before, after, moved), 0 <= id < before.tree.size()
+proof fn step_keeps_deadline(before: Scheduler, after: Scheduler, moved: Id, id: Id) {
+  require before.is_due(moved), has_stepped(before, after, moved), id < before.tree.size()
   claim after.on_at(id) == before.on_at(id)
     or after.tree.deadline(id) == infinity
     or after.on_at(id) < after.tree.deadline(id)
@@ -74,7 +74,7 @@ proof fn step_keeps_deadline(before: Scheduler, after: Scheduler, moved: Int, id
   if before.tree.board.bus(id) is some(bus) { step_keeps_deadline(before, after, moved, bus) }
 }
 
-pub proof fn step_stays_on_time(before: Scheduler, after: Scheduler, moved: Int) {
+pub proof fn step_stays_on_time(before: Scheduler, after: Scheduler, moved: Id) {
   require before.is_due(moved), has_stepped(before, after, moved)
   claim stays_on_time(before, after)
 

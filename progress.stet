@@ -19,15 +19,15 @@ const ranks_per_state = 6
 // device.
 const ranks_per_microsecond = 1 << 60
 
-spec fn Scheduler.rank(self, id: Int) -> Int {
-  require 0 <= id < @tree.size()
+spec fn Scheduler.rank(self, id: Id) -> Int {
+  require id < @tree.size()
   claim 0 <= result < 1 << 123
 
   (@time_left(id) else 0) * ranks_per_microsecond + @phase_rank(id)
 }
 
-spec fn Scheduler.phase_rank(self, id: Int) -> Int {
-  require 0 <= id < @tree.size()
+spec fn Scheduler.phase_rank(self, id: Id) -> Int {
+  require id < @tree.size()
   claim 0 <= result < ranks_per_microsecond
 
   count = @tree.board.devices[id].states.size
@@ -46,8 +46,8 @@ spec fn Scheduler.phase_rank(self, id: Int) -> Int {
 }
 
 // The device will enter its planned state as soon as it's on, and won't choose afresh.
-spec fn Scheduler.is_bound_deeper(self, id: Int) -> Bool {
-  0 <= id < @tree.size()
+spec fn Scheduler.is_bound_deeper(self, id: Id) -> Bool {
+  id < @tree.size()
     and @governors[id].is_deepening
     and @governors[id].has_time_to_deepen(@time_left(id))
     and not @has_requests[id]
@@ -83,8 +83,8 @@ spec fn has_same_ranks(before: Scheduler, after: Scheduler, first: Int) -> Bool 
     and every id in max(first, 0)..after.tree.size() { before.rank(id) == after.rank(id) }
 }
 
-pub spec fn has_progressed(before: Scheduler, after: Scheduler, id: Int) -> Bool {
-  0 <= id < before.tree.size()
+pub spec fn has_progressed(before: Scheduler, after: Scheduler, id: Id) -> Bool {
+  id < before.tree.size()
     and before.reviews_left() == after.reviews_left()
     and has_same_ranks(before, after, id + 1)
     and after.rank(id) < before.rank(id)
@@ -99,7 +99,7 @@ proof fn lower_ranks_lower_unrest(before: Scheduler, after: Scheduler, first: In
   if first < before.tree.size() { lower_ranks_lower_unrest(before, after, first + 1) }
 }
 
-pub proof fn progress_lowers_unrest(before: Scheduler, after: Scheduler, id: Int, first: Int) {
+pub proof fn progress_lowers_unrest(before: Scheduler, after: Scheduler, id: Id, first: Int) {
   require has_progressed(before, after, id), 0 <= first <= id
   claim after.unrest(first) < before.unrest(first)
   decreases id - first

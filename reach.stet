@@ -3,14 +3,14 @@
 
 part of scheduler
 
-fn Scheduler.catch_up(edit self, id: Int) {
-  proved require 0 <= id < @tree.size()
+fn Scheduler.catch_up(edit self, id: Id) {
+  proved require id < @tree.size()
 
   @refit(@sharing.touch(id))
 }
 
 // Each device has to come after its buses.
-fn Scheduler.refit(edit self, ids: [Size]) {
+fn Scheduler.refit(edit self, ids: [Id]) {
   proved require every id in ids { id < @tree.size() }
 
   for id in ids {
@@ -29,8 +29,8 @@ fn Scheduler.brief_time(self) -> Int { @brief_times.largest() }
 
 // A sleeper's move is due. It plans again if what it takes to wake its buses has changed, or if the
 // move has to be put off. Returns whether it did.
-fn Scheduler.plan_again(edit self, id: Int) -> Bool {
-  proved require 0 <= id < @tree.size() and @is_up_to_date() and @tree.phase(id) == :asleep
+fn Scheduler.plan_again(edit self, id: Id) -> Bool {
+  proved require id < @tree.size() and @is_up_to_date() and @tree.phase(id) == :asleep
   claim has_only_decided(old self, self)
   claim result or identical(@timers, old @timers)
   claim @unrest(0) <= (old self).unrest(0) by { lower_ranks_lower_unrest(old self, self, 0) }
@@ -49,8 +49,8 @@ fn Scheduler.plan_again(edit self, id: Int) -> Bool {
 
 // The microwatts that a sleeper's buses would no longer save, for want of the room that its planned
 // state takes. That needs a walk up the tree, so it's only asked when a move is due.
-fn Scheduler.forgone_by_move(self, id: Int) -> Power {
-  proved require 0 <= id < @tree.size()
+fn Scheduler.forgone_by_move(self, id: Id) -> Power {
+  proved require id < @tree.size()
 
   governor = @governors[id]
   budget = max(@tree.budget(id), 0)

@@ -2,7 +2,7 @@
 // nothing of power. Times are in microseconds.
 
 import ./agenda { Agenda }
-import ./board { DeviceId, Span }
+import ./board { DeviceId, Id, Span }
 import ./clock { infinity }
 import ./min_tree { MinTree }
 
@@ -62,12 +62,12 @@ pub fn Reservations.new(device_count: Size) -> Reservations {
 
 pub fn Reservations.add(
   edit self,
-  id: Int,
+  id: Id,
   ready_at: Span,
   end: Span?,
   brief_time: Int,
 ) -> Reservation {
-  proved require 0 <= id < @size()
+  proved require id < @size()
   claim Int(result.device) == id and result.ready_at == ready_at and result.end == end
   claim every it: Reservation {
     @is_outstanding(it) == (it == result or (old self).is_outstanding(it))
@@ -107,26 +107,26 @@ pub fn Reservations.remove(edit self, reservation: Reservation, now: Span) {
 
 // The earliest ready time of the device's reservations, or infinity if it has none. It's in
 // the past while one is in force.
-pub fn Reservations.first_ready(self, id: Int) -> Int {
-  proved require 0 <= id < @size()
+pub fn Reservations.first_ready(self, id: Id) -> Int {
+  proved require id < @size()
 
   @books[id].by_ready.earliest()
 }
 
-pub fn Reservations.status(self, id: Int) -> Status {
-  proved require 0 <= id < @size()
+pub fn Reservations.status(self, id: Id) -> Status {
+  proved require id < @size()
 
   @books[id].status
 }
 
-pub fn Reservations.count(self, id: Int) -> Size {
-  proved require 0 <= id < @size()
+pub fn Reservations.count(self, id: Id) -> Size {
+  proved require id < @size()
 
   @books[id].by_ready.times.size
 }
 
-pub fn Reservations.time_reserved(self, id: Int, now: Span) -> Duration {
-  proved require 0 <= id < @size()
+pub fn Reservations.time_reserved(self, id: Id, now: Span) -> Duration {
+  proved require id < @size()
 
   @books[id].time_reserved(now)
 }
@@ -134,7 +134,7 @@ pub fn Reservations.time_reserved(self, id: Int, now: Span) -> Duration {
 // When a reservation will next end or a status change, or infinity if neither will.
 pub fn Reservations.next_due(self) -> Int { @timers.smallest() }
 
-pub fn Reservations.due_device(self) -> Size {
+pub fn Reservations.due_device(self) -> Id {
   proved require @next_due() < infinity
   claim result < @size() and @due_at(result) == @next_due()
 
@@ -143,8 +143,8 @@ pub fn Reservations.due_device(self) -> Size {
 }
 
 // Makes one change that's due.
-pub fn Reservations.step(edit self, id: Int, now: Span) {
-  proved require 0 <= id < @size() and @due_at(id) <= now.micros()
+pub fn Reservations.step(edit self, id: Id, now: Span) {
+  proved require id < @size() and @due_at(id) <= now.micros()
   claim has_only_expired(old self, self, now) and @steps_left() < (old self).steps_left()
   claim @first_ready(id) >= (old self).first_ready(id) and has_changed_only(old self, self, id)
 
@@ -204,7 +204,7 @@ fn Book.step(edit self, now: Span) {
 
 pub spec fn Reservations.size(self) -> Int { @books.size }
 
-pub spec fn Reservations.due_at(self, id: Int) -> Int { @timers.get(id) }
+pub spec fn Reservations.due_at(self, id: Id) -> Int { @timers.get(id) }
 
 pub spec fn Reservations.is_outstanding(self, it: Reservation) -> Bool {
   Int(it.device) < @size() and @has(it)
@@ -219,7 +219,7 @@ pub spec fn has_only_expired(before: Reservations, after: Reservations, now: Spa
   }
 }
 
-pub spec fn has_changed_only(before: Reservations, after: Reservations, id: Int) -> Bool {
+pub spec fn has_changed_only(before: Reservations, after: Reservations, id: Id) -> Bool {
   before.size() == after.size() and every other in 0..after.size() {
     other == id or before.first_ready(other) == after.first_ready(other)
   }

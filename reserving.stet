@@ -5,13 +5,13 @@ part of scheduler
 
 // When a request that arrived now would have power, in microseconds. That can be beyond the end of
 // time.
-pub fn Scheduler.soonest_on(self, id: Int) -> i128 {
-  proved require 0 <= id < @tree.size()
+pub fn Scheduler.soonest_on(self, id: Id) -> i128 {
+  proved require id < @tree.size()
   claim result == @on_at(id)
 
   var waking: i128 = 0, above = id
   for climbed in 0..id + 1 {
-    invariant 0 <= above <= id - climbed and 0 <= waking <= climbed * end_of_time
+    invariant above <= id - climbed and 0 <= waking <= climbed * end_of_time
     invariant @on_at(id) == @on_at(above) + waking
 
     match @tree.phase(above) {
@@ -27,8 +27,8 @@ pub fn Scheduler.soonest_on(self, id: Int) -> i128 {
   waking + @now.micros()
 }
 
-pub fn Scheduler.reserve(edit self, id: Int, ready_at: Span, end: Span?) -> Reservation {
-  proved require 0 <= id < @tree.size() and @is_up_to_date() and @on_at(id) <= ready_at.micros()
+pub fn Scheduler.reserve(edit self, id: Id, ready_at: Span, end: Span?) -> Reservation {
+  proved require id < @tree.size() and @is_up_to_date() and @on_at(id) <= ready_at.micros()
   claim has_only_decided(old self, self)
   claim stays_on_time(old self, self) by { pause_keeps_times(old self, self) }
   claim Int(result.device) == id and result.ready_at == ready_at and result.end == end
@@ -81,8 +81,8 @@ fn Scheduler.step_reservations(edit self) {
 }
 
 // Call this whenever the device's reservations have changed.
-fn Scheduler.follow_reservations(edit self, id: Int, before: Status) {
-  proved require 0 <= id < @tree.size()
+fn Scheduler.follow_reservations(edit self, id: Id, before: Status) {
+  proved require id < @tree.size()
   proved require every other in 0..@tree.size() { @is_scheduled(other) }
   proved require every other in 0..@tree.size() { other == id or @knows_reservations(other) }
   claim has_only_decided(old self, self)
@@ -103,8 +103,8 @@ fn Scheduler.follow_reservations(edit self, id: Int, before: Status) {
 }
 
 // A sleeper's alarm has gone off. Its wake is the very next event, so no release can come between.
-fn Scheduler.wake_ahead(edit self, id: Int) {
-  proved require 0 <= id < @tree.size() and @is_up_to_date() and @tree.alarm(id) <= @now.micros()
+fn Scheduler.wake_ahead(edit self, id: Id) {
+  proved require id < @tree.size() and @is_up_to_date() and @tree.alarm(id) <= @now.micros()
   claim has_only_decided(old self, self)
   claim @unheld_count() < (old self).unheld_count()
   claim @unrest(0) < (old self).unrest(0) by { progress_lowers_unrest(old self, self, id, 0) }
@@ -127,8 +127,8 @@ fn Scheduler.wake_ahead(edit self, id: Int) {
 }
 
 // How long the device has until it must be on, if it has a deadline.
-fn Scheduler.time_left(self, id: Int) -> Int? {
-  proved require 0 <= id < @tree.size()
+fn Scheduler.time_left(self, id: Id) -> Int? {
+  proved require id < @tree.size()
 
   deadline = @tree.deadline(id)
   if deadline == infinity { none } else { max(deadline, @now.micros()) - @now.micros() }

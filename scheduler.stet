@@ -4,7 +4,7 @@
 
 part done, on_time, progress, reach, reserving, waits
 
-import ./board { Board, Device, Span }
+import ./board { Board, Device, Id, Span }
 import ./clock { Due, Time, end_of_time, infinity, too_long }
 import ./governor { Governor }
 import ./lulls { Lulls }
@@ -28,7 +28,7 @@ pub type Scheduler {
   pub readonly tree: Tree,
   timers: MinTree,
   // The device whose timer fired last. It's often next too, which saves a search.
-  latest: Int = 0,
+  latest: Id = 0,
   governors: List<Governor>,
   meters: List<Meter>,
   lulls: Lulls,
@@ -50,7 +50,7 @@ pub type Scheduler {
   claim @timers.size == @tree.size(), @governors.size == @tree.size(), @meters.size == @tree.size()
   claim @sharing.size() == @tree.size(), @lulls.expected.size == @tree.size()
   claim @reservations.size() == @tree.size(), @brief_times.size() == @tree.size()
-  claim 0 <= @latest < max(@tree.size(), 1)
+  claim @latest < max(@tree.size(), 1)
   claim every id, it in @governors { identical(it.device, @tree.board.devices[id]) }
 
   // Time only runs forward.
@@ -111,8 +111,8 @@ pub fn Scheduler.new(board: Board) -> Scheduler {
   scheduler
 }
 
-pub fn Scheduler.add_request(edit self, id: Int) {
-  proved require 0 <= id < @tree.size() and @is_up_to_date()
+pub fn Scheduler.add_request(edit self, id: Id) {
+  proved require id < @tree.size() and @is_up_to_date()
   claim @is_up_to_date() and has_same_limits(self, old self)
   claim @has_requests == (old @has_requests).with_item_at(id, true)
   claim every other in 0..@tree.size() { is_left_alone(old self, self, other) }
@@ -129,8 +129,8 @@ pub fn Scheduler.add_request(edit self, id: Int) {
   @end_done(id)
 }
 
-pub fn Scheduler.set_wake_limit(edit self, id: Int, limit: Span?) {
-  proved require 0 <= id < @tree.size() and @is_up_to_date()
+pub fn Scheduler.set_wake_limit(edit self, id: Id, limit: Span?) {
+  proved require id < @tree.size() and @is_up_to_date()
   claim @is_up_to_date()
   claim every other in 0..@tree.size() {
     is_left_alone(old self, self, other)
@@ -146,12 +146,12 @@ pub fn Scheduler.set_wake_limit(edit self, id: Int, limit: Span?) {
 
 // Moves the clock to the next event, and returns the device whose turn it is. If there's none up to
 // and including `until`, it moves the clock there and returns none.
-pub fn Scheduler.advance(edit self, until: Span) -> Int? {
+pub fn Scheduler.advance(edit self, until: Span) -> Id? {
   proved require until >= @now and @is_up_to_date() and @is_on_time()
   claim @is_up_to_date() and has_same_limits(self, old self) and old @now <= @now <= until
   claim every id in 0..@tree.size() { is_left_alone(old self, self, id) }
   claim is_no_further_from_rest(old self, self)
-  claim if result is some(id) { 0 <= id < @has_requests.size }
+  claim if result is some(id) { id < @has_requests.size }
   claim if result is some(id) { @is_due(id) } else { @now == until }
   claim every id in 0..@tree.size() { keeps_promise(old self, self, id) }
   claim every id in 0..@tree.size() {
@@ -286,8 +286,8 @@ fn Scheduler.review(edit self) {
 }
 
 // Plans again under new terms, and wakes the device if its state is in the way of its buses.
-fn Scheduler.reconsider(edit self, id: Int) {
-  proved require 0 <= id < @tree.size() and @is_up_to_date()
+fn Scheduler.reconsider(edit self, id: Id) {
+  proved require id < @tree.size() and @is_up_to_date()
   claim has_only_decided(old self, self)
 
   @governors[id].drop_plan()
@@ -321,8 +321,8 @@ fn Scheduler.move_clock(edit self, time: Span) {
 }
 
 // This is only a decision, and nothing happens to the device until its buses are on.
-fn Scheduler.begin_deepening(edit self, id: Int) {
-  proved require 0 <= id < @tree.size() and @is_up_to_date() and @timers.get(id) < infinity
+fn Scheduler.begin_deepening(edit self, id: Id) {
+  proved require id < @tree.size() and @is_up_to_date() and @timers.get(id) < infinity
   proved require @tree.phase(id) == :asleep and not @tree.must_wake(id)
   proved require @timers.get(id) < 2 * @tree.alarm(id) and @now.micros() < @tree.alarm(id)
   claim @is_up_to_date() and has_same_limits(self, old self)
@@ -344,7 +344,7 @@ fn Scheduler.begin_deepening(edit self, id: Int) {
   @reschedule_up(id, highest)
 }
 
-pub fn Scheduler.start(edit self, id: Int, service_time: Span, has_more: Bool) {
+pub fn Scheduler.start(edit self, id: Id, service_time: Span, has_more: Bool) {
   proved require @is_due(id) and @tree.phase(id) == :on and @has_requests[id]
   claim has_stepped(old self, self, id)
   claim @has_requests == (old @has_requests).with_item_at(id, has_more)
@@ -356,8 +356,8 @@ pub fn Scheduler.start(edit self, id: Int, service_time: Span, has_more: Bool) {
   @end_lulls(id, service_time)
 }
 
-fn Scheduler.end_lulls(edit self, id: Int, service_time: Span) {
-  proved require 0 <= id < @tree.size()
+fn Scheduler.end_lulls(edit self, id: Id, service_time: Span) {
+  proved require id < @tree.size()
 
   now = @now.micros()
   lowered = @lulls.note_request(id, now, now + service_time.micros(), @governors[id].horizon())
@@ -367,7 +367,7 @@ fn Scheduler.end_lulls(edit self, id: Int, service_time: Span) {
   }
 }
 
-pub fn Scheduler.finish(edit self, id: Int) {
+pub fn Scheduler.finish(edit self, id: Id) {
   proved require @is_due(id) and @tree.phase(id) == :busy
   claim has_stepped(old self, self, id) and has_progressed(old self, self, id)
 
@@ -377,7 +377,7 @@ pub fn Scheduler.finish(edit self, id: Int) {
 }
 
 // Returns the state that the device is entering.
-pub fn Scheduler.begin_sleep(edit self, id: Int, device: Device) -> Size {
+pub fn Scheduler.begin_sleep(edit self, id: Id, device: Device) -> Size {
   proved require @is_due(id) and @tree.phase(id) == :on and not @has_requests[id]
   proved require identical(device, @tree.board.devices[id])
   claim has_stepped(old self, self, id) and has_progressed(old self, self, id)
@@ -399,7 +399,7 @@ pub fn Scheduler.begin_sleep(edit self, id: Int, device: Device) -> Size {
   index
 }
 
-pub fn Scheduler.end_sleep(edit self, id: Int) {
+pub fn Scheduler.end_sleep(edit self, id: Id) {
   proved require @is_due(id) and @tree.phase(id) == :entering
   claim has_stepped(old self, self, id) and has_progressed(old self, self, id)
 
@@ -408,7 +408,7 @@ pub fn Scheduler.end_sleep(edit self, id: Int) {
   @reschedule_up(id, highest)
 }
 
-pub fn Scheduler.begin_wake(edit self, id: Int) {
+pub fn Scheduler.begin_wake(edit self, id: Id) {
   proved require @is_due(id) and @tree.phase(id) == :asleep
   claim has_stepped(old self, self, id) and has_progressed(old self, self, id)
 
@@ -417,7 +417,7 @@ pub fn Scheduler.begin_wake(edit self, id: Int) {
   @tree.begin_wake(id)
 }
 
-pub fn Scheduler.end_wake(edit self, id: Int) {
+pub fn Scheduler.end_wake(edit self, id: Id) {
   proved require @is_due(id) and @tree.phase(id) == :waking
   claim has_stepped(old self, self, id) and has_progressed(old self, self, id)
 
@@ -430,7 +430,7 @@ pub fn Scheduler.end_wake(edit self, id: Int) {
 
   // The devices that were waiting for this bus can wake now.
   spec woken = self
-  var previous: Int? = none
+  var previous: Id? = none
   for visited in 0..@states.size {
     invariant visited <= (previous else -1) + 1
     invariant if previous is some(done) { @tree.board.bus(done) == id }
@@ -459,27 +459,27 @@ pub fn Scheduler.report(self, board: Board) -> Report {
   Report { elapsed: @now, devices, has_reservations: @reservations.has_had_any }
 }
 
-fn Scheduler.has_work(self, id: Int) -> Bool {
-  proved require 0 <= id < @tree.size()
+fn Scheduler.has_work(self, id: Id) -> Bool {
+  proved require id < @tree.size()
 
   @has_requests[id] or @tree.phase(id) == :busy
 }
 
 // The state that the device is in, or is entering.
-fn Scheduler.sleeping_in(self, id: Int) -> Size? {
-  proved require 0 <= id < @tree.size()
+fn Scheduler.sleeping_in(self, id: Id) -> Size? {
+  proved require id < @tree.size()
 
   if @tree.phase(id) is :entering | :asleep { @states[id] } else { none }
 }
 
-fn Scheduler.set_timer(edit self, id: Int, delay: Int) {
-  proved require 0 <= id < @tree.size() and 0 <= delay <= end_of_time
+fn Scheduler.set_timer(edit self, id: Id, delay: Int) {
+  proved require id < @tree.size() and 0 <= delay <= end_of_time
 
   @timers.set(id, timer_at(@now.micros() + delay))
 }
 
-fn Scheduler.reschedule_up(edit self, lowest: Int, highest: Int) {
-  proved require 0 <= lowest < @tree.size() and @tree.board.is_at_or_above(highest, lowest)
+fn Scheduler.reschedule_up(edit self, lowest: Id, highest: Id) {
+  proved require lowest < @tree.size() and @tree.board.is_at_or_above(highest, lowest)
   claim has_same_ends(old self, self) and has_same_ranks(old self, self, 0)
   claim every other in 0..@tree.size() {
     @is_scheduled(other)
@@ -491,7 +491,7 @@ fn Scheduler.reschedule_up(edit self, lowest: Int, highest: Int) {
   @reschedule(id)
   for bound in reverse highest..lowest {
     // A bus comes before its devices, so the walk reaches `highest` before the passes run out.
-    invariant 0 <= id <= bound and id < @tree.size() and @tree.board.is_at_or_above(highest, id)
+    invariant id <= bound and id < @tree.size() and @tree.board.is_at_or_above(highest, id)
 
     // Setting a timer afresh doesn't disturb what's under way.
     invariant has_same_ends(old self, self) and has_same_ranks(old self, self, 0)
@@ -512,8 +512,8 @@ fn Scheduler.reschedule_up(edit self, lowest: Int, highest: Int) {
 }
 
 // Sets a device's timer afresh. Call it whenever its work, budget, deadline or bus has changed.
-fn Scheduler.reschedule(edit self, id: Int) {
-  proved require 0 <= id < @tree.size()
+fn Scheduler.reschedule(edit self, id: Id) {
+  proved require id < @tree.size()
   claim @is_scheduled(id) and has_same_ends(old self, self) and has_same_ranks(old self, self, 0)
   claim every other in 0..@tree.size() {
     other == id or @is_scheduled(other) == (old self).is_scheduled(other)
@@ -538,8 +538,8 @@ fn Scheduler.reschedule(edit self, id: Int) {
 }
 
 // Returns when an idle device should make its next move, if ever.
-fn Scheduler.plan(edit self, id: Int) -> Due? {
-  proved require 0 <= id < @tree.size()
+fn Scheduler.plan(edit self, id: Id) -> Due? {
+  proved require id < @tree.size()
 
   @catch_up(id)
   asleep_in = @sleeping_in(id)
@@ -564,12 +564,12 @@ pub spec fn Scheduler.is_up_to_date(self) -> Bool {
     and every id in 0..@tree.size() { @knows_reservations(id) }
 }
 
-spec fn Scheduler.knows_reservations(self, id: Int) -> Bool {
+spec fn Scheduler.knows_reservations(self, id: Id) -> Bool {
   @tree.reserved_from(id) == @reservations.first_ready(id)
 }
 
 // What's needed happens at once, and what's planned is safe.
-spec fn Scheduler.is_scheduled(self, id: Int) -> Bool {
+spec fn Scheduler.is_scheduled(self, id: Id) -> Bool {
   timer = @timers.get(id)
   at_once = 2 * @now.micros()
   alarm = @tree.alarm(id)
@@ -586,38 +586,38 @@ spec fn Scheduler.is_scheduled(self, id: Int) -> Bool {
 }
 
 // The sleeper plans to go deeper, and will have the time for that when its timer fires.
-spec fn Scheduler.has_safe_move(self, id: Int) -> Bool {
+spec fn Scheduler.has_safe_move(self, id: Id) -> Bool {
   wait = @timers.get(id) / 2 - @now.micros()
   @has_safe_plan(id, @states[id] + 1)
     and 0 <= wait <= end_of_time + too_long
     and @governors[id].has_time_to_deepen(@time_left(id), wait)
 }
 
-spec fn Scheduler.planned_delay(self, id: Int) -> Int {
+spec fn Scheduler.planned_delay(self, id: Id) -> Int {
   @tree.board.devices[id].delay(@governors[id].planned)
 }
 
 // The device plans to enter a state from `first` on, which fits its budget.
-spec fn Scheduler.has_safe_plan(self, id: Int, first: Int) -> Bool {
+spec fn Scheduler.has_safe_plan(self, id: Id, first: Int) -> Bool {
   device = @tree.board.devices[id]
   planned = @governors[id].planned
   first <= planned < device.states.size and device.delay(planned) <= @tree.budget(id)
 }
 
 // It's the device's turn to do something now.
-pub spec fn Scheduler.is_due(self, id: Int) -> Bool {
+pub spec fn Scheduler.is_due(self, id: Id) -> Bool {
   @is_up_to_date()
-    and 0 <= id < @tree.size()
+    and id < @tree.size()
     and @timers.get(id) / 2 == @now.micros()
     and (@tree.phase(id) != :asleep or @tree.must_wake(id))
 }
 
 // When what the device has begun will end.
-pub spec fn Scheduler.ends_at(self, id: Int) -> Int {
-  if 0 <= id < @tree.size() { @timers.get(id) / 2 } else { 0 }
+pub spec fn Scheduler.ends_at(self, id: Id) -> Int {
+  if id < @tree.size() { @timers.get(id) / 2 } else { 0 }
 }
 
-pub spec fn Scheduler.is_under_way(self, id: Int) -> Bool {
+pub spec fn Scheduler.is_under_way(self, id: Id) -> Bool {
   @tree.phase(id) is :busy | :entering | :waking
 }
 
@@ -640,7 +640,7 @@ spec fn has_same_ends(before: Scheduler, after: Scheduler) -> Bool {
 }
 
 // The device is doing just what it was.
-pub spec fn is_left_alone(before: Scheduler, after: Scheduler, id: Int) -> Bool {
+pub spec fn is_left_alone(before: Scheduler, after: Scheduler, id: Id) -> Bool {
   before.tree.phase(id) == after.tree.phase(id)
     and before.tree.wake_time(id) == after.tree.wake_time(id)
     and before.states[id] == after.states[id]
@@ -655,7 +655,7 @@ spec fn has_only_decided(before: Scheduler, after: Scheduler) -> Bool {
 }
 
 // One device has moved on to its next phase, and the others have done nothing.
-pub spec fn has_stepped(before: Scheduler, after: Scheduler, id: Int) -> Bool {
+pub spec fn has_stepped(before: Scheduler, after: Scheduler, id: Id) -> Bool {
   identical(before.tree.board, after.tree.board)
     and before.now == after.now
     and identical(before.reservations, after.reservations)
@@ -669,7 +669,7 @@ pub spec fn has_stepped(before: Scheduler, after: Scheduler, id: Int) -> Bool {
     }
 }
 
-spec fn has_moved_on(before: Scheduler, after: Scheduler, id: Int) -> Bool {
+spec fn has_moved_on(before: Scheduler, after: Scheduler, id: Id) -> Bool {
   time_left = after.timers.get(id) / 2 - after.now.micros()
   has_same_state = before.states[id] == after.states[id]
   has_same_requests = before.has_requests[id] == after.has_requests[id]

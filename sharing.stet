@@ -7,7 +7,7 @@
 //
 // It only ever narrows a device's choice, so no safety rule depends on it.
 
-import ./board { Board }
+import ./board { Board, Id }
 import ./clock { infinity }
 import ./max_tree { MaxTree }
 import ./min_tree { MinTree }
@@ -38,12 +38,12 @@ const most_remembered = 64
 
 // The `affected` devices have to look at their plans again, and then set their stakes afresh. Those
 // that are `refitted` have a new reach, and each comes after its buses.
-pub data Review { affected: List<Size>, refitted: List<Size> }
+pub data Review { affected: List<Id>, refitted: List<Id> }
 
 type Node {
-  bus: Size?,
+  bus: Id?,
   slot: Size,  // Its position in its bus's `children`.
-  children: List<Size>,
+  children: List<Id>,
   offers: Offers,
   stakes: Stakes,
   terms: Terms = Terms {},
@@ -85,7 +85,7 @@ pub fn Sharing.new(board: Board) -> Sharing {
   claim result.size() == board.devices.size
 
   count = board.devices.size
-  var children = List.filled(count, List<Size>()), slots = List.filled(count, Size(0))
+  var children = List.filled(count, List<Id>()), slots = List.filled(count, Size(0))
   for id, device in board.devices {
     invariant every list in children {
       every child in list { child < count }
@@ -118,31 +118,31 @@ pub fn Sharing.new(board: Board) -> Sharing {
 
 pub fn Sharing.has_changes(self) -> Bool { not @changed.is_empty() }
 
-pub fn Sharing.set_limit(edit self, id: Int, limit: Int) {
-  proved require 0 <= id < @size()
+pub fn Sharing.set_limit(edit self, id: Id, limit: Int) {
+  proved require id < @size()
 
   @nodes[id].offers.set_limit(limit)
   @changed.add(id)
 }
 
 // Whether the bus is expected to get to use each of its states.
-pub fn Sharing.set_expected(edit self, id: Int, expected: [Bool]) {
-  proved require 0 <= id < @size()
+pub fn Sharing.set_expected(edit self, id: Id, expected: [Bool]) {
+  proved require id < @size()
 
   if @nodes[id].offers.set_expected(expected) { @changed.add(id) }
 }
 
 // A device that's kept on counts as having no states.
-pub fn Sharing.set_kept_on(edit self, id: Int, is_kept_on: Bool) {
-  proved require 0 <= id < @size()
+pub fn Sharing.set_kept_on(edit self, id: Id, is_kept_on: Bool) {
+  proved require id < @size()
 
   @nodes[id].offers.set_kept_on(is_kept_on)
   @changed.add(id)
 }
 
 // The device is entering a state that draws `microwatts`.
-pub fn Sharing.note_sleep(edit self, id: Int, microwatts: u32) {
-  proved require 0 <= id < @size()
+pub fn Sharing.note_sleep(edit self, id: Id, microwatts: u32) {
+  proved require id < @size()
 
   bus = @nodes[id].bus else return
   slot = @nodes[id].slot
@@ -151,14 +151,14 @@ pub fn Sharing.note_sleep(edit self, id: Int, microwatts: u32) {
 }
 
 // The device is asleep in `state`, or else is on or about to be.
-pub fn Sharing.note_budget(edit self, id: Int, state: Size?, budget: Int) {
-  proved require 0 <= id < @size()
+pub fn Sharing.note_budget(edit self, id: Id, state: Size?, budget: Int) {
+  proved require id < @size()
 
   if @nodes[id].offers.note_budget(state, budget) { @changed.add(id) }
 }
 
-pub fn Sharing.set_stake(edit self, id: Int, stake: Stake) {
-  proved require 0 <= id < @size()
+pub fn Sharing.set_stake(edit self, id: Id, stake: Stake) {
+  proved require id < @size()
 
   bus = @nodes[id].bus else return
   @nodes[bus].stakes.set(@nodes[id].slot, stake)
@@ -166,11 +166,11 @@ pub fn Sharing.set_stake(edit self, id: Int, stake: Stake) {
 
 // Call this before the device plans. It brings the terms above it up to date, and returns those of
 // it and its buses whose reach has changed, from the top down.
-pub fn Sharing.touch(edit self, lowest: Int) -> List<Size> {
-  proved require 0 <= lowest < @size()
+pub fn Sharing.touch(edit self, lowest: Id) -> List<Id> {
+  proved require lowest < @size()
   claim every id in result { id < @size() }
 
-  var path = List<Size>(), above: Size = lowest
+  var path = List<Id>(), above: Id = lowest
   for _ in 0..=lowest {
     invariant above <= lowest and every id in path { id <= lowest }
 
@@ -179,7 +179,7 @@ pub fn Sharing.touch(edit self, lowest: Int) -> List<Size> {
     above = @nodes[above].bus else break
   }
 
-  var refitted = List<Size>()
+  var refitted = List<Id>()
   for id in reverse path {
     @catch_up(id)
     if @renew_reach(id) { refitted.push(id) }
@@ -189,7 +189,7 @@ pub fn Sharing.touch(edit self, lowest: Int) -> List<Size> {
 }
 
 // Its bus has to have caught up first.
-fn Sharing.catch_up(edit self, id: Size) {
+fn Sharing.catch_up(edit self, id: Id) {
   proved require id < @size()
 
   @nodes[id].touched_in = @round
@@ -202,7 +202,7 @@ fn Sharing.catch_up(edit self, id: Size) {
 }
 
 // Returns whether it has changed.
-fn Sharing.renew_reach(edit self, id: Size) -> Bool {
+fn Sharing.renew_reach(edit self, id: Id) -> Bool {
   proved require id < @size()
 
   buses = @overhead(id).buses
@@ -217,8 +217,8 @@ fn Sharing.renew_reach(edit self, id: Size) -> Bool {
 }
 
 // How much of its budget the device may use.
-pub fn Sharing.leeway(self, id: Int, budget: Int) -> Leeway {
-  proved require 0 <= id < @size()
+pub fn Sharing.leeway(self, id: Id, budget: Int) -> Leeway {
+  proved require id < @size()
 
   terms = @terms_for(id)
   is_stuck = budget < 0 or terms.ask == :stay
@@ -231,29 +231,29 @@ pub fn Sharing.leeway(self, id: Int, budget: Int) -> Leeway {
 }
 
 // The states that the device could enter, if all that's below it left as much room as it could.
-pub fn Sharing.reachable(self, id: Int) -> List<Choice> {
-  proved require 0 <= id < @size()
+pub fn Sharing.reachable(self, id: Id) -> List<Choice> {
+  proved require id < @size()
 
   @nodes[id].offers.reachable()
 }
 
-pub fn Sharing.overhead(self, id: Int) -> Overhead {
-  proved require 0 <= id < @size()
+pub fn Sharing.overhead(self, id: Id) -> Overhead {
+  proved require id < @size()
 
   @terms_for(id).overhead
 }
 
 // Whether a sleeper that leaves this much room has to wake and choose again.
-pub fn Sharing.is_in_the_way(self, id: Int, room: Int) -> Bool {
-  proved require 0 <= id < @size()
+pub fn Sharing.is_in_the_way(self, id: Id, room: Int) -> Bool {
+  proved require id < @size()
 
   room < @terms_for(id).room
 }
 
 // The microwatts that a sleeper's buses are expected to save if it leaves them `room`, and all else
 // keeps to its terms.
-pub fn Sharing.saving_above(self, lowest: Int, room: Int) -> Power {
-  proved require 0 <= lowest < @size()
+pub fn Sharing.saving_above(self, lowest: Id, room: Int) -> Power {
+  proved require lowest < @size()
 
   var buses = BusCost {}, id = lowest, left = room
   for _ in 0..lowest {
@@ -268,8 +268,8 @@ pub fn Sharing.saving_above(self, lowest: Int, room: Int) -> Power {
   buses.microwatts
 }
 
-fn Sharing.terms_for(self, id: Int) -> read Terms {
-  proved require 0 <= id < @size()
+fn Sharing.terms_for(self, id: Id) -> read Terms {
+  proved require id < @size()
 
   if @nodes[id].bus is some(bus) { @nodes[bus].terms } else { no_terms }
 }
@@ -289,10 +289,10 @@ pub fn Sharing.review(edit self) -> Review {
 }
 
 // Works from the bottom up, and returns the devices whose offers may have changed.
-fn Sharing.gather_offers(edit self) -> List<Size> {
+fn Sharing.gather_offers(edit self) -> List<Id> {
   claim every id in result { id < @size() }
 
-  var changed = List<Size>()
+  var changed = List<Id>()
   for _ in 0..@nodes.size {
     id = @changed.pop_last() else break
     changed.push(id)
@@ -305,10 +305,10 @@ fn Sharing.gather_offers(edit self) -> List<Size> {
 
 // Works from the top down. Returns the devices that the new terms upset, and those whose reach they
 // outgrow.
-fn Sharing.settle_terms(edit self) -> (List<Size>, List<Size>) {
+fn Sharing.settle_terms(edit self) -> (List<Id>, List<Id>) {
   claim (every id in result.0 { id < @size() }) and every id in result.1 { id < @size() }
 
-  var upset = List<Size>(), outgrown = List<Size>()
+  var upset = List<Id>(), outgrown = List<Id>()
   for _ in 0..@nodes.size {
     id = @unsettled.pop_first() else break
     if @nodes[id].children.is_empty() { continue }
@@ -322,17 +322,17 @@ fn Sharing.settle_terms(edit self) -> (List<Size>, List<Size>) {
   (upset, outgrown)
 }
 
-fn Sharing.touch_all(edit self, ids: [Size]) -> List<Size> {
+fn Sharing.touch_all(edit self, ids: [Id]) -> List<Id> {
   proved require every id in ids { id < @size() }
   claim every id in result { id < @size() }
 
-  var refitted = List<Size>()
+  var refitted = List<Id>()
   for id in ids { refitted.append(@touch(id)) }
 
   refitted
 }
 
-fn Sharing.pass_offers_up(edit self, id: Size) {
+fn Sharing.pass_offers_up(edit self, id: Id) {
   proved require id < @size()
 
   bus = @nodes[id].bus else return
@@ -341,7 +341,7 @@ fn Sharing.pass_offers_up(edit self, id: Size) {
 }
 
 // Returns the terms that the bus had, if they've changed.
-fn Sharing.renew_terms(edit self, id: Size) -> Terms? {
+fn Sharing.renew_terms(edit self, id: Id) -> Terms? {
   proved require id < @size()
 
   if @nodes[id].bus is some(bus) { @nodes[id].based_on = @nodes[bus].changed_in }
@@ -351,7 +351,7 @@ fn Sharing.renew_terms(edit self, id: Size) -> Terms? {
   replace(edit @nodes[id].terms, terms)
 }
 
-fn Sharing.pass_terms_down(edit self, id: Size) {
+fn Sharing.pass_terms_down(edit self, id: Id) {
   proved require id < @size()
 
   edit node = @nodes[id]
@@ -387,7 +387,7 @@ fn terms_under(above: Terms, bus: Offers) -> Terms {
 
 // If all have to stay as they are, it's those that plan not to. A sleeper that should now move
 // later isn't among them, and only finds that out when its move is due.
-fn Node.upset_children(self, has_new_tiers: Bool) -> List<Size> {
+fn Node.upset_children(self, has_new_tiers: Bool) -> List<Id> {
   claim every id in result { @children.has(id) }
 
   var slots = if @terms.ask == :stay { @stakes.moving() } else { @stakes.at_odds_with(@terms.room) }
@@ -398,7 +398,7 @@ fn Node.upset_children(self, has_new_tiers: Bool) -> List<Size> {
 
 // Those whose buses could now save more than when they were last touched. If it's less, they only
 // hear when they're next touched, so that a limit that comes and goes doesn't keep visiting them.
-fn Node.outgrown_children(self) -> List<Size> {
+fn Node.outgrown_children(self) -> List<Id> {
   claim every id in result { @children.has(id) }
 
   @reached_savings.slots_below(@terms.overhead.buses.microwatts).map(slot => @children[slot])

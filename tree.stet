@@ -10,7 +10,7 @@
 // sleeper's *alarm* is when it has to begin to wake for that. A bus's deadline is never later than
 // its earliest alarm.
 
-import ./board { Board, Span }
+import ./board { Board, Id, Span }
 import ./clock { Micros, infinity }
 import ./min_tree { MinTree }
 
@@ -20,13 +20,13 @@ const needed_now = -1
 pub type Phase = on | busy | entering | asleep | waking
 
 type Node {
-  bus: Int?,
+  bus: Id?,
   slot: Size,  // Its position in its bus's `children` and `allowances`.
   limit: Int where it >= 0,
   phase: Phase = :on,
   wake_time: Micros = 0,  // Of the state that it last entered.
   is_held: Bool = false,
-  children: List<Int> = [],
+  children: List<Id> = [],
   allowances: MinTree,
   reserved_from: Int = infinity,
   alarms: MinTree,
@@ -97,62 +97,62 @@ pub fn limit_micros(limit: Span?) -> Int {
   limit?.micros() else infinity
 }
 
-pub fn Tree.phase(self, id: Int) -> Phase {
-  proved require 0 <= id < @size()
+pub fn Tree.phase(self, id: Id) -> Phase {
+  proved require id < @size()
 
   @nodes[id].phase
 }
 
-pub fn Tree.bus(self, id: Int) -> Int? {
-  proved require 0 <= id < @size()
+pub fn Tree.bus(self, id: Id) -> Id? {
+  proved require id < @size()
 
   @nodes[id].bus
 }
 
 // Of the state that the device last entered.
-pub fn Tree.wake_time(self, id: Int) -> Int {
-  proved require 0 <= id < @size()
+pub fn Tree.wake_time(self, id: Id) -> Int {
+  proved require id < @size()
 
   @nodes[id].wake_time
 }
 
 // The longest that the device may take to wake, given its own limit and all that's below it. It's
 // negative if the device has to be on now.
-pub fn Tree.budget(self, id: Int) -> Int {
-  proved require 0 <= id < @size()
+pub fn Tree.budget(self, id: Id) -> Int {
+  proved require id < @size()
 
   @nodes[id].budget()
 }
 
 // When the device has to be on, for its own reservations and those of the sleepers below it.
-pub fn Tree.deadline(self, id: Int) -> Int {
-  proved require 0 <= id < @size()
+pub fn Tree.deadline(self, id: Id) -> Int {
+  proved require id < @size()
 
   @nodes[id].deadline()
 }
 
 // When the device has to begin to wake, if it's asleep and isn't needed yet.
-pub fn Tree.alarm(self, id: Int) -> Int {
-  proved require 0 <= id < @size()
+pub fn Tree.alarm(self, id: Id) -> Int {
+  proved require id < @size()
 
   @nodes[id].alarm()
 }
 
 // Whether a device just below this one is awake, or is waiting to wake.
-pub fn Tree.is_needed_below(self, id: Int) -> Bool {
-  proved require 0 <= id < @size()
+pub fn Tree.is_needed_below(self, id: Id) -> Bool {
+  proved require id < @size()
 
   @nodes[id].allowances.smallest() < 0
 }
 
-pub fn Tree.must_wake(self, id: Int) -> Bool {
-  proved require 0 <= id < @size()
+pub fn Tree.must_wake(self, id: Id) -> Bool {
+  proved require id < @size()
 
   @nodes[id].phase == :asleep and @nodes[id].wake_time > @budget(id)
 }
 
-pub fn Tree.is_bus_powered(self, id: Int) -> Bool {
-  proved require 0 <= id < @size()
+pub fn Tree.is_bus_powered(self, id: Id) -> Bool {
+  proved require id < @size()
 
   bus = @nodes[id].bus else return true
   @nodes[bus].phase is :on | :busy
@@ -160,8 +160,8 @@ pub fn Tree.is_bus_powered(self, id: Int) -> Bool {
 
 // Returns the first child after `previous` that's awake or waiting to wake. The sleepers between
 // them aren't visited, which matters on a wide bus.
-pub fn Tree.next_needed_child(self, id: Int, previous: Int?) -> Int? {
-  proved require 0 <= id < @size()
+pub fn Tree.next_needed_child(self, id: Id, previous: Id?) -> Id? {
+  proved require id < @size()
   proved require if previous is some(child) { @board.bus(child) == id }
 
   claim if result is some(child) {
@@ -176,21 +176,21 @@ pub fn Tree.next_needed_child(self, id: Int, previous: Int?) -> Int? {
   @nodes[id].children[try @nodes[id].allowances.find_below(0, start)]
 }
 
-pub fn Tree.begin_access(edit self, id: Int) {
-  proved require 0 <= id < @size() and @phase(id) == :on
+pub fn Tree.begin_access(edit self, id: Id) {
+  proved require id < @size() and @phase(id) == :on
 
   @nodes[id].phase = :busy
 }
 
-pub fn Tree.end_access(edit self, id: Int) {
-  proved require 0 <= id < @size() and @phase(id) == :busy
+pub fn Tree.end_access(edit self, id: Id) {
+  proved require id < @size() and @phase(id) == :busy
 
   @nodes[id].phase = :on
 }
 
 // A request can arrive as soon as this returns, so the time to enter the state has to fit too.
-pub fn Tree.begin_sleep(edit self, id: Int, entry_time: Span, wake_time: Span) {
-  proved require 0 <= id < @size() and @phase(id) == :on
+pub fn Tree.begin_sleep(edit self, id: Id, entry_time: Span, wake_time: Span) {
+  proved require id < @size() and @phase(id) == :on
   proved require entry_time.micros() + wake_time.micros() <= @budget(id)
 
   prove every child in @nodes {
@@ -206,8 +206,8 @@ pub fn Tree.begin_sleep(edit self, id: Int, entry_time: Span, wake_time: Span) {
 }
 
 // Returns the highest device whose budget may have changed, as `hold` does.
-pub fn Tree.end_sleep(edit self, id: Int) -> Int {
-  proved require 0 <= id < @size() and @phase(id) == :entering
+pub fn Tree.end_sleep(edit self, id: Id) -> Id {
+  proved require id < @size() and @phase(id) == :entering
 
   claim has_passed_up(old self, self, id, result) and @phase(id) == :asleep
   claim @limit(id) == (old self).limit(id) and @is_held(id) == (old self).is_held(id)
@@ -218,22 +218,22 @@ pub fn Tree.end_sleep(edit self, id: Int) -> Int {
 }
 
 // Since the device must wake, its allowance is negative already.
-pub fn Tree.begin_wake(edit self, id: Int) {
-  proved require 0 <= id < @size() and @must_wake(id) and @is_bus_powered(id)
+pub fn Tree.begin_wake(edit self, id: Id) {
+  proved require id < @size() and @must_wake(id) and @is_bus_powered(id)
 
   @nodes[id].phase = :waking
 }
 
-pub fn Tree.end_wake(edit self, id: Int) {
-  proved require 0 <= id < @size() and @phase(id) == :waking
+pub fn Tree.end_wake(edit self, id: Id) {
+  proved require id < @size() and @phase(id) == :waking
 
   @nodes[id].phase = :on
 }
 
 // A device that's held can't go to sleep, and must wake if it's asleep. Returns the highest device
 // whose budget may have changed, which is this one or a bus above it.
-pub fn Tree.hold(edit self, id: Int, is_held: Bool) -> Int {
-  proved require 0 <= id < @size()
+pub fn Tree.hold(edit self, id: Id, is_held: Bool) -> Id {
+  proved require id < @size()
 
   claim has_passed_up(old self, self, id, result) and @is_held(id) == is_held
   claim @limit(id) == (old self).limit(id) and @phase(id) == (old self).phase(id)
@@ -245,8 +245,8 @@ pub fn Tree.hold(edit self, id: Int, is_held: Bool) -> Int {
 
 // Whatever is now too deeply asleep must wake. Returns the highest device whose budget may have
 // changed.
-pub fn Tree.set_limit(edit self, id: Int, limit: Span?) -> Int {
-  proved require 0 <= id < @size()
+pub fn Tree.set_limit(edit self, id: Id, limit: Span?) -> Id {
+  proved require id < @size()
 
   claim has_passed_up(old self, self, id, result) and @limit(id) == limit_micros(limit)
   claim @is_held(id) == (old self).is_held(id) and @phase(id) == (old self).phase(id)
@@ -257,8 +257,8 @@ pub fn Tree.set_limit(edit self, id: Int, limit: Span?) -> Int {
 }
 
 // Returns the highest device whose deadline may have changed.
-pub fn Tree.reserve_from(edit self, id: Int, time: Int) -> Int {
-  proved require 0 <= id < @size()
+pub fn Tree.reserve_from(edit self, id: Id, time: Int) -> Id {
+  proved require id < @size()
 
   claim has_passed_up(old self, self, id, result) and @reserved_from(id) == time
   claim @is_held(id) == (old self).is_held(id) and @phase(id) == (old self).phase(id)
@@ -287,8 +287,8 @@ fn Node.alarm(self) -> Int {
 
 // Gives a changed device's allowance and alarm to its bus, and so on up for as long as it makes a
 // difference. Returns the last device that it reached.
-fn pass_up(edit nodes: List<Node>, changed: Int, shape: ProofOnly<Board>) -> Int {
-  proved require 0 <= changed < nodes.size
+fn pass_up(edit nodes: List<Node>, changed: Id, shape: ProofOnly<Board>) -> Id {
+  proved require changed < nodes.size
   proved require every id, node in nodes {
     node.bus == shape.bus(id)
       and node.allowances.size == node.children.size
@@ -342,22 +342,22 @@ fn pass_up(edit nodes: List<Node>, changed: Int, shape: ProofOnly<Board>) -> Int
 
 pub spec fn Tree.size(self) -> Int { @nodes.size }
 
-pub spec fn Tree.limit(self, id: Int) -> Int { @nodes[id].limit }
+pub spec fn Tree.limit(self, id: Id) -> Int { @nodes[id].limit }
 
-pub spec fn Tree.is_held(self, id: Int) -> Bool { @nodes[id].is_held }
+pub spec fn Tree.is_held(self, id: Id) -> Bool { @nodes[id].is_held }
 
-pub spec fn Tree.reserved_from(self, id: Int) -> Int { @nodes[id].reserved_from }
+pub spec fn Tree.reserved_from(self, id: Id) -> Int { @nodes[id].reserved_from }
 
 // The budget that the devices below this one leave for it.
-pub spec fn Tree.room(self, id: Int) -> Int { @nodes[id].allowances.smallest() }
+pub spec fn Tree.room(self, id: Id) -> Int { @nodes[id].allowances.smallest() }
 
-pub spec fn Tree.allowance(self, id: Int) -> Int { @nodes[id].allowance() }
+pub spec fn Tree.allowance(self, id: Id) -> Int { @nodes[id].allowance() }
 
 // A change began at `lowest`, and may have reached the buses above it as far as `highest`. All
 // that it did to those was to change their room and their deadlines.
-pub spec fn has_passed_up(before: Tree, after: Tree, lowest: Int, highest: Int) -> Bool {
+pub spec fn has_passed_up(before: Tree, after: Tree, lowest: Id, highest: Id) -> Bool {
   identical(before.board, after.board)
-    and 0 <= lowest < after.size()
+    and lowest < after.size()
     and after.board.is_at_or_above(highest, lowest)
     and after.wake_time(lowest) == before.wake_time(lowest)
     and every id in 0..after.size() {
@@ -368,16 +368,16 @@ pub spec fn has_passed_up(before: Tree, after: Tree, lowest: Int, highest: Int) 
 }
 
 // The device and every bus above it are on.
-pub spec fn Tree.is_powered(self, id: Int) -> Bool {
-  decreases max(id, 0)
+pub spec fn Tree.is_powered(self, id: Id) -> Bool {
+  decreases id
 
-  0 <= id < @nodes.size
+  id < @nodes.size
     and @nodes[id].phase is :on | :busy
     and if @nodes[id].bus is some(bus) { bus < id and @is_powered(bus) } else { true }
 }
 
 // The same, in the board's terms.
-pub spec fn Tree.is_on_with_buses(self, id: Int) -> Bool {
+pub spec fn Tree.is_on_with_buses(self, id: Id) -> Bool {
   every top in 0..@size() {
     if @board.is_at_or_above(top, id) { @phase(top) is :on | :busy }
   }
@@ -385,33 +385,33 @@ pub spec fn Tree.is_on_with_buses(self, id: Int) -> Bool {
 
 // How long a device would take to come on after `top` had, which is the sum of its wake time and
 // those of the buses between them. It's 0 for `top`, and none for a device that isn't below it.
-pub spec fn Tree.wake_time_below(self, top: Int, id: Int) -> Int? {
-  decreases max(id, 0)
+pub spec fn Tree.wake_time_below(self, top: Id, id: Id) -> Int? {
+  decreases id
 
   if id == top { return 0 }
-  if not 0 <= id < @nodes.size { return none }
+  if not id < @nodes.size { return none }
   bus = try @nodes[id].bus
   if bus >= id { return none }
   (try @wake_time_below(top, bus)) + @nodes[id].wake_time
 }
 
 // If `top` takes `time` to come on, then it and all that's below it are on within their limits.
-pub spec fn Tree.meets_limits(self, top: Int, time: Int) -> Bool {
+pub spec fn Tree.meets_limits(self, top: Id, time: Int) -> Bool {
   every id in 0..@nodes.size {
     if @wake_time_below(top, id) is some(rest) { time + rest <= @nodes[id].limit }
   }
 }
 
-spec fn is_linked(nodes: [Node], id: Int) -> Bool {
+spec fn is_linked(nodes: [Node], id: Id) -> Bool {
   if nodes[id].bus is some(bus) {
-    0 <= bus < id
+    bus < id
       and nodes[id].slot < nodes[bus].children.size
       and nodes[bus].children[nodes[id].slot] == id
   }
 }
 
 // Its children are listed in the board's order, and each has this device as its bus.
-spec fn has_own_children(nodes: [Node], id: Int) -> Bool {
+spec fn has_own_children(nodes: [Node], id: Id) -> Bool {
   every slot, child in nodes[id].children {
     id < child < nodes.size
       and nodes[child].bus == id
@@ -420,13 +420,13 @@ spec fn has_own_children(nodes: [Node], id: Int) -> Bool {
   }
 }
 
-spec fn knows_its_children(nodes: [Node], id: Int) -> Bool {
+spec fn knows_its_children(nodes: [Node], id: Id) -> Bool {
   has_own_children(nodes, id)
     and nodes[id].allowances.size == nodes[id].children.size
     and nodes[id].alarms.size == nodes[id].children.size
 }
 
-spec fn is_passed_up(nodes: [Node], id: Int) -> Bool {
+spec fn is_passed_up(nodes: [Node], id: Id) -> Bool {
   if nodes[id].bus is some(bus) {
     nodes[id].slot < nodes[bus].allowances.size
       and nodes[bus].allowances.get(nodes[id].slot) == nodes[id].allowance()
@@ -462,8 +462,8 @@ spec fn hears_the_same(a: Node, b: Node) -> Bool {
   a.allowances.smallest() == b.allowances.smallest() and a.alarms.smallest() == b.alarms.smallest()
 }
 
-pub proof fn deadline_is_least(tree: Tree, id: Int) {
-  require 0 <= id < tree.size()
+pub proof fn deadline_is_least(tree: Tree, id: Id) {
+  require id < tree.size()
   claim if tree.bus(id) is some(bus) { tree.deadline(bus) <= tree.alarm(id) }
 
   if tree.bus(id) is some(bus) {
@@ -489,24 +489,24 @@ pub proof fn busy_means_powered(tree: Tree) {
   }
 }
 
-pub proof fn on_means_buses_are_on(tree: Tree, id: Int) {
-  require 0 <= id < tree.size() and tree.phase(id) is :on | :busy
+pub proof fn on_means_buses_are_on(tree: Tree, id: Id) {
+  require id < tree.size() and tree.phase(id) is :on | :busy
   claim tree.is_on_with_buses(id)
   decreases id
 
   if tree.bus(id) is some(bus) { on_means_buses_are_on(tree, bus) }
 }
 
-proof fn on_means_powered(tree: Tree, id: Int) {
-  require 0 <= id < tree.size() and tree.phase(id) is :on | :busy
+proof fn on_means_powered(tree: Tree, id: Id) {
+  require id < tree.size() and tree.phase(id) is :on | :busy
   claim tree.is_powered(id)
   decreases id
 
   if tree.bus(id) is some(bus) { on_means_powered(tree, bus) }
 }
 
-pub proof fn budget_meets_limits(tree: Tree, top: Int, time: Int) {
-  require 0 <= top < tree.size() and 0 <= time <= tree.budget(top)
+pub proof fn budget_meets_limits(tree: Tree, top: Id, time: Int) {
+  require top < tree.size() and 0 <= time <= tree.budget(top)
   claim tree.meets_limits(top, time)
 
   prove every id in 0..tree.size() {
@@ -516,8 +516,8 @@ pub proof fn budget_meets_limits(tree: Tree, top: Int, time: Int) {
   }
 }
 
-proof fn budget_covers(tree: Tree, top: Int, time: Int, id: Int) {
-  require 0 <= top < tree.size() and 0 <= id < tree.size() and 0 <= time <= tree.budget(top)
+proof fn budget_covers(tree: Tree, top: Id, time: Int, id: Id) {
+  require top < tree.size() and id < tree.size() and 0 <= time <= tree.budget(top)
   claim if tree.wake_time_below(top, id) is some(rest) {
     time + rest <= tree.budget(id) and rest >= 0
   }

@@ -21,7 +21,7 @@ fn desk() -> Tree {
   Tree.new(board)
 }
 
-fn Tree.sleep(edit self, id: Int, wake_time: Span) {
+fn Tree.sleep(edit self, id: Id, wake_time: Span) {
   @begin_sleep(id, 0s, wake_time)
   _ = @end_sleep(id)
 }

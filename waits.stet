@@ -5,11 +5,11 @@ part of scheduler
 
 // When the device would be on, if it were needed from now. Its buses wake first, from the top down,
 // and a shutdown that's under way has to end.
-pub spec fn Scheduler.on_at(self, id: Int) -> Int {
-  decreases max(id, 0)
+pub spec fn Scheduler.on_at(self, id: Id) -> Int {
+  decreases id
   claim result >= @now.micros()
 
-  if not 0 <= id < @tree.size() { return @now.micros() }
+  if not id < @tree.size() { return @now.micros() }
   match @tree.phase(id) {
     :on | :busy => @now.micros()
     :waking => @timers.get(id) / 2
@@ -19,29 +19,29 @@ pub spec fn Scheduler.on_at(self, id: Int) -> Int {
   }
 }
 
-pub spec fn Scheduler.wait_for_power(self, id: Int) -> Int { @on_at(id) - @now.micros() }
+pub spec fn Scheduler.wait_for_power(self, id: Id) -> Int { @on_at(id) - @now.micros() }
 
 // When the device could start its next request.
-pub spec fn Scheduler.free_at(self, id: Int) -> Int {
+pub spec fn Scheduler.free_at(self, id: Id) -> Int {
   if @tree.phase(id) == :busy { @timers.get(id) / 2 } else { @on_at(id) }
 }
 
 // The device's wait is within its limit or has counted down with the clock, and if it has work then
 // that hasn't been put off.
-pub spec fn keeps_promise(before: Scheduler, after: Scheduler, id: Int) -> Bool {
+pub spec fn keeps_promise(before: Scheduler, after: Scheduler, id: Id) -> Bool {
   has_work = before.has_requests[id] or before.tree.phase(id) == :busy
   after.on_at(id) <= max(before.on_at(id), after.now.micros() + before.tree.limit(id))
     and (not has_work or after.free_at(id) == before.free_at(id))
 }
 
 // The device is on its way to sleep or back, or is waiting for its bus so that it can wake.
-spec fn Scheduler.is_coming(self, id: Int) -> Bool {
+spec fn Scheduler.is_coming(self, id: Id) -> Bool {
   @tree.phase(id) is :entering | :waking or @tree.must_wake(id)
 }
 
 // A device that's waiting for its bus has made that bus come on too.
-proof fn its_bus_is_coming(it: Scheduler, id: Int) {
-  require 0 <= id < it.tree.size()
+proof fn its_bus_is_coming(it: Scheduler, id: Id) {
+  require id < it.tree.size()
   claim if it.tree.must_wake(id) and not it.tree.is_bus_powered(id) {
     it.tree.board.bus(id) is some(bus) and it.is_coming(bus)
   }
@@ -50,8 +50,8 @@ proof fn its_bus_is_coming(it: Scheduler, id: Int) {
 }
 
 // Only the clock has moved, and it hasn't passed a timer.
-proof fn pause_keeps_time(before: Scheduler, after: Scheduler, id: Int) {
-  require identical(before.tree.board, after.tree.board), 0 <= id < before.tree.size()
+proof fn pause_keeps_time(before: Scheduler, after: Scheduler, id: Id) {
+  require identical(before.tree.board, after.tree.board), id < before.tree.size()
   require before.is_up_to_date(), before.now <= after.now
   require every other in 0..before.tree.size() {
     is_left_alone(before, after, other) and before.timers.get(other) >= 2 * after.now.micros()
@@ -76,8 +76,8 @@ pub proof fn pause_keeps_times(before: Scheduler, after: Scheduler) {
 }
 
 // Only a shutdown can put off the time when a device would be on, and then only within its budget.
-proof fn step_keeps_time(before: Scheduler, after: Scheduler, moved: Int, id: Int) {
-  require before.is_due(moved), has_stepped(before, after, moved), 0 <= id < before.tree.size()
+proof fn step_keeps_time(before: Scheduler, after: Scheduler, moved: Id, id: Id) {
+  require before.is_due(moved), has_stepped(before, after, moved), id < before.tree.size()
   claim after.on_at(id) == before.on_at(id) or after.wait_for_power(id) <= after.tree.budget(id)
   decreases id
 
@@ -85,7 +85,7 @@ proof fn step_keeps_time(before: Scheduler, after: Scheduler, moved: Int, id: In
   if before.tree.board.bus(id) is some(bus) { step_keeps_time(before, after, moved, bus) }
 }
 
-pub proof fn step_keeps_promises(before: Scheduler, after: Scheduler, moved: Int) {
+pub proof fn step_keeps_promises(before: Scheduler, after: Scheduler, moved: Id) {
   require before.is_due(moved), has_stepped(before, after, moved)
   claim every id in 0..before.tree.size() {
     (id == moved and after.tree.phase(id) == :busy) or keeps_promise(before, after, id)
@@ -95,8 +95,8 @@ pub proof fn step_keeps_promises(before: Scheduler, after: Scheduler, moved: Int
 }
 
 // If nothing is due now, then a device that's coming on is waiting for something that's due later.
-proof fn comes_later(it: Scheduler, id: Int) {
-  require it.is_up_to_date(), it.timers.smallest() / 2 > it.now.micros(), 0 <= id < it.tree.size()
+proof fn comes_later(it: Scheduler, id: Id) {
+  require it.is_up_to_date(), it.timers.smallest() / 2 > it.now.micros(), id < it.tree.size()
   claim if it.is_coming(id) { it.on_at(id) > it.now.micros() }
   claim if it.has_requests[id] { it.free_at(id) > it.now.micros() }
   decreases id
