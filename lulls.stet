@@ -7,6 +7,7 @@ import ./clock { Micros, Time, infinity }
 import ./max_tree { MaxTree }
 import ./min_tree { MinTree }
 import ./policy { BusCost, Choice }
+import ./wiring { Place }
 
 // A state is given up after this many requests without a lull that suits it.
 const patience = 32
@@ -50,33 +51,23 @@ pub type Lulls { watches: List<Watch>, pub readonly expected: List<List<Bool>>, 
   claim every method { @expected.size == old @expected.size }
 
 // No state is expected at first, and every device has just fallen idle. Each has to be `refit`.
-pub fn Lulls.new(board: Board) -> Lulls {
+pub fn Lulls.new(board: Board, places: [Place]) -> Lulls {
+  proved require wiring.matches(places, board)
   claim result.expected.size == board.devices.size
 
-  count = board.devices.size
-  var child_counts = List.filled(count, Size(0)), slots = List.filled(count, Size(0))
-  for id in 0..count {
-    invariant every done in 0..id {
-      if board.bus(done) is some(bus) { slots[done] < child_counts[bus] }
+  watches = List.filled_by(places.size, id => {
+    place = places[id]
+    state_count = if place.children.is_empty() { 0 } else { board.devices[id].states.size }
+    Watch {
+      bus: place.bus,
+      slot: place.slot,
+      prospects: List.filled(state_count, Prospect {}),
+      below: MaxTree.filled(place.children.size, 0),
     }
-
-    bus = board.bus_of(id) else continue
-    slots[id] = child_counts[bus]
-    child_counts[bus] += 1
-  }
-
-  watches = List.filled_by(count, id => Watch {
-    bus: board.bus_of(id),
-    slot: slots[id],
-    prospects: List.filled(
-      if child_counts[id] > 0 { board.devices[id].states.size } else { 0 },
-      Prospect {},
-    ),
-    below: MaxTree.filled(child_counts[id], 0),
   })
 
   expected = watches.map(watch => List.filled(watch.prospects.size, false))
-  Lulls { watches, expected, timers: MinTree.filled(count, infinity) }
+  Lulls { watches, expected, timers: MinTree.filled(places.size, infinity) }
 }
 
 // Of the device's `choices`, it could now make those that are `reachable`, and its buses could save

@@ -16,6 +16,7 @@ import ./reservations { Reservation, Reservations, Status }
 import ./sharing { Sharing }
 import ./stakes { Stake }
 import ./tree { Tree }
+import ./wiring
 
 // A timer is twice its time in microseconds, plus 1 if it begins a shutdown. So a shutdown comes
 // after all else that's due at that time, any of which might call it off.
@@ -92,14 +93,15 @@ pub fn Scheduler.new(board: Board) -> Scheduler {
   }
 
   count = board.devices.size
+  places = wiring.of(board)
   var scheduler = Scheduler {
     now: 0s,
-    tree: Tree.new(board),
+    tree: Tree.new(board, places),
     timers: MinTree.filled(count, infinity),
     governors: governor.for_board(board),
     meters: List.filled(count, Meter.new()),
-    lulls: Lulls.new(board),
-    sharing: Sharing.new(board),
+    lulls: Lulls.new(board, places),
+    sharing: Sharing.new(board, places),
     reservations: Reservations.new(count),
     brief_times: MaxTree.filled(count, 0),
     has_requests: List.filled(count, false),

@@ -16,6 +16,7 @@ import ./policy { BusCost, Choice, Leeway, Overhead, Power, Tier }
 import ./slot_set { SlotSet }
 import ./stakes { Stake, Stakes }
 import ./tree
+import ./wiring { Place }
 
 // What a bus asks of the devices on it, what it and those above it will save in return, and what it
 // could take to wake them.
@@ -81,35 +82,22 @@ pub type Sharing {
   claim every method { @size() == (old self).size() }
 
 // There are no terms until the first review.
-pub fn Sharing.new(board: Board) -> Sharing {
+pub fn Sharing.new(board: Board, places: [Place]) -> Sharing {
+  proved require wiring.matches(places, board)
   claim result.size() == board.devices.size
 
   count = board.devices.size
-  var children = List.filled(count, List<Id>()), slots = List.filled(count, Size(0))
-  for id, device in board.devices {
-    invariant every list in children {
-      every child in list { child < count }
-    }
-
-    invariant every done in 0..id {
-      if board.bus(done) is some(bus) { slots[done] < children[bus].size }
-    }
-
-    bus = Int(device.bus else continue)
-    slots[id] = children[bus].size
-    children[bus].push(id)
-  }
-
   nodes = List.filled_by(count, id => {
     device = board.devices[id]
+    place = places[id]
     Node {
-      bus: board.bus_of(id),
-      slot: slots[id],
-      children: children[id],
-      offers: Offers.new(device, tree.limit_micros(device.wake_limit), children[id].size),
-      stakes: Stakes.new(children[id].size),
-      touches: MaxTree.filled(children[id].size, before_any_round),
-      reached_savings: MinTree.filled(children[id].size, 0),
+      bus: place.bus,
+      slot: place.slot,
+      children: place.children,
+      offers: Offers.new(device, tree.limit_micros(device.wake_limit), place.children.size),
+      stakes: Stakes.new(place.children.size),
+      touches: MaxTree.filled(place.children.size, before_any_round),
+      reached_savings: MinTree.filled(place.children.size, 0),
     }
   })
 

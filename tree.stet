@@ -13,6 +13,7 @@
 import ./board { Board, Id, Span }
 import ./clock { Micros, infinity }
 import ./min_tree { MinTree }
+import ./wiring { Place }
 
 // Times and budgets are in microseconds.
 const needed_now = -1
@@ -26,7 +27,7 @@ type Node {
   phase: Phase = :on,
   wake_time: Micros = 0,  // Of the state that it last entered.
   is_held: Bool = false,
-  children: List<Id> = [],
+  children: List<Id>,
   allowances: MinTree,
   reserved_from: Int = infinity,
   alarms: MinTree,
@@ -44,7 +45,8 @@ pub type Tree { pub readonly board: ProofOnly<Board>, nodes: List<Node> }
   }
 
 // Everything starts on.
-pub fn Tree.new(board: Board) -> Tree {
+pub fn Tree.new(board: Board, places: [Place]) -> Tree {
+  proved require wiring.matches(places, board)
   claim identical(result.board, board)
   claim every id, device in board.devices {
     result.phase(id) == :on
@@ -53,39 +55,17 @@ pub fn Tree.new(board: Board) -> Tree {
       and result.limit(id) == limit_micros(device.wake_limit)
   }
 
-  var nodes = List<Node>()
-  for id, device in board.devices {
-    invariant nodes.size == id
-    invariant every done in 0..id {
-      is_linked(nodes, done)
-        and nodes[done].phase == :on
-        and not nodes[done].is_held
-        and nodes[done].reserved_from == infinity
-        and nodes[done].bus == board.bus(done)
-        and has_own_children(nodes, done)
-        and nodes[done].limit == limit_micros(board.devices[done].wake_limit)
+  nodes = List.filled_by(places.size, id => {
+    place = places[id]
+    Node {
+      bus: place.bus,
+      slot: place.slot,
+      limit: limit_micros(board.devices[id].wake_limit),
+      children: place.children,
+      allowances: MinTree.filled(place.children.size, needed_now),
+      alarms: MinTree.filled(place.children.size, infinity),
     }
-
-    bus = device.bus.map(it => Int(it))
-    var slot = 0
-    if bus is some(above) {
-      slot = nodes[above].children.size
-      nodes[above].children.push(id)
-    }
-
-    limit = limit_micros(device.wake_limit)
-    empty = MinTree.filled(0, needed_now)
-    nodes.push(Node { bus, slot, limit, allowances: empty, alarms: empty })
-  }
-
-  for id in 0..nodes.size {
-    // This project's proof finds this by itself, but an importer's may not.
-    invariant every done in 0..id { has_all_on_below(nodes[done]) }
-
-    count = nodes[id].children.size
-    nodes[id].allowances = MinTree.filled(count, needed_now)
-    nodes[id].alarms = MinTree.filled(count, infinity)
-  }
+  })
 
   Tree { board: proof_only(board), nodes }
 }
@@ -433,15 +413,6 @@ spec fn is_passed_up(nodes: [Node], id: Id) -> Bool {
       and nodes[id].slot < nodes[bus].alarms.size
       and nodes[bus].alarms.get(nodes[id].slot) == nodes[id].alarm()
   }
-}
-
-// It has the allowance and the alarm of a device that's on, for each of its children.
-spec fn has_all_on_below(node: Node) -> Bool {
-  node.allowances.size == node.children.size
-    and node.alarms.size == node.children.size
-    and every slot in 0..node.children.size {
-      node.allowances.get(slot) == needed_now and node.alarms.get(slot) == infinity
-    }
 }
 
 spec fn is_same_device(a: Node, b: Node) -> Bool {

@@ -18,7 +18,7 @@ fn desk() -> Tree {
     _ = board.add(device) catch _ { panic("the desk is a valid board") }
   }
 
-  Tree.new(board)
+  Tree.new(board, wiring.of(board))
 }
 
 fn Tree.sleep(edit self, id: Id, wake_time: Span) {
