@@ -3,8 +3,9 @@
 
 import ./board { Board, Device }
 import ./clock { Due, Micros, Time, end_of_time }
+import ./costs { BusCost, Choice, Overhead, Power }
 import ./gaps { Gaps }
-import ./policy { BusCost, Choice, Leeway, Overhead, Power }
+import ./policy { Leeway }
 import ./stakes { Stake }
 
 pub type Governor {
@@ -28,10 +29,8 @@ pub type Governor {
   when_asleep: List<List<Choice>>,  // For each state.
 }
   claim @when_asleep.size == @device.states.size
-  claim policy.are_choices_from(@when_on, @device, 0)
-  claim every state, choices in @when_asleep {
-    policy.are_choices_from(choices, @device, state + 1)
-  }
+  claim costs.are_choices_from(@when_on, @device, 0)
+  claim every state, choices in @when_asleep { costs.are_choices_from(choices, @device, state + 1) }
   claim @planned < @device.states.size or (@planned == 0 and not @is_deepening)
   claim every method { identical(@device, old @device) }
 
@@ -49,8 +48,8 @@ fn Governor.new(device: Device) -> Governor {
   proved require device.has_ordered_states()
   claim identical(result.device, device) and result.is_no_later_than(0) and not result.is_deepening
 
-  when_on = policy.choices_when_on(device)
-  when_asleep = policy.choices_when_asleep(when_on, BusCost {})
+  when_on = costs.choices_when_on(device)
+  when_asleep = costs.choices_when_asleep(when_on, BusCost {})
   Governor { device: proof_only(device), gaps: Gaps.new(), when_on, when_asleep }
 }
 
@@ -203,7 +202,7 @@ fn Governor.replan(edit self, asleep_in: Size?, now: Micros, leeway: Leeway) -> 
   @idle_since = since
   @is_deepening = false
   if replace(edit @overhead, leeway.overhead) != leeway.overhead {
-    @when_asleep = policy.choices_when_asleep(@when_on, leeway.overhead.buses)
+    @when_asleep = costs.choices_when_asleep(@when_on, leeway.overhead.buses)
   }
 
   refusals = @when_on.count(choice => choice.latency <= leeway.budget and not leeway.allows(choice))

@@ -4,9 +4,10 @@
 
 import ./board { Board, Id }
 import ./clock { Micros, Time, infinity }
+import ./costs { BusCost, Choice }
 import ./max_tree { MaxTree }
 import ./min_tree { MinTree }
-import ./policy { BusCost, Choice }
+import ./thresholds
 import ./wiring { Place }
 
 // A state is given up after this many requests without a lull that suits it.
@@ -76,10 +77,10 @@ pub fn Lulls.refit(edit self, id: Id, choices: [Choice], reachable: [Choice], bu
   proved require id < @expected.size
 
   edit watch = @watches[id]
-  watch.timeout = policy.shortest_timeout(reachable, buses)
+  watch.timeout = thresholds.shortest_timeout(reachable, buses)
   for choice in choices {
     if edit watch.prospects.get(choice.state) is some(it) {
-      it.suited_lull = choice.suited_gap(reachable, buses)
+      it.suited_lull = thresholds.suited_lull(choice, reachable, buses)
     }
   }
 }

@@ -3,8 +3,8 @@
 
 import ./board { Device }
 import ./clock { infinity }
+import ./costs { Choice }
 import ./min_tree { MinTree }
-import ./policy { Choice }
 
 // What a device that's on leaves for its buses. Sleepers that have no limit leave infinity.
 pub const no_room = -1
@@ -81,7 +81,7 @@ pub fn Offers.new(device: Device, limit: Int, child_count: Size) -> Offers {
   proved require device.has_ordered_states()
   claim result.child_count == child_count
 
-  choices = policy.choices_when_on(device)
+  choices = costs.choices_when_on(device)
   var states = List<State>()
   for index, it in device.states {
     states.push(State {

@@ -1,25 +1,9 @@
-import ./clock { end_of_time }
+import ./board { Device, SleepState }
+import ./clock { end_of_time, too_long }
+import ./costs { BusCost, choices_when_asleep, choices_when_on, radio }
 
 const nap = 0
 const off = 1
-
-// A nap breaks even after 20us. Off does after 1,200us, and saves more than a nap after 2,380us.
-fn radio() -> Device {
-  Device {
-    name: "radio",
-    microwatts: 1000,
-    states: [
-      SleepState { name: "nap", microwatts: 500, entry_time: 10us, wake_time: 10us },
-      SleepState {
-        name: "off",
-        microwatts: 0,
-        entry_time: 50us,
-        wake_time: 150us,
-        nanojoules: 1000,
-      },
-    ],
-  }
-}
 
 fn plan_after(
   lengths: [Int],
@@ -32,22 +16,6 @@ fn plan_after(
   for length in lengths { gaps.record(length) }
   onward = choices_when_asleep(choices_when_on(radio()), BusCost {})
   plan(choices_when_on(radio()), onward, gaps, idle, Leeway { budget, wake_time, time_left })
-}
-
-expect choices_when_on(radio()).map(choice => choice.break_even) == [20, 1200]
-
-test "going deeper has to repay waking the buses too" {
-  choices = choices_when_on(radio())
-  expect choices_when_asleep(choices, BusCost {})[nap].map(choice => choice.break_even) == [2400]
-  expect choices_when_asleep(choices, BusCost {})[off].is_empty()
-
-  // As a bus, the radio costs 1,200,000pJ, and 1,000uW for the 200us that off takes to enter and
-  // leave.
-  one = Overhead {}.including(choices)
-  expect choices_when_asleep(choices, one.buses)[nap].map(choice => choice.break_even) == [5200]
-  expect one.including(choices)
-    == Overhead { buses: BusCost { energy: 2_600_000, microwatts: 2000 }, delay: 400 }
-  expect one.including([]) == Overhead {}
 }
 
 test "longer gaps earn a deeper state" {

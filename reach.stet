@@ -17,7 +17,7 @@ fn Scheduler.refit(edit self, ids: [Id]) {
     reachable = @sharing.reachable(id)
     buses = @sharing.overhead(id).buses
     @lulls.refit(id, @governors[id].when_on, reachable, buses)
-    @brief_times.set(id, policy.brief_time(reachable, buses))
+    @brief_times.set(id, thresholds.brief_time(reachable, buses))
   }
 
   // From the bottom up, one walk does for a whole chain.

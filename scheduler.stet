@@ -6,15 +6,17 @@ part done, on_time, progress, reach, reserving, waits
 
 import ./board { Board, Device, Id, Span }
 import ./clock { Due, Time, end_of_time, infinity, too_long }
+import ./costs { Power }
 import ./governor { Governor }
 import ./lulls { Lulls }
 import ./max_tree { MaxTree }
 import ./meter { Meter, Report, Usage }
 import ./min_tree { MinTree }
-import ./policy { Leeway, Power }
+import ./policy { Leeway }
 import ./reservations { Reservation, Reservations, Status }
 import ./sharing { Sharing }
 import ./stakes { Stake }
+import ./thresholds
 import ./tree { Tree }
 import ./wiring
 

@@ -9,12 +9,14 @@
 
 import ./board { Board, Id }
 import ./clock { infinity }
+import ./costs { BusCost, Choice, Overhead, Power }
 import ./max_tree { MaxTree }
 import ./min_tree { MinTree }
 import ./offers { Ask, Offers, Room, no_room }
-import ./policy { BusCost, Choice, Leeway, Overhead, Power, Tier }
+import ./policy { Leeway }
 import ./slot_set { SlotSet }
 import ./stakes { Stake, Stakes }
+import ./tiers { Tier, tiers_under }
 import ./tree
 import ./wiring { Place }
 
@@ -368,7 +370,7 @@ fn terms_under(above: Terms, bus: Offers) -> Terms {
   Terms {
     ask: offer.below,
     room: if offer.room == infinity { 0 } else { needed },
-    tiers: policy.tiers_under(bus.counted_choices(offer, above.room), above.tiers),
+    tiers: tiers_under(bus.counted_choices(offer, above.room), above.tiers),
     overhead,
   }
 }
