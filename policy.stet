@@ -4,7 +4,7 @@
 import ./clock { Time, infinity }
 import ./costs { Choice, Overhead, Power, time_to_repay }
 import ./gaps { Gaps, Wait, Waits }
-import ./tiers { Tier, most_tiers, repaid_after }
+import ./tiers { Tier, deepest_of_long_chain, repaid_after }
 
 // A state's latency has to fit the device's budget, and its wake time has to fit the share of that
 // which its buses don't need. `tiers` are how they're expected to sleep if the device does.
@@ -57,8 +57,12 @@ pub fn plan(
   // This saves reading the gaps.
   if not choices.any(choice => leeway.allows(choice)) { return none }
   waits = gaps.waits(idle)
-  plan_from_history(shortlist(choices, onward, waits, idle, leeway), onward, waits, idle, leeway)
-    else plan_by_timeout(choices, gaps, idle, leeway)
+  from_history = match deepest_of_long_chain(leeway.tiers) {
+    none => plan_from_history(choices, onward, waits, idle, leeway)
+    some(deepest) => plan_on_long_chain(choices, onward, waits, idle, leeway, deepest)
+  }
+
+  from_history else plan_by_timeout(choices, gaps, idle, leeway)
 }
 
 // When a move would have saved the most in the recorded gaps, from `idle` on, if it keeps the buses
@@ -82,26 +86,6 @@ pub fn deepest_allowed(choices: [Choice], leeway: Leeway) -> Size? {
   choices.last_where(choice => leeway.allows(choice) and choice.latency < time_left)?.state
 }
 
-// On a long chain, a device picks its state by the deepest tier alone, and the others only say when
-// to enter it. If it kept to its quickest state for the sake of hundreds of buses, they would save
-// more, but each request would take several times as many events.
-fn shortlist(
-  choices: [Choice],
-  onward: [List<Choice>],
-  waits: Waits,
-  idle: Time,
-  leeway: Leeway,
-) -> [Choice] {
-  proved require every choice in choices { choice.state < onward.size }
-
-  if leeway.tiers.size < most_tiers { return choices }
-  buses = leeway.tiers[leeway.tiers.size - 1].buses
-  deepest = [Tier { buses, best_from: buses.break_even() }]
-  best = plan_from_history(choices, onward, waits, idle, Leeway { ..leeway, tiers: deepest })
-  index = choices.find_where(it => it.state == best?.state) else return choices
-  choices[index..index + 1]
-}
-
 // The state and time that would have saved the most in the recorded gaps, if any would have saved.
 // A state is also credited with the best move on from it. Without that, a device would stay on
 // while it waited for a deep state, when it could have napped.
@@ -116,9 +100,7 @@ fn plan_from_history(
 
   var best: Plan? = none, best_saving: i128 = 0
   for choice in choices {
-    if not leeway.allows(choice) { continue }
-    wait = waits.best(idle, repaid_after(choice, leeway.tiers)) else continue
-    if not leeway.has_time_for(choice, wait.until - idle) { continue }
+    wait = best_wait(choice, waits, idle, leeway) else continue
 
     // With nothing to weigh it against, its saving needn't be worked out.
     if choices.size == 1 { return Plan { state: choice.state, after: wait.until } }
@@ -133,6 +115,35 @@ fn plan_from_history(
   }
 
   best
+}
+
+// The device picks its state by the `deepest` tier alone, and the others only say when to enter it.
+// If it kept to its quickest state for the sake of hundreds of buses, they would save more, but
+// each request would take several times as many events.
+fn plan_on_long_chain(
+  choices: [Choice],
+  onward: [List<Choice>],
+  waits: Waits,
+  idle: Time,
+  leeway: Leeway,
+  deepest: Tier,
+) -> Plan? {
+  proved require every choice in choices { choice.state < onward.size }
+
+  picked = plan_from_history(choices, onward, waits, idle, Leeway { ..leeway, tiers: [deepest] })
+
+  // If no state would have repaid with that tier, one still may with a lighter one.
+  choice = choices.first_where(it => it.state == picked?.state)
+    else return plan_from_history(choices, onward, waits, idle, leeway)
+  Plan { state: choice.state, after: (try best_wait(choice, waits, idle, leeway)).until }
+}
+
+// When it would have been best to enter a state, if that's allowed, would have repaid, and leaves
+// it enough time.
+fn best_wait(choice: Choice, waits: Waits, idle: Time, leeway: Leeway) -> Wait? {
+  if not leeway.allows(choice) { return none }
+  wait = try waits.best(idle, repaid_after(choice, leeway.tiers))
+  if leeway.has_time_for(choice, wait.until - idle) { wait } else { none }
 }
 
 // A move that's due at once doesn't count. Going straight to that state is always better, though

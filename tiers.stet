@@ -6,7 +6,7 @@ import ./costs { BusCost, Choice }
 
 // Planning takes time for each tier, and a long chain of buses could have thousands. Three buses
 // with three states each have fewer than this.
-pub const most_tiers = 10
+const most_tiers = 10
 
 // An arrangement of the buses above a device. In a gap that's longer than `best_from`, it saves
 // more than the tier before it, or than staying on if it's the first.
@@ -76,4 +76,12 @@ pub fn repaid_after(choice: Choice, tiers: [Tier]) -> Time {
   }
 
   soonest
+}
+
+// A long chain has as many tiers as are kept. For one of those, this is the deepest as if it were
+// the only one, and otherwise it's none.
+pub fn deepest_of_long_chain(tiers: [Tier]) -> Tier? {
+  if tiers.size < most_tiers { return none }
+  buses = tiers[tiers.size - 1].buses
+  Tier { buses, best_from: buses.break_even() }
 }
