@@ -42,7 +42,7 @@ pub fn Agenda.add(edit self, item: Item, time: Int) {
   }
 
   if @times.has(item) { return }
-  if @times.size == @row.size { @refit() }
+  if @times.size == @row.size { @resize() }
   @row.set(@times.size, time)
   @times[item] = time
 }
@@ -63,11 +63,11 @@ pub fn Agenda.remove(edit self, item: Item) {
   @row.set(slot, @row.get(last))
   @row.set(last, infinity)
   _ = @times.swap_remove(item)
-  if @times.size < @row.size / 4 { @refit() }
+  if @times.size < @row.size / 4 { @resize() }
 }
 
 // Leaves about as many spare slots as there are items.
-fn Agenda.refit(edit self) {
+fn Agenda.resize(edit self) {
   claim @times.size == old @times.size and @times.size < @row.size
   claim every item: Item { @times.get(item) == (old @times).get(item) }
 

@@ -51,7 +51,8 @@ pub type Lulls { watches: List<Watch>, pub readonly expected: List<List<Bool>>, 
   }
   claim every method { @expected.size == old @expected.size }
 
-// No state is expected at first, and every device has just fallen idle. Each has to be `refit`.
+// No state is expected at first, and every device has just fallen idle. Call `set_thresholds` for
+// each.
 pub fn Lulls.new(board: Board, places: [Place]) -> Lulls {
   proved require wiring.matches(places, board)
   claim result.expected.size == board.devices.size
@@ -73,7 +74,13 @@ pub fn Lulls.new(board: Board, places: [Place]) -> Lulls {
 
 // Of the device's `choices`, it could now make those that are `reachable`, and its buses could save
 // as much as `buses`. Call `pass_up` afterward.
-pub fn Lulls.refit(edit self, id: Id, choices: [Choice], reachable: [Choice], buses: BusCost) {
+pub fn Lulls.set_thresholds(
+  edit self,
+  id: Id,
+  choices: [Choice],
+  reachable: [Choice],
+  buses: BusCost,
+) {
   proved require id < @expected.size
 
   edit watch = @watches[id]

@@ -2,7 +2,7 @@
 // All that it knows of requests is whether a device has any, so its proofs hold for any type of
 // them.
 
-part done, on_time, progress, reach, reserving, waits
+part done, on_time, progress, reviews, reserving, waits
 
 import ./board { Board, Device, Id, Span }
 import ./clock { Due, Time, end_of_time, infinity, too_long }
@@ -255,59 +255,6 @@ pub fn Scheduler.advance(edit self, until: Span) -> Id? {
   never
 }
 
-// A lull has gone on for long enough to suit one more of a bus's states.
-fn Scheduler.expect_more(edit self) {
-  proved require @is_up_to_date() and @lulls.next_due() < infinity
-  claim has_only_decided(old self, self) and @reviews_left() < (old self).reviews_left()
-  claim every id in 0..@tree.size() { keeps_promise(old self, self, id) }
-  claim stays_on_time(old self, self)
-
-  bus = @lulls.expect_more()
-  @sharing.set_expected(bus, @lulls.expected[bus])
-  @needs_review = true
-}
-
-// Shares out the limits afresh. Like a decision to go deeper, this only sets timers.
-fn Scheduler.review(edit self) {
-  proved require @is_up_to_date() and @needs_review
-  claim has_only_decided(old self, self) and @reviews_left() < (old self).reviews_left()
-  claim every id in 0..@tree.size() { keeps_promise(old self, self, id) } by {
-    pause_keeps_times(old self, self)
-  }
-
-  claim stays_on_time(old self, self)
-  claim @unheld_count() <= (old self).unheld_count()
-
-  @needs_review = false
-  review = @sharing.review()
-  @refit(review.refitted)
-  for id in review.affected {
-    // This project's proof finds this by itself, but an importer's may not.
-    invariant has_only_decided(old self, self)
-
-    @reconsider(id)
-  }
-}
-
-// Plans again under new terms, and wakes the device if its state is in the way of its buses.
-fn Scheduler.reconsider(edit self, id: Id) {
-  proved require id < @tree.size() and @is_up_to_date()
-  claim has_only_decided(old self, self)
-
-  @governors[id].drop_plan()
-  var highest = id
-  if @sleeping_in(id) is not none and @tree.wake_time(id) <= @tree.budget(id) {
-    room = @tree.budget(id) - @tree.wake_time(id)
-    if @sharing.is_in_the_way(id, room) {
-      highest = @tree.hold(id, true)
-    } else {
-      @sharing.set_stake(id, Stake { room })
-    }
-  }
-
-  @reschedule_up(id, highest)
-}
-
 fn Scheduler.move_clock(edit self, time: Span) {
   proved require @now <= time and 2 * time.micros() <= @timers.smallest() and @is_up_to_date()
   claim @now == time and @is_up_to_date()
@@ -348,6 +295,39 @@ fn Scheduler.begin_deepening(edit self, id: Id) {
   @reschedule_up(id, highest)
 }
 
+// A sleeper's move is due. It plans again if what it takes to wake its buses has changed, or if the
+// move has to be put off. Returns whether it did.
+fn Scheduler.plan_again(edit self, id: Id) -> Bool {
+  proved require id < @tree.size() and @is_up_to_date() and @tree.phase(id) == :asleep
+  claim has_only_decided(old self, self)
+  claim result or identical(@timers, old @timers)
+  claim @unrest(0) <= (old self).unrest(0) by { lower_ranks_lower_unrest(old self, self, 0) }
+  claim every other in 0..@tree.size() { keeps_promise(old self, self, other) } by {
+    pause_keeps_times(old self, self)
+  }
+
+  claim stays_on_time(old self, self)
+
+  @prepare_to_plan(id)
+  is_outdated = @sharing.overhead(id) != @governors[id].overhead
+    or @governors[id].put_off_move(@states[id], @now.micros(), @forgone_by_move(id))
+  if is_outdated { @reschedule(id) }
+  is_outdated
+}
+
+// The microwatts that a sleeper's buses would no longer save, for want of the room that its planned
+// state takes. That needs a walk up the tree, so it's only asked when a move is due.
+fn Scheduler.forgone_by_move(self, id: Id) -> Power {
+  proved require id < @tree.size()
+
+  governor = @governors[id]
+  budget = max(@tree.budget(id), 0)
+  room_after = budget - (governor.when_on.get(governor.planned) else return 0).wake_time
+  if room_after >= governor.overhead.delay { return 0 }
+  room_before = budget - @tree.wake_time(id)
+  max(@sharing.saving_above(id, room_before) - @sharing.saving_above(id, room_after), 0)
+}
+
 pub fn Scheduler.start(edit self, id: Id, service_time: Span, has_more: Bool) {
   proved require @is_due(id) and @tree.phase(id) == :on and @has_requests[id]
   claim has_stepped(old self, self, id)
@@ -358,17 +338,6 @@ pub fn Scheduler.start(edit self, id: Id, service_time: Span, has_more: Bool) {
   @tree.begin_access(id)
   @has_requests[id] = has_more
   @end_lulls(id, service_time)
-}
-
-fn Scheduler.end_lulls(edit self, id: Id, service_time: Span) {
-  proved require id < @tree.size()
-
-  now = @now.micros()
-  lowered = @lulls.note_request(id, now, now + service_time.micros(), @governors[id].horizon())
-  for bus in lowered {
-    @sharing.set_expected(bus, @lulls.expected[bus])
-    @needs_review = true
-  }
 }
 
 pub fn Scheduler.finish(edit self, id: Id) {
@@ -545,7 +514,7 @@ fn Scheduler.reschedule(edit self, id: Id) {
 fn Scheduler.plan(edit self, id: Id) -> Due? {
   proved require id < @tree.size()
 
-  @catch_up(id)
+  @prepare_to_plan(id)
   asleep_in = @sleeping_in(id)
   leeway = Leeway { ..@sharing.leeway(id, @tree.budget(id)), time_left: @time_left(id) }
   due = match asleep_in {
