@@ -139,17 +139,19 @@ pub fn Governor.is_too_light(self, state: Size, leeway: Leeway) -> Bool {
 }
 
 // Its move from `state` is due, maybe later than history chose, and would keep its buses from
-// saving `forgone` microwatts. Puts that off if it wouldn't repay from now, and returns whether it
-// did.
-pub fn Governor.put_off_move(edit self, state: Size, now: Micros, forgone: Power) -> Bool {
+// saving `forgone` microwatts. If that wouldn't repay from now, this returns how far into the gap
+// to put it off.
+pub fn Governor.better_time_to_move(self, state: Size, now: Micros, forgone: Power) -> Time? {
   proved require state < @device.states.size and @is_no_later_than(now)
 
-  if @is_done or @overhead.buses.microwatts == 0 { return false }
-  move = @when_asleep[state].first_where(it => it.state == @planned) else return false
+  if @is_done or @overhead.buses.microwatts == 0 { return none }
+  move = try @when_asleep[state].first_where(it => it.state == @planned)
   idle = now - (@idle_since else now)
-  @put_off_until = policy.time_to_move(move, forgone, @gaps, idle)
-  @put_off_until > idle
+  best = policy.time_to_move(move, forgone, @gaps, idle)
+  if best > idle { best } else { none }
 }
+
+pub fn Governor.put_off_move(edit self, until: Time) { @put_off_until = until }
 
 pub fn Governor.begin_deepening(edit self) {
   proved require @device.states.size > 0

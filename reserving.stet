@@ -102,30 +102,6 @@ fn Scheduler.follow_reservations(edit self, id: Id, before: Status) {
   @needs_review = @sharing.has_changes()
 }
 
-// A sleeper's alarm has gone off. Its wake is the very next event, so no release can come between.
-fn Scheduler.wake_ahead(edit self, id: Id) {
-  proved require id < @tree.size() and @is_up_to_date() and @tree.alarm(id) <= @now.micros()
-  claim has_only_decided(old self, self)
-  claim @unheld_count() < (old self).unheld_count()
-  claim @unrest(0) < (old self).unrest(0) by { progress_lowers_unrest(old self, self, id, 0) }
-  claim every other in 0..@tree.size() { keeps_promise(old self, self, other) } by {
-    pause_keeps_times(old self, self)
-  }
-
-  claim stays_on_time(old self, self)
-
-  spec before = @tree
-  @governors[id].end_gap((@now + @tree.wake_time(id) * 1us).micros())
-  highest = @tree.hold(id, true)
-  proof sum_differs_at(
-    range_list(0, @tree.size()),
-    id,
-    it => Int(not before.is_held(it)),
-    it => Int(not @tree.is_held(it)),
-  )
-  @reschedule_up(id, highest)
-}
-
 // How long the device has until it must be on, if it has a deadline.
 fn Scheduler.time_left(self, id: Id) -> Int? {
   proved require id < @tree.size()

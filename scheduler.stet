@@ -2,7 +2,7 @@
 // All that it knows of requests is whether a device has any, so its proofs hold for any type of
 // them.
 
-part done, on_time, progress, reviews, reserving, waits
+part done, on_time, progress, reserving, reviews, sleepers, waits
 
 import ./board { Board, Device, Id, Span }
 import ./clock { Due, Time, end_of_time, infinity, too_long }
@@ -238,18 +238,9 @@ pub fn Scheduler.advance(edit self, until: Span) -> Id? {
 
     @move_clock((@timers.smallest() / 2) * 1us)
     id = @latest
-    is_decision = not @has_requests[id] and @tree.phase(id) == :asleep and not @tree.must_wake(id)
-    if not is_decision { return id }
-    if @tree.alarm(id) <= @now.micros() {
-      @wake_ahead(id)
-    } else if replans_left > 0 and @plan_again(id) {
-      replans_left -= 1
-      continue
-    } else {
-      @begin_deepening(id)
-    }
-
-    decisions_left -= 1
+    if not @is_undisturbed(id) { return id }
+    has_planned_again = @decide(id, may_plan_again: replans_left > 0)
+    if has_planned_again { replans_left -= 1 } else { decisions_left -= 1 }
   }
 
   never
@@ -269,63 +260,6 @@ fn Scheduler.move_clock(edit self, time: Span) {
   }
 
   @now = time
-}
-
-// This is only a decision, and nothing happens to the device until its buses are on.
-fn Scheduler.begin_deepening(edit self, id: Id) {
-  proved require id < @tree.size() and @is_up_to_date() and @timers.get(id) < infinity
-  proved require @tree.phase(id) == :asleep and not @tree.must_wake(id)
-  proved require @timers.get(id) < 2 * @tree.alarm(id) and @now.micros() < @tree.alarm(id)
-  claim @is_up_to_date() and has_same_limits(self, old self)
-  claim every other in 0..@tree.size() { is_left_alone(old self, self, other) }
-  claim @unheld_count() < (old self).unheld_count()
-  claim @unrest(0) < (old self).unrest(0) by { progress_lowers_unrest(old self, self, id, 0) }
-  claim every other in 0..@tree.size() { keeps_promise(old self, self, other) }
-  claim stays_on_time(old self, self) by { pause_keeps_times(old self, self) }
-
-  spec before = @tree
-  @governors[id].begin_deepening()
-  highest = @tree.hold(id, true)
-  proof sum_differs_at(
-    range_list(0, @tree.size()),
-    id,
-    it => Int(not before.is_held(it)),
-    it => Int(not @tree.is_held(it)),
-  )
-  @reschedule_up(id, highest)
-}
-
-// A sleeper's move is due. It plans again if what it takes to wake its buses has changed, or if the
-// move has to be put off. Returns whether it did.
-fn Scheduler.plan_again(edit self, id: Id) -> Bool {
-  proved require id < @tree.size() and @is_up_to_date() and @tree.phase(id) == :asleep
-  claim has_only_decided(old self, self)
-  claim result or identical(@timers, old @timers)
-  claim @unrest(0) <= (old self).unrest(0) by { lower_ranks_lower_unrest(old self, self, 0) }
-  claim every other in 0..@tree.size() { keeps_promise(old self, self, other) } by {
-    pause_keeps_times(old self, self)
-  }
-
-  claim stays_on_time(old self, self)
-
-  @prepare_to_plan(id)
-  is_outdated = @sharing.overhead(id) != @governors[id].overhead
-    or @governors[id].put_off_move(@states[id], @now.micros(), @forgone_by_move(id))
-  if is_outdated { @reschedule(id) }
-  is_outdated
-}
-
-// The microwatts that a sleeper's buses would no longer save, for want of the room that its planned
-// state takes. That needs a walk up the tree, so it's only asked when a move is due.
-fn Scheduler.forgone_by_move(self, id: Id) -> Power {
-  proved require id < @tree.size()
-
-  governor = @governors[id]
-  budget = max(@tree.budget(id), 0)
-  room_after = budget - (governor.when_on.get(governor.planned) else return 0).wake_time
-  if room_after >= governor.overhead.delay { return 0 }
-  room_before = budget - @tree.wake_time(id)
-  max(@sharing.saving_above(id, room_before) - @sharing.saving_above(id, room_after), 0)
 }
 
 pub fn Scheduler.start(edit self, id: Id, service_time: Span, has_more: Bool) {
