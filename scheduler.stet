@@ -2,11 +2,12 @@
 // All that it knows of requests is whether a device has any, so its proofs hold for any type of
 // them.
 
-part done, on_time, progress, reserving, reviews, sleepers, waits
+part done, on_time, progress, reserving, reviews, sleepers, turns, waits
 
 import ./board { Board, Device, Id, Span }
 import ./clock { Due, Time, end_of_time, infinity, too_long }
 import ./costs { Power }
+import ./countdown { Countdown }
 import ./governor { Governor }
 import ./lulls { Lulls }
 import ./max_tree { MaxTree }
@@ -146,120 +147,6 @@ pub fn Scheduler.set_wake_limit(edit self, id: Id, limit: Span?) {
   @needs_review = true
   highest = @tree.set_limit(id, limit)
   @reschedule_up(id, highest)
-}
-
-// Moves the clock to the next event, and returns the device whose turn it is. If there's none up to
-// and including `until`, it moves the clock there and returns none.
-pub fn Scheduler.advance(edit self, until: Span) -> Id? {
-  proved require until >= @now and @is_up_to_date() and @is_on_time()
-  claim @is_up_to_date() and has_same_limits(self, old self) and old @now <= @now <= until
-  claim every id in 0..@tree.size() { is_left_alone(old self, self, id) }
-  claim is_no_further_from_rest(old self, self)
-  claim if result is some(id) { id < @has_requests.size }
-  claim if result is some(id) { @is_due(id) } else { @now == until }
-  claim every id in 0..@tree.size() { keeps_promise(old self, self, id) }
-  claim every id in 0..@tree.size() {
-    if result is none and @has_requests[id] { @free_at(id) > until.micros() }
-  }
-
-  claim @is_on_time() and reservations.has_only_expired(old @reservations, @reservations, @now)
-  claim if result is none { @is_ready() }
-
-  // Before something has to happen, each device can decide to wake just once, and each state of a
-  // bus can cause just one review, after which each device has two chances to plan again: one for
-  // an outdated plan, and one for a move that it puts off. That starts afresh with each step of a
-  // reservation. An importer's build needs to see those bounds in the code.
-  most = i128(@states.size + 1) * (1 << 58)
-  var steps_left = most, decisions_left = most, replans_left = 2 * @states.size
-  while steps_left > 0 and decisions_left > 0 {
-    decreases (steps_left, decisions_left, replans_left)
-    invariant @reservations.steps_left() < steps_left
-    invariant @reviews_left() + @unheld_count() < decisions_left
-
-    // Neither the clock nor a decision puts off any device's work.
-    invariant every id in 0..@tree.size() { keeps_promise(old self, self, id) }
-    invariant every id in 0..@tree.size() { is_left_alone(old self, self, id) }
-    invariant @is_on_time()
-      and reservations.has_only_expired(old @reservations, @reservations, @now)
-
-    // This project's proof finds these by itself, but an importer's may not.
-    invariant is_no_further_from_rest(old self, self)
-    invariant @is_up_to_date() and has_same_limits(self, old self) and old @now <= @now <= until
-
-    // All the lulls and reservations that are due together share one review.
-    next_step = if @needs_review {
-      @now.micros()
-    } else {
-      min(@timers.smallest() / 2, until.micros())
-    }
-
-    due = min(@lulls.next_due(), @reservations.next_due())
-    if due <= next_step {
-      if due > @now.micros() { @move_clock(due * 1us) }
-      if due == @lulls.next_due() {
-        @expect_more()
-        decisions_left -= 1
-      } else {
-        @step_reservations()
-        steps_left -= 1
-        decisions_left = most
-      }
-
-      continue
-    }
-
-    if @needs_review {
-      @review()
-      decisions_left -= 1
-      replans_left = 2 * @states.size
-      continue
-    }
-
-    if @timers.smallest() > shutdown_timer_at(until.micros()) {
-      @move_clock(until)
-      prove every id in 0..@tree.size() {
-        if @has_requests[id] { @free_at(id) > until.micros() }
-      } by {
-        comes_later(self, id)
-      }
-
-      proof quiet_means_ready(self)
-      return none
-    }
-
-    proof min_tree.empty_row_has_no_smallest(@timers)
-
-    // A bus comes before its devices, so an alarm that waits its turn goes off with its bus on.
-    if @timers.get(@latest) != @timers.smallest() or @tree.alarm(@latest) != infinity {
-      spec before = self
-      @latest = @timers.first_smallest()
-      proof lower_ranks_lower_unrest(before, self, 0)  // No rank depends on `latest`.
-    }
-
-    @move_clock((@timers.smallest() / 2) * 1us)
-    id = @latest
-    if not @is_undisturbed(id) { return id }
-    has_planned_again = @decide(id, may_plan_again: replans_left > 0)
-    if has_planned_again { replans_left -= 1 } else { decisions_left -= 1 }
-  }
-
-  never
-}
-
-fn Scheduler.move_clock(edit self, time: Span) {
-  proved require @now <= time and 2 * time.micros() <= @timers.smallest() and @is_up_to_date()
-  claim @now == time and @is_up_to_date()
-  claim @unrest(0) <= (old self).unrest(0) by { lower_ranks_lower_unrest(old self, self, 0) }
-  claim stays_on_time(old self, self) by { pause_stays_on_time(old self, self) }
-  claim every id in 0..@tree.size() { keeps_promise(old self, self, id) } by {
-    pause_keeps_time(old self, self, id)
-  }
-
-  prove every id in 0..@tree.size() { @timers.smallest() <= @timers.get(id) } by {
-    min_tree.smallest_is_least(@timers, id)
-  }
-
-  @now = time
 }
 
 pub fn Scheduler.start(edit self, id: Id, service_time: Span, has_more: Bool) {
