@@ -1,39 +1,19 @@
 // Times the manager on boards from a handful of devices up to far more than a product has.
-import power { Board, Device, DeviceId, Manager, SleepState, Span }
+import power { Device, DeviceId, Manager, SleepState, Span }
 import random
+import /samples/boards { manager_of, state, tree_of }
 
 const request_count = 1_000_000
+
+// The chain's times depend on this.
+const seed = 1
 
 // What goes with each request.
 type Extra = nothing | limit | reservation | done
 
-// Each bus has `fan_out` devices below it, so 1 makes a chain.
-fn board_of(size: Int, fan_out: Int) -> Board {
-  states: List<SleepState> = [
-    SleepState { name: "nap", microwatts: 300, entry_time: 2us, wake_time: 5us, nanojoules: 5 },
-    SleepState {
-      name: "sleep",
-      microwatts: 50,
-      entry_time: 20us,
-      wake_time: 50us,
-      nanojoules: 100,
-    },
-    SleepState {
-      name: "off",
-      microwatts: 1,
-      entry_time: 200us,
-      wake_time: 500us,
-      nanojoules: 2000,
-    },
-  ]
-
-  var board = Board.new()
-  for id in 0..size {
-    bus: DeviceId? = if id == 0 { none } else { DeviceId((id - 1) / fan_out) }
-    _ = board.add(Device { name: "{id}", microwatts: 1000, states, bus })
-  }
-
-  board
+fn three_state_device() -> Device {
+  states: List<SleepState> = [state(300, 2, 5, 5), state(50, 20, 50, 100), state(1, 200, 500, 2000)]
+  Device { name: "device", microwatts: 1000, states }
 }
 
 // Returns the number of events. It panics unless each device runs just its own requests, in order.
@@ -50,8 +30,10 @@ fn drain(edit manager: Manager<Int>, until: Duration, edit started: [Int]) -> In
   events
 }
 
+// Each bus has `fan_out` devices below it, so 1 makes a chain.
 fn measure(name: Str, size: Int, fan_out: Int, requests: Int, extra: Extra) {
-  var manager = Manager<Int>.new(board_of(size, fan_out)), rng = random.new(1), events = 0
+  var manager = manager_of(tree_of(List.filled(size, three_state_device()), fan_out))
+  var rng = random.new(seed), events = 0
   var submitted = List.filled(size, 0), started = List.filled(size, 0)
   began = Clock.monotonic()
   for _ in 0..requests {

@@ -1,6 +1,7 @@
 // Times calls for one radio that has 10,000 other buses beside it. Nothing on those has cause to
 // change its plans, so the calls shouldn't visit them.
-import power { Board, Device, DeviceId, Manager, SleepState, Span }
+import power { Board, Device, DeviceId, Manager, SleepState }
+import /samples/boards { board_of, bus, radio, run, sensor, state }
 
 const count = 100_000
 const bus_count = 10_000
@@ -12,44 +13,28 @@ const first_radio = DeviceId(1)
 type Neighbor =
   | radio
   | radio_with_limit
-  | sensor_that_shares_its_limit
-  | modem_that_will_go_deeper
-  | tag_that_stays_on
-
-// The times are in microseconds.
-fn state(microwatts: u32, entry: Size, wake: Size, nanojoules: Size) -> SleepState {
-  SleepState { name: "", microwatts, entry_time: entry * 1us, wake_time: wake * 1us, nanojoules }
-}
-
-fn bus(above: DeviceId?) -> Device {
-  Device { name: "bus", microwatts: 5000, states: [state(5, 200, 1500, 2000)], bus: above }
-}
-
-fn radio(above: DeviceId) -> Device {
-  Device { name: "radio", microwatts: 1000, states: [state(1, 100, 2000, 100)], bus: above }
-}
+  | radio_that_shares_its_limit
+  | radio_that_will_go_deeper
+  | radio_that_stays_on
 
 fn Neighbor.on(self, above: DeviceId) -> Device {
-  sensor_states: List<SleepState> = [state(12, 10, 50, 5), state(2, 100, 1800, 50)]
-  modem_states: List<SleepState> = [state(30, 10, 50, 5), state(1, 100, 1800, 1 << 50)]
+  slow_to_repay: List<SleepState> = [state(30, 10, 50, 5), state(1, 100, 1800, 1 << 50)]
   match self {
     :radio => radio(above)
     :radio_with_limit => Device { ..radio(above), wake_limit: 10ms }
-    :sensor_that_shares_its_limit => Device {
+    :radio_that_shares_its_limit => Device {
       ..radio(above),
-      states: sensor_states,
+      states: sensor().states,
       wake_limit: 3.3ms,
     }
-    :modem_that_will_go_deeper => Device { ..radio(above), states: modem_states }
-    :tag_that_stays_on => Device { ..radio(above), states: [state(0, 10, 10, 1 << 50)] }
+    :radio_that_will_go_deeper => Device { ..radio(above), states: slow_to_repay }
+    :radio_that_stays_on => Device { ..radio(above), states: [state(0, 10, 10, 1 << 50)] }
   }
 }
 
 // If it's nested, there's one more bus between the top one and the others.
 fn crowded_board(neighbor: Neighbor, is_nested: Bool) -> Board {
-  var board = Board.new()
-  _ = board.add(bus(none))
-  _ = board.add(radio(top))
+  var board = board_of([bus(), radio()])
   above = if is_nested {
     board.add(Device { ..bus(top), states: [state(5, 1, 1, 0)] })
   } else {
@@ -58,10 +43,6 @@ fn crowded_board(neighbor: Neighbor, is_nested: Bool) -> Board {
 
   for _ in 0..bus_count { _ = board.add(neighbor.on(board.add(bus(above)))) }
   board
-}
-
-fn run(edit manager: Manager<Int>, until: Span) {
-  while manager.next(until) is not none {}
 }
 
 fn reservations_with_no_end(edit manager: Manager<Int>) {

@@ -1,34 +1,13 @@
 // Makes far more reservations than a product would, and panics unless each is ready at its start.
-import power { Board, Device, DeviceId, Manager, Reservation, SleepState }
+import power { DeviceId, Manager, Reservation }
 import random
+import /samples/boards { bus, manager_of, radio }
 
 const count = 100_000
 const first_second = 10
 
 fn radios_on_bus(radio_count: Int) -> Manager<Int> {
-  gated = SleepState {
-    name: "gated",
-    microwatts: 5,
-    entry_time: 200us,
-    wake_time: 1.5ms,
-    nanojoules: 2000,
-  }
-
-  off = SleepState {
-    name: "off",
-    microwatts: 1,
-    entry_time: 100us,
-    wake_time: 2ms,
-    nanojoules: 100,
-  }
-
-  var board = Board.new()
-  bus = board.add(Device { name: "bus", microwatts: 5000, states: [gated] })
-  for _ in 0..radio_count {
-    _ = board.add(Device { name: "radio", microwatts: 1000, states: [off], bus })
-  }
-
-  Manager<Int>.new(board)
+  manager_of([bus()] + List.filled(radio_count, radio()))
 }
 
 fn shuffled_turns() -> List<Int> {
@@ -39,14 +18,14 @@ fn shuffled_turns() -> List<Int> {
 
 fn start_of(turn: Int) -> Duration { (first_second + turn) * 1s }
 
-fn reserve(edit manager: Manager<Int>, radio: Int, start: Duration) -> Reservation {
-  reservation = manager.reserve(DeviceId(radio), start, start + 1ms)
+fn reserve(edit manager: Manager<Int>, id: Int, start: Duration) -> Reservation {
+  reservation = manager.reserve(DeviceId(id), start, start + 1ms)
   if reservation.ready_at != start { panic("a reservation wasn't ready at its start") }
   reservation
 }
 
 // Runs to the end of a reservation. Just its radio has to come on, and just at its start.
-fn run_through(edit manager: Manager<Int>, radio: Int, start: Duration) {
+fn run_through(edit manager: Manager<Int>, id: Int, start: Duration) {
   var woken = List<(DeviceId, Duration)>()
   while manager.next(start + 1ms) is some(event) {
     if event.action is :end_wake and event.device != DeviceId(0) {
@@ -54,7 +33,7 @@ fn run_through(edit manager: Manager<Int>, radio: Int, start: Duration) {
     }
   }
 
-  if woken != [(DeviceId(radio), start)] { panic("a radio came on at the wrong time") }
+  if woken != [(DeviceId(id), start)] { panic("a radio came on at the wrong time") }
 }
 
 fn many_radios() {

@@ -1,7 +1,8 @@
 // Checks that a device learns the rests between long bursts, and still follows a change of habit.
 import power { Device, DeviceId, Manager }
 import random
-import ./boards { board_of, millijoule, run, state }
+import /samples/boards { board_of, run, state }
+import ./runs { millijoule }
 
 fn card() -> Device {
   Device { name: "card", microwatts: 15_000, states: [state(10, 5000, 100_000, 10_000_000)] }

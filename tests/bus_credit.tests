@@ -1,7 +1,8 @@
 // Checks that a device counts what its buses would save, but only while they can.
 import power { Device, DeviceId, Manager, Report, Span }
 import random
-import ./boards { board_of, bus, lamp, millijoule, run, sensor, state }
+import /samples/boards { board_of, bus, lamp, run, sensor, state }
+import ./runs { millijoule }
 
 // It breaks even after 167ms.
 fn frugal(above: DeviceId = DeviceId(0)) -> Device {

@@ -1,9 +1,8 @@
 // Checks that a device counts each state of each bus above it, whether it's busy or idle.
 import power { Device, DeviceId, Manager, SleepState, Span }
 import random
-import ./boards {
-  Bursts, bus, hub, lamp, manager_of, millijoule, mux, probe, report_after, run, state, story, tag,
-}
+import /samples/boards { bus, hub, lamp, manager_of, mux, probe, radio, run, sensor, state, tag }
+import ./runs { Bursts, millijoule, report_after, story }
 
 fn tag_on_mux() -> List<Device> { [bus(), mux(), tag(DeviceId(1))] }
 
@@ -80,7 +79,7 @@ test "an idle device sleeps as soon as that would have repaid with all its buses
 
 // It has learned to sit out 131ms, and then to sleep for the bus.
 test "and stops counting a bus that's kept on while it waits" {
-  var manager = manager_of(tag_on_mux() + [boards.radio()])
+  var manager = manager_of(tag_on_mux() + [radio()])
   for number in 0..20 {
     run(edit manager, 10s + number * 100ms)
     manager.submit(DeviceId(2), number, 0s)
@@ -167,6 +166,6 @@ test "a light state counts from beyond more buses than there are tiers for" {
 // Deep would save the sensor 0.6uJ in each gap of a burst, and its slow wake would cost the hub 8.
 // It's only worth that while a rest is fresh in its memory.
 test "a state has to repay keeping a hub out of its light state" {
-  report = report_after([hub(), boards.sensor(wake_limit: none)], samples, 3000s)
+  report = report_after([hub(), sensor(wake_limit: none)], samples, 3000s)
   expect report.devices[1].time_asleep > 3000s - 10_000 * (500us + 60us) - 300 * 1900us
 }

@@ -2,7 +2,8 @@
 import power { Device, DeviceId, Manager }
 import sim
 import tasks
-import ./boards { hub, manager_of, millijoule, run, state, story }
+import /samples/boards { bus, gps, hub, lamp, manager_of, radio, run, sensor, state, tree_of }
+import ./runs { millijoule, story }
 
 const first = DeviceId(0)
 const second = DeviceId(1)
@@ -46,7 +47,7 @@ test "the requests that it already has finish first" {
 }
 
 test "a light sleeper is woken to turn off, however often it's told" {
-  var manager = manager_of([boards.bus(), modem(first)])
+  var manager = manager_of([bus(), modem(first)])
   run(edit manager, 9s)
   expect microwatts(edit manager) == 35
 
@@ -87,7 +88,7 @@ test "a request before any event calls it off" {
 
 // Returns the GPS's events after the last request of each burst has been submitted.
 fn after_bursts(done_until: Int) -> List<List<Text>> {
-  var manager = manager_of([boards.bus(), boards.gps()]), endings = List<List<Text>>()
+  var manager = manager_of([bus(), gps()]), endings = List<List<Text>>()
   for burst in 1..=20 {
     for number in 0..2000 {
       run(edit manager, burst * 10s + number * 500us)
@@ -126,7 +127,7 @@ test "its gaps are still learned" {
 }
 
 test "it speaks for a hub alone, and does nothing to a lamp" {
-  var manager = manager_of([hub(), boards.gps(), Device { ..boards.lamp(), bus: none }])
+  var manager = manager_of([hub(), gps(), Device { ..lamp(), bus: none }])
   run(edit manager, 10s)
   manager.done_with(first)
   manager.done_with(DeviceId(2))
@@ -149,7 +150,7 @@ test "a hub waits for its devices to choose for themselves, until one of them ge
 }
 
 test "a request to a bus or a neighbor doesn't end it" {
-  var manager = manager_of([boards.bus(), modem(first), boards.radio()])
+  var manager = manager_of([bus(), modem(first), radio()])
   manager.submit(second, 0, 1s)
   manager.done_with(second)
   manager.submit(DeviceId(each(0, 2)), 1, 1ms)
@@ -195,7 +196,7 @@ test "a limit comes first, and the device moves on as soon as it's lifted" {
 }
 
 test "so does a bus's share of a limit, for as long as the bus can use it" {
-  var manager = manager_of([boards.bus(), boards.sensor()])
+  var manager = manager_of([bus(), sensor()])
   run(edit manager, each(0s, 10s))
   manager.done_with(second)
   run(edit manager, 1h)
@@ -205,14 +206,14 @@ test "so does a bus's share of a limit, for as long as the bus can use it" {
   run(edit manager, manager.now + 5ms)
   expect microwatts(edit manager) == 7
 
-  manager = manager_of([boards.bus(), boards.sensor(), boards.lamp()])
+  manager = manager_of([bus(), sensor(), lamp()])
   manager.done_with(second)
   expect shutdowns(edit manager, 24h) == ["0s sensor enters 1"]
 }
 
 test "and a sleeper stays put while its bus couldn't get back to sleep" {
-  quick = Device { ..boards.sensor(), states: boards.sensor().states[..1] }
-  var manager = manager_of([boards.bus(), quick, boards.sensor(wake_limit: none)])
+  quick = Device { ..sensor(), states: sensor().states[..1] }
+  var manager = manager_of([bus(), quick, sensor(wake_limit: none)])
   run(edit manager, 100ms)
   manager.set_wake_limit(second, 1600us)
   manager.done_with(DeviceId(2))
@@ -222,8 +223,8 @@ test "and a sleeper stays put while its bus couldn't get back to sleep" {
 }
 
 test "if a reservation wakes that bus anyway, the sleeper moves on when it begins" {
-  quick = Device { ..boards.sensor(), states: boards.sensor().states[..1] }
-  var manager = manager_of([boards.bus(), quick, boards.sensor(wake_limit: none)])
+  quick = Device { ..sensor(), states: sensor().states[..1] }
+  var manager = manager_of([bus(), quick, sensor(wake_limit: none)])
   run(edit manager, 100ms)
   manager.set_wake_limit(second, 1600us)
   manager.done_with(DeviceId(2))
@@ -257,9 +258,9 @@ test "before a reservation it takes the deepest state that leaves any time aslee
 }
 
 test "a sleeper is woken for that if there's just time, whether its bus is asleep or on" {
-  (neighbor, wait) = each((boards.radio(), 11_500us), (boards.lamp(), 10ms))
+  (neighbor, wait) = each((radio(), 11_500us), (lamp(), 10ms))
   spare = each(0us, 1us)
-  var manager = manager_of([boards.bus(), modem(first), neighbor])
+  var manager = manager_of([bus(), modem(first), neighbor])
   run(edit manager, 10s)
   _ = manager.reserve(second, 10s + wait + 1.1s + spare)
   manager.done_with(second)
@@ -287,10 +288,7 @@ test "a release lets it move on, even from a state that it was only waking for" 
 test "every device of a very wide bus or a very long chain turns off just once" {
   size = 50_000
   fan_out = each(size, 1)
-  var manager = manager_of(List.filled_by(size, id => {
-    modem(if id == 0 { none } else { DeviceId((id - 1) / fan_out) })
-  }))
-
+  var manager = manager_of(tree_of(List.filled(size, modem()), fan_out))
   _ = manager.reserve(DeviceId(size - 1), 0s, 1us)
   for id in 0..size { manager.done_with(DeviceId(id)) }
   var sleeps = 0

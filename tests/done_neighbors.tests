@@ -2,7 +2,8 @@
 // asleep.
 import power { Device, DeviceId }
 import random
-import ./boards { bus, manager_of, millijoule, run, sensor, state, story, tag }
+import /samples/boards { bus, manager_of, run, sensor, state, tag }
+import ./runs { millijoule, story }
 
 // The tag would take 19.9s to repay a sleep, even with the bus.
 const devices: List<Device> = [bus(), sensor(), tag(nanojoules: 100_000_000)]

@@ -1,10 +1,8 @@
 // Checks that a move to a deeper state repays all that it adds to the board's energy.
 import power { Device, DeviceId, Manager, Report, SleepState, Span }
 import random
-import ./boards {
-  Bursts, bus, camera, lamp, manager_of, millijoule, mux, radio, report_after, run, run_bursts,
-  state, story, without_deep,
-}
+import /samples/boards { bus, camera, lamp, manager_of, mux, radio, run, state, without_deep }
+import ./runs { Bursts, millijoule, report_after, run_bursts, story }
 
 fn link() -> Device {
   Device { name: "link", microwatts: 5000, states: [state(5, 10, 50, 5)] }

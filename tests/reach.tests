@@ -1,10 +1,8 @@
 // Checks that a state that a bus can never enter costs nothing.
 import power { Device, DeviceId, Manager, Reservation, SleepState, Span }
 import random
-import ./boards {
-  Bursts, camera, hub, lamp, manager_of, millijoule, radio, report_after, run, run_bursts, sensor,
-  state, story,
-}
+import /samples/boards { bus, camera, hub, lamp, manager_of, mux, radio, run, sensor, state, tag }
+import ./runs { Bursts, millijoule, report_after, run_bursts, story }
 
 const frames = Bursts { id: 1, size: 100, spacing: 10ms, period: 4s }
 
@@ -59,8 +57,7 @@ test "and as a reservation with no end stops being brief" {
 
 // The tag would take 50s to repay a sleep by itself.
 test "a device counts its bus as soon as a limit lets that sleep, whether it's busy or idle" {
-  var manager =
-    manager_of([Device { ..boards.bus(), wake_limit: 1ms }, boards.mux(), boards.tag(DeviceId(1))])
+  var manager = manager_of([Device { ..bus(), wake_limit: 1ms }, mux(), tag(DeviceId(1))])
   manager.submit(DeviceId(2), 0, each(1ms, 1.05s))
   run(edit manager, 1s)
   manager.set_wake_limit(DeviceId(0), none)
@@ -68,7 +65,7 @@ test "a device counts its bus as soon as a limit lets that sleep, whether it's b
 }
 
 test "the lulls while a limit ruled out a state still count when it's lifted" {
-  var manager = manager_of([Device { ..boards.bus(), wake_limit: 1ms }, boards.tag()])
+  var manager = manager_of([Device { ..bus(), wake_limit: 1ms }, tag()])
   run_bursts(edit manager, Bursts { id: 1, size: 1, spacing: 0s, period: 100s }, 5000s)
   manager.submit(DeviceId(1), 0, 1ms)
   manager.set_wake_limit(DeviceId(0), none)

@@ -1,6 +1,7 @@
 // When requests run, and what's woken for them.
 import power { DeviceId }
-import ./boards { bus, manager_of, radio, run, sensor, story }
+import /samples/boards { bus, manager_of, radio, run, sensor }
+import ./runs { story }
 
 test "a bus's own request runs alongside its device's" {
   var manager = manager_of([bus(), radio()])

@@ -1,6 +1,7 @@
 // Stories of devices that are reserved.
 import power { BadReservation, Device, DeviceId, Manager, Span }
-import ./boards { manager_of, millijoule, run, state, story }
+import /samples/boards { manager_of, run, state }
+import ./runs { millijoule, story }
 
 const bus = DeviceId(0)
 const gps = DeviceId(1)

@@ -1,7 +1,7 @@
 // Runs generated boards and workloads on the rig, which checks every event.
 import power { Board, Device, DeviceId, Manager, SleepState, Span }
 import random
-import ./boards
+import /samples/boards { board_of, bus, manager_of, run, sensor, state, tree_of }
 import ./rig { Rig }
 
 // Times are short and often 0, so that events collide.
@@ -213,14 +213,8 @@ test "it changes no event to say done twice, or just before a request at or belo
 
 // These are too large for the rig, so they only count what wakes.
 fn wakes_for_last_device(size: Int, fan_out: Int) -> Int {
-  off = SleepState { name: "off", microwatts: 0, entry_time: 1us, wake_time: 1us }
-  var board = Board.new()
-  for id in 0..size {
-    bus: DeviceId? = if id == 0 { none } else { DeviceId((id - 1) / fan_out) }
-    _ = board.add(Device { name: "", microwatts: 1, states: [off], bus }) catch e { panic("{e}") }
-  }
-
-  var manager = Manager<Int>.new(board), wakes = 0
+  device = Device { name: "", microwatts: 1, states: [state(0, 1, 1, 0)] }
+  var manager = manager_of(tree_of(List.filled(size, device), fan_out)), wakes = 0
   while manager.next(1h) is not none {}
   manager.submit(DeviceId(size - 1), 0, 1us)
   while manager.next(2h) is some(event) and event.action is not :start(_) {
@@ -238,10 +232,8 @@ test "a request wakes just its own path, on a very wide bus or a very long chain
 
 // If a change visited every device, this would take an hour.
 test "a limit that turns a very wide bus on and off leaves its other devices alone" {
-  var manager = Manager<Int>.new(
-    boards.board_of([boards.bus()] + List.filled(50_000, boards.sensor(wake_limit: 4ms)))
-  )
-  boards.run(edit manager, 1h)
+  var manager = Manager<Int>.new(board_of([bus()] + List.filled(50_000, sensor(wake_limit: 4ms))))
+  run(edit manager, 1h)
   for turn in 0..50_000 {
     manager.set_wake_limit(DeviceId(1), [1ms, 2ms, 4ms][turn % 3])
     until = manager.now + 10s

@@ -1,7 +1,8 @@
 // Checks that a limit goes where it saves the board most.
 import power { Device, DeviceId, Manager }
-import ./boards { board_of, bus, lamp, millijoule, radio, run, sensor, state }
+import /samples/boards { board_of, bus, lamp, radio, run, sensor, state }
 import ./rig { Rig }
+import ./runs { millijoule }
 
 const light = 0
 const deep = 1

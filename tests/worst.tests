@@ -1,9 +1,9 @@
 // How bad each rule that README.md warns of can be. It gives these numbers.
 import power { Device, DeviceId, Manager, SleepState, Span }
-import ./boards {
-  Bursts, bus, camera, gps, hub, manager_of, millijoule, probe, radio, report_after, run,
-  run_bursts, sensor, state, story, tag, without_deep,
+import /samples/boards {
+  bus, camera, gps, hub, manager_of, probe, radio, run, sensor, state, tag, without_deep,
 }
+import ./runs { Bursts, millijoule, report_after, run_bursts, story }
 
 fn modem(entry: Size = 100_000) -> Device {
   states: List<SleepState> = [

@@ -1,0 +1,87 @@
+// The devices that the tests and the benchmarks share, and short ways to make a board of them.
+import power { Board, Device, DeviceId, Manager, SleepState, Span }
+
+pub fn board_of(devices: [Device]) -> Board {
+  var board = Board.new()
+  for device in devices {
+    _ = board.add(device) catch e { panic("{e}") }
+  }
+
+  board
+}
+
+pub fn manager_of(devices: [Device]) -> Manager<Int> { Manager<Int>.new(board_of(devices)) }
+
+// Puts the devices below the first of them, in order, with `fan_out` on each bus.
+pub fn tree_of(devices: [Device], fan_out: Int) -> List<Device> {
+  List.filled_by(devices.size, id => {
+    Device { ..devices[id], bus: if id == 0 { none } else { DeviceId((id - 1) / fan_out) } }
+  })
+}
+
+pub fn run(edit manager: Manager<Int>, until: Span) {
+  while manager.next(until) is not none {}
+}
+
+// The times are in microseconds.
+pub fn state(microwatts: u32, entry: Size, wake: Size, nanojoules: Size) -> SleepState {
+  SleepState { name: "", microwatts, entry_time: entry * 1us, wake_time: wake * 1us, nanojoules }
+}
+
+pub fn without_deep(device: Device) -> Device { Device { ..device, states: device.states[..1] } }
+
+// These are used as buses.
+
+pub fn bus(above: DeviceId? = none) -> Device {
+  Device { name: "bus", microwatts: 5000, states: [state(5, 200, 1500, 2000)], bus: above }
+}
+
+// Idle repays after 61us, and off overtakes it after 101s.
+pub fn hub(wake_limit: Span? = none) -> Device {
+  states: List<SleepState> = [state(500, 10, 50, 5), state(5, 200, 1500, 50_000_000)]
+  Device { name: "hub", microwatts: 5000, states, wake_limit }
+}
+
+pub fn mux(above: DeviceId = DeviceId(0)) -> Device {
+  Device { name: "mux", microwatts: 10, states: [state(0, 10, 10, 0)], bus: above }
+}
+
+// These are on the board's first device, unless they're given another bus.
+
+// Its deep state fits its limit, but leaves too little of it for the bus.
+pub fn sensor(above: DeviceId = DeviceId(0), wake_limit: Span? = 2ms) -> Device {
+  states: List<SleepState> = [state(12, 10, 50, 5), state(2, 100, 1800, 50)]
+  Device { name: "sensor", microwatts: 200, states, bus: above, wake_limit }
+}
+
+pub fn radio(above: DeviceId = DeviceId(0)) -> Device {
+  Device { name: "radio", microwatts: 1000, states: [state(1, 100, 2000, 100)], bus: above }
+}
+
+pub fn gps() -> Device {
+  Device {
+    name: "gps",
+    microwatts: 30_000,
+    states: [state(10, 5000, 300_000, 600_000)],
+    bus: DeviceId(0),
+  }
+}
+
+// It breaks even after 167ms.
+pub fn probe(above: DeviceId = DeviceId(0)) -> Device {
+  Device { name: "probe", microwatts: 20, states: [state(2, 100, 500, 3000)], bus: above }
+}
+
+// It takes 50s to repay a sleep by itself, and 0.2s with its bus.
+pub fn tag(above: DeviceId = DeviceId(0), nanojoules: Size = 1_000_000) -> Device {
+  Device { name: "tag", microwatts: 20, states: [state(0, 10, 10, nanojoules)], bus: above }
+}
+
+pub fn camera() -> Device {
+  states: List<SleepState> = [state(5000, 10, 10, 10), state(1, 100, 1000, 500_000)]
+  Device { name: "camera", microwatts: 50_000, states, bus: DeviceId(0) }
+}
+
+pub fn lamp() -> Device {
+  Device { name: "lamp", microwatts: 100, states: [], bus: DeviceId(0) }
+}
