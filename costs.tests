@@ -1,32 +1,16 @@
+import ./samples/boards { scanner }
+
 const nap = 0
 const off = 1
 
-// A nap breaks even after 20us. Off does after 1,200us, and saves more than a nap after 2,380us.
-pub fn radio() -> Device {
-  Device {
-    name: "radio",
-    microwatts: 1000,
-    states: [
-      SleepState { name: "nap", microwatts: 500, entry_time: 10us, wake_time: 10us },
-      SleepState {
-        name: "off",
-        microwatts: 0,
-        entry_time: 50us,
-        wake_time: 150us,
-        nanojoules: 1000,
-      },
-    ],
-  }
-}
-
-expect choices_when_on(radio()).map(choice => choice.break_even) == [20, 1200]
+expect choices_when_on(scanner()).map(choice => choice.break_even) == [20, 1200]
 
 test "going deeper has to repay waking the buses too" {
-  choices = choices_when_on(radio())
+  choices = choices_when_on(scanner())
   expect choices_when_asleep(choices, BusCost {})[nap].map(choice => choice.break_even) == [2400]
   expect choices_when_asleep(choices, BusCost {})[off].is_empty()
 
-  // As a bus, the radio costs 1,200,000pJ, and 1,000uW for the 200us that off takes to enter and
+  // As a bus, the scanner costs 1,200,000pJ, and 1,000uW for the 200us that off takes to enter and
   // leave.
   one = Overhead {}.including(choices)
   expect choices_when_asleep(choices, one.buses)[nap].map(choice => choice.break_even) == [5200]

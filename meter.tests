@@ -12,7 +12,7 @@ test "a count or an energy that's out of room stays at its largest" {
   meter.end_sleep(1s)
   meter.count_request(2s, is_held: true)
 
-  usage = meter.usage(Device { name: "lamp", microwatts: 2, states: [off] }, 3s)
+  usage = meter.usage(Device { name: "gadget", microwatts: 2, states: [off] }, 3s)
   expect usage.sleeps == most and usage.requests == most and usage.held_requests == most
   expect Report { elapsed: 3s, devices: [usage, usage] }.picojoules() == most_picojoules
 }

@@ -1,6 +1,7 @@
 import ./board { Device, SleepState }
 import ./clock { end_of_time, too_long }
-import ./costs { BusCost, choices_when_asleep, choices_when_on, radio }
+import ./costs { BusCost, choices_when_asleep, choices_when_on }
+import ./samples/boards { scanner }
 
 const nap = 0
 const off = 1
@@ -14,8 +15,8 @@ fn plan_after(
 ) -> Plan? {
   var gaps = Gaps.new()
   for length in lengths { gaps.record(length) }
-  onward = choices_when_asleep(choices_when_on(radio()), BusCost {})
-  plan(choices_when_on(radio()), onward, gaps, idle, Leeway { budget, wake_time, time_left })
+  onward = choices_when_asleep(choices_when_on(scanner()), BusCost {})
+  plan(choices_when_on(scanner()), onward, gaps, idle, Leeway { budget, wake_time, time_left })
 }
 
 test "longer gaps earn a deeper state" {

@@ -28,9 +28,10 @@ pub fn state(microwatts: u32, entry: Size, wake: Size, nanojoules: Size) -> Slee
   SleepState { name: "", microwatts, entry_time: entry * 1us, wake_time: wake * 1us, nanojoules }
 }
 
+// Only its lightest state is left.
 pub fn without_deep(device: Device) -> Device { Device { ..device, states: device.states[..1] } }
 
-// These are used as buses.
+// Each name below means the same device wherever it's used. These are used as buses.
 
 pub fn bus(above: DeviceId? = none) -> Device {
   Device { name: "bus", microwatts: 5000, states: [state(5, 200, 1500, 2000)], bus: above }
@@ -46,13 +47,26 @@ pub fn mux(above: DeviceId = DeviceId(0)) -> Device {
   Device { name: "mux", microwatts: 10, states: [state(0, 10, 10, 0)], bus: above }
 }
 
+// Gating breaks even after 30us, and off overtakes it after about 21ms.
+pub fn backplane(above: DeviceId? = none) -> Device {
+  states: List<SleepState> = [state(100, 10, 20, 0), state(2, 200, 300, 1900)]
+  Device { name: "backplane", microwatts: 400, states, bus: above }
+}
+
+// Its state breaks even after 50us.
+pub fn bridge() -> Device {
+  Device { name: "bridge", microwatts: 100, states: [state(0, 20, 30, 0)] }
+}
+
 // These are on the board's first device, unless they're given another bus.
 
-// Its deep state fits its limit, but leaves too little of it for the bus.
+// Its states are light and deep. Deep fits its limit, but leaves too little of it for the bus.
 pub fn sensor(above: DeviceId = DeviceId(0), wake_limit: Span? = 2ms) -> Device {
   states: List<SleepState> = [state(12, 10, 50, 5), state(2, 100, 1800, 50)]
   Device { name: "sensor", microwatts: 200, states, bus: above, wake_limit }
 }
+
+pub fn unlimited_sensor(above: DeviceId = DeviceId(0)) -> Device { sensor(above, wake_limit: none) }
 
 pub fn radio(above: DeviceId = DeviceId(0)) -> Device {
   Device { name: "radio", microwatts: 1000, states: [state(1, 100, 2000, 100)], bus: above }
@@ -84,4 +98,35 @@ pub fn camera() -> Device {
 
 pub fn lamp() -> Device {
   Device { name: "lamp", microwatts: 100, states: [], bus: DeviceId(0) }
+}
+
+// Its state breaks even after 15us.
+pub fn button(above: DeviceId = DeviceId(0), wake_limit: Span? = none) -> Device {
+  Device { name: "button", microwatts: 1000, states: [state(0, 5, 10, 0)], bus: above, wake_limit }
+}
+
+// Its state breaks even after 300us.
+pub fn dial(wake_limit: Span? = none) -> Device {
+  states: List<SleepState> = [state(0, 100, 200, 0)]
+  Device { name: "dial", microwatts: 1000, states, bus: DeviceId(0), wake_limit }
+}
+
+// These have no bus, unless they're given one.
+
+// Its states are standby and off.
+pub fn modem(above: DeviceId? = none) -> Device {
+  states: List<SleepState> = [
+    state(30, 1000, 10_000, 1000),
+    state(1, 100_000, 1_000_000, 100_000_000),
+  ]
+  Device { name: "modem", microwatts: 50_000, states, bus: above }
+}
+
+// A nap breaks even after 20us. Off does after 1,200us, and saves more than a nap after 2,380us.
+pub fn scanner() -> Device {
+  Device {
+    name: "scanner",
+    microwatts: 1000,
+    states: [state(500, 10, 10, 0), state(0, 50, 150, 1000)],
+  }
 }

@@ -9,8 +9,8 @@ fn card() -> Device {
 }
 
 // Its state breaks even after 10ms.
-fn radio() -> Device {
-  Device { name: "radio", microwatts: 1000, states: [state(0, 0, 0, 10_000)] }
+fn beacon() -> Device {
+  Device { name: "beacon", microwatts: 1000, states: [state(0, 0, 0, 10_000)] }
 }
 
 // Each gap runs from the end of one request to the arrival of the next. Returns what they used.
@@ -58,19 +58,19 @@ test "a card learns the rests between its bursts" {
 
 test "a rest that just outlasts the timeout costs no more than staying on" {
   gaps = bursts(20, each(128, 1024), 10_001us, () => 1us)
-  expect cost_after(radio(), gaps, gaps) <= gaps.sum(gap => gap.micros()) * 1000
+  expect cost_after(beacon(), gaps, gaps) <= gaps.sum(gap => gap.micros()) * 1000
 }
 
 // README.md gives this limit.
 test "the rests between much longer bursts are left to the timeout" {
   gaps = bursts(5, 2048, 10_001us, () => 1us)
-  expect 100 * cost_after(radio(), gaps, gaps) / (gaps.sum(gap => gap.micros()) * 1000) == 182
+  expect 100 * cost_after(beacon(), gaps, gaps) / (gaps.sum(gap => gap.micros()) * 1000) == 182
 }
 
 test "a very old habit is given up promptly" {
-  expect cost_after(radio(), List.filled(100_000, 20ms), List.filled(500, 2ms))
+  expect cost_after(beacon(), List.filled(100_000, 20ms), List.filled(500, 2ms))
     <= 15 * millijoule / 10
-  expect cost_after(radio(), List.filled(100_000, 2ms), List.filled(500, 20ms))
+  expect cost_after(beacon(), List.filled(100_000, 2ms), List.filled(500, 20ms))
     <= 65 * millijoule / 10
 }
 
@@ -78,7 +78,7 @@ test "a very old habit is given up promptly" {
 test "any burst of up to 1,024 is learned, however its gaps vary" (seed: u64) {
   var rng = random.new(seed)
   break_even = 1000 << rng.below(20)
-  device = Device { ..radio(), states: [state(0, 0, 0, break_even)] }
+  device = Device { ..beacon(), states: [state(0, 0, 0, break_even)] }
   size = 1024 - rng.below(1 << rng.below(11))
   rest = (4 + rng.below(97)) * break_even * 1us
   burst = bursts(1, size, rest, () => (rng.below(break_even / 100) >> rng.below(8)) * 1us)

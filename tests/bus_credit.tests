@@ -1,13 +1,8 @@
 // Checks that a device counts what its buses would save, but only while they can.
 import power { Device, DeviceId, Manager, Report, Span }
 import random
-import /samples/boards { board_of, bus, lamp, run, sensor, state }
+import /samples/boards { board_of, bus, lamp, probe, run, sensor, state, unlimited_sensor }
 import ./runs { millijoule }
-
-// It breaks even after 167ms.
-fn frugal(above: DeviceId = DeviceId(0)) -> Device {
-  Device { name: "frugal", microwatts: 20, states: [state(2, 100, 500, 3000)], bus: above }
-}
 
 // A request for one device in every period, between two times.
 data Load { id: Size, period: Span, service_time: Span = 500us, from: Span = 0s, to: Span = 1000h }
@@ -28,23 +23,23 @@ fn report_of(devices: [Device], loads: [Load], end: Span = 600s) -> Report {
 const readings = Load { id: 1, period: 100ms }
 
 test "a device sleeps for the sake of its bus" {
-  expect report_of([bus(), frugal()], [readings]).picojoules() <= 120 * millijoule
+  expect report_of([bus(), probe()], [readings]).picojoules() <= 120 * millijoule
 }
 
 test "but not if something else keeps the bus on" {
-  expect report_of([bus(), frugal(), lamp()], [readings]).devices[1].picojoules <= 13 * millijoule
-  report = report_of([bus(), frugal(), frugal()], [readings, Load { id: 2, period: 1ms }])
+  expect report_of([bus(), probe(), lamp()], [readings]).devices[1].picojoules <= 13 * millijoule
+  report = report_of([bus(), probe(), probe()], [readings, Load { id: 2, period: 1ms }])
   expect report.devices[1].picojoules <= 13 * millijoule
 }
 
 test "nor if that's a long request, a device that's too dear to sleep, or one whose limit is tight" {
-  dear = Device { ..frugal(), states: [state(2, 100, 500, 100_000_000)] }
+  dear = Device { ..probe(), states: [state(2, 100, 500, 100_000_000)] }
   for (other, load) in [
-    (frugal(), Load { id: 2, period: 1h, service_time: 1h, from: 1s }),
+    (probe(), Load { id: 2, period: 1h, service_time: 1h, from: 1s }),
     (dear, Load { id: 2, period: 1s }),
-    (Device { ..frugal(), wake_limit: 1ms }, Load { id: 2, period: 1h }),
+    (Device { ..probe(), wake_limit: 1ms }, Load { id: 2, period: 1h }),
   ] {
-    expect report_of([bus(), frugal(), other], [readings, load]).devices[1].picojoules
+    expect report_of([bus(), probe(), other], [readings, load]).devices[1].picojoules
       <= 13 * millijoule
   }
 }
@@ -52,24 +47,24 @@ test "nor if that's a long request, a device that's too dear to sleep, or one wh
 // Ten seconds of the bus cost 50mJ.
 test "it sleeps for the bus again once the other device has stopped" {
   loads = [readings, Load { id: 2, period: 1ms, from: 10s, to: 20s }]
-  expect report_of([bus(), frugal(), frugal()], loads).picojoules() <= 170 * millijoule
+  expect report_of([bus(), probe(), probe()], loads).picojoules() <= 170 * millijoule
 }
 
 test "two devices don't each stay awake because of the other" {
   loads = [readings, Load { ..readings, id: 2, from: each(0ms, 50ms) }]
-  expect report_of([bus(), frugal(), frugal()], loads).picojoules() <= 2 * 120 * millijoule
+  expect report_of([bus(), probe(), probe()], loads).picojoules() <= 2 * 120 * millijoule
 }
 
 // Deep would save the sensor 0.6uJ in each gap, and its slow wake would cost the bus 9.
 test "a state has to repay keeping the bus on while it wakes" {
-  unlimited = sensor(wake_limit: none)
+  unlimited = unlimited_sensor()
   only_light = Device { ..unlimited, states: unlimited.states[..1] }
   expect report_of([bus(), unlimited], [readings]).picojoules()
     == report_of([bus(), only_light], [readings]).picojoules()
 }
 
 test "a sensor has its limit to itself while the bus is busy, and then shares it again" {
-  devices = [bus(), sensor(), frugal()]
+  devices = [bus(), sensor(), probe()]
   loads = [Load { id: 2, period: 1ms, from: 1s, to: 20s }, Load { id: 2, period: 1s, from: 20s }]
   for (second, microwatts) in [(10s, 2), (21s, 12)] {
     before = report_of(devices, loads, second).devices[1].picojoules
@@ -86,13 +81,13 @@ test "an idle sensor doesn't go deep and back for each of another device's burst
     Load { id: 2, period: 25us, service_time: 0s, from, to: from + 50ms }
   })
 
-  expect report_of([bus(), dear, frugal()], loads, 2h).devices[1].sleeps == 1
+  expect report_of([bus(), dear, probe()], loads, 2h).devices[1].sleeps == 1
 }
 
 // README.md gives this as a wrong guess.
 test "a rare lull is enough to make it pay in every gap" {
   other = Load { id: 2, period: 1s, service_time: 990ms }
-  report = report_of([bus(), frugal(), frugal()], [readings, other])
+  report = report_of([bus(), probe(), probe()], [readings, other])
   expect report.devices[1].picojoules / millijoule == 19
 }
 

@@ -1,37 +1,13 @@
 // Checks that buses sleep well too. Each test looks at the buses' own energy, so that a device's
 // saving can't hide their loss.
-import power { Board, Device, DeviceId, Manager, SleepState, Span }
+import power { Device, DeviceId, SleepState, Span }
 import random
-
-// Gating breaks even after 30us, and off overtakes it after about 21ms.
-fn bus(above: DeviceId? = none) -> Device {
-  gated = SleepState { name: "gated", microwatts: 100, entry_time: 10us, wake_time: 20us }
-  off = SleepState {
-    name: "off",
-    microwatts: 2,
-    entry_time: 200us,
-    wake_time: 300us,
-    nanojoules: 1900,
-  }
-
-  Device { name: "bus", microwatts: 400, states: [gated, off], bus: above }
-}
-
-// Its one state breaks even after 15us.
-fn sensor(above: DeviceId, wake_limit: Span? = none) -> Device {
-  off = SleepState { name: "off", microwatts: 0, entry_time: 5us, wake_time: 10us }
-  Device { name: "sensor", microwatts: 1000, states: [off], bus: above, wake_limit }
-}
+import /samples/boards { backplane, button, manager_of, tree_of }
 
 // The devices in `targets` take turns. Each gap runs from the end of one request to the arrival of
 // the next. Returns what each device on the board used.
 fn picojoules_used(devices: [Device], targets: [Int], gaps: [Duration]) -> List<i128> {
-  var board = Board.new()
-  for device in devices {
-    _ = board.add(device) catch e { panic("{e}") }
-  }
-
-  var manager = Manager<Int>.new(board)
+  var manager = manager_of(devices)
   for turn, gap in gaps {
     arrival = manager.now + gap
     while manager.next(arrival) is not none {}
@@ -73,21 +49,19 @@ fn least_picojoules(buses: [Device], gap: Duration, below: Below) -> Int {
   least
 }
 
-const sensor_times = Below { entry: 5us, wake: 10us }
+const button_times = Below { entry: 5us, wake: 10us }
 
 // The buses come first on the board.
 fn percent_of_least(used: [i128], buses: [Device], gaps: [Duration], below: Below) -> Int {
   Int(100 * used[..buses.size].sum() / gaps.sum(gap => least_picojoules(buses, gap, below)))
 }
 
-fn chain(size: Int) -> List<Device> {
-  List.filled_by(size, id => if id == 0 { bus() } else { bus(DeviceId(id - 1)) })
-}
+fn backplanes(count: Int) -> List<Device> { tree_of(List.filled(count, backplane()), fan_out: 1) }
 
 fn percent_on_chain(size: Int, gaps: [Duration], limit: Span? = none) -> Int {
-  used = picojoules_used(chain(size) + [sensor(DeviceId(size - 1), limit)], [size], gaps)
-  percent_of_least(used, chain(size), gaps, Below {
-    ..sensor_times,
+  used = picojoules_used(backplanes(size) + [button(DeviceId(size - 1), limit)], [size], gaps)
+  percent_of_least(used, backplanes(size), gaps, Below {
+    ..button_times,
     budget: (limit else 1h) - 10us,
   })
 }
@@ -121,27 +95,23 @@ test "buses use all the room that a limit leaves them" {
   expect percent_on_chain(each(1..=3), List.filled(500, 1s), limit) == 100
 }
 
-// Each sensor's own gaps are long enough for off, which would be a poor choice for the bus.
+// Each button's own gaps are long enough for off, which would be a poor choice for the bus.
 test "a bus goes by the gaps between all of its devices' requests" {
   gaps = List.filled(1000, each(2ms, 10ms))
   used = picojoules_used(
-    [bus()] + List.filled(20, sensor(DeviceId(0))),
+    [backplane()] + List.filled(20, button(DeviceId(0))),
     List.filled_by(20, id => id + 1),
     gaps,
   )
-  expect percent_of_least(used, [bus()], gaps, sensor_times) == 100
+  expect percent_of_least(used, [backplane()], gaps, button_times) == 100
 }
 
-// Moving from a nap to off would repay the sensor after 1.3ms, but it would wake both buses.
+// Moving from a nap to off would repay the button after 1.3ms, but it would wake both buses.
 test "a device doesn't wake its buses to go deeper, if that would cost more than it saves" {
   nap = SleepState { name: "nap", microwatts: 10, entry_time: 1us, wake_time: 1us }
   off = SleepState { name: "off", microwatts: 0, entry_time: 5us, wake_time: 8us }
-  var board = Board.new()
-  for device in chain(2) + [Device { ..sensor(DeviceId(1)), states: [nap, off] }] {
-    _ = board.add(device) catch e { panic("{e}") }
-  }
-
-  var manager = Manager<Int>.new(board), first_wake: Span? = none
+  var manager = manager_of(backplanes(2) + [Device { ..button(DeviceId(1)), states: [nap, off] }])
+  var first_wake: Span? = none
   while first_wake is none and manager.next(1h) is some(event) {
     if event.action is :begin_wake and Int(event.device) == 2 { first_wake = event.at }
   }
@@ -150,21 +120,21 @@ test "a device doesn't wake its buses to go deeper, if that would cost more than
   expect first_wake is some(at) and 440ms <= at <= 445ms
 }
 
-// The sensor would lose by sleeping, though its bus would gain far more.
+// The button would lose by sleeping, though its bus would gain far more.
 test "a device that's better off awake sleeps for its bus" {
   off = SleepState { name: "off", microwatts: 0, entry_time: 5us, wake_time: 10us, nanojoules: 20 }
-  frugal = Device { name: "sensor", microwatts: 1, states: [off], bus: DeviceId(0) }
+  tiny = Device { ..button(), microwatts: 1, states: [off] }
   gaps = List.filled(500, 10ms)
-  used = picojoules_used([bus(), frugal], [1], gaps)
-  expect percent_of_least(used, [bus()], gaps, sensor_times) == 100
+  used = picojoules_used([backplane(), tiny], [1], gaps)
+  expect percent_of_least(used, [backplane()], gaps, button_times) == 100
 }
 
-// Going from a nap to off would save the sensor 1uW, and cost its bus 300.
+// Going from a nap to off would save the button 1uW, and cost its bus 300.
 test "a device doesn't go deeper if that would keep its bus on for good" {
   nap = SleepState { name: "nap", microwatts: 1, entry_time: 0us, wake_time: 10us }
   off = SleepState { name: "off", microwatts: 0, entry_time: 0us, wake_time: 100us }
   for states in [[nap][..], [nap, off][..]] {
-    devices = [bus(), Device { ..sensor(DeviceId(0), wake_limit: 100us), states }]
+    devices = [backplane(), Device { ..button(DeviceId(0), wake_limit: 100us), states }]
     expect picojoules_used(devices, [1], [1h])[0] / 1h.micros() == 100
   }
 }

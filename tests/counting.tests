@@ -1,7 +1,9 @@
 // Checks that a device counts each state of each bus above it, whether it's busy or idle.
 import power { Device, DeviceId, Manager, SleepState, Span }
 import random
-import /samples/boards { bus, hub, lamp, manager_of, mux, probe, radio, run, sensor, state, tag }
+import /samples/boards {
+  bus, hub, lamp, manager_of, mux, probe, radio, run, state, tag, unlimited_sensor,
+}
 import ./runs { Bursts, millijoule, report_after, story }
 
 fn tag_on_mux() -> List<Device> { [bus(), mux(), tag(DeviceId(1))] }
@@ -166,6 +168,6 @@ test "a light state counts from beyond more buses than there are tiers for" {
 // Deep would save the sensor 0.6uJ in each gap of a burst, and its slow wake would cost the hub 8.
 // It's only worth that while a rest is fresh in its memory.
 test "a state has to repay keeping a hub out of its light state" {
-  report = report_after([hub(), sensor(wake_limit: none)], samples, 3000s)
+  report = report_after([hub(), unlimited_sensor()], samples, 3000s)
   expect report.devices[1].time_asleep > 3000s - 10_000 * (500us + 60us) - 300 * 1900us
 }

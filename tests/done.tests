@@ -2,17 +2,13 @@
 import power { Device, DeviceId, Manager }
 import sim
 import tasks
-import /samples/boards { bus, gps, hub, lamp, manager_of, radio, run, sensor, state, tree_of }
+import /samples/boards {
+  bus, gps, hub, lamp, manager_of, modem, radio, run, sensor, state, tree_of, unlimited_sensor,
+}
 import ./runs { millijoule, story }
 
 const first = DeviceId(0)
 const second = DeviceId(1)
-
-fn modem(bus: DeviceId? = none) -> Device {
-  standby = state(30, 1000, 10_000, 1000)
-  off = state(1, 100_000, 1_000_000, 100_000_000)
-  Device { name: "modem", microwatts: 50_000, states: [standby, off], bus }
-}
 
 fn shutdowns(edit manager: Manager<Int>, until: Duration) -> List<Text> {
   story(edit manager, until).filter(line => line.contains("enters"))
@@ -38,9 +34,9 @@ test "the requests that it already has finish first" {
   for number in 0..3 { manager.submit(first, number, 1s) }
   manager.done_with(first)
   expect story(edit manager, 6h).filter(line => not line.ends_with("finishes")) == [
-    "0s modem starts",
-    "1s modem starts",
-    "2s modem starts",
+    "0s modem starts 0",
+    "1s modem starts 1",
+    "2s modem starts 2",
     "3s modem enters 1",
     "3.1s modem is asleep",
   ]
@@ -73,7 +69,7 @@ test "a request during the shutdown is held, and the modem then chooses for itse
   run(edit manager, 50ms)
   manager.submit(first, 0, 1s)
   expect story(edit manager, 1.1s)
-    == ["100ms modem is asleep", "100ms modem wakes", "1.1s modem is on", "1.1s modem starts"]
+    == ["100ms modem is asleep", "100ms modem wakes", "1.1s modem is on", "1.1s modem starts 0"]
   expect shutdowns(edit manager, 1m) == ["2.1s modem enters 0"]
 }
 
@@ -82,7 +78,7 @@ test "a request before any event calls it off" {
   manager.done_with(first)
   manager.submit(first, 0, 1s)
   expect story(edit manager, 1.012s)
-    == ["0s modem starts", "1s modem finishes", "1.011021s modem enters 0"]
+    == ["0s modem starts 0", "1s modem finishes", "1.011021s modem enters 0"]
   expect manager.report().devices[0].held_requests == 0
 }
 
@@ -213,7 +209,7 @@ test "so does a bus's share of a limit, for as long as the bus can use it" {
 
 test "and a sleeper stays put while its bus couldn't get back to sleep" {
   quick = Device { ..sensor(), states: sensor().states[..1] }
-  var manager = manager_of([bus(), quick, sensor(wake_limit: none)])
+  var manager = manager_of([bus(), quick, unlimited_sensor()])
   run(edit manager, 100ms)
   manager.set_wake_limit(second, 1600us)
   manager.done_with(DeviceId(2))
@@ -224,7 +220,7 @@ test "and a sleeper stays put while its bus couldn't get back to sleep" {
 
 test "if a reservation wakes that bus anyway, the sleeper moves on when it begins" {
   quick = Device { ..sensor(), states: sensor().states[..1] }
-  var manager = manager_of([bus(), quick, sensor(wake_limit: none)])
+  var manager = manager_of([bus(), quick, unlimited_sensor()])
   run(edit manager, 100ms)
   manager.set_wake_limit(second, 1600us)
   manager.done_with(DeviceId(2))

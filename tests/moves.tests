@@ -1,14 +1,14 @@
 // Checks that a move to a deeper state repays all that it adds to the board's energy.
 import power { Device, DeviceId, Manager, Report, SleepState, Span }
 import random
-import /samples/boards { bus, camera, lamp, manager_of, mux, radio, run, state, without_deep }
+import /samples/boards {
+  bus, camera, lamp, manager_of, mux, radio, run, sensor, state, unlimited_sensor, without_deep,
+}
 import ./runs { Bursts, millijoule, report_after, run_bursts, story }
 
 fn link() -> Device {
   Device { name: "link", microwatts: 5000, states: [state(5, 10, 50, 5)] }
 }
-
-fn sensor(above: DeviceId = DeviceId(0)) -> Device { boards.sensor(above, wake_limit: none) }
 
 fn flash() -> Device {
   states: List<SleepState> = [state(30, 10, 30, 5), state(1, 100, 10_000, 50)]
@@ -22,9 +22,9 @@ fn read_every(period: Span, devices: [Device]) -> Report {
 }
 
 test "a sensor on a quick link stays in light between readings" {
-  report = read_every(200ms, [link(), sensor()])
+  report = read_every(200ms, [link(), unlimited_sensor()])
   expect report.picojoules() < 135 * millijoule / 10 and report.devices[1].sleeps <= 2010
-  expect read_every(500ms, [link(), sensor()]).picojoules() < 24 * millijoule
+  expect read_every(500ms, [link(), unlimited_sensor()]).picojoules() < 24 * millijoule
 }
 
 test "so does a flash on a slower bus" {
@@ -32,33 +32,34 @@ test "so does a flash on a slower bus" {
 }
 
 test "and a sensor whose link is beyond a mux" {
-  expect read_every(200ms, [link(), mux(), sensor(DeviceId(1))]).picojoules()
+  expect read_every(200ms, [link(), mux(), unlimited_sensor(DeviceId(1))]).picojoules()
     < 137 * millijoule / 10
 }
 
 test "it goes straight to deep if the readings are far apart" {
-  report = read_every(10s, [link(), sensor()])
+  report = read_every(10s, [link(), unlimited_sensor()])
   expect report.picojoules() < 167 * millijoule and report.devices[1].sleeps <= 2010
 }
 
 test "or if a lamp keeps the link on" {
-  expect read_every(200ms, [link(), lamp(), sensor()]).devices[2].picojoules < 19 * millijoule / 10
+  expect read_every(200ms, [link(), lamp(), unlimited_sensor()]).devices[2].picojoules
+    < 19 * millijoule / 10
 }
 
 test "a sensor that's left alone still goes deep" {
-  var manager = manager_of([link(), sensor()])
+  var manager = manager_of([link(), unlimited_sensor()])
   expect story(edit manager, 1.1s).any(line => line.ends_with("sensor enters 1"))
   run(edit manager, 2s)
   before = manager.report().picojoules()
   expect story(edit manager, 2s + 1h).is_empty()
   expect manager.report().picojoules() - before == 7 * 1h.micros()
 
-  var alone = manager_of([Device { ..sensor(), bus: none }])
+  var alone = manager_of([Device { ..unlimited_sensor(), bus: none }])
   expect story(edit alone, 1s).has("{42_670us} sensor enters 1")
 }
 
 test "and does so at once if the caller is done with it" {
-  var manager = manager_of([link(), sensor()])
+  var manager = manager_of([link(), unlimited_sensor()])
   run(edit manager, 10ms)
   manager.done_with(DeviceId(1))
   expect story(edit manager, 1s).has("{10_100us} sensor enters 1")
@@ -111,7 +112,7 @@ test "or if a second camera's deep state would keep the bus on anyway" {
 // The sensor has its limit to itself from 1.1s into each gap, when the radio has made the bus busy.
 // Deep repays after 12s, so it's too late by the time that the sensor has waited that long.
 test "a sensor doesn't make a move that has been put off until late in its gap" {
-  dear = Device { ..boards.sensor(), states: [state(12, 10, 50, 5), state(2, 100, 1800, 100_000)] }
+  dear = Device { ..sensor(), states: [state(12, 10, 50, 5), state(2, 100, 1800, 100_000)] }
   var manager = manager_of([bus(), dear, radio()])
   for turn in 1..=20 {
     manager.submit(DeviceId(1), turn, 500us)

@@ -1,7 +1,9 @@
 // Checks that a state that a bus can never enter costs nothing.
 import power { Device, DeviceId, Manager, Reservation, SleepState, Span }
 import random
-import /samples/boards { bus, camera, hub, lamp, manager_of, mux, radio, run, sensor, state, tag }
+import /samples/boards {
+  bus, camera, hub, lamp, manager_of, mux, radio, run, state, tag, unlimited_sensor,
+}
 import ./runs { Bursts, millijoule, report_after, run_bursts, story }
 
 const frames = Bursts { id: 1, size: 100, spacing: 10ms, period: 4s }
@@ -23,7 +25,7 @@ test "and on a hub that a lamp keeps on" {
 }
 
 test "as does an idle sensor" {
-  var manager = manager_of([hub(), sensor(wake_limit: none), lamp()])
+  var manager = manager_of([hub(), unlimited_sensor(), lamp()])
   expect story(edit manager, 50ms).any(line => line.ends_with("sensor enters 1"))
 }
 
@@ -34,7 +36,7 @@ fn moves(edit manager: Manager<Int>, until: Span) -> List<Text> {
 // The move repays after 43ms by itself, after 925ms with the hub in idle, and after 83 minutes with
 // the hub off.
 test "a sleeper's move follows what its hub could enter, as limits change" {
-  var manager = manager_of([hub(), sensor(wake_limit: none)])
+  var manager = manager_of([hub(), unlimited_sensor()])
   for turn in 1..=each(1, 2, 3) {
     expect moves(edit manager, turn * 10ms).is_empty()
     manager.set_wake_limit(DeviceId(0), none)
@@ -50,7 +52,7 @@ test "a sleeper's move follows what its hub could enter, as limits change" {
 }
 
 test "and as a reservation with no end stops being brief" {
-  var manager = manager_of([hub(), sensor(wake_limit: none), radio()])
+  var manager = manager_of([hub(), unlimited_sensor(), radio()])
   _ = manager.reserve(DeviceId(2), 0s)
   expect moves(edit manager, 1h) == ["{60s} sensor wakes"]
 }

@@ -8,8 +8,8 @@ test "a bus's own request runs alongside its device's" {
   manager.submit(DeviceId(0), 0, 10ms)
   manager.submit(DeviceId(1), 1, 3ms)
   expect story(edit manager, 1s) == [
-    "0s bus starts",
-    "0s radio starts",
+    "0s bus starts 0",
+    "0s radio starts 1",
     "3ms radio finishes",
     "5.201ms radio enters 0",
     "5.301ms radio is asleep",
@@ -24,7 +24,7 @@ test "a limit covers only the wait for power, and not the wait behind earlier re
   run(edit manager, 10s)
   for number in 0..3 { manager.submit(DeviceId(1), number, 5ms) }
   expect story(edit manager, 11s).filter(line => line.contains("starts"))
-    == ["10.00155s sensor starts", "10.00655s sensor starts", "10.01155s sensor starts"]
+    == ["10.00155s sensor starts 0", "10.00655s sensor starts 1", "10.01155s sensor starts 2"]
   usage = manager.report().devices[1]
   expect usage.held_requests == 3 and usage.longest_wait == 1550us
 }

@@ -1,13 +1,13 @@
 // Stories of devices that are reserved.
 import power { BadReservation, Device, DeviceId, Manager, Span }
-import /samples/boards { manager_of, run, state }
+import /samples/boards { bus, gps, manager_of, radio, run, sensor, state, tag, unlimited_sensor }
 import ./runs { millijoule, story }
 
-const bus = DeviceId(0)
-const gps = DeviceId(1)
+const bus_id = DeviceId(0)
+const gps_id = DeviceId(1)
 
 fn gps_on_bus(at: Span = 0s) -> Manager<Int> {
-  var manager = manager_of([boards.bus(), boards.gps()])
+  var manager = manager_of([bus(), gps()])
   run(edit manager, at)
   manager
 }
@@ -29,12 +29,12 @@ fn reserve_every_ten_seconds(edit manager: Manager<Int>, device: DeviceId) {
 
 test "a periodic GPS never waits, and uses no more for that" {
   var manager = gps_on_bus()
-  reserve_every_ten_seconds(edit manager, gps)
+  reserve_every_ten_seconds(edit manager, gps_id)
   expect wakes(edit manager, 10s) == ["9.6985s bus wakes", "9.7s gps wakes"]
   for turn in 1..=100 {
     run(edit manager, turn * 10s)
-    manager.submit(gps, turn, 20ms)
-    expect story(edit manager, turn * 10s) == ["{turn * 10s} gps starts"]
+    manager.submit(gps_id, turn, 20ms)
+    expect story(edit manager, turn * 10s) == ["{turn * 10s} gps starts {turn}"]
   }
 
   run(edit manager, 1005s)
@@ -45,38 +45,40 @@ test "a periodic GPS never waits, and uses no more for that" {
 
 test "a reservation from now is ready when a request would have power" {
   var manager = gps_on_bus(at: 10s)
-  expect manager.reserve(gps, 10s).ready_at == 10.3015s
+  expect manager.reserve(gps_id, 10s).ready_at == 10.3015s
   expect wakes(edit manager, 11s) == ["10s bus wakes", "10.0015s gps wakes"]
   expect reserved(manager)[1] == (698.5ms, 1)
 }
 
 test "a reservation that would be over by then is refused" {
   var manager = gps_on_bus(at: 10s)
-  expect manager.reserve(gps, 10.1s, each(0s, 10.1s, 10.3015s)) fails BadReservation.ends_too_soon(
-    10.3015s
-  )
+  expect manager.reserve(
+    gps_id,
+    10.1s,
+    each(0s, 10.1s, 10.3015s),
+  ) fails BadReservation.ends_too_soon(10.3015s)
   expect story(edit manager, 1h).is_empty()
 
   manager = gps_on_bus(at: 10s)
-  expect manager.reserve(gps, 10.1s, 10.301501s).ready_at == 10.3015s
+  expect manager.reserve(gps_id, 10.1s, 10.301501s).ready_at == 10.3015s
 }
 
 test "so is one that couldn't be ready before the clock runs out" {
   var manager = gps_on_bus(at: (1 << 60) * 1us - 301_499us)
-  expect manager.reserve(gps, manager.now) fails :never_ready
+  expect manager.reserve(gps_id, manager.now) fails :never_ready
 }
 
 test "a microsecond to spare is spent asleep" {
   var manager = gps_on_bus(at: 10s)
-  expect manager.reserve(gps, 10.301501s, 11s).ready_at == 10.301501s
+  expect manager.reserve(gps_id, 10.301501s, 11s).ready_at == 10.301501s
   expect wakes(edit manager, 11s) == ["10.000001s bus wakes", "10.001501s gps wakes"]
 }
 
 test "a release ends just its own reservation" {
   var manager = gps_on_bus()
-  first = manager.reserve(gps, 20s, 30s)
-  second = manager.reserve(gps, 25s)
-  third = manager.reserve(gps, 60s, 61s)
+  first = manager.reserve(gps_id, 20s, 30s)
+  second = manager.reserve(gps_id, 25s)
+  third = manager.reserve(gps_id, 60s, 61s)
   expect story(edit manager, 26s).last() == "20s gps is on"
   manager.release(first)
   expect story(edit manager, 27s).is_empty()
@@ -93,7 +95,7 @@ test "a release ends just its own reservation" {
 
 test "a release calls off a wake that's due at that very time" {
   var manager = gps_on_bus(at: 10s)
-  reservation = manager.reserve(gps, 20s)
+  reservation = manager.reserve(gps_id, 20s)
   expect manager.next(20s)?.action is some(:begin_wake)
   expect manager.next(20s)?.action is some(:end_wake) and manager.now == 19.7s
   manager.release(reservation)
@@ -101,15 +103,15 @@ test "a release calls off a wake that's due at that very time" {
 }
 
 test "a bus wakes for whichever device needs it first" {
-  radio = DeviceId(2)
-  var manager = manager_of([boards.bus(), boards.gps(), boards.radio()])
-  _ = manager.reserve(radio, 19.9s, 21s)
-  _ = manager.reserve(gps, 20s, 21s)
-  _ = manager.reserve(bus, 30s, 31s)
+  radio_id = DeviceId(2)
+  var manager = manager_of([bus(), gps(), radio()])
+  _ = manager.reserve(radio_id, 19.9s, 21s)
+  _ = manager.reserve(gps_id, 20s, 21s)
+  _ = manager.reserve(bus_id, 30s, 31s)
   if each(false, true) {
     run(edit manager, 15s)
-    manager.submit(radio, 0, 1ms)
-    expect story(edit manager, 16s).has("15.0035s radio starts")
+    manager.submit(radio_id, 0, 1ms)
+    expect story(edit manager, 16s).has("15.0035s radio starts 0")
   }
 
   expect wakes(edit manager, 1h)
@@ -120,9 +122,9 @@ test "a bus wakes for whichever device needs it first" {
 test "a device stays on between two reservations, unless a sleep would repay" {
   (gap, sleeps) = each((250ms, 0), (310ms, 0), (322_450us, 0), (322_451us, 1), (1s, 1))
   var manager = gps_on_bus()
-  reserve_every_ten_seconds(edit manager, gps)
+  reserve_every_ten_seconds(edit manager, gps_id)
   start = 1000.02s + gap
-  _ = manager.reserve(gps, start, start + 20ms)
+  _ = manager.reserve(gps_id, start, start + 20ms)
   run(edit manager, 1000s)
   lines = story(edit manager, start)
   expect lines.count(line => line.ends_with("gps enters 0")) == sleeps
@@ -130,10 +132,10 @@ test "a device stays on between two reservations, unless a sleep would repay" {
 }
 
 test "it takes a lighter state if there's only time for that" {
-  sensor = DeviceId(0)
-  var manager = manager_of([Device { ..boards.sensor(wake_limit: none), bus: none }])
-  reserve_every_ten_seconds(edit manager, sensor)
-  _ = manager.reserve(sensor, 1000.0215s, 1000.0415s)
+  sensor_id = DeviceId(0)
+  var manager = manager_of([Device { ..unlimited_sensor(), bus: none }])
+  reserve_every_ten_seconds(edit manager, sensor_id)
+  _ = manager.reserve(sensor_id, 1000.0215s, 1000.0415s)
   run(edit manager, 990s)
   expect story(edit manager, 1000s)[0] == "{990.02s} sensor enters 1"
   expect story(edit manager, 1000.0215s) == [
@@ -147,14 +149,14 @@ test "it takes a lighter state if there's only time for that" {
 // With no history, the sensor moves from light to deep after 42.62ms, which is that move's
 // break-even.
 test "a sleeper only wakes to go deeper if the move would repay in time" {
-  var manager = manager_of([Device { ..boards.sensor(wake_limit: none), bus: none }])
+  var manager = manager_of([Device { ..unlimited_sensor(), bus: none }])
   (start, count) = each((85_289us, 1), (85_290us, 2))
   _ = manager.reserve(DeviceId(0), start)
   expect wakes(edit manager, 1h).size == count
 }
 
 test "a reservation that's made during that wake turns it back" {
-  var manager = manager_of([Device { ..boards.sensor(wake_limit: none), bus: none }])
+  var manager = manager_of([Device { ..unlimited_sensor(), bus: none }])
   expect wakes(edit manager, 42.63ms) == ["42.62ms sensor wakes"]
   _ = manager.reserve(DeviceId(0), 44ms)
   expect story(edit manager, 42.67ms) == ["42.67ms sensor is on", "42.67ms sensor enters 0"]
@@ -171,13 +173,13 @@ test "a state that takes no time isn't entered during a reservation" {
 test "the table gains two columns once a reservation has been accepted" {
   var manager = gps_on_bus(at: 10s)
   before = "{manager.report()}"
-  expect manager.reserve(gps, 10s, 10s) fails :ends_too_soon(_)
+  expect manager.reserve(gps_id, 10s, 10s) fails :ends_too_soon(_)
   expect "{manager.report()}" == before and before.lines()[0].ends_with("longest wait")
 
-  manager.release(manager.reserve(gps, 20s))
+  manager.release(manager.reserve(gps_id, 20s))
   expect "{manager.report()}".lines()[0].ends_with("outstanding")
 
-  _ = manager.reserve(gps, 10s)
+  _ = manager.reserve(gps_id, 10s)
   run(edit manager, 11s)
   expect "{manager.report()}".lines() == [
     "device  used mJ  always on mJ  saved  sleeps  requests  held  longest wait  reserved  outstanding",
@@ -189,11 +191,11 @@ test "the table gains two columns once a reservation has been accepted" {
 
 test "the pauses within a reservation teach nothing" {
   var manager = gps_on_bus()
-  for turn in 1..=20 { _ = manager.reserve(gps, turn * 10s, turn * 10s + 1s) }
+  for turn in 1..=20 { _ = manager.reserve(gps_id, turn * 10s, turn * 10s + 1s) }
   for turn in 1..=20 {
     for number in 0..2000 {
       run(edit manager, turn * 10s + number * 500us)
-      manager.submit(gps, number, 100us)
+      manager.submit(gps_id, number, 100us)
     }
 
     end = turn * 10s + 1s
@@ -205,13 +207,13 @@ test "the pauses within a reservation teach nothing" {
 
 // If the bus were given up as busy, the sensor would take back its room and go deep.
 test "nor do they teach a bus, whether it or its device is reserved" {
-  radio = DeviceId(1)
-  var manager = manager_of([boards.bus(), boards.radio(), boards.sensor()])
-  _ = manager.reserve(each(bus, radio), 10s, 15s)
+  radio_id = DeviceId(1)
+  var manager = manager_of([bus(), radio(), sensor()])
+  _ = manager.reserve(each(bus_id, radio_id), 10s, 15s)
   var lines = List<Text>()
   for number in 0..5000 {
     lines += wakes(edit manager, 10s + number * 1ms)
-    manager.submit(radio, number, 100us)
+    manager.submit(radio_id, number, 100us)
   }
 
   lines += wakes(edit manager, 1h)
@@ -219,26 +221,24 @@ test "nor do they teach a bus, whether it or its device is reserved" {
 }
 
 // It takes 5s to repay a sleep by itself, and 23ms with its bus.
-fn frugal() -> Device {
-  Device { name: "frugal", microwatts: 20, states: [state(0, 10, 10, 100_000)], bus }
-}
+fn cheap_tag() -> Device { tag(nanojoules: 100_000) }
 
 test "a device learns to sleep for its bus between reservations, unless they leave no lulls" {
   (neighbors_time, sleeps) = each((1ms, 100), (999ms, 0))
-  var manager = manager_of([boards.bus(), frugal(), boards.radio()])
+  var manager = manager_of([bus(), cheap_tag(), radio()])
   for second in 1..=300 {
     _ = manager.reserve(DeviceId(1), second * 1s, second * 1s + 1ms)
     _ = manager.reserve(DeviceId(2), second * 1s, second * 1s + neighbors_time)
   }
 
   run(edit manager, 200s)
-  expect story(edit manager, 300s).count(line => line.ends_with("frugal enters 0")) == sleeps
+  expect story(edit manager, 300s).count(line => line.ends_with("tag enters 0")) == sleeps
 }
 
 // Its sleeps cost it more than they save, so they're only for the sake of the bus.
 test "it stops paying for a bus that a neighbor's reservation keeps on, as for a long request" {
   (is_reserved, is_neighbor_reserved) = (each(false, true), each(false, true))
-  var manager = manager_of([boards.bus(), frugal(), boards.radio()])
+  var manager = manager_of([bus(), cheap_tag(), radio()])
   for second in 1..=300 {
     run(edit manager, second * 1s)
     if second == 100 {
@@ -260,7 +260,7 @@ test "it stops paying for a bus that a neighbor's reservation keeps on, as for a
 }
 
 test "a lull begins at a release, and not when the reservation would have ended" {
-  var manager = manager_of([boards.bus(), frugal()])
+  var manager = manager_of([bus(), cheap_tag()])
   reservation = manager.reserve(DeviceId(1), 0s, 1h)
   expect story(edit manager, 1s).is_empty()
   manager.release(reservation)
@@ -269,8 +269,8 @@ test "a lull begins at a release, and not when the reservation would have ended"
 
 test "a device that's released while it wakes goes straight back to sleep" {
   var manager = gps_on_bus()
-  for turn in 1..=5 { _ = manager.reserve(gps, turn * 10s, turn * 10s + 20ms) }
-  last = manager.reserve(gps, 60s, 60.02s)
+  for turn in 1..=5 { _ = manager.reserve(gps_id, turn * 10s, turn * 10s + 20ms) }
+  last = manager.reserve(gps_id, 60s, 60.02s)
   run(edit manager, 59.9s)
   manager.release(last)
   expect story(edit manager, 60s) == ["{60s} gps is on", "{60s} gps enters 0"]

@@ -5,11 +5,11 @@ import /samples/boards { manager_of, run }
 pub const millijoule = 1_000_000_000  // In picojoules.
 
 // Runs the board, and returns a line for each event.
-pub fn story(edit manager: Manager<Int>, until: Span) -> List<Text> {
+pub fn story<Request: Owned + Shown>(edit manager: Manager<Request>, until: Span) -> List<Text> {
   var lines = List<Text>()
   while manager.next(until) is some(event) {
     what = match event.action {
-      :start(_) => "starts"
+      :start(request) => "starts {request}"
       :finish => "finishes"
       :begin_sleep(index) => "enters {index}"
       :end_sleep => "is asleep"

@@ -1,6 +1,7 @@
 // Compares the energy used with the least that knowing every gap in advance could have used.
-import power { Board, Device, DeviceId, Manager, Report, SleepState, Span }
+import power { Device, DeviceId, Manager, Report, SleepState, Span }
 import random
+import /samples/boards { manager_of }
 
 const on_microwatts = 1000
 
@@ -11,29 +12,24 @@ fn states() -> List<SleepState> {
   ]
 }
 
-const radio = DeviceId(0)
-
-fn radio_with(sleep_states: [SleepState]) -> Manager<Int> {
-  var board = Board.new()
-  device = Device { name: "radio", microwatts: on_microwatts, states: sleep_states }
-  _ = board.add(device) catch e { panic("{e}") }
-  Manager<Int>.new(board)
+fn transceiver(sleep_states: [SleepState]) -> Device {
+  Device { name: "transceiver", microwatts: on_microwatts, states: sleep_states }
 }
 
 // Each gap runs from the end of one request to the arrival of the next.
-fn report_after(sleep_states: [SleepState], gaps: [Duration]) -> Report {
-  var manager = radio_with(sleep_states)
+fn report_after_gaps(sleep_states: [SleepState], gaps: [Duration]) -> Report {
+  var manager = manager_of([transceiver(sleep_states)])
   for gap in gaps {
     arrival = manager.now + gap
     while manager.next(arrival) is not none {}
-    manager.submit(radio, 0, 0s)
+    manager.submit(DeviceId(0), 0, 0s)
     while manager.next(arrival + 1s) is some(event) and event.action is not :finish {}
   }
 
   manager.report()
 }
 
-fn picojoules_used(gaps: [Duration]) -> i128 { report_after(states(), gaps).picojoules() }
+fn picojoules_used(gaps: [Duration]) -> i128 { report_after_gaps(states(), gaps).picojoules() }
 
 fn cost_in(state: SleepState, gap: Duration) -> Int {
   awake = on_microwatts * (state.entry_time + state.wake_time).micros()
@@ -63,7 +59,7 @@ fn run_periodically(edit manager: Manager<Int>, period: Span) -> i128 {
   for _ in 0..500 {
     arrival = manager.now + period
     while manager.next(arrival) is not none {}
-    manager.submit(radio, 0, 0s)
+    manager.submit(DeviceId(0), 0, 0s)
   }
 
   manager.report().picojoules() - before
@@ -77,7 +73,7 @@ fn least_periodically(sleep_states: [SleepState], period: Span) -> i128 {
 }
 
 fn percent_with_period(period: Span) -> Int {
-  var manager = radio_with(states())
+  var manager = manager_of([transceiver(states())])
   Int(100 * run_periodically(edit manager, period) / least_periodically(states(), period))
 }
 
@@ -112,7 +108,7 @@ test "those bounds are tight" {
 
 // Leaves out the first 500 requests, which it learns from.
 fn learned_cost(sleep_states: [SleepState], period: Span) -> i128 {
-  var manager = radio_with(sleep_states)
+  var manager = manager_of([transceiver(sleep_states)])
   _ = run_periodically(edit manager, period)
   run_periodically(edit manager, period)
 }
@@ -164,10 +160,10 @@ test "wakes that take much of the period can cost more than that" {
   expect 100 * learned_cost(slow, 2017us) / least_periodically(slow, 2017us) == 165
 }
 
-// NOTES.md asks about this. Each wake puts off the next request too, so the run takes longer.
+// Each wake puts off the next request too, so the run takes longer.
 test "a slow wake can cost more for each request than staying on, though the report shows a saving" {
   slow = SleepState { name: "", microwatts: 805, entry_time: 15us, wake_time: 699us }
-  report = report_after([slow], List.filled(500, 1100us))
+  report = report_after_gaps([slow], List.filled(500, 1100us))
   expect 100 * report.picojoules() / (500 * 1100 * on_microwatts) == 144
   expect report.picojoules() < report.always_on_picojoules()
 }

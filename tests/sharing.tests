@@ -1,6 +1,6 @@
 // Checks that a limit goes where it saves the board most.
 import power { Device, DeviceId, Manager }
-import /samples/boards { board_of, bus, lamp, radio, run, sensor, state }
+import /samples/boards { board_of, bus, lamp, radio, run, sensor, state, unlimited_sensor }
 import ./rig { Rig }
 import ./runs { millijoule }
 
@@ -68,7 +68,7 @@ test "a tighter limit leaves alone a better arrangement that it could no longer 
 
 test "a device waits to go deeper while its bus couldn't get back to sleep" {
   quick = Device { ..sensor(), states: sensor().states[..deep] }
-  var rig = Rig.new(board_of([bus(), quick, sensor(wake_limit: none)]))
+  var rig = Rig.new(board_of([bus(), quick, unlimited_sensor()]))
   rig.wait(100ms)
   for (limit, microwatts) in [(1600us, 29), (2ms, 19)] {
     rig.set_limit(1, limit)

@@ -1,17 +1,10 @@
 // How bad each rule that README.md warns of can be. It gives these numbers.
-import power { Device, DeviceId, Manager, SleepState, Span }
+import power { Device, DeviceId, Manager, Span }
 import /samples/boards {
-  bus, camera, gps, hub, manager_of, probe, radio, run, sensor, state, tag, without_deep,
+  bus, camera, gps, hub, manager_of, modem, probe, radio, run, sensor, state, tag, unlimited_sensor,
+  without_deep,
 }
 import ./runs { Bursts, millijoule, report_after, run_bursts, story }
-
-fn modem(entry: Size = 100_000) -> Device {
-  states: List<SleepState> = [
-    state(30, 1000, 10_000, 1000),
-    state(1, entry, 1_000_000, 100_000_000),
-  ]
-  Device { name: "modem", microwatts: 50_000, states }
-}
 
 fn millijoules(manager: Manager<Int>) -> i128 {
   (manager.report().picojoules() + millijoule / 2) / millijoule
@@ -72,11 +65,9 @@ test "a done modem that's reserved every two seconds" {
 
 test "a done modem whose share of a limit moves with a neighbor's bursts" {
   (is_done, used) = each((true, 9707), (false, 377))
-  var manager = manager_of([
-    bus(),
-    radio(),
-    Device { ..modem(entry: 100), bus: DeviceId(0), wake_limit: 1.001s },
-  ])
+  var limited = Device { ..modem(DeviceId(0)), wake_limit: 1.001s }
+  limited.states[1].entry_time = 100us
+  var manager = manager_of([bus(), radio(), limited])
   if is_done { manager.done_with(DeviceId(2)) }
   run(edit manager, 10s)
   run_bursts(edit manager, Bursts { id: 1, size: 2000, spacing: 500us, period: 10s }, 600s)
@@ -148,14 +139,14 @@ test "a bus that takes its time to get back to its deepest state after a move" {
     states: [state(3, 1, 15, 0), state(1, 30, 112, 173), state(0, 2, 1280, 0)],
   }
 
-  frugal = Device {
-    ..sensor(wake_limit: none),
+  tiny = Device {
+    ..unlimited_sensor(),
     microwatts: 5,
     states: [state(1, 35, 18, 7), state(0, 31, 16, 35)],
   }
 
   bursts = Bursts { id: 1, size: 4, spacing: 6041us, period: 87_659us, service_time: 0s }
-  (device, microjoules) = each((frugal, 134), (without_deep(frugal), 131))
+  (device, microjoules) = each((tiny, 134), (without_deep(tiny), 131))
   expect report_after([top, device], bursts, 60s).picojoules() / 1_000_000 == microjoules
 }
 
