@@ -1,8 +1,8 @@
 // Checks that a device learns the rests between long bursts, and still follows a change of habit.
-import power { Device, DeviceId, Manager }
+import power { Device }
 import random
-import /samples/boards { board_of, run, state }
-import ./runs { millijoule }
+import /samples/boards { manager_of, state }
+import ./runs { bursts, millijoule, run_gaps }
 
 fn card() -> Device {
   Device { name: "card", microwatts: 15_000, states: [state(10, 5000, 100_000, 10_000_000)] }
@@ -13,22 +13,12 @@ fn beacon() -> Device {
   Device { name: "beacon", microwatts: 1000, states: [state(0, 0, 0, 10_000)] }
 }
 
-// Each gap runs from the end of one request to the arrival of the next. Returns what they used.
-fn run_gaps(edit manager: Manager<Int>, gaps: [Duration]) -> i128 {
-  before = manager.report().picojoules()
-  for gap in gaps {
-    run(edit manager, manager.now + gap)
-    manager.submit(DeviceId(0), 0, 0s)
-    while manager.next(manager.now + 1s) is some(event) and event.action is not :finish {}
-  }
-
-  manager.report().picojoules() - before
-}
-
 fn cost_after(device: Device, earlier: [Duration], gaps: [Duration]) -> i128 {
-  var manager = Manager<Int>.new(board_of([device]))
-  _ = run_gaps(edit manager, earlier)
+  var manager = manager_of([device])
+  run_gaps(edit manager, earlier)
+  before = manager.report().picojoules()
   run_gaps(edit manager, gaps)
+  manager.report().picojoules() - before
 }
 
 // What a device with one state would use if it knew every gap.
@@ -41,10 +31,6 @@ fn least_cost(device: Device, gaps: [Duration]) -> Int {
       round_trip + max(gap - off.entry_time, 0s).micros() * off.microwatts,
     )
   )
-}
-
-fn bursts(count: Int, size: Int, rest: Duration, gap: fn() -> Duration) -> List<Duration> {
-  List.filled_by(count * size, turn => if turn % size == size - 1 { rest } else { gap() })
 }
 
 test "a card learns the rests between its bursts" {

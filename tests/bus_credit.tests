@@ -1,34 +1,16 @@
 // Checks that a device counts what its buses would save, but only while they can.
-import power { Device, DeviceId, Manager, Report, Span }
+import power { Device, DeviceId, Span }
 import random
-import /samples/boards { board_of, bus, lamp, probe, run, sensor, state, unlimited_sensor }
-import ./runs { millijoule }
-
-// A request for one device in every period, between two times.
-data Load { id: Size, period: Span, service_time: Span = 500us, from: Span = 0s, to: Span = 1000h }
-
-fn report_of(devices: [Device], loads: [Load], end: Span = 600s) -> Report {
-  var manager = Manager<Int>.new(board_of(devices)), waiting = copy loads
-  while waiting.find_min_by(load => load.from) is some(next) and waiting[next].from < end {
-    run(edit manager, waiting[next].from)
-    manager.submit(DeviceId(waiting[next].id), 0, waiting[next].service_time)
-    waiting[next].from += waiting[next].period
-    waiting.retain(load => load.from < load.to)
-  }
-
-  run(edit manager, end)
-  manager.report()
-}
-
-const readings = Load { id: 1, period: 100ms }
+import /samples/boards { bus, lamp, probe, sensor, state, unlimited_sensor, without_deep }
+import ./runs { Load, millijoule, picojoules_once_learned, readings, report_after }
 
 test "a device sleeps for the sake of its bus" {
-  expect report_of([bus(), probe()], [readings]).picojoules() <= 120 * millijoule
+  expect report_after([bus(), probe()], [readings]).picojoules() <= 120 * millijoule
 }
 
 test "but not if something else keeps the bus on" {
-  expect report_of([bus(), probe(), lamp()], [readings]).devices[1].picojoules <= 13 * millijoule
-  report = report_of([bus(), probe(), probe()], [readings, Load { id: 2, period: 1ms }])
+  expect report_after([bus(), probe(), lamp()], [readings]).devices[1].picojoules <= 13 * millijoule
+  report = report_after([bus(), probe(), probe()], [readings, Load { id: 2, period: 1ms }])
   expect report.devices[1].picojoules <= 13 * millijoule
 }
 
@@ -39,7 +21,7 @@ test "nor if that's a long request, a device that's too dear to sleep, or one wh
     (dear, Load { id: 2, period: 1s }),
     (Device { ..probe(), wake_limit: 1ms }, Load { id: 2, period: 1h }),
   ] {
-    expect report_of([bus(), probe(), other], [readings, load]).devices[1].picojoules
+    expect report_after([bus(), probe(), other], [readings, load]).devices[1].picojoules
       <= 13 * millijoule
   }
 }
@@ -47,28 +29,26 @@ test "nor if that's a long request, a device that's too dear to sleep, or one wh
 // Ten seconds of the bus cost 50mJ.
 test "it sleeps for the bus again once the other device has stopped" {
   loads = [readings, Load { id: 2, period: 1ms, from: 10s, to: 20s }]
-  expect report_of([bus(), probe(), probe()], loads).picojoules() <= 170 * millijoule
+  expect report_after([bus(), probe(), probe()], loads).picojoules() <= 170 * millijoule
 }
 
 test "two devices don't each stay awake because of the other" {
   loads = [readings, Load { ..readings, id: 2, from: each(0ms, 50ms) }]
-  expect report_of([bus(), probe(), probe()], loads).picojoules() <= 2 * 120 * millijoule
+  expect report_after([bus(), probe(), probe()], loads).picojoules() <= 2 * 120 * millijoule
 }
 
 // Deep would save the sensor 0.6uJ in each gap, and its slow wake would cost the bus 9.
 test "a state has to repay keeping the bus on while it wakes" {
-  unlimited = unlimited_sensor()
-  only_light = Device { ..unlimited, states: unlimited.states[..1] }
-  expect report_of([bus(), unlimited], [readings]).picojoules()
-    == report_of([bus(), only_light], [readings]).picojoules()
+  expect report_after([bus(), unlimited_sensor()], [readings]).picojoules()
+    == report_after([bus(), without_deep(unlimited_sensor())], [readings]).picojoules()
 }
 
 test "a sensor has its limit to itself while the bus is busy, and then shares it again" {
   devices = [bus(), sensor(), probe()]
   loads = [Load { id: 2, period: 1ms, from: 1s, to: 20s }, Load { id: 2, period: 1s, from: 20s }]
   for (second, microwatts) in [(10s, 2), (21s, 12)] {
-    before = report_of(devices, loads, second).devices[1].picojoules
-    expect report_of(devices, loads, second + 1s).devices[1].picojoules - before
+    before = report_after(devices, loads, second).devices[1].picojoules
+    expect report_after(devices, loads, second + 1s).devices[1].picojoules - before
       == microwatts * 1s.micros()
   }
 }
@@ -81,13 +61,13 @@ test "an idle sensor doesn't go deep and back for each of another device's burst
     Load { id: 2, period: 25us, service_time: 0s, from, to: from + 50ms }
   })
 
-  expect report_of([bus(), dear, probe()], loads, 2h).devices[1].sleeps == 1
+  expect report_after([bus(), dear, probe()], loads, 2h).devices[1].sleeps == 1
 }
 
 // README.md gives this as a wrong guess.
 test "a rare lull is enough to make it pay in every gap" {
   other = Load { id: 2, period: 1s, service_time: 990ms }
-  report = report_of([bus(), probe(), probe()], [readings, other])
+  report = report_after([bus(), probe(), probe()], [readings, other])
   expect report.devices[1].picojoules / millijoule == 19
 }
 
@@ -104,12 +84,6 @@ fn cost_asleep(chain: [Device], period: Span) -> Int {
   total
 }
 
-// What the second hundred requests cost, when one comes every 100ms.
-fn learned_cost(chain: [Device]) -> i128 {
-  loads = [Load { id: chain.size - 1, period: 100ms, service_time: 0s, from: 100ms }]
-  report_of(chain, loads, 20s).picojoules() - report_of(chain, loads, 10s).picojoules()
-}
-
 // Any of them may be better off awake, when it's taken by itself. A gap can be half as long again
 // as it's read, so a bus that only just repays may stay on.
 test "a chain costs within 50% of sleeping in every gap, or in none" (seed: u64) {
@@ -121,7 +95,8 @@ test "a chain costs within 50% of sleeping in every gap, or in none" (seed: u64)
     chain.push(Device { name: "", microwatts, states: [off], bus: above })
   }
 
-  used = learned_cost(chain)
+  load = Load { ..readings, id: chain.size - 1, service_time: 0s, from: 100ms }
+  used = picojoules_once_learned(chain, load, 10s)
   always_on = chain.sum(device => Int(device.microwatts)) * 10s.micros()
   asleep = 100 * cost_asleep(chain, 100ms)
   expect 2 * used <= 3 * min(asleep, always_on)
@@ -137,5 +112,6 @@ test "near the break-even, a device can pay for a bus that then stays on" {
     Device { ..bus(DeviceId(1)), microwatts: 2, states: [state(0, 47, 1747, 1277)] },
   ]
 
-  expect 10_000 * learned_cost(chain) / (912 * 10s.micros()) == 10_009
+  load = Load { ..readings, id: 2, service_time: 0s, from: 100ms }
+  expect 10_000 * picojoules_once_learned(chain, load, 10s) / (912 * 10s.micros()) == 10_009
 }

@@ -1,22 +1,9 @@
 // Checks that buses sleep well too. Each test looks at the buses' own energy, so that a device's
 // saving can't hide their loss.
-import power { Device, DeviceId, SleepState, Span }
+import power { Device, DeviceId, Report, SleepState, Span }
 import random
 import /samples/boards { backplane, button, manager_of, tree_of }
-
-// The devices in `targets` take turns. Each gap runs from the end of one request to the arrival of
-// the next. Returns what each device on the board used.
-fn picojoules_used(devices: [Device], targets: [Int], gaps: [Duration]) -> List<i128> {
-  var manager = manager_of(devices)
-  for turn, gap in gaps {
-    arrival = manager.now + gap
-    while manager.next(arrival) is not none {}
-    manager.submit(DeviceId(targets[turn % targets.size]), 0, 0s)
-    while manager.next(arrival + 1s) is some(event) and event.action is not :finish {}
-  }
-
-  manager.report().devices.map(usage => usage.picojoules)
-}
+import ./runs { report_after_gaps }
 
 // What's below a bus: how long it takes to fall asleep and to wake, what the buses among it draw
 // while they're asleep, and how much of its wake limit it leaves.
@@ -52,15 +39,18 @@ fn least_picojoules(buses: [Device], gap: Duration, below: Below) -> Int {
 const button_times = Below { entry: 5us, wake: 10us }
 
 // The buses come first on the board.
-fn percent_of_least(used: [i128], buses: [Device], gaps: [Duration], below: Below) -> Int {
-  Int(100 * used[..buses.size].sum() / gaps.sum(gap => least_picojoules(buses, gap, below)))
+fn percent_of_least(report: Report, buses: [Device], gaps: [Duration], below: Below) -> Int {
+  Int(
+    100 * report.devices[..buses.size].sum(it => it.picojoules)
+      / gaps.sum(gap => least_picojoules(buses, gap, below))
+  )
 }
 
 fn backplanes(count: Int) -> List<Device> { tree_of(List.filled(count, backplane()), fan_out: 1) }
 
 fn percent_on_chain(size: Int, gaps: [Duration], limit: Span? = none) -> Int {
-  used = picojoules_used(backplanes(size) + [button(DeviceId(size - 1), limit)], [size], gaps)
-  percent_of_least(used, backplanes(size), gaps, Below {
+  report = report_after_gaps(backplanes(size) + [button(DeviceId(size - 1), limit)], gaps, [size])
+  percent_of_least(report, backplanes(size), gaps, Below {
     ..button_times,
     budget: (limit else 1h) - 10us,
   })
@@ -98,12 +88,12 @@ test "buses use all the room that a limit leaves them" {
 // Each button's own gaps are long enough for off, which would be a poor choice for the bus.
 test "a bus goes by the gaps between all of its devices' requests" {
   gaps = List.filled(1000, each(2ms, 10ms))
-  used = picojoules_used(
+  report = report_after_gaps(
     [backplane()] + List.filled(20, button(DeviceId(0))),
-    List.filled_by(20, id => id + 1),
     gaps,
+    List.filled_by(20, id => Size(id + 1)),
   )
-  expect percent_of_least(used, [backplane()], gaps, button_times) == 100
+  expect percent_of_least(report, [backplane()], gaps, button_times) == 100
 }
 
 // Moving from a nap to off would repay the button after 1.3ms, but it would wake both buses.
@@ -125,8 +115,8 @@ test "a device that's better off awake sleeps for its bus" {
   off = SleepState { name: "off", microwatts: 0, entry_time: 5us, wake_time: 10us, nanojoules: 20 }
   tiny = Device { ..button(), microwatts: 1, states: [off] }
   gaps = List.filled(500, 10ms)
-  used = picojoules_used([backplane(), tiny], [1], gaps)
-  expect percent_of_least(used, [backplane()], gaps, button_times) == 100
+  report = report_after_gaps([backplane(), tiny], gaps, [1])
+  expect percent_of_least(report, [backplane()], gaps, button_times) == 100
 }
 
 // Going from a nap to off would save the button 1uW, and cost its bus 300.
@@ -135,6 +125,6 @@ test "a device doesn't go deeper if that would keep its bus on for good" {
   off = SleepState { name: "off", microwatts: 0, entry_time: 0us, wake_time: 100us }
   for states in [[nap][..], [nap, off][..]] {
     devices = [backplane(), Device { ..button(DeviceId(0), wake_limit: 100us), states }]
-    expect picojoules_used(devices, [1], [1h])[0] / 1h.micros() == 100
+    expect report_after_gaps(devices, [1h], [1]).devices[0].picojoules / 1h.micros() == 100
   }
 }

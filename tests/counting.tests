@@ -4,20 +4,19 @@ import random
 import /samples/boards {
   bus, hub, lamp, manager_of, mux, probe, radio, run, state, tag, unlimited_sensor,
 }
-import ./runs { Bursts, millijoule, report_after, story }
+import ./runs { Load, millijoule, report_after, scans, story }
 
 fn tag_on_mux() -> List<Device> { [bus(), mux(), tag(DeviceId(1))] }
 
-const scans = Bursts { id: 2, size: 2000, spacing: 500us, period: 10s }
+const tag_scans = Load { ..scans, id: 2 }
 
 test "a tag sleeps between its bursts for a bus that's beyond a mux" {
-  expect report_after(tag_on_mux(), scans).picojoules() < 470 * millijoule
+  expect report_after(tag_on_mux(), [tag_scans]).picojoules() < 470 * millijoule
 }
 
 test "and for a bus's deeper state" {
   two_states = Device { ..bus(), states: [state(4990, 1, 1, 0)] + bus().states }
-  expect report_after([two_states, tag()], Bursts { ..scans, id: 1 }).picojoules()
-    < 470 * millijoule
+  expect report_after([two_states, tag()], [scans]).picojoules() < 470 * millijoule
 }
 
 test "and with no requests at all" {
@@ -27,7 +26,7 @@ test "and with no requests at all" {
 }
 
 test "but not for a bus that a lamp keeps on" {
-  expect report_after(tag_on_mux() + [lamp()], scans).devices[2].picojoules == 12 * millijoule
+  expect report_after(tag_on_mux() + [lamp()], [tag_scans]).devices[2].picojoules == 12 * millijoule
 }
 
 fn next_shutdown(edit manager: Manager<Int>, id: Int) -> Span {
@@ -101,12 +100,12 @@ test "and stops counting a bus that's kept on while it waits" {
   expect next_shutdown(edit manager, 2) > idle_since + 33s
 }
 
-const samples = Bursts { id: 1, size: 1000, spacing: 100ms, period: 300s, service_time: 500us }
+const samples = Load { id: 1, period: 300s, size: 1000, spacing: 100ms }
 
 test "a probe sleeps within its bursts for a hub's light state, though the rests suit its deep one" {
   rest = each(200s, 20_000s)
   report =
-    report_after([hub(), probe()], Bursts { ..samples, period: 100s + rest }, 20 * (100s + rest))
+    report_after([hub(), probe()], [Load { ..samples, period: 100s + rest }], 20 * (100s + rest))
   expect report.devices[1].sleeps > 19_990
   if rest == 200s { expect report.picojoules() < 2500 * millijoule }
 }
@@ -114,7 +113,7 @@ test "a probe sleeps within its bursts for a hub's light state, though the rests
 test "and for its own bus, though they suit the bus above that" {
   top = Device { ..hub(), microwatts: 500, states: hub().states[1..] }
   devices = [top, bus(DeviceId(0)), probe(DeviceId(1))]
-  expect report_after(devices, Bursts { ..samples, id: 2 }, 6000s).picojoules() < 2800 * millijoule
+  expect report_after(devices, [Load { ..samples, id: 2 }], 6000s).picojoules() < 2800 * millijoule
 }
 
 // Its states may take from microseconds to hours to repay, in any order.
@@ -149,10 +148,10 @@ test "a device sleeps in a burst if any states of its buses would repay, whateve
 
   chain.push(tag(DeviceId(count - 1), 2000 + rng.below(1 << rng.below(20))))
   rest = (100 << rng.below(12)) * 1s
-  bursts = Bursts { id: count, size: 50, spacing: 100ms, period: 5s + rest, service_time: 0s }
+  load = Load { id: count, size: 50, spacing: 100ms, period: 5s + rest, service_time: 0s }
 
-  sleeps = report_after(chain, bursts, 4 * bursts.period).devices[count].sleeps
-    - report_after(chain, bursts, 2 * bursts.period).devices[count].sleeps
+  sleeps = report_after(chain, [load], 4 * load.period).devices[count].sleeps
+    - report_after(chain, [load], 2 * load.period).devices[count].sleeps
   if most_picojoules_saved(chain, 50ms) > 0 { expect sleeps == 100 }
   if most_picojoules_saved(chain, 200ms) <= 0 { expect sleeps <= 2 }
 }
@@ -161,13 +160,13 @@ test "a light state counts from beyond more buses than there are tiers for" {
   muxes = List.filled_by(each(5, 40), id => mux(DeviceId(id)))
   id = muxes.size + 1
   report =
-    report_after([hub()] + muxes + [tag(DeviceId(id - 1), 200_000)], Bursts { ..samples, id }, 900s)
+    report_after([hub()] + muxes + [tag(DeviceId(id - 1), 200_000)], [Load { ..samples, id }], 900s)
   expect report.devices[id].sleeps > 2990
 }
 
 // Deep would save the sensor 0.6uJ in each gap of a burst, and its slow wake would cost the hub 8.
 // It's only worth that while a rest is fresh in its memory.
 test "a state has to repay keeping a hub out of its light state" {
-  report = report_after([hub(), unlimited_sensor()], samples, 3000s)
+  report = report_after([hub(), unlimited_sensor()], [samples], 3000s)
   expect report.devices[1].time_asleep > 3000s - 10_000 * (500us + 60us) - 300 * 1900us
 }

@@ -1,25 +1,15 @@
 // Stories of devices that the caller is done with.
-import power { Device, DeviceId, Manager }
+import power { Device, DeviceId }
 import sim
 import tasks
 import /samples/boards {
   bus, gps, hub, lamp, manager_of, modem, radio, run, sensor, state, tree_of, unlimited_sensor,
+  without_deep,
 }
-import ./runs { millijoule, story }
+import ./runs { microwatts_at_rest, millijoule, shutdowns, story }
 
 const first = DeviceId(0)
 const second = DeviceId(1)
-
-fn shutdowns(edit manager: Manager<Int>, until: Duration) -> List<Text> {
-  story(edit manager, until).filter(line => line.contains("enters"))
-}
-
-// What the board draws over the next second.
-fn microwatts(edit manager: Manager<Int>) -> i128 {
-  before = manager.report().picojoules()
-  expect story(edit manager, manager.now + 1s).is_empty()
-  (manager.report().picojoules() - before) / 1_000_000
-}
 
 test "a modem turns off at once" {
   var manager = manager_of([modem()])
@@ -45,7 +35,7 @@ test "the requests that it already has finish first" {
 test "a light sleeper is woken to turn off, however often it's told" {
   var manager = manager_of([bus(), modem(first)])
   run(edit manager, 9s)
-  expect microwatts(edit manager) == 35
+  expect microwatts_at_rest(edit manager) == 35
 
   manager.done_with(second)
   lines = story(edit manager, 10.05s)
@@ -60,7 +50,7 @@ test "a light sleeper is woken to turn off, however often it's told" {
   ]
   expect story(edit manager, 20s) == story(edit told_once, 20s)
   manager.done_with(second)
-  expect story(edit manager, 24h).is_empty() and microwatts(edit manager) == 6
+  expect story(edit manager, 24h).is_empty() and microwatts_at_rest(edit manager) == 6
 }
 
 test "a request during the shutdown is held, and the modem then chooses for itself" {
@@ -196,11 +186,11 @@ test "so does a bus's share of a limit, for as long as the bus can use it" {
   run(edit manager, each(0s, 10s))
   manager.done_with(second)
   run(edit manager, 1h)
-  expect microwatts(edit manager) == 17
+  expect microwatts_at_rest(edit manager) == 17
 
   manager.set_wake_limit(second, 3500us)
   run(edit manager, manager.now + 5ms)
-  expect microwatts(edit manager) == 7
+  expect microwatts_at_rest(edit manager) == 7
 
   manager = manager_of([bus(), sensor(), lamp()])
   manager.done_with(second)
@@ -208,18 +198,18 @@ test "so does a bus's share of a limit, for as long as the bus can use it" {
 }
 
 test "and a sleeper stays put while its bus couldn't get back to sleep" {
-  quick = Device { ..sensor(), states: sensor().states[..1] }
+  quick = without_deep(sensor())
   var manager = manager_of([bus(), quick, unlimited_sensor()])
   run(edit manager, 100ms)
   manager.set_wake_limit(second, 1600us)
   manager.done_with(DeviceId(2))
-  expect microwatts(edit manager) == 29
+  expect microwatts_at_rest(edit manager) == 29
   manager.set_wake_limit(second, 2ms)
   expect shutdowns(edit manager, 2s)[0] == "1.10155s sensor enters 1"
 }
 
 test "if a reservation wakes that bus anyway, the sleeper moves on when it begins" {
-  quick = Device { ..sensor(), states: sensor().states[..1] }
+  quick = without_deep(sensor())
   var manager = manager_of([bus(), quick, unlimited_sensor()])
   run(edit manager, 100ms)
   manager.set_wake_limit(second, 1600us)
@@ -295,7 +285,7 @@ test "every device of a very wide bus or a very long chain turns off just once" 
     }
   }
 
-  expect sleeps == size and microwatts(edit manager) == size
+  expect sleeps == size and microwatts_at_rest(edit manager) == size
 }
 
 test "a device that's beyond the board is a caller's mistake" {

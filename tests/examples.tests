@@ -1,7 +1,7 @@
 // Small stories, with every event spelled out.
 import power { Device, DeviceId, Manager, SleepState, Span }
 import /samples/boards { board_of, bridge, dial, manager_of, run, state }
-import ./runs { story }
+import ./runs { end_of_time, story }
 
 const bridge_id = DeviceId(0)
 const dial_id = DeviceId(1)
@@ -178,8 +178,8 @@ test "the report shows a loss when a sleep hasn't paid" {
 
 test "the largest power for the longest time doesn't overflow" {
   var manager = manager_of([Device { name: "heater", microwatts: u32.max_value(), states: [] }])
-  run(edit manager, (1 << 60) * 1us)
-  expect manager.report().picojoules() == i128(1 << 60) * u32.max_value()
+  run(edit manager, end_of_time)
+  expect manager.report().picojoules() == i128(end_of_time.micros()) * u32.max_value()
   expect "{manager.report()}".contains("4951760155988599594.990")
 }
 
@@ -191,8 +191,7 @@ test "an empty board only keeps time" {
 
 test "a request that would end after the end of time never finishes" {
   var manager = manager_of([bridge(), dial()])
-  end = (1 << 60) * 1us
   run(edit manager, 1us)
-  manager.submit(dial_id, 0, end)
-  expect story(edit manager, end) == ["0.001ms dial starts 0"]
+  manager.submit(dial_id, 0, end_of_time)
+  expect story(edit manager, end_of_time) == ["0.001ms dial starts 0"]
 }

@@ -4,7 +4,10 @@ import random
 import /samples/boards {
   bus, camera, lamp, manager_of, mux, radio, run, sensor, state, unlimited_sensor, without_deep,
 }
-import ./runs { Bursts, millijoule, report_after, run_bursts, story }
+import ./runs {
+  Load, frames, microwatts_at_rest, millijoule, picojoules_once_learned, report_after, run_loads,
+  story,
+}
 
 fn link() -> Device {
   Device { name: "link", microwatts: 5000, states: [state(5, 10, 50, 5)] }
@@ -17,8 +20,7 @@ fn flash() -> Device {
 
 // The last device is read 2,000 times.
 fn read_every(period: Span, devices: [Device]) -> Report {
-  readings = Bursts { id: devices.size - 1, size: 1, spacing: 0s, period, service_time: 500us }
-  report_after(devices, readings, 2000 * period)
+  report_after(devices, [Load { id: devices.size - 1, period }], 2000 * period)
 }
 
 test "a sensor on a quick link stays in light between readings" {
@@ -50,9 +52,7 @@ test "a sensor that's left alone still goes deep" {
   var manager = manager_of([link(), unlimited_sensor()])
   expect story(edit manager, 1.1s).any(line => line.ends_with("sensor enters 1"))
   run(edit manager, 2s)
-  before = manager.report().picojoules()
-  expect story(edit manager, 2s + 1h).is_empty()
-  expect manager.report().picojoules() - before == 7 * 1h.micros()
+  expect microwatts_at_rest(edit manager, 1h) == 7
 
   var alone = manager_of([Device { ..unlimited_sensor(), bus: none }])
   expect story(edit alone, 1s).has("{42_670us} sensor enters 1")
@@ -68,27 +68,20 @@ test "and does so at once if the caller is done with it" {
 // Deep saves the camera 4,999uW, but leaves too little of its limit for the bus, which saves 4,995.
 fn limited_camera() -> Device { Device { ..camera(), wake_limit: 2ms } }
 
-const frames = Bursts { id: 1, size: 100, spacing: 10ms, period: 4s }
-
-fn later_picojoules(devices: [Device], bursts: Bursts) -> i128 {
-  report_after(devices, bursts, 20 * bursts.period).picojoules()
-    - report_after(devices, bursts, 10 * bursts.period).picojoules()
-}
-
 test "a camera stays in light between its bursts if deep would keep its bus on" {
-  expect later_picojoules([bus(), limited_camera()], frames)
-    == later_picojoules([bus(), without_deep(limited_camera())], frames)
+  expect picojoules_once_learned([bus(), limited_camera()], frames, 40s)
+    == picojoules_once_learned([bus(), without_deep(limited_camera())], frames, 40s)
 }
 
 test "but it goes deep in the end if it's left alone" {
   var manager = manager_of([bus(), limited_camera()])
-  run_bursts(edit manager, frames, 40s)
+  run_loads(edit manager, [frames], 40s)
   expect story(edit manager, 1h).count(line => line.ends_with("camera enters 1")) == 1
 }
 
 test "and in each rest, if that saves much more than its bus would" {
   hungry = Device { ..limited_camera(), states: [state(6000, 10, 10, 10), camera().states[1]] }
-  expect report_after([bus(), hungry], frames, 40s).devices[1].sleeps == 1010
+  expect report_after([bus(), hungry], [frames], 40s).devices[1].sleeps == 1010
 }
 
 test "or if a second camera's deep state would keep the bus on anyway" {
@@ -154,7 +147,7 @@ fn any_chain(edit rng: random.Rng, most_bus_states: Int) -> List<Device> {
 data Outcome { picojoules: i128 = 0, moves: Int = 0, direct_entries: Int = 0 }
 
 // The states that the device enters.
-fn shutdowns(edit manager: Manager<Int>, id: DeviceId, until: Span) -> List<Size> {
+fn states_entered(edit manager: Manager<Int>, id: DeviceId, until: Span) -> List<Size> {
   var states = List<Size>()
   while manager.next(until) is some(event) {
     if event.device == id and event.action is :begin_sleep(index) { states.push(index) }
@@ -164,19 +157,19 @@ fn shutdowns(edit manager: Manager<Int>, id: DeviceId, until: Span) -> List<Size
 }
 
 // The last device gets a request before each gap, and its limit may be lifted for the end of each.
-data Load { gaps: List<Span>, lifted_for: Span? = none }
+data Pattern { gaps: List<Span>, lifted_for: Span? = none }
 
-// Runs the load 10 times over.
-fn repeat(edit manager: Manager<Int>, load: Load) -> Outcome {
+// Runs the pattern 10 times over.
+fn repeat(edit manager: Manager<Int>, pattern: Pattern) -> Outcome {
   id = DeviceId(manager.board.devices.size - 1)
   var outcome = Outcome { picojoules: -manager.report().picojoules() }
-  for gap in List.filled(10, load.gaps).flat_map(it => it) {
+  for gap in List.filled(10, pattern.gaps).flat_map(it => it) {
     manager.submit(id, 0, 0s)
     end = manager.now + gap
-    var entered = shutdowns(edit manager, id, end - (load.lifted_for else 0s))
-    if load.lifted_for is not none {
+    var entered = states_entered(edit manager, id, end - (pattern.lifted_for else 0s))
+    if pattern.lifted_for is not none {
       manager.set_wake_limit(id, none)
-      entered += shutdowns(edit manager, id, end)
+      entered += states_entered(edit manager, id, end)
       manager.set_wake_limit(id, manager.board.devices[Int(id)].wake_limit)
     }
 
@@ -188,20 +181,20 @@ fn repeat(edit manager: Manager<Int>, load: Load) -> Outcome {
   outcome
 }
 
-fn once_learned(devices: [Device], load: Load) -> Outcome {
+fn once_learned(devices: [Device], pattern: Pattern) -> Outcome {
   var manager = manager_of(devices)
-  _ = repeat(edit manager, load)
-  repeat(edit manager, load)
+  _ = repeat(edit manager, pattern)
+  repeat(edit manager, pattern)
 }
 
 // Whether moves are all that the last device uses its deeper state for, and the board would use
 // less without that state.
-fn loses_by_moving(devices: [Device], load: Load) -> Bool {
-  outcome = once_learned(devices, load)
+fn loses_by_moving(devices: [Device], pattern: Pattern) -> Bool {
+  outcome = once_learned(devices, pattern)
   if outcome.moves == 0 or outcome.direct_entries > 0 { return false }
   var only_light = copy devices
   only_light[devices.size - 1] = without_deep(devices[devices.size - 1])
-  outcome.picojoules > once_learned(only_light, load).picojoules
+  outcome.picojoules > once_learned(only_light, pattern).picojoules
 }
 
 // From 20ms to 100s. Each is just past the start of a bucket, where the histogram has the
@@ -213,7 +206,7 @@ fn long_gaps() -> List<Span> {
 test "with a steady gap, a device only wakes to go deeper if the board saves by it" (seed: u64) {
   var rng = random.new(seed)
   chain = any_chain(edit rng, most_bus_states: 3)
-  for gap in long_gaps() { expect not loses_by_moving(chain, Load { gaps: [gap] }) }
+  for gap in long_gaps() { expect not loses_by_moving(chain, Pattern { gaps: [gap] }) }
 }
 
 // Its buses repay a sleep in the shortest gaps, so they go straight back to sleep after a move.
@@ -236,7 +229,7 @@ test "and so in the rests between bursts" (seed: u64) {
   chain = any_quick_chain(edit rng)
   burst = any_burst(edit rng)
   for rest in long_gaps() {
-    expect not loses_by_moving(chain, Load { gaps: burst + [rest] })
+    expect not loses_by_moving(chain, Pattern { gaps: burst + [rest] })
   }
 }
 
@@ -254,7 +247,7 @@ test "and if its deeper state leaves its buses less of its limit" (seed: u64) {
   chain = any_limited_chain(edit rng)
   burst = any_burst(edit rng)
   for rest in long_gaps() {
-    expect not loses_by_moving(chain, Load { gaps: burst + [rest] })
+    expect not loses_by_moving(chain, Pattern { gaps: burst + [rest] })
   }
 }
 
@@ -275,7 +268,7 @@ test "and if there's only room for that state from partway through each gap" (se
   var rng = random.new(seed)
   chain = any_chain_with_room(edit rng)
   for gap in long_gaps() {
-    load = Load { gaps: [gap], lifted_for: gap * (1 + rng.below(9)) / 10 }
-    expect not loses_by_moving(chain, load)
+    pattern = Pattern { gaps: [gap], lifted_for: gap * (1 + rng.below(9)) / 10 }
+    expect not loses_by_moving(chain, pattern)
   }
 }

@@ -4,24 +4,22 @@ import random
 import /samples/boards {
   bus, camera, hub, lamp, manager_of, mux, radio, run, state, tag, unlimited_sensor,
 }
-import ./runs { Bursts, millijoule, report_after, run_bursts, story }
-
-const frames = Bursts { id: 1, size: 100, spacing: 10ms, period: 4s }
+import ./runs {
+  Load, frames, lines_with, microwatts_at_rest, millijoule, report_after, run_loads, story,
+}
 
 test "a camera goes deep on a hub whose limit rules out off, and the hub follows when that's lifted" {
   var manager = manager_of([hub(wake_limit: 1ms), camera()])
-  run_bursts(edit manager, frames, 600s)
+  run_loads(edit manager, [frames], 600s)
   expect manager.report().picojoules() < 1300 * millijoule
 
   manager.set_wake_limit(DeviceId(0), none)
   run(edit manager, 1h)
-  before = manager.report().picojoules()
-  expect story(edit manager, 2h).is_empty()
-  expect manager.report().picojoules() - before == 6 * 1h.micros()
+  expect microwatts_at_rest(edit manager, 1h) == 6
 }
 
 test "and on a hub that a lamp keeps on" {
-  expect report_after([hub(), camera(), lamp()], frames).devices[1].picojoules < 960 * millijoule
+  expect report_after([hub(), camera(), lamp()], [frames]).devices[1].picojoules < 960 * millijoule
 }
 
 test "as does an idle sensor" {
@@ -29,8 +27,8 @@ test "as does an idle sensor" {
   expect story(edit manager, 50ms).any(line => line.ends_with("sensor enters 1"))
 }
 
-fn moves(edit manager: Manager<Int>, until: Span) -> List<Text> {
-  story(edit manager, until).filter(line => line.ends_with("sensor wakes"))
+fn sensor_wakes(edit manager: Manager<Int>, until: Span) -> List<Text> {
+  lines_with(edit manager, until, "sensor wakes")
 }
 
 // The move repays after 43ms by itself, after 925ms with the hub in idle, and after 83 minutes with
@@ -38,23 +36,24 @@ fn moves(edit manager: Manager<Int>, until: Span) -> List<Text> {
 test "a sleeper's move follows what its hub could enter, as limits change" {
   var manager = manager_of([hub(), unlimited_sensor()])
   for turn in 1..=each(1, 2, 3) {
-    expect moves(edit manager, turn * 10ms).is_empty()
+    expect sensor_wakes(edit manager, turn * 10ms).is_empty()
     manager.set_wake_limit(DeviceId(0), none)
-    expect moves(edit manager, turn * 10ms + 5ms).is_empty()
+    expect sensor_wakes(edit manager, turn * 10ms + 5ms).is_empty()
     manager.set_wake_limit(DeviceId(0), 1ms)
   }
 
-  expect moves(edit manager, 50ms).is_empty()
+  expect sensor_wakes(edit manager, 50ms).is_empty()
   var lifted = copy manager
   lifted.set_wake_limit(DeviceId(0), none)
-  expect moves(edit lifted, 83m).is_empty() and moves(edit lifted, 84m).size == 1
-  expect moves(edit manager, 925ms).is_empty() and moves(edit manager, 926ms).size == 1
+  expect sensor_wakes(edit lifted, 83m).is_empty() and sensor_wakes(edit lifted, 84m).size == 1
+  expect sensor_wakes(edit manager, 925ms).is_empty()
+    and sensor_wakes(edit manager, 926ms).size == 1
 }
 
 test "and as a reservation with no end stops being brief" {
   var manager = manager_of([hub(), unlimited_sensor(), radio()])
   _ = manager.reserve(DeviceId(2), 0s)
-  expect moves(edit manager, 1h) == ["{60s} sensor wakes"]
+  expect sensor_wakes(edit manager, 1h) == ["{60s} sensor wakes"]
 }
 
 // The tag would take 50s to repay a sleep by itself.
@@ -68,7 +67,7 @@ test "a device counts its bus as soon as a limit lets that sleep, whether it's b
 
 test "the lulls while a limit ruled out a state still count when it's lifted" {
   var manager = manager_of([Device { ..bus(), wake_limit: 1ms }, tag()])
-  run_bursts(edit manager, Bursts { id: 1, size: 1, spacing: 0s, period: 100s }, 5000s)
+  run_loads(edit manager, [Load { id: 1, period: 100s, service_time: 100us }], 5000s)
   manager.submit(DeviceId(1), 0, 1ms)
   manager.set_wake_limit(DeviceId(0), none)
   expect story(edit manager, 5000.01s).count(line => line.ends_with("is asleep")) == 2

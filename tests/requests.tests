@@ -1,7 +1,7 @@
 // When requests run, and what's woken for them.
 import power { DeviceId }
 import /samples/boards { bus, manager_of, radio, run, sensor }
-import ./runs { story }
+import ./runs { lines_with, story }
 
 test "a bus's own request runs alongside its device's" {
   var manager = manager_of([bus(), radio()])
@@ -23,7 +23,7 @@ test "a limit covers only the wait for power, and not the wait behind earlier re
   var manager = manager_of([bus(), sensor()])
   run(edit manager, 10s)
   for number in 0..3 { manager.submit(DeviceId(1), number, 5ms) }
-  expect story(edit manager, 11s).filter(line => line.contains("starts"))
+  expect lines_with(edit manager, 11s, "starts")
     == ["10.00155s sensor starts 0", "10.00655s sensor starts 1", "10.01155s sensor starts 2"]
   usage = manager.report().devices[1]
   expect usage.held_requests == 3 and usage.longest_wait == 1550us

@@ -1,7 +1,7 @@
 // Stories of devices that are reserved.
 import power { BadReservation, Device, DeviceId, Manager, Span }
 import /samples/boards { bus, gps, manager_of, radio, run, sensor, state, tag, unlimited_sensor }
-import ./runs { millijoule, story }
+import ./runs { end_of_time, millijoule, story, wakes }
 
 const bus_id = DeviceId(0)
 const gps_id = DeviceId(1)
@@ -10,10 +10,6 @@ fn gps_on_bus(at: Span = 0s) -> Manager<Int> {
   var manager = manager_of([bus(), gps()])
   run(edit manager, at)
   manager
-}
-
-fn wakes(edit manager: Manager<Int>, until: Span) -> List<Text> {
-  story(edit manager, until).filter(line => line.ends_with("wakes"))
 }
 
 // For each device, its time reserved and how many reservations are outstanding.
@@ -64,7 +60,7 @@ test "a reservation that would be over by then is refused" {
 }
 
 test "so is one that couldn't be ready before the clock runs out" {
-  var manager = gps_on_bus(at: (1 << 60) * 1us - 301_499us)
+  var manager = gps_on_bus(at: end_of_time - 301_499us)
   expect manager.reserve(gps_id, manager.now) fails :never_ready
 }
 

@@ -3,6 +3,7 @@
 // board.
 import power { BadReservation, Board, Device, DeviceId, Event, Manager, Reservation, Span, Usage }
 import ./resting { draw_of, expect_good_rest }
+import ./runs { end_of_time }
 
 type Status = on | busy | entering | asleep | waking
 
@@ -143,7 +144,7 @@ pub fn Rig.step(edit self, until: Span) -> Bool {
 // run, and the board has to be at rest as rule 5 says.
 pub fn Rig.settle(edit self) {
   var ahead = copy @manager
-  while ahead.next((1 << 60) * 1us) is some(event) { expect @step(event.at) }
+  while ahead.next(end_of_time) is some(event) { expect @step(event.at) }
   @wait(max(@bookings.filter_map(it => it.end).max() else 0s, @now) - @now + 1s)
 
   for edit part in @parts { part.has_old_terms = false }

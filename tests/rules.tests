@@ -3,6 +3,7 @@ import power { Board, Device, DeviceId, Manager, SleepState, Span }
 import random
 import /samples/boards { board_of, bus, manager_of, run, sensor, state, tree_of }
 import ./rig { Rig }
+import ./runs { end_of_time }
 
 // Times are short and often 0, so that events collide.
 fn short_time(edit rng: random.Rng) -> Span { rng.below(1 << rng.below(7)) * 1us }
@@ -123,7 +124,7 @@ fn rest_often(
       for _ in 0..rng.below(6) { reserve_or_release(edit rig, edit rng, size) }
     }
 
-    // The longest run is enough for a bus to be given up as busy.
+    // The end_of_time run is enough for a bus to be given up as busy.
     for _ in 0..[0, 0, 0, 0, 0, 1, 1, 40][rng.below(8)] {
       rig.submit(rng.below(size), short_time(edit rng))
     }
@@ -242,8 +243,7 @@ test "a limit that turns a very wide bus on and off leaves its other devices alo
 }
 
 test "the cost of waking a very long chain of the dearest buses doesn't overflow" {
-  longest = (1 << 60) * 1us
-  off = SleepState { name: "", microwatts: 0, entry_time: longest, wake_time: longest }
+  off = SleepState { name: "", microwatts: 0, entry_time: end_of_time, wake_time: end_of_time }
   var board = Board.new(), bus: DeviceId? = none
   for _ in 0..200_000 {
     device = Device { name: "", microwatts: u32.max_value(), states: [off], bus }
@@ -251,7 +251,7 @@ test "the cost of waking a very long chain of the dearest buses doesn't overflow
   }
 
   var manager = Manager<Int>.new(board)
-  expect manager.next(longest) is none
+  expect manager.next(end_of_time) is none
 }
 
 // These reach the ends of every range, where the rig's own sums would be clamped.

@@ -1,7 +1,7 @@
 // Compares the energy used with the least that knowing every gap in advance could have used.
-import power { Device, DeviceId, Manager, Report, SleepState, Span }
+import power { Device, SleepState, Span }
 import random
-import /samples/boards { manager_of }
+import ./runs { Load, bursts, picojoules_once_learned, report_after, report_after_gaps }
 
 const on_microwatts = 1000
 
@@ -16,20 +16,9 @@ fn transceiver(sleep_states: [SleepState]) -> Device {
   Device { name: "transceiver", microwatts: on_microwatts, states: sleep_states }
 }
 
-// Each gap runs from the end of one request to the arrival of the next.
-fn report_after_gaps(sleep_states: [SleepState], gaps: [Duration]) -> Report {
-  var manager = manager_of([transceiver(sleep_states)])
-  for gap in gaps {
-    arrival = manager.now + gap
-    while manager.next(arrival) is not none {}
-    manager.submit(DeviceId(0), 0, 0s)
-    while manager.next(arrival + 1s) is some(event) and event.action is not :finish {}
-  }
-
-  manager.report()
+fn picojoules_used(gaps: [Duration]) -> i128 {
+  report_after_gaps([transceiver(states())], gaps).picojoules()
 }
-
-fn picojoules_used(gaps: [Duration]) -> i128 { report_after_gaps(states(), gaps).picojoules() }
 
 fn cost_in(state: SleepState, gap: Duration) -> Int {
   awake = on_microwatts * (state.entry_time + state.wake_time).micros()
@@ -52,19 +41,6 @@ test "steady gaps that clearly suit one state cost little more than the least" {
   expect 100 <= percent_of_least(List.filled(500, gap)) <= 101
 }
 
-// Sends 500 requests by the clock, so that each wake shortens the gap that follows it. Returns what
-// they used.
-fn run_periodically(edit manager: Manager<Int>, period: Span) -> i128 {
-  before = manager.report().picojoules()
-  for _ in 0..500 {
-    arrival = manager.now + period
-    while manager.next(arrival) is not none {}
-    manager.submit(DeviceId(0), 0, 0s)
-  }
-
-  manager.report().picojoules() - before
-}
-
 // What 500 periods would cost in the best state, or in none.
 fn least_periodically(sleep_states: [SleepState], period: Span) -> i128 {
   var least = on_microwatts * period.micros()
@@ -72,9 +48,11 @@ fn least_periodically(sleep_states: [SleepState], period: Span) -> i128 {
   500 * i128(least)
 }
 
+fn once_every(period: Span) -> Load { Load { id: 0, period, service_time: 0s, from: period } }
+
 fn percent_with_period(period: Span) -> Int {
-  var manager = manager_of([transceiver(states())])
-  Int(100 * run_periodically(edit manager, period) / least_periodically(states(), period))
+  report = report_after([transceiver(states())], [once_every(period)], 500 * period)
+  Int(100 * report.picojoules() / least_periodically(states(), period))
 }
 
 // A nap overtakes staying on at 173us, and off overtakes a nap at 79ms. The histogram only sees
@@ -108,9 +86,7 @@ test "those bounds are tight" {
 
 // Leaves out the first 500 requests, which it learns from.
 fn learned_cost(sleep_states: [SleepState], period: Span) -> i128 {
-  var manager = manager_of([transceiver(sleep_states)])
-  _ = run_periodically(edit manager, period)
-  run_periodically(edit manager, period)
+  picojoules_once_learned([transceiver(sleep_states)], once_every(period), 500 * period)
 }
 
 // Draws some states that wake at once, and a period. Times and energies are multiples of `scale`.
@@ -163,7 +139,7 @@ test "wakes that take much of the period can cost more than that" {
 // Each wake puts off the next request too, so the run takes longer.
 test "a slow wake can cost more for each request than staying on, though the report shows a saving" {
   slow = SleepState { name: "", microwatts: 805, entry_time: 15us, wake_time: 699us }
-  report = report_after_gaps([slow], List.filled(500, 1100us))
+  report = report_after_gaps([transceiver([slow])], List.filled(500, 1100us))
   expect 100 * report.picojoules() / (500 * 1100 * on_microwatts) == 144
   expect report.picojoules() < report.always_on_picojoules()
 }
@@ -203,12 +179,9 @@ test "bursts with long rests between them cost little more than the least" {
   expect 100 <= percent_of_least(gaps) <= 101
 }
 
-fn bursts(size: Int, gap: Duration, rest: Duration) -> List<Duration> {
-  List.filled_by(200 * size, turn => if turn % size == size - 1 { rest } else { gap })
-}
-
 test "so do long bursts" {
-  expect percent_of_least(bursts(each(127, 128, 1024), 10us, each(80ms, 100ms, 1s, 10s))) <= 101
+  expect percent_of_least(bursts(200, each(127, 128, 1024), each(80ms, 100ms, 1s, 10s), () => 10us))
+    <= 101
 }
 
 test "it follows a change of habit" {

@@ -1,8 +1,10 @@
 // Checks that a limit goes where it saves the board most.
-import power { Device, DeviceId, Manager }
-import /samples/boards { board_of, bus, lamp, radio, run, sensor, state, unlimited_sensor }
+import power { Device, DeviceId }
+import /samples/boards {
+  board_of, bus, lamp, manager_of, radio, run, sensor, state, unlimited_sensor, without_deep,
+}
 import ./rig { Rig }
-import ./runs { millijoule }
+import ./runs { Load, millijoule, report_after }
 
 const light = 0
 const deep = 1
@@ -14,19 +16,12 @@ fn at_rest(devices: [Device]) -> Rig {
 }
 
 fn ten_minutes_of(device: Device) -> i128 {
-  var manager = Manager<Int>.new(board_of([bus(), device]))
-  for second in 1..=600 {
-    manager.submit(DeviceId(1), 0, 500us)
-    run(edit manager, second * 1s)
-  }
-
-  manager.report().picojoules()
+  report_after([bus(), device], [Load { id: 1, period: 1s }]).picojoules()
 }
 
 test "a sensor leaves room in its limit for its bus" {
   expect ten_minutes_of(sensor()) <= 25 * millijoule
-  expect ten_minutes_of(sensor())
-    == ten_minutes_of(Device { ..sensor(), states: sensor().states[..deep] })
+  expect ten_minutes_of(sensor()) == ten_minutes_of(without_deep(sensor()))
   rig = at_rest([bus(), sensor()])
   expect rig.microwatts() == 17 and rig.state(1) == light
 }
@@ -67,7 +62,7 @@ test "a tighter limit leaves alone a better arrangement that it could no longer 
 }
 
 test "a device waits to go deeper while its bus couldn't get back to sleep" {
-  quick = Device { ..sensor(), states: sensor().states[..deep] }
+  quick = without_deep(sensor())
   var rig = Rig.new(board_of([bus(), quick, unlimited_sensor()]))
   rig.wait(100ms)
   for (limit, microwatts) in [(1600us, 29), (2ms, 19)] {
@@ -102,7 +97,7 @@ test "a device that's reserved with no end counts as having no states" {
 }
 
 test "brief reservations leave a neighbor asleep" {
-  var manager = Manager<Int>.new(board_of([bus(), radio(), sensor()]))
+  var manager = manager_of([bus(), radio(), sensor()])
   for second in 10..610 {
     _ = manager.reserve(DeviceId(1), second * 1s, second * 1s + 1ms)
   }
@@ -115,7 +110,7 @@ test "brief reservations leave a neighbor asleep" {
 }
 
 test "so do those that have no end, even if the neighbor chooses a state during each" {
-  var manager = Manager<Int>.new(board_of([bus(), radio(), sensor()]))
+  var manager = manager_of([bus(), radio(), sensor()])
   for second in 10..110 {
     run(edit manager, second * 1s)
     reservation = manager.reserve(DeviceId(1), manager.now)
@@ -130,7 +125,7 @@ test "so do those that have no end, even if the neighbor chooses a state during 
 
 // The other radio's requests find the bus busy for long enough that it's given up each time.
 test "and those during which another device keeps finding the bus busy" {
-  var manager = Manager<Int>.new(board_of([bus(), radio(), sensor(), radio()]))
+  var manager = manager_of([bus(), radio(), sensor(), radio()])
   for turn in 1..=20 {
     _ = manager.reserve(DeviceId(1), turn * 2s, turn * 2s + 800ms)
   }

@@ -4,7 +4,9 @@ import /samples/boards {
   bus, camera, gps, hub, manager_of, modem, probe, radio, run, sensor, state, tag, unlimited_sensor,
   without_deep,
 }
-import ./runs { Bursts, millijoule, report_after, run_bursts, story }
+import ./runs {
+  Load, frames, microwatts_at_rest, millijoule, readings, report_after, run_loads, scans, story,
+}
 
 fn millijoules(manager: Manager<Int>) -> i128 {
   (manager.report().picojoules() + millijoule / 2) / millijoule
@@ -14,11 +16,9 @@ fn tenths_of_millijoules(picojoules: i128) -> i128 {
   (10 * picojoules + millijoule / 2) / millijoule
 }
 
-fn microwatts_at_rest(take manager: Manager<Int>) -> i128 {
+fn microwatts_in_the_end(take manager: Manager<Int>) -> i128 {
   run(edit manager, 1000h)
-  before = manager.report().picojoules()
-  run(edit manager, 1000h + 1s)
-  (manager.report().picojoules() - before) / 1_000_000
+  microwatts_at_rest(edit manager)
 }
 
 test "tags that each count their bus's whole saving" {
@@ -47,8 +47,8 @@ test "a tag that pays in every gap for a rare lull" {
 test "a tall tree that misses the state between its cheapest and its quickest" {
   hungry = Device { ..sensor(DeviceId(1), 3.5ms), microwatts: 30_000 }
   napper = Device { ..hungry, states: [state(20_000, 1, 1, 0)] + hungry.states }
-  expect microwatts_at_rest(manager_of([bus(), bus(DeviceId(0)), hungry])) == 22
-  expect microwatts_at_rest(manager_of([bus(), bus(DeviceId(0)), napper])) == 5007
+  expect microwatts_in_the_end(manager_of([bus(), bus(DeviceId(0)), hungry])) == 22
+  expect microwatts_in_the_end(manager_of([bus(), bus(DeviceId(0)), napper])) == 5007
 }
 
 test "a done modem that's reserved every two seconds" {
@@ -69,8 +69,7 @@ test "a done modem whose share of a limit moves with a neighbor's bursts" {
   limited.states[1].entry_time = 100us
   var manager = manager_of([bus(), radio(), limited])
   if is_done { manager.done_with(DeviceId(2)) }
-  run(edit manager, 10s)
-  run_bursts(edit manager, Bursts { id: 1, size: 2000, spacing: 500us, period: 10s }, 600s)
+  run_loads(edit manager, [Load { ..scans, from: 10s }], 600s)
   expect millijoules(manager) == used
 }
 
@@ -83,7 +82,7 @@ test "a done camera that stays in its light state for its bus's sake" {
 
   var manager = manager_of([bus(), light_camera])
   manager.done_with(DeviceId(1))
-  expect microwatts_at_rest(manager) == 4995
+  expect microwatts_in_the_end(manager) == 4995
 }
 
 test "another manager's handle ends a reservation that's just like its own" {
@@ -94,9 +93,8 @@ test "another manager's handle ends a reservation that's just like its own" {
 }
 
 test "a camera that's charged for a state that its hub could enter, but never does" {
-  frames = Bursts { id: 1, size: 100, spacing: 10ms, period: 4s }
-  expect report_after([hub(), camera()], frames).picojoules() / millijoule == 3393
-  expect report_after([hub(wake_limit: 1ms), camera()], frames).picojoules() / millijoule == 1229
+  expect report_after([hub(), camera()], [frames]).picojoules() / millijoule == 3393
+  expect report_after([hub(wake_limit: 1ms), camera()], [frames]).picojoules() / millijoule == 1229
 }
 
 test "two cameras whose moves take their bus's room, and together only just make up for it" {
@@ -119,16 +117,16 @@ test "two cameras whose moves take their bus's room, and together only just make
 test "a camera that goes straight to a state that takes its bus's room" {
   limited = Device { ..camera(), wake_limit: 2ms }
   (device, used) = each((limited, 4680), (without_deep(limited), 3052))
-  frames = Bursts { id: 1, size: 1, spacing: 0s, period: 200ms }
-  expect report_after([bus(), device], frames).picojoules() / millijoule == used
+  load = Load { id: 1, period: 200ms, service_time: 100us }
+  expect report_after([bus(), device], [load]).picojoules() / millijoule == used
 }
 
 // Deep repays after 12s, and each burst lasts for 13.
 test "an idle sensor that goes deep just before its bus wants the room back" {
   dear = Device { ..sensor(), states: [sensor().states[0], state(2, 100, 1800, 100_000)] }
   (device, microjoules) = each((dear, 4553), (without_deep(dear), 3600))
-  scans = Bursts { id: 2, size: 26_000, spacing: 500us, period: 30s }
-  report = report_after([bus(), device, radio()], scans, 300s)
+  load = Load { ..scans, id: 2, size: 26_000, period: 30s }
+  report = report_after([bus(), device, radio()], [load], 300s)
   expect report.devices[1].picojoules / 1_000_000 == microjoules
 }
 
@@ -145,9 +143,10 @@ test "a bus that takes its time to get back to its deepest state after a move" {
     states: [state(1, 35, 18, 7), state(0, 31, 16, 35)],
   }
 
-  bursts = Bursts { id: 1, size: 4, spacing: 6041us, period: 87_659us, service_time: 0s }
+  load = Load { id: 1, size: 4, spacing: 6041us, period: 87_659us, service_time: 0s }
   (device, microjoules) = each((tiny, 134), (without_deep(tiny), 131))
-  expect report_after([top, device], bursts, 60s).picojoules() / 1_000_000 == microjoules
+  expect report_after([top, device], [load], 685 * load.period).picojoules() / 1_000_000
+    == microjoules
 }
 
 test "a far-off reservation is no reason to go deep sooner, though being done is" {
@@ -170,8 +169,7 @@ test "a probe goes on paying for a bus that's reserved with a far-off end" {
   end: Span? = if has_end { 1h } else { none }
   var manager = manager_of([bus(), probe()])
   _ = manager.reserve(DeviceId(0), 10s, end)
-  readings = Bursts { id: 1, size: 1, spacing: 0s, period: 100ms, service_time: 500us }
-  run_bursts(edit manager, readings, 600s)
+  run_loads(edit manager, [readings], 600s)
   usage = manager.report().devices[1]
   expect usage.sleeps == sleeps and tenths_of_millijoules(usage.picojoules) == tenths
 }
