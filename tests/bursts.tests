@@ -2,6 +2,7 @@
 import power { Device }
 import random
 import /samples/boards { manager_of, state }
+import ./drawn { any_amount }
 import ./runs { bursts, millijoule, run_gaps }
 
 fn card() -> Device {
@@ -65,7 +66,7 @@ test "any burst of up to 1,024 is learned, however its gaps vary" (seed: u64) {
   var rng = random.new(seed)
   break_even = 1000 << rng.below(20)
   device = Device { ..beacon(), states: [state(0, 0, 0, break_even)] }
-  size = 1024 - rng.below(1 << rng.below(11))
+  size = 1024 - any_amount(edit rng, 11)
   rest = (4 + rng.below(97)) * break_even * 1us
   burst = bursts(1, size, rest, () => (rng.below(break_even / 100) >> rng.below(8)) * 1us)
 

@@ -2,6 +2,7 @@
 import power { Device, DeviceId, Span }
 import random
 import /samples/boards { bus, lamp, probe, sensor, state, unlimited_sensor, without_deep }
+import ./drawn { any_amount }
 import ./runs { Load, millijoule, picojoules_once_learned, readings, report_after }
 
 test "a device sleeps for the sake of its bus" {
@@ -89,9 +90,9 @@ fn cost_asleep(chain: [Device], period: Span) -> Int {
 test "a chain costs within 50% of sleeping in every gap, or in none" (seed: u64) {
   var rng = random.new(seed), chain = List<Device>()
   for id in 0..2 + rng.below(3) {
-    off = state(0, rng.below(200), rng.below(2000), rng.below(1 << rng.below(18)))
+    off = state(0, rng.below(200), rng.below(2000), any_amount(edit rng, 18))
     above: DeviceId? = if id == 0 { none } else { DeviceId(id - 1) }
-    microwatts = u32(1 + rng.below(1 << rng.below(14)))
+    microwatts = u32(1 + any_amount(edit rng, 14))
     chain.push(Device { name: "", microwatts, states: [off], bus: above })
   }
 

@@ -4,6 +4,7 @@ import random
 import /samples/boards {
   bus, hub, lamp, manager_of, mux, probe, radio, run, state, tag, unlimited_sensor,
 }
+import ./drawn { any_amount }
 import ./runs { Load, millijoule, report_after, scans, story }
 
 fn tag_on_mux() -> List<Device> { [bus(), mux(), tag(DeviceId(1))] }
@@ -39,7 +40,7 @@ fn next_shutdown(edit manager: Manager<Int>, id: Int) -> Span {
 
 // Each state may save almost nothing or almost all, and overtakes the one before it within 3ms.
 fn quick_bus(edit rng: random.Rng, above: DeviceId?) -> Device {
-  microwatts = u32(1 + rng.below(1 << rng.below(14)))
+  microwatts = u32(1 + any_amount(edit rng, 14))
   wake = rng.below(20)
   var states = List<SleepState>(), draw = microwatts, nanojoules = 0
   for _ in 0..=rng.below(3) {
@@ -65,7 +66,7 @@ test "an idle device sleeps as soon as that would have repaid with all its buses
     chain.push(quick_bus(edit rng, if id == 0 { none } else { DeviceId(id - 1) }))
   }
 
-  nanojoules = 1_000_000 + rng.below(1 << rng.below(30))
+  nanojoules = 1_000_000 + any_amount(edit rng, 30)
   chain.push(tag(DeviceId(count - 1), nanojoules))
 
   var manager = manager_of(chain)
@@ -119,7 +120,7 @@ test "and for its own bus, though they suit the bus above that" {
 // Its states may take from microseconds to hours to repay, in any order.
 fn any_bus(edit rng: random.Rng, above: DeviceId?) -> Device {
   var device = quick_bus(edit rng, above)
-  for edit it in device.states { it.nanojoules = rng.below(1 << rng.below(28)) }
+  for edit it in device.states { it.nanojoules = any_amount(edit rng, 28) }
   device
 }
 
@@ -146,7 +147,7 @@ test "a device sleeps in a burst if any states of its buses would repay, whateve
     chain.push(any_bus(edit rng, if id == 0 { none } else { DeviceId(id - 1) }))
   }
 
-  chain.push(tag(DeviceId(count - 1), 2000 + rng.below(1 << rng.below(20))))
+  chain.push(tag(DeviceId(count - 1), 2000 + any_amount(edit rng, 20)))
   rest = (100 << rng.below(12)) * 1s
   load = Load { id: count, size: 50, spacing: 100ms, period: 5s + rest, service_time: 0s }
 

@@ -1,16 +1,20 @@
 // Checks that a device that the caller is done with doesn't count against its buses once it's
 // asleep.
-import power { Device, DeviceId }
+import power { Device, DeviceId, Manager }
 import random
 import /samples/boards { bus, manager_of, run, sensor, state, tag }
+import ./drawn { any_amount, any_time }
 import ./runs { millijoule, story }
 
 // The tag would take 19.9s to repay a sleep, even with the bus.
-const devices: List<Device> = [bus(), sensor(), tag(nanojoules: 100_000_000)]
+fn sensor_and_dear_tag() -> Manager<Int> {
+  manager_of([bus(), sensor(), tag(nanojoules: 100_000_000)])
+}
+
 const dear_tag = DeviceId(2)
 
 test "a sensor leaves room for the bus beside a dear tag that I'm done with" {
-  var manager = manager_of(devices)
+  var manager = sensor_and_dear_tag()
   manager.done_with(dear_tag)
   lines = story(edit manager, 3ms)
   expect lines.count(line => line.ends_with("is asleep")) == 3
@@ -19,7 +23,7 @@ test "a sensor leaves room for the bus beside a dear tag that I'm done with" {
 }
 
 test "and beside one that I'm done with after each request" {
-  var manager = manager_of(devices)
+  var manager = sensor_and_dear_tag()
   for turn in 1..=60 {
     manager.submit(dear_tag, turn, 1ms)
     manager.done_with(dear_tag)
@@ -38,7 +42,7 @@ test "however dear the devices and buses that I'm done with, their bus sleeps as
     above = rng.below(board.size)
     var other = tag(DeviceId(if above == 1 { 0 } else { above }))
     other.states = List.filled_by(1 + rng.below(2), index => {
-      state(u32(1 - index), 10, 10, rng.below(1 << rng.below(36)))
+      state(u32(1 - index), 10, 10, any_amount(edit rng, 36))
     })
 
     board.push(other)
@@ -50,7 +54,7 @@ test "however dear the devices and buses that I'm done with, their bus sleeps as
       manager.submit(DeviceId(2 + rng.below(board.size - 2)), turn, 1ms)
     }
 
-    delay = rng.below(1 << rng.below(17)) * 1us
+    delay = any_time(edit rng, 17)
     run(edit manager, manager.now + delay)
     for id in 2..board.size { manager.done_with(DeviceId(id)) }
     run(edit manager, turn * 10s)

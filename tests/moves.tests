@@ -4,6 +4,7 @@ import random
 import /samples/boards {
   bus, camera, lamp, manager_of, mux, radio, run, sensor, state, unlimited_sensor, without_deep,
 }
+import ./drawn { any_amount }
 import ./runs {
   Load, frames, microwatts_at_rest, millijoule, picojoules_once_learned, report_after, run_loads,
   story,
@@ -117,10 +118,8 @@ test "a sensor doesn't make a move that has been put off until late in its gap" 
   }
 }
 
-fn any_amount(edit rng: random.Rng, doublings: Int) -> Size { rng.below(1 << rng.below(doublings)) }
-
 // Deeper states tend to be slower, but needn't be.
-fn any_device(edit rng: random.Rng, id: Int, state_count: Int) -> Device {
+fn any_chained_device(edit rng: random.Rng, id: Int, state_count: Int) -> Device {
   microwatts = u32(4 + any_amount(edit rng, 14))
   var states = List<SleepState>(), draw = Int(microwatts)
   for depth in 0..state_count {
@@ -136,10 +135,10 @@ fn any_device(edit rng: random.Rng, id: Int, state_count: Int) -> Device {
 fn any_chain(edit rng: random.Rng, most_bus_states: Int) -> List<Device> {
   var chain = List<Device>()
   for id in 0..=rng.below(3) {
-    chain.push(any_device(edit rng, id, 1 + rng.below(most_bus_states)))
+    chain.push(any_chained_device(edit rng, id, 1 + rng.below(most_bus_states)))
   }
 
-  chain + [any_device(edit rng, chain.size, 2)]
+  chain + [any_chained_device(edit rng, chain.size, 2)]
 }
 
 // How often the last device reached its deeper state by a move, and how often it went straight

@@ -4,6 +4,7 @@ import random
 import /samples/boards {
   bus, camera, hub, lamp, manager_of, mux, radio, run, state, tag, unlimited_sensor,
 }
+import ./drawn { any_amount, any_time }
 import ./runs {
   Load, frames, lines_with, microwatts_at_rest, millijoule, report_after, run_loads, story,
 }
@@ -73,21 +74,17 @@ test "the lulls while a limit ruled out a state still count when it's lifted" {
   expect story(edit manager, 5000.01s).count(line => line.ends_with("is asleep")) == 2
 }
 
-fn any_time(edit rng: random.Rng, doublings: Int) -> Span {
-  rng.below(1 << rng.below(doublings)) * 1us
-}
-
 fn any_state(edit rng: random.Rng, microwatts: Int) -> SleepState {
-  state(u32(microwatts), rng.below(20), rng.below(1 << rng.below(8)), rng.below(1 << rng.below(16)))
+  state(u32(microwatts), rng.below(20), any_amount(edit rng, 8), any_amount(edit rng, 16))
 }
 
-fn any_limit(edit rng: random.Rng) -> Span? {
+fn rare_limit(edit rng: random.Rng) -> Span? {
   if rng.below(4) == 0 { rng.below(400) * 1us } else { none }
 }
 
 // All the draws are even, which leaves room for another state anywhere.
-fn any_device(edit rng: random.Rng, id: Int) -> Device {
-  var draw = 2 + rng.below(1 << rng.below(12)), states = List<SleepState>()
+fn any_even_device(edit rng: random.Rng, id: Int) -> Device {
+  var draw = 2 + any_amount(edit rng, 12), states = List<SleepState>()
   microwatts = u32(2 * draw)
   for _ in 0..=rng.below(3) {
     if draw == 1 { break }
@@ -96,7 +93,7 @@ fn any_device(edit rng: random.Rng, id: Int) -> Device {
   }
 
   bus: DeviceId? = if id == 0 { none } else { DeviceId(rng.below(id)) }
-  Device { name: "{id}", microwatts, states, bus, wake_limit: any_limit(edit rng) }
+  Device { name: "{id}", microwatts, states, bus, wake_limit: rare_limit(edit rng) }
 }
 
 // Makes every kind of call, but leaves one device's limit alone. States are given by what they
@@ -108,7 +105,7 @@ fn events_of(devices: [Device], pinned: Int, seed: u64) -> List<Text> {
     id = DeviceId(rng.below(devices.size))
     var requests = 0
     match rng.below(8) {
-      0 if Int(id) != pinned => manager.set_wake_limit(id, any_limit(edit rng))
+      0 if Int(id) != pinned => manager.set_wake_limit(id, rare_limit(edit rng))
       1 => manager.done_with(id)
       2 => reservations.push(manager.reserve(id, manager.now + any_time(edit rng, 16)) catch e {
         panic("{e}")
@@ -136,7 +133,7 @@ fn events_of(devices: [Device], pinned: Int, seed: u64) -> List<Text> {
 
 test "a state that a limit or a lamp rules out changes nothing, whatever the calls" (seed: u64) {
   var rng = random.new(seed), devices = List<Device>()
-  for id in 0..3 + rng.below(4) { devices.push(any_device(edit rng, id)) }
+  for id in 0..3 + rng.below(4) { devices.push(any_even_device(edit rng, id)) }
 
   // The state is given to this device, or to one of the buses above it.
   pinned = rng.below(devices.size)

@@ -2,61 +2,16 @@
 import power { Board, Device, DeviceId, Manager, SleepState, Span }
 import random
 import /samples/boards { board_of, bus, manager_of, run, sensor, state, tree_of }
+import ./drawn { BoardSize, any_board, any_limit, any_time, short_time }
 import ./rig { Rig }
 import ./runs { end_of_time }
 
-// Times are short and often 0, so that events collide.
-fn short_time(edit rng: random.Rng) -> Span { rng.below(1 << rng.below(7)) * 1us }
-
-fn any_limit(edit rng: random.Rng) -> Span? {
-  if rng.below(2) == 0 { none } else { rng.below(120) * 1us }
-}
-
-// Deeper states draw less, but needn't be slower or dearer. Only the first `bus_count` devices can
-// be buses.
-fn any_board(edit rng: random.Rng, size: Int, bus_count: Int) -> Board {
-  var board = Board.new()
-  for id in 0..size {
-    microwatts = u32(100 + rng.below(900))
-    var states = List<SleepState>(), draw = microwatts
-    for index in 0..[0, 1, 1, 2, 2, 2, 3, 3][rng.below(8)] {
-      if draw == 0 { break }
-      draw = u32(rng.below(draw))
-      states.push(SleepState {
-        name: "state {index}",
-        microwatts: draw,
-        entry_time: short_time(edit rng),
-        wake_time: short_time(edit rng),
-        nanojoules: rng.below(1 << rng.below(8)),
-      })
-    }
-
-    bus: DeviceId? = if id == 0 or rng.below(8) == 0 {
-      none
-    } else {
-      DeviceId(rng.below(min(id, bus_count)))
-    }
-
-    device = Device {
-      name: "device {id}",
-      microwatts,
-      states,
-      bus,
-      wake_limit: any_limit(edit rng),
-    }
-
-    _ = board.add(device) catch e { panic("{e}") }
-  }
-
-  board
-}
-
 // Some are refused, and some are released when they're over.
 fn reserve_or_release(edit rig: Rig, edit rng: random.Rng, size: Int) {
-  start = rig.now + rng.below(1 << rng.below(13)) * 1us
+  start = rig.now + any_time(edit rng, 13)
   match rng.below(8) {
     0 => rig.reserve(rng.below(size), start)
-    1..=3 => rig.reserve(rng.below(size), start, start + rng.below(1 << rng.below(11)) * 1us)
+    1..=3 => rig.reserve(rng.below(size), start, start + any_time(edit rng, 11))
     else => rig.release(rng.below(6))
   }
 }
@@ -70,7 +25,7 @@ fn exercise(seed: u64, size: Int, steps: Int, reserves: Bool = false, says_done:
     match rng.below(11) {
       0..=2 => rig.submit(rng.below(size), short_time(edit rng))
       3..=4 => rig.wait(short_time(edit rng))
-      5 => rig.wait(rng.below(1 << rng.below(16)) * 1us)
+      5 => rig.wait(any_time(edit rng, 16))
       6 => rig.set_limit(rng.below(size), any_limit(edit rng))
       else => _ = rig.step(rig.now + 10ms)
     }
@@ -80,8 +35,6 @@ fn exercise(seed: u64, size: Int, steps: Int, reserves: Bool = false, says_done:
   for skipped in 0..steps { rig.release(skipped) }
   rig.settle()
 }
-
-type BoardSize = Int where 1 <= it <= 8
 
 test "no rule is broken on a small board" (seed: u64, size: BoardSize) { exercise(seed, size, 200) }
 
@@ -205,7 +158,7 @@ test "it changes no event to say done twice, or just before a request at or belo
       }
       else => {
         for it in done { wordy.done_with(it) }
-        until = plain.now + rng.below(1 << rng.below(14)) * 1us
+        until = plain.now + any_time(edit rng, 14)
         expect wordy.next(until) == plain.next(until)
       }
     }

@@ -1,6 +1,7 @@
 // Compares the energy used with the least that knowing every gap in advance could have used.
 import power { Device, SleepState, Span }
 import random
+import ./drawn { any_amount, any_time }
 import ./runs { Load, bursts, picojoules_once_learned, report_after, report_after_gaps }
 
 const on_microwatts = 1000
@@ -97,9 +98,9 @@ fn any_steady_workload(seed: u64, scale: Int) -> (List<SleepState>, Span) {
     sleep_states.push(SleepState {
       name: "",
       microwatts: u32(draw),
-      entry_time: rng.below(1 << rng.below(12)) * scale * 1us,
+      entry_time: any_amount(edit rng, 12) * scale * 1us,
       wake_time: 0s,
-      nanojoules: rng.below(1 << rng.below(12)) * scale,
+      nanojoules: any_amount(edit rng, 12) * scale,
     })
   }
 
@@ -202,7 +203,7 @@ fn fixed_picojoules(gaps: [Duration], timeout: Duration) -> Int {
 // These gaps can't be predicted, so even the best timeout costs about 1.5 times the least.
 test "gaps that follow no pattern cost within 5% of the best timeout in hindsight" {
   var rng = random.new(u64(each(1..=3)))
-  gaps = List.filled_by(2000, _ => rng.below(1 << rng.below(20)) * 1us)
+  gaps = List.filled_by(2000, _ => any_time(edit rng, 20))
   best = List.filled_by(20, step => fixed_picojoules(gaps, (step + 1) * 5ms)).min()
     else panic("there are 20")
   expect 100 * picojoules_used(gaps) <= 105 * best
