@@ -1,7 +1,7 @@
 type Few = Int where 0 <= it < 12
 type Change = add(Few, time: u8) | remove(Few)
 
-test "it agrees with a plain list" (changes: List<Change>) {
+test "an Agenda agrees with a plain list" (changes: List<Change>) {
   var agenda = Agenda<Int>.new(), plain = List<(Int, Int)>()
   for change in changes {
     match change {
@@ -21,7 +21,7 @@ test "it agrees with a plain list" (changes: List<Change>) {
   }
 }
 
-test "it shrinks as it's emptied" {
+test "an Agenda shrinks as it's emptied" {
   var agenda = Agenda<Int>.new()
   for item in 0..1000 { agenda.add(item, item * 7 % 1000) }
   for time in 0..1000 {

@@ -28,7 +28,7 @@ test "a gap that only breaks even isn't worth it" {
   expect Gaps.new().best_wait(0, 0) is none
 }
 
-test "it waits out the short gaps of a burst" {
+test "the best wait sits out the short gaps of a burst" {
   expect gaps_of([8, 8, 8, 8, 4096]).best_wait(0, 100) == Best { until: 12, gain: 3984 * 256 }
 }
 
@@ -93,7 +93,11 @@ data Length { digits: u8, shift: Int where 0 <= it <= 52 }
 
 fn Length.micros(self) -> Int { Int(@digits) << @shift }
 
-test "it agrees with the plain version" (runs: List<(Length, u8)>, idle: Length, cost: Length) {
+test "the best wait agrees with the plain version" (
+  runs: List<(Length, u8)>,
+  idle: Length,
+  cost: Length,
+) {
   lengths = runs.flat_map(((length, repeats)) => List.filled(repeats, length.micros()))
   gaps = gaps_of(lengths)
   counts = plain_counts(lengths)
@@ -103,7 +107,7 @@ test "it agrees with the plain version" (runs: List<(Length, u8)>, idle: Length,
   }
 }
 
-test "and so does a second wait that follows the first" (
+test "a second wait that follows the first agrees with the plain version" (
   lengths: List<Length>,
   costs: [Length; 2],
 ) {

@@ -1,6 +1,6 @@
 type RowSize = Int where 1 <= it <= 20
 
-test "it agrees with a list that's searched from the start" (
+test "a MinTree agrees with a list that's searched from the start" (
   size: RowSize,
   first: i8,
   bound: i8,

@@ -28,7 +28,7 @@ test "a deep state that would repay still loses to a light one that saves more" 
   expect plan_after([2048]) == Plan { state: nap, after: 0 }
 }
 
-test "it naps through the middling gaps on its way to a deep state" {
+test "a device naps through the middling gaps on its way to a deep state" {
   expect plan_after(List.filled(20, 512) + [100_000]) == Plan { state: nap, after: 0 }
 }
 
@@ -38,7 +38,7 @@ test "a state has to fit the budget, with its entry time" {
   expect plan_after([5000], budget: 19) is none
 }
 
-test "its wake has to leave room for the buses" {
+test "a state's wake has to leave room for the buses" {
   expect plan_after([5000], wake_time: 150) == Plan { state: off, after: 0 }
   expect plan_after([5000], wake_time: 149) == Plan { state: nap, after: 0 }
 }
@@ -56,7 +56,7 @@ test "the wait for a timeout comes out of the time that's left" {
   expect plan_after([], idle: 10, time_left: 31) == Plan { state: nap, after: 20 }
 }
 
-test "with no history, it waits until a state would have repaid" {
+test "with no history, a device waits until a state would have repaid" {
   expect plan_after([]) == Plan { state: nap, after: 20 }
   expect plan_after([], idle: 1200) == Plan { state: off, after: 1200 }
 }

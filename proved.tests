@@ -11,7 +11,7 @@ test "the law follows a request that waits for the whole of its limit" {
   expect starts_requests_in_time(board, id, calls + List.filled(12, Call.next(25us)))
 }
 
-test "and requests that arrive just after a limit is tightened, and once the old one has passed" {
+test "the law follows requests that arrive just after a limit is tightened, or once the old one passes" {
   var board = Board.new()
   id = board.add(Device { ..bridge(), wake_limit: 50us })
 

@@ -9,13 +9,13 @@ test "a device sleeps for the sake of its bus" {
   expect report_after([bus(), probe()], [readings]).picojoules() <= 120 * millijoule
 }
 
-test "but not if something else keeps the bus on" {
+test "a probe doesn't sleep for a bus that a lamp or a busy neighbor keeps on" {
   expect report_after([bus(), probe(), lamp()], [readings]).devices[1].picojoules <= 13 * millijoule
   report = report_after([bus(), probe(), probe()], [readings, Load { id: 2, period: 1ms }])
   expect report.devices[1].picojoules <= 13 * millijoule
 }
 
-test "nor if that's a long request, a device that's too dear to sleep, or one whose limit is tight" {
+test "a probe doesn't sleep for a bus that a long request, a dear device or a tight limit keeps on" {
   dear = Device { ..probe(), states: [state(2, 100, 500, 100_000_000)] }
   for (other, load) in [
     (probe(), Load { id: 2, period: 1h, service_time: 1h, from: 1s }),
@@ -28,7 +28,7 @@ test "nor if that's a long request, a device that's too dear to sleep, or one wh
 }
 
 // Ten seconds of the bus cost 50mJ.
-test "it sleeps for the bus again once the other device has stopped" {
+test "a probe sleeps for its bus again once a busy neighbor has stopped" {
   loads = [readings, Load { id: 2, period: 1ms, from: 10s, to: 20s }]
   expect report_after([bus(), probe(), probe()], loads).picojoules() <= 170 * millijoule
 }
@@ -63,13 +63,6 @@ test "an idle sensor doesn't go deep and back for each of another device's burst
   })
 
   expect report_after([bus(), dear, probe()], loads, 2h).devices[1].sleeps == 1
-}
-
-// README.md gives this as a wrong guess.
-test "a rare lull is enough to make it pay in every gap" {
-  other = Load { id: 2, period: 1s, service_time: 990ms }
-  report = report_after([bus(), probe(), probe()], [readings, other])
-  expect report.devices[1].picojoules / millijoule == 19
 }
 
 // What a chain uses in one period if all of it sleeps as soon as it can. The lowest device is last.

@@ -62,7 +62,7 @@ test "one, two or three buses cost little more than the least, if a gap clearly 
 }
 
 // Gating overtakes staying on at 35us and more, depending on the buses below.
-test "they cost within 38% of the least where one state overtakes another" {
+test "buses cost within 38% of the least where one state overtakes another" {
   size = each(1..=3)
   for micros in List.filled_by(70, step => 20 + step) + [21_000, 23_000, 24_580, 24_790, 25_000] {
     expect 100 <= percent_on_chain(size, List.filled(200, micros * 1us)) <= 137

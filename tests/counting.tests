@@ -15,18 +15,18 @@ test "a tag sleeps between its bursts for a bus that's beyond a mux" {
   expect report_after(tag_on_mux(), [tag_scans]).picojoules() < 470 * millijoule
 }
 
-test "and for a bus's deeper state" {
+test "a tag sleeps between its bursts for its bus's deeper state" {
   two_states = Device { ..bus(), states: [state(4990, 1, 1, 0)] + bus().states }
   expect report_after([two_states, tag()], [scans]).picojoules() < 470 * millijoule
 }
 
-test "and with no requests at all" {
+test "a tag with no requests at all sleeps for a bus that's beyond a mux" {
   var manager = manager_of(tag_on_mux())
   expect story(edit manager, 0.3s).count(line => line.ends_with("is asleep")) == 3
   expect story(edit manager, 1h).is_empty()
 }
 
-test "but not for a bus that a lamp keeps on" {
+test "a tag doesn't sleep between its bursts for a bus that a lamp keeps on" {
   expect report_after(tag_on_mux() + [lamp()], [tag_scans]).devices[2].picojoules == 12 * millijoule
 }
 
@@ -80,7 +80,7 @@ test "an idle device sleeps as soon as that would have repaid with all its buses
 }
 
 // It has learned to sit out 131ms, and then to sleep for the bus.
-test "and stops counting a bus that's kept on while it waits" {
+test "an idle device stops counting a bus that's kept on while it waits" {
   var manager = manager_of(tag_on_mux() + [radio()])
   for number in 0..20 {
     run(edit manager, 10s + number * 100ms)
@@ -111,7 +111,7 @@ test "a probe sleeps within its bursts for a hub's light state, though the rests
   if rest == 200s { expect report.picojoules() < 2500 * millijoule }
 }
 
-test "and for its own bus, though they suit the bus above that" {
+test "a probe sleeps within its bursts for its own bus, though the rests suit the bus above that" {
   top = Device { ..hub(), microwatts: 500, states: hub().states[1..] }
   devices = [top, bus(DeviceId(0)), probe(DeviceId(1))]
   expect report_after(devices, [Load { ..samples, id: 2 }], 6000s).picojoules() < 2800 * millijoule

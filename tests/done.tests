@@ -11,7 +11,7 @@ import ./runs { microwatts_at_rest, millijoule, shutdowns, story }
 const first = DeviceId(0)
 const second = DeviceId(1)
 
-test "a modem turns off at once" {
+test "a done modem turns off at once" {
   var manager = manager_of([modem()])
   manager.done_with(first)
   expect story(edit manager, 6h) == ["0s modem enters 1", "100ms modem is asleep"]
@@ -19,7 +19,7 @@ test "a modem turns off at once" {
   expect manager.report().picojoules() == 1_265_999 * millijoule / 10_000
 }
 
-test "the requests that it already has finish first" {
+test "the requests that a done device already has finish first" {
   var manager = manager_of([modem()])
   for number in 0..3 { manager.submit(first, number, 1s) }
   manager.done_with(first)
@@ -32,7 +32,7 @@ test "the requests that it already has finish first" {
   ]
 }
 
-test "a light sleeper is woken to turn off, however often it's told" {
+test "a done device is woken from a light state to turn off, however often it's told" {
   var manager = manager_of([bus(), modem(first)])
   run(edit manager, 9s)
   expect microwatts_at_rest(edit manager) == 35
@@ -53,7 +53,7 @@ test "a light sleeper is woken to turn off, however often it's told" {
   expect story(edit manager, 24h).is_empty() and microwatts_at_rest(edit manager) == 6
 }
 
-test "a request during the shutdown is held, and the modem then chooses for itself" {
+test "a request during a done modem's shutdown is held, and it then chooses for itself" {
   var manager = manager_of([modem()])
   manager.done_with(first)
   run(edit manager, 50ms)
@@ -63,7 +63,7 @@ test "a request during the shutdown is held, and the modem then chooses for itse
   expect shutdowns(edit manager, 1m) == ["2.1s modem enters 0"]
 }
 
-test "a request before any event calls it off" {
+test "a request before any event calls off a done modem's shutdown" {
   var manager = manager_of([modem()])
   manager.done_with(first)
   manager.submit(first, 0, 1s)
@@ -88,7 +88,7 @@ fn after_bursts(done_until: Int) -> List<List<Text>> {
   endings
 }
 
-test "a GPS shuts down just as each long burst finishes" {
+test "a done GPS shuts down just as each long burst finishes" {
   for index, lines in after_bursts(done_until: 20) {
     [.., finish, shutdown, _] = lines[..] else panic("too few events")
     expect shutdown == finish.replace("finishes", "enters 0")
@@ -98,7 +98,7 @@ test "a GPS shuts down just as each long burst finishes" {
   }
 }
 
-test "its gaps are still learned" {
+test "a done device's gaps are still learned" {
   expect after_bursts(done_until: each(0, 19))[19].has("201.323852s gps enters 0")
 
   // A modem that has learned nothing starts with standby.
@@ -112,7 +112,7 @@ test "its gaps are still learned" {
   expect shutdowns(edit manager, 100h) == ["{72h + 2s} modem enters 1"]
 }
 
-test "it speaks for a hub alone, and does nothing to a lamp" {
+test "being done speaks for a hub alone, and does nothing to a lamp" {
   var manager = manager_of([hub(), gps(), Device { ..lamp(), bus: none }])
   run(edit manager, 10s)
   manager.done_with(first)
@@ -121,7 +121,7 @@ test "it speaks for a hub alone, and does nothing to a lamp" {
     == ["10s hub wakes", "10.00005s hub is on", "10.00005s hub enters 1", "10.00025s hub is asleep"]
 }
 
-test "a hub waits for its devices to choose for themselves, until one of them gets a request" {
+test "a done hub waits for its devices to choose for themselves, until one of them gets a request" {
   var manager = manager_of([hub(), modem(first)])
   manager.done_with(first)
   expect shutdowns(edit manager, 10s) == ["11.021ms modem enters 0", "12.021ms hub enters 1"]
@@ -135,7 +135,7 @@ test "a hub waits for its devices to choose for themselves, until one of them ge
     == ["modem enters 0", "hub enters 0"]
 }
 
-test "a request to a bus or a neighbor doesn't end it" {
+test "a request to a bus or a neighbor leaves a device done" {
   var manager = manager_of([bus(), modem(first), radio()])
   manager.submit(second, 0, 1s)
   manager.done_with(second)
@@ -143,7 +143,7 @@ test "a request to a bus or a neighbor doesn't end it" {
   expect story(edit manager, 2s).has("1s modem enters 1")
 }
 
-test "a shutdown that's under way finishes first" {
+test "a done device first finishes a shutdown that's under way" {
   var manager = manager_of([modem()])
   expect story(edit manager, 12ms) == ["11.021ms modem enters 0"]
   manager.done_with(first)
@@ -161,7 +161,7 @@ fn dozing_modem() -> Device {
   Device { ..modem(), states: [states[0], state(10, 2000, 20_000, 2000), states[1]] }
 }
 
-test "so does a wake, and a device that was bound for a middle state then skips it" {
+test "a done device finishes its wake, and then skips the middle state that it was bound for" {
   var manager = manager_of([dozing_modem()])
   while manager.next(1h) is some(event) and event.action is not :begin_wake {}
   on_at = manager.now + 10ms
@@ -171,7 +171,7 @@ test "so does a wake, and a device that was bound for a middle state then skips 
   expect shutdowns(edit manager, 24h) == ["{on_at} modem enters 2"]
 }
 
-test "a limit comes first, and the device moves on as soon as it's lifted" {
+test "a done device keeps to its limit, and moves on as soon as that's lifted" {
   var manager = manager_of([Device { ..dozing_modem(), wake_limit: 1_099_999us }])
   manager.done_with(first)
   expect shutdowns(edit manager, 1s) == ["0s modem enters 1"]
@@ -181,7 +181,7 @@ test "a limit comes first, and the device moves on as soon as it's lifted" {
   expect shutdowns(edit manager, 24h) == ["3s modem enters 0"]
 }
 
-test "so does a bus's share of a limit, for as long as the bus can use it" {
+test "a done device leaves its bus a share of its limit, for as long as the bus can use it" {
   var manager = manager_of([bus(), sensor()])
   run(edit manager, each(0s, 10s))
   manager.done_with(second)
@@ -197,7 +197,7 @@ test "so does a bus's share of a limit, for as long as the bus can use it" {
   expect shutdowns(edit manager, 24h) == ["0s sensor enters 1"]
 }
 
-test "and a sleeper stays put while its bus couldn't get back to sleep" {
+test "a done sleeper stays put while its bus couldn't get back to sleep" {
   quick = without_deep(sensor())
   var manager = manager_of([bus(), quick, unlimited_sensor()])
   run(edit manager, 100ms)
@@ -208,7 +208,7 @@ test "and a sleeper stays put while its bus couldn't get back to sleep" {
   expect shutdowns(edit manager, 2s)[0] == "1.10155s sensor enters 1"
 }
 
-test "if a reservation wakes that bus anyway, the sleeper moves on when it begins" {
+test "a done sleeper that's staying put for its bus moves on when a reservation wakes that bus" {
   quick = without_deep(sensor())
   var manager = manager_of([bus(), quick, unlimited_sensor()])
   run(edit manager, 100ms)
@@ -218,7 +218,7 @@ test "if a reservation wakes that bus anyway, the sleeper moves on when it begin
   expect shutdowns(edit manager, 2s) == ["1.00005s sensor enters 1"]
 }
 
-test "a reservation is kept, and the device turns off as soon as that's over" {
+test "a done device's reservation is kept, and it turns off as soon as that's over" {
   var manager = manager_of([modem()])
   _ = manager.reserve(first, 0s, 5s)
   last = manager.reserve(first, 10s)
@@ -229,7 +229,7 @@ test "a reservation is kept, and the device turns off as soon as that's over" {
   expect shutdowns(edit manager, 24h) == ["20s modem enters 1"]
 }
 
-test "before a reservation it takes the deepest state that leaves any time asleep" {
+test "before a reservation, a done device takes the deepest state that leaves any time asleep" {
   (start, lines) = each(
     (1_100_001us, "0s modem enters 1"),
     (1_100_000us, "0s modem enters 0"),
@@ -243,7 +243,7 @@ test "before a reservation it takes the deepest state that leaves any time aslee
   expect shutdowns(edit manager, 24h).join(", ") == lines
 }
 
-test "a sleeper is woken for that if there's just time, whether its bus is asleep or on" {
+test "a done sleeper moves if a reservation leaves just the time, whether its bus is asleep or on" {
   (neighbor, wait) = each((radio(), 11_500us), (lamp(), 10ms))
   spare = each(0us, 1us)
   var manager = manager_of([bus(), modem(first), neighbor])
@@ -254,7 +254,7 @@ test "a sleeper is woken for that if there's just time, whether its bus is aslee
     == if spare > 0s { "{10s + wait} modem enters 1" } else { "" }
 }
 
-test "a release lets it move on, even from a state that it was only waking for" {
+test "a release lets a done device move on, even from a state that it was only waking for" {
   var manager = manager_of([dozing_modem()])
   run(edit manager, 1s)
   reservation = manager.reserve(first, 2s)
@@ -271,7 +271,7 @@ test "a release lets it move on, even from a state that it was only waking for" 
 }
 
 // If each call visited every device, or every bus above its own, this would take many minutes.
-test "every device of a very wide bus or a very long chain turns off just once" {
+test "every done device of a very wide bus or a very long chain turns off just once" {
   size = 50_000
   fan_out = each(size, 1)
   var manager = manager_of(tree_of(List.filled(size, modem()), fan_out))
@@ -288,7 +288,7 @@ test "every device of a very wide bus or a very long chain turns off just once" 
   expect sleeps == size and microwatts_at_rest(edit manager) == size
 }
 
-test "a device that's beyond the board is a caller's mistake" {
+test "being done with a device that's beyond the board is a caller's mistake" {
   sim.allow_panics(1)
   expect tasks.isolated(() => {
     var manager = manager_of([modem()])

@@ -22,7 +22,7 @@ test "a sensor leaves room for the bus beside a dear tag that I'm done with" {
   expect story(edit manager, 1h).is_empty()
 }
 
-test "and beside one that I'm done with after each request" {
+test "a bus sleeps beside a dear tag that I'm done with after each request" {
   var manager = sensor_and_dear_tag()
   for turn in 1..=60 {
     manager.submit(dear_tag, turn, 1ms)

@@ -87,7 +87,7 @@ test "a limit covers the bus too" {
   }
 }
 
-test "after long gaps it sleeps at once, and when they turn short it stops" {
+test "after long gaps a device sleeps at once, and when they turn short it stops" {
   var manager = manager_of([bridge(), dial()])
   run(edit manager, 1ms)
   manager.submit(dial_id, 0, 5us)

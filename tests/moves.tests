@@ -30,21 +30,21 @@ test "a sensor on a quick link stays in light between readings" {
   expect read_every(500ms, [link(), unlimited_sensor()]).picojoules() < 24 * millijoule
 }
 
-test "so does a flash on a slower bus" {
+test "a flash on a slower bus stays in light between readings" {
   expect read_every(2s, [bus(), flash()]).picojoules() < 173 * millijoule
 }
 
-test "and a sensor whose link is beyond a mux" {
+test "a sensor whose link is beyond a mux stays in light between readings" {
   expect read_every(200ms, [link(), mux(), unlimited_sensor(DeviceId(1))]).picojoules()
     < 137 * millijoule / 10
 }
 
-test "it goes straight to deep if the readings are far apart" {
+test "a sensor goes straight to deep if its readings are far apart" {
   report = read_every(10s, [link(), unlimited_sensor()])
   expect report.picojoules() < 167 * millijoule and report.devices[1].sleeps <= 2010
 }
 
-test "or if a lamp keeps the link on" {
+test "a sensor goes deep between readings if a lamp keeps its link on" {
   expect read_every(200ms, [link(), lamp(), unlimited_sensor()]).devices[2].picojoules
     < 19 * millijoule / 10
 }
@@ -59,7 +59,7 @@ test "a sensor that's left alone still goes deep" {
   expect story(edit alone, 1s).has("{42_670us} sensor enters 1")
 }
 
-test "and does so at once if the caller is done with it" {
+test "a sensor on a quick link moves to deep at once if the caller is done with it" {
   var manager = manager_of([link(), unlimited_sensor()])
   run(edit manager, 10ms)
   manager.done_with(DeviceId(1))
@@ -74,18 +74,18 @@ test "a camera stays in light between its bursts if deep would keep its bus on" 
     == picojoules_once_learned([bus(), without_deep(limited_camera())], frames, 40s)
 }
 
-test "but it goes deep in the end if it's left alone" {
+test "a camera whose deep state keeps its bus on still goes deep in the end if it's left alone" {
   var manager = manager_of([bus(), limited_camera()])
   run_loads(edit manager, [frames], 40s)
   expect story(edit manager, 1h).count(line => line.ends_with("camera enters 1")) == 1
 }
 
-test "and in each rest, if that saves much more than its bus would" {
+test "a camera goes deep in each rest, if that saves much more than its bus would" {
   hungry = Device { ..limited_camera(), states: [state(6000, 10, 10, 10), camera().states[1]] }
   expect report_after([bus(), hungry], [frames], 40s).devices[1].sleeps == 1010
 }
 
-test "or if a second camera's deep state would keep the bus on anyway" {
+test "a camera goes deep in each rest, if a second one's deep state would keep the bus on anyway" {
   var manager = manager_of([
     bus(),
     mux(),
@@ -223,7 +223,7 @@ fn any_burst(edit rng: random.Rng) -> List<Span> {
   List.filled(1 + rng.below(4), (6000 + any_amount(edit rng, 14)) * 1us)
 }
 
-test "and so in the rests between bursts" (seed: u64) {
+test "between bursts, a device on quick buses only moves if the board saves by it" (seed: u64) {
   var rng = random.new(seed)
   chain = any_quick_chain(edit rng)
   burst = any_burst(edit rng)
@@ -241,7 +241,9 @@ fn any_limited_chain(edit rng: random.Rng) -> List<Device> {
   chain
 }
 
-test "and if its deeper state leaves its buses less of its limit" (seed: u64) {
+test "a move that leaves its buses less of a limit is only made if the board saves by it" (
+  seed: u64,
+) {
   var rng = random.new(seed)
   chain = any_limited_chain(edit rng)
   burst = any_burst(edit rng)
@@ -263,7 +265,9 @@ fn any_chain_with_room(edit rng: random.Rng) -> List<Device> {
   chain
 }
 
-test "and if there's only room for that state from partway through each gap" (seed: u64) {
+test "a move that only has room late in each gap is only made if the board saves by it" (
+  seed: u64,
+) {
   var rng = random.new(seed)
   chain = any_chain_with_room(edit rng)
   for gap in long_gaps() {

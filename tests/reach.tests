@@ -19,11 +19,11 @@ test "a camera goes deep on a hub whose limit rules out off, and the hub follows
   expect microwatts_at_rest(edit manager, 1h) == 6
 }
 
-test "and on a hub that a lamp keeps on" {
+test "a camera goes deep on a hub that a lamp keeps on" {
   expect report_after([hub(), camera(), lamp()], [frames]).devices[1].picojoules < 960 * millijoule
 }
 
-test "as does an idle sensor" {
+test "an idle sensor soon goes deep on a hub that a lamp keeps on" {
   var manager = manager_of([hub(), unlimited_sensor(), lamp()])
   expect story(edit manager, 50ms).any(line => line.ends_with("sensor enters 1"))
 }
@@ -51,7 +51,7 @@ test "a sleeper's move follows what its hub could enter, as limits change" {
     and sensor_wakes(edit manager, 926ms).size == 1
 }
 
-test "and as a reservation with no end stops being brief" {
+test "a sleeper's move follows what its hub could enter, as a reservation stops being brief" {
   var manager = manager_of([hub(), unlimited_sensor(), radio()])
   _ = manager.reserve(DeviceId(2), 0s)
   expect sensor_wakes(edit manager, 1h) == ["{60s} sensor wakes"]

@@ -46,7 +46,7 @@ test "a reservation from now is ready when a request would have power" {
   expect reserved(manager)[1] == (698.5ms, 1)
 }
 
-test "a reservation that would be over by then is refused" {
+test "a reservation that would be over by its ready time is refused" {
   var manager = gps_on_bus(at: 10s)
   expect manager.reserve(
     gps_id,
@@ -59,12 +59,12 @@ test "a reservation that would be over by then is refused" {
   expect manager.reserve(gps_id, 10.1s, 10.301501s).ready_at == 10.3015s
 }
 
-test "so is one that couldn't be ready before the clock runs out" {
+test "a reservation that couldn't be ready before the clock runs out is refused" {
   var manager = gps_on_bus(at: end_of_time - 301_499us)
   expect manager.reserve(gps_id, manager.now) fails :never_ready
 }
 
-test "a microsecond to spare is spent asleep" {
+test "a microsecond to spare before a reservation is spent asleep" {
   var manager = gps_on_bus(at: 10s)
   expect manager.reserve(gps_id, 10.301501s, 11s).ready_at == 10.301501s
   expect wakes(edit manager, 11s) == ["10.000001s bus wakes", "10.001501s gps wakes"]
@@ -127,7 +127,7 @@ test "a device stays on between two reservations, unless a sleep would repay" {
   if sleeps > 0 { expect lines.last() == "{start} gps is on" }
 }
 
-test "it takes a lighter state if there's only time for that" {
+test "a device takes a lighter state if there's only time for that before a reservation" {
   sensor_id = DeviceId(0)
   var manager = manager_of([Device { ..unlimited_sensor(), bus: none }])
   reserve_every_ten_seconds(edit manager, sensor_id)
@@ -151,7 +151,7 @@ test "a sleeper only wakes to go deeper if the move would repay in time" {
   expect wakes(edit manager, 1h).size == count
 }
 
-test "a reservation that's made during that wake turns it back" {
+test "a reservation that's made during a wake to go deeper turns the device back" {
   var manager = manager_of([Device { ..unlimited_sensor(), bus: none }])
   expect wakes(edit manager, 42.63ms) == ["42.62ms sensor wakes"]
   _ = manager.reserve(DeviceId(0), 44ms)
@@ -202,7 +202,7 @@ test "the pauses within a reservation teach nothing" {
 }
 
 // If the bus were given up as busy, the sensor would take back its room and go deep.
-test "nor do they teach a bus, whether it or its device is reserved" {
+test "the pauses within a reservation teach a bus nothing, whether it or its device is reserved" {
   radio_id = DeviceId(1)
   var manager = manager_of([bus(), radio(), sensor()])
   _ = manager.reserve(each(bus_id, radio_id), 10s, 15s)
@@ -232,7 +232,7 @@ test "a device learns to sleep for its bus between reservations, unless they lea
 }
 
 // Its sleeps cost it more than they save, so they're only for the sake of the bus.
-test "it stops paying for a bus that a neighbor's reservation keeps on, as for a long request" {
+test "a device stops paying for a bus that a neighbor's reservation keeps on, as for a long request" {
   (is_reserved, is_neighbor_reserved) = (each(false, true), each(false, true))
   var manager = manager_of([bus(), cheap_tag(), radio()])
   for second in 1..=300 {

@@ -43,21 +43,26 @@ test "no rule is broken in a long run, or on a large board" {
   exercise(2, 40, 1000)
 }
 
-test "nor with reservations among the calls" (seed: u64, size: BoardSize) {
+test "no rule is broken with reservations among the calls" (seed: u64, size: BoardSize) {
   exercise(seed, size, 200, reserves: true)
 }
 
-test "nor with reservations on a large board" { exercise(3, 40, 1000, reserves: true) }
+test "no rule is broken with reservations on a large board" {
+  exercise(3, 40, 1000, reserves: true)
+}
 
-test "nor when the caller says that it's done with devices" (seed: u64, size: BoardSize) {
+test "no rule is broken when the caller says that it's done with devices" (
+  seed: u64,
+  size: BoardSize,
+) {
   exercise(seed, size, 200, reserves: each(false, true), says_done: true)
 }
 
-test "nor when a reservation wakes, in no time, a bus that a done sleeper was keeping still for" {
+test "no rule is broken when a reservation instantly wakes a bus that a done sleeper kept still for" {
   exercise(10841887621285762070, 3, 200, reserves: true, says_done: true)
 }
 
-test "nor with done devices on a large board" {
+test "no rule is broken with done devices on a large board" {
   exercise(4, 40, 1000, reserves: true, says_done: true)
 }
 
@@ -98,7 +103,7 @@ test "a board rests as rule 5 says, however its limits change" (seed: u64) {
   }
 }
 
-test "and however it's reserved and released" (seed: u64) {
+test "a board rests as rule 5 says, however it's reserved and released" (seed: u64) {
   var rng = random.new(seed)
   for size in 2..=5 {
     rest_often(edit rng, size, bus_count: 1, reserves: true)
@@ -106,7 +111,7 @@ test "and however it's reserved and released" (seed: u64) {
   }
 }
 
-test "and whatever the caller is done with" (seed: u64) {
+test "a board rests as rule 5 says, whatever the caller is done with" (seed: u64) {
   var rng = random.new(seed)
   for size in 2..=5 {
     rest_often(edit rng, size, bus_count: 1, reserves: rng.below(2) == 0, says_done: true)
@@ -115,7 +120,10 @@ test "and whatever the caller is done with" (seed: u64) {
 }
 
 // No other call comes between, which might have shared the limits afresh by itself.
-test "and after a single reservation or release" (seed: u64, size: BoardSize) {
+test "a board rests as rule 5 says, after a single reservation or release" (
+  seed: u64,
+  size: BoardSize,
+) {
   var rng = random.new(seed)
   var rig = Rig.new(any_board(edit rng, size, bus_count: each(1, size)))
   for _ in 0..8 {
@@ -129,7 +137,7 @@ test "and after a single reservation or release" (seed: u64, size: BoardSize) {
   }
 }
 
-test "it changes no event to say done twice, or just before a request at or below" (
+test "saying done twice, or just before a request at or below, changes no event" (
   seed: u64,
   size: BoardSize,
 ) {
@@ -211,7 +219,7 @@ test "the cost of waking a very long chain of the dearest buses doesn't overflow
 data Extreme { entry_time: Span, wake_time: Span, nanojoules: Size, limit: Span? }
 type Extremes = List<Extreme> where 1 <= it.size <= 6
 
-test "no times or energies make it panic, or run a request out of turn" (
+test "no times or energies cause a panic, or run a request out of turn" (
   chain: Extremes,
   requests: List<(Span, Span)>,
 ) {

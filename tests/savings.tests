@@ -75,12 +75,12 @@ test "a steady workload costs within 24% of the least, at both ends of many buck
   for micros in [start - 1, start] { expect_steady_cost(micros) }
 }
 
-test "and all around the gaps where one state overtakes another" {
+test "a steady workload costs within 24% of the least, all around where one state overtakes another" {
   for micros in 170..215 { expect_steady_cost(micros) }
   for micros in 78_303..102_000 by 1000 { expect_steady_cost(micros) }
 }
 
-test "those bounds are tight" {
+test "the bounds on a steady workload's cost are tight" {
   expect percent_with_period(200us) == 106 and percent_with_period(211us) == 109
   expect percent_with_period(98ms) == 123 and percent_of_least(List.filled(500, 98ms)) == 123
 }
@@ -118,7 +118,7 @@ test "with any states that wake at once, a steady workload costs within 50% of t
 }
 
 // At the largest scale, a run takes a quarter of the time that the clock has.
-test "that holds for gaps of up to years, and sleeping never costs more than staying on" (
+test "steady gaps of up to years cost within 50% of the least, and never more than staying on" (
   seed: u64,
 ) {
   (sleep_states, period) = any_steady_workload(seed, scale: 1 << Int(seed % 35))
@@ -128,7 +128,7 @@ test "that holds for gaps of up to years, and sleeping never costs more than sta
 }
 
 // The light state's own wakes make the gaps look too short for the deep one.
-test "wakes that take much of the period can cost more than that" {
+test "wakes that take much of the period can cost 65% more than the least" {
   slow = [
     SleepState { name: "", microwatts: 805, entry_time: 15us, wake_time: 699us, nanojoules: 11 },
     SleepState { name: "", microwatts: 4, entry_time: 1us, wake_time: 1064us, nanojoules: 2 },
@@ -180,12 +180,12 @@ test "bursts with long rests between them cost little more than the least" {
   expect 100 <= percent_of_least(gaps) <= 101
 }
 
-test "so do long bursts" {
+test "bursts of up to 1,024 with long rests between them cost little more than the least" {
   expect percent_of_least(bursts(200, each(127, 128, 1024), each(80ms, 100ms, 1s, 10s), () => 10us))
     <= 101
 }
 
-test "it follows a change of habit" {
+test "a device follows a change of habit" {
   gaps = List.filled(500, 100ms) + List.filled(500, 2ms) + List.filled(500, 100ms)
   expect 100 <= percent_of_least(gaps) <= 105
 }

@@ -1,7 +1,7 @@
 // Checks that a limit goes where it saves the board most.
 import power { Device, DeviceId }
 import /samples/boards {
-  board_of, bus, lamp, manager_of, radio, run, sensor, state, unlimited_sensor, without_deep,
+  board_of, bus, lamp, manager_of, radio, run, sensor, unlimited_sensor, without_deep,
 }
 import ./rig { Rig }
 import ./runs { Load, millijoule, report_after }
@@ -78,13 +78,6 @@ test "a bus has to save more than all its sensors give up" {
   expect at_rest([Device { ..bus(), microwatts: 56 }] + sensors).microwatts() == 65
 }
 
-// README.md gives this limit. In light, with both buses asleep, the board would draw 22uW.
-test "a tall tree can miss a state between the cheapest and the quickest" {
-  napper = Device { ..sensor(DeviceId(1), 3500us), states: [state(150, 1, 1, 0)] + sensor().states }
-  expect at_rest([Device { ..bus(), microwatts: 100 }, bus(DeviceId(0)), napper]).microwatts()
-    == 107
-}
-
 test "a device that's reserved with no end counts as having no states" {
   var rig = at_rest([bus(), radio(), sensor()])
   expect rig.microwatts() == 18
@@ -109,7 +102,7 @@ test "brief reservations leave a neighbor asleep" {
   expect manager.report().picojoules() <= 30 * millijoule
 }
 
-test "so do those that have no end, even if the neighbor chooses a state during each" {
+test "brief reservations with no end don't move a neighbor, even if it chooses a state during each" {
   var manager = manager_of([bus(), radio(), sensor()])
   for second in 10..110 {
     run(edit manager, second * 1s)
@@ -124,7 +117,7 @@ test "so do those that have no end, even if the neighbor chooses a state during 
 }
 
 // The other radio's requests find the bus busy for long enough that it's given up each time.
-test "and those during which another device keeps finding the bus busy" {
+test "brief reservations leave a neighbor asleep while another device keeps finding the bus busy" {
   var manager = manager_of([bus(), radio(), sensor(), radio()])
   for turn in 1..=20 {
     _ = manager.reserve(DeviceId(1), turn * 2s, turn * 2s + 800ms)

@@ -1,9 +1,10 @@
 // How bad each rule that README.md warns of can be. It gives these numbers.
 import power { Device, DeviceId, Manager, Span }
 import /samples/boards {
-  bus, camera, gps, hub, manager_of, modem, probe, radio, run, sensor, state, tag, unlimited_sensor,
-  without_deep,
+  board_of, bus, camera, gps, hub, manager_of, modem, probe, radio, run, sensor, state, tag,
+  unlimited_sensor, without_deep,
 }
+import ./rig { Rig }
 import ./runs {
   Load, frames, microwatts_at_rest, millijoule, readings, report_after, run_loads, scans, story,
 }
@@ -21,7 +22,7 @@ fn microwatts_in_the_end(take manager: Manager<Int>) -> i128 {
   microwatts_at_rest(edit manager)
 }
 
-test "tags that each count their bus's whole saving" {
+test "tags that each count their bus's whole saving cost many times as much as staying on" {
   (count, used, always_on) = each((10, 18_082, 3120), (50, 90_085, 3600))
   var manager = manager_of([bus()] + List.filled(count, tag(nanojoules: 300_000)))
   for turn in 1..=6000 {
@@ -33,7 +34,7 @@ test "tags that each count their bus's whole saving" {
   expect manager.report().devices.sum(it => it.always_on_picojoules) == always_on * millijoule
 }
 
-test "a tag that pays in every gap for a rare lull" {
+test "a rare lull is enough to make a device pay in every gap" {
   var manager = manager_of([bus(), probe(), tag(nanojoules: 300_000)])
   for turn in 0..6000 {
     if turn % 10 == 0 { manager.submit(DeviceId(1), turn, 990ms) }
@@ -42,16 +43,27 @@ test "a tag that pays in every gap for a rare lull" {
   }
 
   expect manager.report().devices[2].picojoules / millijoule == 1797
+
+  // A probe's sleeps are cheaper, so it loses less.
+  neighbor = Load { id: 2, period: 1s, service_time: 990ms }
+  report = report_after([bus(), probe(), probe()], [readings, neighbor])
+  expect report.devices[1].picojoules / millijoule == 19
 }
 
-test "a tall tree that misses the state between its cheapest and its quickest" {
+test "a tall tree can miss a state between its cheapest and its quickest" {
   hungry = Device { ..sensor(DeviceId(1), 3.5ms), microwatts: 30_000 }
   napper = Device { ..hungry, states: [state(20_000, 1, 1, 0)] + hungry.states }
   expect microwatts_in_the_end(manager_of([bus(), bus(DeviceId(0)), hungry])) == 22
   expect microwatts_in_the_end(manager_of([bus(), bus(DeviceId(0)), napper])) == 5007
+
+  // Less is lost if the top bus draws little. In light, this board would draw 22uW too.
+  modest = Device { ..sensor(DeviceId(1), 3.5ms), states: [state(150, 1, 1, 0)] + sensor().states }
+  var rig = Rig.new(board_of([Device { ..bus(), microwatts: 100 }, bus(DeviceId(0)), modest]))
+  rig.settle()
+  expect rig.microwatts() == 107
 }
 
-test "a done modem that's reserved every two seconds" {
+test "a done modem that's reserved every two seconds pays for off after each" {
   (is_done, used) = each((true, 46_650), (false, 333))
   var manager = manager_of([modem()])
   if is_done { manager.done_with(DeviceId(0)) }
@@ -63,7 +75,7 @@ test "a done modem that's reserved every two seconds" {
   expect millijoules(manager) == used
 }
 
-test "a done modem whose share of a limit moves with a neighbor's bursts" {
+test "a done modem moves whenever a neighbor's bursts move its share of a limit" {
   (is_done, used) = each((true, 9707), (false, 377))
   var limited = Device { ..modem(DeviceId(0)), wake_limit: 1.001s }
   limited.states[1].entry_time = 100us
@@ -73,7 +85,7 @@ test "a done modem whose share of a limit moves with a neighbor's bursts" {
   expect millijoules(manager) == used
 }
 
-test "a done camera that stays in its light state for its bus's sake" {
+test "a done camera stays in its light state for its bus's sake" {
   light_camera = Device {
     ..camera(),
     states: [state(4990, 10, 10, 10), camera().states[1]],
@@ -92,12 +104,12 @@ test "another manager's handle ends a reservation that's just like its own" {
   expect mine.report().devices[0].outstanding_reservations == 0
 }
 
-test "a camera that's charged for a state that its hub could enter, but never does" {
+test "a camera is charged for a state that its hub could enter, but never does" {
   expect report_after([hub(), camera()], [frames]).picojoules() / millijoule == 3393
   expect report_after([hub(wake_limit: 1ms), camera()], [frames]).picojoules() / millijoule == 1229
 }
 
-test "two cameras whose moves take their bus's room, and together only just make up for it" {
+test "two cameras' moves take their bus's room, and together only just make up for it" {
   limited = Device {
     ..camera(),
     states: [state(2500, 10, 10, 10), camera().states[1]],
@@ -114,7 +126,7 @@ test "two cameras whose moves take their bus's room, and together only just make
   expect millijoules(manager) == used
 }
 
-test "a camera that goes straight to a state that takes its bus's room" {
+test "a camera isn't charged for going straight to a state that takes its bus's room" {
   limited = Device { ..camera(), wake_limit: 2ms }
   (device, used) = each((limited, 4680), (without_deep(limited), 3052))
   load = Load { id: 1, period: 200ms, service_time: 100us }
@@ -122,7 +134,7 @@ test "a camera that goes straight to a state that takes its bus's room" {
 }
 
 // Deep repays after 12s, and each burst lasts for 13.
-test "an idle sensor that goes deep just before its bus wants the room back" {
+test "an idle sensor goes deep just before its bus wants the room back" {
   dear = Device { ..sensor(), states: [sensor().states[0], state(2, 100, 1800, 100_000)] }
   (device, microjoules) = each((dear, 4553), (without_deep(dear), 3600))
   load = Load { ..scans, id: 2, size: 26_000, period: 30s }
@@ -130,7 +142,7 @@ test "an idle sensor that goes deep just before its bus wants the room back" {
   expect report.devices[1].picojoules / 1_000_000 == microjoules
 }
 
-test "a bus that takes its time to get back to its deepest state after a move" {
+test "a bus takes its time to get back to its deepest state after a move" {
   top = Device {
     ..bus(),
     microwatts: 14,
