@@ -111,6 +111,11 @@ pub fn dial(wake_limit: Span? = none) -> Device {
   Device { name: "dial", microwatts: 1000, states, bus: DeviceId(0), wake_limit }
 }
 
+// A nap breaks even after 20us. Moving from there to off does after 422us, with the bridge's share.
+pub fn napping_dial() -> Device {
+  Device { ..dial(), states: [state(250, 10, 10, 0), state(0, 45, 50, 0)] }
+}
+
 // These have no bus, unless they're given one.
 
 // Its states are standby and off.

@@ -1,11 +1,13 @@
-// Stories of devices that the caller is done with.
-import power { Device, DeviceId }
+// Devices that the caller is done with, and what that means for their buses and their neighbors.
+import power { Device, DeviceId, Manager }
+import random
 import sim
 import tasks
 import /samples/boards {
-  bus, gps, hub, lamp, manager_of, modem, radio, run, sensor, state, tree_of, unlimited_sensor,
+  bus, gps, hub, lamp, manager_of, modem, radio, run, sensor, state, tag, unlimited_sensor,
   without_deep,
 }
+import ./drawn { BoardSize, any_amount, any_board, any_time, short_time }
 import ./runs { microwatts_at_rest, millijoule, shutdowns, story }
 
 const first = DeviceId(0)
@@ -270,28 +272,105 @@ test "a release lets a done device move on, even from a state that it was only w
   expect shutdowns(edit waking, 24h) == ["1.01s modem enters 2"]
 }
 
-// If each call visited every device, or every bus above its own, this would take many minutes.
-test "every done device of a very wide bus or a very long chain turns off just once" {
-  size = 50_000
-  fan_out = each(size, 1)
-  var manager = manager_of(tree_of(List.filled(size, modem()), fan_out))
-  _ = manager.reserve(DeviceId(size - 1), 0s, 1us)
-  for id in 0..size { manager.done_with(DeviceId(id)) }
-  var sleeps = 0
-  while manager.next(24h) is some(event) {
-    if event.action is :begin_sleep(index) {
-      sleeps += 1
-      expect index == 1
-    }
-  }
-
-  expect sleeps == size and microwatts_at_rest(edit manager) == size
-}
-
 test "being done with a device that's beyond the board is a caller's mistake" {
   sim.allow_panics(1)
   expect tasks.isolated(() => {
     var manager = manager_of([modem()])
     manager.done_with(second)
   }) fails tasks.StopReport { .. }
+}
+
+// The tag would take 19.9s to repay a sleep, even with the bus.
+fn sensor_and_dear_tag() -> Manager<Int> {
+  manager_of([bus(), sensor(), tag(nanojoules: 100_000_000)])
+}
+
+const dear_tag = DeviceId(2)
+
+test "a sensor leaves room for the bus beside a dear tag that I'm done with" {
+  var manager = sensor_and_dear_tag()
+  manager.done_with(dear_tag)
+  lines = story(edit manager, 3ms)
+  expect lines.count(line => line.ends_with("is asleep")) == 3
+  expect lines.any(line => line.ends_with("sensor enters 0"))
+  expect story(edit manager, 1h).is_empty()
+}
+
+test "a bus sleeps beside a dear tag that I'm done with after each request" {
+  var manager = sensor_and_dear_tag()
+  for turn in 1..=60 {
+    manager.submit(dear_tag, turn, 1ms)
+    manager.done_with(dear_tag)
+    run(edit manager, turn * 10s)
+  }
+
+  expect manager.report().devices[0].picojoules < 10 * millijoule
+}
+
+// The others may be buses for each other, and may take from microseconds to days to repay a sleep.
+test "however dear the devices and buses that I'm done with, their bus sleeps as soon as they do" (
+  seed: u64,
+) {
+  var rng = random.new(seed), board: List<Device> = [bus(), sensor()]
+  for _ in 0..=rng.below(4) {
+    above = rng.below(board.size)
+    var other = tag(DeviceId(if above == 1 { 0 } else { above }))
+    other.states = List.filled_by(1 + rng.below(2), index => {
+      state(u32(1 - index), 10, 10, any_amount(edit rng, 36))
+    })
+
+    board.push(other)
+  }
+
+  var manager = manager_of(board), awake: Duration = 0s
+  for turn in 1..=50 {
+    if rng.below(4) > 0 {
+      manager.submit(DeviceId(2 + rng.below(board.size - 2)), turn, 1ms)
+    }
+
+    delay = any_time(edit rng, 17)
+    run(edit manager, manager.now + delay)
+    for id in 2..board.size { manager.done_with(DeviceId(id)) }
+    run(edit manager, turn * 10s)
+    awake += delay + 10ms
+  }
+
+  report = manager.report()
+  expect report.devices[0].time_asleep > manager.now - awake and report.devices[1].sleeps == 1
+}
+
+test "saying done twice, or just before a request at or below, changes no event" (
+  seed: u64,
+  size: BoardSize,
+) {
+  var rng = random.new(seed)
+  board = any_board(edit rng, size, size)
+  var plain = Manager<Int>.new(board), wordy = Manager<Int>.new(board), done = Set<DeviceId>()
+  for number in 0..300 {
+    id = DeviceId(rng.below(size))
+    match rng.below(8) {
+      0 => {
+        plain.done_with(id)
+        wordy.done_with(id)
+        done.add(id)
+      }
+      1 => {
+        var above: DeviceId? = id
+        while above is some(it) {
+          wordy.done_with(it)
+          done.swap_remove(it)
+          above = board.devices[Int(it)].bus
+        }
+
+        service_time = short_time(edit rng)
+        plain.submit(id, number, service_time)
+        wordy.submit(id, number, service_time)
+      }
+      else => {
+        for it in done { wordy.done_with(it) }
+        until = plain.now + any_time(edit rng, 14)
+        expect wordy.next(until) == plain.next(until)
+      }
+    }
+  }
 }

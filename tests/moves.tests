@@ -2,7 +2,8 @@
 import power { Device, DeviceId, Manager, Report, SleepState, Span }
 import random
 import /samples/boards {
-  bus, camera, lamp, manager_of, mux, radio, run, sensor, state, unlimited_sensor, without_deep,
+  bridge, bus, camera, lamp, manager_of, mux, napping_dial, radio, run, sensor, state,
+  unlimited_sensor, without_deep,
 }
 import ./drawn { any_amount }
 import ./runs {
@@ -22,6 +23,24 @@ fn flash() -> Device {
 // The last device is read 2,000 times.
 fn read_every(period: Span, devices: [Device]) -> Report {
   report_after(devices, [Load { id: devices.size - 1, period }], 2000 * period)
+}
+
+test "a nap that goes on and on becomes a deep sleep, by way of the bus" {
+  var manager = manager_of([bridge(), napping_dial()])
+  expect story(edit manager, 1h) == [
+    "0.02ms dial enters 0",
+    "0.03ms dial is asleep",
+    "0.08ms bridge enters 0",
+    "0.1ms bridge is asleep",
+    "0.438ms bridge wakes",
+    "0.468ms bridge is on",
+    "0.468ms dial wakes",
+    "0.478ms dial is on",
+    "0.478ms dial enters 1",
+    "0.523ms dial is asleep",
+    "0.523ms bridge enters 0",
+    "0.543ms bridge is asleep",
+  ]
 }
 
 test "a sensor on a quick link stays in light between readings" {

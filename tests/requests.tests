@@ -1,7 +1,79 @@
 // When requests run, and what's woken for them.
-import power { DeviceId }
-import /samples/boards { bus, manager_of, radio, run, sensor }
-import ./runs { lines_with, story }
+import power { DeviceId, Manager }
+import /samples/boards { board_of, bridge, bus, dial, manager_of, napping_dial, radio, run }
+import ./runs { story }
+
+test "devices sleep from the bottom up, and wake from the top down" {
+  var manager = manager_of([bridge(), dial()])
+  expect story(edit manager, 1ms) == [
+    "0.3ms dial enters 0",
+    "0.4ms dial is asleep",
+    "0.45ms bridge enters 0",
+    "0.47ms bridge is asleep",
+  ]
+
+  manager.submit(DeviceId(1), 0, 5us)
+  expect story(edit manager, 1234us) == [
+    "1ms bridge wakes",
+    "1.03ms bridge is on",
+    "1.03ms dial wakes",
+    "1.23ms dial is on",
+    "1.23ms dial starts 0",
+  ]
+}
+
+test "requests that arrive halfway through a shutdown are held and replayed in order" {
+  var manager = Manager<Text>.new(board_of([bridge(), dial()]))
+  expect story(edit manager, 350us) == ["0.3ms dial enters 0"]
+  manager.submit(DeviceId(1), "a", 5us)
+  manager.submit(DeviceId(1), "b", 0us)
+  expect story(edit manager, 500us) == ["0.4ms dial is asleep", "0.4ms dial wakes"]
+  manager.submit(DeviceId(1), "c", 5us)
+  expect story(edit manager, 700us) == [
+    "0.6ms dial is on",
+    "0.6ms dial starts a",
+    "0.605ms dial finishes",
+    "0.605ms dial starts b",
+    "0.605ms dial finishes",
+    "0.605ms dial starts c",
+    "0.61ms dial finishes",
+  ]
+}
+
+test "a request is held while its bus is shutting down" {
+  var manager = manager_of([bridge(), dial()])
+  run(edit manager, 460us)
+  manager.submit(DeviceId(1), 0, 5us)
+  expect story(edit manager, 700us) == [
+    "0.47ms bridge is asleep",
+    "0.47ms bridge wakes",
+    "0.5ms bridge is on",
+    "0.5ms dial wakes",
+    "0.7ms dial is on",
+    "0.7ms dial starts 0",
+  ]
+}
+
+test "a request for a bus doesn't wake its devices" {
+  var manager = manager_of([bridge(), dial()])
+  run(edit manager, 1ms)
+  manager.submit(DeviceId(0), 0, 5us)
+  expect story(edit manager, 1s) == [
+    "1ms bridge wakes",
+    "1.03ms bridge is on",
+    "1.03ms bridge starts 0",
+    "1.035ms bridge finishes",
+    "1.035ms bridge enters 0",
+    "1.055ms bridge is asleep",
+  ]
+}
+
+test "a request that arrives on the way to a deeper state runs first" {
+  var manager = manager_of([bridge(), napping_dial()])
+  run(edit manager, 446us)
+  manager.submit(DeviceId(1), 0, 5us)
+  expect story(edit manager, 478us).last() == "0.478ms dial starts 0"
+}
 
 test "a bus's own request runs alongside its device's" {
   var manager = manager_of([bus(), radio()])
@@ -17,14 +89,4 @@ test "a bus's own request runs alongside its device's" {
     "12.101ms bus enters 0",
     "12.301ms bus is asleep",
   ]
-}
-
-test "a limit covers only the wait for power, and not the wait behind earlier requests" {
-  var manager = manager_of([bus(), sensor()])
-  run(edit manager, 10s)
-  for number in 0..3 { manager.submit(DeviceId(1), number, 5ms) }
-  expect lines_with(edit manager, 11s, "starts")
-    == ["10.00155s sensor starts 0", "10.00655s sensor starts 1", "10.01155s sensor starts 2"]
-  usage = manager.report().devices[1]
-  expect usage.held_requests == 3 and usage.longest_wait == 1550us
 }

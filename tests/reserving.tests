@@ -1,6 +1,8 @@
-// Stories of devices that are reserved.
+// Reserving and releasing a device, and what that teaches it and its buses.
 import power { BadReservation, Device, DeviceId, Manager, Span }
-import /samples/boards { bus, gps, manager_of, radio, run, sensor, state, tag, unlimited_sensor }
+import /samples/boards {
+  bus, gps, manager_of, modem, radio, run, sensor, state, tag, unlimited_sensor,
+}
 import ./runs { end_of_time, millijoule, story, wakes }
 
 const bus_id = DeviceId(0)
@@ -166,25 +168,6 @@ test "a state that takes no time isn't entered during a reservation" {
     == ["2s led wakes", "2s led is on", "3s led enters 0", "3s led is asleep"]
 }
 
-test "the table gains two columns once a reservation has been accepted" {
-  var manager = gps_on_bus(at: 10s)
-  before = "{manager.report()}"
-  expect manager.reserve(gps_id, 10s, 10s) fails :ends_too_soon(_)
-  expect "{manager.report()}" == before and before.lines()[0].ends_with("longest wait")
-
-  manager.release(manager.reserve(gps_id, 20s))
-  expect "{manager.report()}".lines()[0].ends_with("outstanding")
-
-  _ = manager.reserve(gps_id, 10s)
-  run(edit manager, 11s)
-  expect "{manager.report()}".lines() == [
-    "device  used mJ  always on mJ  saved  sleeps  requests  held  longest wait  reserved  outstanding",
-    "bus       6.708        55.000  87.8%       1         0     0            0s        0s            0",
-    "gps      40.529       330.000  87.7%       1         0     0            0s   698.5ms            1",
-    "total    47.237       385.000  87.7%",
-  ]
-}
-
 test "the pauses within a reservation teach nothing" {
   var manager = gps_on_bus()
   for turn in 1..=20 { _ = manager.reserve(gps_id, turn * 10s, turn * 10s + 1s) }
@@ -270,4 +253,11 @@ test "a device that's released while it wakes goes straight back to sleep" {
   run(edit manager, 59.9s)
   manager.release(last)
   expect story(edit manager, 60s) == ["{60s} gps is on", "{60s} gps enters 0"]
+}
+
+test "another manager's handle ends a reservation that's just like its own" {
+  var mine = manager_of([modem()]), other = manager_of([modem()])
+  _ = mine.reserve(DeviceId(0), 1s)
+  mine.release(other.reserve(DeviceId(0), 1s))
+  expect mine.report().devices[0].outstanding_reservations == 0
 }

@@ -1,8 +1,9 @@
 // Compares the energy used with the least that knowing every gap in advance could have used.
-import power { Device, SleepState, Span }
+import power { Device, DeviceId, SleepState, Span }
 import random
+import /samples/boards { bridge, dial, manager_of, run }
 import ./drawn { any_amount, any_time }
-import ./runs { Load, bursts, picojoules_once_learned, report_after, report_after_gaps }
+import ./runs { Load, bursts, picojoules_once_learned, report_after, report_after_gaps, story }
 
 const on_microwatts = 1000
 
@@ -207,4 +208,20 @@ test "gaps that follow no pattern cost within 5% of the best timeout in hindsigh
   best = List.filled_by(20, step => fixed_picojoules(gaps, (step + 1) * 5ms)).min()
     else panic("there are 20")
   expect 100 * picojoules_used(gaps) <= 105 * best
+}
+
+test "after long gaps a device sleeps at once, and when they turn short it stops" {
+  var manager = manager_of([bridge(), dial()])
+  run(edit manager, 1ms)
+  manager.submit(DeviceId(1), 0, 5us)
+  expect story(edit manager, 1400us).has("1.235ms dial enters 0")
+
+  var sleeps = 0
+  for _ in 0..100 {
+    manager.submit(DeviceId(1), 0, 5us)
+    sleeps += story(edit manager, manager.now + 200us).count(line => line.contains("dial enters"))
+  }
+
+  // It takes one sleep to learn that gaps can be short, and one to learn how short.
+  expect sleeps == 2
 }

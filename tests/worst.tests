@@ -97,13 +97,6 @@ test "a done camera stays in its light state for its bus's sake" {
   expect microwatts_in_the_end(manager) == 4995
 }
 
-test "another manager's handle ends a reservation that's just like its own" {
-  var mine = manager_of([modem()]), other = manager_of([modem()])
-  _ = mine.reserve(DeviceId(0), 1s)
-  mine.release(other.reserve(DeviceId(0), 1s))
-  expect mine.report().devices[0].outstanding_reservations == 0
-}
-
 test "a camera is charged for a state that its hub could enter, but never does" {
   expect report_after([hub(), camera()], [frames]).picojoules() / millijoule == 3393
   expect report_after([hub(wake_limit: 1ms), camera()], [frames]).picojoules() / millijoule == 1229
