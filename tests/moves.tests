@@ -1,9 +1,10 @@
-// Checks that a move to a deeper state repays all that it adds to the board's energy.
+// When a sleeper wakes to enter a deeper state. That has to repay all that it adds to the board's
+// energy (rule 12).
 import power { Device, DeviceId, Manager, Report, SleepState, Span }
 import random
 import /samples/boards {
-  bridge, bus, camera, lamp, manager_of, mux, napping_dial, radio, run, sensor, state,
-  unlimited_sensor, without_deep,
+  backplane, bridge, bus, button, camera, lamp, manager_of, mux, napping_dial, radio, run, sensor,
+  state, unlimited_sensor, without_deep,
 }
 import ./drawn { any_amount }
 import ./runs {
@@ -83,6 +84,21 @@ test "a sensor on a quick link moves to deep at once if the caller is done with 
   run(edit manager, 10ms)
   manager.done_with(DeviceId(1))
   expect story(edit manager, 1s).has("{10_100us} sensor enters 1")
+}
+
+// Moving from a nap to off would repay the button after 1.3ms, but it would wake both buses.
+test "a device doesn't wake its buses to go deeper, if that would cost more than it saves" {
+  nap = SleepState { name: "nap", microwatts: 10, entry_time: 1us, wake_time: 1us }
+  off = SleepState { name: "off", microwatts: 0, entry_time: 5us, wake_time: 8us }
+  napper = Device { ..button(DeviceId(1)), states: [nap, off] }
+  var manager = manager_of([backplane(), backplane(DeviceId(0)), napper])
+  var first_wake: Span? = none
+  while first_wake is none and manager.next(1h) is some(event) {
+    if event.action is :begin_wake and Int(event.device) == 2 { first_wake = event.at }
+  }
+
+  // Waking both buses from off costs 4.4uJ, which is 440ms of the 10uW that the move saves.
+  expect first_wake is some(at) and 440ms <= at <= 445ms
 }
 
 // Deep saves the camera 4,999uW, but leaves too little of its limit for the bus, which saves 4,995.

@@ -1,10 +1,11 @@
-// Checks that a limit goes where it saves the board most.
-import power { Device, DeviceId }
+// How a limit is divided between a device and its buses, and where the board then rests (rule 5).
+import power { Device, DeviceId, SleepState, Span }
 import /samples/boards {
-  board_of, bus, lamp, manager_of, radio, run, sensor, unlimited_sensor, without_deep,
+  backplane, board_of, bus, button, lamp, manager_of, probe, radio, run, sensor, state,
+  unlimited_sensor, without_deep,
 }
 import ./rig { Rig }
-import ./runs { Load, millijoule, report_after }
+import ./runs { Load, millijoule, report_after, report_after_gaps }
 
 const light = 0
 const deep = 1
@@ -76,6 +77,37 @@ test "a bus has to save more than all its sensors give up" {
   sensors = List.filled(5, sensor())
   expect at_rest([Device { ..bus(), microwatts: 55 }] + sensors).state(5) == deep
   expect at_rest([Device { ..bus(), microwatts: 56 }] + sensors).microwatts() == 65
+}
+
+// Going from a nap to off would save the button 1uW, and cost its bus 300.
+test "a device doesn't go deeper if that would keep its bus on for good" {
+  nap = SleepState { name: "nap", microwatts: 1, entry_time: 0us, wake_time: 10us }
+  off = SleepState { name: "off", microwatts: 0, entry_time: 0us, wake_time: 100us }
+  for states in [[nap][..], [nap, off][..]] {
+    devices = [backplane(), Device { ..button(DeviceId(0), wake_limit: 100us), states }]
+    expect report_after_gaps(devices, [1h], [1]).devices[0].picojoules / 1h.micros() == 100
+  }
+}
+
+test "a sensor has its limit to itself while the bus is busy, and then shares it again" {
+  devices = [bus(), sensor(), probe()]
+  loads = [Load { id: 2, period: 1ms, from: 1s, to: 20s }, Load { id: 2, period: 1s, from: 20s }]
+  for (second, microwatts) in [(10s, 2), (21s, 12)] {
+    before = report_after(devices, loads, second).devices[1].picojoules
+    expect report_after(devices, loads, second + 1s).devices[1].picojoules - before
+      == microwatts * 1s.micros()
+  }
+}
+
+// Going deep would take 1,000s to repay, and each burst is over in 50ms.
+test "an idle sensor doesn't go deep and back for each of another device's bursts" {
+  dear = Device { ..sensor(), states: [sensor().states[0], state(2, 100, 1800, 10_000_000)] }
+  loads = List.filled_by(5, burst => {
+    from: Span = 1h + burst * 10s
+    Load { id: 2, period: 25us, service_time: 0s, from, to: from + 50ms }
+  })
+
+  expect report_after([bus(), dear, probe()], loads, 2h).devices[1].sleeps == 1
 }
 
 test "a device that's reserved with no end counts as having no states" {

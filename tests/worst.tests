@@ -1,4 +1,4 @@
-// How bad each rule that README.md warns of can be. It gives these numbers.
+// The costs of the poor choices that README.md lists.
 import power { Device, DeviceId, Manager, Span }
 import /samples/boards {
   board_of, bus, camera, gps, hub, manager_of, modem, probe, radio, run, sensor, state, tag,
@@ -6,7 +6,8 @@ import /samples/boards {
 }
 import ./rig { Rig }
 import ./runs {
-  Load, frames, microwatts_at_rest, millijoule, readings, report_after, run_loads, scans, story,
+  Load, frames, microwatts_at_rest, millijoule, picojoules_once_learned, readings, report_after,
+  run_loads, scans, story,
 }
 
 fn millijoules(manager: Manager<Int>) -> i128 {
@@ -202,4 +203,16 @@ test "a modem that I'm done with too often costs more" {
 
   expect lines.count(line => line.ends_with("modem enters 1")) == offs
   expect millijoules(manager) == used
+}
+
+// The one chain in 20,000 drawn that lost by it.
+test "near the break-even, a device can pay for a bus that then stays on" {
+  chain = [
+    Device { ..bus(), microwatts: 12, states: [state(0, 83, 168, 17)] },
+    Device { ..bus(DeviceId(0)), microwatts: 898, states: [state(0, 61, 989, 83_121)] },
+    Device { ..bus(DeviceId(1)), microwatts: 2, states: [state(0, 47, 1747, 1277)] },
+  ]
+
+  load = Load { ..readings, id: 2, service_time: 0s, from: 100ms }
+  expect 10_000 * picojoules_once_learned(chain, load, 10s) / (912 * 10s.micros()) == 10_009
 }

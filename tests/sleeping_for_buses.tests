@@ -1,11 +1,50 @@
-// Checks that a device counts each state of each bus above it, whether it's busy or idle.
+// When a device sleeps for the sake of the buses above it, and when it doesn't (rule 10).
 import power { Device, DeviceId, Manager, SleepState, Span }
 import random
 import /samples/boards {
-  bus, hub, lamp, manager_of, mux, probe, radio, run, state, tag, unlimited_sensor,
+  bus, hub, lamp, manager_of, mux, probe, radio, run, state, tag, unlimited_sensor, without_deep,
 }
 import ./drawn { any_amount }
-import ./runs { Load, millijoule, report_after, scans, story }
+import ./runs { Load, millijoule, readings, report_after, scans, story }
+
+test "a device sleeps for the sake of its bus" {
+  expect report_after([bus(), probe()], [readings]).picojoules() <= 120 * millijoule
+}
+
+test "a probe doesn't sleep for a bus that a lamp or a busy neighbor keeps on" {
+  expect report_after([bus(), probe(), lamp()], [readings]).devices[1].picojoules <= 13 * millijoule
+  report = report_after([bus(), probe(), probe()], [readings, Load { id: 2, period: 1ms }])
+  expect report.devices[1].picojoules <= 13 * millijoule
+}
+
+test "a probe doesn't sleep for a bus that a long request, a dear device or a tight limit keeps on" {
+  dear = Device { ..probe(), states: [state(2, 100, 500, 100_000_000)] }
+  for (other, load) in [
+    (probe(), Load { id: 2, period: 1h, service_time: 1h, from: 1s }),
+    (dear, Load { id: 2, period: 1s }),
+    (Device { ..probe(), wake_limit: 1ms }, Load { id: 2, period: 1h }),
+  ] {
+    expect report_after([bus(), probe(), other], [readings, load]).devices[1].picojoules
+      <= 13 * millijoule
+  }
+}
+
+// Ten seconds of the bus cost 50mJ.
+test "a probe sleeps for its bus again once a busy neighbor has stopped" {
+  loads = [readings, Load { id: 2, period: 1ms, from: 10s, to: 20s }]
+  expect report_after([bus(), probe(), probe()], loads).picojoules() <= 170 * millijoule
+}
+
+test "two devices don't each stay awake because of the other" {
+  loads = [readings, Load { ..readings, id: 2, from: each(0ms, 50ms) }]
+  expect report_after([bus(), probe(), probe()], loads).picojoules() <= 2 * 120 * millijoule
+}
+
+// Deep would save the sensor 0.6uJ in each gap, and its slow wake would cost the bus 9.
+test "a state has to repay keeping the bus on while it wakes" {
+  expect report_after([bus(), unlimited_sensor()], [readings]).picojoules()
+    == report_after([bus(), without_deep(unlimited_sensor())], [readings]).picojoules()
+}
 
 fn tag_on_mux() -> List<Device> { [bus(), mux(), tag(DeviceId(1))] }
 

@@ -1,4 +1,4 @@
-// Checks that a state that a bus can never enter costs nothing.
+// A state that a bus can never enter costs nothing (rule 11).
 import power { Device, DeviceId, Manager, Reservation, SleepState, Span }
 import random
 import /samples/boards {

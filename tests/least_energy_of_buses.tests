@@ -1,9 +1,10 @@
-// Checks that buses sleep well too. Each test looks at the buses' own energy, so that a device's
-// saving can't hide their loss.
+// Compares what buses use with the least that knowing every gap in advance could have used. Most of
+// these look at the buses' own energy, so that a device's saving can't hide their loss.
 import power { Device, DeviceId, Report, SleepState, Span }
 import random
-import /samples/boards { backplane, button, manager_of, tree_of }
-import ./runs { report_after_gaps }
+import /samples/boards { backplane, button, state, tree_of }
+import ./drawn { any_amount }
+import ./runs { Load, picojoules_once_learned, readings, report_after_gaps }
 
 // What's below a bus: how long it takes to fall asleep and to wake, what the buses among it draw
 // while they're asleep, and how much of its wake limit it leaves.
@@ -96,20 +97,6 @@ test "a bus goes by the gaps between all of its devices' requests" {
   expect percent_of_least(report, [backplane()], gaps, button_times) == 100
 }
 
-// Moving from a nap to off would repay the button after 1.3ms, but it would wake both buses.
-test "a device doesn't wake its buses to go deeper, if that would cost more than it saves" {
-  nap = SleepState { name: "nap", microwatts: 10, entry_time: 1us, wake_time: 1us }
-  off = SleepState { name: "off", microwatts: 0, entry_time: 5us, wake_time: 8us }
-  var manager = manager_of(backplanes(2) + [Device { ..button(DeviceId(1)), states: [nap, off] }])
-  var first_wake: Span? = none
-  while first_wake is none and manager.next(1h) is some(event) {
-    if event.action is :begin_wake and Int(event.device) == 2 { first_wake = event.at }
-  }
-
-  // Waking both buses from off costs 4.4uJ, which is 440ms of the 10uW that the move saves.
-  expect first_wake is some(at) and 440ms <= at <= 445ms
-}
-
 // The button would lose by sleeping, though its bus would gain far more.
 test "a device that's better off awake sleeps for its bus" {
   off = SleepState { name: "off", microwatts: 0, entry_time: 5us, wake_time: 10us, nanojoules: 20 }
@@ -119,12 +106,35 @@ test "a device that's better off awake sleeps for its bus" {
   expect percent_of_least(report, [backplane()], gaps, button_times) == 100
 }
 
-// Going from a nap to off would save the button 1uW, and cost its bus 300.
-test "a device doesn't go deeper if that would keep its bus on for good" {
-  nap = SleepState { name: "nap", microwatts: 1, entry_time: 0us, wake_time: 10us }
-  off = SleepState { name: "off", microwatts: 0, entry_time: 0us, wake_time: 100us }
-  for states in [[nap][..], [nap, off][..]] {
-    devices = [backplane(), Device { ..button(DeviceId(0), wake_limit: 100us), states }]
-    expect report_after_gaps(devices, [1h], [1]).devices[0].picojoules / 1h.micros() == 100
+// What a chain uses in one period if all of it sleeps as soon as it can. The lowest device is last.
+fn cost_asleep(chain: [Device], period: Span) -> Int {
+  var total = 0, awake = 0
+  for device in reverse chain {
+    off = device.states[0]
+    awake += (off.entry_time + off.wake_time).micros()
+    total += awake * device.microwatts + (period.micros() - awake) * off.microwatts
+    total += off.nanojoules * 1000
   }
+
+  total
+}
+
+// Any of them may be better off awake, when it's taken by itself. A gap can be half as long again
+// as it's read, so a bus that only just repays may stay on.
+test "a chain costs within 50% of sleeping in every gap, or in none" (seed: u64) {
+  var rng = random.new(seed), chain = List<Device>()
+  for id in 0..2 + rng.below(3) {
+    off = state(0, rng.below(200), rng.below(2000), any_amount(edit rng, 18))
+    above: DeviceId? = if id == 0 { none } else { DeviceId(id - 1) }
+    microwatts = u32(1 + any_amount(edit rng, 14))
+    chain.push(Device { name: "", microwatts, states: [off], bus: above })
+  }
+
+  load = Load { ..readings, id: chain.size - 1, service_time: 0s, from: 100ms }
+  used = picojoules_once_learned(chain, load, 10s)
+  always_on = chain.sum(device => Int(device.microwatts)) * 10s.micros()
+  asleep = 100 * cost_asleep(chain, 100ms)
+  expect 2 * used <= 3 * min(asleep, always_on)
+  is_close = 2 * max(asleep, always_on) < 3 * min(asleep, always_on)
+  expect used <= always_on or is_close
 }
