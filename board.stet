@@ -81,10 +81,10 @@ internal fn Board.bus_of(self, id: Id) -> Id? {
 
 // The claims are written in terms of these definitions, which are never compiled.
 
-pub spec fn Board.bus(self, id: Id) -> Int? {
+pub spec fn Board.bus(self, id: Id) -> Id? {
   claim if result is some(bus) { bus < id < @devices.size }
 
-  Int(try (try @devices.get(id)).bus)
+  Id(Int(try (try @devices.get(id)).bus))
 }
 
 // Whether `top` is the device itself, or one of the buses above it.

@@ -445,7 +445,7 @@ spec fn is_timed<Request: Owned>(
   id: Id,
   action: Action<Request>,
 ) -> Bool {
-  if not id < after.queues.size { return false }
+  if id >= after.queues.size { return false }
   state = after.board.devices[id].states.get(after.scheduler.states[id])
   time_left = after.scheduler.ends_at(id) - after.now.micros()
   match action {

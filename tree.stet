@@ -369,7 +369,7 @@ pub spec fn Tree.wake_time_below(self, top: Id, id: Id) -> Int? {
   decreases id
 
   if id == top { return 0 }
-  if not id < @nodes.size { return none }
+  if id >= @nodes.size { return none }
   bus = try @nodes[id].bus
   if bus >= id { return none }
   (try @wake_time_below(top, bus)) + @nodes[id].wake_time

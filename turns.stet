@@ -67,9 +67,9 @@ fn Scheduler.go_to_next_turn(edit self, until: Span) -> Turn {
 
   // All the lulls and reservations that are due together share one review.
   next_timer = @timers.smallest() / 2
-  latest = if @needs_review { @now.micros() } else { min(next_timer, until.micros()) }
+  cutoff = if @needs_review { @now.micros() } else { min(next_timer, until.micros()) }
   due = min(@lulls.next_due(), @reservations.next_due())
-  if due <= latest {
+  if due <= cutoff {
     if due > @now.micros() { @move_clock(due * 1us) }
     return if due == @lulls.next_due() { :lull } else { :reservation }
   }

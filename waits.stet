@@ -9,7 +9,7 @@ pub spec fn Scheduler.on_at(self, id: Id) -> Int {
   decreases id
   claim result >= @now.micros()
 
-  if not id < @tree.size() { return @now.micros() }
+  if id >= @tree.size() { return @now.micros() }
   match @tree.phase(id) {
     :on | :busy => @now.micros()
     :waking => @timers.get(id) / 2
