@@ -4,7 +4,7 @@ import random
 import sim
 import tasks
 import /samples/boards {
-  bus, gps, hub, lamp, manager_of, modem, radio, run, sensor, state, tag, unlimited_sensor,
+  bus, camera, gps, hub, lamp, manager_of, modem, radio, run, sensor, state, tag, unlimited_sensor,
   without_deep,
 }
 import ./drawn { BoardSize, any_amount, any_board, any_time, short_time }
@@ -197,6 +197,19 @@ test "a done device leaves its bus a share of its limit, for as long as the bus 
   manager = manager_of([bus(), sensor(), lamp()])
   manager.done_with(second)
   expect shutdowns(edit manager, 24h) == ["0s sensor enters 1"]
+}
+
+test "a done camera stays in its light state for its bus's sake" {
+  light_camera = Device {
+    ..camera(),
+    states: [state(4990, 10, 10, 10), camera().states[1]],
+    wake_limit: 2ms,
+  }
+
+  var manager = manager_of([bus(), light_camera])
+  manager.done_with(DeviceId(1))
+  run(edit manager, 1000h)
+  expect microwatts_at_rest(edit manager) == 4995
 }
 
 test "a done sleeper stays put while its bus couldn't get back to sleep" {
