@@ -12,6 +12,7 @@ pub fn of(board: Board) -> List<Place> {
 
   var places = List<Place>()
   for id in 0..board.devices.size {
+    // This project's proof finds these by itself, but an importer's may not.
     invariant places.size == id
     invariant every done in 0..id {
       places[done].bus == board.bus(done)
